@@ -1,0 +1,71 @@
+// A block is a run of objects that are allocated one after another.
+//
+// An object is a header word, then its links, and then its numbers. A link is an address, or 0 for
+// none. Once an object has moved, its header is replaced by its new address, negated.
+
+// Addresses count words, in one space for all heaps. An object's address doesn't depend on which
+// heap has its block, which is why a block can change hands without being read.
+internal type Address = Int
+
+internal const no_address = 0
+
+// How many links or numbers an object has. A header has 31 bits for each count.
+pub type FieldCount = Int where 0 <= it < 1 << 31
+
+// The number of words that an object takes up.
+internal fn object_size(header: Int) -> Int { 1 + link_count(header) + number_count(header) }
+
+internal fn make_header(links: FieldCount, numbers: FieldCount) -> Int {
+  // A header can't be mistaken for a forwarding address, and gives back both counts.
+  claim result >= 0 and link_count(result) == links and number_count(result) == numbers
+
+  (numbers << 31) + links
+}
+
+internal fn link_count(header: Int) -> FieldCount { header & 0x7fff_ffff }
+
+internal fn number_count(header: Int) -> FieldCount { (header >> 31) & 0x7fff_ffff }
+
+// One of an object's fields.
+internal type Field = link(Int) | number(Int)
+
+// Returns how many words a field is from its object's header, or none if there's no such field.
+internal fn Field.offset(self, header: Int) -> Int? {
+  // No index reaches a header or another object, and a number never overlaps a link.
+  claim if result is some(offset) { 0 < offset < object_size(header) }
+  claim if result is some(offset) { (self is :link(_)) == (offset <= link_count(header)) }
+
+  match self {
+    :link(index) if 0 <= index < link_count(header) => 1 + index
+    :number(index) if 0 <= index < number_count(header) => 1 + link_count(header) + index
+    else => none
+  }
+}
+
+// The addresses from `start` up to `end` are this block's alone, and its words grow into them.
+internal type Block {
+  internal readonly start: Address = no_address,
+  internal readonly end: Address = no_address,
+  internal words: List<Int> = [],
+}
+
+internal fn Block.new(start: Address, end: Address) -> Block { Block { start, end } }
+
+internal fn Block.has(self, address: Address) -> Bool { 0 <= address - @start < @words.size }
+
+internal fn Block.word(self, address: Address) -> edit Int { @words[address - @start] }
+
+internal fn Block.next_address(self) -> Address { @start + @words.size }
+
+// How many more words there are addresses for.
+internal fn Block.room(self) -> Int { @end - @next_address() }
+
+// Adds an object whose links are none and whose numbers are 0.
+internal fn Block.allocate(edit self, header: Int) -> Address {
+  require object_size(header) <= @room()
+
+  address = @next_address()
+  @words.push(header)
+  @words.grow_by(object_size(header) - 1, 0)
+  address
+}
