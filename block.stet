@@ -69,3 +69,12 @@ internal fn Block.allocate(edit self, header: Int) -> Address {
   @words.grow_by(object_size(header) - 1, 0)
   address
 }
+
+// Copies an object to the end of another block, and leaves its new address behind.
+internal fn Block.move_object(edit self, address: Address, edit to: Block) -> Address {
+  at = address - @start
+  moved = to.next_address()
+  to.words.extend(@words[at..at + object_size(@words[at])])
+  @words[at] = -moved
+  moved
+}

@@ -1,6 +1,5 @@
-// One task's heap, as a set of blocks. Nothing here knows about the tree, or can reach another
-// heap.
-import ./block { Address, Block, Field }
+// One task's heap, as a set of blocks. Nothing here knows about the tree.
+import ./block { Address, Block, Field, link_count, no_address, object_size }
 import ./refusal { Refusal }
 import ./regions { region_of }
 
@@ -43,4 +42,35 @@ fn Heap.add_closed(edit self, take block: Block) {
 
   @closed_words += block.words.size
   @closed.push(block)
+}
+
+// Moves everything in this heap that the roots reach into one empty block, and frees the others.
+// Links to other heaps are left as they are, and aren't followed.
+internal fn Heap.collect(edit self, edit roots: [Address], take to: Block) uses nothing {
+  require to.words.is_empty(), to.room() >= @size()
+
+  for edit root in roots { root = @evacuate(root, edit to) }
+  @evacuate_reachable(edit to)
+  self = Heap.new(to)
+}
+
+// Moves an object out of this heap, unless that's been done, and returns its address now.
+fn Heap.evacuate(edit self, address: Address, edit to: Block) -> Address {
+  edit block = @block(address) else return address
+  header = block.word(address)
+  if header >= 0 { block.move_object(address, edit to) } else { -header }
+}
+
+// Evacuates all that the objects in `to` reach. This is Cheney's algorithm: the objects that it
+// moves are their own queue, so it needs no stack, however long a chain of them is.
+fn Heap.evacuate_reachable(edit self, edit to: Block) {
+  var object = 0
+  while object < to.words.size {
+    header = to.words[object]
+    for at in object + 1..object + 1 + link_count(header) {
+      if to.words[at] != no_address { to.words[at] = @evacuate(to.words[at], edit to) }
+    }
+
+    object += object_size(header)
+  }
 }

@@ -5,6 +5,7 @@ pub module
 import ./block { Address, Field, make_header, no_address, object_size }
 import ./heap { Heap }
 import ./refusal
+import ./roots { Roots }
 import ./shared_heaps { SharedHeaps }
 
 pub type FieldCount = block.FieldCount
@@ -15,14 +16,34 @@ pub locked port Heaps = SharedHeaps
 
 pub fn new() -> SharedHeaps { SharedHeaps.new() }
 
-// Refers to an object.
+// A heap of 1 MiB fits in a core's cache, so collecting a smaller one gains little.
+const default_min_words = 1 << 17
+
+// Refers to an object. A collection moves a task's objects, and the Refs to them are refused from
+// then on, so keep a Root for one that you'll need afterward.
 pub type Ref { address: Address }
 
+// Keeps an object alive through a task's collections, until it's released.
+pub unique type Root { task: TaskId, slot: Int }
+
+// The address of a task's first block, which no other task has had.
+type TaskId = distinct Int
+
 // A task's own heap. A running task owns it outright, so using it takes no lock.
-pub unique type Task { heap: Heap }
+pub unique type Task {
+  id: TaskId,
+  heap: Heap,
+  roots: Roots = Roots.new(),
+
+  // The number of words that the last collection kept.
+  kept_words: Size = 0,
+}
 
 // Starts a new tree, and returns the task at its top.
-pub fn Task.new() -> Task uses Heaps { Task { heap: Heap.new(Heaps.new_block(0)) } }
+pub fn Task.new() -> Task uses Heaps {
+  first = Heaps.new_block(0)
+  Task { id: TaskId(first.start), heap: Heap.new(first) }
+}
 
 // The number of 8-byte words in this task's heap, including its garbage. An object takes one for
 // each field, and one more.
@@ -51,6 +72,48 @@ pub fn Task.link(edit self, object: Ref, index: Int) -> Ref? fails Refusal {
 pub fn Task.set_link(edit self, object: Ref, index: Int, target: Ref?) fails Refusal {
   if target is some(reached) { @check_reach(reached) }
   @write(object, :link(index), target?.address else no_address)
+}
+
+// Keeps an object, and all that it reaches, through this task's collections.
+pub fn Task.hold(edit self, object: Ref) -> Root fails Refusal {
+  @check_reach(object)
+  Root { task: @id, slot: @roots.add(object.address) }
+}
+
+// Returns a Ref to the object that a root keeps.
+pub fn Task.held(self, root: Root) -> Ref fails Refusal {
+  Ref { address: @roots.slots[@slot_of(root)] }
+}
+
+// Has a root keep a different object.
+pub fn Task.set_held(edit self, root: Root, object: Ref) fails Refusal {
+  slot = @slot_of(root)
+  @check_reach(object)
+  @roots.slots[slot] = object.address
+}
+
+pub fn Task.release(edit self, take root: Root) fails Refusal { @roots.remove(@slot_of(root)) }
+
+// Frees the objects in this task's heap that its roots don't reach, and moves the rest together.
+// It takes time for the objects that it keeps, and other tasks can run meanwhile.
+pub fn Task.collect(edit self) uses Heaps {
+  // All that it asks of the shared state is a range of addresses, so it can't reach another heap.
+  claim never uses Heaps except [Heaps.new_block]
+
+  @heap.collect(edit @roots.slots, Heaps.new_block(@heap.size()))
+  @kept_words = @heap.size()
+}
+
+// Collects if the heap has doubled since the last collection, and has at least `min_words`. Call it
+// often, wherever all that you need is held, and collecting costs a constant time for each word
+// that you allocate.
+pub fn Task.collect_if_due(edit self, min_words: Size = default_min_words) uses Heaps {
+  if @heap.size() >= max(min_words, 2 * @kept_words) { @collect() }
+}
+
+fn Task.slot_of(self, root: Root) -> Int fails Refusal {
+  if root.task != @id { fail :foreign_root }
+  root.slot
 }
 
 fn Task.check_reach(edit self, object: Ref) fails Refusal {

@@ -62,3 +62,74 @@ test "a task goes on allocating when its block runs out of addresses" {
   expect task.heap.open.start != start
   expect task.label(task.walk(second, [0])) == 1
 }
+
+test "a collection keeps what the roots reach, and frees the rest" {
+  var task = Task.new()
+  _ = task.labeled(9)
+  tail = task.labeled(3)
+  top = task.labeled(1, task.labeled(2, tail), tail)
+  task.set_link(tail, 0, top)
+  root = task.hold(top)
+  _ = task.labeled(9, top)
+
+  task.collect()
+  expect task.heap_words() == 3 * 4
+  expect task.label(task.walk(task.held(root), [0, 0, 0, 0])) == 2
+
+  // Both ways to the tail still lead to one object.
+  task.set_number(task.walk(task.held(root), [1]), 0, 30)
+  expect task.label(task.walk(task.held(root), [0, 0])) == 30
+
+  task.release(root)
+  task.collect()
+  expect task.heap_words() == 0
+}
+
+test "a Ref from before a collection is refused" {
+  var task = Task.new()
+  stale = task.labeled(1)
+  root = task.hold(stale)
+  task.collect()
+  expect task.label(stale) fails :out_of_reach
+  expect task.hold(stale) fails :out_of_reach
+  expect task.set_held(root, stale) fails :out_of_reach
+  expect task.set_link(task.held(root), 0, stale) fails :out_of_reach
+}
+
+test "a number that looks like an address keeps nothing alive, and isn't changed" {
+  var task = Task.new()
+  garbage = task.labeled(1)
+  root = task.hold(task.labeled(garbage.address))
+  task.collect()
+  expect task.heap_words() == 4 and task.label(task.held(root)) == garbage.address
+}
+
+test "a root works only with its own task" {
+  var ours = Task.new(), theirs = Task.new()
+  mine = ours.labeled(1)
+  _ = ours.hold(mine)
+  root = theirs.hold(theirs.labeled(2))
+  expect ours.held(root) fails :foreign_root
+  expect ours.set_held(root, mine) fails :foreign_root
+  expect ours.release(root) fails :foreign_root
+}
+
+test "a released root's slot is used again" {
+  var task = Task.new()
+  for label in 0..10 { task.release(task.hold(task.labeled(label))) }
+  expect task.roots.slots.size == 1
+}
+
+test "a long chain survives collections, which get rarer as it grows" {
+  var task = Task.new(), collections = 0
+  root = task.hold(task.labeled(0))
+  for label in 1..50_000 {
+    task.set_held(root, task.labeled(label, task.held(root)))
+    before = task.heap.open.start
+    task.collect_if_due(min_words: 1024)
+    if task.heap.open.start != before { collections += 1 }
+  }
+
+  expect collections == 8
+  expect task.label(task.walk(task.held(root), List.filled(49_999, 0))) == 0
+}
