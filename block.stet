@@ -44,12 +44,14 @@ internal fn Field.offset(self, header: Int) -> Int? {
 
 // The addresses from `start` up to `end` are this block's alone, and its words grow into them.
 internal type Block {
-  internal readonly start: Address = no_address,
-  internal readonly end: Address = no_address,
+  internal readonly start: Address,
+  internal readonly end: Address,
   internal words: List<Int> = [],
 }
 
 internal fn Block.new(start: Address, end: Address) -> Block { Block { start, end } }
+
+internal fn Block.empty() -> Block { Block.new(no_address, no_address) }
 
 internal fn Block.has(self, address: Address) -> Bool { 0 <= address - @start < @words.size }
 

@@ -5,7 +5,7 @@ import ./regions { region_of }
 
 internal type Heap {
   // New objects go here. It grows as it fills, so a task seldom needs a second one.
-  internal open: Block = Block.new(0, 0),
+  internal open: Block,
   closed: List<Block> = [],
 
   // For each region that a closed block has objects in, that block's position in `closed`.
@@ -14,6 +14,9 @@ internal type Heap {
 }
 
 internal fn Heap.new(take open: Block) -> Heap { Heap { open } }
+
+// A heap that has no objects, and no room for any.
+internal fn Heap.empty() -> Heap { Heap.new(Block.empty()) }
 
 // The number of words in the heap's objects, whether they're live or not.
 internal fn Heap.size(self) -> Size { @closed_words + @open.words.size }
@@ -33,6 +36,20 @@ internal fn Heap.field(self, address: Address, field: Field) -> edit Int? fails 
 
 // Closes the open block, and allocates in `next` from now on.
 internal fn Heap.reopen(edit self, take next: Block) { @add_closed(replace(edit @open, next)) }
+
+// Takes over another heap's blocks, without reading their objects.
+internal fn Heap.absorb(edit self, take other: Heap) {
+  // The longer list stays where it is, so that a deep tree doesn't list a block again at each
+  // level.
+  if other.closed.size > @closed.size {
+    swap(edit @closed, edit other.closed)
+    swap(edit @positions, edit other.positions)
+    swap(edit @closed_words, edit other.closed_words)
+  }
+
+  for block in take other.closed { @add_closed(block) }
+  @add_closed(take other.open)
+}
 
 fn Heap.add_closed(edit self, take block: Block) {
   if block.words.is_empty() { return }

@@ -2,11 +2,11 @@
 
 pub module
 
-import ./block { Address, Field, make_header, no_address, object_size }
+import ./block { Address, Block, Field, make_header, no_address, object_size }
 import ./heap { Heap }
 import ./refusal
 import ./roots { Roots }
-import ./shared_heaps { SharedHeaps }
+import ./shared_heaps { SharedHeaps, Slot }
 
 pub type FieldCount = block.FieldCount
 pub type Refusal = refusal.Refusal
@@ -29,9 +29,20 @@ pub unique type Root { task: TaskId, slot: Int }
 // The address of a task's first block, which no other task has had.
 type TaskId = distinct Int
 
-// A task's own heap. A running task owns it outright, so using it takes no lock.
+// A fork that hasn't been joined yet.
+type Fork { slot: Slot, children: Size }
+
+// One task of a job. A task that's running is a leaf of the tree, and owns its heap outright, so
+// using it takes no lock. From a fork until its join, a task can only wait for its children.
 pub unique type Task {
   id: TaskId,
+
+  // The number of ancestors that this task has.
+  pub readonly depth: Size,
+  parent: Slot?,
+
+  // While there's a fork, the heap is in the fork's slot, and this one is empty.
+  pending: Fork? = none,
   heap: Heap,
   roots: Roots = Roots.new(),
 
@@ -40,19 +51,58 @@ pub unique type Task {
 }
 
 // Starts a new tree, and returns the task at its top.
-pub fn Task.new() -> Task uses Heaps {
-  first = Heaps.new_block(0)
-  Task { id: TaskId(first.start), heap: Heap.new(first) }
+pub fn Task.new() -> Task uses Heaps { start_task(Heaps.new_block(0), 0, none) }
+
+fn start_task(take first: Block, depth: Size, parent: Slot?) -> Task {
+  Task { id: TaskId(first.start), depth, parent, heap: Heap.new(first) }
+}
+
+// Makes children, each with an empty heap. They may run in any order, and on any threads. Pass them
+// all to `join`, even after a failure, since this task's heap is shared until then.
+pub fn Task.fork(edit self, count: Size) -> List<Task> fails Refusal uses Heaps {
+  @check_is_leaf()
+  (slot, blocks) = Heaps.fork(replace(edit @heap, Heap.empty()), count)
+  @pending = Fork { slot, children: count }
+
+  var children = List<Task>()
+  for first in take blocks { children.push(start_task(first, @depth + 1, slot)) }
+  children
+}
+
+// Ends the children of this task's fork, and empties the list. Their blocks become this task's, so
+// their Refs are good here. Their roots are released.
+pub fn Task.join(edit self, edit children: List<Task>) fails Refusal uses Heaps {
+  fork = @pending else fail :wrong_children
+
+  // A Task can't be copied, so if there are enough of them, none is still running.
+  if children.size != fork.children or children.any(child => child.parent != fork.slot) {
+    fail :wrong_children
+  }
+
+  for child in children { child.check_is_leaf() }
+
+  @heap = Heaps.join(fork.slot)
+  @pending = none
+  for edit child in children { @heap.absorb(replace(edit child.heap, Heap.empty())) }
+  children.clear()
 }
 
 // The number of 8-byte words in this task's heap, including its garbage. An object takes one for
 // each field, and one more.
-pub fn Task.heap_words(self) -> Size { @heap.size() }
+pub fn Task.heap_words(self) -> Size fails Refusal {
+  @check_is_leaf()
+  @heap.size()
+}
 
 // Makes an object in this task's heap. Its links start as none, and its numbers as 0.
-pub fn Task.allocate(edit self, links: FieldCount = 0, numbers: FieldCount = 0) -> Ref uses Heaps {
+pub fn Task.allocate(edit self, links: FieldCount = 0, numbers: FieldCount = 0) -> Ref fails Refusal
+    uses Heaps {
   header = make_header(links, numbers)
-  if object_size(header) > @heap.open.room() { @heap.reopen(Heaps.new_block(object_size(header))) }
+  if object_size(header) > @heap.open.room() {
+    @check_is_leaf()
+    @heap.reopen(Heaps.new_block(object_size(header)))
+  }
+
   Ref { address: @heap.open.allocate(header) }
 }
 
@@ -96,10 +146,11 @@ pub fn Task.release(edit self, take root: Root) fails Refusal { @roots.remove(@s
 
 // Frees the objects in this task's heap that its roots don't reach, and moves the rest together.
 // It takes time for the objects that it keeps, and other tasks can run meanwhile.
-pub fn Task.collect(edit self) uses Heaps {
+pub fn Task.collect(edit self) fails Refusal uses Heaps {
   // All that it asks of the shared state is a range of addresses, so it can't reach another heap.
   claim never uses Heaps except [Heaps.new_block]
 
+  @check_is_leaf()
   @heap.collect(edit @roots.slots, Heaps.new_block(@heap.size()))
   @kept_words = @heap.size()
 }
@@ -107,8 +158,13 @@ pub fn Task.collect(edit self) uses Heaps {
 // Collects if the heap has doubled since the last collection, and has at least `min_words`. Call it
 // often, wherever all that you need is held, and collecting costs a constant time for each word
 // that you allocate.
-pub fn Task.collect_if_due(edit self, min_words: Size = default_min_words) uses Heaps {
-  if @heap.size() >= max(min_words, 2 * @kept_words) { @collect() }
+pub fn Task.collect_if_due(edit self, min_words: Size = default_min_words) fails Refusal
+    uses Heaps {
+  if @heap_words() >= max(min_words, 2 * @kept_words) { @collect() }
+}
+
+fn Task.check_is_leaf(self) fails Refusal {
+  if @pending is not none { fail :not_a_leaf }
 }
 
 fn Task.slot_of(self, root: Root) -> Int fails Refusal {
@@ -117,14 +173,19 @@ fn Task.slot_of(self, root: Root) -> Int fails Refusal {
 }
 
 fn Task.check_reach(edit self, object: Ref) fails Refusal {
-  if not @heap.has(object.address) { fail :out_of_reach }
+  if not @heap.has(object.address) { fail @miss() }
+}
+
+// Why an object wasn't found in this task's heap.
+fn Task.miss(self) -> Refusal {
+  if @pending is none { :out_of_reach } else { :not_a_leaf }
 }
 
 fn Task.read(edit self, object: Ref, field: Field) -> Int fails Refusal {
-  @heap.field(object.address, field) else fail :out_of_reach
+  @heap.field(object.address, field) else fail @miss()
 }
 
 fn Task.write(edit self, object: Ref, field: Field, value: Int) fails Refusal {
-  edit word = @heap.field(object.address, field) else fail :out_of_reach
+  edit word = @heap.field(object.address, field) else fail @miss()
   word = value
 }

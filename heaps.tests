@@ -133,3 +133,83 @@ test "a long chain survives collections, which get rarer as it grows" {
   expect collections == 8
   expect task.label(task.walk(task.held(root), List.filled(49_999, 0))) == 0
 }
+
+test "a join hands the children's objects to the parent, at the same addresses" {
+  var parent = Task.new()
+  own = parent.labeled(1)
+  var children = parent.fork(2)
+  var grandchildren = children[1].fork(3)
+  deep = grandchildren[2].labeled(3, grandchildren[2].labeled(4))
+  expect (children[1].depth, grandchildren[2].depth) == (1, 2)
+  children[1].join(edit grandchildren)
+  shallow = children[0].labeled(2)
+  parent.join(edit children)
+
+  expect children.is_empty()
+  expect [own, shallow, deep].map(object => parent.label(object)) == [1, 2, 3]
+  expect parent.heap_words() == 4 * 4
+
+  root = parent.hold(parent.labeled(5, deep))
+  parent.collect()
+  expect parent.heap_words() == 3 * 4
+  expect parent.label(parent.walk(parent.held(root), [0, 0])) == 4
+}
+
+test "a join adds one block for each task that allocated, however many objects it made" {
+  var parent = Task.new()
+  var children = parent.fork(3)
+  for label in 0..each(1, 20_000) {
+    _ = children[0].labeled(label)
+    _ = children[2].labeled(label)
+  }
+
+  parent.join(edit children)
+  expect parent.heap.closed.size == 2
+}
+
+test "a sibling's objects are out of reach" {
+  var parent = Task.new()
+  var children = parent.fork(2)
+  mine = children[0].labeled(1)
+  theirs = children[1].labeled(2)
+  expect children[0].label(theirs) fails :out_of_reach
+  expect children[0].set_link(mine, 0, theirs) fails :out_of_reach
+}
+
+test "a task that has forked can only wait" {
+  var parent = Task.new()
+  own = parent.labeled(1)
+  var children = parent.fork(1)
+  below = children[0].labeled(2)
+  expect parent.allocate() fails :not_a_leaf
+  expect parent.label(own) fails :not_a_leaf
+  expect parent.set_link(own, 0, below) fails :not_a_leaf
+  expect parent.collect() fails :not_a_leaf
+  expect parent.collect_if_due() fails :not_a_leaf
+  expect parent.fork(1) fails :not_a_leaf
+}
+
+test "a join is refused until it has all of the children, and they have joined their own" {
+  var parent = Task.new(), other = Task.new()
+  var children = parent.fork(2), strangers = other.fork(2)
+  expect parent.join(edit strangers) fails :wrong_children
+
+  last = try children.pop()
+  expect parent.join(edit children) fails :wrong_children
+  children.push(last)
+
+  var grandchildren = children[0].fork(1)
+  expect parent.join(edit children) fails :not_a_leaf
+  children[0].join(edit grandchildren)
+
+  expect parent.join(edit children) succeeds
+  expect parent.join(edit children) fails :wrong_children
+}
+
+test "a fork may have no children" {
+  var parent = Task.new()
+  own = parent.labeled(1)
+  var children = parent.fork(0)
+  parent.join(edit children)
+  expect parent.label(own) == 1
+}

@@ -1,5 +1,5 @@
 // Why a call was refused. A call that's refused changes nothing.
-pub type Refusal = out_of_reach | no_such_field | foreign_root
+pub type Refusal = out_of_reach | no_such_field | foreign_root | not_a_leaf | wrong_children
 
 pub Refusal is Shown {
   fn text(self) -> Text {
@@ -7,6 +7,8 @@ pub Refusal is Shown {
       :out_of_reach => "the reference is another task's, or is from before a collection"
       :no_such_field => "the object has no field with that index"
       :foreign_root => "the root is another task's"
+      :not_a_leaf => "the task has forked, and hasn't joined its children yet"
+      :wrong_children => "a join takes exactly the children of the task's fork"
     }
   }
 }

@@ -1,13 +1,45 @@
-// What tasks share. Each method runs under one lock, which the methods that only read can share.
+// What tasks share: the supply of addresses, and the heap of each task that has forked.
+// Each method runs under one lock, which the methods that only read can share.
 // Its methods are all internal. The module is public only because the port `Heaps` is made from it.
 
 pub module
 
 import ./block { Block }
+import ./heap { Heap }
 import ./regions { Regions }
 
-pub port type SharedHeaps { regions: Regions }
+// Where a task's heap is kept from its fork until its join.
+internal type Slot = Int
+
+// A task that has forked.
+type Ancestor { heap: Heap }
+
+pub port type SharedHeaps {
+  regions: Regions,
+  ancestors: List<Ancestor> = [],
+  vacant: List<Slot> = [],
+}
 
 internal fn SharedHeaps.new() -> SharedHeaps { SharedHeaps { regions: Regions.new() } }
 
 internal fn SharedHeaps.new_block(edit self, words: Size) -> Block { @regions.new_block(words) }
+
+// Keeps the heap of a task that forks. Returns its slot, and a first block for each of its
+// children.
+internal fn SharedHeaps.fork(edit self, take heap: Heap, children: Size) -> (Slot, List<Block>) {
+  blocks = List.filled_by(children, _ => @regions.new_block(0))
+  ancestor = Ancestor { heap }
+  if @vacant.pop() is some(slot) {
+    @ancestors[slot] = ancestor
+    return (slot, blocks)
+  }
+
+  @ancestors.push(ancestor)
+  (@ancestors.size - 1, blocks)
+}
+
+// Gives a heap back to its task, whose children have all finished.
+internal fn SharedHeaps.join(edit self, slot: Slot) -> Heap {
+  @vacant.push(slot)
+  replace(edit @ancestors[slot].heap, Heap.empty())
+}
