@@ -5,8 +5,9 @@ pub module
 import ./block { Address, Block, Field, make_header, no_address, object_size }
 import ./heap { Heap }
 import ./refusal
+import ./regions { region_of }
 import ./roots { Roots }
-import ./shared_heaps { SharedHeaps, Slot }
+import ./shared_heaps { Location, SharedHeaps, Slot }
 
 pub type FieldCount = block.FieldCount
 pub type Refusal = refusal.Refusal
@@ -41,6 +42,10 @@ pub unique type Task {
   pub readonly depth: Size,
   parent: Slot?,
 
+  // Which ancestor has each region that this task has reached. That can't change while it lives,
+  // since only a leaf collects.
+  homes: Map<Int, Slot> = Map(),
+
   // While there's a fork, the heap is in the fork's slot, and this one is empty.
   pending: Fork? = none,
   heap: Heap,
@@ -61,7 +66,7 @@ fn start_task(take first: Block, depth: Size, parent: Slot?) -> Task {
 // all to `join`, even after a failure, since this task's heap is shared until then.
 pub fn Task.fork(edit self, count: Size) -> List<Task> fails Refusal uses Heaps {
   @check_is_leaf()
-  (slot, blocks) = Heaps.fork(replace(edit @heap, Heap.empty()), count)
+  (slot, blocks) = Heaps.fork(replace(edit @heap, Heap.empty()), @parent, count)
   @pending = Fork { slot, children: count }
 
   var children = List<Task>()
@@ -106,26 +111,32 @@ pub fn Task.allocate(edit self, links: FieldCount = 0, numbers: FieldCount = 0) 
   Ref { address: @heap.open.allocate(header) }
 }
 
-pub fn Task.number(edit self, object: Ref, index: Int) -> Int fails Refusal {
+pub fn Task.number(edit self, object: Ref, index: Int) -> Int fails Refusal uses Heaps {
   @read(object, :number(index))
 }
 
-pub fn Task.set_number(edit self, object: Ref, index: Int, value: Int) fails Refusal {
-  @write(object, :number(index), value)
+pub fn Task.set_number(edit self, object: Ref, index: Int, value: Int) fails Refusal uses Heaps {
+  if edit @heap.field(object.address, :number(index)) is some(word) {
+    word = value
+  } else {
+    Heaps.set_number(@locate_above(object), index, value)
+  }
 }
 
-pub fn Task.link(edit self, object: Ref, index: Int) -> Ref? fails Refusal {
+pub fn Task.link(edit self, object: Ref, index: Int) -> Ref? fails Refusal uses Heaps {
   address = @read(object, :link(index))
   if address == no_address { none } else { Ref { address } }
 }
 
-pub fn Task.set_link(edit self, object: Ref, index: Int, target: Ref?) fails Refusal {
+pub fn Task.set_link(edit self, object: Ref, index: Int, target: Ref?) fails Refusal uses Heaps {
+  @check_is_leaf()
   if target is some(reached) { @check_reach(reached) }
-  @write(object, :link(index), target?.address else no_address)
+  edit word = @heap.field(object.address, :link(index)) else fail :out_of_reach
+  word = target?.address else no_address
 }
 
 // Keeps an object, and all that it reaches, through this task's collections.
-pub fn Task.hold(edit self, object: Ref) -> Root fails Refusal {
+pub fn Task.hold(edit self, object: Ref) -> Root fails Refusal uses Heaps {
   @check_reach(object)
   Root { task: @id, slot: @roots.add(object.address) }
 }
@@ -136,7 +147,7 @@ pub fn Task.held(self, root: Root) -> Ref fails Refusal {
 }
 
 // Has a root keep a different object.
-pub fn Task.set_held(edit self, root: Root, object: Ref) fails Refusal {
+pub fn Task.set_held(edit self, root: Root, object: Ref) fails Refusal uses Heaps {
   slot = @slot_of(root)
   @check_reach(object)
   @roots.slots[slot] = object.address
@@ -172,20 +183,22 @@ fn Task.slot_of(self, root: Root) -> Int fails Refusal {
   root.slot
 }
 
+// Refuses an object that's neither in this task's heap nor in an ancestor's.
 fn Task.check_reach(edit self, object: Ref) fails Refusal {
-  if not @heap.has(object.address) { fail @miss() }
+  if not @heap.has(object.address) { _ = @locate_above(object) }
 }
 
-// Why an object wasn't found in this task's heap.
-fn Task.miss(self) -> Refusal {
-  if @pending is none { :out_of_reach } else { :not_a_leaf }
+// Finds the ancestor that has an object which isn't in this task's heap.
+fn Task.locate_above(edit self, object: Ref) -> Location fails Refusal {
+  @check_is_leaf()
+  address = object.address
+  if @homes.get(region_of(address)) is some(slot) { return Location { slot, address } }
+
+  slot = Heaps.find(@parent, address) else fail :out_of_reach
+  @homes[region_of(address)] = slot
+  Location { slot, address }
 }
 
 fn Task.read(edit self, object: Ref, field: Field) -> Int fails Refusal {
-  @heap.field(object.address, field) else fail @miss()
-}
-
-fn Task.write(edit self, object: Ref, field: Field, value: Int) fails Refusal {
-  edit word = @heap.field(object.address, field) else fail @miss()
-  word = value
+  @heap.field(object.address, field) else Heaps.read(@locate_above(object), field)
 }

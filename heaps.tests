@@ -213,3 +213,53 @@ test "a fork may have no children" {
   parent.join(edit children)
   expect parent.label(own) == 1
 }
+
+test "a task reads its ancestors' objects, and its siblings see the numbers that it stores there" {
+  var top = Task.new()
+  curve = top.labeled(1, top.labeled(2))
+  var children = top.fork(2)
+  var grandchildren = children[0].fork(1)
+  edit leaf = grandchildren[0]
+  expect leaf.label(leaf.walk(curve, [0])) == 2
+  expect leaf.number(curve, 1) fails :no_such_field
+  expect leaf.set_number(curve, 1, 0) fails :no_such_field
+
+  leaf.set_number(curve, 0, 10)
+  expect children[1].label(curve) == 10
+}
+
+test "an uncle's objects are out of reach, even once he has forked" {
+  var top = Task.new()
+  var children = top.fork(2)
+  uncles = children[1].labeled(1)
+  _ = children[1].fork(1)
+  var grandchildren = children[0].fork(1)
+  edit leaf = grandchildren[0]
+  expect leaf.label(uncles) fails :out_of_reach
+  expect leaf.set_link(leaf.labeled(2), 0, uncles) fails :out_of_reach
+}
+
+test "a Ref from before the parent's collection is refused in a child" {
+  var top = Task.new()
+  stale = top.labeled(1)
+  _ = top.hold(stale)
+  top.collect()
+  var children = top.fork(1)
+  expect children[0].label(stale) fails :out_of_reach
+}
+
+test "a leaf's collection leaves its ancestors' and siblings' objects where they are" {
+  var top = Task.new()
+  curve = top.labeled(1)
+  unheld = top.labeled(2)
+  var children = top.fork(2)
+  siblings = children[1].labeled(3, curve)
+
+  edit leaf = children[0]
+  trade = leaf.hold(leaf.labeled(4, curve))
+  held_above = leaf.hold(curve)
+  leaf.collect()
+  expect leaf.heap_words() == 4
+  expect leaf.walk(leaf.held(trade), [0]) == curve and leaf.held(held_above) == curve
+  expect leaf.label(unheld) == 2 and children[1].label(siblings) == 3
+}

@@ -4,15 +4,19 @@
 
 pub module
 
-import ./block { Block }
+import ./block { Address, Block, Field }
 import ./heap { Heap }
+import ./refusal { Refusal }
 import ./regions { Regions }
 
 // Where a task's heap is kept from its fork until its join.
 internal type Slot = Int
 
 // A task that has forked.
-type Ancestor { heap: Heap }
+type Ancestor { heap: Heap, parent: Slot? }
+
+// An address, and the ancestor whose heap has it.
+internal data Location { slot: Slot, address: Address }
 
 pub port type SharedHeaps {
   regions: Regions,
@@ -26,9 +30,14 @@ internal fn SharedHeaps.new_block(edit self, words: Size) -> Block { @regions.ne
 
 // Keeps the heap of a task that forks. Returns its slot, and a first block for each of its
 // children.
-internal fn SharedHeaps.fork(edit self, take heap: Heap, children: Size) -> (Slot, List<Block>) {
+internal fn SharedHeaps.fork(
+  edit self,
+  take heap: Heap,
+  parent: Slot?,
+  children: Size,
+) -> (Slot, List<Block>) {
   blocks = List.filled_by(children, _ => @regions.new_block(0))
-  ancestor = Ancestor { heap }
+  ancestor = Ancestor { heap, parent }
   if @vacant.pop() is some(slot) {
     @ancestors[slot] = ancestor
     return (slot, blocks)
@@ -42,4 +51,25 @@ internal fn SharedHeaps.fork(edit self, take heap: Heap, children: Size) -> (Slo
 internal fn SharedHeaps.join(edit self, slot: Slot) -> Heap {
   @vacant.push(slot)
   replace(edit @ancestors[slot].heap, Heap.empty())
+}
+
+// Looks for an address in one ancestor's heap, and then in those above it.
+internal fn SharedHeaps.find(self, lowest: Slot?, address: Address) -> Slot? {
+  var slot = try lowest
+  while not @ancestors[slot].heap.has(address) { slot = try @ancestors[slot].parent }
+  slot
+}
+
+internal fn SharedHeaps.read(self, object: Location, field: Field) -> Int fails Refusal {
+  @field(object, field)
+}
+
+internal fn SharedHeaps.set_number(edit self, object: Location, index: Int, value: Int)
+    fails Refusal {
+  @field(object, :number(index)) = value
+}
+
+fn SharedHeaps.field(self, object: Location, field: Field) -> edit Int fails Refusal {
+  @ancestors[object.slot].heap.field(object.address, field)
+    else panic("an ancestor keeps its blocks until its join")
 }
