@@ -27,11 +27,25 @@ fn Heap.block(self, address: Address) -> edit Block? {
 
 internal fn Heap.has(self, address: Address) -> Bool { @block(address) is not none }
 
-// Finds the word that holds a field, or misses if the object isn't in this heap.
+// Follows an object's forwarding addresses, until one is where it lives or is outside this heap.
+internal fn Heap.resolve(self, address: Address) -> Address {
+  var at = address
+  while @block(at) is some(block) and block.word(at) < 0 { at = -block.word(at) }
+  at
+}
+
+// Finds the word that holds a field, or misses if the object doesn't live in this heap.
 internal fn Heap.field(self, address: Address, field: Field) -> edit Int? fails Refusal {
-  edit block = try @block(address)
-  offset = field.offset(block.word(address)) else fail :no_such_field
-  block.word(address + offset)
+  var at = address
+  loop {
+    edit block = try @block(at)
+    header = block.word(at)
+    if header >= 0 {
+      return block.word(at + (field.offset(header) else fail :no_such_field))
+    }
+
+    at = -header
+  }
 }
 
 // Closes the open block, and allocates in `next` from now on.
@@ -67,25 +81,55 @@ internal fn Heap.collect(edit self, edit roots: [Address], take to: Block) uses 
   require to.words.is_empty(), to.room() >= @size()
 
   for edit root in roots { root = @evacuate(root, edit to) }
-  @evacuate_reachable(edit to)
+  @evacuate_reachable(edit to, 0, _ => {})
   self = Heap.new(to)
 }
 
-// Moves an object out of this heap, unless that's been done, and returns its address now.
-fn Heap.evacuate(edit self, address: Address, edit to: Block) -> Address {
-  edit block = @block(address) else return address
-  header = block.word(address)
-  if header >= 0 { block.move_object(address, edit to) } else { -header }
+// An object that's on its way to an ancestor's block, with all that it reaches.
+internal data Lift {
+  object: Address,
+  to: Block,
+
+  // The positions in `to` of copied links that may point into a heap below the ancestor's.
+  unsettled: List<Int> = [],
 }
 
-// Evacuates all that the objects in `to` reach. This is Cheney's algorithm: the objects that it
-// moves are their own queue, so it needs no stack, however long a chain of them is.
-fn Heap.evacuate_reachable(edit self, edit to: Block) {
-  var object = 0
+// Moves this heap's part of a lift. Links only point upward, so if each heap does this once, from
+// the leaf up, none of them is left with a part.
+internal fn Heap.give_up(edit self, edit lift: Lift) uses nothing {
+  first_new = lift.to.words.size
+  lift.object = @evacuate(lift.object, edit lift.to)
+  for at in lift.unsettled {
+    lift.to.words[at] = @evacuate(lift.to.words[at], edit lift.to)
+  }
+
+  lift.unsettled.retain(at => not lift.to.has(lift.to.words[at]))
+  @evacuate_reachable(edit lift.to, first_new, at => lift.unsettled.push(at))
+}
+
+// Moves an object out of this heap if it lives here, and returns the address to use from now on.
+fn Heap.evacuate(edit self, address: Address, edit to: Block) -> Address {
+  var at = address
+  loop {
+    edit block = @block(at) else return at
+    header = block.word(at)
+    if header >= 0 { return block.move_object(at, edit to) }
+    at = -header
+  }
+}
+
+// Evacuates all that the objects in `to` reach, from position `first` on, and reports the position
+// of each link that still points elsewhere. This is Cheney's algorithm: the objects that it moves
+// are their own queue, so it needs no stack, however long a chain of them is.
+fn Heap.evacuate_reachable(edit self, edit to: Block, first: Int, points_elsewhere: fn(Int)) {
+  var object = first
   while object < to.words.size {
     header = to.words[object]
     for at in object + 1..object + 1 + link_count(header) {
-      if to.words[at] != no_address { to.words[at] = @evacuate(to.words[at], edit to) }
+      if to.words[at] == no_address { continue }
+      target = @evacuate(to.words[at], edit to)
+      to.words[at] = target
+      if not to.has(target) { points_elsewhere(at) }
     }
 
     object += object_size(header)

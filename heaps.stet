@@ -128,11 +128,37 @@ pub fn Task.link(edit self, object: Ref, index: Int) -> Ref? fails Refusal uses 
   if address == no_address { none } else { Ref { address } }
 }
 
+// If `object` is in an ancestor's heap, this first lifts the target and everything that it reaches
+// into that heap, apart from what's already as high. Their Refs and roots stay good.
 pub fn Task.set_link(edit self, object: Ref, index: Int, target: Ref?) fails Refusal uses Heaps {
-  @check_is_leaf()
   if target is some(reached) { @check_reach(reached) }
-  edit word = @heap.field(object.address, :link(index)) else fail :out_of_reach
-  word = target?.address else no_address
+  address = target?.address else no_address
+  if edit @heap.field(object.address, :link(index)) is some(word) {
+    word = address
+  } else {
+    holder = @locate_above(object)
+    parent = @parent else panic("a task that has an ancestor has a parent")
+    Heaps.set_link(edit @heap, parent, holder, index, address)
+  }
+}
+
+// Whether two Refs are to one object. A Ref from before a lift differs from one that's read
+// afterward, which is why Refs don't have `==`.
+pub fn Task.is_same(edit self, a: Ref, b: Ref) -> Bool fails Refusal uses Heaps {
+  match (@lives_here(a), @lives_here(b)) {
+    (true, true) => @heap.resolve(a.address) == @heap.resolve(b.address)
+    (false, false) => Heaps.is_same(@locate_above(a), @locate_above(b))
+    else => {
+      @check_reach(a)
+      @check_reach(b)
+      false
+    }
+  }
+}
+
+// The depth of the task whose heap an object lives in.
+pub fn Task.depth_of(edit self, object: Ref) -> Size fails Refusal uses Heaps {
+  if @lives_here(object) { @depth } else { Heaps.depth_of(@locate_above(object)) }
 }
 
 // Keeps an object, and all that it reaches, through this task's collections.
@@ -188,10 +214,12 @@ fn Task.check_reach(edit self, object: Ref) fails Refusal {
   if not @heap.has(object.address) { _ = @locate_above(object) }
 }
 
-// Finds the ancestor that has an object which isn't in this task's heap.
+fn Task.lives_here(self, object: Ref) -> Bool { @heap.has(@heap.resolve(object.address)) }
+
+// Finds the ancestor that has an object which doesn't live in this task's heap.
 fn Task.locate_above(edit self, object: Ref) -> Location fails Refusal {
   @check_is_leaf()
-  address = object.address
+  address = @heap.resolve(object.address)
   if @homes.get(region_of(address)) is some(slot) { return Location { slot, address } }
 
   slot = Heaps.find(@parent, address) else fail :out_of_reach

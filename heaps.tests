@@ -56,7 +56,7 @@ test "another tree's objects are out of reach" {
 test "a task goes on allocating when its block runs out of addresses" {
   var task = Task.new()
   start = task.heap.open.start
-  task.heap.open = block.Block.new(start, start + 5)
+  task.heap.open = Block.new(start, start + 5)
   first = task.labeled(1)
   second = task.labeled(2, first)
   expect task.heap.open.start != start
@@ -262,4 +262,89 @@ test "a leaf's collection leaves its ancestors' and siblings' objects where they
   expect leaf.heap_words() == 4
   expect leaf.walk(leaf.held(trade), [0]) == curve and leaf.held(held_above) == curve
   expect leaf.label(unheld) == 2 and children[1].label(siblings) == 3
+}
+
+test "a store in an ancestor lifts what it reaches, and only as far as that ancestor" {
+  var top = Task.new()
+  curve = top.labeled(0)
+  var desks = top.fork(1)
+  book = desks[0].labeled(1)
+  var teams = desks[0].fork(1)
+  hedge = teams[0].labeled(2, curve)
+  bystander = teams[0].labeled(9)
+  var leaves = teams[0].fork(1)
+  edit leaf = leaves[0]
+  trade = leaf.labeled(3, hedge)
+  note = leaf.labeled(9, trade)
+
+  leaf.set_link(book, 0, trade)
+  expect [trade, hedge, curve, bystander, note].map(object => leaf.depth_of(object))
+    == [1, 1, 0, 2, 3]
+  expect leaf.label(leaf.walk(book, [0, 0, 0])) == 0
+
+  leaf.set_link(curve, 0, hedge)
+  expect [trade, hedge, book].map(object => leaf.depth_of(object)) == [1, 0, 1]
+}
+
+test "a lifted object keeps one identity, through more lifts, joins and collections" {
+  var top = Task.new()
+  ledger = top.labeled(0)
+  var desks = top.fork(2)
+  book = desks[0].labeled(1)
+  var leaves = desks[0].fork(2)
+  trade = leaves[0].labeled(2)
+  leaves[0].set_link(trade, 0, trade)
+  leaves[0].set_link(book, 0, trade)
+
+  // A sibling lifts it again, and then an uncle writes to it.
+  from_book = leaves[1].walk(book, [0])
+  leaves[1].set_link(ledger, 0, from_book)
+  desks[1].set_number(desks[1].walk(ledger, [0, 0]), 0, 20)
+  expect leaves[0].label(trade) == 20 and leaves[1].label(from_book) == 20
+  expect leaves[0].is_same(trade, from_book) and not leaves[0].is_same(trade, book)
+
+  desks[0].join(edit leaves)
+  top.join(edit desks)
+  first = top.hold(trade)
+  second = top.hold(top.walk(ledger, [0]))
+  top.collect()
+  expect top.is_same(top.held(first), top.held(second)) and top.heap_words() == 4
+}
+
+test "a store in an object that has been lifted lifts to where it is now" {
+  var top = Task.new()
+  ledger = top.labeled(0)
+  var leaves = top.fork(1)
+  edit leaf = leaves[0]
+  trade = leaf.labeled(1)
+  leaf.set_link(ledger, 0, trade)
+  fee = leaf.labeled(2)
+  leaf.set_link(trade, 0, fee)
+  expect leaf.depth_of(fee) == 0
+
+  // The ancestor's link is all that keeps them now.
+  leaf.collect()
+  expect leaf.heap_words() == 0 and leaf.label(leaf.walk(ledger, [0, 0])) == 2
+}
+
+test "a store that's refused lifts nothing" {
+  var top = Task.new()
+  ledger = top.labeled(0)
+  var leaves = top.fork(2)
+  trade = leaves[0].labeled(1)
+  expect leaves[0].set_link(ledger, 2, trade) fails :no_such_field
+  expect leaves[1].set_link(ledger, 0, trade) fails :out_of_reach
+  expect leaves[1].is_same(trade, leaves[1].labeled(2)) fails :out_of_reach
+  expect leaves[0].depth_of(trade) == 1 and leaves[0].link(ledger, 0) is none
+}
+
+test "a lift gets a new block if the ancestor's is short of addresses" {
+  var top = Task.new()
+  start = top.heap.open.start
+  top.heap.open = Block.new(start, start + 9)
+  ledger = top.labeled(0)
+  var leaves = top.fork(1)
+  leaves[0].set_link(ledger, 0, leaves[0].labeled(1, leaves[0].labeled(2)))
+  top.join(edit leaves)
+  expect top.heap.open.start != start and top.label(top.walk(ledger, [0, 0])) == 2
 }

@@ -5,7 +5,7 @@
 pub module
 
 import ./block { Address, Block, Field }
-import ./heap { Heap }
+import ./heap { Heap, Lift }
 import ./refusal { Refusal }
 import ./regions { Regions }
 
@@ -13,7 +13,7 @@ import ./regions { Regions }
 internal type Slot = Int
 
 // A task that has forked.
-type Ancestor { heap: Heap, parent: Slot? }
+type Ancestor { heap: Heap, parent: Slot?, depth: Size }
 
 // An address, and the ancestor whose heap has it.
 internal data Location { slot: Slot, address: Address }
@@ -37,7 +37,8 @@ internal fn SharedHeaps.fork(
   children: Size,
 ) -> (Slot, List<Block>) {
   blocks = List.filled_by(children, _ => @regions.new_block(0))
-  ancestor = Ancestor { heap, parent }
+  depth = if parent is some(above) { @ancestors[above].depth + 1 } else { 0 }
+  ancestor = Ancestor { heap, parent, depth }
   if @vacant.pop() is some(slot) {
     @ancestors[slot] = ancestor
     return (slot, blocks)
@@ -61,15 +62,85 @@ internal fn SharedHeaps.find(self, lowest: Slot?, address: Address) -> Slot? {
 }
 
 internal fn SharedHeaps.read(self, object: Location, field: Field) -> Int fails Refusal {
-  @field(object, field)
+  @field(@resolve(object), field)
 }
 
 internal fn SharedHeaps.set_number(edit self, object: Location, index: Int, value: Int)
     fails Refusal {
-  @field(object, :number(index)) = value
+  @field(@resolve(object), :number(index)) = value
+}
+
+// Stores a link in an ancestor's object for a leaf, whose heap and parent are given. The lift and
+// the store are one step, so no other task sees an object half moved.
+internal fn SharedHeaps.set_link(
+  edit self,
+  edit leaf: Heap,
+  parent: Slot,
+  object: Location,
+  index: Int,
+  target: Address,
+) fails Refusal {
+  holder = @resolve(object)
+  _ = @field(holder, :link(index))  // A bad index is refused before anything is lifted.
+  lifted = @lift(edit leaf, parent, holder.slot, target)
+  @field(holder, :link(index)) = lifted
+}
+
+internal fn SharedHeaps.is_same(self, a: Location, b: Location) -> Bool {
+  @resolve(a) == @resolve(b)
+}
+
+internal fn SharedHeaps.depth_of(self, object: Location) -> Size {
+  @ancestors[@resolve(object).slot].depth
+}
+
+// Moves whatever an object reaches in the heaps below `destination` into that one, and returns the
+// object's address. What's already that high stays where it is.
+fn SharedHeaps.lift(
+  edit self,
+  edit leaf: Heap,
+  parent: Slot,
+  destination: Slot,
+  object: Address,
+) -> Address {
+  // A lift can't change blocks midway, so it starts with addresses for all that could move. Twice
+  // that many leaves room for the lifts that follow.
+  var most = leaf.size(), slot = parent
+  while slot != destination {
+    most += @ancestors[slot].heap.size()
+    slot = @above(slot)
+  }
+
+  edit heap = @ancestors[destination].heap
+  if heap.open.room() < most { heap.reopen(@regions.new_block(2 * most)) }
+  var lift = Lift { object, to: replace(edit heap.open, Block.empty()) }
+
+  leaf.give_up(edit lift)
+  slot = parent
+  while slot != destination {
+    @ancestors[slot].heap.give_up(edit lift)
+    slot = @above(slot)
+  }
+
+  @ancestors[destination].heap.open = take lift.to
+  lift.object
+}
+
+fn SharedHeaps.above(self, slot: Slot) -> Slot {
+  @ancestors[slot].parent else panic("a lift ends at one of the leaf's ancestors")
+}
+
+// Finds where an object lives now, since any task below may have lifted it.
+fn SharedHeaps.resolve(self, object: Location) -> Location {
+  var slot = object.slot, address = object.address
+  loop {
+    moved = @ancestors[slot].heap.resolve(address)
+    if moved == address { return Location { slot, address } }
+    slot = @find(slot, moved) else panic("an object only moves upward")
+    address = moved
+  }
 }
 
 fn SharedHeaps.field(self, object: Location, field: Field) -> edit Int fails Refusal {
-  @ancestors[object.slot].heap.field(object.address, field)
-    else panic("an ancestor keeps its blocks until its join")
+  @ancestors[object.slot].heap.field(object.address, field) else panic("the object was resolved")
 }
