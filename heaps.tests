@@ -18,6 +18,13 @@ fn Task.walk(edit self, start: Ref, path: [Int]) -> Ref {
   object
 }
 
+// Whether a link points into a task's heap or an ancestor's.
+// It judges the address that's stored in a link, and not where forwarding would lead from there.
+pub fn is_in_or_above(task: Task, link: Ref) -> Bool {
+  lowest = if task.pending is some(fork) { some(fork.slot) } else { task.parent }
+  task.heap.has(link.address) or Heaps.find(lowest, link.address) is not none
+}
+
 test "a new object is empty, and keeps what's stored in it" {
   var task = Task.new()
   trade = task.allocate(links: 1, numbers: 2)

@@ -1,0 +1,204 @@
+// Runs random jobs on the package and on the model, with the leaves taking turns in any order.
+import random
+import ./heaps { Heaps, Ref, Root, Task }
+import ./model { Model }
+
+with Heaps = heaps.new()
+
+const max_tasks = 9
+
+// A Ref that a task was given, which its descendants may use too. `object` is the model's.
+data Known { ref: Ref, object: Int, task: Int, is_from_allocate: Bool }
+
+type Held { root: Root, object: Int, task: Int }
+
+type Job {
+  rng: random.Rng,
+  model: Model = Model {},
+  tasks: Map<Int, Task> = Map(),
+  known: List<Known> = [],
+  held: List<Held> = [],
+
+  // Refs that a collection has ended.
+  stale: List<Ref> = [],
+}
+
+test "a random job agrees with the model" (seed: u32) {
+  var job = Job { rng: random.new(seed) }
+  job.tasks[0] = Task.new()
+  for step in 1..=300 {
+    job.step(try job.rng.choice(job.leaves()))
+    if step % 30 == 0 {
+      for leaf in job.leaves() { job.check(leaf) }
+    }
+  }
+}
+
+fn Job.children(self, task: Int) -> List<Int> {
+  @tasks.keys().filter(other => @model.parents[other] == task)
+}
+
+fn Job.leaves(self) -> List<Int> { @tasks.keys().filter(task => @children(task).is_empty()) }
+
+// Picks a Ref that a leaf may use. Half are its own, or the few of those would seldom be picked.
+fn Job.pick(edit self, leaf: Int) -> Known? {
+  usable = if @rng.below(2) == 0 {
+    @known.filter(known => known.task == leaf)
+  } else {
+    @known.filter(known => @model.sees(leaf, known.task))
+  }
+
+  try @rng.choice(usable)
+}
+
+fn Job.step(edit self, leaf: Int) {
+  match @rng.below(40) {
+    0..=9 => @allocate(leaf)
+    10..=23 => @set_link(leaf)
+    24..=26 => @read_link(leaf)
+    27..=28 => @set_number(leaf)
+    29..=31 => @hold(leaf)
+    32 => @release(leaf)
+    33..=34 => @collect(leaf)
+    35..=37 => @fork(leaf)
+    else => @join_parent(leaf)
+  }
+}
+
+// An object's first number is its position in the model, so that a wrong link shows.
+fn Job.allocate(edit self, leaf: Int) {
+  links = @rng.below(4)
+  numbers = 1 + @rng.below(2)
+  ref = @tasks[leaf].allocate(links, numbers)
+  object = @model.allocate(leaf, links, numbers)
+  @tasks[leaf].set_number(ref, 0, object)
+  @model.objects[object].numbers[0] = object
+  @known.push(Known { ref, object, task: leaf, is_from_allocate: true })
+}
+
+fn Job.set_number(edit self, leaf: Int) {
+  known = @pick(leaf) else return
+  if @model.objects[known.object].numbers.size < 2 { return }
+  value = @rng.below(2000) - 1000
+  @tasks[leaf].set_number(known.ref, 1, value)
+  @model.objects[known.object].numbers[1] = value
+}
+
+fn Job.pick_link(edit self, known: Known) -> Int? {
+  count = @model.objects[known.object].links.size
+  if count > 0 { @rng.below(count) } else { none }
+}
+
+fn Job.set_link(edit self, leaf: Int) {
+  holder = @pick(leaf) else return
+  index = @pick_link(holder) else return
+  target = @pick(leaf)
+  @tasks[leaf].set_link(holder.ref, index, target?.ref)
+  @model.set_link(holder.object, index, target?.object)
+}
+
+fn Job.read_link(edit self, leaf: Int) {
+  holder = @pick(leaf) else return
+  index = @pick_link(holder) else return
+  object = @model.objects[holder.object].links[index] else return
+  ref = @tasks[leaf].link(holder.ref, index) else panic("the model has a link here")
+  @known.push(Known { ref, object, task: leaf, is_from_allocate: false })
+}
+
+fn Job.hold(edit self, leaf: Int) {
+  known = @pick(leaf) else return
+  @held.push(Held { root: @tasks[leaf].hold(known.ref), object: known.object, task: leaf })
+}
+
+fn Job.release(edit self, leaf: Int) {
+  held = @held.remove(@held.find_where(held => held.task == leaf) else return)
+  @tasks[leaf].release(take held.root)
+}
+
+fn Job.collect(edit self, leaf: Int) {
+  @tasks[leaf].collect()
+  @model.collect(leaf, @held.filter_map(held => if held.task == leaf { held.object } else { none }))
+  expect @tasks[leaf].heap_words() == @model.words(leaf)
+
+  for known in @known {
+    if known.task == leaf and known.is_from_allocate { @stale.push(known.ref) }
+  }
+
+  @known.retain(known => known.task != leaf)
+  for held in @held {
+    if held.task != leaf { continue }
+    ref = @tasks[leaf].held(held.root)
+    @known.push(Known { ref, object: held.object, task: leaf, is_from_allocate: false })
+  }
+}
+
+fn Job.fork(edit self, leaf: Int) {
+  count = 1 + @rng.below(3)
+  if @tasks.size + count > max_tasks { return }
+  children = @tasks[leaf].fork(count)
+  for child in take children { _ = @tasks.put(@model.add_child(leaf), child) }
+}
+
+fn Job.join_parent(edit self, leaf: Int) {
+  parent = @model.parents[leaf] else return
+  ids = @children(parent)
+  if ids.any(id => not @children(id).is_empty()) { return }
+
+  var children = ids.filter_map(id => @tasks.swap_remove(id))
+  @tasks[parent].join(edit children)
+  @model.join(parent)
+  @held.retain(held => not ids.has(held.task))
+  for edit known in @known {
+    if ids.has(known.task) { known.task = parent }
+  }
+}
+
+// Compares all that a leaf can reach with the model, and tries the Refs that it has no right to.
+fn Job.check(edit self, leaf: Int) {
+  for ref in @stale { expect @tasks[leaf].number(ref, 0) fails :out_of_reach }
+
+  var waiting = List<(Ref, Int)>()
+  for known in @known {
+    if @model.sees(leaf, known.task) {
+      waiting.push((known.ref, known.object))
+    } else if known.is_from_allocate {
+      expect @tasks[leaf].number(known.ref, 0) fails :out_of_reach
+    }
+  }
+
+  var first_refs = Map<Int, Ref>(), previous: (Ref, Int)? = none
+  while waiting.pop() is some((ref, id)) {
+    if previous is some((other_ref, other_id)) {
+      expect @tasks[leaf].is_same(ref, other_ref) == (id == other_id)
+    }
+
+    previous = (ref, id)
+    if first_refs.get(id) is some(first) {
+      expect @tasks[leaf].is_same(ref, first)
+      continue
+    }
+
+    first_refs[id] = ref
+    waiting.append(@check_object(leaf, ref, id))
+  }
+}
+
+// Compares one object with the model's, and returns those that it links to.
+fn Job.check_object(edit self, leaf: Int, ref: Ref, id: Int) -> List<(Ref, Int)> {
+  object = @model.objects[id]
+  expect not object.is_freed
+  expect @tasks[leaf].depth_of(ref) == @model.depth(object.owner)
+  for index, number in object.numbers { expect @tasks[leaf].number(ref, index) == number }
+
+  var targets = List<(Ref, Int)>()
+  for index, link in object.links {
+    found = @tasks[leaf].link(ref, index)
+    expect (found is none) == (link is none)
+    if found is some(target) and link is some(target_id) {
+      expect heaps.is_in_or_above(@tasks[object.owner], target)
+      targets.push((target, target_id))
+    }
+  }
+
+  targets
+}
