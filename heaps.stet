@@ -2,6 +2,8 @@
 
 pub module
 
+part threads
+
 import ./block { Address, Block, Field, make_header, no_address, object_size }
 import ./heap { Heap }
 import ./refusal
@@ -28,7 +30,7 @@ pub type Ref { address: Address }
 pub unique type Root { task: TaskId, slot: Int }
 
 // The address of a task's first block, which no other task has had.
-type TaskId = distinct Int
+internal type TaskId = distinct Int
 
 // A fork that hasn't been joined yet.
 type Fork { slot: Slot, children: Size }
@@ -90,6 +92,23 @@ pub fn Task.join(edit self, edit children: List<Task>) fails Refusal uses Heaps 
   @pending = none
   for edit child in children { @heap.absorb(replace(edit child.heap, Heap.empty())) }
   children.clear()
+}
+
+// Forks, calls `work` with each child's number and the child in turn, and joins, even if `work`
+// fails. To run the children on several threads, use `fork`, `lend` and `join`.
+pub fn Task.fork_join<R: Owned, E>(
+  edit self,
+  count: Size,
+  work: fn(Int, edit Task) -> R fails E,
+) -> List<R> fails Refusal | E uses Heaps {
+  var children = @fork(count)
+  results = List.filled_by(count, number => work(number, edit children[number])) catch problem {
+    @join(edit children)
+    fail problem
+  }
+
+  @join(edit children)
+  results
 }
 
 // The number of 8-byte words in this task's heap, including its garbage. An object takes one for

@@ -355,3 +355,18 @@ test "a lift gets a new block if the ancestor's is short of addresses" {
   top.join(edit leaves)
   expect top.heap.open.start != start and top.label(top.walk(ledger, [0, 0])) == 2
 }
+
+data Unpriced { child: Int }
+
+test "fork_join returns the children's objects, and joins after a failure too" {
+  var top = Task.new()
+  made = top.fork_join(3, (number, edit child) => child.labeled(number))
+  expect made.map(object => top.label(object)) == [0, 1, 2]
+
+  expect top.fork_join(3, (number, edit child) => {
+    child.set_link(made[number], 0, child.labeled(7))
+    if number == 1 { fail Unpriced { child: number } }
+  }) fails Unpriced { child: 1 }
+
+  expect top.label(top.walk(made[1], [0])) == 7 and top.link(made[2], 0) is none
+}

@@ -1,5 +1,11 @@
 // Why a call was refused. A call that's refused changes nothing.
-pub type Refusal = out_of_reach | no_such_field | foreign_root | not_a_leaf | wrong_children
+pub type Refusal =
+  | out_of_reach
+  | no_such_field
+  | foreign_root
+  | not_a_leaf
+  | wrong_children
+  | not_available
 
 pub Refusal is Shown {
   fn text(self) -> Text {
@@ -9,6 +15,7 @@ pub Refusal is Shown {
       :foreign_root => "the root is another task's"
       :not_a_leaf => "the task has forked, and hasn't joined its children yet"
       :wrong_children => "a join takes exactly the children of the task's fork"
+      :not_available => "the task is already running, or is no longer lent"
     }
   }
 }

@@ -1,4 +1,5 @@
-// What tasks share: the supply of addresses, and the heap of each task that has forked.
+// What tasks share: the supply of addresses, the heap of each task that has forked, and the tasks
+// that are waiting for a thread.
 // Each method runs under one lock, which the methods that only read can share.
 // Its methods are all internal. The module is public only because the port `Heaps` is made from it.
 
@@ -6,6 +7,7 @@ pub module
 
 import ./block { Address, Block, Field }
 import ./heap { Heap, Lift }
+import ./heaps { Task, TaskId }
 import ./refusal { Refusal }
 import ./regions { Regions }
 
@@ -22,6 +24,7 @@ pub port type SharedHeaps {
   regions: Regions,
   ancestors: List<Ancestor> = [],
   vacant: List<Slot> = [],
+  lent: Map<TaskId, Task> = Map(),
 }
 
 internal fn SharedHeaps.new() -> SharedHeaps { SharedHeaps { regions: Regions.new() } }
@@ -53,6 +56,10 @@ internal fn SharedHeaps.join(edit self, slot: Slot) -> Heap {
   @vacant.push(slot)
   replace(edit @ancestors[slot].heap, Heap.empty())
 }
+
+internal fn SharedHeaps.put_lent(edit self, id: TaskId, take task: Task) { @lent[id] = task }
+
+internal fn SharedHeaps.take_lent(edit self, id: TaskId) -> Task? { @lent.swap_remove(id) }
 
 // Looks for an address in one ancestor's heap, and then in those above it.
 internal fn SharedHeaps.find(self, lowest: Slot?, address: Address) -> Slot? {

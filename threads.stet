@@ -1,0 +1,46 @@
+// Gets tasks to other threads and back. A package may not start threads, so the program does, and
+// `cores.map` and its like only hand out values that can be copied, which a Task isn't.
+part of heaps
+
+// Stands for a task that has been lent. `position` is where the task was in its list.
+pub type Ticket { id: TaskId, pub readonly position: Size }
+
+// Calls `body` with a ticket for each of the tasks, which may be from different forks. They're back
+// in the list when this ends, even if `body` fails.
+//
+//     totals = heaps.lend(edit desks, tickets => cores.map(tickets, ticket => ticket.run(price)))
+pub fn lend<R: Owned, E>(edit tasks: List<Task>, body: fn([Ticket]) -> R fails E) -> R fails E
+    uses Heaps {
+  var tickets = List<Ticket>()
+  for position, task in take tasks.take() {
+    tickets.push(Ticket { id: task.id, position })
+    Heaps.put_lent(task.id, task)
+  }
+
+  result = body(tickets) catch problem {
+    tasks = take_back(tickets)
+    fail problem
+  }
+
+  tasks = take_back(tickets)
+  result
+}
+
+// Calls `work` with the task, on this thread. It's refused while another call has the task.
+pub fn Ticket.run<R: Owned, E>(self, work: fn(edit Task) -> R fails E) -> R fails Refusal | E
+    uses Heaps {
+  var task = Heaps.take_lent(@id) else fail Refusal.not_available
+  result = work(edit task) catch problem {
+    Heaps.put_lent(@id, task)
+    fail problem
+  }
+
+  Heaps.put_lent(@id, task)
+  result
+}
+
+fn take_back(tickets: [Ticket]) -> List<Task> {
+  tickets.map(
+    ticket => Heaps.take_lent(ticket.id) else panic("a ticket's run has to end before `lend` does")
+  )
+}

@@ -1,0 +1,67 @@
+import cores
+
+with Heaps = new()
+
+test "lent tasks come back in order, with what they made, even after a failure" {
+  var top = Task.new()
+  var children = top.fork(3)
+  ids = children.map(child => child.id)
+  made = lend(edit children, tickets => {
+    cores.map(tickets, ticket => ticket.run(child => child.labeled(ticket.position)))
+  })
+
+  expect lend(edit children, tickets => {
+    cores.map(tickets, ticket => ticket.run(child => child.label(made[0])))
+  }) fails :out_of_reach
+
+  expect children.map(child => child.id) == ids
+  top.join(edit children)
+  expect made.map(object => top.label(object)) == [0, 1, 2]
+}
+
+test "a ticket is refused while its task runs, and once it has been taken back" {
+  var top = Task.new()
+  var children = top.fork(1)
+  kept = lend(edit children, tickets => {
+    expect tickets[0].run(_ => tickets[0].run(_ => {})) fails :not_available
+    tickets[0]
+  })
+
+  expect kept.run(_ => {}) fails :not_available
+}
+
+test "siblings that race to lift one object, while they write to it and collect, agree on it" {
+  simulate(only: [], () => {
+    var top = Task.new()
+    ledger = top.allocate(links: 3)
+    var desks = top.fork(1)
+    book = desks[0].allocate(links: 3, numbers: 3)
+    var leaves = desks[0].fork(3)
+
+    lend(edit leaves, tickets => {
+      _ = cores.map(tickets, ticket => ticket.run(leaf => {
+        own = ticket.position
+        trade = leaf.hold(leaf.labeled(own, book))
+        leaf.set_number(book, own, 1)
+        leaf.set_link(book, own, leaf.held(trade))
+        leaf.collect()
+        leaf.set_link(ledger, own, book)
+        leaf.set_number(book, own, leaf.number(book, own) + 1)
+        expect leaf.is_same(leaf.walk(ledger, [own, own]), leaf.held(trade))
+      }))
+    })
+
+    desks[0].join(edit leaves)
+    for own in 0..3 {
+      trade = desks[0].walk(ledger, [own, own])
+      expect desks[0].number(book, own) == 2
+      expect desks[0].label(trade) == own and desks[0].depth_of(trade) == 0
+      expect desks[0].is_same(desks[0].walk(trade, [0]), book)
+    }
+
+    top.join(edit desks)
+    _ = top.hold(ledger)
+    top.collect()
+    expect top.heap_words() == 4 + 7 + 3 * 4
+  })
+}
