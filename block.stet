@@ -9,6 +9,9 @@ internal type Address = Int
 
 internal const no_address = 0
 
+// For an object this small, a loop is faster than a call that fills memory.
+const max_small_fields = 8
+
 // How many links or numbers an object has. A header has 31 bits for each count.
 pub type FieldCount = Int where 0 <= it < 1 << 31
 
@@ -30,7 +33,7 @@ internal fn number_count(header: Int) -> FieldCount { (header >> 31) & 0x7fff_ff
 internal type Field = link(Int) | number(Int)
 
 // Returns how many words a field is from its object's header, or none if there's no such field.
-internal fn Field.offset(self, header: Int) -> Int? {
+internal inline fn Field.offset(self, header: Int) -> Int? {
   // No index reaches a header or another object, and a number never overlaps a link.
   claim if result is some(offset) { 0 < offset < object_size(header) }
   claim if result is some(offset) { (self is :link(_)) == (offset <= link_count(header)) }
@@ -53,9 +56,21 @@ internal fn Block.new(start: Address, end: Address) -> Block { Block { start, en
 
 internal fn Block.empty() -> Block { Block.new(no_address, no_address) }
 
-internal fn Block.has(self, address: Address) -> Bool { 0 <= address - @start < @words.size }
+// An address below `start` wraps around to a huge offset, so one comparison tests both ends.
+internal fn Block.has(self, address: Address) -> Bool {
+  u64.wrap(address -% @start) < u64(@words.size)
+}
 
 internal fn Block.word(self, address: Address) -> edit Int { @words[address - @start] }
+
+// Finds the word that holds a field. It misses unless the object lives here and has that field.
+internal fn Block.field(self, address: Address, field: Field) -> edit Int? {
+  if not @has(address) { return none }
+  at = address - @start
+  header = @words[at]
+  if header < 0 { return none }
+  @words[at + (try field.offset(header))]
+}
 
 internal fn Block.next_address(self) -> Address { @start + @words.size }
 
@@ -63,12 +78,18 @@ internal fn Block.next_address(self) -> Address { @start + @words.size }
 internal fn Block.room(self) -> Int { @end - @next_address() }
 
 // Adds an object whose links are none and whose numbers are 0.
-internal fn Block.allocate(edit self, header: Int) -> Address {
+internal inline fn Block.allocate(edit self, header: Int) -> Address {
   require object_size(header) <= @room()
 
   address = @next_address()
   @words.push(header)
-  @words.grow_by(object_size(header) - 1, 0)
+  fields = object_size(header) - 1
+  if fields > max_small_fields {
+    @words.grow_by(fields, 0)
+  } else {
+    for _ in 0..fields { @words.push(0) }
+  }
+
   address
 }
 

@@ -4,6 +4,7 @@ pub module
 
 part threads
 
+import hint
 import ./block { Address, Block, Field, make_header, no_address, object_size }
 import ./heap { Heap }
 import ./refusal
@@ -119,45 +120,41 @@ pub fn Task.heap_words(self) -> Size fails Refusal {
 }
 
 // Makes an object in this task's heap. Its links start as none, and its numbers as 0.
-pub fn Task.allocate(edit self, links: FieldCount = 0, numbers: FieldCount = 0) -> Ref fails Refusal
-    uses Heaps {
+pub inline fn Task.allocate(edit self, links: FieldCount = 0, numbers: FieldCount = 0) -> Ref
+    fails Refusal uses Heaps {
   header = make_header(links, numbers)
-  if object_size(header) > @heap.open.room() {
-    @check_is_leaf()
-    @heap.reopen(Heaps.new_block(object_size(header)))
-  }
-
+  if object_size(header) > @heap.open.room() { @make_room(object_size(header)) }
   Ref { address: @heap.open.allocate(header) }
 }
 
-pub fn Task.number(edit self, object: Ref, index: Int) -> Int fails Refusal uses Heaps {
+pub inline fn Task.number(edit self, object: Ref, index: Int) -> Int fails Refusal uses Heaps {
   @read(object, :number(index))
 }
 
-pub fn Task.set_number(edit self, object: Ref, index: Int, value: Int) fails Refusal uses Heaps {
-  if edit @heap.field(object.address, :number(index)) is some(word) {
+pub inline fn Task.set_number(edit self, object: Ref, index: Int, value: Int) fails Refusal
+    uses Heaps {
+  if edit @heap.open.field(object.address, :number(index)) is some(word) {
     word = value
   } else {
-    Heaps.set_number(@locate_above(object), index, value)
+    @set_any_number(object, index, value)
   }
 }
 
-pub fn Task.link(edit self, object: Ref, index: Int) -> Ref? fails Refusal uses Heaps {
+pub inline fn Task.link(edit self, object: Ref, index: Int) -> Ref? fails Refusal uses Heaps {
   address = @read(object, :link(index))
   if address == no_address { none } else { Ref { address } }
 }
 
 // If `object` is in an ancestor's heap, this first lifts the target and everything that it reaches
 // into that heap, apart from what's already as high. Their Refs and roots stay good.
-pub fn Task.set_link(edit self, object: Ref, index: Int, target: Ref?) fails Refusal uses Heaps {
-  if target is some(reached) { @check_reach(reached) }
+pub inline fn Task.set_link(edit self, object: Ref, index: Int, target: Ref?) fails Refusal
+    uses Heaps {
+  if target is some(reached) and not @heap.open.has(reached.address) { @check_reach(reached) }
   address = target?.address else no_address
-  if edit @heap.field(object.address, :link(index)) is some(word) {
+  if edit @heap.open.field(object.address, :link(index)) is some(word) {
     word = address
   } else {
-    holder = @locate_above(object)
-    parent = @parent else panic("a task that has an ancestor has a parent")
-    Heaps.set_link(edit @heap, parent, holder, index, address)
+    @set_any_link(object, index, address)
   }
 }
 
@@ -246,6 +243,39 @@ fn Task.locate_above(edit self, object: Ref) -> Location fails Refusal {
   Location { slot, address }
 }
 
-fn Task.read(edit self, object: Ref, field: Field) -> Int fails Refusal {
+// Nearly every access is to the open block, so that case is inlined in the user's code. The
+// functions below it handle every case, and are kept out of line.
+inline fn Task.read(edit self, object: Ref, field: Field) -> Int fails Refusal {
+  @heap.open.field(object.address, field) else @read_any(object, field)
+}
+
+fn Task.read_any(edit self, object: Ref, field: Field) -> Int fails Refusal {
+  hint.no_inline()
   @heap.field(object.address, field) else Heaps.read(@locate_above(object), field)
+}
+
+fn Task.set_any_number(edit self, object: Ref, index: Int, value: Int) fails Refusal {
+  hint.no_inline()
+  if edit @heap.field(object.address, :number(index)) is some(word) {
+    word = value
+  } else {
+    Heaps.set_number(@locate_above(object), index, value)
+  }
+}
+
+fn Task.set_any_link(edit self, object: Ref, index: Int, target: Address) fails Refusal {
+  hint.no_inline()
+  if edit @heap.field(object.address, :link(index)) is some(word) {
+    word = target
+  } else {
+    holder = @locate_above(object)
+    parent = @parent else panic("a task that has an ancestor has a parent")
+    Heaps.set_link(edit @heap, parent, holder, index, target)
+  }
+}
+
+fn Task.make_room(edit self, words: Size) fails Refusal {
+  hint.no_inline()
+  @check_is_leaf()
+  @heap.reopen(Heaps.new_block(words))
 }

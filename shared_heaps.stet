@@ -69,7 +69,8 @@ internal fn SharedHeaps.find(self, lowest: Slot?, address: Address) -> Slot? {
 }
 
 internal fn SharedHeaps.read(self, object: Location, field: Field) -> Int fails Refusal {
-  @field(@resolve(object), field)
+  // It has seldom been lifted, so look where it was first.
+  @ancestors[object.slot].heap.field(object.address, field) else @field(@resolve(object), field)
 }
 
 internal fn SharedHeaps.set_number(edit self, object: Location, index: Int, value: Int)
