@@ -72,6 +72,13 @@ internal fn Block.field(self, address: Address, field: Field) -> edit Int? {
   @words[at + (try field.offset(header))]
 }
 
+// All the numbers of an object that lives here.
+internal fn Block.numbers(self, address: Address) -> [Int] {
+  at = address - @start
+  header = @words[at]
+  @words[at + 1 + link_count(header)..at + object_size(header)]
+}
+
 internal fn Block.next_address(self) -> Address { @start + @words.size }
 
 // How many more words there are addresses for.

@@ -48,6 +48,12 @@ internal fn Heap.field(self, address: Address, field: Field) -> edit Int? fails 
   }
 }
 
+// Copies all of an object's numbers, or returns none if it doesn't live in this heap.
+internal fn Heap.numbers(self, address: Address) -> List<Int>? {
+  at = @resolve(address)
+  copy (try @block(at)).numbers(at)
+}
+
 // Closes the open block, and allocates in `next` from now on.
 internal fn Heap.reopen(edit self, take next: Block) { @add_closed(replace(edit @open, next)) }
 

@@ -131,6 +131,12 @@ pub inline fn Task.number(edit self, object: Ref, index: Int) -> Int fails Refus
   @read(object, :number(index))
 }
 
+// Copies all of an object's numbers. For an ancestor's object, this takes the lock once, where
+// `number` would take it for each.
+pub fn Task.numbers(edit self, object: Ref) -> List<Int> fails Refusal uses Heaps {
+  @heap.numbers(object.address) else Heaps.numbers(@locate_above(object))
+}
+
 pub inline fn Task.set_number(edit self, object: Ref, index: Int, value: Int) fails Refusal
     uses Heaps {
   if edit @heap.open.field(object.address, :number(index)) is some(word) {

@@ -34,7 +34,7 @@ test "a new object is empty, and keeps what's stored in it" {
   task.set_link(trade, 0, task.labeled(7))
   expect task.number(trade, 0) == Int.min_value() and task.number(trade, 1) == 0
   expect task.label(task.walk(trade, [0])) == 7
-  expect task.heap_words() == 8
+  expect task.numbers(trade) == [Int.min_value(), 0] and task.heap_words() == 8
 
   task.set_link(trade, 0, none)
   expect task.link(trade, 0) is none

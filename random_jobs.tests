@@ -188,6 +188,7 @@ fn Job.check_object(edit self, leaf: Int, ref: Ref, id: Int) -> List<(Ref, Int)>
   object = @model.objects[id]
   expect not object.is_freed
   expect @tasks[leaf].depth_of(ref) == @model.depth(object.owner)
+  expect @tasks[leaf].numbers(ref) == object.numbers
   for index, number in object.numbers { expect @tasks[leaf].number(ref, index) == number }
 
   var targets = List<(Ref, Int)>()

@@ -73,6 +73,11 @@ internal fn SharedHeaps.read(self, object: Location, field: Field) -> Int fails 
   @ancestors[object.slot].heap.field(object.address, field) else @field(@resolve(object), field)
 }
 
+internal fn SharedHeaps.numbers(self, object: Location) -> List<Int> {
+  home = @resolve(object)
+  @ancestors[home.slot].heap.numbers(home.address) else panic("the object was resolved")
+}
+
 internal fn SharedHeaps.set_number(edit self, object: Location, index: Int, value: Int)
     fails Refusal {
   @field(@resolve(object), :number(index)) = value

@@ -62,7 +62,7 @@ fn worst_year(edit task: Task, desk: Desk, curve: Ref, first: Int, end: Int) -> 
     return worse(edit task, halves[0], halves[1])
   }
 
-  prices = List.filled_by(days, day => task.number(curve, day))
+  prices = task.numbers(curve)
   worst = task.hold(simulate_year(edit task, desk, prices, first))
   for scenario in first + 1..end {
     year = simulate_year(edit task, desk, prices, scenario)
