@@ -1,0 +1,136 @@
+// What only a built program shows: real threads, blocks that span regions, and the time of a join.
+import cores
+import heaps { Heaps, Ref, Task }
+
+fn check(is_true: Bool, what: Str) {
+  if not is_true { panic("expected that {what}") }
+}
+
+fn push(edit task: Task, rest: Ref?, value: Int) -> Ref {
+  head = task.allocate(links: 1, numbers: 1)
+  task.set_link(head, 0, rest)
+  task.set_number(head, 0, value)
+  head
+}
+
+// Builds a chain that counts down to 1.
+fn countdown(edit task: Task, from: Int) -> Ref {
+  var head = push(edit task, none, 1)
+  for value in 2..=from { head = push(edit task, head, value) }
+  head
+}
+
+fn check_countdown(edit task: Task, head: Ref, from: Int) {
+  var at: Ref? = head
+  for value in reverse 1..from + 1 {
+    object = at else panic("a chain was cut short")
+    check(task.number(object, 0) == value, "a chain keeps its numbers")
+    at = task.link(object, 0)
+  }
+
+  check(at is none, "a chain ends where it did")
+}
+
+// Leaves publish chains in their parent's heap, lift each other's from there to the top, and
+// collect.
+fn race_on_threads() {
+  var top = Task.new()
+  ledger = top.allocate(links: 4)
+  var desks = top.fork(1)
+  book = desks[0].allocate(links: 4)
+  var leaves = desks[0].fork(4)
+  heaps.lend(edit leaves, tickets => {
+    _ = cores.map(tickets, ticket => ticket.run(leaf => {
+      own = ticket.position
+      for round in 0..20_000 {
+        chain = countdown(edit leaf, 1 + round % 7)
+        leaf.set_link(book, own, chain)
+        if leaf.link(book, (own + 1) % 4) is some(theirs) {
+          leaf.set_link(ledger, own, theirs)
+          check(leaf.depth_of(theirs) == 0, "a stored object is in the top heap")
+          check_countdown(edit leaf, theirs, leaf.number(theirs, 0))
+        }
+
+        check(
+          leaf.is_same(chain, leaf.link(book, own) else panic("it was just stored")),
+          "a lifted object is the same one",
+        )
+        check_countdown(edit leaf, chain, 1 + round % 7)
+        leaf.collect_if_due(min_words: 200)
+      }
+    }))
+  })
+
+  desks[0].join(edit leaves)
+  top.join(edit desks)
+}
+
+// One object that's larger than a region puts the rest of the chain in the next one.
+fn span_regions() {
+  numbers = (1 << 26) + 1
+  var top = Task.new()
+  holder = top.allocate(links: 1)
+  _ = top.fork_join(1, (_, edit child) => {
+    large = child.allocate(links: 1, numbers: numbers)
+    child.set_number(large, numbers - 1, 7)
+    child.set_link(large, 0, countdown(edit child, 1000))
+    root = child.hold(large)
+    child.collect()
+    child.set_link(holder, 0, child.held(root))
+    child.collect()
+  })
+
+  large = top.link(holder, 0) else panic("it was stored")
+  check(top.number(large, numbers - 1) == 7, "a large object keeps its last number")
+  check_countdown(edit top, top.link(large, 0) else panic("it was linked"), 1000)
+}
+
+// Reading these objects even once would take over 10 ms. The best of three runs leaves out a stall.
+fn join_many_objects() {
+  objects = 5_000_000
+  times = List.filled_by(3, _ => {
+    var top = Task.new()
+    var children = top.fork(2)
+    heads = List.filled_by(2, child => countdown(edit children[child], objects))
+    start = Clock.monotonic()
+    top.join(edit children)
+    elapsed = Clock.monotonic() - start
+    check_countdown(edit top, heads[1], objects)
+    elapsed
+  })
+
+  check(times.any(elapsed => elapsed < 1ms), "a join of 10 million objects takes under 1 ms")
+}
+
+// Each level adds to a chain, and the last lifts all of it to the top.
+fn deep_tree() {
+  levels = 100_000
+  var path: List<Task> = [Task.new()]
+  holder = path[0].allocate(links: 1)
+  var head: Ref? = none
+  for level in 1..=levels {
+    children = path[level - 1].fork(1)
+    path.append(children)
+    head = push(edit path[level], head, level)
+  }
+
+  path[levels].set_link(holder, 0, head)
+  for level in reverse 0..levels {
+    var children = path.split_off(level + 1)
+    path[level].join(edit children)
+  }
+
+  root = path[0].hold(path[0].link(holder, 0) else panic("it was stored"))
+  path[0].collect()
+  check(path[0].heap_words() == 3 * levels, "only the chain is left")
+  check_countdown(edit path[0], path[0].held(root), levels)
+}
+
+fn main() {
+  with Heaps = heaps.new() {
+    race_on_threads()
+    span_regions()
+    join_many_objects()
+    deep_tree()
+  }
+}
