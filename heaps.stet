@@ -4,7 +4,6 @@ pub module
 
 part threads
 
-import hint
 import ./block { Address, Block, Field, make_header, no_address, object_size }
 import ./heap { Heap }
 import ./refusal
@@ -215,7 +214,7 @@ pub fn Task.collect(edit self) fails Refusal uses Heaps {
 }
 
 // Collects if the heap has doubled since the last collection, and has at least `min_words`. Call it
-// often, wherever all that you need is held, and collecting costs a constant time for each word
+// often, wherever all that you need is held, and its copying costs a constant time for each word
 // that you allocate.
 pub fn Task.collect_if_due(edit self, min_words: Size = default_min_words) fails Refusal
     uses Heaps {
@@ -250,18 +249,16 @@ fn Task.locate_above(edit self, object: Ref) -> Location fails Refusal {
 }
 
 // Nearly every access is to the open block, so that case is inlined in the user's code. The
-// functions below it handle every case, and are kept out of line.
+// functions below it handle every case.
 inline fn Task.read(edit self, object: Ref, field: Field) -> Int fails Refusal {
   @heap.open.field(object.address, field) else @read_any(object, field)
 }
 
 fn Task.read_any(edit self, object: Ref, field: Field) -> Int fails Refusal {
-  hint.no_inline()
   @heap.field(object.address, field) else Heaps.read(@locate_above(object), field)
 }
 
 fn Task.set_any_number(edit self, object: Ref, index: Int, value: Int) fails Refusal {
-  hint.no_inline()
   if edit @heap.field(object.address, :number(index)) is some(word) {
     word = value
   } else {
@@ -270,7 +267,6 @@ fn Task.set_any_number(edit self, object: Ref, index: Int, value: Int) fails Ref
 }
 
 fn Task.set_any_link(edit self, object: Ref, index: Int, target: Address) fails Refusal {
-  hint.no_inline()
   if edit @heap.field(object.address, :link(index)) is some(word) {
     word = target
   } else {
@@ -281,7 +277,6 @@ fn Task.set_any_link(edit self, object: Ref, index: Int, target: Address) fails 
 }
 
 fn Task.make_room(edit self, words: Size) fails Refusal {
-  hint.no_inline()
   @check_is_leaf()
   @heap.reopen(Heaps.new_block(words))
 }

@@ -35,6 +35,7 @@ fn churn(edit task: Task, objects: Int) {
 }
 
 fn split(edit task: Task, levels: Int) {
+  // allow(may-not-terminate): each call has one level fewer.
   if levels > 0 {
     _ = task.fork_join(2, (_, edit child) => split(edit child, levels - 1))
   }

@@ -54,6 +54,8 @@ fn worse(edit task: Task, a: Ref, b: Ref) -> Ref {
 fn worst_year(edit task: Task, desk: Desk, curve: Ref, first: Int, end: Int) -> Ref {
   if end - first > scenarios_per_leaf {
     bounds = [first, (first + end) / 2, end]
+
+    // allow(may-not-terminate): each call has half as many scenarios.
     halves = task.fork_join(2, (half, edit child) => {
       worst_year(edit child, desk, curve, bounds[half], bounds[half + 1])
     })
