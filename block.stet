@@ -34,6 +34,11 @@ internal type Field = link(Int) | number(Int)
 
 // Returns how many words a field is from its object's header, or none if there's no such field.
 internal inline fn Field.offset(self, header: Int) -> Int? {
+  claim (result is not none) == match self {
+    :link(index) => 0 <= index < link_count(header)
+    :number(index) => 0 <= index < number_count(header)
+  }
+
   // No index reaches a header or another object, and a number never overlaps a link.
   claim if result is some(offset) { 0 < offset < object_size(header) }
   claim if result is some(offset) { (self is :link(_)) == (offset <= link_count(header)) }
