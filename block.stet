@@ -2,15 +2,13 @@
 //
 // An object is a header word, then its links, and then its numbers. A link is an address, or 0 for
 // none. Once an object has moved, its header is replaced by its new address, negated.
-
-// Addresses count words, in one space for all heaps. An object's address doesn't depend on which
-// heap has its block, which is why a block can change hands without being read.
-internal type Address = Int
-
-internal const no_address = 0
+import ./addresses { Address, Addresses, Range }
 
 // For an object this small, a loop is faster than a call that fills memory.
 const max_small_fields = 8
+
+// A block makes at most this many words ready at a time, so they're in the cache when they're used.
+const max_growth = 1024
 
 // How many links or numbers an object has. A header has 31 bits for each count.
 pub type FieldCount = Int where 0 <= it < 1 << 31
@@ -50,66 +48,84 @@ internal inline fn Field.offset(self, header: Int) -> Int? {
   }
 }
 
-// The addresses from `start` up to `end` are this block's alone, and its words grow into them.
+// Objects fill `words` up to `size`. The rest is spare, and never has more words than there are
+// addresses left.
 internal type Block {
-  internal readonly start: Address,
-  internal readonly end: Address,
   internal words: List<Int> = [],
+  internal size: Size = 0,
+  internal addresses: Addresses,
 }
 
-internal fn Block.new(start: Address, end: Address) -> Block { Block { start, end } }
+internal fn Block.new(range: Range) -> Block { Block { addresses: Addresses.new(range) } }
 
-internal fn Block.empty() -> Block { Block.new(no_address, no_address) }
+internal fn Block.empty() -> Block { Block.new(Range { start: 0, end: 0 }) }
 
-// An address below `start` wraps around to a huge offset, so one comparison tests both ends.
-internal fn Block.has(self, address: Address) -> Bool {
-  u64.wrap(address -% @start) < u64(@words.size)
-}
+// The position of an object in `words`, if it's in this block.
+internal fn Block.find(self, address: Address) -> Size? { @addresses.find(address, @size) }
 
-internal fn Block.word(self, address: Address) -> edit Int { @words[address - @start] }
-
-// Finds the word that holds a field. It misses unless the object lives here and has that field.
-internal fn Block.field(self, address: Address, field: Field) -> edit Int? {
-  if not @has(address) { return none }
-  at = address - @start
-  header = @words[at]
-  if header < 0 { return none }
-  @words[at + (try field.offset(header))]
-}
-
-// All the numbers of an object that lives here.
-internal fn Block.numbers(self, address: Address) -> [Int] {
-  at = address - @start
-  header = @words[at]
-  @words[at + 1 + link_count(header)..at + object_size(header)]
-}
-
-internal fn Block.next_address(self) -> Address { @start + @words.size }
+internal fn Block.next_address(self) -> Address { @addresses.base + @size }
 
 // How many more words there are addresses for.
-internal fn Block.room(self) -> Int { @end - @next_address() }
+internal fn Block.room(self) -> Int { @addresses.range.end - @next_address() }
 
-// Adds an object whose links are none and whose numbers are 0.
-internal inline fn Block.allocate(edit self, header: Int) -> Address {
-  require object_size(header) <= @room()
+// Gives later objects their addresses from a new range.
+internal fn Block.renew(edit self, range: Range) {
+  @addresses.renew(range, @size)
+  @drop_spare_without_addresses()
+}
 
-  address = @next_address()
-  @words.push(header)
-  fields = object_size(header) - 1
-  if fields > max_small_fields {
-    @words.grow_by(fields, 0)
-  } else {
-    for _ in 0..fields { @words.push(0) }
+// Ends the addresses of the words from `first` on. Those up to `size` stay, under new ones that
+// begin where the next object's would have.
+internal fn Block.readdress(edit self, first: Size, size: Size) {
+  @addresses.restart(first, @next_address())
+  @size = size
+  @drop_spare_without_addresses()
+}
+
+fn Block.drop_spare_without_addresses(edit self) { @words.truncate(@size + @room()) }
+
+// Gives back the memory of the spare words.
+internal fn Block.shrink(edit self) {
+  @words.truncate(@size)
+  @words.shrink_to_fit()
+}
+
+// Zeroes the fields of the next object, if that's quick. Otherwise `prepare` has to.
+internal inline fn Block.prepare_quickly(edit self, words: Size) -> Bool {
+  if words > 1 + max_small_fields or words > @words.size - @size { return false }
+  for edit field in @words[@size + 1..@size + words] { field = 0 }
+  true
+}
+
+internal fn Block.prepare(edit self, words: Size) {
+  require words <= @room()
+
+  end = @size + words
+  @words[@size..min(end, @words.size)].fill(0)
+  if end > @words.size {
+    @words.grow_to(min(end + min(end, max_growth), @size + @room()), 0)
   }
+}
 
+// Adds an object whose words have been prepared, so its links are none and its numbers are 0.
+internal inline fn Block.allocate(edit self, header: Int) -> Address {
+  address = @next_address()
+  @words[@size] = header
+  @size += object_size(header)
   address
 }
 
-// Copies an object to the end of another block, and leaves its new address behind.
-internal fn Block.move_object(edit self, address: Address, edit to: Block) -> Address {
-  at = address - @start
+// Adds words after the last object.
+internal inline fn Block.append(edit self, words: [Int]) {
+  @words.truncate(@size)
+  @words.extend(words)
+  @size = @words.size
+}
+
+// Copies the object at a position to the end of another block, and leaves its new address behind.
+internal fn Block.move_object(edit self, at: Size, edit to: Block) -> Address {
   moved = to.next_address()
-  to.words.extend(@words[at..at + object_size(@words[at])])
+  to.append(@words[at..at + object_size(@words[at])])
   @words[at] = -moved
   moved
 }

@@ -1,16 +1,23 @@
 // One task's heap, as a set of blocks. Nothing here knows about the tree.
-import ./block { Address, Block, Field, link_count, no_address, object_size }
+import ./addresses { Address, no_address }
+import ./block { Block, Field, link_count, object_size }
+import ./blocks { Blocks }
+import ./collector { Collector }
 import ./refusal { Refusal }
-import ./regions { region_of }
+
+// Where a word is. `block` is a position among the closed blocks, or `open_block`.
+internal data Spot { block: Int, at: Size }
+
+const open_block = -1
 
 internal type Heap {
-  // New objects go here. It grows as it fills, so a task seldom needs a second one.
+  // New objects go here, and so do those that a collection keeps.
   internal open: Block,
-  closed: List<Block> = [],
 
-  // For each region that a closed block has objects in, that block's position in `closed`.
-  positions: Map<Int, Int> = Map(),
+  // The blocks that joins have handed over.
+  closed: Blocks = Blocks.new(),
   closed_words: Size = 0,
+  collector: Collector = Collector.new(),
 }
 
 internal fn Heap.new(take open: Block) -> Heap { Heap { open } }
@@ -19,76 +26,105 @@ internal fn Heap.new(take open: Block) -> Heap { Heap { open } }
 internal fn Heap.empty() -> Heap { Heap.new(Block.empty()) }
 
 // The number of words in the heap's objects, whether they're live or not.
-internal fn Heap.size(self) -> Size { @closed_words + @open.words.size }
+internal fn Heap.size(self) -> Size { @closed_words + @open.size }
 
-fn Heap.block(self, address: Address) -> edit Block? {
-  if @open.has(address) { @open } else { @closed[try @positions.get(region_of(address))] }
+internal inline fn Heap.block(self, block: Int) -> edit Block {
+  if block == open_block { @open } else { @closed.list[block] }
 }
 
-internal fn Heap.has(self, address: Address) -> Bool { @block(address) is not none }
+internal inline fn Heap.word(self, spot: Spot) -> edit Int { @block(spot.block).words[spot.at] }
+
+internal inline fn Heap.find(self, address: Address) -> Spot? {
+  if @open.find(address) is some(at) { return Spot { block: open_block, at } }
+  block = try @closed.position(address)
+  Spot { block, at: try @closed.list[block].find(address) }
+}
+
+internal fn Heap.has(self, address: Address) -> Bool { @find(address) is not none }
+
+// The position of an object that's among the latest, which are the quickest to find.
+internal inline fn Heap.latest(self, address: Address) -> Int? {
+  at = address -% @open.addresses.base
+  if address >= @open.addresses.start and 0 <= at < @open.words.size { at } else { none }
+}
+
+// Finds the word that holds a field of one of the latest objects. It misses if the object has
+// moved, or has no such field.
+internal inline fn Heap.latest_field(self, address: Address, field: Field) -> edit Int? {
+  at = try @latest(address)
+  header = @open.words[at]
+  if header < 0 { return none }
+  @open.words[at + (try field.offset(header))]
+}
 
 // Follows an object's forwarding addresses, until one is where it lives or is outside this heap.
 internal fn Heap.resolve(self, address: Address) -> Address {
   var at = address
-  while @block(at) is some(block) and block.word(at) < 0 { at = -block.word(at) }
+  while @find(at) is some(spot) and @word(spot) < 0 { at = -@word(spot) }
   at
 }
 
 // Finds the word that holds a field, or misses if the object doesn't live in this heap.
 internal fn Heap.field(self, address: Address, field: Field) -> edit Int? fails Refusal {
-  var at = address
-  loop {
-    edit block = try @block(at)
-    header = block.word(at)
-    if header >= 0 {
-      return block.word(at + (field.offset(header) else fail :no_such_field))
-    }
-
-    at = -header
-  }
+  spot = try @find(@resolve(address))
+  @block(spot.block).words[spot.at + (field.offset(@word(spot)) else fail :no_such_field)]
 }
 
 // Copies all of an object's numbers, or returns none if it doesn't live in this heap.
 internal fn Heap.numbers(self, address: Address) -> List<Int>? {
-  at = @resolve(address)
-  copy (try @block(at)).numbers(at)
+  spot = try @find(@resolve(address))
+  header = @word(spot)
+  copy @block(spot.block).words[spot.at + 1 + link_count(header)..spot.at + object_size(header)]
 }
-
-// Closes the open block, and allocates in `next` from now on.
-internal fn Heap.reopen(edit self, take next: Block) { @add_closed(replace(edit @open, next)) }
 
 // Takes over another heap's blocks, without reading their objects.
 internal fn Heap.absorb(edit self, take other: Heap) {
+  @closed_words += other.size()
+
   // The longer list stays where it is, so that a deep tree doesn't list a block again at each
   // level.
-  if other.closed.size > @closed.size {
-    swap(edit @closed, edit other.closed)
-    swap(edit @positions, edit other.positions)
-    swap(edit @closed_words, edit other.closed_words)
-  }
-
-  for block in take other.closed { @add_closed(block) }
-  @add_closed(take other.open)
+  if other.closed.list.size > @closed.list.size { swap(edit @closed, edit other.closed) }
+  for block in take other.closed.list { @closed.add(block) }
+  if other.open.size > 0 { @closed.add(take other.open) }
 }
 
-fn Heap.add_closed(edit self, take block: Block) {
-  if block.words.is_empty() { return }
-  for region in region_of(block.start)..=region_of(block.next_address() - 1) {
-    @positions[region] = @closed.size
+// Keeps what the roots reach in this heap, in the open block and under new addresses, and frees the
+// rest. Links to other heaps are left as they are, and aren't followed.
+internal fn Heap.collect(edit self, edit roots: [Address]) uses nothing {
+  require @open.room() >= @size()
+
+  // The closed blocks' words go after the open one's, and each block is freed as it's copied.
+  open_size = @open.size
+  end = @size()
+  var firsts = List<Int>()
+  if not @closed.list.is_empty() {
+    @open.words.truncate(open_size)
+    @open.words.reserve_exact(@closed_words)
+    for edit block in @closed.list {
+      firsts.push(@open.words.size)
+      @open.words.extend(block.words.take()[..block.size])
+    }
   }
 
-  @closed_words += block.words.size
-  @closed.push(block)
+  var near = 0
+  kept = @collector.collect(edit @open.words[..end], edit roots, @open.next_address(), address => {
+    if @open.addresses.find_near(address, open_size, edit near) is some(at) { return at }
+    block = @closed.position(address) else return none
+    closed = @closed.list[block]
+    firsts[block] + (closed.addresses.find_near(address, closed.size, edit near) else return none)
+  })
+
+  @open.readdress(0, kept)
+  @closed = Blocks.new()
+  @closed_words = 0
 }
 
-// Moves everything in this heap that the roots reach into one empty block, and frees the others.
-// Links to other heaps are left as they are, and aren't followed.
-internal fn Heap.collect(edit self, edit roots: [Address], take to: Block) uses nothing {
-  require to.words.is_empty(), to.room() >= @size()
-
-  for edit root in roots { root = @evacuate(root, edit to) }
-  @evacuate_reachable(edit to, 0, _ => {})
-  self = Heap.new(to)
+// Gives back the spare memory, if it's more than twice what the objects take, and `allowed` words.
+internal fn Heap.shrink(edit self, allowed: Int) {
+  if @open.words.size - @open.size > 2 * @open.size + allowed {
+    @open.shrink()
+    @collector = Collector.new()
+  }
 }
 
 // An object that's on its way to an ancestor's block, with all that it reaches.
@@ -103,13 +139,13 @@ internal data Lift {
 // Moves this heap's part of a lift. Links only point upward, so if each heap does this once, from
 // the leaf up, none of them is left with a part.
 internal fn Heap.give_up(edit self, edit lift: Lift) uses nothing {
-  first_new = lift.to.words.size
+  first_new = lift.to.size
   lift.object = @evacuate(lift.object, edit lift.to)
   for at in lift.unsettled {
     lift.to.words[at] = @evacuate(lift.to.words[at], edit lift.to)
   }
 
-  lift.unsettled.retain(at => not lift.to.has(lift.to.words[at]))
+  lift.unsettled.retain(at => not lift.to.addresses.range.has(lift.to.words[at]))
   @evacuate_reachable(edit lift.to, first_new, at => lift.unsettled.push(at))
 }
 
@@ -117,9 +153,9 @@ internal fn Heap.give_up(edit self, edit lift: Lift) uses nothing {
 fn Heap.evacuate(edit self, address: Address, edit to: Block) -> Address {
   var at = address
   loop {
-    edit block = @block(at) else return at
-    header = block.word(at)
-    if header >= 0 { return block.move_object(at, edit to) }
+    spot = @find(at) else return at
+    header = @word(spot)
+    if header >= 0 { return @block(spot.block).move_object(spot.at, edit to) }
     at = -header
   }
 }
@@ -129,13 +165,13 @@ fn Heap.evacuate(edit self, address: Address, edit to: Block) -> Address {
 // are their own queue, so it needs no stack, however long a chain of them is.
 fn Heap.evacuate_reachable(edit self, edit to: Block, first: Int, points_elsewhere: fn(Int)) {
   var object = first
-  while object < to.words.size {
+  while object < to.size {
     header = to.words[object]
     for at in object + 1..object + 1 + link_count(header) {
       if to.words[at] == no_address { continue }
       target = @evacuate(to.words[at], edit to)
       to.words[at] = target
-      if not to.has(target) { points_elsewhere(at) }
+      if not to.addresses.range.has(target) { points_elsewhere(at) }
     }
 
     object += object_size(header)

@@ -1,11 +1,15 @@
-import ./block { make_header }
+import ./addresses { Range }
+import ./block { allocate_in }
+import ./regions { region_of }
+
+fn heap_at(start: Address, end: Address) -> Heap { Heap.new(Block.new(Range { start, end })) }
 
 test "objects are still found once their block is closed" {
-  var heap = Heap.new(Block.new(1 << 30, 2 << 30))
-  first = heap.open.allocate(make_header(0, 1))
-  if edit heap.field(first, :number(0)) is some(word) { word = 7 }
-  heap.reopen(Block.new(2 << 30, 3 << 30))
-  second = heap.open.allocate(make_header(0, 1))
+  var child = heap_at(2 << 30, 3 << 30), heap = heap_at(1 << 30, 2 << 30)
+  first = allocate_in(edit child.open, 0, 1)
+  if edit child.field(first, :number(0)) is some(word) { word = 7 }
+  heap.absorb(child)
+  second = allocate_in(edit heap.open, 0, 1)
   expect heap.field(first, :number(0)) == 7 and heap.field(second, :number(0)) == 0
   expect heap.size() == 4
   expect not heap.has(3 << 30)
@@ -13,10 +17,12 @@ test "objects are still found once their block is closed" {
 
 test "a closed block is found from each region that it has objects in" {
   boundary = 1 << 30
-  var heap = Heap.new(Block.new(boundary - 1, 2 * boundary))
-  before = heap.open.allocate(make_header(0, 0))
-  after = heap.open.allocate(make_header(0, 0))
-  heap.reopen(Block.new(2 * boundary, 3 * boundary))
+  var child = heap_at(boundary - 1, 2 * boundary), heap = heap_at(5 * boundary, 6 * boundary)
+  before = allocate_in(edit child.open, 0, 0)
+  after = allocate_in(edit child.open, 0, 0)
+  child.open.renew(Range { start: 3 * boundary, end: 4 * boundary })
+  renewed = allocate_in(edit child.open, 0, 0)
+  heap.absorb(child)
   expect region_of(before) != region_of(after)
-  expect heap.has(before) and heap.has(after)
+  expect heap.has(before) and heap.has(after) and heap.has(renewed)
 }

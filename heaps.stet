@@ -4,7 +4,9 @@ pub module
 
 part threads
 
-import ./block { Address, Block, Field, make_header, no_address, object_size }
+import hint
+import ./addresses { Address, no_address }
+import ./block { Block, Field, make_header, object_size }
 import ./heap { Heap }
 import ./refusal
 import ./regions { region_of }
@@ -21,6 +23,9 @@ pub fn new() -> SharedHeaps { SharedHeaps.new() }
 
 // A heap of 1 MiB fits in a core's cache, so collecting a smaller one gains little.
 const default_min_words = 1 << 17
+
+// It isn't worth giving back less memory than this.
+const min_spare_words = 16
 
 // Refers to an object. A collection moves a task's objects, and the Refs to them are refused from
 // then on, so keep a Root for one that you'll need afterward.
@@ -44,9 +49,9 @@ pub unique type Task {
   pub readonly depth: Size,
   parent: Slot?,
 
-  // Which ancestor has each region that this task has reached. That can't change while it lives,
-  // since only a leaf collects.
-  homes: Map<Int, Slot> = Map(),
+  // The lowest address that this task has reached in each of its ancestors' regions. A collection
+  // ends all of a region's addresses up to some point, so any higher one is good too.
+  homes: Map<Int, Location> = Map(),
 
   // While there's a fork, the heap is in the fork's slot, and this one is empty.
   pending: Fork? = none,
@@ -58,10 +63,10 @@ pub unique type Task {
 }
 
 // Starts a new tree, and returns the task at its top.
-pub fn Task.new() -> Task uses Heaps { start_task(Heaps.new_block(0), 0, none) }
+pub fn Task.new() -> Task uses Heaps { start_task(Block.new(Heaps.new_range(0)), 0, none) }
 
 fn start_task(take first: Block, depth: Size, parent: Slot?) -> Task {
-  Task { id: TaskId(first.start), depth, parent, heap: Heap.new(first) }
+  Task { id: TaskId(first.next_address()), depth, parent, heap: Heap.new(first) }
 }
 
 // Makes children, each with an empty heap. They may run in any order, and on any threads. Pass them
@@ -122,7 +127,11 @@ pub fn Task.heap_words(self) -> Size fails Refusal {
 pub inline fn Task.allocate(edit self, links: FieldCount = 0, numbers: FieldCount = 0) -> Ref
     fails Refusal uses Heaps {
   header = make_header(links, numbers)
-  if object_size(header) > @heap.open.room() { @make_room(object_size(header)) }
+  if not @heap.open.prepare_quickly(object_size(header)) {
+    hint.cold_path()
+    @prepare(object_size(header))
+  }
+
   Ref { address: @heap.open.allocate(header) }
 }
 
@@ -138,7 +147,7 @@ pub fn Task.numbers(edit self, object: Ref) -> List<Int> fails Refusal uses Heap
 
 pub inline fn Task.set_number(edit self, object: Ref, index: Int, value: Int) fails Refusal
     uses Heaps {
-  if edit @heap.open.field(object.address, :number(index)) is some(word) {
+  if edit @heap.latest_field(object.address, :number(index)) is some(word) {
     word = value
   } else {
     @set_any_number(object, index, value)
@@ -154,9 +163,9 @@ pub inline fn Task.link(edit self, object: Ref, index: Int) -> Ref? fails Refusa
 // into that heap, apart from what's already as high. Their Refs and roots stay good.
 pub inline fn Task.set_link(edit self, object: Ref, index: Int, target: Ref?) fails Refusal
     uses Heaps {
-  if target is some(reached) and not @heap.open.has(reached.address) { @check_reach(reached) }
+  if target is some(reached) and @heap.latest(reached.address) is none { @check_reach(reached) }
   address = target?.address else no_address
-  if edit @heap.open.field(object.address, :link(index)) is some(word) {
+  if edit @heap.latest_field(object.address, :link(index)) is some(word) {
     word = address
   } else {
     @set_any_link(object, index, address)
@@ -203,22 +212,32 @@ pub fn Task.set_held(edit self, root: Root, object: Ref) fails Refusal uses Heap
 pub fn Task.release(edit self, take root: Root) fails Refusal { @roots.remove(@slot_of(root)) }
 
 // Frees the objects in this task's heap that its roots don't reach, and moves the rest together.
-// It takes time for the objects that it keeps, and other tasks can run meanwhile.
+// Other tasks can run meanwhile.
 pub fn Task.collect(edit self) fails Refusal uses Heaps {
   // All that it asks of the shared state is a range of addresses, so it can't reach another heap.
-  claim never uses Heaps except [Heaps.new_block]
+  claim never uses Heaps except [Heaps.new_range]
 
-  @check_is_leaf()
-  @heap.collect(edit @roots.slots, Heaps.new_block(@heap.size()))
-  @kept_words = @heap.size()
+  @collect_leaving(min_spare_words)
 }
 
 // Collects if the heap has doubled since the last collection, and has at least `min_words`. Call it
 // often, wherever all that you need is held, and its copying costs a constant time for each word
 // that you allocate.
-pub fn Task.collect_if_due(edit self, min_words: Size = default_min_words) fails Refusal
+pub inline fn Task.collect_if_due(edit self, min_words: Size = default_min_words) fails Refusal
     uses Heaps {
-  if @heap_words() >= max(min_words, 2 * @kept_words) { @collect() }
+  claim never uses Heaps except [Heaps.new_range]
+
+  // A task that collects this way is about to fill its heap again.
+  if @heap_words() >= max(min_words, 2 * @kept_words) { @collect_leaving(2 * min_words) }
+}
+
+// Collects, and may keep the memory of `spare_words` for later objects.
+fn Task.collect_leaving(edit self, spare_words: Int) fails Refusal {
+  @check_is_leaf()
+  @reserve_addresses(@heap.size())
+  @heap.collect(edit @roots.slots)
+  @heap.shrink(spare_words)
+  @kept_words = @heap.size()
 }
 
 fn Task.check_is_leaf(self) fails Refusal {
@@ -241,17 +260,19 @@ fn Task.lives_here(self, object: Ref) -> Bool { @heap.has(@heap.resolve(object.a
 fn Task.locate_above(edit self, object: Ref) -> Location fails Refusal {
   @check_is_leaf()
   address = @heap.resolve(object.address)
-  if @homes.get(region_of(address)) is some(slot) { return Location { slot, address } }
+  if @homes.get(region_of(address)) is some(lowest) and lowest.address <= address {
+    return Location { slot: lowest.slot, address }
+  }
 
   slot = Heaps.find(@parent, address) else fail :out_of_reach
-  @homes[region_of(address)] = slot
+  @homes[region_of(address)] = Location { slot, address }
   Location { slot, address }
 }
 
 // Nearly every access is to the open block, so that case is inlined in the user's code. The
 // functions below it handle every case.
 inline fn Task.read(edit self, object: Ref, field: Field) -> Int fails Refusal {
-  @heap.open.field(object.address, field) else @read_any(object, field)
+  @heap.latest_field(object.address, field) else @read_any(object, field)
 }
 
 fn Task.read_any(edit self, object: Ref, field: Field) -> Int fails Refusal {
@@ -276,7 +297,12 @@ fn Task.set_any_link(edit self, object: Ref, index: Int, target: Address) fails 
   }
 }
 
-fn Task.make_room(edit self, words: Size) fails Refusal {
+fn Task.prepare(edit self, words: Size) fails Refusal {
   @check_is_leaf()
-  @heap.reopen(Heaps.new_block(words))
+  @reserve_addresses(words)
+  @heap.open.prepare(words)
+}
+
+inline fn Task.reserve_addresses(edit self, words: Size) {
+  if @heap.open.room() < words { @heap.open.renew(Heaps.new_range(words)) }
 }

@@ -1,4 +1,13 @@
+import ./addresses { Range }
+
 with Heaps = new()
+
+// Leaves a new task only the last few addresses of its range, and returns the range's end.
+fn Task.limit_addresses(edit self, count: Size) -> Address {
+  end = @heap.open.addresses.range.end
+  @heap.open = Block.new(Range { start: end - count, end })
+  end
+}
 
 // Makes an object with two links, whose one number tells it from the others.
 fn Task.labeled(edit self, label: Int, first: Ref? = none, second: Ref? = none) -> Ref {
@@ -62,11 +71,10 @@ test "another tree's objects are out of reach" {
 
 test "a task goes on allocating when its block runs out of addresses" {
   var task = Task.new()
-  start = task.heap.open.start
-  task.heap.open = Block.new(start, start + 5)
+  end = task.limit_addresses(5)
   first = task.labeled(1)
   second = task.labeled(2, first)
-  expect task.heap.open.start != start
+  expect second.address >= end
   expect task.label(task.walk(second, [0])) == 1
 }
 
@@ -90,6 +98,37 @@ test "a collection keeps what the roots reach, and frees the rest" {
   task.release(root)
   task.collect()
   expect task.heap_words() == 0
+}
+
+test "a collection keeps large objects whole, whatever is freed around them" {
+  var task = Task.new()
+  _ = task.allocate(numbers: each(0, 62, 63, 200))
+  table = task.allocate(links: 200, numbers: 130)
+  for index in 0..200 {
+    _ = task.allocate(numbers: index % 70)
+    task.set_link(table, index, task.labeled(index, table))
+  }
+
+  task.set_number(table, 129, 5)
+  root = task.hold(table)
+  for _ in 0..2 {
+    task.collect()
+    expect task.heap_words() == 331 + 200 * 4
+    for index in 0..200 {
+      expect task.label(task.walk(task.held(root), [index])) == index
+      expect task.number(task.walk(task.held(root), [index, 0]), 129) == 5
+    }
+  }
+}
+
+test "a collection gets more addresses if its block is short of them" {
+  var task = Task.new()
+  end = task.limit_addresses(9)
+  stale = task.labeled(1, task.labeled(2))
+  root = task.hold(stale)
+  task.collect()
+  expect task.held(root).address >= end and task.label(task.walk(task.held(root), [0])) == 2
+  expect task.label(stale) fails :out_of_reach
 }
 
 test "a Ref from before a collection is refused" {
@@ -132,9 +171,9 @@ test "a long chain survives collections, which get rarer as it grows" {
   root = task.hold(task.labeled(0))
   for label in 1..50_000 {
     task.set_held(root, task.labeled(label, task.held(root)))
-    before = task.heap.open.start
+    before = task.heap.open.addresses.start
     task.collect_if_due(min_words: 1024)
-    if task.heap.open.start != before { collections += 1 }
+    if task.heap.open.addresses.start != before { collections += 1 }
   }
 
   expect collections == 8
@@ -171,7 +210,7 @@ test "a join adds one block for each task that allocated, however many objects i
   }
 
   parent.join(edit children)
-  expect parent.heap.closed.size == 2
+  expect parent.heap.closed.list.size == 2
 }
 
 test "a sibling's objects are out of reach" {
@@ -347,13 +386,12 @@ test "a store that's refused lifts nothing" {
 
 test "a lift gets a new block if the ancestor's is short of addresses" {
   var top = Task.new()
-  start = top.heap.open.start
-  top.heap.open = Block.new(start, start + 9)
+  end = top.limit_addresses(9)
   ledger = top.labeled(0)
   var leaves = top.fork(1)
   leaves[0].set_link(ledger, 0, leaves[0].labeled(1, leaves[0].labeled(2)))
   top.join(edit leaves)
-  expect top.heap.open.start != start and top.label(top.walk(ledger, [0, 0])) == 2
+  expect top.walk(ledger, [0]).address >= end and top.label(top.walk(ledger, [0, 0])) == 2
 }
 
 data Unpriced { child: Int }

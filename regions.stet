@@ -1,6 +1,6 @@
 // Addresses are handed out in regions. A region goes to one block and is never used again, so an
 // address names its block, and an address from a block that has been freed finds nothing.
-import ./block { Address, Block }
+import ./addresses { Address, Range }
 
 // That's 512 MiB. A region is only a range of numbers, and takes no memory until it's filled.
 const region_words = 1 << 26
@@ -14,15 +14,15 @@ internal type Regions { next: Int = 1 } where 1 <= next <= region_count
 
 internal fn Regions.new() -> Regions { Regions {} }
 
-// Returns an empty block that has room for at least `words`.
-internal fn Regions.new_block(edit self, words: Size) -> Block {
-  // The block's regions are ones that no earlier block had, and that no later one will have.
+// Returns a range of at least `words` addresses.
+internal fn Regions.new_range(edit self, words: Size) -> Range {
+  // The range's regions are ones that no earlier range had, and that no later one will have.
   claim old @next <= region_of(result.start) <= region_of(result.end - 1) < @next
-  claim result.words.size == 0 and result.end - result.start >= words
+  claim result.end - result.start >= words
 
   first = @next
   count = words / region_words + 1
   if count > region_count - first { panic("the heaps have used up their 2^63 addresses") }
   @next += count
-  Block.new(first * region_words, @next * region_words)
+  Range { start: first * region_words, end: @next * region_words }
 }

@@ -1,5 +1,5 @@
 // The objects that a task has asked to keep, each in a numbered slot.
-import ./block { Address, no_address }
+import ./addresses { Address, no_address }
 
 // A slot that's vacant holds no address.
 internal type Roots { internal slots: List<Address> = [], vacant: List<Int> = [] }

@@ -5,7 +5,8 @@
 
 pub module
 
-import ./block { Address, Block, Field }
+import ./addresses { Address, Range }
+import ./block { Block, Field }
 import ./heap { Heap, Lift }
 import ./heaps { Task, TaskId }
 import ./refusal { Refusal }
@@ -29,7 +30,7 @@ pub port type SharedHeaps {
 
 internal fn SharedHeaps.new() -> SharedHeaps { SharedHeaps { regions: Regions.new() } }
 
-internal fn SharedHeaps.new_block(edit self, words: Size) -> Block { @regions.new_block(words) }
+internal fn SharedHeaps.new_range(edit self, words: Size) -> Range { @regions.new_range(words) }
 
 // Keeps the heap of a task that forks. Returns its slot, and a first block for each of its
 // children.
@@ -39,7 +40,7 @@ internal fn SharedHeaps.fork(
   parent: Slot?,
   children: Size,
 ) -> (Slot, List<Block>) {
-  blocks = List.filled_by(children, _ => @regions.new_block(0))
+  blocks = List.filled_by(children, _ => Block.new(@regions.new_range(0)))
   depth = if parent is some(above) { @ancestors[above].depth + 1 } else { 0 }
   ancestor = Ancestor { heap, parent, depth }
   if @vacant.pop() is some(slot) {
@@ -125,7 +126,7 @@ fn SharedHeaps.lift(
   }
 
   edit heap = @ancestors[destination].heap
-  if heap.open.room() < most { heap.reopen(@regions.new_block(2 * most)) }
+  if heap.open.room() < most { heap.open.renew(@regions.new_range(2 * most)) }
   var lift = Lift { object, to: replace(edit heap.open, Block.empty()) }
 
   leaf.give_up(edit lift)

@@ -1,0 +1,98 @@
+// Which address each of a block's words has. No address is ever used twice, so a collection gives
+// the words that it keeps new ones, and an address from before it finds nothing.
+
+// Addresses count words, in one space for all heaps. An object's address doesn't depend on which
+// heap has its block, which is why a block can change hands without being read.
+internal type Address = Int
+
+internal const no_address = 0
+
+// The addresses from `start` up to `end`.
+internal data Range { start: Address, end: Address }
+
+internal fn Range.has(self, address: Address) -> Bool { @start <= address < @end }
+
+// A run of words whose addresses are consecutive. It goes from the position `first` to the next
+// span's.
+type Span { start: Address, first: Size }
+
+internal type Addresses {
+  // The latest span begins at `start`, and a word's address there is `base` plus its position.
+  internal readonly start: Address,
+  internal readonly base: Address,
+
+  // In order of position, which is also the order of their addresses.
+  earlier: List<Span> = [],
+
+  // These ranges are this block's alone. The latest span is in `range`.
+  internal readonly range: Range,
+  internal readonly earlier_ranges: List<Range> = [],
+}
+
+internal fn Addresses.new(range: Range) -> Addresses {
+  Addresses { start: range.start, base: range.start, range }
+}
+
+// The position that has an address, in a block of `size` words.
+internal inline fn Addresses.find(self, address: Address, size: Size) -> Size? {
+  var near = Int.max_value()
+  @find_near(address, size, edit near)
+}
+
+// This is for a series of searches that are likely to end near each other. `near` is any number
+// that isn't negative, and remembers where the last one did.
+internal inline fn Addresses.find_near(
+  self,
+  address: Address,
+  size: Size,
+  edit near: Int,
+) -> Size? {
+  if address >= @start {
+    return if address - @base < size { address - @base } else { none }
+  }
+
+  if address < (try @earlier.first()).start { return none }
+  near = span_at_or_before(@earlier, address, min(near, @earlier.size - 1))
+  at = @earlier[near].first + (address - @earlier[near].start)
+  if at < (@earlier.get(near + 1)?.first else @start - @base) { at } else { none }
+}
+
+// Takes steps that double from `near` until they pass the span, and then halves the last one.
+fn span_at_or_before(spans: [Span], address: Address, near: Int) -> Int {
+  var low = near, high = near + 1, step = 1
+  while spans[low].start > address {
+    (low, high) = (max(low - step, 0), low)
+    step *= 2
+  }
+
+  while high < spans.size and spans[high].start <= address {
+    (low, high) = (high, min(high + step, spans.size))
+    step *= 2
+  }
+
+  low + spans[low + 1..high].partition_point(span => span.start <= address)
+}
+
+// Ends the addresses of the words from position `first` on, and numbers them from `start`.
+internal fn Addresses.restart(edit self, first: Size, start: Address) {
+  if @start - @base < first {
+    @earlier.push(Span { start: @start, first: @start - @base })
+  } else {
+    while @earlier.last() is some(span) and span.first >= first { @earlier.pop() }
+    while @earlier_ranges.last() is some(range)
+        and range.start > (@earlier.last()?.start else no_address) {
+      @earlier_ranges.pop()
+    }
+  }
+
+  @start = start
+  @base = start - first
+}
+
+// Numbers the words from position `first` on from a new range.
+internal fn Addresses.renew(edit self, range: Range, first: Size) {
+  require range.start >= @range.end
+
+  @earlier_ranges.push(replace(edit @range, range))
+  @restart(first, range.start)
+}
