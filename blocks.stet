@@ -1,5 +1,5 @@
 // A set of blocks, in which an address finds its block at once.
-import ./addresses { Address }
+import ./addresses { Address, Range }
 import ./block { Block }
 import ./regions { region_of }
 
@@ -18,14 +18,17 @@ internal inline fn Blocks.position(self, address: Address) -> Int? {
 }
 
 internal fn Blocks.add(edit self, take block: Block) {
-  each_region(block, region => { @positions[region] = @list.size })
+  for range in block.addresses.earlier_ranges { @list_regions(range, @list.size) }
+  @list_regions(block.addresses.range, @list.size)
   @list.push(block)
 }
 
-fn each_region(block: Block, visit: fn(Int)) {
-  ranges = block.addresses.earlier_ranges
-  for index in 0..=ranges.size {
-    range = ranges.get(index) else block.addresses.range
-    for region in region_of(range.start)..region_of(range.end) { visit(region) }
-  }
+// Gives one of the blocks a new range of addresses.
+internal fn Blocks.renew(edit self, position: Int, range: Range) {
+  @list_regions(range, position)
+  @list[position].renew(range)
+}
+
+fn Blocks.list_regions(edit self, range: Range, position: Int) {
+  for region in region_of(range.start)..region_of(range.end) { @positions[region] = position }
 }

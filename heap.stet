@@ -1,5 +1,5 @@
 // One task's heap, as a set of blocks. Nothing here knows about the tree.
-import ./addresses { Address, no_address }
+import ./addresses { Address, Range }
 import ./block { Block, Field, link_count, object_size }
 import ./blocks { Blocks }
 import ./collector { Collector }
@@ -10,6 +10,17 @@ internal data Spot { block: Int, at: Size }
 
 const open_block = -1
 
+// A copy of some of a block's words, from position `first` on. `block` is one of its addresses.
+internal data Page { block: Address, first: Size, words: List<Int> }
+
+// Pages by their block and their number in it.
+internal type Pages = Map<(Int, Int), Page>
+
+internal fn Page.copy_of(block: Block, first: Size, most: Size) -> Page {
+  words = copy block.words[first..block.size].first_items(most)
+  Page { block: block.addresses.range.start, first, words }
+}
+
 internal type Heap {
   // New objects go here, and so do those that a collection keeps.
   internal open: Block,
@@ -18,9 +29,16 @@ internal type Heap {
   closed: Blocks = Blocks.new(),
   closed_words: Size = 0,
   collector: Collector = Collector.new(),
+
+  // The pages that were written while this heap, or one that it took over, was frozen. A join
+  // copies nothing, so they wait here until the heap is next used.
+  unapplied: List<Pages> = [],
+
+  // The open block's objects from this address on can be used without a search.
+  quick_from: Address,
 }
 
-internal fn Heap.new(take open: Block) -> Heap { Heap { open } }
+internal fn Heap.new(take open: Block) -> Heap { Heap { quick_from: open.addresses.start, open } }
 
 // A heap that has no objects, and no room for any.
 internal fn Heap.empty() -> Heap { Heap.new(Block.empty()) }
@@ -45,7 +63,7 @@ internal fn Heap.has(self, address: Address) -> Bool { @find(address) is not non
 // The position of an object that's among the latest, which are the quickest to find.
 internal inline fn Heap.latest(self, address: Address) -> Int? {
   at = address -% @open.addresses.base
-  if address >= @open.addresses.start and 0 <= at < @open.words.size { at } else { none }
+  if address >= @quick_from and 0 <= at < @open.words.size { at } else { none }
 }
 
 // Finds the word that holds a field of one of the latest objects. It misses if the object has
@@ -77,6 +95,43 @@ internal fn Heap.numbers(self, address: Address) -> List<Int>? {
   copy @block(spot.block).words[spot.at + 1 + link_count(header)..spot.at + object_size(header)]
 }
 
+// Gives the open block a new range of addresses.
+internal fn Heap.renew(edit self, range: Range) {
+  @open.renew(range)
+  @update_quick_from()
+}
+
+fn Heap.update_quick_from(edit self) {
+  @quick_from = if @unapplied.is_empty() { @open.addresses.start } else { Int.max_value() }
+}
+
+// Takes in what was written and lifted to this heap while it was frozen.
+internal fn Heap.take_changes(edit self, take pages: Pages, take lifted: List<Block>) {
+  for block in take lifted {
+    @closed_words += block.size
+    if block.size > 0 { @closed.add(block) }
+  }
+
+  @unapplied.push(pages)
+  @update_quick_from()
+}
+
+// Call this before any object is used, other than through `latest`.
+internal inline fn Heap.catch_up(edit self) {
+  if not @unapplied.is_empty() { @apply_pages() }
+}
+
+fn Heap.apply_pages(edit self) {
+  for pages in take @unapplied.take() {
+    for _, page in pages {
+      edit block = @block(@closed.position(page.block) else open_block)
+      block.words[page.first..page.first + page.words.size].copy_from(page.words)
+    }
+  }
+
+  @update_quick_from()
+}
+
 // Takes over another heap's blocks, without reading their objects.
 internal fn Heap.absorb(edit self, take other: Heap) {
   @closed_words += other.size()
@@ -86,6 +141,10 @@ internal fn Heap.absorb(edit self, take other: Heap) {
   if other.closed.list.size > @closed.list.size { swap(edit @closed, edit other.closed) }
   for block in take other.closed.list { @closed.add(block) }
   if other.open.size > 0 { @closed.add(take other.open) }
+
+  if other.unapplied.size > @unapplied.size { swap(edit @unapplied, edit other.unapplied) }
+  @unapplied.append(take other.unapplied)
+  @update_quick_from()
 }
 
 // Keeps what the roots reach in this heap, in the open block and under new addresses, and frees the
@@ -117,6 +176,7 @@ internal fn Heap.collect(edit self, edit roots: [Address]) uses nothing {
   @open.readdress(0, kept)
   @closed = Blocks.new()
   @closed_words = 0
+  @update_quick_from()
 }
 
 // Gives back the spare memory, if it's more than twice what the objects take, and `allowed` words.
@@ -127,53 +187,13 @@ internal fn Heap.shrink(edit self, allowed: Int) {
   }
 }
 
-// An object that's on its way to an ancestor's block, with all that it reaches.
-internal data Lift {
-  object: Address,
-  to: Block,
-
-  // The positions in `to` of copied links that may point into a heap below the ancestor's.
-  unsettled: List<Int> = [],
-}
-
-// Moves this heap's part of a lift. Links only point upward, so if each heap does this once, from
-// the leaf up, none of them is left with a part.
-internal fn Heap.give_up(edit self, edit lift: Lift) uses nothing {
-  first_new = lift.to.size
-  lift.object = @evacuate(lift.object, edit lift.to)
-  for at in lift.unsettled {
-    lift.to.words[at] = @evacuate(lift.to.words[at], edit lift.to)
-  }
-
-  lift.unsettled.retain(at => not lift.to.addresses.range.has(lift.to.words[at]))
-  @evacuate_reachable(edit lift.to, first_new, at => lift.unsettled.push(at))
-}
-
 // Moves an object out of this heap if it lives here, and returns the address to use from now on.
-fn Heap.evacuate(edit self, address: Address, edit to: Block) -> Address {
+internal inline fn Heap.evacuate(edit self, address: Address, edit to: Block) -> Address {
   var at = address
   loop {
     spot = @find(at) else return at
     header = @word(spot)
     if header >= 0 { return @block(spot.block).move_object(spot.at, edit to) }
     at = -header
-  }
-}
-
-// Evacuates all that the objects in `to` reach, from position `first` on, and reports the position
-// of each link that still points elsewhere. This is Cheney's algorithm: the objects that it moves
-// are their own queue, so it needs no stack, however long a chain of them is.
-fn Heap.evacuate_reachable(edit self, edit to: Block, first: Int, points_elsewhere: fn(Int)) {
-  var object = first
-  while object < to.size {
-    header = to.words[object]
-    for at in object + 1..object + 1 + link_count(header) {
-      if to.words[at] == no_address { continue }
-      target = @evacuate(to.words[at], edit to)
-      to.words[at] = target
-      if not to.addresses.range.has(target) { points_elsewhere(at) }
-    }
-
-    object += object_size(header)
   }
 }

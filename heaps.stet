@@ -5,13 +5,14 @@ pub module
 part threads
 
 import hint
-import ./addresses { Address, no_address }
+import ./addresses { Address, Range, no_address }
+import ./ancestor { Ancestor, TaskId }
+import ./ancestry { Ancestry }
 import ./block { Block, Field, make_header, object_size }
 import ./heap { Heap }
 import ./refusal
-import ./regions { region_of }
 import ./roots { Roots }
-import ./shared_heaps { Location, SharedHeaps, Slot }
+import ./shared_heaps { SharedHeaps }
 
 pub type FieldCount = block.FieldCount
 pub type Refusal = refusal.Refusal
@@ -34,11 +35,8 @@ pub type Ref { address: Address }
 // Keeps an object alive through a task's collections, until it's released.
 pub unique type Root { task: TaskId, slot: Int }
 
-// The address of a task's first block, which no other task has had.
-internal type TaskId = distinct Int
-
 // A fork that hasn't been joined yet.
-type Fork { slot: Slot, children: Size }
+type Fork { ancestor: Frozen<Ancestor>, children: Size }
 
 // One task of a job. A task that's running is a leaf of the tree, and owns its heap outright, so
 // using it takes no lock. From a fork until its join, a task can only wait for its children.
@@ -47,13 +45,9 @@ pub unique type Task {
 
   // The number of ancestors that this task has.
   pub readonly depth: Size,
-  parent: Slot?,
+  ancestry: Ancestry,
 
-  // The lowest address that this task has reached in each of its ancestors' regions. A collection
-  // ends all of a region's addresses up to some point, so any higher one is good too.
-  homes: Map<Int, Location> = Map(),
-
-  // While there's a fork, the heap is in the fork's slot, and this one is empty.
+  // While there's a fork, the heap is frozen in it, and this one is empty.
   pending: Fork? = none,
   heap: Heap,
   roots: Roots = Roots.new(),
@@ -63,40 +57,46 @@ pub unique type Task {
 }
 
 // Starts a new tree, and returns the task at its top.
-pub fn Task.new() -> Task uses Heaps { start_task(Block.new(Heaps.new_range(0)), 0, none) }
+pub fn Task.new() -> Task uses Heaps { start_task(Heaps.new_range(0), 0, none) }
 
-fn start_task(take first: Block, depth: Size, parent: Slot?) -> Task {
-  Task { id: TaskId(first.next_address()), depth, parent, heap: Heap.new(first) }
+fn start_task(range: Range, depth: Size, take parent: Frozen<Ancestor>?) -> Task {
+  heap = Heap.new(Block.new(range))
+  Task { id: TaskId(range.start), depth, ancestry: Ancestry.new(parent), heap }
 }
 
 // Makes children, each with an empty heap. They may run in any order, and on any threads. Pass them
 // all to `join`, even after a failure, since this task's heap is shared until then.
 pub fn Task.fork(edit self, count: Size) -> List<Task> fails Refusal uses Heaps {
-  @check_is_leaf()
-  (slot, blocks) = Heaps.fork(replace(edit @heap, Heap.empty()), @parent, count)
-  @pending = Fork { slot, children: count }
-
-  var children = List<Task>()
-  for first in take blocks { children.push(start_task(first, @depth + 1, slot)) }
+  @enter()
+  heap = replace(edit @heap, Heap.empty())
+  ancestor = Frozen.of(Ancestor { id: @id, depth: @depth, heap, parent: @ancestry.parent })
+  children = Heaps.new_ranges(count).map(range => start_task(range, @depth + 1, ancestor))
+  @pending = Fork { ancestor, children: count }
   children
 }
 
 // Ends the children of this task's fork, and empties the list. Their blocks become this task's, so
 // their Refs are good here. Their roots are released.
 pub fn Task.join(edit self, edit children: List<Task>) fails Refusal uses Heaps {
-  fork = @pending else fail :wrong_children
-
   // A Task can't be copied, so if there are enough of them, none is still running.
-  if children.size != fork.children or children.any(child => child.parent != fork.slot) {
+  if @pending?.children != children.size
+      or children.any(child => child.ancestry.parent?.id != @id) {
     fail :wrong_children
   }
 
   for child in children { child.check_is_leaf() }
 
-  @heap = Heaps.join(fork.slot)
-  @pending = none
-  for edit child in children { @heap.absorb(replace(edit child.heap, Heap.empty())) }
-  children.clear()
+  // Once the children have let go of the frozen heap, it can be had back without a copy.
+  for edit child in children { child.ancestry = Ancestry.new(none) }
+  fork = @pending.take() else panic("it has children")
+  var ancestor = (take fork.ancestor).into_owned()
+  @heap = take ancestor.heap
+  if Heaps.take_changes(@id) is some(changes) {
+    @heap.take_changes(take changes.pages, take changes.lifted.list)
+  }
+
+  for child in take children.take() { @heap.absorb(take child.heap) }
+  @ancestry.note_join()
 }
 
 // Forks, calls `work` with each child's number and the child in turn, and joins, even if `work`
@@ -142,7 +142,8 @@ pub inline fn Task.number(edit self, object: Ref, index: Int) -> Int fails Refus
 // Copies all of an object's numbers. For an ancestor's object, this takes the lock once, where
 // `number` would take it for each.
 pub fn Task.numbers(edit self, object: Ref) -> List<Int> fails Refusal uses Heaps {
-  @heap.numbers(object.address) else Heaps.numbers(@locate_above(object))
+  @enter()
+  @heap.numbers(object.address) else @ancestry.numbers(@heap.resolve(object.address))
 }
 
 pub inline fn Task.set_number(edit self, object: Ref, index: Int, value: Int) fails Refusal
@@ -163,7 +164,7 @@ pub inline fn Task.link(edit self, object: Ref, index: Int) -> Ref? fails Refusa
 // into that heap, apart from what's already as high. Their Refs and roots stay good.
 pub inline fn Task.set_link(edit self, object: Ref, index: Int, target: Ref?) fails Refusal
     uses Heaps {
-  if target is some(reached) and @heap.latest(reached.address) is none { @check_reach(reached) }
+  if target is some(reached) and @heap.latest(reached.address) is none { @check_target(reached) }
   address = target?.address else no_address
   if edit @heap.latest_field(object.address, :link(index)) is some(word) {
     word = address
@@ -175,9 +176,11 @@ pub inline fn Task.set_link(edit self, object: Ref, index: Int, target: Ref?) fa
 // Whether two Refs are to one object. A Ref from before a lift differs from one that's read
 // afterward, which is why Refs don't have `==`.
 pub fn Task.is_same(edit self, a: Ref, b: Ref) -> Bool fails Refusal uses Heaps {
-  match (@lives_here(a), @lives_here(b)) {
-    (true, true) => @heap.resolve(a.address) == @heap.resolve(b.address)
-    (false, false) => Heaps.is_same(@locate_above(a), @locate_above(b))
+  @enter()
+  (first, second) = (@heap.resolve(a.address), @heap.resolve(b.address))
+  match (@heap.has(first), @heap.has(second)) {
+    (true, true) => first == second
+    (false, false) => @ancestry.is_same(first, second)
     else => {
       @check_reach(a)
       @check_reach(b)
@@ -188,7 +191,9 @@ pub fn Task.is_same(edit self, a: Ref, b: Ref) -> Bool fails Refusal uses Heaps 
 
 // The depth of the task whose heap an object lives in.
 pub fn Task.depth_of(edit self, object: Ref) -> Size fails Refusal uses Heaps {
-  if @lives_here(object) { @depth } else { Heaps.depth_of(@locate_above(object)) }
+  @enter()
+  address = @heap.resolve(object.address)
+  if @heap.has(address) { @depth } else { @ancestry.depth_of(address) }
 }
 
 // Keeps an object, and all that it reaches, through this task's collections.
@@ -233,7 +238,7 @@ pub inline fn Task.collect_if_due(edit self, min_words: Size = default_min_words
 
 // Collects, and may keep the memory of `spare_words` for later objects.
 fn Task.collect_leaving(edit self, spare_words: Int) fails Refusal {
-  @check_is_leaf()
+  @enter()
   @reserve_addresses(@heap.size())
   @heap.collect(edit @roots.slots)
   @heap.shrink(spare_words)
@@ -249,24 +254,22 @@ fn Task.slot_of(self, root: Root) -> Int fails Refusal {
   root.slot
 }
 
-// Refuses an object that's neither in this task's heap nor in an ancestor's.
-fn Task.check_reach(edit self, object: Ref) fails Refusal {
-  if not @heap.has(object.address) { _ = @locate_above(object) }
+// Gets ready to use the heap's objects.
+inline fn Task.enter(edit self) fails Refusal {
+  @check_is_leaf()
+  @heap.catch_up()
 }
 
-fn Task.lives_here(self, object: Ref) -> Bool { @heap.has(@heap.resolve(object.address)) }
-
-// Finds the ancestor that has an object which doesn't live in this task's heap.
-fn Task.locate_above(edit self, object: Ref) -> Location fails Refusal {
+// Refuses an object that's neither in this task's heap nor in an ancestor's.
+fn Task.check_reach(edit self, object: Ref) fails Refusal {
   @check_is_leaf()
-  address = @heap.resolve(object.address)
-  if @homes.get(region_of(address)) is some(lowest) and lowest.address <= address {
-    return Location { slot: lowest.slot, address }
-  }
+  if not @heap.has(object.address) { @ancestry.check_reach(object.address) }
+}
 
-  slot = Heaps.find(@parent, address) else fail :out_of_reach
-  @homes[region_of(address)] = Location { slot, address }
-  Location { slot, address }
+// Does the same for an object that's about to be linked to.
+fn Task.check_target(edit self, target: Ref) fails Refusal {
+  @check_is_leaf()
+  if not @heap.has(target.address) { @ancestry.check_target(target.address) }
 }
 
 // Nearly every access is to the open block, so that case is inlined in the user's code. The
@@ -276,33 +279,35 @@ inline fn Task.read(edit self, object: Ref, field: Field) -> Int fails Refusal {
 }
 
 fn Task.read_any(edit self, object: Ref, field: Field) -> Int fails Refusal {
-  @heap.field(object.address, field) else Heaps.read(@locate_above(object), field)
+  @enter()
+  @heap.field(object.address, field) else @ancestry.read(@heap.resolve(object.address), field)
 }
 
 fn Task.set_any_number(edit self, object: Ref, index: Int, value: Int) fails Refusal {
+  @enter()
   if edit @heap.field(object.address, :number(index)) is some(word) {
     word = value
   } else {
-    Heaps.set_number(@locate_above(object), index, value)
+    @ancestry.set_number(@heap.resolve(object.address), index, value)
   }
 }
 
 fn Task.set_any_link(edit self, object: Ref, index: Int, target: Address) fails Refusal {
+  @enter()
   if edit @heap.field(object.address, :link(index)) is some(word) {
     word = target
   } else {
-    holder = @locate_above(object)
-    parent = @parent else panic("a task that has an ancestor has a parent")
-    Heaps.set_link(edit @heap, parent, holder, index, target)
+    holder = @heap.resolve(object.address)
+    @ancestry.set_link(edit @heap, holder, index, target)
   }
 }
 
 fn Task.prepare(edit self, words: Size) fails Refusal {
-  @check_is_leaf()
+  @enter()
   @reserve_addresses(words)
   @heap.open.prepare(words)
 }
 
 inline fn Task.reserve_addresses(edit self, words: Size) {
-  if @heap.open.room() < words { @heap.open.renew(Heaps.new_range(words)) }
+  if @heap.open.room() < words { @heap.renew(Heaps.new_range(words)) }
 }

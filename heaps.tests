@@ -1,11 +1,9 @@
-import ./addresses { Range }
-
 with Heaps = new()
 
 // Leaves a new task only the last few addresses of its range, and returns the range's end.
 fn Task.limit_addresses(edit self, count: Size) -> Address {
   end = @heap.open.addresses.range.end
-  @heap.open = Block.new(Range { start: end - count, end })
+  @heap = Heap.new(Block.new(Range { start: end - count, end }))
   end
 }
 
@@ -30,8 +28,18 @@ fn Task.walk(edit self, start: Ref, path: [Int]) -> Ref {
 // Whether a link points into a task's heap or an ancestor's.
 // It judges the address that's stored in a link, and not where forwarding would lead from there.
 pub fn is_in_or_above(task: Task, link: Ref) -> Bool {
-  lowest = if task.pending is some(fork) { some(fork.slot) } else { task.parent }
-  task.heap.has(link.address) or Heaps.find(lowest, link.address) is not none
+  var lowest = if task.pending is some(fork) { some(fork.ancestor) } else { task.ancestry.parent }
+  if task.heap.has(link.address) { return true }
+  if lowest is some(ancestor) and Heaps.find_lifted(ancestor, link.address) is not none {
+    return true
+  }
+
+  while lowest is some(ancestor) {
+    if ancestor.heap.has(link.address) { return true }
+    lowest = ancestor.parent
+  }
+
+  false
 }
 
 test "a new object is empty, and keeps what's stored in it" {
@@ -384,7 +392,7 @@ test "a store that's refused lifts nothing" {
   expect leaves[0].depth_of(trade) == 1 and leaves[0].link(ledger, 0) is none
 }
 
-test "a lift gets a new block if the ancestor's is short of addresses" {
+test "a lift doesn't need the addresses of the ancestor's own block" {
   var top = Task.new()
   end = top.limit_addresses(9)
   ledger = top.labeled(0)
@@ -392,6 +400,50 @@ test "a lift gets a new block if the ancestor's is short of addresses" {
   leaves[0].set_link(ledger, 0, leaves[0].labeled(1, leaves[0].labeled(2)))
   top.join(edit leaves)
   expect top.walk(ledger, [0]).address >= end and top.label(top.walk(ledger, [0, 0])) == 2
+}
+
+test "what's written to a large object reaches siblings, lifts and the joins, on every page" {
+  size = 3000
+  var top = Task.new()
+  ledger = top.labeled(0)
+  var desks = top.fork(1)
+  _ = desks[0].allocate(numbers: 1000)
+  curve = desks[0].allocate(links: 1, numbers: size)
+  var leaves = desks[0].fork(2), expected = List.filled(size, 0)
+  for day in [0, 20, 21, 22, size - 1] {
+    leaves[0].set_number(curve, day, day + 1)
+    expected[day] = day + 1
+  }
+
+  if each(false, true) { leaves[0].set_link(ledger, 0, curve) }
+  expect leaves[1].numbers(curve) == expected
+  expect List.filled_by(size, day => leaves[1].number(curve, day)) == expected
+
+  // The desk doesn't use its heap between the two joins.
+  desks[0].join(edit leaves)
+  top.join(edit desks)
+  expect top.numbers(curve) == expected
+}
+
+test "a task sees its children's writes, whatever it does first after the join" {
+  var top = Task.new()
+  curve = top.labeled(1)
+  root = top.hold(curve)
+  var leaves = top.fork(1)
+  leaves[0].set_number(curve, 0, 2)
+  top.join(edit leaves)
+  match each(0..4) {
+    0 => top.collect()
+    1 => top.set_link(curve, 0, top.labeled(3))
+    2 => {
+      leaves = top.fork(1)
+      expect leaves[0].label(curve) == 2
+      top.join(edit leaves)
+    }
+    else => {}
+  }
+
+  expect top.label(top.held(root)) == 2
 }
 
 data Unpriced { child: Int }

@@ -1,4 +1,4 @@
-// What tasks share: the supply of addresses, the heap of each task that has forked, and the tasks
+// What tasks share: the supply of addresses, the changes to each heap that's frozen, and the tasks
 // that are waiting for a thread.
 // Each method runs under one lock, which the methods that only read can share.
 // Its methods are all internal. The module is public only because the port `Heaps` is made from it.
@@ -6,155 +6,204 @@
 pub module
 
 import ./addresses { Address, Range }
-import ./block { Block, Field }
-import ./heap { Heap, Lift }
-import ./heaps { Task, TaskId }
+import ./ancestor { Ancestor, TaskId }
+import ./block { Block, Field, link_count, number_count }
+import ./changes { Changes, Place }
+import ./heap { Heap }
+import ./heaps { Task }
+import ./lift { lift_from_heap }
 import ./refusal { Refusal }
 import ./regions { Regions }
 
-// Where a task's heap is kept from its fork until its join.
-internal type Slot = Int
-
-// A task that has forked.
-type Ancestor { heap: Heap, parent: Slot?, depth: Size }
-
-// An address, and the ancestor whose heap has it.
-internal data Location { slot: Slot, address: Address }
+const no_changes = Changes.new()
 
 pub port type SharedHeaps {
   regions: Regions,
-  ancestors: List<Ancestor> = [],
-  vacant: List<Slot> = [],
+  changes: Map<TaskId, Changes> = Map(),
   lent: Map<TaskId, Task> = Map(),
 }
+
+// Where an object lives now.
+type Found { ancestor: read Ancestor, address: Address, place: Place, header: Int }
 
 internal fn SharedHeaps.new() -> SharedHeaps { SharedHeaps { regions: Regions.new() } }
 
 internal fn SharedHeaps.new_range(edit self, words: Size) -> Range { @regions.new_range(words) }
 
-// Keeps the heap of a task that forks. Returns its slot, and a first block for each of its
-// children.
-internal fn SharedHeaps.fork(
-  edit self,
-  take heap: Heap,
-  parent: Slot?,
-  children: Size,
-) -> (Slot, List<Block>) {
-  blocks = List.filled_by(children, _ => Block.new(@regions.new_range(0)))
-  depth = if parent is some(above) { @ancestors[above].depth + 1 } else { 0 }
-  ancestor = Ancestor { heap, parent, depth }
-  if @vacant.pop() is some(slot) {
-    @ancestors[slot] = ancestor
-    return (slot, blocks)
-  }
-
-  @ancestors.push(ancestor)
-  (@ancestors.size - 1, blocks)
+internal fn SharedHeaps.new_ranges(edit self, count: Size) -> List<Range> {
+  List.filled_by(count, _ => @regions.new_range(0))
 }
 
-// Gives a heap back to its task, whose children have all finished.
-internal fn SharedHeaps.join(edit self, slot: Slot) -> Heap {
-  @vacant.push(slot)
-  replace(edit @ancestors[slot].heap, Heap.empty())
-}
+// Hands over the changes to a heap, once its task's children have all finished.
+internal fn SharedHeaps.take_changes(edit self, id: TaskId) -> Changes? { @changes.swap_remove(id) }
 
 internal fn SharedHeaps.put_lent(edit self, id: TaskId, take task: Task) { @lent[id] = task }
 
 internal fn SharedHeaps.take_lent(edit self, id: TaskId) -> Task? { @lent.swap_remove(id) }
 
-// Looks for an address in one ancestor's heap, and then in those above it.
-internal fn SharedHeaps.find(self, lowest: Slot?, address: Address) -> Slot? {
-  var slot = try lowest
-  while not @ancestors[slot].heap.has(address) { slot = try @ancestors[slot].parent }
-  slot
+// Looks for an address among the objects that have been lifted to an ancestor, or to one above it.
+internal fn SharedHeaps.find_lifted(self, lowest: Ancestor, address: Address) -> TaskId? {
+  var ancestor: read Ancestor = lowest
+  while @changes_to(ancestor).lifted.position(address) is none {
+    ancestor = (try ancestor.parent).value
+  }
+
+  ancestor.id
 }
 
-internal fn SharedHeaps.read(self, object: Location, field: Field) -> Int fails Refusal {
-  // It has seldom been lifted, so look where it was first.
-  @ancestors[object.slot].heap.field(object.address, field) else @field(@resolve(object), field)
-}
-
-internal fn SharedHeaps.numbers(self, object: Location) -> List<Int> {
-  home = @resolve(object)
-  @ancestors[home.slot].heap.numbers(home.address) else panic("the object was resolved")
-}
-
-internal fn SharedHeaps.set_number(edit self, object: Location, index: Int, value: Int)
+// In this method and those below, `home` is the ancestor whose heap has the object's address.
+internal fn SharedHeaps.read(self, home: Ancestor, object: Address, field: Field) -> Int
     fails Refusal {
-  @field(@resolve(object), :number(index)) = value
+  found = @resolve(home, object)
+  @changes_to(found.ancestor).word(found.ancestor.heap, found.field(field))
 }
 
-// Stores a link in an ancestor's object for a leaf, whose heap and parent are given. The lift and
-// the store are one step, so no other task sees an object half moved.
+internal fn SharedHeaps.numbers(self, home: Ancestor, object: Address) -> List<Int> {
+  Found { ancestor, place, header, .. } = @resolve(home, object)
+  var numbers = List<Int>()
+  @changes_to(ancestor).read_words(
+    ancestor.heap,
+    place.plus(1 + link_count(header)),
+    number_count(header),
+    words => numbers.extend(words),
+  )
+
+  numbers
+}
+
+internal fn SharedHeaps.set_number(
+  edit self,
+  home: Ancestor,
+  object: Address,
+  index: Int,
+  value: Int,
+) fails Refusal {
+  found = @resolve(home, object)
+  field = found.field(:number(index))
+  @edit_changes(found.ancestor).set_word(found.ancestor.heap, field, value)
+}
+
+// A link that a leaf is storing in an ancestor's object.
+internal data Store {
+  object: Address,
+  index: Int,
+  target: Address,
+
+  // Neither the target nor the leaf's heap points to an ancestor that's deeper than this.
+  deepest_link: Int,
+}
+
+// Stores a link for a leaf, whose heap and parent are given. The lift and the store are one step,
+// so no other task sees an object half moved.
 internal fn SharedHeaps.set_link(
   edit self,
   edit leaf: Heap,
-  parent: Slot,
-  object: Location,
-  index: Int,
-  target: Address,
+  parent: Ancestor,
+  home: Ancestor,
+  store: Store,
 ) fails Refusal {
-  holder = @resolve(object)
-  _ = @field(holder, :link(index))  // A bad index is refused before anything is lifted.
-  lifted = @lift(edit leaf, parent, holder.slot, target)
-  @field(holder, :link(index)) = lifted
+  holder = @resolve(home, store.object)
+  field = holder.field(:link(store.index))  // A bad index is refused before anything is lifted.
+  destination = holder.ancestor
+  lifted = if store.deepest_link > destination.depth {
+    @lift_through(edit leaf, parent, destination, store.target)
+  } else {
+    var unsettled = List<Int>()
+    edit to = @lift_block(destination, leaf.size())
+    lift_from_heap(store.target, edit to, edit unsettled, false, (object, edit block) => {
+      leaf.evacuate(object, edit block)
+    })
+  }
+
+  @edit_changes(destination).set_word(destination.heap, field, lifted)
 }
 
-internal fn SharedHeaps.is_same(self, a: Location, b: Location) -> Bool {
-  @resolve(a) == @resolve(b)
+internal fn SharedHeaps.is_same(
+  self,
+  a_home: Ancestor,
+  a: Address,
+  b_home: Ancestor,
+  b: Address,
+) -> Bool {
+  @resolve(a_home, a).address == @resolve(b_home, b).address
 }
 
-internal fn SharedHeaps.depth_of(self, object: Location) -> Size {
-  @ancestors[@resolve(object).slot].depth
+internal fn SharedHeaps.depth_of(self, home: Ancestor, object: Address) -> Size {
+  @resolve(home, object).ancestor.depth
 }
 
 // Moves whatever an object reaches in the heaps below `destination` into that one, and returns the
 // object's address. What's already that high stays where it is.
-fn SharedHeaps.lift(
+fn SharedHeaps.lift_through(
   edit self,
   edit leaf: Heap,
-  parent: Slot,
-  destination: Slot,
+  parent: Ancestor,
+  destination: Ancestor,
   object: Address,
 ) -> Address {
-  // A lift can't change blocks midway, so it starts with addresses for all that could move. Twice
-  // that many leaves room for the lifts that follow.
-  var most = leaf.size(), slot = parent
-  while slot != destination {
-    most += @ancestors[slot].heap.size()
-    slot = @above(slot)
+  var most = leaf.size(), ancestor: read Ancestor = parent
+  while ancestor.id != destination.id {
+    most += ancestor.heap.size() + @changes_to(ancestor).lifted.list.sum(block => block.size)
+    ancestor = ancestor.above()
   }
 
-  edit heap = @ancestors[destination].heap
-  if heap.open.room() < most { heap.open.renew(@regions.new_range(2 * most)) }
-  var lift = Lift { object, to: replace(edit heap.open, Block.empty()) }
+  var to = replace(edit @lift_block(destination, most), Block.empty()), unsettled = List<Int>()
+  var lifted = lift_from_heap(object, edit to, edit unsettled, true, (address, edit block) => {
+    leaf.evacuate(address, edit block)
+  })
 
-  leaf.give_up(edit lift)
-  slot = parent
-  while slot != destination {
-    @ancestors[slot].heap.give_up(edit lift)
-    slot = @above(slot)
+  ancestor = parent
+  while ancestor.id != destination.id {
+    edit changes = @edit_changes(ancestor)
+    lifted = lift_from_heap(lifted, edit to, edit unsettled, true, (address, edit block) => {
+      changes.evacuate(ancestor.heap, address, edit block)
+    })
+
+    ancestor = ancestor.above()
   }
 
-  @ancestors[destination].heap.open = take lift.to
-  lift.object
+  @edit_changes(destination).lifted.list[0] = to
+  lifted
 }
 
-fn SharedHeaps.above(self, slot: Slot) -> Slot {
-  @ancestors[slot].parent else panic("a lift ends at one of the leaf's ancestors")
+// The block that takes what's lifted to an ancestor. A lift can't change ranges midway, so this has
+// addresses for the most words that could move. Twice that many leaves room for later lifts.
+inline fn SharedHeaps.lift_block(edit self, destination: Ancestor, most: Size) -> edit Block {
+  edit lifted = @changes.get_or_insert_by(destination.id, Changes.new).lifted
+  if lifted.list.is_empty() {
+    lifted.add(Block.new(@regions.new_range(2 * most)))
+  } else if lifted.list[0].room() < most {
+    lifted.renew(0, @regions.new_range(2 * most))
+  }
+
+  lifted.list[0]
+}
+
+inline fn SharedHeaps.changes_to(self, ancestor: Ancestor) -> read Changes {
+  @changes.get(ancestor.id) else no_changes
+}
+
+inline fn SharedHeaps.edit_changes(edit self, ancestor: Ancestor) -> edit Changes {
+  @changes.get_or_insert_by(ancestor.id, Changes.new)
 }
 
 // Finds where an object lives now, since any task below may have lifted it.
-fn SharedHeaps.resolve(self, object: Location) -> Location {
-  var slot = object.slot, address = object.address
+inline fn SharedHeaps.resolve(self, home: Ancestor, object: Address) -> Found {
+  from home
+
+  var ancestor: read Ancestor = home, address = object
   loop {
-    moved = @ancestors[slot].heap.resolve(address)
-    if moved == address { return Location { slot, address } }
-    slot = @find(slot, moved) else panic("an object only moves upward")
-    address = moved
+    changes = @changes_to(ancestor)
+    if changes.find(ancestor.heap, address) is some(place) {
+      header = changes.header(ancestor.heap, place)
+      if header >= 0 { return Found { ancestor, address, place, header } }
+      address = -header
+    } else {
+      ancestor = ancestor.above()
+    }
   }
 }
 
-fn SharedHeaps.field(self, object: Location, field: Field) -> edit Int fails Refusal {
-  @ancestors[object.slot].heap.field(object.address, field) else panic("the object was resolved")
+inline fn Found.field(self, field: Field) -> Place fails Refusal {
+  @place.plus(field.offset(@header) else fail :no_such_field)
 }
