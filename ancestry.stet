@@ -1,15 +1,26 @@
 // One task's way to its ancestors' objects.
-import ./addresses { Address }
-import ./ancestor { Ancestor }
+import ./addresses { Address, no_address }
+import ./ancestor { Ancestor, TaskId }
 import ./block { Field }
-import ./heap { Heap }
+import ./heap { Heap, Spot }
 import ./heaps { Heaps }
+import ./marks { Group, Mark, field_mark, group_of, move_mark }
 import ./refusal { Refusal }
 import ./regions { region_of }
-import ./shared_heaps { Store }
+import ./shared_heaps { Store, main_lock, marks_lock }
 
 // The ancestor that has a region, either in its frozen heap or for lifted objects.
 type Home { ancestor: Frozen<Ancestor>, is_lifted: Bool }
+
+// The object that was visited last. If it's a lifted one, its header is given as 0, so that none of
+// its fields is looked for in the frozen heap.
+type Recent {
+  address: Address = no_address,
+  spot: Spot = Spot { block: 0, at: 0 },
+  header: Int = 0,
+  group: Group = 0,
+  move_mark: Mark = 0,
+}
 
 internal type Ancestry {
   internal readonly parent: Frozen<Ancestor>?,
@@ -21,38 +32,74 @@ internal type Ancestry {
   home: Home? = none,
   home_region: Int = -1,
   home_position: Int = 0,
+  recent: Recent = Recent {},
 
   // The task's heap doesn't point to an ancestor that's deeper than this.
   deepest_link: Int = -1,
+
+  // These are marks that are known to be set. Each ancestor below this depth has its `move_mark`.
+  marked_below: Int = Int.max_value(),
+  last_mark: (TaskId, Mark)? = none,
 }
 
 internal fn Ancestry.new(take parent: Frozen<Ancestor>?) -> Ancestry { Ancestry { parent } }
 
 // Refuses an address that no ancestor has.
-internal fn Ancestry.check_reach(edit self, object: Address) fails Refusal { @visit(object) }
+internal inline fn Ancestry.check_reach(edit self, address: Address) fails Refusal {
+  if region_of(address) != @home_region { @change_home(address) }
+  home = @home else panic("there's a home for `home_region`")
+  if not home.is_lifted and not home.ancestor.heap.has(address) { fail :out_of_reach }
+}
 
-// Does the same for an address that the task is about to store.
-internal fn Ancestry.check_target(edit self, target: Address) fails Refusal {
-  @visit(target)
+// Does the same for an address that the task is about to store. What counts is the heap that has
+// this address, even if the object has moved on from there.
+internal inline fn Ancestry.check_target(edit self, target: Address) fails Refusal {
+  @check_reach(target)
   @note_link()
 }
 
 // The heaps that a join hands over may point to any ancestor.
 internal fn Ancestry.note_join(edit self) { @deepest_link = @parent?.depth else -1 }
 
-internal fn Ancestry.read(edit self, object: Address, field: Field) -> Int fails Refusal {
-  @visit(object)
-  Heaps.read(@visited(), object, field)
+// A task that forks has to stop using `read_recent`.
+internal fn Ancestry.forget_recent(edit self) { @recent.address = no_address }
+
+// Reads a field from the frozen heap. It misses unless the object was the last to be visited, has
+// that field and isn't marked.
+internal inline fn Ancestry.read_recent(self, object: Address, field: Field) -> Int? {
+  if object != @recent.address { return none }
+  offset = try field.offset(@recent.header)
+  if Heaps.has_either_mark(marks_lock, field_mark(@recent.group, field), @recent.move_mark) {
+    return none
+  }
+
+  @visited().heap.block(@recent.spot.block).words[@recent.spot.at + offset]
+}
+
+// This is for when `read_recent` has missed.
+internal inline fn Ancestry.read(edit self, object: Address, field: Field) -> Int fails Refusal {
+  if object != @recent.address {
+    @visit(object)
+    if @read_recent(@recent.address, field) is some(word) { return word }
+  }
+
+  Heaps.read(main_lock, @visited(), @recent.address, field)
 }
 
 internal fn Ancestry.numbers(edit self, object: Address) -> List<Int> fails Refusal {
   @visit(object)
-  Heaps.numbers(@visited(), object)
+  mark = field_mark(@recent.group, :number(0))
+  if @recent.header == 0 or Heaps.has_either_mark(marks_lock, mark, @recent.move_mark) {
+    Heaps.numbers(main_lock, @visited(), @recent.address)
+  } else {
+    @visited().heap.numbers(@recent.spot)
+  }
 }
 
 internal fn Ancestry.set_number(edit self, object: Address, index: Int, value: Int) fails Refusal {
   @visit(object)
-  Heaps.set_number(@visited(), object, index, value)
+  @mark_recent(:number(index))
+  Heaps.set_number(main_lock, @visited(), @recent.address, index, value)
 }
 
 internal fn Ancestry.set_link(
@@ -63,9 +110,19 @@ internal fn Ancestry.set_link(
   target: Address,
 ) fails Refusal {
   @visit(object)
-  parent = @parent else panic("a task that has an ancestor has a parent")
-  store = Store { object, index, target, deepest_link: @deepest_link }
-  Heaps.set_link(edit leaf, parent, @visited(), store)
+  @mark_recent(:link(index))
+  loop {
+    parent = @parent else panic("a task that has an ancestor has a parent")
+    store = Store {
+      object: @recent.address,
+      index,
+      target,
+      deepest_link: @deepest_link,
+      marked_below: @marked_below,
+    }
+
+    @mark_moves_below(Heaps.set_link(main_lock, edit leaf, parent, @visited(), store) else break)
+  }
 
   // What was lifted has left forwarding addresses in the leaf's heap.
   @note_link()
@@ -73,15 +130,39 @@ internal fn Ancestry.set_link(
 
 internal fn Ancestry.is_same(edit self, a: Address, b: Address) -> Bool fails Refusal {
   @visit(a)
-  position = @home_position
+  (a_position, a_address) = (@home_position, @recent.address)
   @visit(b)
-  a_home = (@homes.value_at(position) else @home else panic("b was visited")).ancestor
-  Heaps.is_same(a_home, a, @visited(), b)
+  a_home = (@homes.value_at(a_position) else @home else panic("b was visited")).ancestor
+  Heaps.is_same(main_lock, a_home, a_address, @visited(), @recent.address)
 }
 
 internal fn Ancestry.depth_of(edit self, object: Address) -> Size fails Refusal {
   @visit(object)
-  Heaps.depth_of(@visited(), object)
+  Heaps.depth_of(main_lock, @visited(), @recent.address)
+}
+
+// Marks the object that was visited last, before one of its fields is written.
+inline fn Ancestry.mark_recent(edit self, field: Field) {
+  mark = (@visited().id, field_mark(@recent.group, field))
+  if @recent.header != 0 and @last_mark != mark {
+    set_mark(mark.0, mark.1)
+    @last_mark = mark
+  }
+}
+
+fn Ancestry.mark_moves_below(edit self, depth: Size) {
+  var ancestor: read Ancestor = (@parent else panic("a task that lifts has a parent")).value
+  while ancestor.depth > depth {
+    set_mark(ancestor.id, move_mark(ancestor.id))
+    ancestor = ancestor.above()
+  }
+
+  @marked_below = depth
+}
+
+// Adding a mark holds up every reader, so this looks first.
+fn set_mark(heap: TaskId, mark: Mark) {
+  if not Heaps.has_mark(marks_lock, heap, mark) { Heaps.add_mark(marks_lock, heap, mark) }
 }
 
 fn Ancestry.note_link(edit self) { @deepest_link = max(@deepest_link, @visited().depth) }
@@ -90,17 +171,41 @@ inline fn Ancestry.visited(self) -> read Ancestor {
   (@home else panic("an object was visited")).ancestor.value
 }
 
-// Finds the ancestor that has an address.
-fn Ancestry.visit(edit self, address: Address) fails Refusal {
-  if region_of(address) != @home_region { @change_home(address) }
-  home = @home else panic("there's a home for `home_region`")
-  if not home.is_lifted and not home.ancestor.heap.has(address) { fail :out_of_reach }
+// Finds the ancestor that has an object, by way of any forwarding addresses that were frozen, and
+// makes it the recent one.
+inline fn Ancestry.visit(edit self, object: Address) fails Refusal {
+  var address = object
+  loop {
+    if region_of(address) != @home_region { @change_home(address) }
+    home = @home else panic("there's a home for `home_region`")
+    if home.is_lifted {
+      @recent = Recent { address }
+      return
+    }
+
+    spot = home.ancestor.heap.find(address) else fail :out_of_reach
+    header = home.ancestor.heap.word(spot)
+    if header >= 0 {
+      @recent = Recent {
+        address,
+        spot,
+        header,
+        group: group_of(address),
+        move_mark: move_mark(home.ancestor.id),
+      }
+
+      return
+    }
+
+    address = -header
+  }
 }
 
 fn Ancestry.change_home(edit self, address: Address) fails Refusal {
   region = region_of(address)
   if not @homes.has(region) { @homes[region] = @find_home(address) else fail :out_of_reach }
   if @home is not none { swap(edit @home, edit @homes.value_at(@home_position)) }
+  @forget_recent()
   @home_region = region
   @home_position = @homes.position(region) else panic("it was just added")
   swap(edit @home, edit @homes.value_at(@home_position))
@@ -112,7 +217,7 @@ fn Ancestry.find_home(self, address: Address) -> Home? {
     return Home { ancestor, is_lifted: false }
   }
 
-  id = try Heaps.find_lifted(parent, address)
+  id = try Heaps.find_lifted(main_lock, parent, address)
   Home { ancestor: try first_ancestor(parent, ancestor => ancestor.id == id), is_lifted: true }
 }
 

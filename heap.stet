@@ -10,6 +10,9 @@ internal data Spot { block: Int, at: Size }
 
 const open_block = -1
 
+// Where an object lives, as far as one heap knows.
+internal type Location = here(Spot) | above(Address)
+
 // A copy of some of a block's words, from position `first` on. `block` is one of its addresses.
 internal data Page { block: Address, first: Size, words: List<Int> }
 
@@ -76,23 +79,24 @@ internal inline fn Heap.latest_field(self, address: Address, field: Field) -> ed
 }
 
 // Follows an object's forwarding addresses, until one is where it lives or is outside this heap.
-internal fn Heap.resolve(self, address: Address) -> Address {
-  var at = address
-  while @find(at) is some(spot) and @word(spot) < 0 { at = -@word(spot) }
-  at
+internal inline fn Heap.locate(self, object: Address) -> Location {
+  var address = object
+  loop {
+    spot = @find(address) else return :above(address)
+    header = @word(spot)
+    if header >= 0 { return :here(spot) }
+    address = -header
+  }
 }
 
-// Finds the word that holds a field, or misses if the object doesn't live in this heap.
-internal fn Heap.field(self, address: Address, field: Field) -> edit Int? fails Refusal {
-  spot = try @find(@resolve(address))
-  @block(spot.block).words[spot.at + (field.offset(@word(spot)) else fail :no_such_field)]
+internal inline fn Heap.field(self, object: Spot, field: Field) -> edit Int fails Refusal {
+  edit words = @block(object.block).words
+  words[object.at + (field.offset(words[object.at]) else fail :no_such_field)]
 }
 
-// Copies all of an object's numbers, or returns none if it doesn't live in this heap.
-internal fn Heap.numbers(self, address: Address) -> List<Int>? {
-  spot = try @find(@resolve(address))
-  header = @word(spot)
-  copy @block(spot.block).words[spot.at + 1 + link_count(header)..spot.at + object_size(header)]
+internal fn Heap.numbers(self, object: Spot) -> List<Int> {
+  header = @word(object)
+  copy @block(object.block).words[object.at..][1 + link_count(header)..object_size(header)]
 }
 
 // Gives the open block a new range of addresses.
@@ -189,11 +193,8 @@ internal fn Heap.shrink(edit self, allowed: Int) {
 
 // Moves an object out of this heap if it lives here, and returns the address to use from now on.
 internal inline fn Heap.evacuate(edit self, address: Address, edit to: Block) -> Address {
-  var at = address
-  loop {
-    spot = @find(at) else return at
-    header = @word(spot)
-    if header >= 0 { return @block(spot.block).move_object(spot.at, edit to) }
-    at = -header
+  match @locate(address) {
+    :here(spot) => @block(spot.block).move_object(spot.at, edit to)
+    :above(outside) => outside
   }
 }

@@ -7,10 +7,10 @@ fn heap_at(start: Address, end: Address) -> Heap { Heap.new(Block.new(Range { st
 test "objects are still found once their block is closed" {
   var child = heap_at(2 << 30, 3 << 30), heap = heap_at(1 << 30, 2 << 30)
   first = allocate_in(edit child.open, 0, 1)
-  if edit child.field(first, :number(0)) is some(word) { word = 7 }
+  child.field(try child.find(first), :number(0)) = 7
   heap.absorb(child)
   second = allocate_in(edit heap.open, 0, 1)
-  expect heap.field(first, :number(0)) == 7 and heap.field(second, :number(0)) == 0
+  expect heap.numbers(try heap.find(first)) == [7] and heap.numbers(try heap.find(second)) == [0]
   expect heap.size() == 4
   expect not heap.has(3 << 30)
 }

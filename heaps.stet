@@ -9,18 +9,18 @@ import ./addresses { Address, Range, no_address }
 import ./ancestor { Ancestor, TaskId }
 import ./ancestry { Ancestry }
 import ./block { Block, Field, make_header, object_size }
-import ./heap { Heap }
+import ./heap { Heap, Location }
 import ./refusal
 import ./roots { Roots }
-import ./shared_heaps { SharedHeaps }
+import ./shared_heaps { SharedHeaps, Stripe, main_lock, marks_lock }
 
 pub type FieldCount = block.FieldCount
 pub type Refusal = refusal.Refusal
 
 // Provide this once, around everything that uses tasks: `with Heaps = heaps.new() { … }`.
-pub locked port Heaps = SharedHeaps
+pub locked port Heaps = Stripe
 
-pub fn new() -> SharedHeaps { SharedHeaps.new() }
+pub fn new() -> SharedHeaps { shared_heaps.new() }
 
 // A heap of 1 MiB fits in a core's cache, so collecting a smaller one gains little.
 const default_min_words = 1 << 17
@@ -57,7 +57,7 @@ pub unique type Task {
 }
 
 // Starts a new tree, and returns the task at its top.
-pub fn Task.new() -> Task uses Heaps { start_task(Heaps.new_range(0), 0, none) }
+pub fn Task.new() -> Task uses Heaps { start_task(Heaps.new_range(main_lock, 0), 0, none) }
 
 fn start_task(range: Range, depth: Size, take parent: Frozen<Ancestor>?) -> Task {
   heap = Heap.new(Block.new(range))
@@ -68,9 +68,11 @@ fn start_task(range: Range, depth: Size, take parent: Frozen<Ancestor>?) -> Task
 // all to `join`, even after a failure, since this task's heap is shared until then.
 pub fn Task.fork(edit self, count: Size) -> List<Task> fails Refusal uses Heaps {
   @enter()
+  @ancestry.forget_recent()
   heap = replace(edit @heap, Heap.empty())
   ancestor = Frozen.of(Ancestor { id: @id, depth: @depth, heap, parent: @ancestry.parent })
-  children = Heaps.new_ranges(count).map(range => start_task(range, @depth + 1, ancestor))
+  children =
+    Heaps.new_ranges(main_lock, count).map(range => start_task(range, @depth + 1, ancestor))
   @pending = Fork { ancestor, children: count }
   children
 }
@@ -91,8 +93,11 @@ pub fn Task.join(edit self, edit children: List<Task>) fails Refusal uses Heaps 
   fork = @pending.take() else panic("it has children")
   var ancestor = (take fork.ancestor).into_owned()
   @heap = take ancestor.heap
-  if Heaps.take_changes(@id) is some(changes) {
-    @heap.take_changes(take changes.pages, take changes.lifted.list)
+  if Heaps.has_any_mark(marks_lock, @id) {
+    Heaps.clear_marks(marks_lock, @id)
+    if Heaps.take_changes(main_lock, @id) is some(changes) {
+      @heap.take_changes(take changes.pages, take changes.lifted.list)
+    }
   }
 
   for child in take children.take() { @heap.absorb(take child.heap) }
@@ -142,8 +147,10 @@ pub inline fn Task.number(edit self, object: Ref, index: Int) -> Int fails Refus
 // Copies all of an object's numbers. For an ancestor's object, this takes the lock once, where
 // `number` would take it for each.
 pub fn Task.numbers(edit self, object: Ref) -> List<Int> fails Refusal uses Heaps {
-  @enter()
-  @heap.numbers(object.address) else @ancestry.numbers(@heap.resolve(object.address))
+  match @locate(object) {
+    :here(spot) => @heap.numbers(spot)
+    :above(address) => @ancestry.numbers(address)
+  }
 }
 
 pub inline fn Task.set_number(edit self, object: Ref, index: Int, value: Int) fails Refusal
@@ -176,11 +183,9 @@ pub inline fn Task.set_link(edit self, object: Ref, index: Int, target: Ref?) fa
 // Whether two Refs are to one object. A Ref from before a lift differs from one that's read
 // afterward, which is why Refs don't have `==`.
 pub fn Task.is_same(edit self, a: Ref, b: Ref) -> Bool fails Refusal uses Heaps {
-  @enter()
-  (first, second) = (@heap.resolve(a.address), @heap.resolve(b.address))
-  match (@heap.has(first), @heap.has(second)) {
-    (true, true) => first == second
-    (false, false) => @ancestry.is_same(first, second)
+  match (@locate(a), @locate(b)) {
+    (:here(first), :here(second)) => first == second
+    (:above(first), :above(second)) => @ancestry.is_same(first, second)
     else => {
       @check_reach(a)
       @check_reach(b)
@@ -191,9 +196,10 @@ pub fn Task.is_same(edit self, a: Ref, b: Ref) -> Bool fails Refusal uses Heaps 
 
 // The depth of the task whose heap an object lives in.
 pub fn Task.depth_of(edit self, object: Ref) -> Size fails Refusal uses Heaps {
-  @enter()
-  address = @heap.resolve(object.address)
-  if @heap.has(address) { @depth } else { @ancestry.depth_of(address) }
+  match @locate(object) {
+    :here(_) => @depth
+    :above(address) => @ancestry.depth_of(address)
+  }
 }
 
 // Keeps an object, and all that it reaches, through this task's collections.
@@ -272,33 +278,38 @@ fn Task.check_target(edit self, target: Ref) fails Refusal {
   if not @heap.has(target.address) { @ancestry.check_target(target.address) }
 }
 
-// Nearly every access is to the open block, so that case is inlined in the user's code. The
-// functions below it handle every case.
+inline fn Task.locate(edit self, object: Ref) -> Location fails Refusal {
+  @enter()
+  @heap.locate(object.address)
+}
+
+// Nearly every read is of one of the latest objects, or of the same ancestor's object as the last
+// one, so those cases are inlined in the user's code. The functions below handle every case.
 inline fn Task.read(edit self, object: Ref, field: Field) -> Int fails Refusal {
-  @heap.latest_field(object.address, field) else @read_any(object, field)
+  if @heap.latest_field(object.address, field) is some(word) { return word }
+  if @ancestry.read_recent(object.address, field) is some(word) { return word }
+  hint.cold_path()
+  @read_any(object, field)
 }
 
 fn Task.read_any(edit self, object: Ref, field: Field) -> Int fails Refusal {
-  @enter()
-  @heap.field(object.address, field) else @ancestry.read(@heap.resolve(object.address), field)
+  match @locate(object) {
+    :here(spot) => @heap.field(spot, field)
+    :above(address) => @ancestry.read(address, field)
+  }
 }
 
 fn Task.set_any_number(edit self, object: Ref, index: Int, value: Int) fails Refusal {
-  @enter()
-  if edit @heap.field(object.address, :number(index)) is some(word) {
-    word = value
-  } else {
-    @ancestry.set_number(@heap.resolve(object.address), index, value)
+  match @locate(object) {
+    :here(spot) => @heap.field(spot, :number(index)) = value
+    :above(address) => @ancestry.set_number(address, index, value)
   }
 }
 
 fn Task.set_any_link(edit self, object: Ref, index: Int, target: Address) fails Refusal {
-  @enter()
-  if edit @heap.field(object.address, :link(index)) is some(word) {
-    word = target
-  } else {
-    holder = @heap.resolve(object.address)
-    @ancestry.set_link(edit @heap, holder, index, target)
+  match @locate(object) {
+    :here(spot) => @heap.field(spot, :link(index)) = target
+    :above(address) => @ancestry.set_link(edit @heap, address, index, target)
   }
 }
 
@@ -309,5 +320,5 @@ fn Task.prepare(edit self, words: Size) fails Refusal {
 }
 
 inline fn Task.reserve_addresses(edit self, words: Size) {
-  if @heap.open.room() < words { @heap.renew(Heaps.new_range(words)) }
+  if @heap.open.room() < words { @heap.renew(Heaps.new_range(main_lock, words)) }
 }

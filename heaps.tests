@@ -30,7 +30,7 @@ fn Task.walk(edit self, start: Ref, path: [Int]) -> Ref {
 pub fn is_in_or_above(task: Task, link: Ref) -> Bool {
   var lowest = if task.pending is some(fork) { some(fork.ancestor) } else { task.ancestry.parent }
   if task.heap.has(link.address) { return true }
-  if lowest is some(ancestor) and Heaps.find_lifted(ancestor, link.address) is not none {
+  if lowest is some(ancestor) and Heaps.find_lifted(main_lock, ancestor, link.address) is not none {
     return true
   }
 
@@ -381,6 +381,17 @@ test "a store in an object that has been lifted lifts to where it is now" {
   expect leaf.heap_words() == 0 and leaf.label(leaf.walk(ledger, [0, 0])) == 2
 }
 
+test "a Ref from before a lift isn't stored in a heap above the one that it points to" {
+  var top = Task.new()
+  ledger = top.labeled(0)
+  var desks = top.fork(1)
+  book = desks[0].labeled(1)
+  desks[0].set_link(ledger, 0, book)
+  var leaves = desks[0].fork(1)
+  leaves[0].set_link(ledger, 1, book)
+  expect is_in_or_above(top, leaves[0].walk(ledger, [1]))
+}
+
 test "a store that's refused lifts nothing" {
   var top = Task.new()
   ledger = top.labeled(0)
@@ -423,6 +434,24 @@ test "what's written to a large object reaches siblings, lifts and the joins, on
   desks[0].join(edit leaves)
   top.join(edit desks)
   expect top.numbers(curve) == expected
+}
+
+test "a task that has just read an object sees what a sibling does to it next" {
+  var top = Task.new()
+  ledger = top.labeled(0)
+  var desks = top.fork(1)
+  book = desks[0].labeled(1)
+  var leaves = desks[0].fork(2)
+  expect leaves[0].label(book) == 1 and leaves[0].link(book, 0) is none
+
+  if each(false, true) { leaves[1].set_link(ledger, 0, book) }
+  leaves[1].set_number(book, 0, 2)
+  leaves[1].set_link(book, 0, ledger)
+  expect leaves[0].label(book) == 2 and leaves[0].link(book, 0) == ledger
+
+  expect leaves[0].label(ledger) == 0
+  _ = leaves[0].fork(1)
+  expect leaves[0].label(ledger) fails :not_a_leaf
 }
 
 test "a task sees its children's writes, whatever it does first after the join" {

@@ -1,7 +1,7 @@
-// What tasks share: the supply of addresses, the changes to each heap that's frozen, and the tasks
-// that are waiting for a thread.
-// Each method runs under one lock, which the methods that only read can share.
-// Its methods are all internal. The module is public only because the port `Heaps` is made from it.
+// What tasks share. There are two stripes, each with a lock that the methods which only read can
+// share, and a method's first argument picks one. The first holds the marks, which are read all the
+// time and seldom written. The second holds everything else.
+// The methods are all internal. The module is public only because the port `Heaps` is made from it.
 
 pub module
 
@@ -12,12 +12,19 @@ import ./changes { Changes, Place }
 import ./heap { Heap }
 import ./heaps { Task }
 import ./lift { lift_from_heap }
+import ./marks { Mark, Marks }
 import ./refusal { Refusal }
 import ./regions { Regions }
 
+internal const marks_lock = 0
+internal const main_lock = 1
+
 const no_changes = Changes.new()
 
-pub port type SharedHeaps {
+pub type SharedHeaps = List<Stripe>
+
+pub port type Stripe {
+  marks: Marks = Marks.new(),
   regions: Regions,
   changes: Map<TaskId, Changes> = Map(),
   lent: Map<TaskId, Task> = Map(),
@@ -26,23 +33,43 @@ pub port type SharedHeaps {
 // Where an object lives now.
 type Found { ancestor: read Ancestor, address: Address, place: Place, header: Int }
 
-internal fn SharedHeaps.new() -> SharedHeaps { SharedHeaps { regions: Regions.new() } }
+internal fn new() -> SharedHeaps { List.filled_by(2, _ => Stripe { regions: Regions.new() }) }
 
-internal fn SharedHeaps.new_range(edit self, words: Size) -> Range { @regions.new_range(words) }
+internal inline fn Stripe.has_either_mark(self, _lock: Int, first: Mark, second: Mark) -> Bool {
+  @marks.has_either(first, second)
+}
 
-internal fn SharedHeaps.new_ranges(edit self, count: Size) -> List<Range> {
+internal fn Stripe.has_mark(self, _lock: Int, heap: TaskId, mark: Mark) -> Bool {
+  @marks.has(heap, mark)
+}
+
+internal fn Stripe.has_any_mark(self, _lock: Int, heap: TaskId) -> Bool { @marks.has_any(heap) }
+
+internal fn Stripe.add_mark(edit self, _lock: Int, heap: TaskId, mark: Mark) {
+  @marks.add(heap, mark)
+}
+
+internal fn Stripe.clear_marks(edit self, _lock: Int, heap: TaskId) { @marks.clear(heap) }
+
+internal fn Stripe.new_range(edit self, _lock: Int, words: Size) -> Range {
+  @regions.new_range(words)
+}
+
+internal fn Stripe.new_ranges(edit self, _lock: Int, count: Size) -> List<Range> {
   List.filled_by(count, _ => @regions.new_range(0))
 }
 
 // Hands over the changes to a heap, once its task's children have all finished.
-internal fn SharedHeaps.take_changes(edit self, id: TaskId) -> Changes? { @changes.swap_remove(id) }
+internal fn Stripe.take_changes(edit self, _lock: Int, id: TaskId) -> Changes? {
+  @changes.swap_remove(id)
+}
 
-internal fn SharedHeaps.put_lent(edit self, id: TaskId, take task: Task) { @lent[id] = task }
+internal fn Stripe.put_lent(edit self, _lock: Int, id: TaskId, take task: Task) { @lent[id] = task }
 
-internal fn SharedHeaps.take_lent(edit self, id: TaskId) -> Task? { @lent.swap_remove(id) }
+internal fn Stripe.take_lent(edit self, _lock: Int, id: TaskId) -> Task? { @lent.swap_remove(id) }
 
 // Looks for an address among the objects that have been lifted to an ancestor, or to one above it.
-internal fn SharedHeaps.find_lifted(self, lowest: Ancestor, address: Address) -> TaskId? {
+internal fn Stripe.find_lifted(self, _lock: Int, lowest: Ancestor, address: Address) -> TaskId? {
   var ancestor: read Ancestor = lowest
   while @changes_to(ancestor).lifted.position(address) is none {
     ancestor = (try ancestor.parent).value
@@ -52,13 +79,13 @@ internal fn SharedHeaps.find_lifted(self, lowest: Ancestor, address: Address) ->
 }
 
 // In this method and those below, `home` is the ancestor whose heap has the object's address.
-internal fn SharedHeaps.read(self, home: Ancestor, object: Address, field: Field) -> Int
+internal fn Stripe.read(self, _lock: Int, home: Ancestor, object: Address, field: Field) -> Int
     fails Refusal {
   found = @resolve(home, object)
   @changes_to(found.ancestor).word(found.ancestor.heap, found.field(field))
 }
 
-internal fn SharedHeaps.numbers(self, home: Ancestor, object: Address) -> List<Int> {
+internal fn Stripe.numbers(self, _lock: Int, home: Ancestor, object: Address) -> List<Int> {
   Found { ancestor, place, header, .. } = @resolve(home, object)
   var numbers = List<Int>()
   @changes_to(ancestor).read_words(
@@ -71,8 +98,9 @@ internal fn SharedHeaps.numbers(self, home: Ancestor, object: Address) -> List<I
   numbers
 }
 
-internal fn SharedHeaps.set_number(
+internal fn Stripe.set_number(
   edit self,
+  _lock: Int,
   home: Ancestor,
   object: Address,
   index: Int,
@@ -91,21 +119,27 @@ internal data Store {
 
   // Neither the target nor the leaf's heap points to an ancestor that's deeper than this.
   deepest_link: Int,
+
+  // Each of the leaf's ancestors that's deeper than this has the mark for an object moving out.
+  marked_below: Int,
 }
 
 // Stores a link for a leaf, whose heap and parent are given. The lift and the store are one step,
-// so no other task sees an object half moved.
-internal fn SharedHeaps.set_link(
+// so no other task sees an object half moved. If the lift could move an object out of an ancestor
+// that isn't marked, this does nothing, and returns the depth below which they have to be.
+internal fn Stripe.set_link(
   edit self,
+  _lock: Int,
   edit leaf: Heap,
   parent: Ancestor,
   home: Ancestor,
   store: Store,
-) fails Refusal {
+) -> Size? fails Refusal {
   holder = @resolve(home, store.object)
   field = holder.field(:link(store.index))  // A bad index is refused before anything is lifted.
   destination = holder.ancestor
   lifted = if store.deepest_link > destination.depth {
+    if store.marked_below > destination.depth { return destination.depth }
     @lift_through(edit leaf, parent, destination, store.target)
   } else {
     var unsettled = List<Int>()
@@ -116,10 +150,12 @@ internal fn SharedHeaps.set_link(
   }
 
   @edit_changes(destination).set_word(destination.heap, field, lifted)
+  none
 }
 
-internal fn SharedHeaps.is_same(
+internal fn Stripe.is_same(
   self,
+  _lock: Int,
   a_home: Ancestor,
   a: Address,
   b_home: Ancestor,
@@ -128,13 +164,13 @@ internal fn SharedHeaps.is_same(
   @resolve(a_home, a).address == @resolve(b_home, b).address
 }
 
-internal fn SharedHeaps.depth_of(self, home: Ancestor, object: Address) -> Size {
+internal fn Stripe.depth_of(self, _lock: Int, home: Ancestor, object: Address) -> Size {
   @resolve(home, object).ancestor.depth
 }
 
 // Moves whatever an object reaches in the heaps below `destination` into that one, and returns the
 // object's address. What's already that high stays where it is.
-fn SharedHeaps.lift_through(
+fn Stripe.lift_through(
   edit self,
   edit leaf: Heap,
   parent: Ancestor,
@@ -168,7 +204,7 @@ fn SharedHeaps.lift_through(
 
 // The block that takes what's lifted to an ancestor. A lift can't change ranges midway, so this has
 // addresses for the most words that could move. Twice that many leaves room for later lifts.
-inline fn SharedHeaps.lift_block(edit self, destination: Ancestor, most: Size) -> edit Block {
+inline fn Stripe.lift_block(edit self, destination: Ancestor, most: Size) -> edit Block {
   edit lifted = @changes.get_or_insert_by(destination.id, Changes.new).lifted
   if lifted.list.is_empty() {
     lifted.add(Block.new(@regions.new_range(2 * most)))
@@ -179,16 +215,16 @@ inline fn SharedHeaps.lift_block(edit self, destination: Ancestor, most: Size) -
   lifted.list[0]
 }
 
-inline fn SharedHeaps.changes_to(self, ancestor: Ancestor) -> read Changes {
+inline fn Stripe.changes_to(self, ancestor: Ancestor) -> read Changes {
   @changes.get(ancestor.id) else no_changes
 }
 
-inline fn SharedHeaps.edit_changes(edit self, ancestor: Ancestor) -> edit Changes {
+inline fn Stripe.edit_changes(edit self, ancestor: Ancestor) -> edit Changes {
   @changes.get_or_insert_by(ancestor.id, Changes.new)
 }
 
 // Finds where an object lives now, since any task below may have lifted it.
-inline fn SharedHeaps.resolve(self, home: Ancestor, object: Address) -> Found {
+inline fn Stripe.resolve(self, home: Ancestor, object: Address) -> Found {
   from home
 
   var ancestor: read Ancestor = home, address = object

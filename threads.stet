@@ -14,7 +14,7 @@ pub fn lend<R: Owned, E>(edit tasks: List<Task>, body: fn([Ticket]) -> R fails E
   var tickets = List<Ticket>()
   for position, task in take tasks.take() {
     tickets.push(Ticket { id: task.id, position })
-    Heaps.put_lent(task.id, task)
+    Heaps.put_lent(main_lock, task.id, task)
   }
 
   result = body(tickets) catch problem {
@@ -29,18 +29,19 @@ pub fn lend<R: Owned, E>(edit tasks: List<Task>, body: fn([Ticket]) -> R fails E
 // Calls `work` with the task, on this thread. It's refused while another call has the task.
 pub fn Ticket.run<R: Owned, E>(self, work: fn(edit Task) -> R fails E) -> R fails Refusal | E
     uses Heaps {
-  var task = Heaps.take_lent(@id) else fail Refusal.not_available
+  var task = Heaps.take_lent(main_lock, @id) else fail Refusal.not_available
   result = work(edit task) catch problem {
-    Heaps.put_lent(@id, task)
+    Heaps.put_lent(main_lock, @id, task)
     fail problem
   }
 
-  Heaps.put_lent(@id, task)
+  Heaps.put_lent(main_lock, @id, task)
   result
 }
 
 fn take_back(tickets: [Ticket]) -> List<Task> {
   tickets.map(
-    ticket => Heaps.take_lent(ticket.id) else panic("a ticket's run has to end before `lend` does")
+    ticket => Heaps.take_lent(main_lock, ticket.id)
+      else panic("a ticket's run has to end before `lend` does")
   )
 }

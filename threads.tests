@@ -65,3 +65,21 @@ test "siblings that race to lift one object, while they write to it and collect,
     expect top.heap_words() == 4 + 7 + 3 * 4
   })
 }
+
+test "a caller's `atomic` block makes several calls one step" {
+  simulate(only: [], () => {
+    var top = Task.new()
+    book = top.labeled(0)
+    var leaves = top.fork(3)
+    lend(edit leaves, tickets => {
+      _ = cores.map(tickets, ticket => ticket.run(leaf => atomic Heaps {
+        leaf.set_link(book, 0, leaf.labeled(leaf.numbers(book)[0], leaf.link(book, 0)))
+        leaf.set_number(book, 0, leaf.label(book) + 1)
+      }))
+    })
+
+    top.join(edit leaves)
+    expect [top.label(book), top.label(top.walk(book, [0])), top.label(top.walk(book, [0, 0, 0]))]
+      == [3, 2, 0]
+  })
+}
