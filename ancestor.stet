@@ -2,11 +2,23 @@
 // at once. What they write to it is kept apart, as `Changes`.
 import ./heap { Heap }
 
-// The address of a task's first block, which no other task has had.
-internal type TaskId = distinct Int
+// The first address of a heap's open block, which no other heap has had.
+internal type HeapId = distinct Int
 
-internal data Ancestor { id: TaskId, depth: Size, heap: Heap, parent: Frozen<Ancestor>? }
+// The heap may have several levels, each of which is an ancestor. `depth` is that of level 0.
+internal data Ancestor { id: HeapId, depth: Size, heap: Heap, parent: Frozen<Ancestor>? }
+
+internal fn Ancestor.leaf_depth(self) -> Size { @depth + @heap.levels.waiting.size }
 
 internal fn Ancestor.above(self) -> read Ancestor {
   (@parent else panic("links and lifts only lead to ancestors")).value
+}
+
+// Calls `visit` with this heap and each one above it, as long as it has a level below `depth`.
+internal fn Ancestor.each_below(self, depth: Size, visit: fn(Ancestor)) {
+  var ancestor: read Ancestor = self
+  while ancestor.leaf_depth() > depth {
+    visit(ancestor)
+    ancestor = (ancestor.parent else return).value
+  }
 }

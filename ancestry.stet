@@ -1,6 +1,6 @@
-// One task's way to its ancestors' objects.
+// One task's way to the objects in its ancestors' frozen heaps.
 import ./addresses { Address, no_address }
-import ./ancestor { Ancestor, TaskId }
+import ./ancestor { Ancestor, HeapId }
 import ./block { Field }
 import ./heap { Heap, Spot }
 import ./heaps { Heaps }
@@ -9,13 +9,14 @@ import ./refusal { Refusal }
 import ./regions { region_of }
 import ./shared_heaps { Store, main_lock, marks_lock }
 
-// The ancestor that has a region, either in its frozen heap or for lifted objects.
-type Home { ancestor: Frozen<Ancestor>, is_lifted: Bool }
+// The ancestor that has a region, either in its frozen heap or for objects lifted to some depth.
+type Home { ancestor: Frozen<Ancestor>, lifted_to: Size? }
 
 // The object that was visited last. If it's a lifted one, its header is given as 0, so that none of
 // its fields is looked for in the frozen heap.
 type Recent {
   address: Address = no_address,
+  depth: Size = 0,
   spot: Spot = Spot { block: 0, at: 0 },
   header: Int = 0,
   group: Group = 0,
@@ -39,27 +40,29 @@ internal type Ancestry {
 
   // These are marks that are known to be set. Each ancestor below this depth has its `move_mark`.
   marked_below: Int = Int.max_value(),
-  last_mark: (TaskId, Mark)? = none,
+  last_mark: (HeapId, Mark)? = none,
 }
 
 internal fn Ancestry.new(take parent: Frozen<Ancestor>?) -> Ancestry { Ancestry { parent } }
 
-// Refuses an address that no ancestor has.
-internal inline fn Ancestry.check_reach(edit self, address: Address) fails Refusal {
+// Refuses an address that no ancestor has. Returns the depth of the one that has it, even if the
+// object has moved on from there.
+internal inline fn Ancestry.check_reach(edit self, address: Address) -> ignorable Size
+    fails Refusal {
   if region_of(address) != @home_region { @change_home(address) }
   home = @home else panic("there's a home for `home_region`")
-  if not home.is_lifted and not home.ancestor.heap.has(address) { fail :out_of_reach }
+  if home.lifted_to is some(depth) { return depth }
+  heap = home.ancestor.heap
+  home.ancestor.depth + heap.level_of(heap.find(address) else fail :out_of_reach)
 }
 
-// Does the same for an address that the task is about to store. What counts is the heap that has
-// this address, even if the object has moved on from there.
+// Does the same for an address that the task is about to store.
 internal inline fn Ancestry.check_target(edit self, target: Address) fails Refusal {
-  @check_reach(target)
-  @note_link()
+  @deepest_link = max(@deepest_link, @check_reach(target))
 }
 
 // The heaps that a join hands over may point to any ancestor.
-internal fn Ancestry.note_join(edit self) { @deepest_link = @parent?.depth else -1 }
+internal fn Ancestry.note_join(edit self) { @deepest_link = @parent?.leaf_depth() else -1 }
 
 // A task that forks has to stop using `read_recent`.
 internal fn Ancestry.forget_recent(edit self) { @recent.address = no_address }
@@ -125,7 +128,7 @@ internal fn Ancestry.set_link(
   }
 
   // What was lifted has left forwarding addresses in the leaf's heap.
-  @note_link()
+  @deepest_link = max(@deepest_link, @recent.depth)
 }
 
 internal fn Ancestry.is_same(edit self, a: Address, b: Address) -> Bool fails Refusal {
@@ -151,21 +154,15 @@ inline fn Ancestry.mark_recent(edit self, field: Field) {
 }
 
 fn Ancestry.mark_moves_below(edit self, depth: Size) {
-  var ancestor: read Ancestor = (@parent else panic("a task that lifts has a parent")).value
-  while ancestor.depth > depth {
-    set_mark(ancestor.id, move_mark(ancestor.id))
-    ancestor = ancestor.above()
-  }
-
+  parent = @parent else panic("a task that has an ancestor has a parent")
+  parent.each_below(depth, ancestor => set_mark(ancestor.id, move_mark(ancestor.id)))
   @marked_below = depth
 }
 
 // Adding a mark holds up every reader, so this looks first.
-fn set_mark(heap: TaskId, mark: Mark) {
+fn set_mark(heap: HeapId, mark: Mark) {
   if not Heaps.has_mark(marks_lock, heap, mark) { Heaps.add_mark(marks_lock, heap, mark) }
 }
-
-fn Ancestry.note_link(edit self) { @deepest_link = max(@deepest_link, @visited().depth) }
 
 inline fn Ancestry.visited(self) -> read Ancestor {
   (@home else panic("an object was visited")).ancestor.value
@@ -178,16 +175,18 @@ inline fn Ancestry.visit(edit self, object: Address) fails Refusal {
   loop {
     if region_of(address) != @home_region { @change_home(address) }
     home = @home else panic("there's a home for `home_region`")
-    if home.is_lifted {
-      @recent = Recent { address }
+    if home.lifted_to is some(depth) {
+      @recent = Recent { address, depth }
       return
     }
 
     spot = home.ancestor.heap.find(address) else fail :out_of_reach
+    depth = home.ancestor.depth + home.ancestor.heap.level_of(spot)
     header = home.ancestor.heap.word(spot)
     if header >= 0 {
       @recent = Recent {
         address,
+        depth,
         spot,
         header,
         group: group_of(address),
@@ -214,11 +213,14 @@ fn Ancestry.change_home(edit self, address: Address) fails Refusal {
 fn Ancestry.find_home(self, address: Address) -> Home? {
   parent = try @parent
   if first_ancestor(parent, ancestor => ancestor.heap.has(address)) is some(ancestor) {
-    return Home { ancestor, is_lifted: false }
+    return Home { ancestor, lifted_to: none }
   }
 
-  id = try Heaps.find_lifted(main_lock, parent, address)
-  Home { ancestor: try first_ancestor(parent, ancestor => ancestor.id == id), is_lifted: true }
+  depth = try Heaps.find_lifted(main_lock, parent, address)
+  Home {
+    ancestor: try first_ancestor(parent, ancestor => ancestor.depth <= depth),
+    lifted_to: depth,
+  }
 }
 
 fn first_ancestor(lowest: Frozen<Ancestor>, is_wanted: fn(Ancestor) -> Bool) -> Frozen<Ancestor>? {

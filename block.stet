@@ -54,6 +54,9 @@ internal type Block {
   internal words: List<Int> = [],
   internal size: Size = 0,
   internal addresses: Addresses,
+
+  // Once it's closed, the number of the task that it was given to (see levels.stet).
+  internal owner: Int = 0,
 }
 
 internal fn Block.new(range: Range) -> Block { Block { addresses: Addresses.new(range) } }

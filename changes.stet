@@ -3,6 +3,7 @@ import ./addresses { Address }
 import ./block { Block, object_size }
 import ./blocks { Blocks }
 import ./heap { Heap, Page, Pages, Spot }
+import ./levels { Arrival, Point }
 
 // The first write to a page copies it.
 const page_words = 1024
@@ -30,6 +31,14 @@ internal inline fn Changes.find(self, heap: Heap, address: Address) -> Place? {
   if heap.find(address) is some(spot) { return Place { spot, is_lifted: false } }
   block = try @lifted.position(address)
   Place { spot: Spot { block, at: try @lifted.list[block].find(address) }, is_lifted: true }
+}
+
+internal inline fn Changes.arrival(self, heap: Heap, place: Place) -> Arrival {
+  if place.is_lifted {
+    :block(@lifted.list[place.spot.block].owner)
+  } else {
+    heap.arrival(place.spot)
+  }
 }
 
 // The words from a place to the end of its page or block.
@@ -70,11 +79,19 @@ internal inline fn Changes.set_word(edit self, heap: Heap, place: Place, value: 
   }
 }
 
-// Moves an object out if it lives in this heap, and returns the address to use from now on.
-internal fn Changes.evacuate(edit self, heap: Heap, object: Address, edit to: Block) -> Address {
+// Moves an object out if it lives in this heap and arrived after `since`, and returns the address
+// to use from now on.
+internal fn Changes.evacuate(
+  edit self,
+  heap: Heap,
+  object: Address,
+  since: Point,
+  edit to: Block,
+) -> Address {
   var address = object
   loop {
     place = @find(heap, address) else return address
+    if not since.is_before(@arrival(heap, place)) { return address }
     header = @header(heap, place)
     if header >= 0 {
       moved = to.next_address()

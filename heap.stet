@@ -1,8 +1,10 @@
-// One task's heap, as a set of blocks. Nothing here knows about the tree.
+// The heap of a task, and of the children that it's running by `fork_join`, as a set of blocks.
 import ./addresses { Address, Range }
 import ./block { Block, Field, link_count, object_size }
 import ./blocks { Blocks }
 import ./collector { Collector }
+import ./levels { Arrival, Level, Levels, Point }
+import ./lift { lift_from_heap }
 import ./refusal { Refusal }
 
 // Where a word is. `block` is a position among the closed blocks, or `open_block`.
@@ -10,8 +12,8 @@ internal data Spot { block: Int, at: Size }
 
 const open_block = -1
 
-// Where an object lives, as far as one heap knows.
-internal type Location = here(Spot) | above(Address)
+// Where an object lives, as far as one heap knows. One that's here has a level.
+internal type Location = here(Spot, Size) | above(Address)
 
 // A copy of some of a block's words, from position `first` on. `block` is one of its addresses.
 internal data Page { block: Address, first: Size, words: List<Int> }
@@ -28,16 +30,17 @@ internal type Heap {
   // New objects go here, and so do those that a collection keeps.
   internal open: Block,
 
-  // The blocks that joins have handed over.
+  // The blocks that joins have handed over, or that hold lifted objects.
   closed: Blocks = Blocks.new(),
   closed_words: Size = 0,
+  internal readonly levels: Levels = Levels.new(),
   collector: Collector = Collector.new(),
 
   // The pages that were written while this heap, or one that it took over, was frozen. A join
   // copies nothing, so they wait here until the heap is next used.
   unapplied: List<Pages> = [],
 
-  // The open block's objects from this address on can be used without a search.
+  // The open block's objects from this address on are the leaf's, and can be used without a search.
   quick_from: Address,
 }
 
@@ -48,6 +51,11 @@ internal fn Heap.empty() -> Heap { Heap.new(Block.empty()) }
 
 // The number of words in the heap's objects, whether they're live or not.
 internal fn Heap.size(self) -> Size { @closed_words + @open.size }
+
+// The number of those that are the leaf's.
+internal inline fn Heap.leaf_size(self) -> Size {
+  @levels.leaf.closed_words + (@open.size - @levels.leaf.start.words)
+}
 
 internal inline fn Heap.block(self, block: Int) -> edit Block {
   if block == open_block { @open } else { @closed.list[block] }
@@ -62,6 +70,21 @@ internal inline fn Heap.find(self, address: Address) -> Spot? {
 }
 
 internal fn Heap.has(self, address: Address) -> Bool { @find(address) is not none }
+
+internal inline fn Heap.arrival(self, spot: Spot) -> Arrival {
+  if spot.block == open_block { :word(spot.at) } else { :block(@closed.list[spot.block].owner) }
+}
+
+// Refuses an object of a finished sibling's, or an uncle's.
+internal inline fn Heap.level_of(self, spot: Spot) -> Size fails Refusal {
+  @levels.level_of(@arrival(spot)) else fail :out_of_reach
+}
+
+// Does the same for an address, and says whether this heap has it.
+internal inline fn Heap.check_reach(self, address: Address) -> Bool fails Refusal {
+  _ = @level_of(@find(address) else return false)
+  true
+}
 
 // The position of an object that's among the latest, which are the quickest to find.
 internal inline fn Heap.latest(self, address: Address) -> Int? {
@@ -79,12 +102,13 @@ internal inline fn Heap.latest_field(self, address: Address, field: Field) -> ed
 }
 
 // Follows an object's forwarding addresses, until one is where it lives or is outside this heap.
-internal inline fn Heap.locate(self, object: Address) -> Location {
+internal inline fn Heap.locate(self, object: Address) -> Location fails Refusal {
   var address = object
   loop {
     spot = @find(address) else return :above(address)
+    level = @level_of(spot)
     header = @word(spot)
-    if header >= 0 { return :here(spot) }
+    if header >= 0 { return :here(spot, level) }
     address = -header
   }
 }
@@ -105,19 +129,45 @@ internal fn Heap.renew(edit self, range: Range) {
   @update_quick_from()
 }
 
-fn Heap.update_quick_from(edit self) {
-  @quick_from = if @unapplied.is_empty() { @open.addresses.start } else { Int.max_value() }
+inline fn Heap.update_quick_from(edit self) {
+  @quick_from = if @unapplied.is_empty() {
+    max(@open.addresses.start, @open.addresses.base + @levels.leaf.start.words)
+  } else {
+    Int.max_value()
+  }
+}
+
+// These four run children on top of the leaf. Each child has a number that no other one had.
+internal inline fn Heap.fork(edit self) { @levels.fork(@open.size) }
+
+internal inline fn Heap.start_child(edit self) -> Int {
+  @levels.start_child(@open.size, @closed.list.size)
+  @update_quick_from()
+  @levels.leaf.start.task
+}
+
+internal inline fn Heap.finish_child(edit self) { @levels.finish_child() }
+
+internal inline fn Heap.join(edit self) {
+  @levels.join()
+  @update_quick_from()
 }
 
 // Takes in what was written and lifted to this heap while it was frozen.
 internal fn Heap.take_changes(edit self, take pages: Pages, take lifted: List<Block>) {
   for block in take lifted {
-    @closed_words += block.size
-    if block.size > 0 { @closed.add(block) }
+    owner = block.owner
+    @count_closed(@levels.level_of(:block(owner)) else panic("an ancestor has it"), block.size)
+    if block.size > 0 { @closed.add(block, owner) }
   }
 
   @unapplied.push(pages)
   @update_quick_from()
+}
+
+fn Heap.count_closed(edit self, level: Size, words: Size) {
+  @closed_words += words
+  @levels.at(level).closed_words += words
 }
 
 // Call this before any object is used, other than through `latest`.
@@ -136,51 +186,84 @@ fn Heap.apply_pages(edit self) {
   @update_quick_from()
 }
 
-// Takes over another heap's blocks, without reading their objects.
+// Gives another heap's blocks to the leaf, without reading their objects.
 internal fn Heap.absorb(edit self, take other: Heap) {
-  @closed_words += other.size()
+  @count_closed(@levels.waiting.size, other.size())
 
   // The longer list stays where it is, so that a deep tree doesn't list a block again at each
-  // level.
-  if other.closed.list.size > @closed.list.size { swap(edit @closed, edit other.closed) }
-  for block in take other.closed.list { @closed.add(block) }
-  if other.open.size > 0 { @closed.add(take other.open) }
+  // level. Its blocks keep their owners' numbers, and any earlier task's number means level 0.
+  if @levels.waiting.is_empty() and other.closed.list.size > @closed.list.size {
+    swap(edit @closed, edit other.closed)
+    @levels.next_task = max(@levels.next_task, other.levels.next_task)
+  }
+
+  owner = @levels.leaf.start.task
+  for block in take other.closed.list { @closed.add(block, owner) }
+  if other.open.size > 0 { @closed.add(take other.open, owner) }
 
   if other.unapplied.size > @unapplied.size { swap(edit @unapplied, edit other.unapplied) }
   @unapplied.append(take other.unapplied)
   @update_quick_from()
 }
 
-// Keeps what the roots reach in this heap, in the open block and under new addresses, and frees the
-// rest. Links to other heaps are left as they are, and aren't followed.
+// Keeps what the roots reach in the leaf's part of the heap, in the open block and under new
+// addresses, and frees the rest of that part. Other links are left as they are, and not followed.
 internal fn Heap.collect(edit self, edit roots: [Address]) uses nothing {
-  require @open.room() >= @size()
+  require @open.room() >= @leaf_size()
 
-  // The closed blocks' words go after the open one's, and each block is freed as it's copied.
+  Level { start, first_block, closed_words, .. } = @levels.leaf
   open_size = @open.size
-  end = @size()
-  var firsts = List<Int>()
-  if not @closed.list.is_empty() {
-    @open.words.truncate(open_size)
-    @open.words.reserve_exact(@closed_words)
-    for edit block in @closed.list {
-      firsts.push(@open.words.size)
+  firsts = if closed_words > 0 { @gather_closed() } else { [] }
+  var near = Int.max_value()
+  kept = @collector.collect(
+    edit @open.words[start.words..open_size + closed_words],
+    edit roots,
+    @open.next_address(),
+    address => {
+      if @open.addresses.find_near(address, open_size, edit near) is some(at) {
+        return if at >= start.words { at - start.words } else { none }
+      }
+
+      if closed_words == 0 { return none }
+      block = @closed.position(address) else return none
+      first = (firsts.get(block - first_block) else none) else return none
+      closed = @closed.list[block]
+      first + (closed.addresses.find_near(address, closed.size, edit near) else return none)
+    },
+  )
+
+  @open.readdress(start.words, start.words + kept)
+  @update_quick_from()
+  if closed_words > 0 { @drop_gathered() }
+}
+
+// Moves the words of the leaf's closed blocks to the end of the open one, freeing each as it goes.
+// For each block from the leaf's `first_block` on, returns where it begins among the leaf's words,
+// or none if it's an ancestor's.
+fn Heap.gather_closed(edit self) -> List<Size?> {
+  leaf = @levels.leaf
+  @open.words.truncate(@open.size)
+  @open.words.reserve(leaf.closed_words)
+  var firsts = List<Size?>()
+  for edit block in @closed.list[leaf.first_block..] {
+    if leaf.start.is_before(:block(block.owner)) {
+      firsts.push(@open.words.size - leaf.start.words)
       @open.words.extend(block.words.take()[..block.size])
+    } else {
+      firsts.push(none)
     }
   }
 
-  var near = 0
-  kept = @collector.collect(edit @open.words[..end], edit roots, @open.next_address(), address => {
-    if @open.addresses.find_near(address, open_size, edit near) is some(at) { return at }
-    block = @closed.position(address) else return none
-    closed = @closed.list[block]
-    firsts[block] + (closed.addresses.find_near(address, closed.size, edit near) else return none)
-  })
+  firsts
+}
 
-  @open.readdress(0, kept)
-  @closed = Blocks.new()
-  @closed_words = 0
-  @update_quick_from()
+fn Heap.drop_gathered(edit self) {
+  for block in take @closed.split_off(@levels.leaf.first_block) {
+    owner = block.owner
+    if not @levels.leaf.start.is_before(:block(owner)) { @closed.add(block, owner) }
+  }
+
+  @closed_words -= replace(edit @levels.leaf.closed_words, 0)
 }
 
 // Gives back the spare memory, if it's more than twice what the objects take, and `allowed` words.
@@ -191,10 +274,44 @@ internal fn Heap.shrink(edit self, allowed: Int) {
   }
 }
 
-// Moves an object out of this heap if it lives here, and returns the address to use from now on.
-internal inline fn Heap.evacuate(edit self, address: Address, edit to: Block) -> Address {
-  match @locate(address) {
-    :here(spot) => @block(spot.block).move_object(spot.at, edit to)
-    :above(outside) => outside
+// Moves an object, and what it reaches, up to a level that's waiting, if they're below it. Returns
+// the object's address.
+internal fn Heap.lift(
+  edit self,
+  level: Size,
+  object: Address,
+  new_range: fn(Size) -> Range,
+) -> Address {
+  Level { start, fork, lifts, .. } = @levels.waiting[level]
+  if not (@find(object) is some(spot) and fork.is_before(@arrival(spot))) { return object }
+
+  position = @closed.prepare_for_lift(@closed.position(lifts), start.task, @size(), new_range)
+  var to = replace(edit @closed.list[position], Block.empty()), unsettled = List<Int>()
+  size_before = to.size
+  lifted = lift_from_heap(object, edit to, edit unsettled, false, (address, edit block) => {
+    @evacuate(address, fork, edit block)
+  })
+
+  @count_closed(level, to.size - size_before)
+  @levels.waiting[level].lifts = to.addresses.range.start
+  @closed.list[position] = to
+  lifted
+}
+
+// Moves an object out if it lives here and arrived after `since`, and returns the address to use
+// from now on.
+internal inline fn Heap.evacuate(
+  edit self,
+  object: Address,
+  since: Point,
+  edit to: Block,
+) -> Address {
+  var address = object
+  loop {
+    spot = @find(address) else return address
+    if not since.is_before(@arrival(spot)) { return address }
+    header = @word(spot)
+    if header >= 0 { return @block(spot.block).move_object(spot.at, edit to) }
+    address = -header
   }
 }

@@ -2,16 +2,16 @@
 
 pub module
 
-part threads
+part fork_join, threads
 
 import hint
 import ./addresses { Address, Range, no_address }
-import ./ancestor { Ancestor, TaskId }
+import ./ancestor { Ancestor, HeapId }
 import ./ancestry { Ancestry }
 import ./block { Block, Field, make_header, object_size }
 import ./heap { Heap, Location }
 import ./refusal
-import ./roots { Roots }
+import ./roots { Floor, Roots }
 import ./shared_heaps { SharedHeaps, Stripe, main_lock, marks_lock }
 
 pub type FieldCount = block.FieldCount
@@ -35,6 +35,9 @@ pub type Ref { address: Address }
 // Keeps an object alive through a task's collections, until it's released.
 pub unique type Root { task: TaskId, slot: Int }
 
+// The children that `fork_join` runs share their parent's heap, so each has a number within it.
+internal data TaskId { heap: HeapId, number: Int = 0 }
+
 // A fork that hasn't been joined yet.
 type Fork { ancestor: Frozen<Ancestor>, children: Size }
 
@@ -48,12 +51,16 @@ pub unique type Task {
   ancestry: Ancestry,
 
   // While there's a fork, the heap is frozen in it, and this one is empty.
+  is_leaf: Bool = true,
   pending: Fork? = none,
   heap: Heap,
   roots: Roots = Roots.new(),
 
   // The number of words that the last collection kept.
   kept_words: Size = 0,
+
+  // Whether `fork_join` will run another child in this heap after this one.
+  is_followed: Bool = false,
 }
 
 // Starts a new tree, and returns the task at its top.
@@ -61,16 +68,16 @@ pub fn Task.new() -> Task uses Heaps { start_task(Heaps.new_range(main_lock, 0),
 
 fn start_task(range: Range, depth: Size, take parent: Frozen<Ancestor>?) -> Task {
   heap = Heap.new(Block.new(range))
-  Task { id: TaskId(range.start), depth, ancestry: Ancestry.new(parent), heap }
+  Task { id: TaskId { heap: HeapId(range.start) }, depth, ancestry: Ancestry.new(parent), heap }
 }
 
 // Makes children, each with an empty heap. They may run in any order, and on any threads. Pass them
 // all to `join`, even after a failure, since this task's heap is shared until then.
 pub fn Task.fork(edit self, count: Size) -> List<Task> fails Refusal uses Heaps {
   @enter()
-  @ancestry.forget_recent()
-  heap = replace(edit @heap, Heap.empty())
-  ancestor = Frozen.of(Ancestor { id: @id, depth: @depth, heap, parent: @ancestry.parent })
+  heap = @stop_being_leaf()
+  depth = @depth - heap.levels.waiting.size
+  ancestor = Frozen.of(Ancestor { id: @id.heap, depth, heap, parent: @ancestry.parent })
   children =
     Heaps.new_ranges(main_lock, count).map(range => start_task(range, @depth + 1, ancestor))
   @pending = Fork { ancestor, children: count }
@@ -81,8 +88,7 @@ pub fn Task.fork(edit self, count: Size) -> List<Task> fails Refusal uses Heaps 
 // their Refs are good here. Their roots are released.
 pub fn Task.join(edit self, edit children: List<Task>) fails Refusal uses Heaps {
   // A Task can't be copied, so if there are enough of them, none is still running.
-  if @pending?.children != children.size
-      or children.any(child => child.ancestry.parent?.id != @id) {
+  if @pending?.children != children.size or not children.all(child => child.is_forked_from(@id)) {
     fail :wrong_children
   }
 
@@ -93,9 +99,10 @@ pub fn Task.join(edit self, edit children: List<Task>) fails Refusal uses Heaps 
   fork = @pending.take() else panic("it has children")
   var ancestor = (take fork.ancestor).into_owned()
   @heap = take ancestor.heap
-  if Heaps.has_any_mark(marks_lock, @id) {
-    Heaps.clear_marks(marks_lock, @id)
-    if Heaps.take_changes(main_lock, @id) is some(changes) {
+  @is_leaf = true
+  if Heaps.has_any_mark(marks_lock, @id.heap) {
+    Heaps.clear_marks(marks_lock, @id.heap)
+    if Heaps.take_changes(main_lock, @id.heap) is some(changes) {
       @heap.take_changes(take changes.pages, take changes.lifted.list)
     }
   }
@@ -104,28 +111,11 @@ pub fn Task.join(edit self, edit children: List<Task>) fails Refusal uses Heaps 
   @ancestry.note_join()
 }
 
-// Forks, calls `work` with each child's number and the child in turn, and joins, even if `work`
-// fails. To run the children on several threads, use `fork`, `lend` and `join`.
-pub fn Task.fork_join<R: Owned, E>(
-  edit self,
-  count: Size,
-  work: fn(Int, edit Task) -> R fails E,
-) -> List<R> fails Refusal | E uses Heaps {
-  var children = @fork(count)
-  results = List.filled_by(count, number => work(number, edit children[number])) catch problem {
-    @join(edit children)
-    fail problem
-  }
-
-  @join(edit children)
-  results
-}
-
 // The number of 8-byte words in this task's heap, including its garbage. An object takes one for
 // each field, and one more.
 pub fn Task.heap_words(self) -> Size fails Refusal {
   @check_is_leaf()
-  @heap.size()
+  @heap.leaf_size()
 }
 
 // Makes an object in this task's heap. Its links start as none, and its numbers as 0.
@@ -148,7 +138,7 @@ pub inline fn Task.number(edit self, object: Ref, index: Int) -> Int fails Refus
 // `number` would take it for each.
 pub fn Task.numbers(edit self, object: Ref) -> List<Int> fails Refusal uses Heaps {
   match @locate(object) {
-    :here(spot) => @heap.numbers(spot)
+    :here(spot, _) => @heap.numbers(spot)
     :above(address) => @ancestry.numbers(address)
   }
 }
@@ -184,7 +174,7 @@ pub inline fn Task.set_link(edit self, object: Ref, index: Int, target: Ref?) fa
 // afterward, which is why Refs don't have `==`.
 pub fn Task.is_same(edit self, a: Ref, b: Ref) -> Bool fails Refusal uses Heaps {
   match (@locate(a), @locate(b)) {
-    (:here(first), :here(second)) => first == second
+    (:here(first, _), :here(second, _)) => first == second
     (:above(first), :above(second)) => @ancestry.is_same(first, second)
     else => {
       @check_reach(a)
@@ -197,7 +187,7 @@ pub fn Task.is_same(edit self, a: Ref, b: Ref) -> Bool fails Refusal uses Heaps 
 // The depth of the task whose heap an object lives in.
 pub fn Task.depth_of(edit self, object: Ref) -> Size fails Refusal uses Heaps {
   match @locate(object) {
-    :here(_) => @depth
+    :here(_, level) => @depth - (@heap.levels.waiting.size - level)
     :above(address) => @ancestry.depth_of(address)
   }
 }
@@ -228,7 +218,7 @@ pub fn Task.collect(edit self) fails Refusal uses Heaps {
   // All that it asks of the shared state is a range of addresses, so it can't reach another heap.
   claim never uses Heaps except [Heaps.new_range]
 
-  @collect_leaving(min_spare_words)
+  @collect_leaving(if @is_followed { 2 * default_min_words } else { min_spare_words })
 }
 
 // Collects if the heap has doubled since the last collection, and has at least `min_words`. Call it
@@ -245,18 +235,29 @@ pub inline fn Task.collect_if_due(edit self, min_words: Size = default_min_words
 // Collects, and may keep the memory of `spare_words` for later objects.
 fn Task.collect_leaving(edit self, spare_words: Int) fails Refusal {
   @enter()
-  @reserve_addresses(@heap.size())
-  @heap.collect(edit @roots.slots)
+  @reserve_addresses(@heap.leaf_size())
+  @heap.collect(edit @roots.leaf_slots())
   @heap.shrink(spare_words)
-  @kept_words = @heap.size()
+  @kept_words = @heap.leaf_size()
 }
 
 fn Task.check_is_leaf(self) fails Refusal {
-  if @pending is not none { fail :not_a_leaf }
+  if not @is_leaf { fail :not_a_leaf }
+}
+
+// Returns the heap. The inlined calls find nothing without it, and go on to ones that refuse.
+fn Task.stop_being_leaf(edit self) -> Heap {
+  @is_leaf = false
+  @ancestry.forget_recent()
+  replace(edit @heap, Heap.empty())
+}
+
+fn Task.is_forked_from(self, parent: TaskId) -> Bool {
+  @id.number == 0 and @ancestry.parent?.id == parent.heap
 }
 
 fn Task.slot_of(self, root: Root) -> Int fails Refusal {
-  if root.task != @id { fail :foreign_root }
+  if root.task != @id or root.slot >= @roots.slots.size { fail :foreign_root }
   root.slot
 }
 
@@ -269,13 +270,13 @@ inline fn Task.enter(edit self) fails Refusal {
 // Refuses an object that's neither in this task's heap nor in an ancestor's.
 fn Task.check_reach(edit self, object: Ref) fails Refusal {
   @check_is_leaf()
-  if not @heap.has(object.address) { @ancestry.check_reach(object.address) }
+  if not @heap.check_reach(object.address) { @ancestry.check_reach(object.address) }
 }
 
 // Does the same for an object that's about to be linked to.
 fn Task.check_target(edit self, target: Ref) fails Refusal {
   @check_is_leaf()
-  if not @heap.has(target.address) { @ancestry.check_target(target.address) }
+  if not @heap.check_reach(target.address) { @ancestry.check_target(target.address) }
 }
 
 inline fn Task.locate(edit self, object: Ref) -> Location fails Refusal {
@@ -294,21 +295,27 @@ inline fn Task.read(edit self, object: Ref, field: Field) -> Int fails Refusal {
 
 fn Task.read_any(edit self, object: Ref, field: Field) -> Int fails Refusal {
   match @locate(object) {
-    :here(spot) => @heap.field(spot, field)
+    :here(spot, _) => @heap.field(spot, field)
     :above(address) => @ancestry.read(address, field)
   }
 }
 
 fn Task.set_any_number(edit self, object: Ref, index: Int, value: Int) fails Refusal {
   match @locate(object) {
-    :here(spot) => @heap.field(spot, :number(index)) = value
+    :here(spot, _) => @heap.field(spot, :number(index)) = value
     :above(address) => @ancestry.set_number(address, index, value)
   }
 }
 
 fn Task.set_any_link(edit self, object: Ref, index: Int, target: Address) fails Refusal {
   match @locate(object) {
-    :here(spot) => @heap.field(spot, :link(index)) = target
+    :here(spot, level) if level == @heap.levels.waiting.size =>
+      @heap.field(spot, :link(index)) = target
+    :here(spot, level) => {
+      _ = @heap.field(spot, :link(index))  // A bad index is refused before anything is lifted.
+      lifted = @heap.lift(level, target, words => Heaps.new_range(main_lock, words))
+      @heap.field(spot, :link(index)) = lifted
+    }
     :above(address) => @ancestry.set_link(edit @heap, address, index, target)
   }
 }

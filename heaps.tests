@@ -25,21 +25,11 @@ fn Task.walk(edit self, start: Ref, path: [Int]) -> Ref {
   object
 }
 
-// Whether a link points into a task's heap or an ancestor's.
+// The depth of the heap that a link points into, if that's a leaf's or one of its ancestors'.
 // It judges the address that's stored in a link, and not where forwarding would lead from there.
-pub fn is_in_or_above(task: Task, link: Ref) -> Bool {
-  var lowest = if task.pending is some(fork) { some(fork.ancestor) } else { task.ancestry.parent }
-  if task.heap.has(link.address) { return true }
-  if lowest is some(ancestor) and Heaps.find_lifted(main_lock, ancestor, link.address) is not none {
-    return true
-  }
-
-  while lowest is some(ancestor) {
-    if ancestor.heap.has(link.address) { return true }
-    lowest = ancestor.parent
-  }
-
-  false
+pub fn depth_pointed_to(edit leaf: Task, link: Ref) -> Size fails refusal.Refusal {
+  spot = leaf.heap.find(link.address) else return leaf.ancestry.check_reach(link.address)
+  leaf.depth - leaf.heap.levels.waiting.size + leaf.heap.level_of(spot)
 }
 
 test "a new object is empty, and keeps what's stored in it" {
@@ -389,7 +379,8 @@ test "a Ref from before a lift isn't stored in a heap above the one that it poin
   desks[0].set_link(ledger, 0, book)
   var leaves = desks[0].fork(1)
   leaves[0].set_link(ledger, 1, book)
-  expect is_in_or_above(top, leaves[0].walk(ledger, [1]))
+  stored = leaves[0].walk(ledger, [1])
+  expect depth_pointed_to(edit leaves[0], stored) == 0
 }
 
 test "a store that's refused lifts nothing" {
@@ -488,4 +479,53 @@ test "fork_join returns the children's objects, and joins after a failure too" {
   }) fails Unpriced { child: 1 }
 
   expect top.label(top.walk(made[1], [0])) == 7 and top.link(made[2], 0) is none
+}
+
+test "a child of fork_join can't use its siblings' objects, or its parent's roots" {
+  var top = Task.new(), made = List<Ref>(), roots = List<Root>()
+  roots.push(top.hold(top.labeled(0)))
+  _ = top.fork_join(3, (number, edit child) => {
+    for object in made {
+      expect child.label(object) fails :out_of_reach
+      expect child.hold(object) fails :out_of_reach
+      expect child.set_link(child.labeled(9), 0, object) fails :out_of_reach
+    }
+
+    made.push(child.labeled(number))
+    own = child.hold(made[number])
+    for root in roots { expect child.held(root) fails :foreign_root }
+    roots.push(own)
+  })
+
+  expect made.map(object => top.label(object)) == [0, 1, 2]
+  expect top.label(top.held(roots[0])) == 0
+  expect top.held(roots[3]) fails :foreign_root
+}
+
+test "fork_join is refused if a child leaves a fork open, and the parent goes on waiting" {
+  var top = Task.new(), left = List<Task>()
+  curve = top.labeled(1)
+  root = top.hold(curve)
+  expect top.fork_join(1, (_, edit desk) => {
+    desk.fork_join(1, (_, edit child) => { left = child.fork(1) })
+  }) fails :not_a_leaf
+
+  expect top.depth == 0 and top.held(root) == curve and left[0].label(curve) == 1
+  expect top.label(curve) fails :not_a_leaf
+  expect top.join(edit left) fails :wrong_children
+}
+
+test "fork_join is refused if a child is swapped for another task" {
+  var top = Task.new()
+  var desks = top.fork(1), stolen: List<Task> = [Task.new()]
+  _ = stolen[0].hold(stolen[0].labeled(2))
+  root = desks[0].hold(desks[0].labeled(1))
+  expect desks[0].fork_join(
+    1,
+    (_, edit child) => swap(edit child, edit stolen[0]),
+  ) fails :wrong_children
+
+  expect desks[0].allocate() fails :not_a_leaf
+  expect desks[0].held(root) fails :foreign_root
+  expect top.join(edit stolen) fails :wrong_children
 }

@@ -2,7 +2,7 @@
 // the mark stays until the join. So a reader that finds none can use the frozen heap, and needn't
 // share a lock with the writers. Objects share marks, which only makes a reader look further.
 import ./addresses { Address }
-import ./ancestor { TaskId }
+import ./ancestor { HeapId }
 import ./block { Field }
 
 const group_bits = 11
@@ -26,12 +26,12 @@ internal inline fn field_mark(objects: Group, field: Field) -> Mark {
   }
 }
 
-internal inline fn move_mark(heap: TaskId) -> Mark { 2 * group_count + group_of(Int(heap)) }
+internal inline fn move_mark(heap: HeapId) -> Mark { 2 * group_count + group_of(Int(heap)) }
 
 internal type Marks {
   // How many frozen heaps have each mark.
   counts: [u32; 3 * group_count] = [0; 3 * group_count],
-  by_heap: Map<TaskId, Set<Mark>> = Map(),
+  by_heap: Map<HeapId, Set<Mark>> = Map(),
 }
 
 internal fn Marks.new() -> Marks { Marks {} }
@@ -41,18 +41,18 @@ internal inline fn Marks.has_either(self, first: Mark, second: Mark) -> Bool {
   (@counts[first] | @counts[second]) != 0
 }
 
-internal fn Marks.has(self, heap: TaskId, mark: Mark) -> Bool {
+internal fn Marks.has(self, heap: HeapId, mark: Mark) -> Bool {
   @by_heap.get(heap) is some(marks) and marks.has(mark)
 }
 
-internal fn Marks.has_any(self, heap: TaskId) -> Bool { @by_heap.has(heap) }
+internal fn Marks.has_any(self, heap: HeapId) -> Bool { @by_heap.has(heap) }
 
-internal fn Marks.add(edit self, heap: TaskId, mark: Mark) {
+internal fn Marks.add(edit self, heap: HeapId, mark: Mark) {
   if @has(heap, mark) { return }
   @by_heap.get_or_insert(heap, Set()).add(mark)
   @counts[mark] += 1
 }
 
-internal fn Marks.clear(edit self, heap: TaskId) {
+internal fn Marks.clear(edit self, heap: HeapId) {
   for mark in @by_heap.swap_remove(heap) else Set() { @counts[mark] -= 1 }
 }

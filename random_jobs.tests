@@ -6,6 +6,7 @@ import ./model { Model }
 with Heaps = heaps.new()
 
 const max_tasks = 9
+const max_waiting = 5
 
 // A Ref that a task was given, which its descendants may use too. `object` is the model's.
 data Known { ref: Ref, object: Int, task: Int, is_from_allocate: Bool }
@@ -21,15 +22,25 @@ type Job {
 
   // Refs that a collection has ended.
   stale: List<Ref> = [],
+
+  // The tasks that are inside `fork_join`. Each has a stand-in in `tasks`.
+  waiting: List<Int> = [],
+  steps_taken: Int = 0,
 }
 
 test "a random job agrees with the model" (seed: u32) {
   var job = Job { rng: random.new(seed) }
   job.tasks[0] = Task.new()
-  for step in 1..=300 {
-    job.step(try job.rng.choice(job.leaves()))
-    if step % 30 == 0 {
-      for leaf in job.leaves() { job.check(leaf) }
+  job.run(300)
+}
+
+fn Job.run(edit self, until: Int) {
+  while @steps_taken < until {
+    @steps_taken += 1
+    is_check_due = @steps_taken % 30 == 0
+    @step(@rng.choice(@leaves()) else panic("a tree has a leaf"))
+    if is_check_due {
+      for leaf in @leaves() { @check(leaf) }
     }
   }
 }
@@ -52,7 +63,7 @@ fn Job.pick(edit self, leaf: Int) -> Known? {
 }
 
 fn Job.step(edit self, leaf: Int) {
-  match @rng.below(40) {
+  match @rng.below(42) {
     0..=9 => @allocate(leaf)
     10..=23 => @set_link(leaf)
     24..=26 => @read_link(leaf)
@@ -61,6 +72,7 @@ fn Job.step(edit self, leaf: Int) {
     32 => @release(leaf)
     33..=34 => @collect(leaf)
     35..=37 => @fork(leaf)
+    38..=39 => @fork_join(leaf)
     else => @join_parent(leaf)
   }
 }
@@ -139,13 +151,43 @@ fn Job.fork(edit self, leaf: Int) {
   for child in take children { _ = @tasks.put(@model.add_child(leaf), child) }
 }
 
+// Each child runs for a few of the job's steps, which any leaf may take.
+fn Job.fork_join(edit self, leaf: Int) {
+  if @waiting.size >= max_waiting { return }
+  var parent = replace(edit @tasks[leaf], Task.new()), ids = List<Int>()
+  @waiting.push(leaf)
+  _ = parent.fork_join(@rng.below(4), (_, edit child) => {
+    id = @model.add_child(leaf)
+    ids.push(id)
+    _ = @tasks.put(id, replace(edit child, Task.new()))
+    @run(@steps_taken + @rng.below(40))
+    @join_all_below(id)
+    child = @tasks.swap_remove(id) else panic("only `fork_join` joins it")
+    @held.retain(held => held.task != id)
+  })
+
+  @waiting.pop()
+  @tasks[leaf] = parent
+  @note_join(leaf, ids)
+}
+
+fn Job.join_all_below(edit self, task: Int) {
+  ids = @children(task)
+  for id in ids { @join_all_below(id) }
+  if ids.first() is some(child) { @join_parent(child) }
+}
+
 fn Job.join_parent(edit self, leaf: Int) {
   parent = @model.parents[leaf] else return
   ids = @children(parent)
-  if ids.any(id => not @children(id).is_empty()) { return }
+  if @waiting.has(parent) or ids.any(id => not @children(id).is_empty()) { return }
 
   var children = ids.filter_map(id => @tasks.swap_remove(id))
   @tasks[parent].join(edit children)
+  @note_join(parent, ids)
+}
+
+fn Job.note_join(edit self, parent: Int, ids: [Int]) {
   @model.join(parent)
   @held.retain(held => not ids.has(held.task))
   for edit known in @known {
@@ -155,6 +197,7 @@ fn Job.join_parent(edit self, leaf: Int) {
 
 // Compares all that a leaf can reach with the model, and tries the Refs that it has no right to.
 fn Job.check(edit self, leaf: Int) {
+  expect @tasks[leaf].depth == @model.depth(leaf)
   for ref in @stale { expect @tasks[leaf].number(ref, 0) fails :out_of_reach }
 
   var waiting = List<(Ref, Int)>()
@@ -196,7 +239,7 @@ fn Job.check_object(edit self, leaf: Int, ref: Ref, id: Int) -> List<(Ref, Int)>
     found = @tasks[leaf].link(ref, index)
     expect (found is none) == (link is none)
     if found is some(target) and link is some(target_id) {
-      expect heaps.is_in_or_above(@tasks[object.owner], target)
+      expect heaps.depth_pointed_to(edit @tasks[leaf], target) <= @model.depth(object.owner)
       targets.push((target, target_id))
     }
   }

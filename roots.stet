@@ -1,14 +1,24 @@
-// The objects that a task has asked to keep, each in a numbered slot.
+// The objects that a task has asked to keep, each in a numbered slot. A child that `fork_join` runs
+// has the slots after its parent's.
 import ./addresses { Address, no_address }
 
+// How much of each list is the waiting tasks'.
+internal type Floor { slots: Size = 0, vacant: Size = 0 }
+
 // A slot that's vacant holds no address.
-internal type Roots { internal slots: List<Address> = [], vacant: List<Int> = [] }
+internal type Roots {
+  internal slots: List<Address> = [],
+  vacant: List<Int> = [],
+  floor: Floor = Floor {},
+}
 
 internal fn Roots.new() -> Roots { Roots {} }
 
+internal inline fn Roots.leaf_slots(self) -> edit [Address] { @slots[@floor.slots..] }
+
 // Returns the slot that now holds the address.
-internal fn Roots.add(edit self, address: Address) -> Int {
-  if @vacant.pop() is some(slot) {
+internal inline fn Roots.add(edit self, address: Address) -> Int {
+  if @vacant.size > @floor.vacant and @vacant.pop() is some(slot) {
     @slots[slot] = address
     return slot
   }
@@ -21,3 +31,15 @@ internal fn Roots.remove(edit self, slot: Int) {
   @slots[slot] = no_address
   @vacant.push(slot)
 }
+
+// Sets the leaf's roots aside while its children run. Pass the result to `join`.
+internal inline fn Roots.fork(edit self) -> Floor {
+  replace(edit @floor, Floor { slots: @slots.size, vacant: @vacant.size })
+}
+
+internal inline fn Roots.finish_child(edit self) {
+  @slots.truncate(@floor.slots)
+  @vacant.truncate(@floor.vacant)
+}
+
+internal inline fn Roots.join(edit self, floor: Floor) { @floor = floor }

@@ -6,11 +6,12 @@
 pub module
 
 import ./addresses { Address, Range }
-import ./ancestor { Ancestor, TaskId }
+import ./ancestor { Ancestor, HeapId }
 import ./block { Block, Field, link_count, number_count }
 import ./changes { Changes, Place }
 import ./heap { Heap }
-import ./heaps { Task }
+import ./heaps { Task, TaskId }
+import ./levels { Point }
 import ./lift { lift_from_heap }
 import ./marks { Mark, Marks }
 import ./refusal { Refusal }
@@ -26,12 +27,12 @@ pub type SharedHeaps = List<Stripe>
 pub port type Stripe {
   marks: Marks = Marks.new(),
   regions: Regions,
-  changes: Map<TaskId, Changes> = Map(),
+  changes: Map<HeapId, Changes> = Map(),
   lent: Map<TaskId, Task> = Map(),
 }
 
 // Where an object lives now.
-type Found { ancestor: read Ancestor, address: Address, place: Place, header: Int }
+type Found { ancestor: read Ancestor, address: Address, place: Place, header: Int, level: Size }
 
 internal fn new() -> SharedHeaps { List.filled_by(2, _ => Stripe { regions: Regions.new() }) }
 
@@ -39,17 +40,17 @@ internal inline fn Stripe.has_either_mark(self, _lock: Int, first: Mark, second:
   @marks.has_either(first, second)
 }
 
-internal fn Stripe.has_mark(self, _lock: Int, heap: TaskId, mark: Mark) -> Bool {
+internal fn Stripe.has_mark(self, _lock: Int, heap: HeapId, mark: Mark) -> Bool {
   @marks.has(heap, mark)
 }
 
-internal fn Stripe.has_any_mark(self, _lock: Int, heap: TaskId) -> Bool { @marks.has_any(heap) }
+internal fn Stripe.has_any_mark(self, _lock: Int, heap: HeapId) -> Bool { @marks.has_any(heap) }
 
-internal fn Stripe.add_mark(edit self, _lock: Int, heap: TaskId, mark: Mark) {
+internal fn Stripe.add_mark(edit self, _lock: Int, heap: HeapId, mark: Mark) {
   @marks.add(heap, mark)
 }
 
-internal fn Stripe.clear_marks(edit self, _lock: Int, heap: TaskId) { @marks.clear(heap) }
+internal fn Stripe.clear_marks(edit self, _lock: Int, heap: HeapId) { @marks.clear(heap) }
 
 internal fn Stripe.new_range(edit self, _lock: Int, words: Size) -> Range {
   @regions.new_range(words)
@@ -60,7 +61,7 @@ internal fn Stripe.new_ranges(edit self, _lock: Int, count: Size) -> List<Range>
 }
 
 // Hands over the changes to a heap, once its task's children have all finished.
-internal fn Stripe.take_changes(edit self, _lock: Int, id: TaskId) -> Changes? {
+internal fn Stripe.take_changes(edit self, _lock: Int, id: HeapId) -> Changes? {
   @changes.swap_remove(id)
 }
 
@@ -69,13 +70,17 @@ internal fn Stripe.put_lent(edit self, _lock: Int, id: TaskId, take task: Task) 
 internal fn Stripe.take_lent(edit self, _lock: Int, id: TaskId) -> Task? { @lent.swap_remove(id) }
 
 // Looks for an address among the objects that have been lifted to an ancestor, or to one above it.
-internal fn Stripe.find_lifted(self, _lock: Int, lowest: Ancestor, address: Address) -> TaskId? {
+// Returns the depth that it was lifted to.
+internal fn Stripe.find_lifted(self, _lock: Int, lowest: Ancestor, address: Address) -> Size? {
   var ancestor: read Ancestor = lowest
-  while @changes_to(ancestor).lifted.position(address) is none {
+  loop {
+    lifted = @changes_to(ancestor).lifted
+    if lifted.position(address) is some(block) {
+      return ancestor.depth + (try ancestor.heap.levels.level_of(:block(lifted.list[block].owner)))
+    }
+
     ancestor = (try ancestor.parent).value
   }
-
-  ancestor.id
 }
 
 // In this method and those below, `home` is the ancestor whose heap has the object's address.
@@ -138,14 +143,15 @@ internal fn Stripe.set_link(
   holder = @resolve(home, store.object)
   field = holder.field(:link(store.index))  // A bad index is refused before anything is lifted.
   destination = holder.ancestor
-  lifted = if store.deepest_link > destination.depth {
-    if store.marked_below > destination.depth { return destination.depth }
-    @lift_through(edit leaf, parent, destination, store.target)
+  lifted = if store.deepest_link > holder.depth() {
+    if store.marked_below > holder.depth() { return holder.depth() }
+    @lift_through(edit leaf, parent, destination, holder.level, store.target)
   } else {
     var unsettled = List<Int>()
-    edit to = @lift_block(destination, leaf.size())
+    position = @prepare_for_lift(destination, holder.level, leaf.size())
+    edit to = @edit_changes(destination).lifted.list[position]
     lift_from_heap(store.target, edit to, edit unsettled, false, (object, edit block) => {
-      leaf.evacuate(object, edit block)
+      leaf.evacuate(object, Point {}, edit block)
     })
   }
 
@@ -165,54 +171,50 @@ internal fn Stripe.is_same(
 }
 
 internal fn Stripe.depth_of(self, _lock: Int, home: Ancestor, object: Address) -> Size {
-  @resolve(home, object).ancestor.depth
+  @resolve(home, object).depth()
 }
 
-// Moves whatever an object reaches in the heaps below `destination` into that one, and returns the
-// object's address. What's already that high stays where it is.
+// Moves whatever an object reaches below one of `destination`'s levels into that level, and returns
+// the object's address. What's already that high stays where it is.
 fn Stripe.lift_through(
   edit self,
   edit leaf: Heap,
   parent: Ancestor,
   destination: Ancestor,
+  level: Size,
   object: Address,
 ) -> Address {
-  var most = leaf.size(), ancestor: read Ancestor = parent
-  while ancestor.id != destination.id {
+  depth = destination.depth + level
+  var most = leaf.size()
+  parent.each_below(depth, ancestor => {
     most += ancestor.heap.size() + @changes_to(ancestor).lifted.list.sum(block => block.size)
-    ancestor = ancestor.above()
-  }
-
-  var to = replace(edit @lift_block(destination, most), Block.empty()), unsettled = List<Int>()
-  var lifted = lift_from_heap(object, edit to, edit unsettled, true, (address, edit block) => {
-    leaf.evacuate(address, edit block)
   })
 
-  ancestor = parent
-  while ancestor.id != destination.id {
+  position = @prepare_for_lift(destination, level, most)
+  var to = replace(edit @edit_changes(destination).lifted.list[position], Block.empty())
+  var unsettled = List<Int>()
+  var lifted = lift_from_heap(object, edit to, edit unsettled, true, (address, edit block) => {
+    leaf.evacuate(address, Point {}, edit block)
+  })
+
+  parent.each_below(depth, ancestor => {
+    since = if ancestor.depth > depth { Point {} } else { ancestor.heap.levels.waiting[level].fork }
     edit changes = @edit_changes(ancestor)
     lifted = lift_from_heap(lifted, edit to, edit unsettled, true, (address, edit block) => {
-      changes.evacuate(ancestor.heap, address, edit block)
+      changes.evacuate(ancestor.heap, address, since, edit block)
     })
+  })
 
-    ancestor = ancestor.above()
-  }
-
-  @edit_changes(destination).lifted.list[0] = to
+  @edit_changes(destination).lifted.list[position] = to
   lifted
 }
 
-// The block that takes what's lifted to an ancestor. A lift can't change ranges midway, so this has
-// addresses for the most words that could move. Twice that many leaves room for later lifts.
-inline fn Stripe.lift_block(edit self, destination: Ancestor, most: Size) -> edit Block {
-  edit lifted = @changes.get_or_insert_by(destination.id, Changes.new).lifted
-  if lifted.list.is_empty() {
-    lifted.add(Block.new(@regions.new_range(2 * most)))
-  } else if lifted.list[0].room() < most {
-    lifted.renew(0, @regions.new_range(2 * most))
-  }
-
-  lifted.list[0]
+// Returns the position of the block that takes what's lifted to one of an ancestor's levels.
+inline fn Stripe.prepare_for_lift(edit self, ancestor: Ancestor, level: Size, most: Size) -> Int {
+  owner = ancestor.heap.levels.at(level).start.task
+  edit lifted = @changes.get_or_insert_by(ancestor.id, Changes.new).lifted
+  usual = lifted.list.find_where(block => block.owner == owner)
+  lifted.prepare_for_lift(usual, owner, most, words => @regions.new_range(words))
 }
 
 inline fn Stripe.changes_to(self, ancestor: Ancestor) -> read Changes {
@@ -232,7 +234,12 @@ inline fn Stripe.resolve(self, home: Ancestor, object: Address) -> Found {
     changes = @changes_to(ancestor)
     if changes.find(ancestor.heap, address) is some(place) {
       header = changes.header(ancestor.heap, place)
-      if header >= 0 { return Found { ancestor, address, place, header } }
+      if header >= 0 {
+        level = ancestor.heap.levels.level_of(changes.arrival(ancestor.heap, place))
+          else panic("the task has checked that it's in reach")
+        return Found { ancestor, address, place, header, level }
+      }
+
       address = -header
     } else {
       ancestor = ancestor.above()
@@ -243,3 +250,5 @@ inline fn Stripe.resolve(self, home: Ancestor, object: Address) -> Found {
 inline fn Found.field(self, field: Field) -> Place fails Refusal {
   @place.plus(field.offset(@header) else fail :no_such_field)
 }
+
+inline fn Found.depth(self) -> Size { @ancestor.depth + @level }
