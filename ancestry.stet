@@ -1,10 +1,10 @@
 // One task's way to the objects in its ancestors' frozen heaps.
 import ./addresses { Address, no_address }
 import ./ancestor { Ancestor, HeapId }
-import ./block { Field }
+import ./block { Field, link_count, number_count }
 import ./heap { Heap, Spot }
 import ./heaps { Heaps }
-import ./marks { Group, Mark, field_mark, group_of, move_mark }
+import ./marks { Mark, field_mark, group_of, move_mark }
 import ./refusal { Refusal }
 import ./regions { region_of }
 import ./shared_heaps { Store, main_lock, marks_lock }
@@ -12,15 +12,32 @@ import ./shared_heaps { Store, main_lock, marks_lock }
 // The ancestor that has a region, either in its frozen heap or for objects lifted to some depth.
 type Home { ancestor: Frozen<Ancestor>, lifted_to: Size? }
 
-// The object that was visited last. If it's a lifted one, its header is given as 0, so that none of
-// its fields is looked for in the frozen heap.
+// Where an object's links or numbers are in their block.
+type Fields { first: Size = 0, count: Size = 0 }
+
+// The object that was visited last.
 type Recent {
   address: Address = no_address,
   depth: Size = 0,
+
+  // A lifted object's header is given as 0, since none of its fields is in the frozen heap.
   spot: Spot = Spot { block: 0, at: 0 },
   header: Int = 0,
-  group: Group = 0,
-  move_mark: Mark = 0,
+
+  // The fields that can be read from the frozen heap while the marks are at `version`. That's none
+  // until they have been looked at.
+  version: Int = -1,
+  links: Fields = Fields {},
+  numbers: Fields = Fields {},
+}
+
+inline fn Recent.position(self, field: Field) -> Int? {
+  (fields, index) = match field {
+    :link(index) => (@links, index)
+    :number(index) => (@numbers, index)
+  }
+
+  if 0 <= index < fields.count { fields.first + index } else { none }
 }
 
 internal type Ancestry {
@@ -56,9 +73,9 @@ internal inline fn Ancestry.check_reach(edit self, address: Address) -> ignorabl
   home.ancestor.depth + heap.level_of(heap.find(address) else fail :out_of_reach)
 }
 
-// Does the same for an address that the task is about to store.
-internal inline fn Ancestry.check_target(edit self, target: Address) fails Refusal {
-  @deepest_link = max(@deepest_link, @check_reach(target))
+// Checks an address that the task is about to store, which may also be in its own heap.
+internal fn Ancestry.check_target(edit self, own: Heap, target: Address) fails Refusal {
+  if not own.check_reach(target) { @deepest_link = max(@deepest_link, @check_reach(target)) }
 }
 
 // The heaps that a join hands over may point to any ancestor.
@@ -67,23 +84,22 @@ internal fn Ancestry.note_join(edit self) { @deepest_link = @parent?.leaf_depth(
 // A task that forks has to stop using `read_recent`.
 internal fn Ancestry.forget_recent(edit self) { @recent.address = no_address }
 
-// Reads a field from the frozen heap. It misses unless the object was the last to be visited, has
-// that field and isn't marked.
+// Reads a field from the frozen heap. It misses unless the object was the last to be visited, and
+// nothing has been marked since it was found to be unchanged.
 internal inline fn Ancestry.read_recent(self, object: Address, field: Field) -> Int? {
   if object != @recent.address { return none }
-  offset = try field.offset(@recent.header)
-  if Heaps.has_either_mark(marks_lock, field_mark(@recent.group, field), @recent.move_mark) {
-    return none
-  }
-
-  @visited().heap.block(@recent.spot.block).words[@recent.spot.at + offset]
+  at = try @recent.position(field)
+  if Heaps.marks_version(marks_lock) != @recent.version { return none }
+  @recent_words()[at]
 }
 
 // This is for when `read_recent` has missed.
 internal inline fn Ancestry.read(edit self, object: Address, field: Field) -> Int fails Refusal {
-  if object != @recent.address {
+  is_marked = object == @recent.address and @recent.version >= 0 and @recent.position(field) is none
+  if not is_marked {
     @visit(object)
-    if @read_recent(@recent.address, field) is some(word) { return word }
+    @look_at_marks()
+    if @recent.position(field) is some(at) { return @recent_words()[at] }
   }
 
   Heaps.read(main_lock, @visited(), @recent.address, field)
@@ -91,12 +107,10 @@ internal inline fn Ancestry.read(edit self, object: Address, field: Field) -> In
 
 internal fn Ancestry.numbers(edit self, object: Address) -> List<Int> fails Refusal {
   @visit(object)
-  mark = field_mark(@recent.group, :number(0))
-  if @recent.header == 0 or Heaps.has_either_mark(marks_lock, mark, @recent.move_mark) {
-    Heaps.numbers(main_lock, @visited(), @recent.address)
-  } else {
-    @visited().heap.numbers(@recent.spot)
-  }
+  @look_at_marks()
+  Fields { first, count } = @recent.numbers
+  if count == 0 { return Heaps.numbers(main_lock, @visited(), @recent.address) }
+  copy @recent_words()[first..first + count]
 }
 
 internal fn Ancestry.set_number(edit self, object: Address, index: Int, value: Int) fails Refusal {
@@ -144,9 +158,29 @@ internal fn Ancestry.depth_of(edit self, object: Address) -> Size fails Refusal 
   Heaps.depth_of(main_lock, @visited(), @recent.address)
 }
 
+inline fn Ancestry.recent_words(self) -> [Int] { @visited().heap.block(@recent.spot.block).words }
+
+// Finds out which of the recent object's fields are still as they were frozen.
+inline fn Ancestry.look_at_marks(edit self) {
+  Recent { address, spot, header, .. } = @recent
+  if header == 0 { return }
+  unchanged = Heaps.unchanged(marks_lock, group_of(address), move_mark(@visited().id))
+  @recent.version = unchanged.version
+  if unchanged.links {
+    @recent.links = Fields { first: spot.at + 1, count: link_count(header) }
+  }
+
+  if unchanged.numbers {
+    @recent.numbers = Fields {
+      first: spot.at + 1 + link_count(header),
+      count: number_count(header),
+    }
+  }
+}
+
 // Marks the object that was visited last, before one of its fields is written.
 inline fn Ancestry.mark_recent(edit self, field: Field) {
-  mark = (@visited().id, field_mark(@recent.group, field))
+  mark = (@visited().id, field_mark(group_of(@recent.address), field))
   if @recent.header != 0 and @last_mark != mark {
     set_mark(mark.0, mark.1)
     @last_mark = mark
@@ -184,15 +218,7 @@ inline fn Ancestry.visit(edit self, object: Address) fails Refusal {
     depth = home.ancestor.depth + home.ancestor.heap.level_of(spot)
     header = home.ancestor.heap.word(spot)
     if header >= 0 {
-      @recent = Recent {
-        address,
-        depth,
-        spot,
-        header,
-        group: group_of(address),
-        move_mark: move_mark(home.ancestor.id),
-      }
-
+      @recent = Recent { address, depth, spot, header }
       return
     }
 

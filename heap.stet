@@ -1,5 +1,5 @@
 // The heap of a task, and of the children that it's running by `fork_join`, as a set of blocks.
-import ./addresses { Address, Range }
+import ./addresses { Address, Range, no_address }
 import ./block { Block, Field, link_count, object_size }
 import ./blocks { Blocks }
 import ./collector { Collector }
@@ -42,6 +42,12 @@ internal type Heap {
 
   // The open block's objects from this address on are the leaf's, and can be used without a search.
   quick_from: Address,
+
+  // The last object in the open block, as long as it's the leaf's and hasn't moved. Code that fills
+  // in a new object is the commonest kind, and the compiler can work out all of its checks from
+  // these.
+  newest: Address = no_address,
+  newest_header: Int = 0,
 }
 
 internal fn Heap.new(take open: Block) -> Heap { Heap { quick_from: open.addresses.start, open } }
@@ -86,6 +92,25 @@ internal inline fn Heap.check_reach(self, address: Address) -> Bool fails Refusa
   true
 }
 
+// Adds an object to the open block, whose words have to have been prepared.
+internal inline fn Heap.allocate(edit self, header: Int) -> Address {
+  @newest = @open.allocate(header)
+  @newest_header = header
+  @newest
+}
+
+// Stores a field of the newest object or of one of the latest, or returns false.
+internal inline fn Heap.set_quickly(edit self, address: Address, field: Field, value: Int) -> Bool {
+  if address == @newest and field.offset(@newest_header) is some(offset) {
+    @open.words[@open.size - object_size(@newest_header) + offset] = value
+  } else {
+    edit word = @latest_field(address, field) else return false
+    word = value
+  }
+
+  true
+}
+
 // The position of an object that's among the latest, which are the quickest to find.
 internal inline fn Heap.latest(self, address: Address) -> Int? {
   at = address -% @open.addresses.base
@@ -126,10 +151,11 @@ internal fn Heap.numbers(self, object: Spot) -> List<Int> {
 // Gives the open block a new range of addresses.
 internal fn Heap.renew(edit self, range: Range) {
   @open.renew(range)
-  @update_quick_from()
+  @reset_shortcuts()
 }
 
-inline fn Heap.update_quick_from(edit self) {
+inline fn Heap.reset_shortcuts(edit self) {
+  @newest = no_address
   @quick_from = if @unapplied.is_empty() {
     max(@open.addresses.start, @open.addresses.base + @levels.leaf.start.words)
   } else {
@@ -142,7 +168,7 @@ internal inline fn Heap.fork(edit self) { @levels.fork(@open.size) }
 
 internal inline fn Heap.start_child(edit self) -> Int {
   @levels.start_child(@open.size, @closed.list.size)
-  @update_quick_from()
+  @reset_shortcuts()
   @levels.leaf.start.task
 }
 
@@ -150,7 +176,7 @@ internal inline fn Heap.finish_child(edit self) { @levels.finish_child() }
 
 internal inline fn Heap.join(edit self) {
   @levels.join()
-  @update_quick_from()
+  @reset_shortcuts()
 }
 
 // Takes in what was written and lifted to this heap while it was frozen.
@@ -162,7 +188,7 @@ internal fn Heap.take_changes(edit self, take pages: Pages, take lifted: List<Bl
   }
 
   @unapplied.push(pages)
-  @update_quick_from()
+  @reset_shortcuts()
 }
 
 fn Heap.count_closed(edit self, level: Size, words: Size) {
@@ -183,7 +209,7 @@ fn Heap.apply_pages(edit self) {
     }
   }
 
-  @update_quick_from()
+  @reset_shortcuts()
 }
 
 // Gives another heap's blocks to the leaf, without reading their objects.
@@ -203,7 +229,7 @@ internal fn Heap.absorb(edit self, take other: Heap) {
 
   if other.unapplied.size > @unapplied.size { swap(edit @unapplied, edit other.unapplied) }
   @unapplied.append(take other.unapplied)
-  @update_quick_from()
+  @reset_shortcuts()
 }
 
 // Keeps what the roots reach in the leaf's part of the heap, in the open block and under new
@@ -233,7 +259,7 @@ internal fn Heap.collect(edit self, edit roots: [Address]) uses nothing {
   )
 
   @open.readdress(start.words, start.words + kept)
-  @update_quick_from()
+  @reset_shortcuts()
   if closed_words > 0 { @drop_gathered() }
 }
 
@@ -311,7 +337,11 @@ internal inline fn Heap.evacuate(
     spot = @find(address) else return address
     if not since.is_before(@arrival(spot)) { return address }
     header = @word(spot)
-    if header >= 0 { return @block(spot.block).move_object(spot.at, edit to) }
+    if header >= 0 {
+      @newest = no_address
+      return @block(spot.block).move_object(spot.at, edit to)
+    }
+
     address = -header
   }
 }

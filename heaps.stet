@@ -127,7 +127,7 @@ pub inline fn Task.allocate(edit self, links: FieldCount = 0, numbers: FieldCoun
     @prepare(object_size(header))
   }
 
-  Ref { address: @heap.open.allocate(header) }
+  Ref { address: @heap.allocate(header) }
 }
 
 pub inline fn Task.number(edit self, object: Ref, index: Int) -> Int fails Refusal uses Heaps {
@@ -145,9 +145,8 @@ pub fn Task.numbers(edit self, object: Ref) -> List<Int> fails Refusal uses Heap
 
 pub inline fn Task.set_number(edit self, object: Ref, index: Int, value: Int) fails Refusal
     uses Heaps {
-  if edit @heap.latest_field(object.address, :number(index)) is some(word) {
-    word = value
-  } else {
+  if not @heap.set_quickly(object.address, :number(index), value) {
+    hint.cold_path()
     @set_any_number(object, index, value)
   }
 }
@@ -161,11 +160,15 @@ pub inline fn Task.link(edit self, object: Ref, index: Int) -> Ref? fails Refusa
 // into that heap, apart from what's already as high. Their Refs and roots stay good.
 pub inline fn Task.set_link(edit self, object: Ref, index: Int, target: Ref?) fails Refusal
     uses Heaps {
-  if target is some(reached) and @heap.latest(reached.address) is none { @check_target(reached) }
   address = target?.address else no_address
-  if edit @heap.latest_field(object.address, :link(index)) is some(word) {
-    word = address
-  } else {
+  if target is some(reached) and @heap.latest(reached.address) is none {
+    hint.cold_path()
+    @check_is_leaf()
+    @ancestry.check_target(@heap, reached.address)
+  }
+
+  if not @heap.set_quickly(object.address, :link(index), address) {
+    hint.cold_path()
     @set_any_link(object, index, address)
   }
 }
@@ -271,12 +274,6 @@ inline fn Task.enter(edit self) fails Refusal {
 fn Task.check_reach(edit self, object: Ref) fails Refusal {
   @check_is_leaf()
   if not @heap.check_reach(object.address) { @ancestry.check_reach(object.address) }
-}
-
-// Does the same for an object that's about to be linked to.
-fn Task.check_target(edit self, target: Ref) fails Refusal {
-  @check_is_leaf()
-  if not @heap.check_reach(target.address) { @ancestry.check_target(target.address) }
 }
 
 inline fn Task.locate(edit self, object: Ref) -> Location fails Refusal {

@@ -28,7 +28,13 @@ internal inline fn field_mark(objects: Group, field: Field) -> Mark {
 
 internal inline fn move_mark(heap: HeapId) -> Mark { 2 * group_count + group_of(Int(heap)) }
 
+// Which of an object's fields have no mark. That holds until the marks' version changes.
+internal data Unchanged { version: Int, links: Bool, numbers: Bool }
+
 internal type Marks {
+  // This counts the marks that have been added.
+  internal readonly version: Int = 0,
+
   // How many frozen heaps have each mark.
   counts: [u32; 3 * group_count] = [0; 3 * group_count],
   by_heap: Map<HeapId, Set<Mark>> = Map(),
@@ -36,9 +42,12 @@ internal type Marks {
 
 internal fn Marks.new() -> Marks { Marks {} }
 
-// Whether any heap has either mark.
-internal inline fn Marks.has_either(self, first: Mark, second: Mark) -> Bool {
-  (@counts[first] | @counts[second]) != 0
+internal inline fn Marks.unchanged(self, objects: Group, moves: Mark) -> Unchanged {
+  Unchanged {
+    version: @version,
+    links: (@counts[field_mark(objects, :link(0))] | @counts[moves]) == 0,
+    numbers: (@counts[field_mark(objects, :number(0))] | @counts[moves]) == 0,
+  }
 }
 
 internal fn Marks.has(self, heap: HeapId, mark: Mark) -> Bool {
@@ -51,6 +60,7 @@ internal fn Marks.add(edit self, heap: HeapId, mark: Mark) {
   if @has(heap, mark) { return }
   @by_heap.get_or_insert(heap, Set()).add(mark)
   @counts[mark] += 1
+  @version += 1
 }
 
 internal fn Marks.clear(edit self, heap: HeapId) {

@@ -13,7 +13,7 @@ import ./heap { Heap }
 import ./heaps { Task, TaskId }
 import ./levels { Point }
 import ./lift { lift_from_heap }
-import ./marks { Mark, Marks }
+import ./marks { Group, Mark, Marks, Unchanged }
 import ./refusal { Refusal }
 import ./regions { Regions }
 
@@ -36,8 +36,10 @@ type Found { ancestor: read Ancestor, address: Address, place: Place, header: In
 
 internal fn new() -> SharedHeaps { List.filled_by(2, _ => Stripe { regions: Regions.new() }) }
 
-internal inline fn Stripe.has_either_mark(self, _lock: Int, first: Mark, second: Mark) -> Bool {
-  @marks.has_either(first, second)
+internal fn Stripe.marks_version(self, _lock: Int) -> Int { @marks.version }
+
+internal fn Stripe.unchanged(self, _lock: Int, objects: Group, moves: Mark) -> Unchanged {
+  @marks.unchanged(objects, moves)
 }
 
 internal fn Stripe.has_mark(self, _lock: Int, heap: HeapId, mark: Mark) -> Bool {
