@@ -7,10 +7,10 @@ import ./heaps { Heaps }
 import ./marks { Mark, field_mark, group_of, move_mark }
 import ./refusal { Refusal }
 import ./regions { region_of }
-import ./shared_heaps { Store, main_lock, marks_lock }
+import ./shared_heaps { Lifted, Store, flip_diverted, lock_of_top_link, main_lock, marks_lock }
 
-// The ancestor that has a region, either in its frozen heap or for objects lifted to some depth.
-type Home { ancestor: Frozen<Ancestor>, lifted_to: Size? }
+// The ancestor that has a region, either in its frozen heap or for lifted objects.
+type Home { ancestor: Frozen<Ancestor>, lifted: Lifted? }
 
 // Where an object's links or numbers are in their block.
 type Fields { first: Size = 0, count: Size = 0 }
@@ -68,7 +68,7 @@ internal inline fn Ancestry.check_reach(edit self, address: Address) -> ignorabl
     fails Refusal {
   if region_of(address) != @home_region { @change_home(address) }
   home = @home else panic("there's a home for `home_region`")
-  if home.lifted_to is some(depth) { return depth }
+  if home.lifted is some(lifted) { return lifted.depth }
   heap = home.ancestor.heap
   home.ancestor.depth + heap.level_of(heap.find(address) else fail :out_of_reach)
 }
@@ -102,21 +102,31 @@ internal inline fn Ancestry.read(edit self, object: Address, field: Field) -> In
     if @recent.position(field) is some(at) { return @recent_words()[at] }
   }
 
-  Heaps.read(main_lock, @visited(), @recent.address, field)
+  @read_changed(field)
+}
+
+fn Ancestry.read_changed(self, field: Field) -> Int fails Refusal {
+  :link(index) = field else return Heaps.read(@object_lock(), @visited(), @recent.address, field)
+  word = Heaps.read(@link_lock(index), @visited(), @recent.address, field)
+  if word >= 0 { return word }
+  Heaps.read_diverted(main_lock, @visited(), @recent.address, index) else flip_diverted(word)
 }
 
 internal fn Ancestry.numbers(edit self, object: Address) -> List<Int> fails Refusal {
   @visit(object)
   @look_at_marks()
   Fields { first, count } = @recent.numbers
-  if count == 0 { return Heaps.numbers(main_lock, @visited(), @recent.address) }
+  if count == 0 {
+    return Heaps.numbers(@object_lock(), @visited(), @recent.address)
+  }
+
   copy @recent_words()[first..first + count]
 }
 
 internal fn Ancestry.set_number(edit self, object: Address, index: Int, value: Int) fails Refusal {
   @visit(object)
   @mark_recent(:number(index))
-  Heaps.set_number(main_lock, @visited(), @recent.address, index, value)
+  Heaps.set_number(@object_lock(), @visited(), @recent.address, index, value)
 }
 
 internal fn Ancestry.set_link(
@@ -128,21 +138,60 @@ internal fn Ancestry.set_link(
 ) fails Refusal {
   @visit(object)
   @mark_recent(:link(index))
-  loop {
-    parent = @parent else panic("a task that has an ancestor has a parent")
-    store = Store {
-      object: @recent.address,
-      index,
-      target,
-      deepest_link: @deepest_link,
-      marked_below: @marked_below,
+  lock = @link_lock(index)
+  if lock == main_lock {
+    while Heaps.set_link(main_lock, edit leaf, @lowest(), @visited(), @store(index, target))
+        is some(depth) {
+      @mark_moves_below(depth)
     }
-
-    @mark_moves_below(Heaps.set_link(main_lock, edit leaf, parent, @visited(), store) else break)
+  } else {
+    @set_table_link(edit leaf, lock, @store(index, target))
   }
 
   // What was lifted has left forwarding addresses in the leaf's heap.
   @deepest_link = max(@deepest_link, @recent.depth)
+}
+
+inline fn Ancestry.set_table_link(edit self, edit leaf: Heap, lock: Int, store: Store)
+    fails Refusal {
+  loop {
+    match Heaps.set_table_link(lock, edit leaf, @visited(), store) {
+      :stored => return
+      :diverted => break
+      :needs_block => {
+        range = Heaps.new_table_range(main_lock, @visited().id, lock, 2 * leaf.size())
+        Heaps.add_table_block(lock, @visited().id, range)
+      }
+    }
+  }
+
+  if min(@deepest_link, @marked_below) > 0 { @mark_moves_below(0) }
+  Heaps.set_diverted_link(main_lock, edit leaf, @lowest(), @visited(), store)
+}
+
+inline fn Ancestry.store(self, index: Int, target: Address) -> Store {
+  Store {
+    object: @recent.address,
+    index,
+    target,
+    deepest_link: @deepest_link,
+    marked_below: @marked_below,
+  }
+}
+
+// The stripe that has the changes to the recent object, apart from a large table's links.
+inline fn Ancestry.object_lock(self) -> Int { @home?.lifted?.lock else main_lock }
+
+inline fn Ancestry.link_lock(self, index: Int) -> Int {
+  if @recent.depth == 0 and @recent.header != 0 {
+    lock_of_top_link(@recent.spot, @recent.header, index)
+  } else {
+    @object_lock()
+  }
+}
+
+inline fn Ancestry.lowest(self) -> read Ancestor {
+  (@parent else panic("a task that has an ancestor has a parent")).value
 }
 
 internal fn Ancestry.is_same(edit self, a: Address, b: Address) -> Bool fails Refusal {
@@ -155,7 +204,7 @@ internal fn Ancestry.is_same(edit self, a: Address, b: Address) -> Bool fails Re
 
 internal fn Ancestry.depth_of(edit self, object: Address) -> Size fails Refusal {
   @visit(object)
-  Heaps.depth_of(main_lock, @visited(), @recent.address)
+  Heaps.depth_of(@object_lock(), @visited(), @recent.address)
 }
 
 inline fn Ancestry.recent_words(self) -> [Int] { @visited().heap.block(@recent.spot.block).words }
@@ -188,8 +237,7 @@ inline fn Ancestry.mark_recent(edit self, field: Field) {
 }
 
 fn Ancestry.mark_moves_below(edit self, depth: Size) {
-  parent = @parent else panic("a task that has an ancestor has a parent")
-  parent.each_below(depth, ancestor => set_mark(ancestor.id, move_mark(ancestor.id)))
+  @lowest().each_below(depth, ancestor => set_mark(ancestor.id, move_mark(ancestor.id)))
   @marked_below = depth
 }
 
@@ -209,8 +257,8 @@ inline fn Ancestry.visit(edit self, object: Address) fails Refusal {
   loop {
     if region_of(address) != @home_region { @change_home(address) }
     home = @home else panic("there's a home for `home_region`")
-    if home.lifted_to is some(depth) {
-      @recent = Recent { address, depth }
+    if home.lifted is some(lifted) {
+      @recent = Recent { address, depth: lifted.depth }
       return
     }
 
@@ -239,14 +287,11 @@ fn Ancestry.change_home(edit self, address: Address) fails Refusal {
 fn Ancestry.find_home(self, address: Address) -> Home? {
   parent = try @parent
   if first_ancestor(parent, ancestor => ancestor.heap.has(address)) is some(ancestor) {
-    return Home { ancestor, lifted_to: none }
+    return Home { ancestor, lifted: none }
   }
 
-  depth = try Heaps.find_lifted(main_lock, parent, address)
-  Home {
-    ancestor: try first_ancestor(parent, ancestor => ancestor.depth <= depth),
-    lifted_to: depth,
-  }
+  lifted = try Heaps.find_lifted(main_lock, parent, address)
+  Home { ancestor: try first_ancestor(parent, ancestor => ancestor.depth <= lifted.depth), lifted }
 }
 
 fn first_ancestor(lowest: Frozen<Ancestor>, is_wanted: fn(Ancestor) -> Bool) -> Frozen<Ancestor>? {

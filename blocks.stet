@@ -35,7 +35,7 @@ internal fn Blocks.split_off(edit self, first: Size) -> List<Block> {
 }
 
 // Returns the position of a block for `owner` that can take a lift of up to `most` words, since a
-// lift can't change ranges midway. That's the block at `usual`, if there is one. Asking for twice
+// lift can't change ranges midway. That's the block at `usual`, if it has room. Asking for twice
 // as many addresses leaves room for the lifts that follow.
 internal inline fn Blocks.prepare_for_lift(
   edit self,
@@ -44,15 +44,7 @@ internal inline fn Blocks.prepare_for_lift(
   most: Size,
   new_range: fn(Size) -> Range,
 ) -> Int {
-  if usual is some(position) {
-    if @list[position].room() < most {
-      @list[position].renew(new_range(2 * most))
-      each_region(@list[position], region => { @positions[region] = position })
-    }
-
-    return position
-  }
-
+  if usual is some(position) and @list[position].room() >= most { return position }
   @add(Block.new(new_range(2 * most)), owner)
   @list.size - 1
 }

@@ -2,11 +2,11 @@
 import ./addresses { Address }
 import ./block { Block, object_size }
 import ./blocks { Blocks }
-import ./heap { Heap, Page, Pages, Spot }
+import ./heap { Heap, Links, Page, Pages, Spot }
 import ./levels { Arrival, Point }
 
 // The first write to a page copies it.
-const page_words = 1024
+internal const page_words = 1024
 
 // Where a word is, either in the frozen heap or among the blocks of lifted objects.
 internal data Place { spot: Spot, is_lifted: Bool }
@@ -23,6 +23,11 @@ internal type Changes {
 
   // Whether an object has been lifted out of the frozen heap, which changes its header.
   has_moves: Bool = false,
+
+  // Only the main stripe has these, for a heap at the top (see tables.stet). They're the stripe
+  // that has each region of lifted objects, and the links that have been diverted.
+  internal table_locks: Map<Int, Int> = Map(),
+  internal diverted: Links = Map(),
 }
 
 internal fn Changes.new() -> Changes { Changes {} }

@@ -21,6 +21,12 @@ internal data Page { block: Address, first: Size, words: List<Int> }
 // Pages by their block and their number in it.
 internal type Pages = Map<(Int, Int), Page>
 
+// The targets of links, by their object and their index.
+internal type Links = Map<(Address, Int), Address>
+
+// What was written to a heap while it was frozen. The links are later than the pages.
+type Writes { pages: Pages, links: Links }
+
 internal fn Page.copy_of(block: Block, first: Size, most: Size) -> Page {
   words = copy block.words[first..block.size].first_items(most)
   Page { block: block.addresses.range.start, first, words }
@@ -36,9 +42,9 @@ internal type Heap {
   internal readonly levels: Levels = Levels.new(),
   collector: Collector = Collector.new(),
 
-  // The pages that were written while this heap, or one that it took over, was frozen. A join
-  // copies nothing, so they wait here until the heap is next used.
-  unapplied: List<Pages> = [],
+  // What was written while this heap, or one that it took over, was frozen. A join
+  // copies nothing, so it waits here until the heap is next used.
+  unapplied: List<Writes> = [],
 
   // The open block's objects from this address on are the leaf's, and can be used without a search.
   quick_from: Address,
@@ -180,14 +186,19 @@ internal inline fn Heap.join(edit self) {
 }
 
 // Takes in what was written and lifted to this heap while it was frozen.
-internal fn Heap.take_changes(edit self, take pages: Pages, take lifted: List<Block>) {
+internal fn Heap.take_changes(
+  edit self,
+  take pages: Pages,
+  take links: Links,
+  take lifted: List<Block>,
+) {
   for block in take lifted {
     owner = block.owner
     @count_closed(@levels.level_of(:block(owner)) else panic("an ancestor has it"), block.size)
     if block.size > 0 { @closed.add(block, owner) }
   }
 
-  @unapplied.push(pages)
+  @unapplied.push(Writes { pages, links })
   @reset_shortcuts()
 }
 
@@ -198,14 +209,19 @@ fn Heap.count_closed(edit self, level: Size, words: Size) {
 
 // Call this before any object is used, other than through `latest`.
 internal inline fn Heap.catch_up(edit self) {
-  if not @unapplied.is_empty() { @apply_pages() }
+  if not @unapplied.is_empty() { @apply_writes() }
 }
 
-fn Heap.apply_pages(edit self) {
-  for pages in take @unapplied.take() {
-    for _, page in pages {
+fn Heap.apply_writes(edit self) {
+  for writes in take @unapplied.take() {
+    for _, page in writes.pages {
       edit block = @block(@closed.position(page.block) else open_block)
       block.words[page.first..page.first + page.words.size].copy_from(page.words)
+    }
+
+    for (object, index), target in writes.links {
+      spot = @find(object) else panic("only a collection ends an address")
+      @word(Spot { ..spot, at: spot.at + 1 + index }) = target
     }
   }
 
@@ -322,6 +338,15 @@ internal fn Heap.lift(
   @levels.waiting[level].lifts = to.addresses.range.start
   @closed.list[position] = to
   lifted
+}
+
+// Moves an object, and what it reaches in this heap, to a frozen ancestor's block. Returns its
+// address.
+internal fn Heap.give_up(edit self, object: Address, edit to: Block) -> Address {
+  var unsettled = List<Int>()
+  lift_from_heap(object, edit to, edit unsettled, false, (address, edit block) => {
+    @evacuate(address, Point {}, edit block)
+  })
 }
 
 // Moves an object out if it lives here and arrived after `since`, and returns the address to use

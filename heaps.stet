@@ -100,15 +100,22 @@ pub fn Task.join(edit self, edit children: List<Task>) fails Refusal uses Heaps 
   var ancestor = (take fork.ancestor).into_owned()
   @heap = take ancestor.heap
   @is_leaf = true
-  if Heaps.has_any_mark(marks_lock, @id.heap) {
-    Heaps.clear_marks(marks_lock, @id.heap)
-    if Heaps.take_changes(main_lock, @id.heap) is some(changes) {
-      @heap.take_changes(take changes.pages, take changes.lifted.list)
-    }
-  }
-
+  if Heaps.has_any_mark(marks_lock, @id.heap) { @take_changes() }
   for child in take children.take() { @heap.absorb(take child.heap) }
   @ancestry.note_join()
+}
+
+fn Task.take_changes(edit self) {
+  Heaps.clear_marks(marks_lock, @id.heap)
+  var main = Heaps.take_changes(main_lock, @id.heap) else return
+
+  // The main stripe goes last, since a diverted link replaces a word of another one's.
+  for _, lock in main.table_locks {
+    var changes = Heaps.take_changes(lock, @id.heap) else continue
+    @heap.take_changes(take changes.pages, Map(), take changes.lifted.list)
+  }
+
+  @heap.take_changes(take main.pages, take main.diverted, take main.lifted.list)
 }
 
 // The number of 8-byte words in this task's heap, including its garbage. An object takes one for

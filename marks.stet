@@ -15,8 +15,10 @@ internal type Group = Int where 0 <= it < group_count
 internal type Mark = Int where 0 <= it < 3 * group_count
 
 // Each run of 512 addresses is hashed, so that the starts of all blocks aren't in one group.
-internal inline fn group_of(address: Address) -> Group {
-  Int((u64.wrap(address >> 9) *% 0x9e37_79b9_7f4a_7c15) >> (64 - group_bits))
+internal inline fn group_of(address: Address) -> Group { group_of_number(address >> 9) }
+
+internal inline fn group_of_number(number: Int) -> Group {
+  Int((u64.wrap(number) *% 0x9e37_79b9_7f4a_7c15) >> (64 - group_bits))
 }
 
 internal inline fn field_mark(objects: Group, field: Field) -> Mark {
@@ -36,11 +38,14 @@ internal type Marks {
   internal readonly version: Int = 0,
 
   // How many frozen heaps have each mark.
-  counts: [u32; 3 * group_count] = [0; 3 * group_count],
+  counts: List<u32>,
   by_heap: Map<HeapId, Set<Mark>> = Map(),
 }
 
-internal fn Marks.new() -> Marks { Marks {} }
+internal fn Marks.new() -> Marks { Marks { counts: List.filled(3 * group_count, 0) } }
+
+// For a stripe that never has any.
+internal fn Marks.unused() -> Marks { Marks { counts: [] } }
 
 internal inline fn Marks.unchanged(self, objects: Group, moves: Mark) -> Unchanged {
   Unchanged {

@@ -7,6 +7,7 @@ with Heaps = heaps.new()
 
 const max_tasks = 9
 const max_waiting = 5
+const table_links = 2100
 
 // A Ref that a task was given, which its descendants may use too. `object` is the model's.
 data Known { ref: Ref, object: Int, task: Int, is_from_allocate: Bool }
@@ -79,7 +80,8 @@ fn Job.step(edit self, leaf: Int) {
 
 // An object's first number is its position in the model, so that a wrong link shows.
 fn Job.allocate(edit self, leaf: Int) {
-  links = @rng.below(4)
+  // A large table at the top has its links in several stripes.
+  links = if leaf == 0 and @rng.below(8) == 0 { table_links } else { @rng.below(4) }
   numbers = 1 + @rng.below(2)
   ref = @tasks[leaf].allocate(links, numbers)
   object = @model.allocate(leaf, links, numbers)
@@ -97,8 +99,16 @@ fn Job.set_number(edit self, leaf: Int) {
 }
 
 fn Job.pick_link(edit self, known: Known) -> Int? {
-  count = @model.objects[known.object].links.size
-  if count > 0 { @rng.below(count) } else { none }
+  try @rng.choice(used_links(@model.objects[known.object].links.size))
+}
+
+// Only a few of a table's links are used, so that stores and reads often meet.
+fn used_links(count: Size) -> List<Int> {
+  if count == table_links {
+    [0, count / 2, count / 2 + 1, count - 1]
+  } else {
+    List.filled_by(count, index => index)
+  }
 }
 
 fn Job.set_link(edit self, leaf: Int) {
@@ -235,7 +245,8 @@ fn Job.check_object(edit self, leaf: Int, ref: Ref, id: Int) -> List<(Ref, Int)>
   for index, number in object.numbers { expect @tasks[leaf].number(ref, index) == number }
 
   var targets = List<(Ref, Int)>()
-  for index, link in object.links {
+  for index in used_links(object.links.size) {
+    link = object.links[index]
     found = @tasks[leaf].link(ref, index)
     expect (found is none) == (link is none)
     if found is some(target) and link is some(target_id) {

@@ -1,31 +1,37 @@
-// What tasks share. There are two stripes, each with a lock that the methods which only read can
-// share, and a method's first argument picks one. The first holds the marks, which are read all the
-// time and seldom written. The second holds everything else.
+// What tasks share. It's in stripes, each with a lock that the methods which only read can share,
+// and a method's first argument picks one.
+// - The first holds the marks, which are read all the time and seldom written.
+// - The main one holds the supply of addresses, the tasks that are lent, and most changes to frozen
+//   heaps. Any step that moves an object out of a frozen heap happens under this one lock.
+// - The rest share out the stores to large tables at the top of a tree (see tables.stet).
 // The methods are all internal. The module is public only because the port `Heaps` is made from it.
 
 pub module
 
+part tables
+
 import ./addresses { Address, Range }
 import ./ancestor { Ancestor, HeapId }
 import ./block { Block, Field, link_count, number_count }
-import ./changes { Changes, Place }
-import ./heap { Heap }
+import ./changes { Changes, Place, page_words }
+import ./heap { Heap, Spot }
 import ./heaps { Task, TaskId }
 import ./levels { Point }
 import ./lift { lift_from_heap }
-import ./marks { Group, Mark, Marks, Unchanged }
+import ./marks { Group, Mark, Marks, Unchanged, group_of_number }
 import ./refusal { Refusal }
-import ./regions { Regions }
+import ./regions { Regions, region_of }
 
 internal const marks_lock = 0
 internal const main_lock = 1
+const lock_count = 64
 
 const no_changes = Changes.new()
 
 pub type SharedHeaps = List<Stripe>
 
 pub port type Stripe {
-  marks: Marks = Marks.new(),
+  marks: Marks,
   regions: Regions,
   changes: Map<HeapId, Changes> = Map(),
   lent: Map<TaskId, Task> = Map(),
@@ -34,7 +40,12 @@ pub port type Stripe {
 // Where an object lives now.
 type Found { ancestor: read Ancestor, address: Address, place: Place, header: Int, level: Size }
 
-internal fn new() -> SharedHeaps { List.filled_by(2, _ => Stripe { regions: Regions.new() }) }
+internal fn new() -> SharedHeaps {
+  List.filled_by(lock_count, lock => Stripe {
+    marks: if lock == marks_lock { Marks.new() } else { Marks.unused() },
+    regions: Regions.new(),
+  })
+}
 
 internal fn Stripe.marks_version(self, _lock: Int) -> Int { @marks.version }
 
@@ -71,14 +82,21 @@ internal fn Stripe.put_lent(edit self, _lock: Int, id: TaskId, take task: Task) 
 
 internal fn Stripe.take_lent(edit self, _lock: Int, id: TaskId) -> Task? { @lent.swap_remove(id) }
 
+// The depth that some objects were lifted to, and the stripe that has them.
+internal data Lifted { depth: Size, lock: Int }
+
 // Looks for an address among the objects that have been lifted to an ancestor, or to one above it.
-// Returns the depth that it was lifted to.
-internal fn Stripe.find_lifted(self, _lock: Int, lowest: Ancestor, address: Address) -> Size? {
+internal fn Stripe.find_lifted(self, _lock: Int, lowest: Ancestor, address: Address) -> Lifted? {
   var ancestor: read Ancestor = lowest
   loop {
-    lifted = @changes_to(ancestor).lifted
-    if lifted.position(address) is some(block) {
-      return ancestor.depth + (try ancestor.heap.levels.level_of(:block(lifted.list[block].owner)))
+    changes = @changes_to(ancestor)
+    if changes.table_locks.get(region_of(address)) is some(lock) {
+      return Lifted { depth: 0, lock }
+    }
+
+    if changes.lifted.position(address) is some(block) {
+      level = try ancestor.heap.levels.level_of(:block(changes.lifted.list[block].owner))
+      return Lifted { depth: ancestor.depth + level, lock: main_lock }
     }
 
     ancestor = (try ancestor.parent).value
@@ -144,20 +162,9 @@ internal fn Stripe.set_link(
 ) -> Size? fails Refusal {
   holder = @resolve(home, store.object)
   field = holder.field(:link(store.index))  // A bad index is refused before anything is lifted.
-  destination = holder.ancestor
-  lifted = if store.deepest_link > holder.depth() {
-    if store.marked_below > holder.depth() { return holder.depth() }
-    @lift_through(edit leaf, parent, destination, holder.level, store.target)
-  } else {
-    var unsettled = List<Int>()
-    position = @prepare_for_lift(destination, holder.level, leaf.size())
-    edit to = @edit_changes(destination).lifted.list[position]
-    lift_from_heap(store.target, edit to, edit unsettled, false, (object, edit block) => {
-      leaf.evacuate(object, Point {}, edit block)
-    })
-  }
-
-  @edit_changes(destination).set_word(destination.heap, field, lifted)
+  if min(store.deepest_link, store.marked_below) > holder.depth() { return holder.depth() }
+  lifted = @lift(edit leaf, parent, holder.ancestor, holder.level, store)
+  @edit_changes(holder.ancestor).set_word(holder.ancestor.heap, field, lifted)
   none
 }
 
@@ -169,15 +176,41 @@ internal fn Stripe.is_same(
   b_home: Ancestor,
   b: Address,
 ) -> Bool {
-  @resolve(a_home, a).address == @resolve(b_home, b).address
+  @latest_address(a_home, a) == @latest_address(b_home, b)
+}
+
+fn Stripe.latest_address(self, home: Ancestor, object: Address) -> Address {
+  // An object that another stripe has is at the top, so it never moves.
+  if @changes_to(home).table_locks.has(region_of(object)) {
+    object
+  } else {
+    @resolve(home, object).address
+  }
 }
 
 internal fn Stripe.depth_of(self, _lock: Int, home: Ancestor, object: Address) -> Size {
   @resolve(home, object).depth()
 }
 
-// Moves whatever an object reaches below one of `destination`'s levels into that level, and returns
-// the object's address. What's already that high stays where it is.
+// Moves whatever a store's target reaches below one of `destination`'s levels into that level, and
+// returns the target's address. What's already that high stays where it is.
+inline fn Stripe.lift(
+  edit self,
+  edit leaf: Heap,
+  parent: Ancestor,
+  destination: Ancestor,
+  level: Size,
+  store: Store,
+) -> Address {
+  if store.deepest_link > destination.depth + level {
+    return @lift_through(edit leaf, parent, destination, level, store.target)
+  }
+
+  position = @prepare_for_lift(destination, level, leaf.size())
+  leaf.give_up(store.target, edit @edit_changes(destination).lifted.list[position])
+}
+
+// This is for when some of that may be in frozen heaps.
 fn Stripe.lift_through(
   edit self,
   edit leaf: Heap,
@@ -215,7 +248,7 @@ fn Stripe.lift_through(
 inline fn Stripe.prepare_for_lift(edit self, ancestor: Ancestor, level: Size, most: Size) -> Int {
   owner = ancestor.heap.levels.at(level).start.task
   edit lifted = @changes.get_or_insert_by(ancestor.id, Changes.new).lifted
-  usual = lifted.list.find_where(block => block.owner == owner)
+  usual = lifted.list.find_last_where(block => block.owner == owner)
   lifted.prepare_for_lift(usual, owner, most, words => @regions.new_range(words))
 }
 

@@ -83,3 +83,34 @@ test "a caller's `atomic` block makes several calls one step" {
       == [3, 2, 0]
   })
 }
+
+test "siblings that race to store in one link of a large table leave one of their objects there" {
+  simulate(only: [], () => {
+    var top = Task.new()
+    table = top.allocate(links: 3000)
+    first = top.labeled(9)
+    top.set_link(table, 1500, first)
+    var desks = top.fork(1)
+    book = desks[0].labeled(7)
+    var leaves = desks[0].fork(3)
+    lend(edit leaves, tickets => {
+      _ = cores.map(tickets, ticket => ticket.run(leaf => {
+        // Only the first leaf's store lifts the book, and that's one step with the store.
+        own = ticket.position
+        has_risen = leaf.depth_of(book) == 0
+        seen = leaf.label(leaf.walk(table, [1500]))
+        expect seen != 9 or not has_risen
+        trade = leaf.labeled(own, if own == 0 { book } else { none })
+        leaf.set_link(table, 1500, trade)
+        leaf.set_link(table, 1501 + own, trade)
+        expect leaf.label(leaf.walk(table, [1500])) < 3
+      }))
+    })
+
+    last = leaves[0].label(leaves[0].walk(table, [1500]))
+    desks[0].join(edit leaves)
+    top.join(edit desks)
+    expect top.is_same(top.walk(table, [1500]), top.walk(table, [1501 + last]))
+    expect top.is_same(top.walk(table, [1501, 0]), book)
+  })
+}

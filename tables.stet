@@ -1,0 +1,94 @@
+// When many tasks fill one large table, a single lock would have them all waiting. So each page
+// that's all links of one object at the top of a tree belongs to one of many stripes, along with
+// whatever is lifted by stores to that page. Objects at the top never move, which makes that safe.
+//
+// But a store that lifts objects out of frozen heaps has to be one step under the main lock. It
+// first *diverts* its link, by leaving a negative word in the stripe. From then until the join,
+// that link's value is in the main stripe, or if it isn't there yet, it's the value that was
+// diverted.
+part of shared_heaps
+
+// The stripe that has a link of a frozen object at the top.
+internal inline fn lock_of_top_link(object: Spot, header: Int, index: Int) -> Int {
+  if not (0 <= index < link_count(header)) { return main_lock }
+  page = (object.at + 1 + index) / page_words
+  if page * page_words <= object.at
+      or (page + 1) * page_words > object.at + 1 + link_count(header) {
+    return main_lock
+  }
+
+  // Tasks often start at even steps through a table, and hashing keeps them from moving in step.
+  main_lock + 1 + group_of_number(page + object.block) % (lock_count - main_lock - 1)
+}
+
+// The word that stands for a diverted link, and the other way around.
+internal fn flip_diverted(word: Int) -> Int { ~word }
+
+internal type TableStore = stored | needs_block | diverted
+
+// Stores a link that a table's stripe has, if it can.
+internal fn Stripe.set_table_link(
+  edit self,
+  _lock: Int,
+  edit leaf: Heap,
+  top: Ancestor,
+  store: Store,
+) -> TableStore fails Refusal {
+  edit changes = @changes.get(top.id) else return :needs_block
+  holder = changes.find(top.heap, store.object) else panic("the task has found it here")
+  offset = Field.link(store.index).offset(changes.header(top.heap, holder)) else fail :no_such_field
+  field = holder.plus(offset)
+  word = changes.word(top.heap, field)
+  if word < 0 { return :diverted }
+  if store.deepest_link > 0 {
+    changes.set_word(top.heap, field, flip_diverted(word))
+    return :diverted
+  }
+
+  edit to = changes.lifted.list.last() else panic("a table's changes begin with a block")
+  if to.room() < leaf.size() { return :needs_block }
+  lifted = leaf.give_up(store.target, edit to)
+  changes.set_word(top.heap, field, lifted)
+  :stored
+}
+
+// The main stripe gives out the addresses for a table's stripe, and notes who has them.
+internal fn Stripe.new_table_range(
+  edit self,
+  _lock: Int,
+  top: HeapId,
+  lock: Int,
+  words: Size,
+) -> Range {
+  range = @regions.new_range(words)
+  edit changes = @changes.get_or_insert_by(top, Changes.new)
+  for region in region_of(range.start)..region_of(range.end) { changes.table_locks[region] = lock }
+  range
+}
+
+internal fn Stripe.add_table_block(edit self, _lock: Int, top: HeapId, range: Range) {
+  @changes.get_or_insert_by(top, Changes.new).lifted.add(Block.new(range), 0)
+}
+
+internal fn Stripe.read_diverted(
+  self,
+  _lock: Int,
+  top: Ancestor,
+  object: Address,
+  index: Int,
+) -> Address? {
+  @changes_to(top).diverted.get((object, index))
+}
+
+// The leaf's ancestors have to have been marked, if it points to any but the top.
+internal fn Stripe.set_diverted_link(
+  edit self,
+  _lock: Int,
+  edit leaf: Heap,
+  parent: Ancestor,
+  top: Ancestor,
+  store: Store,
+) {
+  lifted = @lift(edit leaf, parent, top, 0, store)
+  @edit_changes(top).diverted[(store.object, store.index)] = lifted
+}
