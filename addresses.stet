@@ -35,30 +35,39 @@ internal fn Addresses.new(range: Range) -> Addresses {
 
 // The position that has an address, in a block of `size` words.
 internal inline fn Addresses.find(self, address: Address, size: Size) -> Size? {
-  var near = Int.max_value()
-  @find_near(address, size, edit near)
-}
-
-// This is for a series of searches that are likely to end near each other. `near` is any number
-// that isn't negative, and remembers where the last one did.
-internal inline fn Addresses.find_near(
-  self,
-  address: Address,
-  size: Size,
-  edit near: Int,
-) -> Size? {
   if address >= @start {
     return if address - @base < size { address - @base } else { none }
   }
 
-  if address < (try @earlier.first()).start { return none }
-  near = span_at_or_before(@earlier, address, min(near, @earlier.size - 1))
-  at = @earlier[near].first + (address - @earlier[near].start)
-  if at < (@earlier.get(near + 1)?.first else @start - @base) { at } else { none }
+  if @earlier.is_empty() { return none }
+  var near = @earlier.size
+  run = try @find_run(address, size, edit near)
+  run.first + (address - run.start)
+}
+
+// `size` words from the position `first`, whose addresses are consecutive from `start`.
+internal data Run { start: Address, first: Size, size: Size }
+
+internal inline fn Addresses.latest_run(self, size: Size) -> Run {
+  Run { start: @start, first: @start - @base, size: size - (@start - @base) }
+}
+
+// Returns the whole span that has an address. `near` is any number that isn't negative. It
+// remembers where this search ended, which speeds up one for an address nearby.
+internal fn Addresses.find_run(self, address: Address, size: Size, edit near: Int) -> Run? {
+  var run = @latest_run(size)
+  if address < @start {
+    if address < (try @earlier.first()).start { return none }
+    near = span_at_or_before(@earlier, address, min(near, @earlier.size - 1))
+    Span { start, first } = @earlier[near]
+    run = Run { start, first, size: (@earlier.get(near + 1)?.first else run.first) - first }
+  }
+
+  if address - run.start < run.size { run } else { none }
 }
 
 // Takes steps that double from `near` until they pass the span, and then halves the last one.
-fn span_at_or_before(spans: [Span], address: Address, near: Int) -> Int {
+inline fn span_at_or_before(spans: [Span], address: Address, near: Int) -> Int {
   var low = near, high = near + 1, step = 1
   while spans[low].start > address {
     (low, high) = (max(low - step, 0), low)

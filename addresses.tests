@@ -29,7 +29,13 @@ test "an address finds the word that has it, as in a list of each word's address
   given.push(no_address)
   for address in given {
     var near = Int(start_near)
-    expect addresses.find_near(address, plain.size, edit near) == plain.find(address)
+    run = addresses.find_run(address, plain.size, edit near)
+    expect (run is none) == (plain.find(address) is none)
+    if run is some(Run { start, first, size }) {
+      expect start <= address < start + size
+      expect plain[first..first + size] == List.filled_by(size, at => start + at)
+    }
+
     expect addresses.find(address, plain.size) == plain.find(address)
   }
 

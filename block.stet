@@ -64,7 +64,7 @@ internal fn Block.new(range: Range) -> Block { Block { addresses: Addresses.new(
 internal fn Block.empty() -> Block { Block.new(Range { start: 0, end: 0 }) }
 
 // The position of an object in `words`, if it's in this block.
-internal fn Block.find(self, address: Address) -> Size? { @addresses.find(address, @size) }
+internal inline fn Block.find(self, address: Address) -> Size? { @addresses.find(address, @size) }
 
 internal fn Block.next_address(self) -> Address { @addresses.base + @size }
 

@@ -1,8 +1,8 @@
 // The heap of a task, and of the children that it's running by `fork_join`, as a set of blocks.
-import ./addresses { Address, Range, no_address }
+import ./addresses { Address, Range, Run, no_address }
 import ./block { Block, Field, link_count, object_size }
 import ./blocks { Blocks }
-import ./collector { Collector }
+import ./collector { Collector, Window }
 import ./levels { Arrival, Level, Levels, Point }
 import ./lift { lift_from_heap }
 import ./refusal { Refusal }
@@ -254,52 +254,57 @@ internal fn Heap.collect(edit self, edit roots: [Address]) uses nothing {
   require @open.room() >= @leaf_size()
 
   Level { start, first_block, closed_words, .. } = @levels.leaf
-  open_size = @open.size
-  firsts = if closed_words > 0 { @gather_closed() } else { [] }
+  @collector.add_part(@open.words.take(), start.words, @open.size)
+  parts = if closed_words > 0 { @add_closed_parts() } else { [] }
+  usual = window_from(start.words, @open.addresses.latest_run(@open.size))
   var near = Int.max_value()
-  kept = @collector.collect(
-    edit @open.words[start.words..open_size + closed_words],
-    edit roots,
-    @open.next_address(),
-    address => {
-      if @open.addresses.find_near(address, open_size, edit near) is some(at) {
-        return if at >= start.words { at - start.words } else { none }
+  (words, end) = @collector.collect(edit roots, @open.next_address(), usual, address => {
+    if @open.addresses.find_run(address, @open.size, edit near) is some(run) {
+      return if address - run.start + run.first < start.words {
+        none
+      } else {
+        window_from(start.words, run)
       }
+    }
 
-      if closed_words == 0 { return none }
-      block = @closed.position(address) else return none
-      first = (firsts.get(block - first_block) else none) else return none
-      closed = @closed.list[block]
-      first + (closed.addresses.find_near(address, closed.size, edit near) else return none)
-    },
-  )
+    if closed_words == 0 { return none }
+    position = @closed.position(address) else return none
+    part = (parts.get(position - first_block) else none) else return none
+    block = @closed.list[position]
+    run = block.addresses.find_run(address, block.size, edit near) else return none
+    Window { start: run.start, size: run.size, part, first: run.first }
+  })
 
-  @open.readdress(start.words, start.words + kept)
+  @open.words = words
+  @open.readdress(start.words, end)
   @reset_shortcuts()
-  if closed_words > 0 { @drop_gathered() }
+  if closed_words > 0 { @drop_closed_parts() }
 }
 
-// Moves the words of the leaf's closed blocks to the end of the open one, freeing each as it goes.
-// For each block from the leaf's `first_block` on, returns where it begins among the leaf's words,
-// or none if it's an ancestor's.
-fn Heap.gather_closed(edit self) -> List<Size?> {
-  leaf = @levels.leaf
-  @open.words.truncate(@open.size)
-  @open.words.reserve(leaf.closed_words)
-  var firsts = List<Size?>()
-  for edit block in @closed.list[leaf.first_block..] {
-    if leaf.start.is_before(:block(block.owner)) {
-      firsts.push(@open.words.size - leaf.start.words)
-      @open.words.extend(block.words.take()[..block.size])
-    } else {
-      firsts.push(none)
-    }
+// The part of one of the open block's runs that's from a position on.
+inline fn window_from(first: Size, run: Run) -> Window {
+  skipped = max(first - run.first, 0)
+  Window {
+    start: run.start + skipped,
+    size: run.size - skipped,
+    part: 0,
+    first: run.first + skipped,
+  }
+}
+
+// Hands the words of the leaf's closed blocks to the collector. For each block from the leaf's
+// `first_block` on, returns the number of its part, or none if it's an ancestor's.
+fn Heap.add_closed_parts(edit self) -> List<Int?> {
+  var parts = List<Int?>()
+  for edit block in @closed.list[@levels.leaf.first_block..] {
+    is_leafs = @levels.leaf.start.is_before(:block(block.owner))
+    parts.push(if is_leafs { @collector.add_part(block.words.take(), 0, block.size) } else { none })
   }
 
-  firsts
+  parts
 }
 
-fn Heap.drop_gathered(edit self) {
+fn Heap.drop_closed_parts(edit self) {
   for block in take @closed.split_off(@levels.leaf.first_block) {
     owner = block.owner
     if not @levels.leaf.start.is_before(:block(owner)) { @closed.add(block, owner) }
