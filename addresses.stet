@@ -33,6 +33,27 @@ internal fn Addresses.new(range: Range) -> Addresses {
   Addresses { start: range.start, base: range.start, range }
 }
 
+// `size` words from the position `first`, whose addresses are consecutive from `start`.
+internal data Run { start: Address, first: Size, size: Size }
+
+// An address below `start` wraps around to a huge offset, so one comparison tests both ends.
+internal inline fn Run.has(self, address: Address) -> Bool {
+  u64.wrap(address -% @start) < u64(@size)
+}
+
+internal inline fn Run.position(self, address: Address) -> Int { @first + (address - @start) }
+
+// The part of the run that's between two positions.
+internal inline fn Run.between(self, first: Size, end: Size) -> Run {
+  skipped = max(first - @first, 0)
+  size = max(min(@size, end - @first) - skipped, 0)
+  Run { start: @start + skipped, first: @first + skipped, size }
+}
+
+internal inline fn Addresses.latest_run(self, size: Size) -> Run {
+  Run { start: @start, first: @start - @base, size: size - (@start - @base) }
+}
+
 // The position that has an address, in a block of `size` words.
 internal inline fn Addresses.find(self, address: Address, size: Size) -> Size? {
   if address >= @start {
@@ -41,15 +62,7 @@ internal inline fn Addresses.find(self, address: Address, size: Size) -> Size? {
 
   if @earlier.is_empty() { return none }
   var near = @earlier.size
-  run = try @find_run(address, size, edit near)
-  run.first + (address - run.start)
-}
-
-// `size` words from the position `first`, whose addresses are consecutive from `start`.
-internal data Run { start: Address, first: Size, size: Size }
-
-internal inline fn Addresses.latest_run(self, size: Size) -> Run {
-  Run { start: @start, first: @start - @base, size: size - (@start - @base) }
+  (try @find_run(address, size, edit near)).position(address)
 }
 
 // Returns the whole span that has an address. `near` is any number that isn't negative. It
@@ -63,7 +76,7 @@ internal fn Addresses.find_run(self, address: Address, size: Size, edit near: In
     run = Run { start, first, size: (@earlier.get(near + 1)?.first else run.first) - first }
   }
 
-  if address - run.start < run.size { run } else { none }
+  if run.has(address) { run } else { none }
 }
 
 // Takes steps that double from `near` until they pass the span, and then halves the last one.

@@ -61,6 +61,13 @@ internal type Block {
 
 internal fn Block.new(range: Range) -> Block { Block { addresses: Addresses.new(range) } }
 
+// A block whose objects fill `words` up to `size`. It keeps the rest only if that's little.
+internal fn Block.of(take words: List<Int>, size: Size, range: Range) -> Block {
+  var block = Block { words, size, addresses: Addresses.new(range) }
+  if block.words.size > 2 * size { block.shrink() } else { block.words.truncate(size) }
+  block
+}
+
 internal fn Block.empty() -> Block { Block.new(Range { start: 0, end: 0 }) }
 
 // The position of an object in `words`, if it's in this block.

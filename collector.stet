@@ -1,27 +1,33 @@
 // Collects the objects of some blocks in place. It marks the words of those that are reachable, and
 // slides them together. An object's new position is the number of marked words before it.
-import ./addresses { Address, no_address }
-import ./block { link_count, object_size }
+import ./addresses { Address, Range, Run, no_address }
+import ./block { Block, link_count, object_size }
+import ./regions { region_of }
 
 // Scratch space for more words than this isn't kept for the next collection.
 const max_kept_words = 1 << 20
 
 // The words of one block, of which those from `first` up to `end` are being collected. The parts'
-// words are numbered one after another, and a word's number is `offset` plus its position.
-internal data Part { words: List<Int>, first: Size, end: Size, offset: Int }
+// words are numbered one after another, and a word's number is `offset` plus its position. If
+// nothing before a word is freed, its new address is `base` plus its position.
+type Part { words: List<Int>, first: Size, end: Size, offset: Int, base: Address }
 
-// `size` consecutive addresses from `start`, which belong to the words of a part from `first` on.
-internal data Window { start: Address, size: Size, part: Int, first: Size }
+// A run of addresses in one of the parts.
+internal data Window { part: Int, run: Run }
 
 // The positions of some links that are still to be followed.
 type Links { part: Int, first: Size, end: Size }
 
 // This is only scratch space, which is kept so that a small collection allocates nothing.
 internal type Collector {
-  // The last part holds the roots.
+  // First come the parts that merge into one, then those that stay apart, and last the roots.
   parts: List<Part> = [],
   spare_roots: List<Address> = [],
   word_count: Size = 0,
+
+  // The new addresses of the merged parts, and of each one that stays apart.
+  merged: Range = Range { start: 0, end: 0 },
+  apart: List<Range> = [],
 
   // One bit for each word, and for each item of those, how many are set in the items before it.
   marks: List<u64> = [],
@@ -31,38 +37,65 @@ internal type Collector {
 
 internal fn Collector.new() -> Collector { Collector {} }
 
-// Adds some of a block's words to the next collection, and returns the number of that part.
-internal inline fn Collector.add_part(
+// Begins a collection of part 0. Its new addresses begin at `start`, and there have to be enough
+// unused ones from there on for the words of all the parts that merge with it.
+internal inline fn Collector.begin(
   edit self,
   take words: List<Int>,
   first: Size,
   end: Size,
-) -> ignorable Int {
-  @parts.push(Part { words, first, end, offset: @word_count - first })
-  @word_count += end - first
+  start: Address,
+) {
+  @word_count = end - first
+  @merged = Range { start, end: start + @word_count }
+  @parts.push(Part { words, first, end, offset: -first, base: start - first })
+}
+
+// Adds a part whose objects will be moved to the end of part 0, and returns its number.
+internal fn Collector.add_merging(edit self, take words: List<Int>, size: Size) -> Int {
+  require @apart.is_empty()
+
+  base = @merged.end
+  @merged.end += size
+  @add(words, size, base)
+}
+
+// Adds a part that stays a block of its own, with a new range of addresses, and returns its number.
+internal fn Collector.add_apart(edit self, take words: List<Int>, size: Size, range: Range) -> Int {
+  @apart.push(range)
+  @add(words, size, range.start)
+}
+
+fn Collector.add(edit self, take words: List<Int>, size: Size, base: Address) -> Int {
+  @parts.push(Part { words, first: 0, end: size, offset: @word_count, base })
+  @word_count += size
   @parts.size - 1
 }
 
-// Keeps the objects that the roots reach. Returns part 0's words, where those objects now follow
-// its `first`, and the position of their end. Their new addresses begin at `start`, and as many
-// addresses as the parts have words have to be unused from there on.
-//
-// `find` gives a window that has an old address, or none for one that isn't being collected. Links
-// to those are left as they are. `usual` is a window to try first.
+// What a collection has kept: part 0's words and where its objects now end, and the other blocks.
+internal data Kept { words: List<Int>, end: Size, apart: List<Block> }
+
+// Keeps the objects that the roots reach. `find` gives a window that has an old address, or none
+// for one that isn't being collected. Links to those are left as they are. `usual` is a run of part
+// 0 to try first.
 internal inline fn Collector.collect(
   edit self,
   edit roots: [Address],
-  start: Address,
-  usual: Window,
+  usual: Run,
   find: fn(Address) -> Window?,
-) -> (List<Int>, Size) {
+) -> Kept {
+  if roots.is_empty() { return @finish(edit roots, 0) }
   @marks.clear()
   @marks.grow_by((@word_count >> 6) + 1, 0)
   var addresses = @spare_roots.take()
   for root in roots { addresses.push(root) }
-  @parts.push(Part { words: addresses, first: 0, end: 0, offset: 0 })
-  kept = mark(edit @parts, edit @marks, edit @waiting, start, usual, find)
-  @finish(edit roots, start, kept)
+  @parts.push(Part { words: addresses, first: 0, end: 0, offset: 0, base: 0 })
+  kept = mark(edit @parts, edit @marks, edit @waiting, usual, find)
+
+  @spare_roots = (@parts.pop() else panic("it has the roots")).words
+  for at, edit root in roots { root = @spare_roots[at] }
+  @spare_roots.clear()
+  @finish(edit roots, kept)
 }
 
 // Marks what the last part's links reach, and returns how many words that is. It gives each link
@@ -71,12 +104,11 @@ inline fn mark(
   edit parts: [Part],
   edit marks: [u64],
   edit waiting: List<Links>,
-  start: Address,
-  usual: Window,
+  usual: Run,
   find: fn(Address) -> Window?,
 ) -> Size {
   var links = Links { part: parts.size - 1, first: 0, end: parts[parts.size - 1].words.size }
-  var recent = usual, kept: Size = 0
+  var recent = Window { part: 0, run: usual }, kept: Size = 0
   loop {
     if links.first == links.end { links = waiting.pop() else return kept }
     link = links.first
@@ -84,12 +116,12 @@ inline fn mark(
     links.first += 1
     if address == no_address { continue }
 
-    var part = usual.part, at = address -% usual.start
-    if 0 <= at < usual.size {
-      at += usual.first
+    var part = 0, at = 0
+    if usual.has(address) {
+      at = usual.position(address)
     } else {
-      if not (0 <= address -% recent.start < recent.size) { recent = find(address) else continue }
-      (part, at) = (recent.part, address - recent.start + recent.first)
+      if not recent.run.has(address) { recent = find(address) else continue }
+      (part, at) = (recent.part, recent.run.position(address))
     }
 
     header = parts[part].words[at]
@@ -100,7 +132,7 @@ inline fn mark(
     }
 
     number = parts[part].offset + at
-    parts[links.part].words[link] = start + number
+    parts[links.part].words[link] = parts[part].base + at
     if (marks[number >> 6] >> (number & 63)) & 1 == 1 { continue }
     set_bits(edit marks, number, object_size(header))
     kept += object_size(header)
@@ -128,36 +160,34 @@ fn set_bits_across_items(edit bits: [u64], first: Int, end: Int) {
 // The bits of its item that come before a bit.
 inline fn bits_below(bit: Int) -> u64 { (u64(1) <<% (bit & 63)) -% 1 }
 
-// Slides each part's marked words together, and adds them to part 0, freeing the others as it goes.
-fn Collector.finish(
-  edit self,
-  edit roots: [Address],
-  start: Address,
-  kept: Size,
-) -> (List<Int>, Size) {
-  @spare_roots = (@parts.pop() else panic("it has the roots")).words
-  roots.copy_from(@spare_roots)
-  @spare_roots.clear()
+// Slides each part's marked words together, and merges the parts that don't stay apart.
+fn Collector.finish(edit self, edit roots: [Address], kept: Size) -> Kept {
   if kept == 0 {
     for edit part in @parts { part.end = part.first }
   } else if kept < @word_count {
-    @slide(edit roots, start)
+    @slide(edit roots)
   }
 
-  var words = @parts[0].words.take()
-  end = @parts[0].first + kept
-  if @parts.size > 1 {
-    words.truncate(@parts[0].end)
-    words.reserve(end - words.size)
-    for edit part in @parts[1..] { words.extend(part.words.take()[part.first..part.end]) }
+  var words = @parts[0].words.take(), end = @parts[0].end, apart = List<Block>()
+  first_apart = @parts.size - @apart.size
+  if first_apart > 1 {
+    words.truncate(end)
+    for edit part in @parts[1..first_apart] { words.extend(part.words.take()[..part.end]) }
+    end = words.size
+  }
+
+  for number, range in @apart {
+    edit part = @parts[first_apart + number]
+    if part.end > 0 { apart.push(Block.of(part.words.take(), part.end, range)) }
   }
 
   @parts.clear()
-  if replace(edit @word_count, 0) > max_kept_words { self = Collector.new() }
-  (words, end)
+  @apart.clear()
+  if @word_count > max_kept_words { self = Collector.new() }
+  Kept { words, end, apart }
 }
 
-fn Collector.slide(edit self, edit roots: [Address], start: Address) {
+fn Collector.slide(edit self, edit roots: [Address]) {
   var marked = 0
   @marked_before.clear()
   for bits in @marks {
@@ -165,18 +195,40 @@ fn Collector.slide(edit self, edit roots: [Address], start: Address) {
     if bits != 0 { marked += bits.count_ones() }
   }
 
-  ranks = Ranks { marks: @marks, marked_before: @marked_before, start, word_count: @word_count }
+  var ranks = Ranks { marks: @marks, marked_before: @marked_before, merged: @merged }
+  for number, range in @apart {
+    offset = @parts[@parts.size - @apart.size + number].offset
+    for region in region_of(range.start)..region_of(range.end) {
+      ranks.apart[region] = Apart { start: range.start, offset, rank: ranks.rank(offset) }
+    }
+  }
+
   for edit root in roots { root = ranks.new_address(root) }
-  for edit part in @parts {
-    part.end = ranks.slide(edit part.words, part.first, part.end, part.offset)
+  if @apart.is_empty() {
+    for edit part in @parts { ranks.slide(edit part) }
+  } else {
+    @parts.parallel_each((_, edit part) => ranks.slide(edit part))
   }
 }
 
-type Ranks { marks: [u64], marked_before: [Int], start: Address, word_count: Size }
+// The first address of a part that stays apart, and that word's number and rank.
+type Apart { start: Address, offset: Int, rank: Int }
 
-// Returns where the part ends afterward.
-inline fn Ranks.slide(self, edit words: [Int], first: Size, end: Size, offset: Int) -> Size {
-  new_end = first + (@rank(offset + end) - @rank(offset + first))
+// Works out where the marked words are going.
+type Ranks {
+  marks: [u64],
+  marked_before: [Int],
+  merged: Range,
+
+  // This goes by the regions of their new addresses.
+  apart: Map<Int, Apart> = Map(),
+}
+
+inline fn Ranks.slide(self, edit part: Part) {
+  (first, offset) = (part.first, part.offset)
+  new_end = first + (@rank(offset + part.end) - @rank(offset + first))
+  part.end = new_end
+  edit words = part.words[..]
   var from = first, to = first
   while to < new_end {
     from = @next_marked(offset + from) - offset
@@ -184,12 +236,13 @@ inline fn Ranks.slide(self, edit words: [Int], first: Size, end: Size, offset: I
     links_end = 1 + link_count(header)
     words[to] = header
     for field in 1..links_end { words[to + field] = @new_address(words[from + field]) }
-    for field in links_end..object_size(header) { words[to + field] = words[from + field] }
+    if to < from {
+      for field in links_end..object_size(header) { words[to + field] = words[from + field] }
+    }
+
     from += object_size(header)
     to += object_size(header)
   }
-
-  new_end
 }
 
 // How many marked words come before a word.
@@ -198,7 +251,10 @@ inline fn Ranks.rank(self, number: Int) -> Int {
 }
 
 inline fn Ranks.new_address(self, address: Address) -> Address {
-  if 0 <= address -% @start < @word_count { @start + @rank(address - @start) } else { address }
+  if @merged.has(address) { return @merged.start + @rank(address - @merged.start) }
+  if @apart.is_empty() { return address }
+  part = @apart.get(region_of(address)) else return address
+  part.start + (@rank(part.offset + (address - part.start)) - part.rank)
 }
 
 inline fn Ranks.next_marked(self, number: Int) -> Int {

@@ -11,6 +11,11 @@ import ./refusal { Refusal }
 internal data Spot { block: Int, at: Size }
 
 const open_block = -1
+const no_run = Run { start: no_address, first: 0, size: 0 }
+
+// A collection leaves a closed block of this many words where it is. Merging it would take new
+// memory for all of its objects, and save little, since there can't be many such blocks.
+const min_apart_words = 1 << 15
 
 // Where an object lives, as far as one heap knows. One that's here has a level.
 internal type Location = here(Spot, Size) | above(Address)
@@ -54,6 +59,10 @@ internal type Heap {
   // these.
   newest: Address = no_address,
   newest_header: Int = 0,
+
+  // The last other run of one level's objects that was used, and its block.
+  recent: Run = no_run,
+  recent_block: Int = open_block,
 }
 
 internal fn Heap.new(take open: Block) -> Heap { Heap { quick_from: open.addresses.start, open } }
@@ -132,6 +141,32 @@ internal inline fn Heap.latest_field(self, address: Address, field: Field) -> ed
   @open.words[at + (try field.offset(header))]
 }
 
+// Does the same for an object in the run that was used last.
+internal inline fn Heap.recent_field(self, address: Address, field: Field) -> edit Int? {
+  if not @recent.has(address) { return none }
+  at = @recent.position(address)
+  edit words = @block(@recent_block).words
+  if words[at] < 0 { return none }
+  words[at + (try field.offset(words[at]))]
+}
+
+// Has `recent_field` find an object from now on, and those around it that are at the same level.
+internal inline fn Heap.remember(edit self, address: Address, object: Spot, level: Size) {
+  block = @block(object.block)
+  var near = Int.max_value()
+
+  // If the object has moved, its address may be another block's.
+  run = block.addresses.find_run(address, block.size, edit near) else return
+  @recent = if object.block == open_block {
+    end = if level < @levels.waiting.size { @levels.waiting[level].fork.words } else { block.size }
+    run.between(@levels.at(level).start.words, end)
+  } else {
+    run
+  }
+
+  @recent_block = object.block
+}
+
 // Follows an object's forwarding addresses, until one is where it lives or is outside this heap.
 internal inline fn Heap.locate(self, object: Address) -> Location fails Refusal {
   var address = object
@@ -162,6 +197,7 @@ internal fn Heap.renew(edit self, range: Range) {
 
 inline fn Heap.reset_shortcuts(edit self) {
   @newest = no_address
+  @recent = no_run
   @quick_from = if @unapplied.is_empty() {
     max(@open.addresses.start, @open.addresses.base + @levels.leaf.start.words)
   } else {
@@ -248,69 +284,71 @@ internal fn Heap.absorb(edit self, take other: Heap) {
   @reset_shortcuts()
 }
 
-// Keeps what the roots reach in the leaf's part of the heap, in the open block and under new
-// addresses, and frees the rest of that part. Other links are left as they are, and not followed.
-internal fn Heap.collect(edit self, edit roots: [Address]) uses nothing {
+// Keeps what the roots reach in the leaf's part of the heap, under new addresses, and frees the
+// rest of that part. Other links are left as they are, and not followed.
+internal fn Heap.collect(edit self, edit roots: [Address], new_range: fn(Size) -> Range)
+    uses nothing {
   require @open.room() >= @leaf_size()
 
   Level { start, first_block, closed_words, .. } = @levels.leaf
-  @collector.add_part(@open.words.take(), start.words, @open.size)
-  parts = if closed_words > 0 { @add_closed_parts() } else { [] }
-  usual = window_from(start.words, @open.addresses.latest_run(@open.size))
+  @collector.begin(@open.words.take(), start.words, @open.size, @open.next_address())
+  parts = if closed_words > 0 { @add_closed_parts(new_range) } else { [] }
+  usual = @open.addresses.latest_run(@open.size).between(start.words, @open.size)
   var near = Int.max_value()
-  (words, end) = @collector.collect(edit roots, @open.next_address(), usual, address => {
+  var kept = @collector.collect(edit roots, usual, address => {
     if @open.addresses.find_run(address, @open.size, edit near) is some(run) {
-      return if address - run.start + run.first < start.words {
-        none
-      } else {
-        window_from(start.words, run)
-      }
+      leafs = run.between(start.words, @open.size)
+      return if leafs.has(address) { Window { part: 0, run: leafs } } else { none }
     }
 
     if closed_words == 0 { return none }
     position = @closed.position(address) else return none
     part = (parts.get(position - first_block) else none) else return none
     block = @closed.list[position]
-    run = block.addresses.find_run(address, block.size, edit near) else return none
-    Window { start: run.start, size: run.size, part, first: run.first }
+    Window { part, run: block.addresses.find_run(address, block.size, edit near) else return none }
   })
 
-  @open.words = words
-  @open.readdress(start.words, end)
+  @open.words = take kept.words
+  @open.readdress(start.words, kept.end)
   @reset_shortcuts()
-  if closed_words > 0 { @drop_closed_parts() }
-}
-
-// The part of one of the open block's runs that's from a position on.
-inline fn window_from(first: Size, run: Run) -> Window {
-  skipped = max(first - run.first, 0)
-  Window {
-    start: run.start + skipped,
-    size: run.size - skipped,
-    part: 0,
-    first: run.first + skipped,
-  }
+  if closed_words > 0 { @replace_closed(take kept.apart) }
 }
 
 // Hands the words of the leaf's closed blocks to the collector. For each block from the leaf's
 // `first_block` on, returns the number of its part, or none if it's an ancestor's.
-fn Heap.add_closed_parts(edit self) -> List<Int?> {
-  var parts = List<Int?>()
-  for edit block in @closed.list[@levels.leaf.first_block..] {
-    is_leafs = @levels.leaf.start.is_before(:block(block.owner))
-    parts.push(if is_leafs { @collector.add_part(block.words.take(), 0, block.size) } else { none })
+fn Heap.add_closed_parts(edit self, new_range: fn(Size) -> Range) -> List<Int?> {
+  Level { start, first_block, .. } = @levels.leaf
+  var parts = List<Int?>.filled(@closed.list.size - first_block, none)
+  for is_apart in [false, true] {
+    for at, edit block in @closed.list[first_block..] {
+      if not start.is_before(:block(block.owner)) or is_apart != (block.size >= min_apart_words) {
+        continue
+      }
+
+      parts[at] = if is_apart {
+        @collector.add_apart(block.words.take(), block.size, new_range(block.size))
+      } else {
+        @collector.add_merging(block.words.take(), block.size)
+      }
+    }
   }
 
   parts
 }
 
-fn Heap.drop_closed_parts(edit self) {
-  for block in take @closed.split_off(@levels.leaf.first_block) {
+// Replaces all of the leaf's closed blocks.
+fn Heap.replace_closed(edit self, take kept: List<Block>) {
+  Level { start, first_block, .. } = @levels.leaf
+  for block in take @closed.split_off(first_block) {
     owner = block.owner
-    if not @levels.leaf.start.is_before(:block(owner)) { @closed.add(block, owner) }
+    if not start.is_before(:block(owner)) { @closed.add(block, owner) }
   }
 
   @closed_words -= replace(edit @levels.leaf.closed_words, 0)
+  for block in take kept {
+    @count_closed(@levels.waiting.size, block.size)
+    @closed.add(block, start.task)
+  }
 }
 
 // Gives back the spare memory, if it's more than twice what the objects take, and `allowed` words.

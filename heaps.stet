@@ -246,7 +246,7 @@ pub inline fn Task.collect_if_due(edit self, min_words: Size = default_min_words
 fn Task.collect_leaving(edit self, spare_words: Int) fails Refusal {
   @enter()
   @reserve_addresses(@heap.leaf_size())
-  @heap.collect(edit @roots.leaf_slots())
+  @heap.collect(edit @roots.leaf_slots(), words => Heaps.new_range(main_lock, words))
   @heap.shrink(spare_words)
   @kept_words = @heap.leaf_size()
 }
@@ -294,19 +294,31 @@ inline fn Task.read(edit self, object: Ref, field: Field) -> Int fails Refusal {
   if @heap.latest_field(object.address, field) is some(word) { return word }
   if @ancestry.read_recent(object.address, field) is some(word) { return word }
   hint.cold_path()
+  if @heap.recent_field(object.address, field) is some(word) { return word }
   @read_any(object, field)
 }
 
 fn Task.read_any(edit self, object: Ref, field: Field) -> Int fails Refusal {
   match @locate(object) {
-    :here(spot, _) => @heap.field(spot, field)
+    :here(spot, level) => {
+      @heap.remember(object.address, spot, level)
+      @heap.field(spot, field)
+    }
     :above(address) => @ancestry.read(address, field)
   }
 }
 
 fn Task.set_any_number(edit self, object: Ref, index: Int, value: Int) fails Refusal {
+  if edit @heap.recent_field(object.address, :number(index)) is some(word) {
+    word = value
+    return
+  }
+
   match @locate(object) {
-    :here(spot, _) => @heap.field(spot, :number(index)) = value
+    :here(spot, level) => {
+      @heap.remember(object.address, spot, level)
+      @heap.field(spot, :number(index)) = value
+    }
     :above(address) => @ancestry.set_number(address, index, value)
   }
 }

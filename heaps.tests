@@ -199,6 +199,37 @@ test "a join hands the children's objects to the parent, at the same addresses" 
   expect parent.label(parent.walk(parent.held(root), [0, 0])) == 4
 }
 
+test "a collection leaves a large joined block where it is, and still ends its Refs" {
+  var top = Task.new()
+  own = top.labeled(0)
+  var children = top.fork(3)
+  garbage = each(0, 1, 50_000)
+  made = List.filled_by(3, number => {
+    edit child = children[number]
+    if garbage > 0 { _ = child.allocate(numbers: garbage) }
+    child.labeled(number + 1, own, child.allocate(numbers: if number == 1 { 0 } else { 40_000 }))
+  })
+
+  top.join(edit children)
+  top.set_link(own, 0, made[0])
+  top.set_link(made[0], 0, made[1])
+  top.set_link(made[1], 0, made[2])
+  root = top.hold(own)
+  for _ in 0..2 {
+    stale = top.walk(top.held(root), [0])
+    top.collect()
+    expect top.heap_words() == 4 * 4 + 1 + 2 * 40_001
+    expect top.label(stale) fails :out_of_reach
+    for steps in 0..=4 {
+      expect top.label(top.walk(top.held(root), List.filled(steps, 0))) == steps % 4
+    }
+
+    expect top.number(top.walk(top.held(root), [0, 0, 0, 1]), 39_999) == 0
+  }
+
+  expect top.heap.closed.list.size == 2
+}
+
 test "a join adds one block for each task that allocated, however many objects it made" {
   var parent = Task.new()
   var children = parent.fork(3)

@@ -8,6 +8,7 @@ with Heaps = heaps.new()
 const max_tasks = 9
 const max_waiting = 5
 const table_links = 2100
+const large_numbers = 1 << 15
 
 // A Ref that a task was given, which its descendants may use too. `object` is the model's.
 data Known { ref: Ref, object: Int, task: Int, is_from_allocate: Bool }
@@ -82,7 +83,9 @@ fn Job.step(edit self, leaf: Int) {
 fn Job.allocate(edit self, leaf: Int) {
   // A large table at the top has its links in several stripes.
   links = if leaf == 0 and @rng.below(8) == 0 { table_links } else { @rng.below(4) }
-  numbers = 1 + @rng.below(2)
+
+  // A block that has one of the large objects stays where it is in a collection.
+  numbers = if @rng.below(100) == 0 { large_numbers } else { 1 + @rng.below(2) }
   ref = @tasks[leaf].allocate(links, numbers)
   object = @model.allocate(leaf, links, numbers)
   @tasks[leaf].set_number(ref, 0, object)
@@ -242,7 +245,9 @@ fn Job.check_object(edit self, leaf: Int, ref: Ref, id: Int) -> List<(Ref, Int)>
   expect not object.is_freed
   expect @tasks[leaf].depth_of(ref) == @model.depth(object.owner)
   expect @tasks[leaf].numbers(ref) == object.numbers
-  for index, number in object.numbers { expect @tasks[leaf].number(ref, index) == number }
+  for index, number in object.numbers.first_items(2) {
+    expect @tasks[leaf].number(ref, index) == number
+  }
 
   var targets = List<(Ref, Int)>()
   for index in used_links(object.links.size) {

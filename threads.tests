@@ -75,6 +75,7 @@ test "a caller's `atomic` block makes several calls one step" {
       _ = cores.map(tickets, ticket => ticket.run(leaf => atomic Heaps {
         leaf.set_link(book, 0, leaf.labeled(leaf.numbers(book)[0], leaf.link(book, 0)))
         leaf.set_number(book, 0, leaf.label(book) + 1)
+        leaf.collect()
       }))
     })
 
