@@ -36,6 +36,8 @@ internal fn Addresses.new(range: Range) -> Addresses {
 // `size` words from the position `first`, whose addresses are consecutive from `start`.
 internal data Run { start: Address, first: Size, size: Size }
 
+internal const no_run = Run { start: no_address, first: 0, size: 0 }
+
 // An address below `start` wraps around to a huge offset, so one comparison tests both ends.
 internal inline fn Run.has(self, address: Address) -> Bool {
   u64.wrap(address -% @start) < u64(@size)

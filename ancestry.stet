@@ -1,5 +1,5 @@
 // One task's way to the objects in its ancestors' frozen heaps.
-import ./addresses { Address, no_address }
+import ./addresses { Address, Run, no_address, no_run }
 import ./ancestor { Ancestor, HeapId }
 import ./block { Field, link_count, number_count }
 import ./heap { Heap, Spot }
@@ -15,17 +15,18 @@ type Home { ancestor: Frozen<Ancestor>, lifted: Lifted? }
 // Where an object's links or numbers are in their block.
 type Fields { first: Size = 0, count: Size = 0 }
 
-// The object that was visited last.
+// The object that was visited last, and the run of frozen addresses that it's in, all of which are
+// at one depth. A lifted object has no run, and its header is given as 0.
 type Recent {
-  address: Address = no_address,
+  run: Run = no_run,
+  block: Int = 0,
   depth: Size = 0,
-
-  // A lifted object's header is given as 0, since none of its fields is in the frozen heap.
-  spot: Spot = Spot { block: 0, at: 0 },
+  move_mark: Mark = 0,
+  address: Address = no_address,
   header: Int = 0,
 
-  // The fields that can be read from the frozen heap while the marks are at `version`. That's none
-  // until they have been looked at.
+  // The fields that can be read from the frozen heap while the marks are at `version`. That's -1,
+  // which they never are, until they have been looked at.
   version: Int = -1,
   links: Fields = Fields {},
   numbers: Fields = Fields {},
@@ -37,7 +38,7 @@ inline fn Recent.position(self, field: Field) -> Int? {
     :number(index) => (@numbers, index)
   }
 
-  if 0 <= index < fields.count { fields.first + index } else { none }
+  if u64.wrap(index) < u64(fields.count) { fields.first + index } else { none }
 }
 
 internal type Ancestry {
@@ -78,11 +79,16 @@ internal fn Ancestry.check_target(edit self, own: Heap, target: Address) fails R
   if not own.check_reach(target) { @deepest_link = max(@deepest_link, @check_reach(target)) }
 }
 
+// This does the same more quickly for one that's near the recent object, or returns false.
+internal inline fn Ancestry.is_near_target(self, target: Address) -> Bool {
+  @recent.run.has(target) and @recent.depth <= @deepest_link
+}
+
 // The heaps that a join hands over may point to any ancestor.
 internal fn Ancestry.note_join(edit self) { @deepest_link = @parent?.leaf_depth() else -1 }
 
 // A task that forks has to stop using `read_recent`.
-internal fn Ancestry.forget_recent(edit self) { @recent.address = no_address }
+internal fn Ancestry.forget_recent(edit self) { @recent = Recent {} }
 
 // Reads a field from the frozen heap. It misses unless the object was the last to be visited, and
 // nothing has been marked since it was found to be unchanged.
@@ -93,8 +99,15 @@ internal inline fn Ancestry.read_recent(self, object: Address, field: Field) -> 
   @recent_words()[at]
 }
 
-// This is for when `read_recent` has missed.
-internal inline fn Ancestry.read(edit self, object: Address, field: Field) -> Int fails Refusal {
+// This is for when `read_recent` has missed. It misses too unless the object is another in the
+// recent one's run, and that field is as it was frozen.
+internal inline fn Ancestry.read_near(edit self, object: Address, field: Field) -> Int? {
+  if object == @recent.address or not @visit_near(object) { return none }
+  @look_at_marks()
+  @recent_words()[try @recent.position(field)]
+}
+
+internal fn Ancestry.read(edit self, object: Address, field: Field) -> Int fails Refusal {
   is_marked = object == @recent.address and @recent.version >= 0 and @recent.position(field) is none
   if not is_marked {
     @visit(object)
@@ -105,7 +118,7 @@ internal inline fn Ancestry.read(edit self, object: Address, field: Field) -> In
   @read_changed(field)
 }
 
-fn Ancestry.read_changed(self, field: Field) -> Int fails Refusal {
+inline fn Ancestry.read_changed(self, field: Field) -> Int fails Refusal {
   :link(index) = field else return Heaps.read(@object_lock(), @visited(), @recent.address, field)
   word = Heaps.read(@link_lock(index), @visited(), @recent.address, field)
   if word >= 0 { return word }
@@ -184,7 +197,11 @@ inline fn Ancestry.object_lock(self) -> Int { @home?.lifted?.lock else main_lock
 
 inline fn Ancestry.link_lock(self, index: Int) -> Int {
   if @recent.depth == 0 and @recent.header != 0 {
-    lock_of_top_link(@recent.spot, @recent.header, index)
+    lock_of_top_link(
+      Spot { block: @recent.block, at: @recent.run.position(@recent.address) },
+      @recent.header,
+      index,
+    )
   } else {
     @object_lock()
   }
@@ -207,23 +224,19 @@ internal fn Ancestry.depth_of(edit self, object: Address) -> Size fails Refusal 
   Heaps.depth_of(@object_lock(), @visited(), @recent.address)
 }
 
-inline fn Ancestry.recent_words(self) -> [Int] { @visited().heap.block(@recent.spot.block).words }
+inline fn Ancestry.recent_words(self) -> [Int] { @visited().heap.block(@recent.block).words }
 
 // Finds out which of the recent object's fields are still as they were frozen.
 inline fn Ancestry.look_at_marks(edit self) {
-  Recent { address, spot, header, .. } = @recent
-  if header == 0 { return }
-  unchanged = Heaps.unchanged(marks_lock, group_of(address), move_mark(@visited().id))
+  Recent { address, header, .. } = @recent
+  if @recent.run.size == 0 { return }
+  unchanged = Heaps.unchanged(marks_lock, group_of(address), @recent.move_mark)
+  first = @recent.run.position(address) + 1
   @recent.version = unchanged.version
-  if unchanged.links {
-    @recent.links = Fields { first: spot.at + 1, count: link_count(header) }
-  }
-
-  if unchanged.numbers {
-    @recent.numbers = Fields {
-      first: spot.at + 1 + link_count(header),
-      count: number_count(header),
-    }
+  @recent.links = Fields { first, count: if unchanged.links { link_count(header) } else { 0 } }
+  @recent.numbers = Fields {
+    first: first + link_count(header),
+    count: if unchanged.numbers { number_count(header) } else { 0 },
   }
 }
 
@@ -253,6 +266,20 @@ inline fn Ancestry.visited(self) -> read Ancestor {
 // Finds the ancestor that has an object, by way of any forwarding addresses that were frozen, and
 // makes it the recent one.
 inline fn Ancestry.visit(edit self, object: Address) fails Refusal {
+  if not @visit_near(object) { @visit_far(object) }
+}
+
+inline fn Ancestry.visit_near(edit self, address: Address) -> Bool {
+  if not @recent.run.has(address) { return false }
+  header = @recent_words()[@recent.run.position(address)]
+  if header < 0 { return false }
+  @recent.address = address
+  @recent.header = header
+  @recent.version = -1
+  true
+}
+
+fn Ancestry.visit_far(edit self, object: Address) fails Refusal {
   var address = object
   loop {
     if region_of(address) != @home_region { @change_home(address) }
@@ -262,11 +289,20 @@ inline fn Ancestry.visit(edit self, object: Address) fails Refusal {
       return
     }
 
-    spot = home.ancestor.heap.find(address) else fail :out_of_reach
-    depth = home.ancestor.depth + home.ancestor.heap.level_of(spot)
-    header = home.ancestor.heap.word(spot)
+    heap = home.ancestor.heap
+    spot = heap.find(address) else fail :out_of_reach
+    level = heap.level_of(spot)
+    header = heap.word(spot)
     if header >= 0 {
-      @recent = Recent { address, depth, spot, header }
+      @recent = Recent {
+        run: heap.run_around(address, spot, level),
+        block: spot.block,
+        depth: home.ancestor.depth + level,
+        move_mark: move_mark(home.ancestor.id),
+        address,
+        header,
+      }
+
       return
     }
 

@@ -1,5 +1,5 @@
 // The heap of a task, and of the children that it's running by `fork_join`, as a set of blocks.
-import ./addresses { Address, Range, Run, no_address }
+import ./addresses { Address, Range, Run, no_address, no_run }
 import ./block { Block, Field, link_count, object_size }
 import ./blocks { Blocks }
 import ./collector { Collector, Window }
@@ -11,7 +11,6 @@ import ./refusal { Refusal }
 internal data Spot { block: Int, at: Size }
 
 const open_block = -1
-const no_run = Run { start: no_address, first: 0, size: 0 }
 
 // A collection leaves a closed block of this many words where it is. Merging it would take new
 // memory for all of its objects, and save little, since there can't be many such blocks.
@@ -150,21 +149,21 @@ internal inline fn Heap.recent_field(self, address: Address, field: Field) -> ed
   words[at + (try field.offset(words[at]))]
 }
 
-// Has `recent_field` find an object from now on, and those around it that are at the same level.
+// Has `recent_field` find an object from now on, and those around it.
 internal inline fn Heap.remember(edit self, address: Address, object: Spot, level: Size) {
+  @recent = @run_around(address, object, level)
+  @recent_block = object.block
+}
+
+// The addresses around an object's that are consecutive and at its level. It's empty if the address
+// is another block's, which the object has moved from.
+internal fn Heap.run_around(self, address: Address, object: Spot, level: Size) -> Run {
   block = @block(object.block)
   var near = Int.max_value()
-
-  // If the object has moved, its address may be another block's.
-  run = block.addresses.find_run(address, block.size, edit near) else return
-  @recent = if object.block == open_block {
-    end = if level < @levels.waiting.size { @levels.waiting[level].fork.words } else { block.size }
-    run.between(@levels.at(level).start.words, end)
-  } else {
-    run
-  }
-
-  @recent_block = object.block
+  run = block.addresses.find_run(address, block.size, edit near) else return no_run
+  if object.block != open_block { return run }
+  end = if level < @levels.waiting.size { @levels.waiting[level].fork.words } else { block.size }
+  run.between(@levels.at(level).start.words, end)
 }
 
 // Follows an object's forwarding addresses, until one is where it lives or is outside this heap.

@@ -170,8 +170,10 @@ pub inline fn Task.set_link(edit self, object: Ref, index: Int, target: Ref?) fa
   address = target?.address else no_address
   if target is some(reached) and @heap.latest(reached.address) is none {
     hint.cold_path()
-    @check_is_leaf()
-    @ancestry.check_target(@heap, reached.address)
+    if not @ancestry.is_near_target(reached.address) {
+      @check_is_leaf()
+      @ancestry.check_target(@heap, reached.address)
+    }
   }
 
   if not @heap.set_quickly(object.address, :link(index), address) {
@@ -295,10 +297,17 @@ inline fn Task.read(edit self, object: Ref, field: Field) -> Int fails Refusal {
   if @ancestry.read_recent(object.address, field) is some(word) { return word }
   hint.cold_path()
   if @heap.recent_field(object.address, field) is some(word) { return word }
-  @read_any(object, field)
+  @read_near_or_any(object, field)
+}
+
+// This is a function of its own so that it needn't set up for all that `read_any` does.
+fn Task.read_near_or_any(edit self, object: Ref, field: Field) -> Int fails Refusal {
+  hint.no_inline()
+  @ancestry.read_near(object.address, field) else @read_any(object, field)
 }
 
 fn Task.read_any(edit self, object: Ref, field: Field) -> Int fails Refusal {
+  hint.no_inline()
   match @locate(object) {
     :here(spot, level) => {
       @heap.remember(object.address, spot, level)

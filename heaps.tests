@@ -303,6 +303,18 @@ test "a task reads its ancestors' objects, and its siblings see the numbers that
   expect children[1].label(curve) == 10
 }
 
+test "an ancestor's object has only its own fields, whichever was read before it" {
+  var top = Task.new()
+  objects = [top.labeled(1), top.allocate(), top.allocate(numbers: 2), top.allocate(links: 1)]
+  var children = top.fork(1)
+  (before, object) = (objects[each(0..4)], each(0..4))
+  _ = children[0].numbers(before)
+  expect children[0].number(objects[object], [1, 0, 2, 0][object]) fails :no_such_field
+  _ = children[0].numbers(before)
+  expect children[0].link(objects[object], [2, 0, 0, 1][object]) fails :no_such_field
+  expect children[0].link(objects[object], -1) fails :no_such_field
+}
+
 test "an uncle's objects are out of reach, even once he has forked" {
   var top = Task.new()
   var children = top.fork(2)
