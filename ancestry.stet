@@ -312,11 +312,12 @@ fn Ancestry.visit_far(edit self, object: Address) fails Refusal {
 
 fn Ancestry.change_home(edit self, address: Address) fails Refusal {
   region = region_of(address)
-  if not @homes.has(region) { @homes[region] = @find_home(address) else fail :out_of_reach }
+  position = @homes.position(region)
+    else @homes.position_or_insert(region, @find_home(address) else fail :out_of_reach)
   if @home is not none { swap(edit @home, edit @homes.value_at(@home_position)) }
   @forget_recent()
   @home_region = region
-  @home_position = @homes.position(region) else panic("it was just added")
+  @home_position = position
   swap(edit @home, edit @homes.value_at(@home_position))
 }
 

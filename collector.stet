@@ -37,6 +37,8 @@ internal type Collector {
 
 internal fn Collector.new() -> Collector { Collector {} }
 
+internal fn Collector.is_worth_keeping(self) -> Bool { @word_count <= max_kept_words }
+
 // Begins a collection of part 0. Its new addresses begin at `start`, and there have to be enough
 // unused ones from there on for the words of all the parts that merge with it.
 internal inline fn Collector.begin(
@@ -183,7 +185,6 @@ fn Collector.finish(edit self, edit roots: [Address], kept: Size) -> Kept {
 
   @parts.clear()
   @apart.clear()
-  if @word_count > max_kept_words { self = Collector.new() }
   Kept { words, end, apart }
 }
 

@@ -44,7 +44,9 @@ internal type Heap {
   closed: Blocks = Blocks.new(),
   closed_words: Size = 0,
   internal readonly levels: Levels = Levels.new(),
-  collector: Collector = Collector.new(),
+
+  // This is made when it's first needed, to keep a Task small.
+  collector: Box<Collector>? = none,
 
   // What was written while this heap, or one that it took over, was frozen. A join
   // copies nothing, so it waits here until the heap is next used.
@@ -290,11 +292,12 @@ internal fn Heap.collect(edit self, edit roots: [Address], new_range: fn(Size) -
   require @open.room() >= @leaf_size()
 
   Level { start, first_block, closed_words, .. } = @levels.leaf
-  @collector.begin(@open.words.take(), start.words, @open.size, @open.next_address())
-  parts = if closed_words > 0 { @add_closed_parts(new_range) } else { [] }
+  var collector = @collector.take() else Box.of(Collector.new())
+  collector.begin(@open.words.take(), start.words, @open.size, @open.next_address())
+  parts = if closed_words > 0 { @add_closed_parts(edit collector, new_range) } else { [] }
   usual = @open.addresses.latest_run(@open.size).between(start.words, @open.size)
   var near = Int.max_value()
-  var kept = @collector.collect(edit roots, usual, address => {
+  var kept = collector.collect(edit roots, usual, address => {
     if @open.addresses.find_run(address, @open.size, edit near) is some(run) {
       leafs = run.between(start.words, @open.size)
       return if leafs.has(address) { Window { part: 0, run: leafs } } else { none }
@@ -307,6 +310,7 @@ internal fn Heap.collect(edit self, edit roots: [Address], new_range: fn(Size) -
     Window { part, run: block.addresses.find_run(address, block.size, edit near) else return none }
   })
 
+  if collector.is_worth_keeping() { @collector = collector }
   @open.words = take kept.words
   @open.readdress(start.words, kept.end)
   @reset_shortcuts()
@@ -315,7 +319,11 @@ internal fn Heap.collect(edit self, edit roots: [Address], new_range: fn(Size) -
 
 // Hands the words of the leaf's closed blocks to the collector. For each block from the leaf's
 // `first_block` on, returns the number of its part, or none if it's an ancestor's.
-fn Heap.add_closed_parts(edit self, new_range: fn(Size) -> Range) -> List<Int?> {
+fn Heap.add_closed_parts(
+  edit self,
+  edit collector: Collector,
+  new_range: fn(Size) -> Range,
+) -> List<Int?> {
   Level { start, first_block, .. } = @levels.leaf
   var parts = List<Int?>.filled(@closed.list.size - first_block, none)
   for is_apart in [false, true] {
@@ -325,9 +333,9 @@ fn Heap.add_closed_parts(edit self, new_range: fn(Size) -> Range) -> List<Int?> 
       }
 
       parts[at] = if is_apart {
-        @collector.add_apart(block.words.take(), block.size, new_range(block.size))
+        collector.add_apart(block.words.take(), block.size, new_range(block.size))
       } else {
-        @collector.add_merging(block.words.take(), block.size)
+        collector.add_merging(block.words.take(), block.size)
       }
     }
   }
@@ -351,11 +359,8 @@ fn Heap.replace_closed(edit self, take kept: List<Block>) {
 }
 
 // Gives back the spare memory, if it's more than twice what the objects take, and `allowed` words.
-internal fn Heap.shrink(edit self, allowed: Int) {
-  if @open.words.size - @open.size > 2 * @open.size + allowed {
-    @open.shrink()
-    @collector = Collector.new()
-  }
+internal inline fn Heap.shrink(edit self, allowed: Int) {
+  if @open.words.size - @open.size > 2 * @open.size + allowed { @open.shrink() }
 }
 
 // Moves an object, and what it reaches, up to a level that's waiting, if they're below it. Returns

@@ -26,7 +26,7 @@ pub fn new() -> SharedHeaps { shared_heaps.new() }
 const default_min_words = 1 << 17
 
 // It isn't worth giving back less memory than this.
-const min_spare_words = 16
+const min_spare_words = 100
 
 // Refers to an object. A collection moves a task's objects, and the Refs to them are refused from
 // then on, so keep a Root for one that you'll need afterward.
@@ -88,20 +88,24 @@ pub fn Task.fork(edit self, count: Size) -> List<Task> fails Refusal uses Heaps 
 // their Refs are good here. Their roots are released.
 pub fn Task.join(edit self, edit children: List<Task>) fails Refusal uses Heaps {
   // A Task can't be copied, so if there are enough of them, none is still running.
-  if @pending?.children != children.size or not children.all(child => child.is_forked_from(@id)) {
-    fail :wrong_children
+  if @pending?.children != children.size { fail :wrong_children }
+  var are_leaves = true
+  for child in children {
+    if not child.is_forked_from(@id) { fail :wrong_children }
+    are_leaves = are_leaves and child.is_leaf
   }
 
-  for child in children { child.check_is_leaf() }
+  if not are_leaves { fail :not_a_leaf }
 
-  // Once the children have let go of the frozen heap, it can be had back without a copy.
-  for edit child in children { child.ancestry = Ancestry.new(none) }
+  // The children have to let go of the frozen heap before it can be had back without a copy.
+  var joined = Heap.empty()
+  for child in take children.take() { joined.absorb(take child.heap) }
   fork = @pending.take() else panic("it has children")
   var ancestor = (take fork.ancestor).into_owned()
   @heap = take ancestor.heap
   @is_leaf = true
   if Heaps.has_any_mark(marks_lock, @id.heap) { @take_changes() }
-  for child in take children.take() { @heap.absorb(take child.heap) }
+  @heap.absorb(joined)
   @ancestry.note_join()
 }
 
