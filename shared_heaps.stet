@@ -24,7 +24,7 @@ import ./regions { Regions, region_of }
 
 internal const marks_lock = 0
 internal const main_lock = 1
-const lock_count = 64
+const lock_count = 16
 
 const no_changes = Changes.new()
 
