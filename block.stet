@@ -109,6 +109,7 @@ internal inline fn Block.prepare_quickly(edit self, words: Size) -> Bool {
 
 internal fn Block.prepare(edit self, words: Size) {
   require words <= @room()
+  claim @size == old @size and @size + words <= @words.size
 
   end = @size + words
   @words[@size..min(end, @words.size)].fill(0)

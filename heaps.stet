@@ -350,6 +350,9 @@ fn Task.set_any_link(edit self, object: Ref, index: Int, target: Address) fails 
 }
 
 fn Task.prepare(edit self, words: Size) fails Refusal {
+  // This lets the compiler drop the guards on filling in the new object.
+  claim if succeeds { @heap.open.size + words <= @heap.open.words.size }
+
   @enter()
   @reserve_addresses(words)
   @heap.open.prepare(words)
