@@ -1,6 +1,6 @@
 // The heap of a task, and of the children that it's running by `fork_join`, as a set of blocks.
 import ./addresses { Address, Range, Run, no_address, no_run }
-import ./block { Block, Field, link_count, object_size }
+import ./block { Block, Field, FieldCount, link_count, make_header, object_size }
 import ./blocks { Blocks }
 import ./collector { Collector, Window }
 import ./levels { Arrival, Level, Levels, Point }
@@ -55,11 +55,11 @@ internal type Heap {
   // The open block's objects from this address on are the leaf's, and can be used without a search.
   quick_from: Address,
 
-  // The last object in the open block, as long as it's the leaf's and hasn't moved. Code that fills
-  // in a new object is the commonest kind, and the compiler can work out all of its checks from
-  // these.
+  // The last object in the open block, as long as it's the leaf's and hasn't moved. Most stores
+  // fill in a new object, and these save them from finding it and reading its header.
   newest: Address = no_address,
-  newest_header: Int = 0,
+  newest_links: FieldCount = 0,
+  newest_numbers: FieldCount = 0,
 
   // The last other run of one level's objects that was used, and its block.
   recent: Run = no_run,
@@ -109,16 +109,18 @@ internal inline fn Heap.check_reach(self, address: Address) -> Bool fails Refusa
 }
 
 // Adds an object to the open block, whose words have to have been prepared.
-internal inline fn Heap.allocate(edit self, header: Int) -> Address {
-  @newest = @open.allocate(header)
-  @newest_header = header
-  @newest
+internal inline fn Heap.allocate(edit self, links: FieldCount, numbers: FieldCount) -> Address {
+  address = @open.allocate(make_header(links, numbers))
+  (@newest, @newest_links, @newest_numbers) = (address, links, numbers)
+  address
 }
 
 // Stores a field of the newest object or of one of the latest, or returns false.
 internal inline fn Heap.set_quickly(edit self, address: Address, field: Field, value: Int) -> Bool {
-  if address == @newest and field.offset(@newest_header) is some(offset) {
-    @open.words[@open.size - object_size(@newest_header) + offset] = value
+  if address == @newest and field is :number(index) and 0 <= index < @newest_numbers {
+    @open.words[@open.size - @newest_numbers + index] = value
+  } else if address == @newest and field is :link(index) and 0 <= index < @newest_links {
+    @open.words[@open.size - @newest_numbers - @newest_links + index] = value
   } else {
     edit word = @latest_field(address, field) else return false
     word = value

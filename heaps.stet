@@ -4,7 +4,6 @@ pub module
 
 part fork_join, threads
 
-import hint
 import ./addresses { Address, Range, no_address }
 import ./ancestor { Ancestor, HeapId }
 import ./ancestry { Ancestry }
@@ -133,12 +132,9 @@ pub fn Task.heap_words(self) -> Size fails Refusal {
 pub inline fn Task.allocate(edit self, links: FieldCount = 0, numbers: FieldCount = 0) -> Ref
     fails Refusal uses Heaps {
   header = make_header(links, numbers)
-  if not @heap.open.prepare_quickly(object_size(header)) {
-    hint.cold_path()
-    @prepare(object_size(header))
-  }
+  if not @heap.open.prepare_quickly(object_size(header)) { @prepare(object_size(header)) }
 
-  Ref { address: @heap.allocate(header) }
+  Ref { address: @heap.allocate(links, numbers) }
 }
 
 pub inline fn Task.number(edit self, object: Ref, index: Int) -> Int fails Refusal uses Heaps {
@@ -157,7 +153,6 @@ pub fn Task.numbers(edit self, object: Ref) -> List<Int> fails Refusal uses Heap
 pub inline fn Task.set_number(edit self, object: Ref, index: Int, value: Int) fails Refusal
     uses Heaps {
   if not @heap.set_quickly(object.address, :number(index), value) {
-    hint.cold_path()
     @set_any_number(object, index, value)
   }
 }
@@ -173,7 +168,6 @@ pub inline fn Task.set_link(edit self, object: Ref, index: Int, target: Ref?) fa
     uses Heaps {
   address = target?.address else no_address
   if target is some(reached) and @heap.latest(reached.address) is none {
-    hint.cold_path()
     if not @ancestry.is_near_target(reached.address) {
       @check_is_leaf()
       @ancestry.check_target(@heap, reached.address)
@@ -181,7 +175,6 @@ pub inline fn Task.set_link(edit self, object: Ref, index: Int, target: Ref?) fa
   }
 
   if not @heap.set_quickly(object.address, :link(index), address) {
-    hint.cold_path()
     @set_any_link(object, index, address)
   }
 }
@@ -299,19 +292,16 @@ inline fn Task.locate(edit self, object: Ref) -> Location fails Refusal {
 inline fn Task.read(edit self, object: Ref, field: Field) -> Int fails Refusal {
   if @heap.latest_field(object.address, field) is some(word) { return word }
   if @ancestry.read_recent(object.address, field) is some(word) { return word }
-  hint.cold_path()
   if @heap.recent_field(object.address, field) is some(word) { return word }
   @read_near_or_any(object, field)
 }
 
 // This is a function of its own so that it needn't set up for all that `read_any` does.
 fn Task.read_near_or_any(edit self, object: Ref, field: Field) -> Int fails Refusal {
-  hint.no_inline()
   @ancestry.read_near(object.address, field) else @read_any(object, field)
 }
 
 fn Task.read_any(edit self, object: Ref, field: Field) -> Int fails Refusal {
-  hint.no_inline()
   match @locate(object) {
     :here(spot, level) => {
       @heap.remember(object.address, spot, level)
