@@ -48,8 +48,8 @@ internal type Heap {
   // This is made when it's first needed, to keep a Task small.
   collector: Box<Collector>? = none,
 
-  // What was written while this heap, or one that it took over, was frozen. A join
-  // copies nothing, so it waits here until the heap is next used.
+  // What was written while this heap, or one that it took over, was frozen. A join copies nothing,
+  // so it waits here until the heap is next used.
   unapplied: List<Writes> = [],
 
   // The open block's objects from this address on are the leaf's, and can be used without a search.

@@ -133,7 +133,6 @@ pub inline fn Task.allocate(edit self, links: FieldCount = 0, numbers: FieldCoun
     fails Refusal uses Heaps {
   header = make_header(links, numbers)
   if not @heap.open.prepare_quickly(object_size(header)) { @prepare(object_size(header)) }
-
   Ref { address: @heap.allocate(links, numbers) }
 }
 
@@ -167,11 +166,11 @@ pub inline fn Task.link(edit self, object: Ref, index: Int) -> Ref? fails Refusa
 pub inline fn Task.set_link(edit self, object: Ref, index: Int, target: Ref?) fails Refusal
     uses Heaps {
   address = target?.address else no_address
-  if target is some(reached) and @heap.latest(reached.address) is none {
-    if not @ancestry.is_near_target(reached.address) {
-      @check_is_leaf()
-      @ancestry.check_target(@heap, reached.address)
-    }
+  if target is not none
+      and @heap.latest(address) is none
+      and not @ancestry.is_near_target(address) {
+    @check_is_leaf()
+    @ancestry.check_target(@heap, address)
   }
 
   if not @heap.set_quickly(object.address, :link(index), address) {
@@ -224,7 +223,7 @@ pub fn Task.release(edit self, take root: Root) fails Refusal { @roots.remove(@s
 // Frees the objects in this task's heap that its roots don't reach, and moves the rest together.
 // Other tasks can run meanwhile.
 pub fn Task.collect(edit self) fails Refusal uses Heaps {
-  // All that it asks of the shared state is a range of addresses, so it can't reach another heap.
+  // All that it asks of the shared state is a range of addresses, so it can't reach a frozen heap.
   claim never uses Heaps except [Heaps.new_range]
 
   @collect_leaving(if @is_followed { 2 * default_min_words } else { min_spare_words })

@@ -68,8 +68,10 @@ fn time_one_thread() {
   )
 
   holder = top.allocate(links: 1)
+  above = make_chain(edit top, count)
   var children = top.fork(1)
   edit child = children[0]
+  check_sum(time("read two fields of an ancestor's", count, () => sum_chain(edit child, above)))
   chain = child.hold(time("make an object that stays", count, () => make_chain(edit child, count)))
   check_sum(
     time("read two fields of one's own", count, () => sum_chain(edit child, child.held(chain)))
@@ -78,7 +80,11 @@ fn time_one_thread() {
   time("lift, for each object", count, () => child.set_link(holder, 0, child.held(chain)))
   child.collect()
   check_sum(
-    time("read two fields of an ancestor's", count, () => sum_chain(edit child, child.held(chain)))
+    time(
+      "read two fields of a lifted object",
+      count,
+      () => sum_chain(edit child, child.held(chain)),
+    )
   )
   time("make and lift one object", count, () => {
     for _ in 0..count { child.set_link(holder, 0, child.allocate(numbers: 1)) }

@@ -102,6 +102,63 @@ fn join_many_objects() {
   check(times.any(elapsed => elapsed < 1ms), "a join of 10 million objects takes under 1 ms")
 }
 
+// Four threads fill a table, and read each other's results as they appear. One of them stores
+// objects that reach their desk's, so its links are diverted. The join has none of that to copy.
+fn fill_table() {
+  size = 1_000_000
+  times = List.filled_by(3, _ => {
+    var top = Task.new()
+    table = top.allocate(links: size)
+    var desks = top.fork(1)
+    hedge = push(edit desks[0], none, -1)
+    var leaves = desks[0].fork(4)
+    heaps.lend(edit leaves, tickets => {
+      _ = cores.map(tickets, ticket => ticket.run(leaf => {
+        for round in 0..size / 4 {
+          index = 4 * round + ticket.position
+          rest = if ticket.position == 0 and round >= size / 5 { some(hedge) } else { none }
+          leaf.set_link(table, index, push(edit leaf, rest, index))
+          if leaf.link(table, index ^ 1) is some(theirs) {
+            check(leaf.number(theirs, 0) == index ^ 1, "a sibling's result is whole")
+          }
+
+          leaf.collect_if_due()
+        }
+      }))
+    })
+
+    desks[0].join(edit leaves)
+    start = Clock.monotonic()
+    top.join(edit desks)
+    elapsed = Clock.monotonic() - start
+    root = top.hold(table)
+    top.collect()
+    check(
+      top.heap_words() == 1 + size + 3 * size + 3,
+      "the table, its results and the hedge are left",
+    )
+    for index in 0..size {
+      result = top.link(top.held(root), index) else panic("each result was stored")
+      check(top.number(result, 0) == index, "each result is in its place")
+    }
+
+    elapsed
+  })
+
+  check(times.any(elapsed => elapsed < 1ms), "a join after a million stores takes under 1 ms")
+}
+
+// The last leaf is all that keeps its ancestors' frozen heaps, and they all go with it.
+fn drop_deep_tree() {
+  var leaf = Task.new()
+  for _ in 0..1_000_000 {
+    var children = leaf.fork(1)
+    leaf = children.pop() else panic("it has one child")
+  }
+
+  check(leaf.depth == 1_000_000, "each fork goes one deeper")
+}
+
 // Each level adds to a chain, and the last lifts all of it to the top.
 fn deep_tree() {
   levels = 100_000
@@ -131,6 +188,8 @@ fn main() {
     race_on_threads()
     span_regions()
     join_many_objects()
+    fill_table()
     deep_tree()
+    drop_deep_tree()
   }
 }
