@@ -2,8 +2,12 @@
 
 ## Open questions
 - **Does "independent of object count" let a join depend on the number of tasks?** We assume so.
-  A task fills one block with up to 512 MiB of objects, and a join does a little work for each block
-  that it hands over.
+  A join does a little work for each block that it hands over, and for each 512 MiB of addresses in
+  one. It leaves what the children wrote to the parent's objects to be copied in at their next use.
+- **Must a task see a sibling's store at once?** We assume so, since the two may signal each other in
+  some way of their own. That costs a shared lock for each read of a frozen heap, which is over half
+  of the nightly run's time on four cores. If a store only had to show by the join, or if a program
+  could declare an object read-only, those reads would need no lock.
 - **Should this package schedule the tasks too?** We assume not. It keeps their heaps, and a program
   may run them in any order and on any thread. Stet lets only a trusted package start threads.
 
@@ -23,9 +27,16 @@
 - Between its fork and its join, a task refuses everything but `join`, `held` and `release`.
 - A call that's refused changes nothing, though `release` still uses up the Root that it was given.
 - A root that's never released keeps its object until its task is joined.
-- A task that's dropped between its fork and its join keeps its heap until the `with` ends.
+- If a task is dropped between its fork and its join, its heap goes with its last descendant, but what
+  was written or lifted to it stays until the `with` ends.
+- `fork_join` stops at a child that returns with a fork still open, or that `work` has swapped for
+  another task. It's refused, and the parent waits for good. After a swap, its roots are refused too.
+- A collection may keep some of the memory that it frees for the task's later objects, or for the next
+  child of a `fork_join`.
 - Each call is one step as siblings see it, but two calls aren't, so adding to a shared number can race.
+  A caller can put several in `atomic Heaps { … }`, so the package mustn't use `atomic` itself.
 - An object that's lifted stays until the heap that it rose to is a leaf again, and collects.
 - An object has fewer than 2^31 links, and fewer than 2^31 numbers.
-- Each task and each collection uses up at least one of 2^37 ranges of addresses. The program panics
-  if they run out.
+- There are 2^37 ranges of addresses, and the program panics if they run out. One goes to each task
+  from `Task.new` or `fork`, to each block of lifted objects, to each large joined block that's
+  collected, and to each 512 MiB that a task allocates or keeps.
