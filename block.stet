@@ -128,6 +128,8 @@ internal inline fn Block.allocate(edit self, header: Int) -> Address {
 
 // Adds words after the last object.
 internal inline fn Block.append(edit self, words: [Int]) {
+  require words.size <= @room()
+
   @words.truncate(@size)
   @words.extend(words)
   @size = @words.size

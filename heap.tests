@@ -26,3 +26,21 @@ test "a closed block is found from each region that it has objects in" {
   expect region_of(before) != region_of(after)
   expect heap.has(before) and heap.has(after) and heap.has(renewed)
 }
+
+test "a lift to a waiting level goes to a new block if the last one is short of addresses" {
+  var heap = heap_at(1 << 30, 2 << 30), next_end = 2 << 30
+  heap.fork()
+  _ = heap.start_child()
+  for label in 0..20 {
+    object = allocate_in(edit heap.open, 0, 1)
+    heap.field(try heap.find(object), :number(0)) = label
+    lifted = heap.lift(0, object, words => {
+      next_end += 1 << 30
+      Range { start: next_end - words, end: next_end }
+    })
+
+    expect heap.numbers(try heap.find(lifted)) == [label]
+  }
+
+  expect heap.closed.list.size > 1
+}

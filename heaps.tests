@@ -1,3 +1,5 @@
+import ./shared_heaps { lock_of_top_link }
+
 with Heaps = new()
 
 // Leaves a new task only the last few addresses of its range, and returns the range's end.
@@ -47,15 +49,41 @@ test "a new object is empty, and keeps what's stored in it" {
   expect task.link(trade, 0) is none
 }
 
-test "an index outside an object's fields is refused" {
-  var task = Task.new()
-  object = task.allocate(links: 1, numbers: 1)
-  _ = task.labeled(1)
-  index = each(Int.min_value(), -1, 1, Int.max_value())
-  expect task.number(object, index) fails :no_such_field
-  expect task.set_number(object, index, 5) fails :no_such_field
-  expect task.link(object, index) fails :no_such_field
-  expect task.set_link(object, index, object) fails :no_such_field
+// Tries the indexes just outside an object's fields, and far outside.
+fn Task.expect_only_fields(edit self, object: Ref, links: Size, numbers: Size) {
+  for index in [Int.min_value(), -1, numbers, Int.max_value()] {
+    expect @number(object, index) fails :no_such_field
+    expect @set_number(object, index, 5) fails :no_such_field
+  }
+
+  for index in [Int.min_value(), -1, links, Int.max_value()] {
+    expect @link(object, index) fails :no_such_field
+    expect @set_link(object, index, object) fails :no_such_field
+  }
+
+  expect @numbers(object) == List.filled(numbers, 0)
+  for index in 0..links { expect @link(object, index) is none }
+}
+
+test "an index outside an object's fields is refused, wherever the object is" {
+  var top = Task.new()
+  ledger = top.labeled(0)
+  (links, numbers) = (each(0..3), each(0..3))
+
+  // Each of these finds the object by a path of its own.
+  object = top.allocate(links, numbers)
+  top.expect_only_fields(object, links, numbers)
+  _ = top.labeled(1)
+  top.expect_only_fields(object, links, numbers)
+  _ = top.fork_join(1, (_, edit child) => child.expect_only_fields(object, links, numbers))
+
+  var children = top.fork(1)
+  children[0].expect_only_fields(object, links, numbers)
+  lifted = children[0].allocate(links, numbers)
+  children[0].set_link(ledger, 0, lifted)
+  children[0].expect_only_fields(lifted, links, numbers)
+  top.join(edit children)
+  top.expect_only_fields(lifted, links, numbers)
 }
 
 test "another tree's objects are out of reach" {
@@ -435,6 +463,54 @@ test "a store that's refused lifts nothing" {
   expect leaves[1].set_link(ledger, 0, trade) fails :out_of_reach
   expect leaves[1].is_same(trade, leaves[1].labeled(2)) fails :out_of_reach
   expect leaves[0].depth_of(trade) == 1 and leaves[0].link(ledger, 0) is none
+}
+
+test "a store that's refused in a child of fork_join lifts nothing" {
+  var top = Task.new()
+  ledger = top.labeled(0)
+  _ = top.fork_join(1, (_, edit child) => {
+    trade = child.labeled(1)
+    expect child.set_link(ledger, each(-1, 2), trade) fails :no_such_field
+    expect child.depth_of(trade) == 1
+    child.collect()
+  })
+
+  expect top.heap_words() == 4
+}
+
+test "a lift goes to a new block if the last one is short of addresses" {
+  var top = Task.new()
+  table = top.allocate(links: 5000)
+  spot = try top.heap.find(table.address)
+  var desks = top.fork(1)
+  hedge = desks[0].labeled(7)
+  var leaves = desks[0].fork(1)
+  edit leaf = leaves[0]
+  if each(false, true) {
+    leaf.set_link(hedge, 0, leaf.labeled(8))
+    leaf.collect()
+  }
+
+  // The first link is the main stripe's, and the others are in a table's.
+  (first, rest) = each((0, none), (0, some(hedge)), (2500, none), (2500, some(hedge)))
+  table_lock = lock_of_top_link(spot, make_header(5000, 0), 2500)
+  room = each(7, 11)
+  for lock in [main_lock, table_lock] {
+    range = Heaps.new_table_range(main_lock, top.id.heap, lock, 0)
+    Heaps.add_table_block(lock, top.id.heap, Range { ..range, start: range.end - room })
+  }
+
+  for label in 0..4 {
+    leaf.set_link(table, first + label, leaf.labeled(label, rest))
+    leaf.collect()
+  }
+
+  desks[0].join(edit leaves)
+  top.join(edit desks)
+
+  // The last is read first, since the rest of a block is found from an object that was just read.
+  for label in reverse 0..4 { expect top.label(top.walk(table, [first + label])) == label }
+  if rest is not none { expect top.label(top.walk(table, [first, 0])) == 7 }
 }
 
 test "a lift doesn't need the addresses of the ancestor's own block" {

@@ -85,6 +85,26 @@ fn span_regions() {
   check_countdown(edit top, top.link(large, 0) else panic("it was linked"), 1000)
 }
 
+// These are more words than the first block of lifted objects has addresses for.
+fn lift_past_a_region() {
+  numbers = 30_000_000
+  var top = Task.new()
+  table = top.allocate(links: 5000)
+  var children = top.fork(1)
+  for index in 2500..2504 {
+    large = children[0].allocate(numbers: numbers)
+    children[0].set_number(large, numbers - 1, index)
+    children[0].set_link(table, index, large)
+    children[0].collect()
+  }
+
+  top.join(edit children)
+  for index in reverse 2500..2504 {
+    large = top.link(table, index) else panic("it was stored")
+    check(top.number(large, numbers - 1) == index, "each large object is lifted whole")
+  }
+}
+
 // Reading these objects even once would take over 10 ms. The best of three runs leaves out a stall.
 fn join_many_objects() {
   objects = 5_000_000
@@ -187,6 +207,7 @@ fn main() {
   with Heaps = heaps.new() {
     race_on_threads()
     span_regions()
+    lift_past_a_region()
     join_many_objects()
     fill_table()
     deep_tree()
