@@ -9,6 +9,15 @@ fn Task.limit_addresses(edit self, count: Size) -> Address {
   end
 }
 
+// Has a leaf's next objects come from a range that has only a few addresses.
+pub fn run_short_of_addresses(edit leaf: Task, count: Size) fails refusal.Refusal {
+  require count > 0  // `Regions` never gives out an empty range.
+
+  leaf.enter()
+  end = Heaps.new_range(main_lock, 0).end
+  leaf.heap.renew(Range { start: end - count, end })
+}
+
 // Makes an object with two links, whose one number tells it from the others.
 fn Task.labeled(edit self, label: Int, first: Ref? = none, second: Ref? = none) -> Ref {
   object = @allocate(links: 2, numbers: 1)

@@ -4,7 +4,16 @@
 pub data Object { owner: Int, links: List<Int?>, numbers: List<Int>, is_freed: Bool = false }
 
 // A task is a position in `parents`. Task 0 is the top.
-pub data Model { parents: List<Int?> = [none], objects: List<Object> = [] }
+pub data Model {
+  parents: List<Int?> = [none],
+  objects: List<Object> = [],
+
+  // For each task, the words that its heap has with its garbage, and that it last kept.
+  used_words: List<Int> = [0],
+  kept_words: List<Int> = [0],
+}
+
+fn Object.words(self) -> Int { 1 + @links.size + @numbers.size }
 
 pub fn Model.depth(self, task: Int) -> Int {
   if @parents[task] is some(parent) { @depth(parent) + 1 } else { 0 }
@@ -22,6 +31,7 @@ pub fn Model.allocate(edit self, task: Int, links: Size, numbers: Size) -> Int {
     numbers: List.filled(numbers, 0),
   })
 
+  @used_words[task] += 1 + links + numbers
   @objects.size - 1
 }
 
@@ -29,7 +39,9 @@ pub fn Model.set_link(edit self, object: Int, index: Int, target: Int?) {
   home = @objects[object].owner
   if target is some(start) {
     for reached in @reachable([start]) {
-      if @depth(@objects[reached].owner) > @depth(home) { @objects[reached].owner = home }
+      if @depth(@objects[reached].owner) <= @depth(home) { continue }
+      @objects[reached].owner = home
+      @used_words[home] += @objects[reached].words()
     }
   }
 
@@ -38,12 +50,18 @@ pub fn Model.set_link(edit self, object: Int, index: Int, target: Int?) {
 
 pub fn Model.add_child(edit self, parent: Int) -> Int {
   @parents.push(parent)
+  @used_words.push(0)
+  @kept_words.push(0)
   @parents.size - 1
 }
 
 pub fn Model.join(edit self, parent: Int) {
   for edit object in @objects {
     if @parents[object.owner] == parent { object.owner = parent }
+  }
+
+  for task, above in @parents {
+    if above == parent { @used_words[parent] += replace(edit @used_words[task], 0) }
   }
 }
 
@@ -52,13 +70,14 @@ pub fn Model.collect(edit self, task: Int, roots: [Int]) {
   for id, edit object in @objects {
     if object.owner == task and not kept.has(id) { object.is_freed = true }
   }
+
+  @used_words[task] =
+    @objects.filter(object => object.owner == task and not object.is_freed).sum(Object.words)
+  @kept_words[task] = @used_words[task]
 }
 
-// The words that a task's objects take up.
-pub fn Model.words(self, task: Int) -> Int {
-  @objects
-    .filter(object => object.owner == task and not object.is_freed)
-    .sum(object => 1 + object.links.size + object.numbers.size)
+pub fn Model.is_collection_due(self, task: Int, min_words: Int) -> Bool {
+  @used_words[task] >= min_words and @used_words[task] >= 2 * @kept_words[task]
 }
 
 fn Model.reachable(self, starts: [Int]) -> Set<Int> {

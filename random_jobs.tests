@@ -10,8 +10,9 @@ const max_waiting = 5
 const table_links = 2100
 const large_numbers = 1 << 15
 
-// A Ref that a task was given, which its descendants may use too. `object` is the model's.
-data Known { ref: Ref, object: Int, task: Int, is_from_allocate: Bool }
+// A Ref that a task was given, which its descendants may use too. `object` is the model's. If
+// `is_own`, its address is known to be in that task's heap.
+data Known { ref: Ref, object: Int, task: Int, is_own: Bool }
 
 type Held { root: Root, object: Int, task: Int }
 
@@ -33,7 +34,7 @@ type Job {
 test "a random job agrees with the model" (seed: u32) {
   var job = Job { rng: random.new(seed) }
   job.tasks[0] = Task.new()
-  job.run(300)
+  job.run(360)
 }
 
 fn Job.run(edit self, until: Int) {
@@ -65,7 +66,7 @@ fn Job.pick(edit self, leaf: Int) -> Known? {
 }
 
 fn Job.step(edit self, leaf: Int) {
-  match @rng.below(42) {
+  match @rng.below(52) {
     0..=9 => @allocate(leaf)
     10..=23 => @set_link(leaf)
     24..=26 => @read_link(leaf)
@@ -75,7 +76,13 @@ fn Job.step(edit self, leaf: Int) {
     33..=34 => @collect(leaf)
     35..=37 => @fork(leaf)
     38..=39 => @fork_join(leaf)
-    else => @join_parent(leaf)
+    40..=41 => @join_parent(leaf)
+    42..=43 => @set_held(leaf)
+    44..=45 => @collect_if_due(leaf)
+    46 => heaps.run_short_of_addresses(edit @tasks[leaf], 1 + @rng.below(12))
+    47..=48 => @pass_bad_index(leaf)
+    49..=50 => @pass_bad_ref(leaf)
+    else => @misuse_others(leaf)
   }
 }
 
@@ -90,7 +97,7 @@ fn Job.allocate(edit self, leaf: Int) {
   object = @model.allocate(leaf, links, numbers)
   @tasks[leaf].set_number(ref, 0, object)
   @model.objects[object].numbers[0] = object
-  @known.push(Known { ref, object, task: leaf, is_from_allocate: true })
+  @known.push(Known { ref, object, task: leaf, is_own: true })
 }
 
 fn Job.set_number(edit self, leaf: Int) {
@@ -127,7 +134,7 @@ fn Job.read_link(edit self, leaf: Int) {
   index = @pick_link(holder) else return
   object = @model.objects[holder.object].links[index] else return
   ref = @tasks[leaf].link(holder.ref, index) else panic("the model has a link here")
-  @known.push(Known { ref, object, task: leaf, is_from_allocate: false })
+  @known.push(Known { ref, object, task: leaf, is_own: false })
 }
 
 fn Job.hold(edit self, leaf: Int) {
@@ -140,21 +147,121 @@ fn Job.release(edit self, leaf: Int) {
   @tasks[leaf].release(take held.root)
 }
 
+fn Job.pick_root(edit self, leaf: Int) -> Int? {
+  positions = List.filled_by(@held.size, at => at).filter(at => @held[at].task == leaf)
+  try @rng.choice(positions)
+}
+
+fn Job.set_held(edit self, leaf: Int) {
+  at = @pick_root(leaf) else return
+  known = @pick(leaf) else return
+  @tasks[leaf].set_held(@held[at].root, known.ref)
+  @held[at].object = known.object
+}
+
 fn Job.collect(edit self, leaf: Int) {
   @tasks[leaf].collect()
+  @note_collection(leaf)
+}
+
+// The limit is often at the heap's size or just past it.
+fn Job.collect_if_due(edit self, leaf: Int) {
+  min_words = if @rng.below(2) == 0 { 0 } else { @model.used_words[leaf] + @rng.below(2) }
+  @tasks[leaf].collect_if_due(min_words)
+  if @model.is_collection_due(leaf, min_words) { @note_collection(leaf) }
+  @check(leaf)
+}
+
+fn Job.note_collection(edit self, leaf: Int) {
   @model.collect(leaf, @held.filter_map(held => if held.task == leaf { held.object } else { none }))
-  expect @tasks[leaf].heap_words() == @model.words(leaf)
+  expect @tasks[leaf].heap_words() == @model.used_words[leaf]
 
   for known in @known {
-    if known.task == leaf and known.is_from_allocate { @stale.push(known.ref) }
+    if known.task == leaf and known.is_own { @stale.push(known.ref) }
   }
 
   @known.retain(known => known.task != leaf)
   for held in @held {
     if held.task != leaf { continue }
     ref = @tasks[leaf].held(held.root)
-    @known.push(Known { ref, object: held.object, task: leaf, is_from_allocate: false })
+    is_own = @model.objects[held.object].owner == leaf
+    @known.push(Known { ref, object: held.object, task: leaf, is_own })
   }
+}
+
+// The object is often the newest, which has a path of its own. A refused call changes nothing, so
+// in this step and the next two, the model stays as it is.
+fn Job.pass_bad_index(edit self, leaf: Int) {
+  if @rng.below(3) == 0 { @allocate(leaf) }
+  newest = @known.last_where(known => known.task == leaf)
+  holder = (if @rng.below(2) == 0 { copy newest } else { @pick(leaf) }) else return
+  target = @pick(leaf)
+  object = @model.objects[holder.object]
+  for index in [Int.min_value(), -1, object.numbers.size, Int.max_value()] {
+    expect @tasks[leaf].set_number(holder.ref, index, -1) fails :no_such_field
+    expect @tasks[leaf].number(holder.ref, index) fails :no_such_field
+  }
+
+  for index in [Int.min_value(), -1, object.links.size, Int.max_value()] {
+    expect @tasks[leaf].set_link(holder.ref, index, target?.ref) fails :no_such_field
+    expect @tasks[leaf].link(holder.ref, index) fails :no_such_field
+  }
+
+  for known in [some(holder), target].filter_map(known => known) {
+    _ = @check_object(leaf, known.ref, known.object)
+  }
+}
+
+// The Refs that a collection has ended, and those into heaps that the leaf can't see.
+fn Job.bad_refs(self, leaf: Int) -> List<Ref> {
+  foreign = @known.filter(known => known.is_own and not @model.sees(leaf, known.task))
+  @stale + foreign.map(known => known.ref)
+}
+
+fn Job.pass_bad_ref(edit self, leaf: Int) {
+  bad = @rng.choice(@bad_refs(leaf)) else return
+  good = @pick(leaf) else return
+  if @pick_link(good) is some(index) {
+    // The leaf has just read this object, so it tries the addresses around it first.
+    _ = @tasks[leaf].link(good.ref, index)
+    expect @tasks[leaf].set_link(good.ref, index, bad) fails :out_of_reach
+  }
+
+  if @pick_root(leaf) is some(at) {
+    expect @tasks[leaf].set_held(@held[at].root, bad) fails :out_of_reach
+  }
+
+  edit task = @tasks[leaf]
+  expect task.set_link(bad, 0, good.ref) fails :out_of_reach
+  expect task.set_number(bad, 0, -1) fails :out_of_reach
+  expect task.link(bad, 0) fails :out_of_reach
+  expect task.numbers(bad) fails :out_of_reach
+  expect task.hold(bad) fails :out_of_reach
+  expect task.depth_of(bad) fails :out_of_reach
+  expect task.is_same(bad, good.ref) fails :out_of_reach
+  expect task.is_same(good.ref, bad) fails :out_of_reach
+  _ = @check_object(leaf, good.ref, good.object)
+}
+
+// Tries the other tasks' roots in a leaf, and the calls that a task can't make while it waits.
+fn Job.misuse_others(edit self, leaf: Int) {
+  known = @pick(leaf) else return
+  for held in @held {
+    if held.task == leaf { continue }
+    expect @tasks[leaf].held(held.root) fails :foreign_root
+    expect @tasks[leaf].set_held(held.root, known.ref) fails :foreign_root
+  }
+
+  parent = @model.parents[leaf] else return
+  if @waiting.has(parent) { return }
+  edit task = @tasks[parent]
+  expect task.allocate() fails :not_a_leaf
+  expect task.number(known.ref, 0) fails :not_a_leaf
+  expect task.set_number(known.ref, 0, -1) fails :not_a_leaf
+  expect task.set_link(known.ref, 0, none) fails :not_a_leaf
+  expect task.hold(known.ref) fails :not_a_leaf
+  expect task.collect_if_due(0) fails :not_a_leaf
+  expect task.fork_join(1, (_, edit _child) => {}) fails :not_a_leaf
 }
 
 fn Job.fork(edit self, leaf: Int) {
@@ -211,15 +318,16 @@ fn Job.note_join(edit self, parent: Int, ids: [Int]) {
 // Compares all that a leaf can reach with the model, and tries the Refs that it has no right to.
 fn Job.check(edit self, leaf: Int) {
   expect @tasks[leaf].depth == @model.depth(leaf)
-  for ref in @stale { expect @tasks[leaf].number(ref, 0) fails :out_of_reach }
+  expect @tasks[leaf].heap_words() == @model.used_words[leaf]
+  for ref in @bad_refs(leaf) { expect @tasks[leaf].number(ref, 0) fails :out_of_reach }
 
   var waiting = List<(Ref, Int)>()
   for known in @known {
-    if @model.sees(leaf, known.task) {
-      waiting.push((known.ref, known.object))
-    } else if known.is_from_allocate {
-      expect @tasks[leaf].number(known.ref, 0) fails :out_of_reach
-    }
+    if @model.sees(leaf, known.task) { waiting.push((known.ref, known.object)) }
+  }
+
+  for held in @held {
+    if held.task == leaf { waiting.push((@tasks[leaf].held(held.root), held.object)) }
   }
 
   var first_refs = Map<Int, Ref>(), previous: (Ref, Int)? = none
