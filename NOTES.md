@@ -1,9 +1,11 @@
 # Notes
 
 ## Open questions
-- **Does "independent of object count" let a join depend on the number of tasks?** We assume so.
-  A join does a little work for each block that it hands over, and for each 512 MiB of addresses in
-  one. It leaves what the children wrote to the parent's objects to be copied in at their next use.
+- **May a join put off work that grows with the objects?** We assume so. A join takes a step for each
+  child, and for each 512 MiB of addresses in a child's own block or in what was lifted. It leaves the
+  rest until the heap is next used: listing the blocks that the children had been handed, copying in
+  what they wrote, and freeing a long list of roots. After a tree of a million `fork`s with no use in
+  between, that next call takes about 0.15 s.
 - **Must a task see a sibling's store at once?** We assume so, since the two may signal each other in
   some way of their own. That costs a shared lock for each read of a frozen heap, which is over half
   of the nightly run's time on four cores. If a store only had to show by the join, or if a program

@@ -9,6 +9,9 @@ import ./refusal { Refusal }
 import ./regions { region_of }
 import ./shared_heaps { Lifted, Store, flip_diverted, lock_of_top_link, main_lock, marks_lock }
 
+// A join lets go of each home that a child has kept, so a task forgets them once it has this many.
+const max_homes = 1 << 12
+
 // The ancestor that has a region, either in its frozen heap or for lifted objects.
 type Home { ancestor: Frozen<Ancestor>, lifted: Lifted? }
 
@@ -213,9 +216,8 @@ inline fn Ancestry.lowest(self) -> read Ancestor {
 
 internal fn Ancestry.is_same(edit self, a: Address, b: Address) -> Bool fails Refusal {
   @visit(a)
-  (a_position, a_address) = (@home_position, @recent.address)
+  (a_home, a_address) = ((@home else panic("it was visited")).ancestor, @recent.address)
   @visit(b)
-  a_home = (@homes.value_at(a_position) else @home else panic("b was visited")).ancestor
   Heaps.is_same(main_lock, a_home, a_address, @visited(), @recent.address)
 }
 
@@ -312,13 +314,22 @@ fn Ancestry.visit_far(edit self, object: Address) fails Refusal {
 
 fn Ancestry.change_home(edit self, address: Address) fails Refusal {
   region = region_of(address)
-  position = @homes.position(region)
-    else @homes.position_or_insert(region, @find_home(address) else fail :out_of_reach)
+  position = @homes.position(region) else @add_home(address)
   if @home is not none { swap(edit @home, edit @homes.value_at(@home_position)) }
   @forget_recent()
   @home_region = region
   @home_position = position
   swap(edit @home, edit @homes.value_at(@home_position))
+}
+
+fn Ancestry.add_home(edit self, address: Address) -> Int fails Refusal {
+  home = @find_home(address) else fail :out_of_reach
+  if @homes.size >= max_homes {
+    @homes.clear()
+    @home = none
+  }
+
+  @homes.position_or_insert(region_of(address), home)
 }
 
 fn Ancestry.find_home(self, address: Address) -> Home? {

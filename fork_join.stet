@@ -12,7 +12,7 @@ pub fn Task.fork_join<R: Owned, E>(
   count: Size,
   work: fn(Int, edit Task) -> R fails E,
 ) -> List<R> fails Refusal | E uses Heaps {
-  @check_is_leaf()
+  @enter()
   @heap.fork()
   parent = Parent {
     id: @id,

@@ -6,6 +6,7 @@ import ./collector { Collector, Window }
 import ./levels { Arrival, Level, Levels, Point }
 import ./lift { lift_from_heap }
 import ./refusal { Refusal }
+import ./roots { Roots }
 
 // Where a word is. `block` is a position among the closed blocks, or `open_block`.
 internal data Spot { block: Int, at: Size }
@@ -15,6 +16,12 @@ const open_block = -1
 // A collection leaves a closed block of this many words where it is. Merging it would take new
 // memory for all of its objects, and save little, since there can't be many such blocks.
 const min_apart_words = 1 << 15
+
+// For this few blocks, putting off the work would cost more than doing it.
+const max_blocks_listed_at_once = 4
+
+// Freeing a list of more roots than this may give memory back to the system, a page at a time.
+const max_roots_freed_at_once = 1 << 12
 
 // Where an object lives, as far as one heap knows. One that's here has a level.
 internal type Location = here(Spot, Size) | above(Address)
@@ -30,6 +37,12 @@ internal type Links = Map<(Address, Int), Address>
 
 // What was written to a heap while it was frozen. The links are later than the pages.
 type Writes { pages: Pages, links: Links }
+
+// The closed blocks of a heap that was joined to the task `owner`, and what that heap had put off.
+type Joined { blocks: Blocks, owner: Int, backlog: List<Chore> }
+
+// Work that takes longer for more objects, and so can't be part of a join.
+type Chore = apply(Writes) | add(Joined) | free(Roots)
 
 internal fn Page.copy_of(block: Block, first: Size, most: Size) -> Page {
   words = copy block.words[first..block.size].first_items(most)
@@ -48,9 +61,8 @@ internal type Heap {
   // This is made when it's first needed, to keep a Task small.
   collector: Box<Collector>? = none,
 
-  // What was written while this heap, or one that it took over, was frozen. A join copies nothing,
-  // so it waits here until the heap is next used.
-  unapplied: List<Writes> = [],
+  // What joins have put off until the heap is next used. Its words are already counted.
+  backlog: List<Chore> = [],
 
   // The open block's objects from this address on are the leaf's, and can be used without a search.
   quick_from: Address,
@@ -201,7 +213,7 @@ internal fn Heap.renew(edit self, range: Range) {
 inline fn Heap.reset_shortcuts(edit self) {
   @newest = no_address
   @recent = no_run
-  @quick_from = if @unapplied.is_empty() {
+  @quick_from = if @backlog.is_empty() {
     max(@open.addresses.start, @open.addresses.base + @levels.leaf.start.words)
   } else {
     Int.max_value()
@@ -237,7 +249,7 @@ internal fn Heap.take_changes(
     if block.size > 0 { @closed.add(block, owner) }
   }
 
-  @unapplied.push(Writes { pages, links })
+  @backlog.push(:apply(Writes { pages, links }))
   @reset_shortcuts()
 }
 
@@ -246,45 +258,73 @@ fn Heap.count_closed(edit self, level: Size, words: Size) {
   @levels.at(level).closed_words += words
 }
 
-// Call this before any object is used, other than through `latest`.
-internal inline fn Heap.catch_up(edit self) {
-  if not @unapplied.is_empty() { @apply_writes() }
-}
-
-fn Heap.apply_writes(edit self) {
-  for writes in take @unapplied.take() {
-    for _, page in writes.pages {
-      edit block = @block(@closed.position(page.block) else open_block)
-      block.words[page.first..page.first + page.words.size].copy_from(page.words)
-    }
-
-    for (object, index), target in writes.links {
-      spot = @find(object) else panic("only a collection ends an address")
-      @word(Spot { ..spot, at: spot.at + 1 + index }) = target
-    }
-  }
-
-  @reset_shortcuts()
-}
-
-// Gives another heap's blocks to the leaf, without reading their objects.
+// Gives another heap's blocks to the leaf, in a time that doesn't depend on how many there are.
 internal fn Heap.absorb(edit self, take other: Heap) {
   @count_closed(@levels.waiting.size, other.size())
-
-  // The longer list stays where it is, so that a deep tree doesn't list a block again at each
-  // level. Its blocks keep their owners' numbers, and any earlier task's number means level 0.
-  if @levels.waiting.is_empty() and other.closed.list.size > @closed.list.size {
-    swap(edit @closed, edit other.closed)
-    @levels.next_task = max(@levels.next_task, other.levels.next_task)
+  @levels.next_task = max(@levels.next_task, other.levels.next_task)
+  owner = @levels.leaf.start.task
+  if other.open.size > 0 { @closed.add(take other.open, owner) }
+  if other.backlog.is_empty() and other.closed.list.size <= max_blocks_listed_at_once {
+    for block in take other.closed.list { @closed.add(block, owner) }
+  } else {
+    @backlog.push(:add(Joined { blocks: take other.closed, owner, backlog: take other.backlog }))
   }
 
-  owner = @levels.leaf.start.task
-  for block in take other.closed.list { @closed.add(block, owner) }
-  if other.open.size > 0 { @closed.add(take other.open, owner) }
-
-  if other.unapplied.size > @unapplied.size { swap(edit @unapplied, edit other.unapplied) }
-  @unapplied.append(take other.unapplied)
   @reset_shortcuts()
+}
+
+// Frees a joined child's roots, or if that could take a while, puts it off.
+internal fn Heap.discard(edit self, take roots: Roots) {
+  if roots.slots.size <= max_roots_freed_at_once { return }
+  @backlog.push(:free(roots))
+  @reset_shortcuts()
+}
+
+// Call this before any object is looked for, other than through `latest`.
+internal inline fn Heap.catch_up(edit self) {
+  if not @backlog.is_empty() { @work_off_backlog() }
+}
+
+// The writes go last, since they may be to any of the blocks.
+fn Heap.work_off_backlog(edit self) {
+  var writes = List<Writes>(), lists: List<(Int?, List<Chore>)> = [(none, @backlog.take())]
+  while lists.pop() is some((heir, chores)) {
+    for chore in take chores {
+      match take chore {
+        :apply(more) => writes.push(more)
+        :add(Joined { blocks, owner, backlog }) => {
+          @add_blocks(blocks, heir else owner)
+          if not backlog.is_empty() { lists.push((heir else owner, backlog)) }
+        }
+        :free(_) => {}
+      }
+    }
+  }
+
+  for each_writes in take writes { @apply(each_writes) }
+  @reset_shortcuts()
+}
+
+fn Heap.add_blocks(edit self, take blocks: Blocks, owner: Int) {
+  // The longer list stays where it is, so that a deep tree doesn't list a block again at each
+  // level. Its blocks keep their owners' numbers, and any earlier task's number means level 0.
+  if @levels.waiting.is_empty() and blocks.list.size > @closed.list.size {
+    swap(edit @closed, edit blocks)
+  }
+
+  for block in take blocks.list { @closed.add(block, owner) }
+}
+
+fn Heap.apply(edit self, writes: Writes) {
+  for _, page in writes.pages {
+    edit block = @block(@closed.position(page.block) else open_block)
+    block.words[page.first..page.first + page.words.size].copy_from(page.words)
+  }
+
+  for (object, index), target in writes.links {
+    spot = @find(object) else panic("only a collection ends an address")
+    @word(Spot { ..spot, at: spot.at + 1 + index }) = target
+  }
 }
 
 // Keeps what the roots reach in the leaf's part of the heap, under new addresses, and frees the

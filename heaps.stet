@@ -98,7 +98,11 @@ pub fn Task.join(edit self, edit children: List<Task>) fails Refusal uses Heaps 
 
   // The children have to let go of the frozen heap before it can be had back without a copy.
   var joined = Heap.empty()
-  for child in take children.take() { joined.absorb(take child.heap) }
+  for child in take children.take() {
+    joined.absorb(take child.heap)
+    joined.discard(take child.roots)
+  }
+
   fork = @pending.take() else panic("it has children")
   var ancestor = (take fork.ancestor).into_owned()
   @heap = take ancestor.heap
@@ -169,7 +173,7 @@ pub inline fn Task.set_link(edit self, object: Ref, index: Int, target: Ref?) fa
   if target is not none
       and @heap.latest(address) is none
       and not @ancestry.is_near_target(address) {
-    @check_is_leaf()
+    @enter()
     @ancestry.check_target(@heap, address)
   }
 
@@ -277,7 +281,7 @@ inline fn Task.enter(edit self) fails Refusal {
 
 // Refuses an object that's neither in this task's heap nor in an ancestor's.
 fn Task.check_reach(edit self, object: Ref) fails Refusal {
-  @check_is_leaf()
+  @enter()
   if not @heap.check_reach(object.address) { @ancestry.check_reach(object.address) }
 }
 

@@ -279,6 +279,62 @@ test "a join adds one block for each task that allocated, however many objects i
   expect parent.heap.closed.list.size == 2
 }
 
+// Makes one object in each leaf of a binary tree, and returns them.
+fn Task.grow_tree(edit self, levels: Size) -> List<Ref> fails refusal.Refusal {
+  if levels == 0 { return [@labeled(@depth)] }
+  var children = @fork(2)
+  objects = children[0].grow_tree(levels - 1) + children[1].grow_tree(levels - 1)
+  @join(edit children)
+  objects
+}
+
+test "a join lists none of the blocks that its children were handed, until the heap is used" {
+  var top = Task.new()
+  objects = top.grow_tree(5)
+  expect top.heap.closed.list.is_empty() and top.heap_words() == 32 * 4
+  match each(0..5) {
+    0 => { _ = top.hold(objects[31]) }
+    1 => top.set_link(top.allocate(links: 1), 0, objects[31])
+    2 => {
+      _ = top.fork_join(1, (_, edit child) => { expect child.depth_of(objects[31]) == 0 })
+    }
+    3 => {
+      var children = top.fork(1)
+      expect children[0].depth_of(objects[31]) == 0
+      top.join(edit children)
+    }
+    else => {}
+  }
+
+  expect objects.all(object => top.label(object) == 5) and top.heap.closed.list.size >= 32
+}
+
+test "blocks that a child of fork_join was handed aren't its sibling's, who is first to list them" {
+  var top = Task.new(), objects = List<Ref>()
+  _ = top.fork_join(2, (number, edit child) => {
+    if number == 0 {
+      objects = child.grow_tree(3)
+    } else {
+      for object in objects { expect child.label(object) fails :out_of_reach }
+      child.collect()
+    }
+  })
+
+  expect objects.all(object => top.label(object) == 4)
+}
+
+test "a task reads more of an ancestor's blocks than it keeps the homes of" {
+  var top = Task.new()
+  var makers = top.fork(5000)
+  objects = List.filled_by(5000, label => makers[label].labeled(label))
+  top.join(edit makers)
+  var readers = top.fork(1)
+  for label, object in objects {
+    expect readers[0].is_same(objects[0], object) == (label == 0)
+    expect readers[0].label(object) == label
+  }
+}
+
 test "a sibling's objects are out of reach" {
   var parent = Task.new()
   var children = parent.fork(2)

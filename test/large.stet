@@ -105,21 +105,94 @@ fn lift_past_a_region() {
   }
 }
 
-// Reading these objects even once would take over 10 ms. The best of three runs leaves out a stall.
-fn join_many_objects() {
-  objects = 5_000_000
-  times = List.filled_by(3, _ => {
-    var top = Task.new()
-    var children = top.fork(2)
-    heads = List.filled_by(2, child => countdown(edit children[child], objects))
+// Times the join of two children that `work` has run. The best of three runs leaves out a stall.
+fn check_quick_join(what: Str, work: fn(edit Task, edit List<Task>) -> Ref fails heaps.Refusal) {
+  var best = 1h
+  for _ in 0..3 {
+    var top = Task.new(), children = List<Task>()
+    object = work(edit top, edit children)
     start = Clock.monotonic()
     top.join(edit children)
-    elapsed = Clock.monotonic() - start
-    check_countdown(edit top, heads[1], objects)
-    elapsed
+    best = min(best, Clock.monotonic() - start)
+
+    // This also keeps the top alive. It's freed at its last use, which would be timed as the join.
+    check(top.number(object, 0) == 1, "a joined object is whole")
+    if best < 500us { return }
+  }
+
+  panic("expected that a join {what} takes under 0.5 ms, and it took {best}")
+}
+
+fn in_two_children(
+  edit top: Task,
+  edit children: List<Task>,
+  work: fn(edit Task) -> Ref fails heaps.Refusal,
+) -> Ref {
+  children = top.fork(2)
+  _ = work(edit children[0])
+  work(edit children[1])
+}
+
+// How a binary tree is made, which has an object in each leaf.
+type Growth = by_fork | by_fork_and_use | by_fork_join | by_fork_join_and_lift
+
+fn grow(edit task: Task, levels: Int, growth: Growth) -> Ref fails heaps.Refusal {
+  // allow(may-not-terminate): each call has one level fewer.
+  if levels == 0 { return push(edit task, none, 1) }
+  match growth {
+    :by_fork | :by_fork_and_use => {
+      var children = List<Task>()
+      leaf =
+        in_two_children(edit task, edit children, child => grow(edit child, levels - 1, growth))
+      task.join(edit children)
+      if growth is :by_fork { leaf } else { push(edit task, leaf, 1) }
+    }
+    :by_fork_join => task.fork_join(2, (_, edit child) => grow(edit child, levels - 1, growth))[0]
+    :by_fork_join_and_lift => {
+      node = push(edit task, none, 1)
+      _ = task.fork_join(2, (_, edit child) => {
+        child.set_link(node, 0, grow(edit child, levels - 1, growth))
+      })
+
+      node
+    }
+  }
+}
+
+// A step for each object, block or root would take at least 2 ms in each of these.
+fn time_joins() {
+  check_quick_join("of 10 million objects", (edit top, edit children) => {
+    in_two_children(edit top, edit children, child => {
+      head = countdown(edit child, 5_000_000)
+      check_countdown(edit child, head, 5_000_000)
+      push(edit child, head, 1)
+    })
   })
 
-  check(times.any(elapsed => elapsed < 1ms), "a join of 10 million objects takes under 1 ms")
+  for growth in Growth.all {
+    levels = if growth is :by_fork_join { 23 } else { 16 }
+    check_quick_join("of a tree that was made {growth}", (edit top, edit children) => {
+      in_two_children(edit top, edit children, child => grow(edit child, levels, growth))
+    })
+  }
+
+  check_quick_join("of children with 10 million roots each", (edit top, edit children) => {
+    in_two_children(edit top, edit children, child => {
+      object = push(edit child, none, 1)
+      for _ in 0..10_000_000 { _ = child.hold(object) }
+      object
+    })
+  })
+
+  check_quick_join("of children that read 200,000 blocks", (edit top, edit children) => {
+    var makers = top.fork(200_000)
+    objects = List.filled_by(makers.size, maker => push(edit makers[maker], none, 1))
+    top.join(edit makers)
+    in_two_children(edit top, edit children, child => {
+      check(objects.all(object => child.number(object, 0) == 1), "each block is found")
+      objects[0]
+    })
+  })
 }
 
 // Four threads fill a table, and read each other's results as they appear. One of them stores
@@ -179,6 +252,22 @@ fn drop_deep_tree() {
   check(leaf.depth == 1_000_000, "each fork goes one deeper")
 }
 
+// Each join puts off the one below it, and the top is dropped with all of that still to do.
+fn drop_deep_backlog() {
+  var path: List<Task> = [Task.new()]
+  for level in 1..=300_000 {
+    path.append(path[level - 1].fork(1))
+    _ = path[level].allocate()
+  }
+
+  while path.size > 1 {
+    var children = path.split_off(path.size - 1)
+    path[path.size - 1].join(edit children)
+  }
+
+  check(path[0].heap_words() == 300_000, "the top has each level's object")
+}
+
 // Each level adds to a chain, and the last lifts all of it to the top.
 fn deep_tree() {
   levels = 100_000
@@ -208,9 +297,10 @@ fn main() {
     race_on_threads()
     span_regions()
     lift_past_a_region()
-    join_many_objects()
+    time_joins()
     fill_table()
     deep_tree()
     drop_deep_tree()
+    drop_deep_backlog()
   }
 }
