@@ -8,7 +8,7 @@ internal type Address = Int
 internal const no_address = 0
 
 // The addresses from `start` up to `end`.
-internal data Range { start: Address, end: Address }
+internal data Range { start: Address, end: Address } where start <= end
 
 internal fn Range.has(self, address: Address) -> Bool { @start <= address < @end }
 
@@ -27,6 +27,37 @@ internal type Addresses {
   // These ranges are this block's alone. The latest span is in `range`.
   internal readonly range: Range,
   internal readonly earlier_ranges: List<Range> = [],
+
+  // What `earlier` stands for: the address of each word before the latest span.
+  listed: ProofOnly<List<Address>> = proof_only([]),
+}
+  claim @listed.size == @start - @base
+
+  // Addresses rise with position, so no two words have the same one.
+  claim every at in 0..@listed.size {
+    @listed[at] < @start and every before in 0..at { @listed[before] < @listed[at] }
+  }
+
+  // The spans cover those words, in order.
+  claim (@earlier.first()?.first else @listed.size) == 0
+  claim every number, span in @earlier {
+    span.first < @listed.size
+      and (every before in 0..number { @earlier[before].first < span.first })
+  }
+  claim every number, span in @earlier {
+    every at in span.first..(@earlier.get(number + 1)?.first else @listed.size) {
+      @listed.get(at) == span.start + (at - span.first)
+    }
+  }
+
+// The address of the word at a position.
+internal spec fn Addresses.of(self, at: Int) -> Int { @listed.get(at) else @base + at }
+
+// Whether a run has its words' addresses, in a block of `size` words.
+internal spec fn Addresses.agrees_with(self, run: Run, size: Int) -> Bool {
+  every at in run.first..run.first + run.size {
+    at < size and @of(at) == run.start + (at - run.first)
+  }
 }
 
 internal fn Addresses.new(range: Range) -> Addresses {
@@ -58,6 +89,12 @@ internal inline fn Addresses.latest_run(self, size: Size) -> Run {
 
 // The position that has an address, in a block of `size` words.
 internal inline fn Addresses.find(self, address: Address, size: Size) -> Size? {
+  proved require @start - @base <= size
+  claim if result is some(at) { at < size and @of(at) == address }
+  claim every at in 0..size {
+    if @of(at) == address { result == at }
+  }
+
   if address >= @start {
     return if address - @base < size { address - @base } else { none }
   }
@@ -70,6 +107,15 @@ internal inline fn Addresses.find(self, address: Address, size: Size) -> Size? {
 // Returns the whole span that has an address. `near` is any number that isn't negative. It
 // remembers where this search ended, which speeds up one for an address nearby.
 internal fn Addresses.find_run(self, address: Address, size: Size, edit near: Int) -> Run? {
+  proved require @start - @base <= size
+  claim if result is some(run) {
+    run.start <= address < run.start + run.size and @agrees_with(run, size)
+  }
+
+  claim if result is none {
+    every at in 0..size { @of(at) != address }
+  }
+
   var run = @latest_run(size)
   if address < @start {
     if address < (try @earlier.first()).start { return none }
@@ -83,6 +129,9 @@ internal fn Addresses.find_run(self, address: Address, size: Size, edit near: In
 
 // Takes steps that double from `near` until they pass the span, and then halves the last one.
 inline fn span_at_or_before(spans: [Span], address: Address, near: Int) -> Int {
+  claim 0 <= result < spans.size and spans[result].start <= address
+  claim result + 1 == spans.size or address < spans[result + 1].start
+
   var low = near, high = near + 1, step = 1
   while spans[low].start > address {
     (low, high) = (max(low - step, 0), low)
@@ -99,6 +148,11 @@ inline fn span_at_or_before(spans: [Span], address: Address, near: Int) -> Int {
 
 // Ends the addresses of the words from position `first` on, and numbers them from `start`.
 internal fn Addresses.restart(edit self, first: Size, start: Address) {
+  proved require start >= @start and start >= @base + first
+  claim @start == start and @base == start - first and @range == old @range
+  claim every at in 0..first { @of(at) == (old self).of(at) }
+
+  listed: ProofOnly<List<Address>> = proof_only(range_list(0, first).map(at => @of(at)))
   if @start - @base < first {
     @earlier.push(Span { start: @start, first: @start - @base })
   } else {
@@ -111,11 +165,15 @@ internal fn Addresses.restart(edit self, first: Size, start: Address) {
 
   @start = start
   @base = start - first
+  @listed = listed
 }
 
 // Numbers the words from position `first` on from a new range.
 internal fn Addresses.renew(edit self, range: Range, first: Size) {
   require range.start >= @range.end
+  proved require @start <= @range.end and @base + first <= @range.end
+  claim @start == range.start and @base == range.start - first and @range == range
+  claim every at in 0..first { @of(at) == (old self).of(at) }
 
   @earlier_ranges.push(replace(edit @range, range))
   @restart(first, range.start)

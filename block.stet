@@ -52,17 +52,33 @@ internal inline fn Field.offset(self, header: Int) -> Int? {
 // addresses left.
 internal type Block {
   internal words: List<Int> = [],
-  internal size: Size = 0,
-  internal addresses: Addresses,
+  internal readonly size: Size = 0,
+  internal readonly addresses: Addresses,
 
   // Once it's closed, the number of the task that it was given to (see levels.stet).
   internal owner: Int = 0,
 }
+  // It only gives out the addresses of its own range.
+  claim @addresses.range.start
+    <= @addresses.start
+    <= @addresses.base + @size
+    <= @addresses.range.end
+
+  // It never reuses an address. A word keeps the one that it had, or gets one that no word has had.
+  claim every method {
+    unused = old @addresses.base + old @size
+    @addresses.base + @size >= unused and every at in 0..@size {
+      @addresses.of(at) >= unused
+        or (at < old @size and @addresses.of(at) == (old @addresses).of(at))
+    }
+  }
 
 internal fn Block.new(range: Range) -> Block { Block { addresses: Addresses.new(range) } }
 
 // A block whose objects fill `words` up to `size`. It keeps the rest only if that's little.
 internal fn Block.of(take words: List<Int>, size: Size, range: Range) -> Block {
+  require size <= range.end - range.start
+
   var block = Block { words, size, addresses: Addresses.new(range) }
   if block.words.size > 2 * size { block.shrink() } else { block.words.truncate(size) }
   block
@@ -71,7 +87,17 @@ internal fn Block.of(take words: List<Int>, size: Size, range: Range) -> Block {
 internal fn Block.empty() -> Block { Block.new(Range { start: 0, end: 0 }) }
 
 // The position of an object in `words`, if it's in this block.
-internal inline fn Block.find(self, address: Address) -> Size? { @addresses.find(address, @size) }
+internal inline fn Block.find(self, address: Address) -> Size? {
+  claim if result is some(at) {
+    at < @size and @addresses.of(at) == address and address < @next_address()
+  }
+
+  claim every at in 0..@size {
+    if @addresses.of(at) == address { result == at }
+  }
+
+  @addresses.find(address, @size)
+}
 
 internal fn Block.next_address(self) -> Address { @addresses.base + @size }
 
@@ -87,6 +113,13 @@ internal fn Block.renew(edit self, range: Range) {
 // Ends the addresses of the words from `first` on. Those up to `size` stay, under new ones that
 // begin where the next object's would have.
 internal fn Block.readdress(edit self, first: Size, size: Size) {
+  require first <= @size and first <= size <= first + @room()
+  claim @size == size
+  claim every at in 0..first { @addresses.of(at) == (old self).addresses.of(at) }
+  claim every at in first..size {
+    @addresses.of(at) == (old self).next_address() + (at - first)
+  }
+
   @addresses.restart(first, @next_address())
   @size = size
   @drop_spare_without_addresses()
@@ -120,6 +153,9 @@ internal fn Block.prepare(edit self, words: Size) {
 
 // Adds an object whose words have been prepared, so its links are none and its numbers are 0.
 internal inline fn Block.allocate(edit self, header: Int) -> Address {
+  require object_size(header) <= @room()
+  claim result == (old self).next_address()
+
   address = @next_address()
   @words[@size] = header
   @size += object_size(header)
@@ -132,7 +168,7 @@ internal inline fn Block.append(edit self, words: [Int]) {
 
   @words.truncate(@size)
   @words.extend(words)
-  @size = @words.size
+  @size += words.size
 }
 
 // Copies the object at a position to the end of another block, and leaves its new address behind.

@@ -51,7 +51,7 @@ internal fn Page.copy_of(block: Block, first: Size, most: Size) -> Page {
 
 internal type Heap {
   // New objects go here, and so do those that a collection keeps.
-  internal open: Block,
+  internal readonly open: Block,
 
   // The blocks that joins have handed over, or that hold lifted objects.
   closed: Blocks = Blocks.new(),
@@ -77,11 +77,15 @@ internal type Heap {
   recent: Run = no_run,
   recent_block: Int = open_block,
 }
+  // Each spare word has an address, so an object that fits needs no check of the block's room.
+  claim @open.addresses.base + @open.words.size <= @open.addresses.range.end
 
-internal fn Heap.new(take open: Block) -> Heap { Heap { quick_from: open.addresses.start, open } }
+internal fn Heap.new(range: Range) -> Heap {
+  Heap { open: Block.new(range), quick_from: range.start }
+}
 
 // A heap that has no objects, and no room for any.
-internal fn Heap.empty() -> Heap { Heap.new(Block.empty()) }
+internal fn Heap.empty() -> Heap { Heap.new(Range { start: 0, end: 0 }) }
 
 // The number of words in the heap's objects, whether they're live or not.
 internal fn Heap.size(self) -> Size { @closed_words + @open.size }
@@ -91,11 +95,16 @@ internal inline fn Heap.leaf_size(self) -> Size {
   @levels.leaf.closed_words + (@open.size - @levels.leaf.start.words)
 }
 
-internal inline fn Heap.block(self, block: Int) -> edit Block {
+internal inline fn Heap.block(self, block: Int) -> read Block { @edit_block(block) }
+
+// Only this module may change a block, other than by storing its words.
+inline fn Heap.edit_block(self, block: Int) -> edit Block {
   if block == open_block { @open } else { @closed.list[block] }
 }
 
-internal inline fn Heap.word(self, spot: Spot) -> edit Int { @block(spot.block).words[spot.at] }
+internal inline fn Heap.word(self, spot: Spot) -> edit Int {
+  @edit_block(spot.block).words[spot.at]
+}
 
 internal inline fn Heap.find(self, address: Address) -> Spot? {
   if @open.find(address) is some(at) { return Spot { block: open_block, at } }
@@ -119,6 +128,12 @@ internal inline fn Heap.check_reach(self, address: Address) -> Bool fails Refusa
   _ = @level_of(@find(address) else return false)
   true
 }
+
+internal inline fn Heap.prepare_quickly(edit self, words: Size) -> Bool {
+  @open.prepare_quickly(words)
+}
+
+internal inline fn Heap.prepare(edit self, words: Size) { @open.prepare(words) }
 
 // Adds an object to the open block, whose words have to have been prepared.
 internal inline fn Heap.allocate(edit self, links: FieldCount, numbers: FieldCount) -> Address {
@@ -160,7 +175,7 @@ internal inline fn Heap.latest_field(self, address: Address, field: Field) -> ed
 internal inline fn Heap.recent_field(self, address: Address, field: Field) -> edit Int? {
   if not @recent.has(address) { return none }
   at = @recent.position(address)
-  edit words = @block(@recent_block).words
+  edit words = @edit_block(@recent_block).words
   if words[at] < 0 { return none }
   words[at + (try field.offset(words[at]))]
 }
@@ -195,7 +210,7 @@ internal inline fn Heap.locate(self, object: Address) -> Location fails Refusal 
 }
 
 internal inline fn Heap.field(self, object: Spot, field: Field) -> edit Int fails Refusal {
-  edit words = @block(object.block).words
+  edit words = @edit_block(object.block).words
   words[object.at + (field.offset(words[object.at]) else fail :no_such_field)]
 }
 
@@ -317,7 +332,7 @@ fn Heap.add_blocks(edit self, take blocks: Blocks, owner: Int) {
 
 fn Heap.apply(edit self, writes: Writes) {
   for _, page in writes.pages {
-    edit block = @block(@closed.position(page.block) else open_block)
+    edit block = @edit_block(@closed.position(page.block) else open_block)
     block.words[page.first..page.first + page.words.size].copy_from(page.words)
   }
 
@@ -453,7 +468,7 @@ internal inline fn Heap.evacuate(
     header = @word(spot)
     if header >= 0 {
       @newest = no_address
-      return @block(spot.block).move_object(spot.at, edit to)
+      return @edit_block(spot.block).move_object(spot.at, edit to)
     }
 
     address = -header

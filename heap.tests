@@ -2,7 +2,7 @@ import ./addresses { Range }
 import ./block { allocate_in }
 import ./regions { region_of }
 
-fn heap_at(start: Address, end: Address) -> Heap { Heap.new(Block.new(Range { start, end })) }
+fn heap_at(start: Address, end: Address) -> Heap { Heap.new(Range { start, end }) }
 
 test "objects are still found once their block is closed" {
   var child = heap_at(2 << 30, 3 << 30), heap = heap_at(1 << 30, 2 << 30)

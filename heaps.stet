@@ -7,7 +7,7 @@ part fork_join, threads
 import ./addresses { Address, Range, no_address }
 import ./ancestor { Ancestor, HeapId }
 import ./ancestry { Ancestry }
-import ./block { Block, Field, make_header, object_size }
+import ./block { Field, make_header, object_size }
 import ./heap { Heap, Location }
 import ./refusal
 import ./roots { Floor, Roots }
@@ -66,7 +66,7 @@ pub unique type Task {
 pub fn Task.new() -> Task uses Heaps { start_task(Heaps.new_range(main_lock, 0), 0, none) }
 
 fn start_task(range: Range, depth: Size, take parent: Frozen<Ancestor>?) -> Task {
-  heap = Heap.new(Block.new(range))
+  heap = Heap.new(range)
   Task { id: TaskId { heap: HeapId(range.start) }, depth, ancestry: Ancestry.new(parent), heap }
 }
 
@@ -136,7 +136,7 @@ pub fn Task.heap_words(self) -> Size fails Refusal {
 pub inline fn Task.allocate(edit self, links: FieldCount = 0, numbers: FieldCount = 0) -> Ref
     fails Refusal uses Heaps {
   header = make_header(links, numbers)
-  if not @heap.open.prepare_quickly(object_size(header)) { @prepare(object_size(header)) }
+  if not @heap.prepare_quickly(object_size(header)) { @prepare(object_size(header)) }
   Ref { address: @heap.allocate(links, numbers) }
 }
 
@@ -348,7 +348,7 @@ fn Task.prepare(edit self, words: Size) fails Refusal {
 
   @enter()
   @reserve_addresses(words)
-  @heap.open.prepare(words)
+  @heap.prepare(words)
 }
 
 inline fn Task.reserve_addresses(edit self, words: Size) {

@@ -5,7 +5,7 @@ with Heaps = new()
 // Leaves a new task only the last few addresses of its range, and returns the range's end.
 fn Task.limit_addresses(edit self, count: Size) -> Address {
   end = @heap.open.addresses.range.end
-  @heap = Heap.new(Block.new(Range { start: end - count, end }))
+  @heap = Heap.new(Range { start: end - count, end })
   end
 }
 

@@ -137,8 +137,9 @@ fn in_two_children(
 type Growth = by_fork | by_fork_and_use | by_fork_join | by_fork_join_and_lift
 
 fn grow(edit task: Task, levels: Int, growth: Growth) -> Ref fails heaps.Refusal {
-  // allow(may-not-terminate): each call has one level fewer.
   if levels == 0 { return push(edit task, none, 1) }
+
+  // allow(may-not-terminate): each call has one level fewer.
   match growth {
     :by_fork | :by_fork_and_use => {
       var children = List<Task>()
