@@ -76,6 +76,8 @@ internal inline fn Run.has(self, address: Address) -> Bool {
 
 internal inline fn Run.position(self, address: Address) -> Int { @first + (address - @start) }
 
+internal spec fn Run.exact_position(self, address: Int) -> Int { @first + (address - @start) }
+
 // The part of the run that's between two positions.
 internal inline fn Run.between(self, first: Size, end: Size) -> Run {
   skipped = max(first - @first, 0)

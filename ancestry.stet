@@ -1,7 +1,7 @@
 // One task's way to the objects in its ancestors' frozen heaps.
 import ./addresses { Address, Run, no_address, no_run }
 import ./ancestor { Ancestor, HeapId }
-import ./block { Field, link_count, number_count }
+import ./block { Block, Field, link_count, number_count }
 import ./heap { Heap, Spot }
 import ./heaps { Heaps }
 import ./marks { Mark, field_mark, group_of, move_mark }
@@ -34,8 +34,16 @@ type Recent {
   links: Fields = Fields {},
   numbers: Fields = Fields {},
 }
+  // An object has all of its links here or none of them, and the same goes for its numbers.
+  claim @links.count == 0
+    or (@links.first == @run.exact_position(@address) + 1 and @links.count == link_count(@header))
+  claim @numbers.count == 0
+    or (@numbers.first == @run.exact_position(@address) + 1 + link_count(@header)
+      and @numbers.count == number_count(@header))
 
 inline fn Recent.position(self, field: Field) -> Int? {
+  claim if result is some(at) { field.offset(@header) == at - @run.exact_position(@address) }
+
   (fields, index) = match field {
     :link(index) => (@links, index)
     :number(index) => (@numbers, index)
@@ -62,6 +70,32 @@ internal type Ancestry {
   // These are marks that are known to be set. Each ancestor below this depth has its `move_mark`.
   marked_below: Int = Int.max_value(),
   last_mark: (HeapId, Mark)? = none,
+}
+  // The recent object is in its run, which has its block's addresses, and its header is the real
+  // one.
+  claim if @recent.run.size == 0 {
+    @recent.links.count == 0 and @recent.numbers.count == 0
+  } else {
+    Recent { run, address, header, .. } = @recent
+    @recent_block() is some(block)
+      and block.addresses.agrees_with(run, block.size)
+      and run.start <= address < run.start + run.size
+      and block.words.get(run.exact_position(address)) == header
+      and header >= 0
+  }
+
+spec fn Ancestry.recent_block(self) -> Block? {
+  (try @home).ancestor.heap.block_if_any(@recent.block)
+}
+
+// What a field held when it was frozen, going by the header that's really at the object's address.
+// It's none if that isn't in the recent run, or if there's no such field.
+spec fn Ancestry.frozen_field(self, object: Address, field: Field) -> Int? {
+  block = try @recent_block()
+  at = @recent.run.exact_position(object)
+  header = try block.words.get(at)
+  if at >= block.size or block.addresses.of(at) != object or header < 0 { return none }
+  try block.words.get(at + (try field.offset(header)))
 }
 
 internal fn Ancestry.new(take parent: Frozen<Ancestor>?) -> Ancestry { Ancestry { parent } }
@@ -96,6 +130,8 @@ internal fn Ancestry.forget_recent(edit self) { @recent = Recent {} }
 // Reads a field from the frozen heap. It misses unless the object was the last to be visited, and
 // nothing has been marked since it was found to be unchanged.
 internal inline fn Ancestry.read_recent(self, object: Address, field: Field) -> Int? {
+  claim result is none or result == @frozen_field(object, field)
+
   if object != @recent.address { return none }
   at = try @recent.position(field)
   if Heaps.marks_version(marks_lock) != @recent.version { return none }
@@ -105,9 +141,11 @@ internal inline fn Ancestry.read_recent(self, object: Address, field: Field) -> 
 // This is for when `read_recent` has missed. It misses too unless the object is another in the
 // recent one's run, and that field is as it was frozen.
 internal inline fn Ancestry.read_near(edit self, object: Address, field: Field) -> Int? {
+  claim result is none or result == @frozen_field(object, field)
+
   if object == @recent.address or not @visit_near(object) { return none }
   @look_at_marks()
-  @recent_words()[try @recent.position(field)]
+  @recent_field(field)
 }
 
 internal fn Ancestry.read(edit self, object: Address, field: Field) -> Int fails Refusal {
@@ -115,7 +153,7 @@ internal fn Ancestry.read(edit self, object: Address, field: Field) -> Int fails
   if not is_marked {
     @visit(object)
     @look_at_marks()
-    if @recent.position(field) is some(at) { return @recent_words()[at] }
+    if @recent_field(field) is some(word) { return word }
   }
 
   @read_changed(field)
@@ -131,11 +169,19 @@ inline fn Ancestry.read_changed(self, field: Field) -> Int fails Refusal {
 internal fn Ancestry.numbers(edit self, object: Address) -> List<Int> fails Refusal {
   @visit(object)
   @look_at_marks()
-  Fields { first, count } = @recent.numbers
-  if count == 0 {
-    return Heaps.numbers(@object_lock(), @visited(), @recent.address)
+  @recent_numbers() else Heaps.numbers(@object_lock(), @visited(), @recent.address)
+}
+
+// Misses if they may have been changed.
+inline fn Ancestry.recent_numbers(self) -> List<Int>? {
+  claim if result is some(numbers) {
+    numbers.size == number_count(@recent.header) and every index, number in numbers {
+      number == @frozen_field(@recent.address, :number(index))
+    }
   }
 
+  Fields { first, count } = @recent.numbers
+  if count == 0 { return none }
   copy @recent_words()[first..first + count]
 }
 
@@ -228,6 +274,14 @@ internal fn Ancestry.depth_of(edit self, object: Address) -> Size fails Refusal 
 
 inline fn Ancestry.recent_words(self) -> [Int] { @visited().heap.block(@recent.block).words }
 
+// Reads a field of the recent object from the frozen heap, unless it may have been changed.
+inline fn Ancestry.recent_field(self, field: Field) -> Int? {
+  claim result is none or result == @frozen_field(@recent.address, field)
+
+  at = try @recent.position(field)
+  @recent_words()[at]
+}
+
 // Finds out which of the recent object's fields are still as they were frozen.
 inline fn Ancestry.look_at_marks(edit self) {
   Recent { address, header, .. } = @recent
@@ -278,6 +332,8 @@ inline fn Ancestry.visit_near(edit self, address: Address) -> Bool {
   @recent.address = address
   @recent.header = header
   @recent.version = -1
+  @recent.links.count = 0
+  @recent.numbers.count = 0
   true
 }
 
@@ -315,8 +371,8 @@ fn Ancestry.visit_far(edit self, object: Address) fails Refusal {
 fn Ancestry.change_home(edit self, address: Address) fails Refusal {
   region = region_of(address)
   position = @homes.position(region) else @add_home(address)
-  if @home is not none { swap(edit @home, edit @homes.value_at(@home_position)) }
   @forget_recent()
+  if @home is not none { swap(edit @home, edit @homes.value_at(@home_position)) }
   @home_region = region
   @home_position = position
   swap(edit @home, edit @homes.value_at(@home_position))
@@ -325,6 +381,7 @@ fn Ancestry.change_home(edit self, address: Address) fails Refusal {
 fn Ancestry.add_home(edit self, address: Address) -> Int fails Refusal {
   home = @find_home(address) else fail :out_of_reach
   if @homes.size >= max_homes {
+    @forget_recent()
     @homes.clear()
     @home = none
   }

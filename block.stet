@@ -32,19 +32,32 @@ internal type Field = link(Int) | number(Int)
 
 // Returns how many words a field is from its object's header, or none if there's no such field.
 internal inline fn Field.offset(self, header: Int) -> Int? {
+  claim if result is some(offset) { 0 < offset < object_size(header) }
+
+  @offset_among(link_count(header), number_count(header))
+}
+
+internal inline fn Field.offset_among(self, links: FieldCount, numbers: FieldCount) -> Int? {
   claim (result is not none) == match self {
-    :link(index) => 0 <= index < link_count(header)
-    :number(index) => 0 <= index < number_count(header)
+    :link(index) => 0 <= index < links
+    :number(index) => 0 <= index < numbers
   }
 
   // No index reaches a header or another object, and a number never overlaps a link.
-  claim if result is some(offset) { 0 < offset < object_size(header) }
-  claim if result is some(offset) { (self is :link(_)) == (offset <= link_count(header)) }
+  claim if result is some(offset) { 0 < offset <= links + numbers }
+  claim if result is some(offset) { (self is :link(_)) == (offset <= links) }
 
   match self {
-    :link(index) if 0 <= index < link_count(header) => 1 + index
-    :number(index) if 0 <= index < number_count(header) => 1 + link_count(header) + index
+    :link(index) if 0 <= index < links => 1 + index
+    :number(index) if 0 <= index < numbers => 1 + links + index
     else => none
+  }
+}
+
+// Two fields never share a word.
+internal proof fn fields_are_apart(a: Field, b: Field, links: FieldCount, numbers: FieldCount) {
+  claim if a != b and a.offset_among(links, numbers) is some(offset) {
+    b.offset_among(links, numbers) != offset
   }
 }
 
@@ -153,7 +166,7 @@ internal fn Block.prepare(edit self, words: Size) {
 
 // Adds an object whose words have been prepared, so its links are none and its numbers are 0.
 internal inline fn Block.allocate(edit self, header: Int) -> Address {
-  require object_size(header) <= @room()
+  proved require @addresses.base + @size + object_size(header) <= @addresses.range.end
   claim result == (old self).next_address()
 
   address = @next_address()

@@ -49,6 +49,26 @@ internal fn Page.copy_of(block: Block, first: Size, most: Size) -> Page {
   Page { block: block.addresses.range.start, first, words }
 }
 
+// The last object in the open block, as long as it's the leaf's and hasn't moved. Most stores fill
+// in a new object, and this saves them from finding it and reading its header.
+type Newest { address: Address = no_address, links: FieldCount = 0, numbers: FieldCount = 0 }
+
+// Ways to an object that need no search. They start afresh whenever addresses or levels change.
+type Shortcuts {
+  // The open block's objects from this address on are the leaf's.
+  quick_from: Address,
+  newest: Newest = Newest {},
+
+  // The last other run of one level's objects that was used, and its block.
+  recent: Run = no_run,
+  recent_block: Int = open_block,
+}
+
+inline fn Shortcuts.new(open: Block, leaf: Level, backlog: [Chore]) -> Shortcuts {
+  if not backlog.is_empty() { return Shortcuts { quick_from: Int.max_value() } }
+  Shortcuts { quick_from: max(open.addresses.start, open.addresses.base + leaf.start.words) }
+}
+
 internal type Heap {
   // New objects go here, and so do those that a collection keeps.
   internal readonly open: Block,
@@ -64,24 +84,25 @@ internal type Heap {
   // What joins have put off until the heap is next used. Its words are already counted.
   backlog: List<Chore> = [],
 
-  // The open block's objects from this address on are the leaf's, and can be used without a search.
-  quick_from: Address,
-
-  // The last object in the open block, as long as it's the leaf's and hasn't moved. Most stores
-  // fill in a new object, and these save them from finding it and reading its header.
-  newest: Address = no_address,
-  newest_links: FieldCount = 0,
-  newest_numbers: FieldCount = 0,
-
-  // The last other run of one level's objects that was used, and its block.
-  recent: Run = no_run,
-  recent_block: Int = open_block,
+  shortcuts: Shortcuts,
 }
   // Each spare word has an address, so an object that fits needs no check of the block's room.
   claim @open.addresses.base + @open.words.size <= @open.addresses.range.end
+  claim @levels.leaf.start.words <= @open.size
+
+  // The shortcuts lead only to the leaf's own words, and the newest object ends the open block.
+  claim @shortcuts.quick_from >= @open.addresses.start
+    and @shortcuts.quick_from >= @open.addresses.base + @levels.leaf.start.words
+  claim @shortcuts.newest == Newest {} or @shortcuts.newest.ends(@open, @levels.leaf)
+
+spec fn Newest.ends(self, open: Block, leaf: Level) -> Bool {
+  @address >= open.addresses.start
+    and @address >= open.addresses.base + leaf.start.words
+    and @address + 1 + @links + @numbers == open.addresses.base + open.size
+}
 
 internal fn Heap.new(range: Range) -> Heap {
-  Heap { open: Block.new(range), quick_from: range.start }
+  Heap { open: Block.new(range), shortcuts: Shortcuts { quick_from: range.start } }
 }
 
 // A heap that has no objects, and no room for any.
@@ -96,6 +117,10 @@ internal inline fn Heap.leaf_size(self) -> Size {
 }
 
 internal inline fn Heap.block(self, block: Int) -> read Block { @edit_block(block) }
+
+internal spec fn Heap.block_if_any(self, block: Int) -> Block? {
+  if block == open_block { @open } else { try @closed.list.get(block) }
+}
 
 // Only this module may change a block, other than by storing its words.
 inline fn Heap.edit_block(self, block: Int) -> edit Block {
@@ -137,17 +162,42 @@ internal inline fn Heap.prepare(edit self, words: Size) { @open.prepare(words) }
 
 // Adds an object to the open block, whose words have to have been prepared.
 internal inline fn Heap.allocate(edit self, links: FieldCount, numbers: FieldCount) -> Address {
+  require 1 + links + numbers <= @open.words.size - @open.size
+  claim @shortcuts.newest == Newest { address: result, links, numbers }
+  claim @open.addresses.of(old @open.size) == result
+    and @open.words == (old @open.words).with_item_at(old @open.size, make_header(links, numbers))
+
   address = @open.allocate(make_header(links, numbers))
-  (@newest, @newest_links, @newest_numbers) = (address, links, numbers)
+  @shortcuts.newest = Newest { address, links, numbers }
   address
 }
 
 // Stores a field of the newest object or of one of the latest, or returns false.
 internal inline fn Heap.set_quickly(edit self, address: Address, field: Field, value: Int) -> Bool {
-  if address == @newest and field is :number(index) and 0 <= index < @newest_numbers {
-    @open.words[@open.size - @newest_numbers + index] = value
-  } else if address == @newest and field is :link(index) and 0 <= index < @newest_links {
-    @open.words[@open.size - @newest_numbers - @newest_links + index] = value
+  // It writes one word, which is a field of the object at that address, and the object is the
+  // leaf's. The newest has the fields that it was made with, and another has those in its header.
+  claim if result {
+    at = address - @open.addresses.base
+    newest = @shortcuts.newest
+    offset = if address == newest.address {
+      field.offset_among(newest.links, newest.numbers)
+    } else {
+      field.offset((old @open.words).get(at) else 0)
+    }
+
+    at >= @levels.leaf.start.words
+      and @open.addresses.of(at) == address
+      and offset is some(words)
+      and at + words < old @open.words.size
+      and @open.words == (old @open.words).with_item_at(at + words, value)
+  } else {
+    @open.words == old @open.words
+  }
+
+  Newest { address: newest, links, numbers } = @shortcuts.newest
+  if address == newest {
+    offset = field.offset_among(links, numbers) else return false
+    @open.words[@open.size - 1 - links - numbers + offset] = value
   } else {
     edit word = @latest_field(address, field) else return false
     word = value
@@ -158,8 +208,12 @@ internal inline fn Heap.set_quickly(edit self, address: Address, field: Field, v
 
 // The position of an object that's among the latest, which are the quickest to find.
 internal inline fn Heap.latest(self, address: Address) -> Int? {
+  claim if result is some(at) {
+    at >= @levels.leaf.start.words and @open.addresses.of(at) == address
+  }
+
   at = address -% @open.addresses.base
-  if address >= @quick_from and 0 <= at < @open.words.size { at } else { none }
+  if address >= @shortcuts.quick_from and 0 <= at < @open.words.size { at } else { none }
 }
 
 // Finds the word that holds a field of one of the latest objects. It misses if the object has
@@ -173,22 +227,24 @@ internal inline fn Heap.latest_field(self, address: Address, field: Field) -> ed
 
 // Does the same for an object in the run that was used last.
 internal inline fn Heap.recent_field(self, address: Address, field: Field) -> edit Int? {
-  if not @recent.has(address) { return none }
-  at = @recent.position(address)
-  edit words = @edit_block(@recent_block).words
+  if not @shortcuts.recent.has(address) { return none }
+  at = @shortcuts.recent.position(address)
+  edit words = @edit_block(@shortcuts.recent_block).words
   if words[at] < 0 { return none }
   words[at + (try field.offset(words[at]))]
 }
 
 // Has `recent_field` find an object from now on, and those around it.
 internal inline fn Heap.remember(edit self, address: Address, object: Spot, level: Size) {
-  @recent = @run_around(address, object, level)
-  @recent_block = object.block
+  @shortcuts.recent = @run_around(address, object, level)
+  @shortcuts.recent_block = object.block
 }
 
 // The addresses around an object's that are consecutive and at its level. It's empty if the address
 // is another block's, which the object has moved from.
 internal fn Heap.run_around(self, address: Address, object: Spot, level: Size) -> Run {
+  claim @block(object.block).addresses.agrees_with(result, @block(object.block).size)
+
   block = @block(object.block)
   var near = Int.max_value()
   run = block.addresses.find_run(address, block.size, edit near) else return no_run
@@ -222,25 +278,18 @@ internal fn Heap.numbers(self, object: Spot) -> List<Int> {
 // Gives the open block a new range of addresses.
 internal fn Heap.renew(edit self, range: Range) {
   @open.renew(range)
-  @reset_shortcuts()
-}
-
-inline fn Heap.reset_shortcuts(edit self) {
-  @newest = no_address
-  @recent = no_run
-  @quick_from = if @backlog.is_empty() {
-    max(@open.addresses.start, @open.addresses.base + @levels.leaf.start.words)
-  } else {
-    Int.max_value()
-  }
+  @shortcuts = Shortcuts.new(@open, @levels.leaf, @backlog)
 }
 
 // These four run children on top of the leaf. Each child has a number that no other one had.
-internal inline fn Heap.fork(edit self) { @levels.fork(@open.size) }
+internal inline fn Heap.fork(edit self) {
+  @levels.fork(@open.size, @closed.list.size)
+  @shortcuts = Shortcuts.new(@open, @levels.leaf, @backlog)
+}
 
 internal inline fn Heap.start_child(edit self) -> Int {
   @levels.start_child(@open.size, @closed.list.size)
-  @reset_shortcuts()
+  @shortcuts = Shortcuts.new(@open, @levels.leaf, @backlog)
   @levels.leaf.start.task
 }
 
@@ -248,7 +297,7 @@ internal inline fn Heap.finish_child(edit self) { @levels.finish_child() }
 
 internal inline fn Heap.join(edit self) {
   @levels.join()
-  @reset_shortcuts()
+  @shortcuts = Shortcuts.new(@open, @levels.leaf, @backlog)
 }
 
 // Takes in what was written and lifted to this heap while it was frozen.
@@ -265,18 +314,18 @@ internal fn Heap.take_changes(
   }
 
   @backlog.push(:apply(Writes { pages, links }))
-  @reset_shortcuts()
+  @shortcuts = Shortcuts.new(@open, @levels.leaf, @backlog)
 }
 
 fn Heap.count_closed(edit self, level: Size, words: Size) {
   @closed_words += words
-  @levels.at(level).closed_words += words
+  @levels.closed_words(level) += words
 }
 
 // Gives another heap's blocks to the leaf, in a time that doesn't depend on how many there are.
 internal fn Heap.absorb(edit self, take other: Heap) {
   @count_closed(@levels.waiting.size, other.size())
-  @levels.next_task = max(@levels.next_task, other.levels.next_task)
+  @levels.number_after(other.levels)
   owner = @levels.leaf.start.task
   if other.open.size > 0 { @closed.add(take other.open, owner) }
   if other.backlog.is_empty() and other.closed.list.size <= max_blocks_listed_at_once {
@@ -285,14 +334,14 @@ internal fn Heap.absorb(edit self, take other: Heap) {
     @backlog.push(:add(Joined { blocks: take other.closed, owner, backlog: take other.backlog }))
   }
 
-  @reset_shortcuts()
+  @shortcuts = Shortcuts.new(@open, @levels.leaf, @backlog)
 }
 
 // Frees a joined child's roots, or if that could take a while, puts it off.
 internal fn Heap.discard(edit self, take roots: Roots) {
   if roots.slots.size <= max_roots_freed_at_once { return }
   @backlog.push(:free(roots))
-  @reset_shortcuts()
+  @shortcuts = Shortcuts.new(@open, @levels.leaf, @backlog)
 }
 
 // Call this before any object is looked for, other than through `latest`.
@@ -317,7 +366,7 @@ fn Heap.work_off_backlog(edit self) {
   }
 
   for each_writes in take writes { @apply(each_writes) }
-  @reset_shortcuts()
+  @shortcuts = Shortcuts.new(@open, @levels.leaf, @backlog)
 }
 
 fn Heap.add_blocks(edit self, take blocks: Blocks, owner: Int) {
@@ -370,7 +419,7 @@ internal fn Heap.collect(edit self, edit roots: [Address], new_range: fn(Size) -
   if collector.is_worth_keeping() { @collector = collector }
   @open.words = take kept.words
   @open.readdress(start.words, kept.end)
-  @reset_shortcuts()
+  @shortcuts = Shortcuts.new(@open, @levels.leaf, @backlog)
   if closed_words > 0 { @replace_closed(take kept.apart) }
 }
 
@@ -408,7 +457,7 @@ fn Heap.replace_closed(edit self, take kept: List<Block>) {
     if not start.is_before(:block(owner)) { @closed.add(block, owner) }
   }
 
-  @closed_words -= replace(edit @levels.leaf.closed_words, 0)
+  @closed_words -= replace(edit @levels.closed_words(@levels.waiting.size), 0)
   for block in take kept {
     @count_closed(@levels.waiting.size, block.size)
     @closed.add(block, start.task)
@@ -439,7 +488,7 @@ internal fn Heap.lift(
   })
 
   @count_closed(level, to.size - size_before)
-  @levels.waiting[level].lifts = to.addresses.range.start
+  @levels.lifts(level) = to.addresses.range.start
   @closed.list[position] = to
   lifted
 }
@@ -467,7 +516,7 @@ internal inline fn Heap.evacuate(
     if not since.is_before(@arrival(spot)) { return address }
     header = @word(spot)
     if header >= 0 {
-      @newest = no_address
+      @shortcuts.newest = Newest {}
       return @edit_block(spot.block).move_object(spot.at, edit to)
     }
 

@@ -173,11 +173,8 @@ pub inline fn Task.set_link(edit self, object: Ref, index: Int, target: Ref?) fa
   if target is not none
       and @heap.latest(address) is none
       and not @ancestry.is_near_target(address) {
-    @enter()
-    @ancestry.check_target(@heap, address)
-  }
-
-  if not @heap.set_quickly(object.address, :link(index), address) {
+    @check_and_set_link(object, index, address)
+  } else if not @heap.set_quickly(object.address, :link(index), address) {
     @set_any_link(object, index, address)
   }
 }
@@ -326,6 +323,14 @@ fn Task.set_any_number(edit self, object: Ref, index: Int, value: Int) fails Ref
       @heap.field(spot, :number(index)) = value
     }
     :above(address) => @ancestry.set_number(address, index, value)
+  }
+}
+
+fn Task.check_and_set_link(edit self, object: Ref, index: Int, target: Address) fails Refusal {
+  @enter()
+  @ancestry.check_target(@heap, target)
+  if not @heap.set_quickly(object.address, :link(index), target) {
+    @set_any_link(object, index, target)
   }
 }
 

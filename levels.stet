@@ -20,6 +20,10 @@ internal inline fn Point.is_before(self, arrival: Arrival) -> Bool {
   }
 }
 
+spec fn Point.is_at_most(self, other: Point) -> Bool {
+  @words <= other.words and @task <= other.task
+}
+
 // A task has all that arrived from its `start` on, or if it has forked, up to its `fork`.
 internal data Level {
   start: Point = Point {},
@@ -35,17 +39,36 @@ internal data Level {
 
 internal type Levels {
   // The tasks that are waiting for a child, from level 0 down.
-  internal waiting: List<Level> = [],
-  internal leaf: Level = Level {},
+  internal readonly waiting: List<Level> = [],
+  internal readonly leaf: Level = Level {},
 
   // Tasks are numbered in the order that they start.
-  internal next_task: Int = 1,
+  internal readonly next_task: Int = 1,
 }
+  // Each level comes wholly after those above it.
+  claim every number, level in @waiting {
+    level.start.is_at_most(level.fork)
+      and level.fork.is_at_most(@leaf.start)
+      and every above in 0..number { @waiting[above].fork.is_at_most(level.start) }
+  }
+
+  claim @leaf.start.task <= @next_task
 
 internal fn Levels.new() -> Levels { Levels {} }
 
-internal inline fn Levels.at(self, level: Size) -> edit Level {
+internal inline fn Levels.at(self, level: Size) -> read Level {
   if level == @waiting.size { @leaf } else { @waiting[level] }
+}
+
+internal inline fn Levels.closed_words(self, level: Size) -> edit Size {
+  if level == @waiting.size { @leaf.closed_words } else { @waiting[level].closed_words }
+}
+
+internal inline fn Levels.lifts(self, level: Size) -> edit Address { @waiting[level].lifts }
+
+// Makes sure that each later task's number is higher than any in another heap.
+internal fn Levels.number_after(edit self, other: Levels) {
+  @next_task = max(@next_task, other.next_task)
 }
 
 // The level that has an object, or none if it's a finished child's that hasn't been joined yet.
@@ -59,11 +82,17 @@ fn Levels.waiting_level_of(self, arrival: Arrival) -> Size? {
 }
 
 // Has the leaf wait for its children. `words` is the open block's size.
-internal inline fn Levels.fork(edit self, words: Size) {
-  @waiting.push(Level { ..@leaf, fork: Point { words, task: @next_task } })
+internal inline fn Levels.fork(edit self, words: Size, closed_blocks: Size) {
+  proved require words >= @leaf.start.words
+
+  fork = Point { words, task: @next_task }
+  @waiting.push(Level { ..@leaf, fork })
+  @leaf = Level { start: fork, first_block: closed_blocks }
 }
 
 internal inline fn Levels.start_child(edit self, words: Size, closed_blocks: Size) {
+  proved require words >= @leaf.start.words
+
   @leaf = Level { start: Point { words, task: @next_task }, first_block: closed_blocks }
   @next_task += 1
 }
