@@ -64,6 +64,14 @@ internal fn Addresses.new(range: Range) -> Addresses {
   Addresses { start: range.start, base: range.start, range }
 }
 
+internal spec fn Addresses.ranges(self) -> [Range] { @earlier_ranges + [@range] }
+
+internal inline fn Addresses.range_at(self, index: Size) -> Range {
+  claim if index < @ranges().size { result == @ranges()[index] }
+
+  @earlier_ranges.get(index) else @range
+}
+
 // `size` words from the position `first`, whose addresses are consecutive from `start`.
 internal data Run { start: Address, first: Size, size: Size }
 

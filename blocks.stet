@@ -17,21 +17,66 @@ internal inline fn Blocks.position(self, address: Address) -> Int? {
   if @list.is_empty() { none } else { @positions.get(region_of(address)) }
 }
 
+// Whether each block is found from each of its regions.
+internal spec fn Blocks.is_indexed(self) -> Bool {
+  every position, block in @list { is_found_at(@positions, block.addresses.ranges(), position) }
+}
+
+spec fn is_found_at(positions: Map<Int, Int>, ranges: [Range], position: Int) -> Bool {
+  every range in ranges {
+    every region in region_of(range.start)..region_of(range.end) {
+      positions.get(region) == position
+    }
+  }
+}
+
 internal fn Blocks.add(edit self, take block: Block, owner: Int) {
+  claim if (old self).is_indexed() { @is_indexed() }
+
   block.owner = owner
-  each_region(block, region => { @positions[region] = @list.size })
+  for index in 0..=block.addresses.earlier_ranges.size {
+    invariant identical(@list, old @list)
+    invariant every region, position in old @positions { @positions.get(region) == position }
+    invariant is_found_at(@positions, block.addresses.ranges()[..index], @list.size)
+
+    add_regions(edit @positions, block.addresses.range_at(index), @list.size)
+  }
+
   @list.push(block)
 }
 
 // Removes the blocks from a position on, and returns them.
 internal fn Blocks.split_off(edit self, first: Size) -> List<Block> {
+  require first <= @list.size
+  claim identical(@list, (old @list)[..first]) and identical(result, (old @list)[first..])
+  claim if (old self).is_indexed() { @is_indexed() }
+
   if first == 0 { return replace(edit self, Blocks.new()).list }
   removed = @list.split_off(first)
-  for block in removed {
-    each_region(block, region => { @positions.swap_remove(region) })
+  for at, block in removed {
+    invariant identical(@list, (old @list)[..first])
+    invariant if (old self).is_indexed() { keeps_before(@positions, old @positions, first) }
+
+    for index in 0..=block.addresses.earlier_ranges.size {
+      invariant identical(@list, (old @list)[..first])
+      invariant if (old self).is_indexed() { keeps_before(@positions, old @positions, first) }
+
+      range = block.addresses.range_at(index)
+      prove identical(block, (old @list)[first + at])
+      for region in region_of(range.start)..region_of(range.end) {
+        invariant identical(@list, (old @list)[..first])
+        invariant if (old self).is_indexed() { keeps_before(@positions, old @positions, first) }
+
+        @positions.swap_remove(region)
+      }
+    }
   }
 
   removed
+}
+
+spec fn keeps_before(positions: Map<Int, Int>, before: Map<Int, Int>, end: Int) -> Bool {
+  every region, position in before { position >= end or positions.get(region) == position }
 }
 
 // Returns the position of a block for `owner` that can take a lift of up to `most` words, since a
@@ -49,9 +94,14 @@ internal inline fn Blocks.prepare_for_lift(
   @list.size - 1
 }
 
-fn each_region(block: Block, visit: fn(Int)) {
-  for index in 0..=block.addresses.earlier_ranges.size {
-    range = block.addresses.earlier_ranges.get(index) else block.addresses.range
-    for region in region_of(range.start)..region_of(range.end) { visit(region) }
+inline fn add_regions(edit positions: Map<Int, Int>, range: Range, position: Size) {
+  claim every region, other in old positions { positions.get(region) == other }
+  claim is_found_at(positions, [range], position)
+
+  for region in region_of(range.start)..region_of(range.end) {
+    invariant every known, other in old positions { positions.get(known) == other }
+    invariant every done in region_of(range.start)..region { positions.get(done) == position }
+
+    if positions.put(region, position) is not none { panic("a region goes to one block") }
   }
 }

@@ -1,7 +1,8 @@
 // Collects the objects of some blocks in place. It marks the words of those that are reachable, and
 // slides them together. An object's new position is the number of marked words before it.
-import ./addresses { Address, Range, Run, no_address }
+import ./addresses { Address, Range, no_address }
 import ./block { Block, link_count, object_size }
+import ./finder { Finder, Window }
 import ./regions { region_of }
 
 // Scratch space for more words than this isn't kept for the next collection.
@@ -11,9 +12,6 @@ const max_kept_words = 1 << 20
 // words are numbered one after another, and a word's number is `offset` plus its position. If
 // nothing before a word is freed, its new address is `base` plus its position.
 type Part { words: List<Int>, first: Size, end: Size, offset: Int, base: Address }
-
-// A run of addresses in one of the parts.
-internal data Window { part: Int, run: Run }
 
 // The positions of some links that are still to be followed.
 type Links { part: Int, first: Size, end: Size }
@@ -35,6 +33,26 @@ internal type Collector {
   waiting: List<Links> = [],
 }
 
+internal spec fn Collector.is_idle(self) -> Bool {
+  @parts.is_empty() and @apart.is_empty() and @waiting.is_empty()
+}
+
+// Whether it has been given part 0, from the position `first`.
+internal spec fn Collector.has_begun(self, first: Int) -> Bool {
+  @apart.size < @parts.size
+    and @parts[0].first == first
+    and first <= @parts[0].end
+    and first <= @parts[0].words.size
+    and @waiting.is_empty()
+}
+
+internal spec fn Collector.first_words(self) -> [Int] { @parts.first()?.words else [] }
+
+// Whether `words` still has what `before` had in its first `count` positions.
+internal spec fn shares_start(words: [Int], before: [Int], count: Int) -> Bool {
+  count <= words.size and count <= before.size and every at in 0..count { words[at] == before[at] }
+}
+
 internal fn Collector.new() -> Collector { Collector {} }
 
 internal fn Collector.is_worth_keeping(self) -> Bool { @word_count <= max_kept_words }
@@ -48,6 +66,8 @@ internal inline fn Collector.begin(
   end: Size,
   start: Address,
 ) {
+  require first <= end <= words.size
+
   @word_count = end - first
   @merged = Range { start, end: start + @word_count }
   @parts.push(Part { words, first, end, offset: -first, base: start - first })
@@ -77,22 +97,23 @@ fn Collector.add(edit self, take words: List<Int>, size: Size, base: Address) ->
 // What a collection has kept: part 0's words and where its objects now end, and the other blocks.
 internal data Kept { words: List<Int>, end: Size, apart: List<Block> }
 
-// Keeps the objects that the roots reach. `find` gives a window that has an old address, or none
-// for one that isn't being collected. Links to those are left as they are. `usual` is a run of part
-// 0 to try first.
-internal inline fn Collector.collect(
-  edit self,
-  edit roots: [Address],
-  usual: Run,
-  find: fn(Address) -> Window?,
-) -> Kept {
+// Keeps the objects that the roots reach. A link to an address that the finder doesn't have is left
+// as it is.
+internal inline fn Collector.collect(edit self, edit roots: [Address], finder: Finder) -> Kept {
+  proved require @has_begun(finder.first) and not finder.parts.has(0)
+
+  // The words before part 0 are another task's, and it leaves them alone.
+  claim result.end >= finder.first
+    and shares_start(result.words, (old self).first_words(), finder.first)
+  claim @is_idle()
+
   if roots.is_empty() { return @finish(edit roots, 0) }
   @marks.clear()
   @marks.grow_by((@word_count >> 6) + 1, 0)
   var addresses = @spare_roots.take()
   for root in roots { addresses.push(root) }
   @parts.push(Part { words: addresses, first: 0, end: 0, offset: 0, base: 0 })
-  kept = mark(edit @parts, edit @marks, edit @waiting, usual, find)
+  kept = mark(edit @parts, edit @marks, edit @waiting, finder)
 
   @spare_roots = (@parts.pop() else panic("it has the roots")).words
   for at, edit root in roots { root = @spare_roots[at] }
@@ -106,12 +127,24 @@ inline fn mark(
   edit parts: [Part],
   edit marks: [u64],
   edit waiting: List<Links>,
-  usual: Run,
-  find: fn(Address) -> Window?,
+  finder: Finder,
 ) -> Size {
+  proved require parts.size > 1 and waiting.is_empty() and not finder.parts.has(0)
+  proved require finder.first <= parts[0].words.size
+  claim waiting.is_empty()
+  claim shares_start(parts[0].words, old parts[0].words, finder.first)
+  claim parts[0].first == old parts[0].first and parts[0].end == old parts[0].end
+
+  usual = finder.usual()
   var links = Links { part: parts.size - 1, first: 0, end: parts[parts.size - 1].words.size }
-  var recent = Window { part: 0, run: usual }, kept: Size = 0
+  var recent = Window { part: 0, run: usual }, near = Int.max_value(), kept: Size = 0
   loop {
+    invariant shares_start(parts[0].words, old parts[0].words, finder.first)
+    invariant parts[0].first == old parts[0].first and parts[0].end == old parts[0].end
+    invariant recent.part != 0 or recent.run.first >= finder.first
+    invariant links.part != 0 or links.first >= finder.first
+    invariant every later in waiting { later.part != 0 or later.first >= finder.first }
+
     if links.first == links.end { links = waiting.pop() else return kept }
     link = links.first
     address = parts[links.part].words[link]
@@ -122,7 +155,7 @@ inline fn mark(
     if usual.has(address) {
       at = usual.position(address)
     } else {
-      if not recent.run.has(address) { recent = find(address) else continue }
+      if not recent.run.has(address) { recent = finder.window(address, edit near) else continue }
       (part, at) = (recent.part, recent.run.position(address))
     }
 
@@ -164,6 +197,13 @@ inline fn bits_below(bit: Int) -> u64 { (u64(1) <<% (bit & 63)) -% 1 }
 
 // Slides each part's marked words together, and merges the parts that don't stay apart.
 fn Collector.finish(edit self, edit roots: [Address], kept: Size) -> Kept {
+  spec first = old @parts[0].first
+
+  proved require @apart.size < @parts.size and @parts[0].end >= first
+  proved require first <= @parts[0].words.size
+  claim result.end >= first and shares_start(result.words, old @parts[0].words, first)
+  claim @parts.is_empty() and @apart.is_empty() and @waiting == old @waiting
+
   if kept == 0 {
     for edit part in @parts { part.end = part.first }
   } else if kept < @word_count {
@@ -189,6 +229,9 @@ fn Collector.finish(edit self, edit roots: [Address], kept: Size) -> Kept {
 }
 
 fn Collector.slide(edit self, edit roots: [Address]) {
+  claim @parts.size == old @parts.size and @apart == old @apart and @waiting == old @waiting
+  claim every number, part in @parts { part.is_slid_from((old @parts)[number]) }
+
   var marked = 0
   @marked_before.clear()
   for bits in @marks {
@@ -225,10 +268,17 @@ type Ranks {
   apart: Map<Int, Apart> = Map(),
 }
 
+spec fn Part.is_slid_from(self, before: Part) -> Bool {
+  @end >= before.first
+    and @words.size == before.words.size
+    and every at in 0..min(before.first, @words.size) { @words[at] == before.words[at] }
+}
+
 inline fn Ranks.slide(self, edit part: Part) {
+  claim part.is_slid_from(old part)
+
   (first, offset) = (part.first, part.offset)
   new_end = first + (@rank(offset + part.end) - @rank(offset + first))
-  part.end = new_end
   edit words = part.words[..]
   var from = first, to = first
   while to < new_end {
@@ -244,6 +294,8 @@ inline fn Ranks.slide(self, edit part: Part) {
     from += object_size(header)
     to += object_size(header)
   }
+
+  part.end = to
 }
 
 // How many marked words come before a word.

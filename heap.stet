@@ -2,7 +2,8 @@
 import ./addresses { Address, Range, Run, no_address, no_run }
 import ./block { Block, Field, FieldCount, link_count, make_header, object_size }
 import ./blocks { Blocks }
-import ./collector { Collector, Window }
+import ./collector { Collector }
+import ./finder { Finder }
 import ./levels { Arrival, Level, Levels, Point }
 import ./lift { lift_from_heap }
 import ./refusal { Refusal }
@@ -89,6 +90,7 @@ internal type Heap {
   // Each spare word has an address, so an object that fits needs no check of the block's room.
   claim @open.addresses.base + @open.words.size <= @open.addresses.range.end
   claim @levels.leaf.start.words <= @open.size
+  claim if @collector is some(collector) { collector.is_idle() }
 
   // The shortcuts lead only to the leaf's own words, and the newest object ends the open block.
   claim @shortcuts.quick_from >= @open.addresses.start
@@ -288,6 +290,9 @@ internal inline fn Heap.fork(edit self) {
 }
 
 internal inline fn Heap.start_child(edit self) -> Int {
+  // None of the words that are there already is the child's.
+  claim @levels.leaf.start.words == @open.size and identical(@open, old @open)
+
   @levels.start_child(@open.size, @closed.list.size)
   @shortcuts = Shortcuts.new(@open, @levels.leaf, @backlog)
   @levels.leaf.start.task
@@ -391,31 +396,38 @@ fn Heap.apply(edit self, writes: Writes) {
   }
 }
 
+// Whether all that isn't the leaf's is as it was in `before`. That's what the waiting tasks have,
+// and what their finished children had.
+internal spec fn Heap.keeps_all_but_leaf(self, before: Heap) -> Bool {
+  start = before.levels.leaf.start
+  @levels.leaf.start == start
+    and @levels.waiting == before.levels.waiting
+    and @open.size >= start.words
+    and @open.words.first_items(start.words) == before.open.words.first_items(start.words)
+    and (every at in 0..start.words { @open.addresses.of(at) == before.open.addresses.of(at) })
+    and identical(others_blocks(@closed.list, start), others_blocks(before.closed.list, start))
+    and (@closed.is_indexed() or not before.closed.is_indexed())
+}
+
+spec fn others_blocks(blocks: [Block], leaf_start: Point) -> [Block] {
+  blocks.filter(block => block.owner < leaf_start.task)
+}
+
+internal spec fn Heap.is_caught_up(self) -> Bool { @backlog.is_empty() }
+
 // Keeps what the roots reach in the leaf's part of the heap, under new addresses, and frees the
 // rest of that part. Other links are left as they are, and not followed.
 internal fn Heap.collect(edit self, edit roots: [Address], new_range: fn(Size) -> Range)
     uses nothing {
   require @open.room() >= @leaf_size()
+  claim @keeps_all_but_leaf(old self)
 
   Level { start, first_block, closed_words, .. } = @levels.leaf
   var collector = @collector.take() else Box.of(Collector.new())
   collector.begin(@open.words.take(), start.words, @open.size, @open.next_address())
   parts = if closed_words > 0 { @add_closed_parts(edit collector, new_range) } else { [] }
-  usual = @open.addresses.latest_run(@open.size).between(start.words, @open.size)
-  var near = Int.max_value()
-  var kept = collector.collect(edit roots, usual, address => {
-    if @open.addresses.find_run(address, @open.size, edit near) is some(run) {
-      leafs = run.between(start.words, @open.size)
-      return if leafs.has(address) { Window { part: 0, run: leafs } } else { none }
-    }
-
-    if closed_words == 0 { return none }
-    position = @closed.position(address) else return none
-    part = (parts.get(position - first_block) else none) else return none
-    block = @closed.list[position]
-    Window { part, run: block.addresses.find_run(address, block.size, edit near) else return none }
-  })
-
+  finder = Finder { open: @open, first: start.words, closed: @closed, first_block, parts }
+  var kept = collector.collect(edit roots, finder)
   if collector.is_worth_keeping() { @collector = collector }
   @open.words = take kept.words
   @open.readdress(start.words, kept.end)
@@ -430,6 +442,18 @@ fn Heap.add_closed_parts(
   edit collector: Collector,
   new_range: fn(Size) -> Range,
 ) -> List<Int?> {
+  spec leaf = old @levels.leaf
+
+  proved require collector.has_begun(leaf.start.words)
+  claim collector.has_begun(leaf.start.words) and not result.has(0)
+  claim collector.first_words() == (old collector).first_words()
+  claim identical(self, Heap { ..old self, closed: @closed })
+  claim if old @closed.is_indexed() { @closed.is_indexed() }
+  claim identical(
+    others_blocks(@closed.list, leaf.start),
+    others_blocks(old @closed.list, leaf.start),
+  )
+
   Level { start, first_block, .. } = @levels.leaf
   var parts = List<Int?>.filled(@closed.list.size - first_block, none)
   for is_apart in [false, true] {
@@ -451,14 +475,32 @@ fn Heap.add_closed_parts(
 
 // Replaces all of the leaf's closed blocks.
 fn Heap.replace_closed(edit self, take kept: List<Block>) {
+  spec leaf = old @levels.leaf
+
+  claim if old @closed.is_indexed() { @closed.is_indexed() }
+  claim identical(@open, old @open) and identical(@collector, old @collector)
+  claim @levels.waiting == old @levels.waiting and @levels.leaf.start == leaf.start
+  claim identical(
+    others_blocks(@closed.list, leaf.start),
+    others_blocks(old @closed.list, leaf.start),
+  )
+
   Level { start, first_block, .. } = @levels.leaf
-  for block in take @closed.split_off(first_block) {
+  spec all = @closed.list
+  for at, block in take @closed.split_off(first_block) {
+    invariant identical(
+      others_blocks(@closed.list, start),
+      others_blocks(all[..first_block + at], start),
+    )
+
     owner = block.owner
     if not start.is_before(:block(owner)) { @closed.add(block, owner) }
   }
 
   @closed_words -= replace(edit @levels.closed_words(@levels.waiting.size), 0)
   for block in take kept {
+    invariant identical(others_blocks(@closed.list, start), others_blocks(all, start))
+
     @count_closed(@levels.waiting.size, block.size)
     @closed.add(block, start.task)
   }

@@ -227,6 +227,9 @@ pub fn Task.collect(edit self) fails Refusal uses Heaps {
   // All that it asks of the shared state is a range of addresses, so it can't reach a frozen heap.
   claim never uses Heaps except [Heaps.new_range]
 
+  // Nor does it touch the tasks that `fork_join` keeps in this heap.
+  claim @leaves_others_alone(old self)
+
   @collect_leaving(if @is_followed { 2 * default_min_words } else { min_spare_words })
 }
 
@@ -236,6 +239,7 @@ pub fn Task.collect(edit self) fails Refusal uses Heaps {
 pub inline fn Task.collect_if_due(edit self, min_words: Size = default_min_words) fails Refusal
     uses Heaps {
   claim never uses Heaps except [Heaps.new_range]
+  claim @leaves_others_alone(old self)
 
   // A task that collects this way is about to fill its heap again.
   if @heap_words() >= max(min_words, 2 * @kept_words) { @collect_leaving(2 * min_words) }
@@ -243,11 +247,21 @@ pub inline fn Task.collect_if_due(edit self, min_words: Size = default_min_words
 
 // Collects, and may keep the memory of `spare_words` for later objects.
 fn Task.collect_leaving(edit self, spare_words: Int) fails Refusal {
+  claim @leaves_others_alone(old self)
+
   @enter()
   @reserve_addresses(@heap.leaf_size())
   @heap.collect(edit @roots.leaf_slots(), words => Heaps.new_range(main_lock, words))
   @heap.shrink(spare_words)
   @kept_words = @heap.leaf_size()
+}
+
+// Whether the other tasks' objects and roots are as they were in `before`. Any call first does what
+// joins have put off, which changes objects, so for those this starts once that's done.
+spec fn Task.leaves_others_alone(self, before: Task) -> Bool {
+  identical(@ancestry, before.ancestry)
+    and @roots.waiting_slots() == before.roots.waiting_slots()
+    and (@heap.keeps_all_but_leaf(before.heap) or not before.heap.is_caught_up())
 }
 
 fn Task.check_is_leaf(self) fails Refusal {

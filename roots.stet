@@ -16,6 +16,8 @@ internal fn Roots.new() -> Roots { Roots {} }
 
 internal inline fn Roots.leaf_slots(self) -> edit [Address] { @slots[@floor.slots..] }
 
+internal spec fn Roots.waiting_slots(self) -> [Address] { @slots.first_items(@floor.slots) }
+
 // Returns the slot that now holds the address.
 internal inline fn Roots.add(edit self, address: Address) -> Int {
   if @vacant.size > @floor.vacant and @vacant.pop() is some(slot) {
@@ -34,6 +36,8 @@ internal fn Roots.remove(edit self, slot: Int) {
 
 // Sets the leaf's roots aside while its children run. Pass the result to `join`.
 internal inline fn Roots.fork(edit self) -> Floor {
+  claim @waiting_slots() == old @slots
+
   replace(edit @floor, Floor { slots: @slots.size, vacant: @vacant.size })
 }
 
