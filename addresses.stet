@@ -53,6 +53,18 @@ internal type Addresses {
 // The address of the word at a position.
 internal spec fn Addresses.of(self, at: Int) -> Int { @listed.get(at) else @base + at }
 
+// The position that has an address, in a block of `size` words.
+internal spec fn Addresses.position(self, address: Int, size: Int) -> Int? {
+  opaque
+
+  claim if result is some(at) { 0 <= at < size and @of(at) == address }
+  claim every at in 0..size {
+    if @of(at) == address { result == at }
+  }
+
+  range_list(0, size).find_where(at => @of(at) == address)
+}
+
 // Whether a run has its words' addresses, in a block of `size` words.
 internal spec fn Addresses.agrees_with(self, run: Run, size: Int) -> Bool {
   every at in run.first..run.first + run.size {
@@ -97,7 +109,6 @@ internal inline fn Addresses.latest_run(self, size: Size) -> Run {
   Run { start: @start, first: @start - @base, size: size - (@start - @base) }
 }
 
-// The position that has an address, in a block of `size` words.
 internal inline fn Addresses.find(self, address: Address, size: Size) -> Size? {
   proved require @start - @base <= size
   claim if result is some(at) { at < size and @of(at) == address }

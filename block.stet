@@ -101,16 +101,17 @@ internal fn Block.empty() -> Block { Block.new(Range { start: 0, end: 0 }) }
 
 // The position of an object in `words`, if it's in this block.
 internal inline fn Block.find(self, address: Address) -> Size? {
-  claim if result is some(at) {
-    at < @size and @addresses.of(at) == address and address < @next_address()
-  }
+  claim result == @position(address)
 
-  claim every at in 0..@size {
-    if @addresses.of(at) == address { result == at }
+  // So an address that hasn't been given out yet finds nothing, and nor does one that has ended.
+  claim if result is some(at) {
+    @addresses.of(at) == address and address < @addresses.base + @size
   }
 
   @addresses.find(address, @size)
 }
+
+internal spec fn Block.position(self, address: Int) -> Int? { @addresses.position(address, @size) }
 
 internal fn Block.next_address(self) -> Address { @addresses.base + @size }
 

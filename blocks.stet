@@ -12,6 +12,10 @@ internal type Blocks {
 
 internal fn Blocks.new() -> Blocks { Blocks {} }
 
+internal spec fn Blocks.listed_for(self, address: Int) -> Int? {
+  if @list.is_empty() { none } else { try @positions.get(address >> 26) }
+}
+
 // The position of the one block that could have an address.
 internal inline fn Blocks.position(self, address: Address) -> Int? {
   if @list.is_empty() { none } else { @positions.get(region_of(address)) }

@@ -133,7 +133,38 @@ internal inline fn Heap.word(self, spot: Spot) -> edit Int {
   @edit_block(spot.block).words[spot.at]
 }
 
+// The block that has an address, and its position there.
+internal spec fn Heap.place_of(self, address: Int) -> (Int, Int)? {
+  if @open.position(address) is some(at) { return (open_block, at) }
+  block = try @closed.listed_for(address)
+  (block, try (try @closed.list.get(block)).position(address))
+}
+
+// Whether an address is in the heap, and came there from a point on.
+internal spec fn Heap.has_since(self, since: Point, address: Int) -> Bool {
+  (block, at) = @place_of(address) else return false
+  if @closed.list.get(block) is some(closed) {
+    since.task <= closed.owner
+  } else {
+    since.words <= at
+  }
+}
+
+// Whether an address is of a task that `fork_join` has run, and that hasn't been joined yet.
+internal spec fn Heap.is_finished_childs(self, address: Int) -> Bool {
+  any level, waiting in @levels.waiting {
+    next = @levels.waiting.get(level + 1) else @levels.leaf
+    @has_since(waiting.fork, address) and not @has_since(next.start, address)
+  }
+}
+
 internal inline fn Heap.find(self, address: Address) -> Spot? {
+  claim if result is some(spot) {
+    @place_of(address) == (spot.block, spot.at)
+  } else {
+    @place_of(address) is none
+  }
+
   if @open.find(address) is some(at) { return Spot { block: open_block, at } }
   block = try @closed.position(address)
   Spot { block, at: try @closed.list[block].find(address) }
@@ -152,6 +183,9 @@ internal inline fn Heap.level_of(self, spot: Spot) -> Size fails Refusal {
 
 // Does the same for an address, and says whether this heap has it.
 internal inline fn Heap.check_reach(self, address: Address) -> Bool fails Refusal {
+  claim fails == @is_finished_childs(address)
+  claim if succeeds { result == (@place_of(address) is not none) }
+
   _ = @level_of(@find(address) else return false)
   true
 }
@@ -257,6 +291,13 @@ internal fn Heap.run_around(self, address: Address, object: Spot, level: Size) -
 
 // Follows an object's forwarding addresses, until one is where it lives or is outside this heap.
 internal inline fn Heap.locate(self, object: Address) -> Location fails Refusal {
+  // An object that's here hasn't moved, and is at the level that's given, so it's no sibling's.
+  claim if succeeds and result is :here(spot, level) {
+    @word(spot) >= 0 and @levels.has(level, @arrival(spot))
+  }
+
+  claim if succeeds and result is :above(address) { @place_of(address) is none }
+
   var address = object
   loop {
     spot = @find(address) else return :above(address)

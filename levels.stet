@@ -48,11 +48,12 @@ internal type Levels {
   // Each level comes wholly after those above it.
   claim every number, level in @waiting {
     level.start.is_at_most(level.fork)
+      and level.start.task < level.fork.task
       and level.fork.is_at_most(@leaf.start)
       and every above in 0..number { @waiting[above].fork.is_at_most(level.start) }
   }
 
-  claim @leaf.start.task <= @next_task
+  claim @leaf.start.task < @next_task
 
 internal fn Levels.new() -> Levels { Levels {} }
 
@@ -71,8 +72,22 @@ internal fn Levels.number_after(edit self, other: Levels) {
   @next_task = max(@next_task, other.next_task)
 }
 
+// Whether an object is a level's. One that's no level's is a finished child's.
+internal spec fn Levels.has(self, level: Int, arrival: Arrival) -> Bool {
+  if @waiting.get(level) is some(waiting) {
+    waiting.start.is_before(arrival) and not waiting.fork.is_before(arrival)
+  } else {
+    level == @waiting.size and @leaf.start.is_before(arrival)
+  }
+}
+
 // The level that has an object, or none if it's a finished child's that hasn't been joined yet.
 internal inline fn Levels.level_of(self, arrival: Arrival) -> Size? {
+  claim if result is some(level) { @has(level, arrival) }
+  claim every level in 0..=@waiting.size {
+    if @has(level, arrival) { result == level }
+  }
+
   if @leaf.start.is_before(arrival) { @waiting.size } else { @waiting_level_of(arrival) }
 }
 
@@ -88,6 +103,7 @@ internal inline fn Levels.fork(edit self, words: Size, closed_blocks: Size) {
   fork = Point { words, task: @next_task }
   @waiting.push(Level { ..@leaf, fork })
   @leaf = Level { start: fork, first_block: closed_blocks }
+  @next_task += 1
 }
 
 internal inline fn Levels.start_child(edit self, words: Size, closed_blocks: Size) {
