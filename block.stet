@@ -176,9 +176,27 @@ internal inline fn Block.allocate(edit self, header: Int) -> Address {
   address
 }
 
+// Whether this is `before` with words added after its last object.
+internal spec fn Block.extends(self, before: Block) -> Bool {
+  identical(@addresses, before.addresses)
+    and @owner == before.owner
+    and @size >= before.size
+    and if @size == before.size {
+      @words == before.words
+    } else {
+      @words.size == @size and shares_start(@words, before.words, before.size)
+    }
+}
+
+// Whether `words` still has what `before` had in its first `count` positions.
+internal spec fn shares_start(words: [Int], before: [Int], count: Int) -> Bool {
+  count <= words.size and count <= before.size and every at in 0..count { words[at] == before[at] }
+}
+
 // Adds words after the last object.
 internal inline fn Block.append(edit self, words: [Int]) {
-  require words.size <= @room()
+  require words.size <= @room() and @size <= @words.size
+  claim @size == old @size + words.size and @words == (old @words)[..old @size] + words
 
   @words.truncate(@size)
   @words.extend(words)
@@ -187,6 +205,16 @@ internal inline fn Block.append(edit self, words: [Int]) {
 
 // Copies the object at a position to the end of another block, and leaves its new address behind.
 internal fn Block.move_object(edit self, at: Size, edit to: Block) -> Address {
+  spec header = (old @words).get(at) else 0
+
+  claim to.extends(old to) and result == to.addresses.of(old to.size)
+  claim to.size == old to.size + object_size(header)
+  claim every field in 0..object_size(header) {
+    to.words.get(old to.size + field) == (old @words).get(at + field)
+  }
+
+  claim at < old @words.size and @words == (old @words).with_item_at(at, -result)
+
   moved = to.next_address()
   to.append(@words[at..at + object_size(@words[at])])
   @words[at] = -moved

@@ -12,8 +12,10 @@ internal type Blocks {
 
 internal fn Blocks.new() -> Blocks { Blocks {} }
 
-internal spec fn Blocks.listed_for(self, address: Int) -> Int? {
-  if @list.is_empty() { none } else { try @positions.get(address >> 26) }
+// The block that has an address, and its position there.
+internal spec fn Blocks.place_of(self, address: Int) -> (Int, Int)? {
+  block = try @positions.get(address >> 26)
+  (block, try (try @list.get(block)).position(address))
 }
 
 // The position of the one block that could have an address.
@@ -93,7 +95,12 @@ internal inline fn Blocks.prepare_for_lift(
   most: Size,
   new_range: fn(Size) -> Range,
 ) -> Int {
-  if usual is some(position) and @list[position].room() >= most { return position }
+  claim 0 <= result < @list.size and @list[result].owner == owner
+
+  if usual is some(position) and @list[position].owner == owner and @list[position].room() >= most {
+    return position
+  }
+
   @add(Block.new(new_range(2 * most)), owner)
   @list.size - 1
 }

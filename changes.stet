@@ -4,6 +4,7 @@ import ./block { Block, object_size }
 import ./blocks { Blocks }
 import ./heap { Heap, Links, Page, Pages, Spot }
 import ./levels { Arrival, Point }
+import ./lift { Source, leads_on, leads_to, leads_to_itself }
 
 // The first write to a page copies it.
 internal const page_words = 1024
@@ -46,12 +47,36 @@ internal inline fn Changes.arrival(self, heap: Heap, place: Place) -> Arrival {
   }
 }
 
+// A word of the frozen heap, as it has last been written.
+spec fn Changes.frozen_word(self, heap: Heap, block: Int, at: Int) -> Int? {
+  if @pages.get((block, at / page_words)) is some(page) {
+    return try page.words.get(at % page_words)
+  }
+
+  frozen = try heap.block_if_any(block)
+  if at < frozen.size { try frozen.words.get(at) } else { none }
+}
+
+spec fn Changes.word_in(self, heap: Heap, place: Place, later: Int) -> Int? {
+  Spot { block, at } = place.spot
+  if place.is_lifted {
+    try (try @lifted.list.get(block)).words.get(at + later)
+  } else {
+    @frozen_word(heap, block, at + later)
+  }
+}
+
 // The words from a place to the end of its page or block.
 inline fn Changes.words_from(self, heap: Heap, place: Place) -> [Int] {
+  claim every later, word in result { @word_in(heap, place, later) == word }
+
   Spot { block, at } = place.spot
   if place.is_lifted { return @lifted.list[block].words[at..] }
-  if @pages.get((block, at / page_words)) is some(page) { return page.words[at % page_words..] }
-  heap.block(block).words[at..].first_items(page_words - at % page_words)
+  if @pages.get((block, at / page_words)) is some(page) {
+    return page.words[at % page_words..].first_items(page_words - at % page_words)
+  }
+
+  heap.block(block).words[at..heap.block(block).size].first_items(page_words - at % page_words)
 }
 
 internal fn Changes.word(self, heap: Heap, place: Place) -> Int { @words_from(heap, place)[0] }
@@ -70,7 +95,28 @@ internal fn Changes.read_words(self, heap: Heap, first: Place, count: Size, add:
   }
 }
 
+// Adds them to a block.
+fn Changes.copy_words(self, heap: Heap, first: Place, count: Size, edit to: Block) {
+  require count > 0
+  claim to.extends(old to) and to.size == old to.size + count
+  claim every later in 0..count {
+    to.words.get(old to.size + later) == @word_in(heap, first, later)
+  }
+
+  @read_words(heap, first, count, words => to.append(words))
+}
+
 internal inline fn Changes.set_word(edit self, heap: Heap, place: Place, value: Int) {
+  claim if not place.is_lifted {
+    every block: Int {
+      every at in 0..Int.max_value() {
+        is_place = block == place.spot.block and at == place.spot.at
+        @frozen_word(heap, block, at)
+          == if is_place { some(value) } else { (old self).frozen_word(heap, block, at) }
+      }
+    }
+  }
+
   Spot { block, at } = place.spot
   if place.is_lifted {
     @lifted.list[block].words[at] = value
@@ -84,28 +130,51 @@ internal inline fn Changes.set_word(edit self, heap: Heap, place: Place, value: 
   }
 }
 
-// Moves an object out if it lives in this heap and arrived after `since`, and returns the address
-// to use from now on.
-internal fn Changes.evacuate(
-  edit self,
-  heap: Heap,
-  object: Address,
-  since: Point,
-  edit to: Block,
-) -> Address {
-  var address = object
-  loop {
-    place = @find(heap, address) else return address
-    if not since.is_before(@arrival(heap, place)) { return address }
-    header = @header(heap, place)
-    if header >= 0 {
-      moved = to.next_address()
-      @read_words(heap, place, object_size(header), words => to.append(words))
-      @set_word(heap, place, -moved)
-      @has_moves = true
-      return moved
+// A frozen heap as its descendants see it.
+internal data Changed { heap: read Heap, changes: Changes }
+
+pub Changed is Source {
+  spec fn has_since(self, since: Point, address: Int) -> Bool {
+    if @heap.place_of(address) is not none { return @heap.has_since(since, address) }
+    (block, _) = @changes.lifted.place_of(address) else return false
+    @changes.lifted.list.get(block) is some(lifted) and since.task <= lifted.owner
+  }
+
+  spec fn word_at(self, address: Int, later: Int) -> Int? {
+    if @heap.place_of(address) is some((block, at)) {
+      return @changes.frozen_word(@heap, block, at + later)
     }
 
-    address = -header
+    (block, at) = try @changes.lifted.place_of(address)
+    try (try @changes.lifted.list.get(block)).words.get(at + later)
+  }
+
+  fn evacuate(
+    edit self,
+    since: Point,
+    object: Address,
+    edit to: Block,
+    edit from: ProofOnly<Address>,
+  ) -> Address {
+    var address = object
+    proof leads_to_itself(self, since, object)
+    loop {
+      invariant leads_to(old self, since, object, address)
+
+      from = proof_only(address)
+      place = @changes.find(@heap, address) else return address
+      if not since.is_before(@changes.arrival(@heap, place)) { return address }
+      header = @changes.word(@heap, place)
+      if header >= 0 {
+        moved = to.next_address()
+        @changes.copy_words(@heap, place, object_size(header), edit to)
+        @changes.set_word(@heap, place, -moved)
+        @changes.has_moves = true
+        return moved
+      }
+
+      proof leads_on(self, since, object, address, -header)
+      address = -header
+    }
   }
 }

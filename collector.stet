@@ -1,7 +1,7 @@
 // Collects the objects of some blocks in place. It marks the words of those that are reachable, and
 // slides them together. An object's new position is the number of marked words before it.
 import ./addresses { Address, Range, no_address }
-import ./block { Block, link_count, object_size }
+import ./block { Block, link_count, object_size, shares_start }
 import ./finder { Finder, Window }
 import ./regions { region_of }
 
@@ -47,11 +47,6 @@ internal spec fn Collector.has_begun(self, first: Int) -> Bool {
 }
 
 internal spec fn Collector.first_words(self) -> [Int] { @parts.first()?.words else [] }
-
-// Whether `words` still has what `before` had in its first `count` positions.
-internal spec fn shares_start(words: [Int], before: [Int], count: Int) -> Bool {
-  count <= words.size and count <= before.size and every at in 0..count { words[at] == before[at] }
-}
 
 internal fn Collector.new() -> Collector { Collector {} }
 

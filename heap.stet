@@ -5,7 +5,7 @@ import ./blocks { Blocks }
 import ./collector { Collector }
 import ./finder { Finder }
 import ./levels { Arrival, Level, Levels, Point }
-import ./lift { lift_from_heap }
+import ./lift { Source, forwarding, leads_on, leads_to, leads_to_itself, lift_from }
 import ./refusal { Refusal }
 import ./roots { Roots }
 
@@ -136,18 +136,7 @@ internal inline fn Heap.word(self, spot: Spot) -> edit Int {
 // The block that has an address, and its position there.
 internal spec fn Heap.place_of(self, address: Int) -> (Int, Int)? {
   if @open.position(address) is some(at) { return (open_block, at) }
-  block = try @closed.listed_for(address)
-  (block, try (try @closed.list.get(block)).position(address))
-}
-
-// Whether an address is in the heap, and came there from a point on.
-internal spec fn Heap.has_since(self, since: Point, address: Int) -> Bool {
-  (block, at) = @place_of(address) else return false
-  if @closed.list.get(block) is some(closed) {
-    since.task <= closed.owner
-  } else {
-    since.words <= at
-  }
+  @closed.place_of(address)
 }
 
 // Whether an address is of a task that `fork_join` has run, and that hasn't been joined yet.
@@ -552,24 +541,60 @@ internal inline fn Heap.shrink(edit self, allowed: Int) {
   if @open.words.size - @open.size > 2 * @open.size + allowed { @open.shrink() }
 }
 
+// Stores a link in an object of a level that's waiting, once its target has been lifted that far.
+internal fn Heap.set_link(
+  edit self,
+  object: Spot,
+  level: Size,
+  index: Int,
+  target: Address,
+  new_range: fn(Size) -> Range,
+) fails Refusal {
+  require level < @levels.waiting.size
+
+  // A bad index is refused before anything is lifted.
+  claim if fails { identical(self, old self) }
+
+  // The link doesn't point below that level.
+  claim if succeeds and @finds_each_word() {
+    @block_if_any(object.block)?.words.get(object.at + 1 + index) is some(link)
+      and not @has_since((old @levels.waiting)[level].fork, link)
+  }
+
+  offset = Field.link(index).offset(@word(object)) else fail :no_such_field
+  lifted = @lift(level, target, new_range)
+  @word(Spot { ..object, at: object.at + offset }) = lifted
+}
+
+// Whether each address of a closed block is that block's alone, and leads to it.
+internal spec fn Heap.finds_each_word(self) -> Bool {
+  every position, block in @closed.list {
+    every at in 0..block.size { @place_of(block.addresses.of(at)) == (position, at) }
+  }
+}
+
 // Moves an object, and what it reaches, up to a level that's waiting, if they're below it. Returns
 // the object's address.
-internal fn Heap.lift(
-  edit self,
-  level: Size,
-  object: Address,
-  new_range: fn(Size) -> Range,
-) -> Address {
+fn Heap.lift(edit self, level: Size, object: Address, new_range: fn(Size) -> Range) -> Address {
+  spec waiting = (old @levels.waiting)[level]
+
+  require level < @levels.waiting.size
+  claim if @finds_each_word() { not @has_since(waiting.fork, result) }
+
+  // An object that's high enough stays where it is, and another rises to that level and no further.
+  claim if not (old self).has_since(waiting.fork, object) {
+    result == object and identical(self, old self)
+  } else if @finds_each_word() and forwarding(old self, waiting.fork, object) is none {
+    @place_of(result) is some((block, _)) and @closed.list.get(block)?.owner == waiting.start.task
+  }
+
   Level { start, fork, lifts, .. } = @levels.waiting[level]
   if not (@find(object) is some(spot) and fork.is_before(@arrival(spot))) { return object }
 
   position = @closed.prepare_for_lift(@closed.position(lifts), start.task, @size(), new_range)
   var to = replace(edit @closed.list[position], Block.empty()), unsettled = List<Int>()
   size_before = to.size
-  lifted = lift_from_heap(object, edit to, edit unsettled, false, (address, edit block) => {
-    @evacuate(address, fork, edit block)
-  })
-
+  lifted = lift_from(edit self, fork, object, edit to, edit unsettled, false)
   @count_closed(level, to.size - size_before)
   @levels.lifts(level) = to.addresses.range.start
   @closed.list[position] = to
@@ -580,29 +605,47 @@ internal fn Heap.lift(
 // address.
 internal fn Heap.give_up(edit self, object: Address, edit to: Block) -> Address {
   var unsettled = List<Int>()
-  lift_from_heap(object, edit to, edit unsettled, false, (address, edit block) => {
-    @evacuate(address, Point {}, edit block)
-  })
+  lift_from(edit self, Point {}, object, edit to, edit unsettled, false)
 }
 
-// Moves an object out if it lives here and arrived after `since`, and returns the address to use
-// from now on.
-internal inline fn Heap.evacuate(
-  edit self,
-  object: Address,
-  since: Point,
-  edit to: Block,
-) -> Address {
-  var address = object
-  loop {
-    spot = @find(address) else return address
-    if not since.is_before(@arrival(spot)) { return address }
-    header = @word(spot)
-    if header >= 0 {
-      @shortcuts.newest = Newest {}
-      return @edit_block(spot.block).move_object(spot.at, edit to)
+pub Heap is Source {
+  spec fn has_since(self, since: Point, address: Int) -> Bool {
+    (block, at) = @place_of(address) else return false
+    if @closed.list.get(block) is some(closed) {
+      since.task <= closed.owner
+    } else {
+      since.words <= at
     }
+  }
 
-    address = -header
+  spec fn word_at(self, address: Int, later: Int) -> Int? {
+    (block, at) = try @place_of(address)
+    try (try @block_if_any(block)).words.get(at + later)
+  }
+
+  inline fn evacuate(
+    edit self,
+    since: Point,
+    object: Address,
+    edit to: Block,
+    edit from: ProofOnly<Address>,
+  ) -> Address {
+    var address = object
+    proof leads_to_itself(self, since, object)
+    loop {
+      invariant leads_to(old self, since, object, address)
+
+      from = proof_only(address)
+      spot = @find(address) else return address
+      if not since.is_before(@arrival(spot)) { return address }
+      header = @word(spot)
+      if header >= 0 {
+        @shortcuts.newest = Newest {}
+        return @edit_block(spot.block).move_object(spot.at, edit to)
+      }
+
+      proof leads_on(self, since, object, address, -header)
+      address = -header
+    }
   }
 }

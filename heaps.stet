@@ -352,11 +352,8 @@ fn Task.set_any_link(edit self, object: Ref, index: Int, target: Address) fails 
   match @locate(object) {
     :here(spot, level) if level == @heap.levels.waiting.size =>
       @heap.field(spot, :link(index)) = target
-    :here(spot, level) => {
-      _ = @heap.field(spot, :link(index))  // A bad index is refused before anything is lifted.
-      lifted = @heap.lift(level, target, words => Heaps.new_range(main_lock, words))
-      @heap.field(spot, :link(index)) = lifted
-    }
+    :here(spot, level) =>
+      @heap.set_link(spot, level, index, target, words => Heaps.new_range(main_lock, words))
     :above(address) => @ancestry.set_link(edit @heap, address, index, target)
   }
 }

@@ -13,11 +13,11 @@ part tables
 import ./addresses { Address, Range }
 import ./ancestor { Ancestor, HeapId }
 import ./block { Block, Field, link_count, number_count }
-import ./changes { Changes, Place, page_words }
+import ./changes { Changed, Changes, Place, page_words }
 import ./heap { Heap, Spot }
 import ./heaps { Task, TaskId }
 import ./levels { Point }
-import ./lift { lift_from_heap }
+import ./lift { lift_from }
 import ./marks { Group, Mark, Marks, Unchanged, group_of_number }
 import ./refusal { Refusal }
 import ./regions { Regions, region_of }
@@ -228,16 +228,13 @@ fn Stripe.lift_through(
   position = @prepare_for_lift(destination, level, most)
   var to = replace(edit @edit_changes(destination).lifted.list[position], Block.empty())
   var unsettled = List<Int>()
-  var lifted = lift_from_heap(object, edit to, edit unsettled, true, (address, edit block) => {
-    leaf.evacuate(address, Point {}, edit block)
-  })
-
+  var lifted = lift_from(edit leaf, Point {}, object, edit to, edit unsettled, true)
   parent.each_below(depth, ancestor => {
     since = if ancestor.depth > depth { Point {} } else { ancestor.heap.levels.waiting[level].fork }
     edit changes = @edit_changes(ancestor)
-    lifted = lift_from_heap(lifted, edit to, edit unsettled, true, (address, edit block) => {
-      changes.evacuate(ancestor.heap, address, since, edit block)
-    })
+    var source = Changed { heap: ancestor.heap, changes: replace(edit changes, Changes.new()) }
+    lifted = lift_from(edit source, since, lifted, edit to, edit unsettled, true)
+    changes = take source.changes
   })
 
   @edit_changes(destination).lifted.list[position] = to
