@@ -1,6 +1,7 @@
 // Collects the objects of some blocks in place. It marks the words of those that are reachable, and
 // slides them together. An object's new position is the number of marked words before it.
 import ./addresses { Address, Range, no_address }
+import ./bits { count_items, has_counts, next_set, rank, set_bits, test_bit }
 import ./block { Block, link_count, object_size, shares_start }
 import ./finder { Finder, Window }
 import ./regions { region_of }
@@ -163,7 +164,7 @@ inline fn mark(
 
     number = parts[part].offset + at
     parts[links.part].words[link] = parts[part].base + at
-    if (marks[number >> 6] >> (number & 63)) & 1 == 1 { continue }
+    if test_bit(marks, number) { continue }
     set_bits(edit marks, number, object_size(header))
     kept += object_size(header)
     if link_count(header) > 0 {
@@ -172,23 +173,6 @@ inline fn mark(
     }
   }
 }
-
-inline fn set_bits(edit bits: [u64], first: Int, count: Int) {
-  if (first & 63) + count < 64 {
-    bits[first >> 6] |= ((u64(1) <<% (count & 63)) -% 1) <<% (first & 63)
-  } else {
-    set_bits_across_items(edit bits, first, first + count)
-  }
-}
-
-fn set_bits_across_items(edit bits: [u64], first: Int, end: Int) {
-  bits[first >> 6] |= ~bits_below(first)
-  bits[(first >> 6) + 1..end >> 6].fill(u64.max_value())
-  bits[end >> 6] |= bits_below(end)
-}
-
-// The bits of its item that come before a bit.
-inline fn bits_below(bit: Int) -> u64 { (u64(1) <<% (bit & 63)) -% 1 }
 
 // Slides each part's marked words together, and merges the parts that don't stay apart.
 fn Collector.finish(edit self, edit roots: [Address], kept: Size) -> Kept {
@@ -227,13 +211,7 @@ fn Collector.slide(edit self, edit roots: [Address]) {
   claim @parts.size == old @parts.size and @apart == old @apart and @waiting == old @waiting
   claim every number, part in @parts { part.is_slid_from((old @parts)[number]) }
 
-  var marked = 0
-  @marked_before.clear()
-  for bits in @marks {
-    @marked_before.push(marked)
-    if bits != 0 { marked += bits.count_ones() }
-  }
-
+  count_items(@marks, edit @marked_before)
   var ranks = Ranks { marks: @marks, marked_before: @marked_before, merged: @merged }
   for number, range in @apart {
     offset = @parts[@parts.size - @apart.size + number].offset
@@ -262,6 +240,7 @@ type Ranks {
   // This goes by the regions of their new addresses.
   apart: Map<Int, Apart> = Map(),
 }
+  claim has_counts(@marks, @marked_before)
 
 spec fn Part.is_slid_from(self, before: Part) -> Bool {
   @end >= before.first
@@ -277,7 +256,7 @@ inline fn Ranks.slide(self, edit part: Part) {
   edit words = part.words[..]
   var from = first, to = first
   while to < new_end {
-    from = @next_marked(offset + from) - offset
+    from = next_set(@marks, offset + from) - offset
     header = words[from]
     links_end = 1 + link_count(header)
     words[to] = header
@@ -294,23 +273,11 @@ inline fn Ranks.slide(self, edit part: Part) {
 }
 
 // How many marked words come before a word.
-inline fn Ranks.rank(self, number: Int) -> Int {
-  @marked_before[number >> 6] + (@marks[number >> 6] & bits_below(number)).count_ones()
-}
+inline fn Ranks.rank(self, number: Int) -> Int { rank(@marks, @marked_before, number) }
 
 inline fn Ranks.new_address(self, address: Address) -> Address {
   if @merged.has(address) { return @merged.start + @rank(address - @merged.start) }
   if @apart.is_empty() { return address }
   part = @apart.get(region_of(address)) else return address
   part.start + (@rank(part.offset + (address - part.start)) - part.rank)
-}
-
-inline fn Ranks.next_marked(self, number: Int) -> Int {
-  var item = number >> 6, bits = @marks[number >> 6] & ~bits_below(number)
-  while bits == 0 {
-    item += 1
-    bits = @marks[item]
-  }
-
-  (item << 6) + bits.trailing_zeros()
 }

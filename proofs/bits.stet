@@ -1,0 +1,50 @@
+// What masks and counts do to one item's bits.
+part of bits
+
+spec fn low_bits(count: Int) -> u64 {
+  require 0 <= count < 64
+
+  (u64(1) <<% count) -% 1
+}
+
+proof fn sets_run(item: u64, first: Int, count: Int, bit: Int) {
+  require 0 <= first, 0 < count, first + count < 64, 0 <= bit < 64
+  claim has_bit(item | (low_bits(count) <<% first), bit)
+    == (has_bit(item, bit) or first <= bit < first + count) by bits
+}
+
+proof fn masks(item: u64, count: Int, bit: Int) {
+  require 0 <= count < 64, 0 <= bit < 64
+  claim has_bit(item | low_bits(count), bit) == (has_bit(item, bit) or bit < count) by bits
+  claim has_bit(item | ~low_bits(count), bit) == (has_bit(item, bit) or bit >= count) by bits
+  claim has_bit(item & ~low_bits(count), bit) == (has_bit(item, bit) and bit >= count) by bits
+  claim has_bit(u64.max_value(), bit) and not has_bit(0, bit) by bits
+}
+
+proof fn lowest_bit(item: u64, bit: Int) {
+  require item != 0, 0 <= bit < 64
+  claim has_bit(item, item.trailing_zeros()) by bits
+  claim bit >= item.trailing_zeros() or not has_bit(item, bit) by bits
+}
+
+proof fn counts_bit(item: u64, bit: Int) {
+  require 0 <= bit < 64
+  claim (if bit == 63 { item } else { item & low_bits(bit + 1) }).count_ones()
+      == (item & low_bits(bit)).count_ones() + Int(has_bit(item, bit)) by {
+    cases bit
+  }
+}
+
+proof fn counts_item(bits: [u64], index: Int, count: Int) {
+  require 0 <= index < bits.size, 0 <= count <= 64
+  decreases count
+  claim count_before(bits, 64 * index + count)
+    == count_before(bits, 64 * index)
+      + (if count == 64 { bits[index] } else { bits[index] & low_bits(count) }).count_ones()
+
+  if count > 0 {
+    counts_item(bits, index, count - 1)
+    counts_bit(bits[index], count - 1)
+    unfold is_set(bits, 64 * index + count - 1)
+  }
+}
