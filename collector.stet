@@ -1,21 +1,14 @@
 // Collects the objects of some blocks in place. It marks the words of those that are reachable, and
 // slides them together. An object's new position is the number of marked words before it.
-import ./addresses { Address, Range, no_address }
-import ./bits { count_items, has_counts, next_set, rank, set_bits, test_bit }
+import ./addresses { Address, Range }
+import ./bits { count_items, has_counts, next_set, rank }
 import ./block { Block, link_count, object_size, shares_start }
-import ./finder { Finder, Window }
+import ./finder { Finder }
+import ./marking { Links, Part, mark }
 import ./regions { region_of }
 
 // Scratch space for more words than this isn't kept for the next collection.
 const max_kept_words = 1 << 20
-
-// The words of one block, of which those from `first` up to `end` are being collected. The parts'
-// words are numbered one after another, and a word's number is `offset` plus its position. If
-// nothing before a word is freed, its new address is `base` plus its position.
-type Part { words: List<Int>, first: Size, end: Size, offset: Int, base: Address }
-
-// The positions of some links that are still to be followed.
-type Links { part: Int, first: Size, end: Size }
 
 // This is only scratch space, which is kept so that a small collection allocates nothing.
 internal type Collector {
@@ -117,63 +110,6 @@ internal inline fn Collector.collect(edit self, edit roots: [Address], finder: F
   @finish(edit roots, kept)
 }
 
-// Marks what the last part's links reach, and returns how many words that is. It gives each link
-// the address that its target will have if nothing before that is freed.
-inline fn mark(
-  edit parts: [Part],
-  edit marks: [u64],
-  edit waiting: List<Links>,
-  finder: Finder,
-) -> Size {
-  proved require parts.size > 1 and waiting.is_empty() and not finder.parts.has(0)
-  proved require finder.first <= parts[0].words.size
-  claim waiting.is_empty()
-  claim shares_start(parts[0].words, old parts[0].words, finder.first)
-  claim parts[0].first == old parts[0].first and parts[0].end == old parts[0].end
-
-  usual = finder.usual()
-  var links = Links { part: parts.size - 1, first: 0, end: parts[parts.size - 1].words.size }
-  var recent = Window { part: 0, run: usual }, near = Int.max_value(), kept: Size = 0
-  loop {
-    invariant shares_start(parts[0].words, old parts[0].words, finder.first)
-    invariant parts[0].first == old parts[0].first and parts[0].end == old parts[0].end
-    invariant recent.part != 0 or recent.run.first >= finder.first
-    invariant links.part != 0 or links.first >= finder.first
-    invariant every later in waiting { later.part != 0 or later.first >= finder.first }
-
-    if links.first == links.end { links = waiting.pop() else return kept }
-    link = links.first
-    address = parts[links.part].words[link]
-    links.first += 1
-    if address == no_address { continue }
-
-    var part = 0, at = 0
-    if usual.has(address) {
-      at = usual.position(address)
-    } else {
-      if not recent.run.has(address) { recent = finder.window(address, edit near) else continue }
-      (part, at) = (recent.part, recent.run.position(address))
-    }
-
-    header = parts[part].words[at]
-    if header < 0 {
-      parts[links.part].words[link] = -header
-      links.first = link
-      continue
-    }
-
-    number = parts[part].offset + at
-    parts[links.part].words[link] = parts[part].base + at
-    if test_bit(marks, number) { continue }
-    set_bits(edit marks, number, object_size(header))
-    kept += object_size(header)
-    if link_count(header) > 0 {
-      if links.first < links.end { waiting.push(links) }
-      links = Links { part, first: at + 1, end: at + 1 + link_count(header) }
-    }
-  }
-}
-
 // Slides each part's marked words together, and merges the parts that don't stay apart.
 fn Collector.finish(edit self, edit roots: [Address], kept: Size) -> Kept {
   spec first = old @parts[0].first
@@ -209,7 +145,7 @@ fn Collector.finish(edit self, edit roots: [Address], kept: Size) -> Kept {
 
 fn Collector.slide(edit self, edit roots: [Address]) {
   claim @parts.size == old @parts.size and @apart == old @apart and @waiting == old @waiting
-  claim every number, part in @parts { part.is_slid_from((old @parts)[number]) }
+  claim every number, part in @parts { is_slid_from(part, (old @parts)[number]) }
 
   count_items(@marks, edit @marked_before)
   var ranks = Ranks { marks: @marks, marked_before: @marked_before, merged: @merged }
@@ -242,14 +178,14 @@ type Ranks {
 }
   claim has_counts(@marks, @marked_before)
 
-spec fn Part.is_slid_from(self, before: Part) -> Bool {
-  @end >= before.first
-    and @words.size == before.words.size
-    and every at in 0..min(before.first, @words.size) { @words[at] == before.words[at] }
+spec fn is_slid_from(part: Part, before: Part) -> Bool {
+  part.end >= before.first
+    and part.words.size == before.words.size
+    and every at in 0..min(before.first, part.words.size) { part.words[at] == before.words[at] }
 }
 
 inline fn Ranks.slide(self, edit part: Part) {
-  claim part.is_slid_from(old part)
+  claim is_slid_from(part, old part)
 
   (first, offset) = (part.first, part.offset)
   new_end = first + (@rank(offset + part.end) - @rank(offset + first))
