@@ -91,6 +91,10 @@ internal fn Block.new(range: Range) -> Block { Block { addresses: Addresses.new(
 // A block whose objects fill `words` up to `size`. It keeps the rest only if that's little.
 internal fn Block.of(take words: List<Int>, size: Size, range: Range) -> Block {
   require size <= range.end - range.start
+  claim result.size == size
+    and result.addresses.start == range.start
+    and result.addresses.base == range.start
+  claim result.words == words.first_items(size)
 
   var block = Block { words, size, addresses: Addresses.new(range) }
   if block.words.size > 2 * size { block.shrink() } else { block.words.truncate(size) }

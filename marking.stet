@@ -2,7 +2,7 @@
 part marking_rules, proofs/marking
 
 import ./addresses { Address, no_address }
-import ./bits { is_set, set_bits, test_bit }
+import ./bits { count_before, counts_between, counts_more, is_set, set_bits, test_bit }
 import ./block { link_count, object_size, shares_start }
 import ./finder { Finder, Window }
 
@@ -33,20 +33,21 @@ internal inline fn mark(
   // It marks exactly the words of the reachable objects, and changes only their links and the
   // roots.
   claim if graph.is_sound() { graph.is_marked(marks) and graph.is_relinked(parts) }
+  claim if graph.is_sound() { result == count_before(marks, graph.word_count()) }
 
   usual = finder.usual()
   var links = Links { part: parts.size - 1, first: 0, end: parts[parts.size - 1].words.size }
   var recent = Window { part: 0, run: usual }, near = Int.max_value(), kept: Size = 0
-  proof Search { graph, parts, marks, waiting, links }.starts()
+  proof Search { graph, parts, marks, waiting, links, kept }.starts()
   loop {
     invariant shares_start(parts[0].words, old parts[0].words, finder.first)
     invariant has_same_shape(parts, old parts) and finder.agrees_with(recent)
     invariant recent.part != 0 or recent.run.first >= finder.first
     invariant links.part != 0 or links.first >= finder.first
     invariant every later in waiting { later.part != 0 or later.first >= finder.first }
-    invariant Search { graph, parts, marks, waiting, links }.is_valid()
+    invariant Search { graph, parts, marks, waiting, links, kept }.is_valid()
 
-    spec search = Search { graph, parts, marks, waiting, links }
+    spec search = Search { graph, parts, marks, waiting, links, kept }
     if links.first == links.end {
       proof search.goes_back()
       links = waiting.pop() else return kept
@@ -94,6 +95,6 @@ internal inline fn mark(
       }
     }
 
-    proof search.arrives(Search { graph, parts, marks, waiting, links }, part, at)
+    proof search.arrives(Search { graph, parts, marks, waiting, links, kept }, part, at)
   }
 }

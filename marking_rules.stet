@@ -17,7 +17,7 @@ internal spec fn has_same_shape(parts: [Part], before: [Part]) -> Bool {
   }
 }
 
-spec fn Graph.word(self, part: Int, at: Int) -> Int { word_of(@parts, part, at) }
+internal spec fn Graph.word(self, part: Int, at: Int) -> Int { word_of(@parts, part, at) }
 
 // Where the links and the words of the object at a position end. One that has moved is one word.
 internal spec fn Graph.links_end(self, part: Int, at: Int) -> Int {
@@ -28,6 +28,11 @@ internal spec fn Graph.links_end(self, part: Int, at: Int) -> Int {
 internal spec fn Graph.end(self, part: Int, at: Int) -> Int {
   header = @parts.get(part)?.words.get(at) else 0
   at + if header < 0 { 1 } else { object_size(header) }
+}
+
+internal spec fn Graph.word_count(self) -> Int {
+  part = @parts.get(@parts.size - 2) else return 0
+  part.offset + part.end
 }
 
 spec fn Graph.is_root(self, part: Int, at: Int) -> Bool {
@@ -104,7 +109,7 @@ internal spec fn Graph.is_sound(self) -> Bool {
     })
 }
 
-spec fn Graph.is_inside(self, part: Int, at: Int) -> Bool {
+internal spec fn Graph.is_inside(self, part: Int, at: Int) -> Bool {
   0 <= part < @parts.size - 1
     and @parts[part].first <= at
     and @end(part, at) <= @parts[part].end <= @parts[part].words.size
@@ -112,11 +117,12 @@ spec fn Graph.is_inside(self, part: Int, at: Int) -> Bool {
       or @forwarding(@follow(-@word(part, at), Int.max_value() - 1)) is none)
 }
 
-spec fn Graph.is_numbered(self) -> Bool {
+internal spec fn Graph.is_numbered(self) -> Bool {
   @parts.size <= 1 << 56 and every number in 0..@parts.size - 1 {
     part = @parts[number]
     part.offset + part.first >= 0
-      and part.offset + part.end <= 1 << 56
+      and part.first <= part.end
+      and part.offset + part.end <= min(@word_count(), 1 << 56)
       and every earlier in 0..number {
         @parts[earlier].offset + @parts[earlier].end <= part.offset + part.first
       }

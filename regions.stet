@@ -3,7 +3,7 @@
 import ./addresses { Address, Range }
 
 // That's 512 MiB. A region is only a range of numbers, and takes no memory until it's filled.
-const region_words = 1 << 26
+internal const region_words = 1 << 26
 
 const region_count = (1 << 37) - 1
 

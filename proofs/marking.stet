@@ -2,7 +2,14 @@
 part of marking
 
 // The state of the loop.
-spec data Search { graph: Graph, parts: [Part], marks: [u64], waiting: [Links], links: Links }
+spec data Search {
+  graph: Graph,
+  parts: [Part],
+  marks: [u64],
+  waiting: [Links],
+  links: Links,
+  kept: Int,
+}
 
 spec fn Links.has(self, part: Int, at: Int) -> Bool { part == @part and @first <= at < @end }
 
@@ -25,7 +32,7 @@ spec fn Search.is_due(self, part: Int, at: Int) -> Bool {
   @graph.is_link(part, at) and (@graph.is_root(part, at) or @has_mark(part, at))
 }
 
-spec fn Graph.is_known(self, address: Int) -> Bool {
+internal spec fn Graph.is_known(self, address: Int) -> Bool {
   (part, at) = @place(address) else return true
   @is_reached(part, at)
 }
@@ -76,7 +83,11 @@ spec fn Search.has_right_queue(self) -> Bool {
 
 spec fn Search.is_valid(self) -> Bool {
   opaque
-  not @graph.is_sound() or (@has_right_queue() and @has_right_marks() and @has_right_words())
+  not @graph.is_sound()
+    or (@has_right_queue()
+      and @has_right_marks()
+      and @has_right_words()
+      and @kept == count_before(@marks, @graph.word_count()))
 }
 
 // The link that's being followed.
@@ -104,7 +115,7 @@ spec fn Search.stores(self, parts: [Part], address: Int) -> Bool {
   }
 }
 
-spec fn is_word(number: Int) -> Bool { Int.min_value() <= number <= Int.max_value() }
+internal spec fn is_word(number: Int) -> Bool { Int.min_value() <= number <= Int.max_value() }
 
 proof fn Graph.reached_in(self, part: Int, at: Int, steps: Steps) {
   require @reaches(part, at, steps.count)
@@ -114,7 +125,7 @@ proof fn Graph.reached_in(self, part: Int, at: Int, steps: Steps) {
 }
 
 // A reached object is where it should be, and nothing else that's reached overlaps it.
-proof fn Graph.is_whole(self, part: Int, at: Int) {
+internal proof fn Graph.is_whole(self, part: Int, at: Int) {
   require @is_sound(), @is_reached(part, at), is_word(part), is_word(at)
   claim @is_inside(part, at) and @is_numbered() and @finder.is_sound()
   claim every later in at..@end(part, at) {
@@ -198,7 +209,7 @@ proof fn Graph.ends(self, address: Int) {
 }
 
 proof fn Search.starts(self) {
-  require identical(@parts, @graph.parts), @parts.size > 1, @waiting.is_empty()
+  require identical(@parts, @graph.parts), @parts.size > 1, @waiting.is_empty(), @kept == 0
   require every item in @marks { item == 0 }
   require @links.part == @parts.size - 1,
     @links.first == 0,
@@ -216,6 +227,7 @@ proof fn Search.starts(self) {
     }
   }
 
+  counts_between(@marks, 0, max(@graph.word_count(), 0))
   unfold @is_valid()
 }
 
@@ -228,7 +240,9 @@ proof fn Search.goes_back(self) {
   claim if @waiting.last() is some(links) {
     Search { ..self, waiting: @waiting[..@waiting.size - 1], links }.is_valid()
   } else if @graph.is_sound() {
-    @graph.is_marked(@marks) and @graph.is_relinked(@parts)
+    @graph.is_marked(@marks)
+      and @graph.is_relinked(@parts)
+      and @kept == count_before(@marks, @graph.word_count())
   }
 
   unfold @is_valid()
@@ -376,7 +390,7 @@ proof fn Search.finishes(self) {
 
 // A link to nothing, or to an object that isn't being collected, stays as it is.
 proof fn Search.passes(self, next: Search) {
-  require @is_at_link(), @graph.place(@link()) is none
+  require @is_at_link(), @graph.place(@link()) is none, next.kept == @kept
   require identical(next.graph, @graph),
     identical(next.parts, @parts),
     next.marks == @marks,
@@ -436,6 +450,7 @@ proof fn Search.arrives(self, next: Search, part: Int, at: Int) {
   require @is_at_link(), is_word(part), is_word(at), header >= 0, identical(next.graph, @graph)
   require not @graph.finder.is_sound() or @graph.place(@link()) == (part, at)
   require @stores(next.parts, (@parts.get(part)?.base else 0) + at)
+  require next.kept == @kept + if is_set(@marks, number) { 0 } else { object_size(header) }
   require every bit: Int {
     is_set(next.marks, bit)
       == (is_set(@marks, bit)
@@ -479,6 +494,17 @@ proof fn Search.arrives(self, next: Search, part: Int, at: Int) {
     }
 
     prove next.has_right_marks()
+    prove every bit in number..number + (end - at) { is_set(@marks, bit) == not is_new } by {
+      prove @has_mark(part, at + (bit - number)) == not is_new
+    }
+
+    counts_more(
+      @marks,
+      next.marks,
+      number,
+      if is_new { number + (end - at) } else { number },
+      @graph.word_count(),
+    )
     prove @has_right_word(@links.part, @links.first)
     prove every link in at..end { not is_new or not @is_pending(part, link) } by {
       prove @has_right_word(part, link)
@@ -531,4 +557,106 @@ proof fn Search.arrives(self, next: Search, part: Int, at: Int) {
 
 spec fn Links.is_rest_of(self, links: Links) -> Bool {
   @part == links.part and @first == links.first + 1 and @end == links.end
+}
+
+// What a link leads to is live, or isn't being collected.
+internal spec fn Graph.leads_to_live(self, address: Int) -> Bool {
+  (part, at) = @place(@latest(address)) else return true
+  @is_live(part, at)
+}
+
+proof fn Graph.follows_known(self, address: Int, steps: Int) {
+  require @is_sound(), @is_known(address)
+  decreases max(steps, 0)
+  claim @is_known(@follow(address, steps))
+
+  if steps > 0 and @place(address) is some((part, at)) and @word(part, at) < 0 {
+    @forwards(address, part, at)
+    @follows_known(-@word(part, at), steps - 1)
+  }
+}
+
+proof fn Graph.known_leads_to_live(self, address: Int) {
+  require @is_sound(), @is_known(address)
+  claim @leads_to_live(address)
+
+  @follows_known(address, Int.max_value())
+  unfold @latest(address)
+  if @place(address) is some((part, at)) and @word(part, at) < 0 {
+    @is_whole(part, at)
+    unfold @follow(address, Int.max_value())
+  } else {
+    @ends(address)
+  }
+}
+
+internal proof fn Graph.link_leads_to_live(self, part: Int, at: Int) {
+  require @is_sound(), @is_link(part, at), is_word(part), is_word(at)
+  claim @leads_to_live(@word(part, at))
+
+  unfold @is_link(part, at)
+  if @is_root(part, at) {
+    if @place(@word(part, at)) is some((to_part, to)) {
+      @reached_in(to_part, to, Steps { count: 0 })
+    }
+  } else {
+    prove every start in 0..at {
+      if @is_live(part, start) and at < @links_end(part, start) { @is_known(@word(part, at)) }
+    } by {
+      @is_whole(part, start)
+      @reaches_on(part, start, @word(part, at))
+    }
+  }
+
+  @known_leads_to_live(@word(part, at))
+}
+
+proof fn Graph.reaches_nothing(self, part: Int, at: Int, steps: Int) {
+  require @parts.last()?.words.size == 0
+  decreases max(steps, 0)
+  claim not @reaches(part, at, steps)
+
+  if steps > 0 {
+    prove every from_part, holder in @parts {
+      every from in 0..holder.words.size { not @reaches(from_part, from, steps - 1) }
+    } by {
+      @reaches_nothing(from_part, from, steps - 1)
+    }
+  }
+}
+
+proof fn Graph.has_nothing_at(self, part: Int, at: Int) {
+  require @parts.last()?.words.size == 0
+  claim not @is_reached(part, at)
+
+  unfold @is_reached(part, at)
+  prove every steps: Steps { not @reaches(part, at, steps.count) } by {
+    @reaches_nothing(part, at, steps.count)
+  }
+}
+
+// With no roots, there's nothing to mark.
+internal proof fn Graph.keeps_nothing(self) {
+  require @parts.last()?.words.size == 0
+  claim @is_marked([]) and count_before([], @word_count()) == 0
+  claim every part, holder in @parts {
+    every at in 0..holder.words.size { not @is_link(part, at) }
+  }
+
+  prove every part in 0..@parts.size {
+    every at in 0..1 << 57 { not @is_reached(part, at) }
+  } by {
+    @has_nothing_at(part, at)
+  }
+
+  prove every part in 0..@parts.size {
+    every at in 0..1 << 56 { not @is_link(part, at) and not @is_kept(part, at) }
+  } by {
+    unfold @is_link(part, at)
+    unfold @is_kept(part, at)
+  }
+
+  prove every number in 0..1 << 66 { not is_set([], number) } by { unfold is_set([], number) }
+
+  counts_between([], 0, max(@word_count(), 0))
 }
