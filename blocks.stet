@@ -18,6 +18,12 @@ internal spec fn Blocks.place_of(self, address: Int) -> (Int, Int)? {
   (block, try (try @list.get(block)).position(address))
 }
 
+internal spec fn Blocks.differs_only_at(self, other: Blocks, position: Int) -> Bool {
+  identical(@positions, other.positions)
+    and @list.size == other.list.size
+    and every at, block in @list { at == position or identical(block, other.list[at]) }
+}
+
 // The position of the one block that could have an address.
 internal inline fn Blocks.position(self, address: Address) -> Int? {
   if @list.is_empty() { none } else { @positions.get(region_of(address)) }

@@ -595,10 +595,31 @@ fn Heap.lift(edit self, level: Size, object: Address, new_range: fn(Size) -> Ran
   var to = replace(edit @closed.list[position], Block.empty()), unsettled = List<Int>()
   size_before = to.size
   lifted = lift_from(edit self, fork, object, edit to, edit unsettled, false)
+  spec without_block = self
   @count_closed(level, to.size - size_before)
   @levels.lifts(level) = to.addresses.range.start
   @closed.list[position] = to
+
+  // These steps keep the proof's search short. The address is high enough, or is in that block.
+  proof {
+    prove @closed.list[position].owner == start.task and start.task < fork.task
+    @puts_back(without_block, position, fork, lifted)
+  }
+
   lifted
+}
+
+proof fn Heap.puts_back(self, before: Heap, position: Int, since: Point, address: Int) {
+  spec block = @closed.list[position]
+
+  require 0 <= position < @closed.list.size, block.owner < since.task
+  require identical(@open, before.open) and @closed.differs_only_at(before.closed, position)
+  claim if not before.has_since(since, address) { not @has_since(since, address) }
+  claim if @finds_each_word() and block.addresses.start <= address < block.addresses.base + block.size {
+    @place_of(address) is some((found, _)) and found == position
+  }
+
+  prove address < block.addresses.start or block.addresses.of(address - block.addresses.base) == address
 }
 
 // Moves an object, and what it reaches in this heap, to a frozen ancestor's block. Returns its
