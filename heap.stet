@@ -614,12 +614,15 @@ proof fn Heap.puts_back(self, before: Heap, position: Int, since: Point, address
 
   require 0 <= position < @closed.list.size, block.owner < since.task
   require identical(@open, before.open) and @closed.differs_only_at(before.closed, position)
+
   claim if not before.has_since(since, address) { not @has_since(since, address) }
-  claim if @finds_each_word() and block.addresses.start <= address < block.addresses.base + block.size {
+  claim if @finds_each_word()
+      and block.addresses.start <= address < block.addresses.base + block.size {
     @place_of(address) is some((found, _)) and found == position
   }
 
-  prove address < block.addresses.start or block.addresses.of(address - block.addresses.base) == address
+  prove address < block.addresses.start
+    or block.addresses.of(address - block.addresses.base) == address
 }
 
 // Moves an object, and what it reaches in this heap, to a frozen ancestor's block. Returns its

@@ -4,6 +4,20 @@ import ./regions { region_of }
 
 fn heap_at(start: Address, end: Address) -> Heap { Heap.new(Range { start, end }) }
 
+// Checks what the proofs of a lift and a collection take for granted about a heap's blocks: that
+// each region is one block's alone, and leads to it. Each is also some task's that has started.
+pub fn check_blocks(heap: Heap) {
+  for position in open_block..heap.closed.list.size {
+    block = heap.block(position)
+    expect block.size <= block.words.size and block.owner < heap.levels.next_task
+    for range in block.addresses.earlier_ranges + [block.addresses.range] {
+      for address in [range.start, range.end - 1] {
+        expect (heap.closed.position(address) else open_block) == position
+      }
+    }
+  }
+}
+
 test "objects are still found once their block is closed" {
   var child = heap_at(2 << 30, 3 << 30), heap = heap_at(1 << 30, 2 << 30)
   first = allocate_in(edit child.open, 0, 1)

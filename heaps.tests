@@ -1,3 +1,4 @@
+import ./marks { group_of }
 import ./shared_heaps { lock_of_top_link }
 
 with Heaps = new()
@@ -41,6 +42,11 @@ fn Task.walk(edit self, start: Ref, path: [Int]) -> Ref {
 pub fn depth_pointed_to(edit leaf: Task, link: Ref) -> Size fails refusal.Refusal {
   spot = leaf.heap.find(link.address) else return leaf.ancestry.check_reach(link.address)
   leaf.depth - leaf.heap.levels.waiting.size + leaf.heap.level_of(spot)
+}
+
+pub fn check_blocks(edit leaf: Task) fails refusal.Refusal {
+  leaf.enter()
+  heap.check_blocks(leaf.heap)
 }
 
 test "a new object is empty, and keeps what's stored in it" {
@@ -296,7 +302,7 @@ test "a join lists none of the blocks that its children were handed, until the h
     0 => { _ = top.hold(objects[31]) }
     1 => top.set_link(top.allocate(links: 1), 0, objects[31])
     2 => {
-      _ = top.fork_join(1, (_, edit child) => { expect child.depth_of(objects[31]) == 0 })
+      _ = top.fork_join(1, (_, edit child) => { expect child.heap.closed.list.size >= 32 })
     }
     3 => {
       var children = top.fork(1)
@@ -328,10 +334,12 @@ test "a task reads more of an ancestor's blocks than it keeps the homes of" {
   var makers = top.fork(5000)
   objects = List.filled_by(5000, label => makers[label].labeled(label))
   top.join(edit makers)
-  var readers = top.fork(1)
+  var desks = top.fork(1)
+  book = desks[0].labeled(-1)
+  var readers = desks[0].fork(1)
   for label, object in objects {
-    expect readers[0].is_same(objects[0], object) == (label == 0)
-    expect readers[0].label(object) == label
+    expect not readers[0].is_same(book, object)
+    expect readers[0].label(object) == label and readers[0].label(book) == -1
   }
 }
 
@@ -627,6 +635,55 @@ test "a task that has just read an object sees what a sibling does to it next" {
   expect leaves[0].label(ledger) == 0
   _ = leaves[0].fork(1)
   expect leaves[0].label(ledger) fails :not_a_leaf
+}
+
+test "a task sees an object rise out of a higher heap than a sibling's last lift emptied" {
+  var top = Task.new()
+  ledger = top.labeled(0)
+  var desks = top.fork(1)
+  book = desks[0].labeled(1)
+  var teams = desks[0].fork(1)
+  hedge = teams[0].labeled(2)
+  var leaves = teams[0].fork(2)
+  leaves[0].set_link(book, 0, hedge)
+  leaves[0].set_link(ledger, 0, book)
+  leaves[0].set_number(leaves[0].walk(ledger, [0]), 0, 10)
+  expect leaves[1].label(book) == 10
+}
+
+test "writes to two ancestors both reach their joins, even if the objects share a mark" {
+  var top = Task.new()
+  ledger = top.labeled(0)
+  var desks = top.fork(1)
+  var book = desks[0].labeled(1)
+  while group_of(book.address) != group_of(ledger.address) {
+    _ = desks[0].allocate(numbers: 500)
+    book = desks[0].labeled(1)
+  }
+
+  var leaves = desks[0].fork(1)
+  leaves[0].set_number(ledger, 0, 10)
+  leaves[0].set_number(book, 0, 11)
+  desks[0].join(edit leaves)
+  top.join(edit desks)
+  expect top.label(ledger) == 10 and top.label(book) == 11
+  expect not Heaps.has_any_mark(marks_lock, top.id.heap)
+}
+
+test "a table's links and the words on either side of them are all kept, wherever its pages end" {
+  var top = Task.new()
+  _ = top.allocate(numbers: each(1017..1022))
+  before = top.labeled(0)
+  links = each(2043..2050)
+  table = top.allocate(links: links, numbers: 1)
+  var leaves = top.fork(1)
+  indexes = [0, 1, 1000, 1500, links - 2, links - 1]
+  for index in indexes { leaves[0].set_link(table, index, leaves[0].labeled(index)) }
+  leaves[0].set_number(before, 0, 1)
+  leaves[0].set_number(table, 0, 2)
+  top.join(edit leaves)
+  expect top.label(before) == 1 and top.label(table) == 2
+  expect indexes.map(index => top.label(top.walk(table, [index]))) == indexes
 }
 
 test "a task sees its children's writes, whatever it does first after the join" {

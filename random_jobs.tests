@@ -345,6 +345,8 @@ fn Job.check(edit self, leaf: Int) {
     first_refs[id] = ref
     waiting.append(@check_object(leaf, ref, id))
   }
+
+  heaps.check_blocks(edit @tasks[leaf])
 }
 
 // Compares one object with the model's, and returns those that it links to.
