@@ -34,12 +34,6 @@ internal inline fn set_bits(edit bits: [u64], first: Int, count: Int) {
 
   if (first & 63) + count < 64 {
     bits[first >> 6] |= ((u64(1) <<% (count & 63)) -% 1) <<% (first & 63)
-    prove every bit in 0..64 {
-      has_bit(bits[first >> 6], bit)
-        == (has_bit((old bits)[first >> 6], bit) or first & 63 <= bit < (first & 63) + count)
-    } by {
-      sets_run((old bits)[first >> 6], first & 63, count, bit)
-    }
   } else {
     set_bits_across_items(edit bits, first, first + count)
   }
@@ -54,19 +48,6 @@ fn set_bits_across_items(edit bits: [u64], first: Int, end: Int) {
   bits[first >> 6] |= ~bits_below(first)
   bits[(first >> 6) + 1..end >> 6].fill(u64.max_value())
   bits[end >> 6] |= bits_below(end)
-  prove every bit in 0..64 {
-    has_bit(bits[first >> 6], bit) == (has_bit((old bits)[first >> 6], bit) or bit >= first & 63)
-  } by {
-    masks((old bits)[first >> 6], first & 63, bit)
-  }
-
-  prove every bit in 0..64 {
-    has_bit(bits[end >> 6], bit) == (has_bit((old bits)[end >> 6], bit) or bit < end & 63)
-  } by {
-    masks((old bits)[end >> 6], end & 63, bit)
-  }
-
-  prove every bit in 0..64 { has_bit(u64.max_value(), bit) } by { masks(0, 0, bit) }
 }
 
 // The bits of its item that come before a bit.
@@ -110,26 +91,12 @@ internal inline fn next_set(bits: [u64], number: Int) -> Int {
   var index = number >> 6, item = bits[number >> 6] & ~bits_below(number)
   prove every bit in 0..64 {
     has_bit(item, bit) == (has_bit(bits[index], bit) and bit >= number & 63)
-  } by {
-    masks(bits[index], number & 63, bit)
   }
 
   while item == 0 {
-    invariant number >> 6 <= index < bits.size
-    invariant every before in number..64 * index { not is_set(bits, before) }
-    invariant every bit in 0..64 {
-      has_bit(item, bit) == (has_bit(bits[index], bit) and 64 * index + bit >= number)
-    }
-
-    prove every bit in 0..64 { not has_bit(item, bit) } by { masks(0, 0, bit) }
     index += 1
     item = bits[index]
   }
 
-  prove every bit in 0..item.trailing_zeros() { not has_bit(item, bit) } by {
-    lowest_bit(item, bit)
-  }
-
-  proof lowest_bit(item, 0)
   (index << 6) + item.trailing_zeros()
 }

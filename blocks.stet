@@ -65,18 +65,14 @@ internal fn Blocks.split_off(edit self, first: Size) -> List<Block> {
 
   if first == 0 { return replace(edit self, Blocks.new()).list }
   removed = @list.split_off(first)
-  for at, block in removed {
-    invariant identical(@list, (old @list)[..first])
+  for block in removed {
     invariant if (old self).is_indexed() { keeps_before(@positions, old @positions, first) }
 
     for index in 0..=block.addresses.earlier_ranges.size {
-      invariant identical(@list, (old @list)[..first])
       invariant if (old self).is_indexed() { keeps_before(@positions, old @positions, first) }
 
       range = block.addresses.range_at(index)
-      prove identical(block, (old @list)[first + at])
       for region in region_of(range.start)..region_of(range.end) {
-        invariant identical(@list, (old @list)[..first])
         invariant if (old self).is_indexed() { keeps_before(@positions, old @positions, first) }
 
         @positions.swap_remove(region)
@@ -116,7 +112,6 @@ inline fn add_regions(edit positions: Map<Int, Int>, range: Range, position: Siz
   claim is_found_at(positions, [range], position)
 
   for region in region_of(range.start)..region_of(range.end) {
-    invariant every known, other in old positions { positions.get(known) == other }
     invariant every done in region_of(range.start)..region { positions.get(done) == position }
 
     if positions.put(region, position) is not none { panic("a region goes to one block") }

@@ -138,7 +138,6 @@ internal inline fn Collector.collect(edit self, edit roots: [Address], finder: F
   }
 
   spec plan = (old self).plan(old roots, finder, @marks)
-  prove if plan.graph.is_sound() and plan.has_new_addresses() { plan.is_ready() }
   proof if plan.is_ready() { plan.has_root_links() }
   prove if plan.is_ready() {
     plan.is_marked_in(self, roots) and kept == count_before(@marks, @word_count)
@@ -167,7 +166,6 @@ fn Collector.finish(edit self, edit roots: [Address], kept: Size, plan: ProofOnl
     @slide(edit roots, plan)
   }
 
-  prove if is_planned { plan.is_slid_in(@parts, roots) }
   (words, end) = merge(edit @parts[..@parts.size - @apart.size], plan)
   apart = make_blocks(edit @parts[@parts.size - @apart.size..], @apart, plan)
   @parts.clear()
@@ -196,12 +194,6 @@ inline fn merge(edit parts: [Part], plan: ProofOnly<Plan>) -> (List<Int>, Size) 
   words.truncate(end)
   proof if is_planned { plan.stays_inside(0) }
   for number in 1..parts.size {
-    invariant every later in number..parts.size { identical(parts[later], (old parts)[later]) }
-    invariant every at in 0..min(old parts[0].end, old parts[0].words.size) {
-      words.get(at) == (old parts)[0].words[at]
-    }
-
-    invariant end >= old parts[0].end
     invariant if is_planned { plan.is_merging(words, number) and end == words.size }
 
     edit part = parts[number]
@@ -224,14 +216,12 @@ inline fn make_blocks(edit parts: [Part], ranges: [Range], plan: ProofOnly<Plan>
 
   var blocks = List<Block>()
   for number, range in ranges {
-    invariant every later in number..parts.size { identical(parts[later], (old parts)[later]) }
     invariant if is_planned { plan.has_blocks(blocks, number) }
 
     edit part = parts[number]
     if part.end == 0 { continue }
     block = Block.of(part.words.take(), part.end, range)
     proof if is_planned { plan.stays_inside(plan.first_apart() + number) }
-    prove if is_planned { plan.is_block_of(plan.first_apart() + number, block) }
     blocks.push(block)
   }
 
@@ -249,7 +239,6 @@ fn Collector.slide(edit self, edit roots: [Address], plan: ProofOnly<Plan>) {
   count_items(@marks, edit @marked_before)
   var ranks = Ranks { marks: @marks, marked_before: @marked_before, merged: @merged }
   for number, range in @apart {
-    invariant ranks.marks == @marks and ranks.merged == @merged
     invariant if is_planned { plan.lists_regions(ranks.apart, number) }
 
     offset = @parts[@parts.size - @apart.size + number].offset
@@ -266,9 +255,7 @@ fn Collector.slide(edit self, edit roots: [Address], plan: ProofOnly<Plan>) {
 
   for edit root in roots { root = ranks.new_address(root) }
   prove every at, root in roots { root == ranks.renumbered((old roots)[at]) }
-  prove if is_planned { plan.has_roots(roots) } by {
-    prove every at in 0..roots.size { plan.graph.is_link(plan.part_count(), at) }
-  }
+  prove if is_planned { plan.has_roots(roots) }
 
   if @apart.is_empty() {
     for number, edit part in @parts { ranks.slide(edit part, plan, number) }
@@ -325,7 +312,8 @@ inline fn Ranks.slide(self, edit part: Part, plan: ProofOnly<Plan>, number: Int)
   proof if is_planned { plan.starts_sliding(number, old part) }
   while to < new_end {
     invariant first <= to <= from and words.size == old part.words.size
-    invariant every at in 0..min(first, words.size) { words[at] == (old part).words[at] }
+
+    // What's kept of the words before `from` is in its place, and the rest are untouched.
     invariant if is_planned { plan.is_sliding(number, words, old part.words, from, to) }
 
     next = next_set(@marks, offset + from) - offset

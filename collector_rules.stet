@@ -87,15 +87,12 @@ internal proof fn Plan.keeps_apart(self, a_part: Int, a: Int, b_part: Int, b: In
   claim @address_of(a_part, a) != @address_of(b_part, b)
 
   (a_offset, b_offset) = (@graph.parts[a_part].offset, @graph.parts[b_part].offset)
-  unfold @has_new_addresses()
   counts_between(@marks, a_offset + a, b_offset + b)
   counts_between(@marks, 0, a_offset + a)
   counts_between(@marks, a_offset + @graph.parts[a_part].first, a_offset + a)
   counts_between(@marks, b_offset + @graph.parts[b_part].first, b_offset + b)
   prove is_set(@marks, a_offset + a) and @rank(a_part, a) < @rank(b_part, b)
   if b_part >= @first_apart() and a_part != b_part {
-    range = @apart[b_part - @first_apart()]
-    prove range.start <= @address_of(b_part, b) < range.end
     other = if a_part < @first_apart() { @merged } else { @apart[a_part - @first_apart()] }
     prove other.start <= @address_of(a_part, a) < other.end
   }

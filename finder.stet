@@ -71,7 +71,6 @@ internal inline fn Finder.window(self, address: Address, edit near: Int) -> Wind
 
   if @open.addresses.find_run(address, @open.size, edit near) is some(whole) {
     run = whole.between(@first, @open.size)
-    proof @places_open_run(run)
     proof @places_run(address, whole)
     return if run.has(address) { Window { part: 0, run } } else { none }
   }
@@ -100,7 +99,6 @@ proof fn Finder.places_open_run(self, run: Run) {
     @place(address) == (0, run.exact_position(address))
   } by {
     @places_run(address, run)
-    unfold @place(address)
   }
 }
 
@@ -110,13 +108,11 @@ proof fn Finder.places_closed_run(self, position: Int, run: Run) {
     @agrees_with(Window { part, run })
   }
 
-  unfold @is_sound()
   if @is_sound() and @parts.get(position - @first_block) is some(some(part)) {
     prove every address in run.start..run.start + run.size {
       @place(address) == (part, run.exact_position(address))
     } by {
       prove @closed.list[position].addresses.of(run.exact_position(address)) == address
-      unfold @place(address)
     }
   }
 }

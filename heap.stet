@@ -655,8 +655,8 @@ pub Heap is Source {
     edit from: ProofOnly<Address>,
   ) -> Address {
     var address = object
-    proof leads_to_itself(self, since, object)
     loop {
+      // Each address on the way is the same object's.
       invariant leads_to(old self, since, object, address)
 
       from = proof_only(address)

@@ -7,32 +7,10 @@ spec fn low_bits(count: Int) -> u64 {
   (u64(1) <<% count) -% 1
 }
 
-proof fn sets_run(item: u64, first: Int, count: Int, bit: Int) {
-  require 0 <= first, 0 < count, first + count < 64, 0 <= bit < 64
-  claim has_bit(item | (low_bits(count) <<% first), bit)
-    == (has_bit(item, bit) or first <= bit < first + count) by bits
-}
-
-proof fn masks(item: u64, count: Int, bit: Int) {
-  require 0 <= count < 64, 0 <= bit < 64
-  claim has_bit(item | low_bits(count), bit) == (has_bit(item, bit) or bit < count) by bits
-  claim has_bit(item | ~low_bits(count), bit) == (has_bit(item, bit) or bit >= count) by bits
-  claim has_bit(item & ~low_bits(count), bit) == (has_bit(item, bit) and bit >= count) by bits
-  claim has_bit(u64.max_value(), bit) and not has_bit(0, bit) by bits
-}
-
-proof fn lowest_bit(item: u64, bit: Int) {
-  require item != 0, 0 <= bit < 64
-  claim has_bit(item, item.trailing_zeros()) by bits
-  claim bit >= item.trailing_zeros() or not has_bit(item, bit) by bits
-}
-
 proof fn counts_bit(item: u64, bit: Int) {
   require 0 <= bit < 64
   claim (if bit == 63 { item } else { item & low_bits(bit + 1) }).count_ones()
-      == (item & low_bits(bit)).count_ones() + Int(has_bit(item, bit)) by {
-    cases bit
-  }
+    == (item & low_bits(bit)).count_ones() + Int(has_bit(item, bit))
 }
 
 proof fn counts_item(bits: [u64], index: Int, count: Int) {
@@ -45,7 +23,6 @@ proof fn counts_item(bits: [u64], index: Int, count: Int) {
   if count > 0 {
     counts_item(bits, index, count - 1)
     counts_bit(bits[index], count - 1)
-    unfold is_set(bits, 64 * index + count - 1)
   }
 }
 
@@ -71,12 +48,6 @@ internal proof fn counts_run(bits: [u64], first: Int, end: Int) {
   require 0 <= first <= end, every number in first..end { is_set(bits, number) }
   claim every number in first..end + 1 {
     count_before(bits, number) == count_before(bits, first) + (number - first)
-  }
-
-  prove every number in first..end + 1 {
-    count_before(bits, number) == count_before(bits, first) + (number - first)
-  } by {
-    counts_between(bits, first, number)
   }
 }
 

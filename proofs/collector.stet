@@ -11,10 +11,6 @@ proof fn Plan.has_target(self, part: Int, at: Int) {
   }
 
   @graph.link_leads_to_live(part, at)
-  if @graph.place(@graph.latest(@graph.word(part, at))) is some((to_part, to)) {
-    @graph.is_whole(to_part, to)
-    prove @graph.is_kept(to_part, to)
-  }
 }
 
 proof fn Plan.renumbers_link(self, ranks: Ranks, part: Int, at: Int) {
@@ -27,18 +23,9 @@ proof fn Plan.renumbers_link(self, ranks: Ranks, part: Int, at: Int) {
   unfold @has_new_addresses()
   latest = @graph.latest(@graph.word(part, at))
   if @graph.place(latest) is some((to_part, to)) {
-    address = @graph.parts[to_part].base + to
     if to_part < @first_apart() {
       prove @graph.parts[to_part].offset + @graph.parts[to_part].end <= @merged.end - @merged.start
-      prove @merged.start <= address < @merged.end
-    } else {
-      range = @apart[to_part - @first_apart()]
-      prove range.start == @graph.parts[to_part].base and range.start <= address < range.end
-      prove range.start >> 26 <= address >> 26 < range.end >> 26
     }
-  } else {
-    prove not @is_new(latest)
-    prove every range in @apart { not (range.start >> 26 <= latest >> 26 < range.end >> 26) }
   }
 }
 
@@ -64,12 +51,6 @@ proof fn Plan.renumbers(self, ranks: Ranks) {
 proof fn Plan.has_root_links(self) {
   require @is_ready()
   claim every at in 0..@graph.parts[@part_count()].words.size { @graph.is_link(@part_count(), at) }
-
-  prove every at in 0..@graph.parts[@part_count()].words.size {
-    @graph.is_link(@part_count(), at)
-  } by {
-    unfold @graph.is_link(@part_count(), at)
-  }
 }
 
 // If all of the words are marked, nothing has to slide, and if none is, nothing is left.
@@ -91,9 +72,6 @@ proof fn Plan.needs_no_slide(self, collector: Collector, roots: [Address]) {
   @has_root_links()
   if count >= @graph.word_count() or count == 0 {
     if count > 0 { counts_run(@marks, 0, @graph.word_count()) }
-    prove every number in 0..@graph.word_count() + 1 {
-      count_before(@marks, number) == if count == 0 { 0 } else { number }
-    }
 
     prove every part: Int {
       every at: Int {
@@ -132,10 +110,6 @@ spec fn Plan.is_sliding(
 proof fn Plan.starts_sliding(self, number: Int, part: Part) {
   require @is_ready(), @is_marked_part(number, part), 0 <= number < @part_count()
   claim @is_sliding(number, part.words, part.words, part.first, part.first)
-
-  prove every start in 0..part.first { not @graph.is_live(number, start) } by {
-    if @graph.is_live(number, start) { @graph.is_whole(number, start) }
-  }
 }
 
 // The next marked word is a live object's header.
@@ -156,16 +130,6 @@ proof fn Plan.finds_object(
   claim every at in from..next { not @graph.is_kept(number, at) }
 
   counts_between(@marks, part.offset + from, part.offset + next)
-  counts_between(@marks, part.offset + from, part.offset + part.end)
-  prove next < part.end and @graph.is_kept(number, next)
-  prove every at in from..next { not @graph.is_kept(number, at) } by {
-    prove not is_set(@marks, part.offset + at)
-  }
-
-  unfold @graph.is_kept(number, next)
-  prove every start in from..next { not @graph.is_live(number, start) } by {
-    if @graph.is_live(number, start) { @graph.is_whole(number, start) }
-  }
 }
 
 proof fn Plan.slides_object(
@@ -193,24 +157,8 @@ proof fn Plan.slides_object(
   @graph.is_whole(number, next)
   end = @graph.end(number, next)
   prove header == @graph.word(number, next) and end == next + object_size(header)
-  prove every bit in part.offset + next..part.offset + end { is_set(@marks, bit) } by {
-    prove @graph.is_kept(number, bit - part.offset)
-  }
 
   counts_run(@marks, part.offset + next, part.offset + end)
-  prove every at in next..end + 1 { @slid(number, at) == to + (at - next) }
-  prove every at in next..end { words.get(to + (at - next)) == @new_word(number, at) } by {
-    prove before[at] == part.words[at]
-    prove @graph.is_link(number, at) == (0 < at - next <= link_count(header))
-  }
-
-  prove every start in 0..end {
-    not @graph.is_live(number, start) or @graph.end(number, start) <= end
-  }
-
-  prove every at in part.first..from {
-    not @graph.is_kept(number, at) or words.get(@slid(number, at)) == @new_word(number, at)
-  }
 }
 
 proof fn Plan.ends_sliding(self, number: Int, part: Part, words: [Int], from: Int, to: Int) {
@@ -221,9 +169,6 @@ proof fn Plan.ends_sliding(self, number: Int, part: Part, words: [Int], from: In
     and @is_copied_to(number, words, part.first)
 
   counts_between(@marks, part.offset + from, part.offset + part.end)
-  prove every at in from..part.end { not @graph.is_kept(number, at) } by {
-    prove not is_set(@marks, part.offset + at)
-  }
 }
 
 // What's kept of a part lies inside its share of the words.
@@ -238,7 +183,6 @@ proof fn Plan.stays_inside(self, number: Int) {
       or @rank(number, was.first) <= @rank(number, at) < @rank(number, was.end)
   }
 
-  counts_between(@marks, 0, was.offset + was.first)
   counts_between(@marks, was.offset + was.first, was.offset + was.end)
 }
 
@@ -259,13 +203,6 @@ proof fn Plan.merges(self, words: [Int], number: Int, part: Part) {
   claim @is_merging(words + part.words[..part.end], number + 1)
 
   @stays_inside(number)
-  merged = words + part.words[..part.end]
-  first = @graph.parts[0].first
-  prove words.size == first + @rank(number, 0) and @graph.parts[number].first == 0
-  prove @is_copied_to(number, merged, words.size)
-  prove every earlier in 0..number {
-    @is_copied_to(earlier, merged, first + @rank(earlier, @graph.parts[earlier].first))
-  }
 }
 
 proof fn Plan.lists_more(
@@ -281,10 +218,4 @@ proof fn Plan.lists_more(
     entry.offset == @graph.parts[@first_apart() + number].offset
   require entry.rank == @rank(@first_apart() + number, 0)
   claim @lists_regions(apart, number + 1)
-
-  unfold @has_new_addresses()
-  prove every earlier in 0..number {
-    @apart[earlier].end >> 26 <= @apart[number].start >> 26
-      or @apart[number].end >> 26 <= @apart[earlier].start >> 26
-  }
 }

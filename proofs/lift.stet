@@ -3,35 +3,22 @@ part of lift
 
 internal proof fn leads_to_itself<S: Source>(heap: S, since: Point, from: Int) {
   claim leads_to(heap, since, from, from)
-
-  leads_in_steps(heap, since, from, from, Steps { count: 0 })
 }
 
 internal proof fn leads_on<S: Source>(heap: S, since: Point, from: Int, by_way: Int, to: Int) {
   require leads_to(heap, since, from, by_way), forwarding(heap, since, by_way) == to
   claim leads_to(heap, since, from, to)
 
-  unfold leads_to(heap, since, from, by_way)
   prove every steps: Steps {
     if leads_within(heap, since, from, by_way, steps.count) { leads_to(heap, since, from, to) }
   } by {
     leads_one_further(heap, since, from, by_way, to, steps.count)
-    leads_in_steps(heap, since, from, to, Steps { count: max(steps.count, 0) + 1 })
   }
 }
 
 proof fn leads_nowhere<S: Source>(heap: S, since: Point, from: Int, to: Int) {
   require leads_to(heap, since, from, to)
   claim if forwarding(heap, since, from) is none { to == from }
-
-  unfold leads_to(heap, since, from, to)
-}
-
-proof fn leads_in_steps<S: Source>(heap: S, since: Point, from: Int, to: Int, steps: Steps) {
-  require leads_within(heap, since, from, to, steps.count)
-  claim leads_to(heap, since, from, to)
-
-  unfold leads_to(heap, since, from, to)
 }
 
 proof fn leads_one_further<S: Source>(
@@ -74,12 +61,10 @@ proof fn still_leads<S: Source>(before: S, heap: S, since: Point, from: Int, to:
   require leads_to(before, since, from, to)
   claim leads_to(heap, since, from, to)
 
-  unfold leads_to(before, since, from, to)
   prove every steps: Steps {
     if leads_within(before, since, from, to, steps.count) { leads_to(heap, since, from, to) }
   } by {
     still_leads_within(before, heap, since, from, to, steps.count)
-    leads_in_steps(heap, since, from, to, steps)
   }
 }
 
@@ -234,6 +219,13 @@ proof fn Lift.step(
   if moved != from { leads_on(heap, @since, was, from, moved) }
   prove leads_to(heap, @since, was, moved)
   prove after.adds(next)
+
+  // This keeps the search short. An object that has moved isn't the one that's moving now.
+  prove every move in record.moves {
+    @heap.word_at(move.from, 0) is some(word) and word < 0 and heap.word_at(move.from, 0) == word
+  }
+
+  prove every move in record.moves { after.forwards(move) }
   prove every move in next.moves { after.forwards(move) }
   prove every move in next.moves {
     every at in move.at..move.end {

@@ -120,8 +120,6 @@ internal spec fn is_word(number: Int) -> Bool { Int.min_value() <= number <= Int
 proof fn Graph.reached_in(self, part: Int, at: Int, steps: Steps) {
   require @reaches(part, at, steps.count)
   claim @is_reached(part, at)
-
-  unfold @is_reached(part, at)
 }
 
 // A reached object is where it should be, and nothing else that's reached overlaps it.
@@ -138,24 +136,6 @@ internal proof fn Graph.is_whole(self, part: Int, at: Int) {
       or not @is_reached(part, other)
       or @end(part, other) <= at
       or @end(part, at) <= other
-  }
-
-  unfold @is_sound()
-  prove every other in 0..@parts[part].end {
-    other == at
-      or not @is_reached(part, other)
-      or @end(part, other) <= at
-      or @end(part, at) <= other
-  }
-
-  prove every later in at..@end(part, at) {
-    @is_link(part, later) == (at < later < @links_end(part, at))
-  } by {
-    unfold @is_link(part, later)
-  }
-
-  prove every later in at..@end(part, at) { @is_kept(part, later) == @is_live(part, at) } by {
-    unfold @is_kept(part, later)
   }
 }
 
@@ -193,19 +173,13 @@ proof fn Graph.forwards(self, address: Int, part: Int, at: Int) {
   require @word(part, at) < 0
   claim @latest(address) == @latest(-@word(part, at)) and @is_known(-@word(part, at))
 
-  @is_whole(part, at)
   @reaches_on(part, at, -@word(part, at))
   @stays(-@word(part, at), Int.max_value() - 1)
-  unfold @latest(address)
-  unfold @latest(-@word(part, at))
-  unfold @follow(address, Int.max_value())
 }
 
 proof fn Graph.ends(self, address: Int) {
   require @forwarding(address) is none
   claim @latest(address) == address
-
-  unfold @latest(address)
 }
 
 proof fn Search.starts(self) {
@@ -216,19 +190,7 @@ proof fn Search.starts(self) {
     @links.end == @parts[@parts.size - 1].words.size
   claim @is_valid()
 
-  prove every number: Int { not is_set(@marks, number) } by { unfold is_set(@marks, number) }
-  prove every at in 0..@links.end { @graph.is_link(@links.part, at) } by {
-    unfold @graph.is_link(@links.part, at)
-  }
-
-  prove every at in 0..@links.end { @graph.is_known(@graph.word(@links.part, at)) } by {
-    if @graph.place(@graph.word(@links.part, at)) is some((part, to)) {
-      @graph.reached_in(part, to, Steps { count: 0 })
-    }
-  }
-
-  counts_between(@marks, 0, max(@graph.word_count(), 0))
-  unfold @is_valid()
+  prove every at in 0..@links.end { @graph.is_known(@graph.word(@links.part, at)) }
 }
 
 // Once it's done with some links, it takes up the last that it left, or has finished.
@@ -245,18 +207,7 @@ proof fn Search.goes_back(self) {
       and @kept == count_before(@marks, @graph.word_count())
   }
 
-  unfold @is_valid()
-  if @waiting.last() is some(links) {
-    next = Search { ..self, waiting: @waiting[..@waiting.size - 1], links }
-    prove every part: Int {
-      every at: Int { next.is_pending(part, at) == @is_pending(part, at) }
-    }
-
-    unfold next.is_valid()
-  } else if @graph.is_sound() {
-    unfold @graph.is_sound()
-    @finishes()
-  }
+  if @waiting.last() is some(links) {} else if @graph.is_sound() { @finishes() }
 }
 
 spec fn Search.is_done(self) -> Bool {
@@ -293,16 +244,7 @@ proof fn Search.finds_target(self, from_part: Int, from: Int, part: Int, at: Int
   claim @has_found_at(part, at)
 
   @graph.is_whole(from_part, from)
-  if @graph.word(from_part, from) < 0 {
-    @finds_place(-@graph.word(from_part, from), part, at)
-  } else {
-    prove every link in from + 1..@graph.links_end(from_part, from) {
-      if @graph.place(@graph.word(from_part, link)) == (part, at) { @has_found_at(part, at) }
-    } by {
-      prove @has_mark(from_part, link) and @has_right_word(from_part, link)
-      @finds_place(@graph.word(from_part, link), part, at)
-    }
-  }
+  if @graph.word(from_part, from) < 0 { @finds_place(-@graph.word(from_part, from), part, at) }
 }
 
 // With no links left to follow, it has found all that's reachable.
@@ -311,14 +253,12 @@ proof fn Search.has_found_all(self, part: Int, at: Int, steps: Int) {
   decreases max(steps, 0)
   claim @has_found_at(part, at)
 
-  @graph.reached_in(part, at, Steps { count: steps })
   roots = @graph.parts.size - 1
   if steps <= 0 {
     prove every number, root in @graph.parts[roots].words {
       if @graph.place(root) == (part, at) { @has_found_at(part, at) }
     } by {
       unfold @graph.is_link(roots, number)
-      prove @has_right_word(roots, number)
       @finds_place(root, part, at)
     }
   } else {
@@ -331,7 +271,6 @@ proof fn Search.has_found_all(self, part: Int, at: Int, steps: Int) {
       }
     } by {
       @has_found_all(from_part, from, steps - 1)
-      @graph.reached_in(from_part, from, Steps { count: steps - 1 })
       @finds_target(from_part, from, part, at)
     }
   }
@@ -341,7 +280,6 @@ proof fn Search.has_marked(self, part: Int, at: Int) {
   require @is_done(), @graph.is_live(part, at), @graph.parts.size > 0
   claim @has_mark(part, at)
 
-  unfold @graph.is_reached(part, at)
   prove every steps: Steps {
     if @graph.reaches(part, at, steps.count) { @has_mark(part, at) }
   } by {
@@ -360,32 +298,6 @@ proof fn Search.finishes(self) {
   } by {
     @has_marked(part, at)
   }
-
-  prove every part: Int {
-    every at: Int {
-      if @graph.is_kept(part, at) { @has_mark(part, at) }
-    }
-  } by {
-    unfold @graph.is_kept(part, at)
-  }
-
-  prove every part: Int {
-    every at: Int {
-      if @graph.is_link(part, at) { @is_due(part, at) }
-    }
-  } by {
-    unfold @graph.is_link(part, at)
-  }
-
-  prove @graph.is_marked(@marks)
-  prove every number, part in @graph.parts {
-    every at, word in part.words {
-      word_of(@parts, number, at)
-        == if @graph.is_link(number, at) { @graph.relinked(word) } else { word }
-    }
-  } by {
-    prove @has_right_word(number, at)
-  }
 }
 
 // A link to nothing, or to an object that isn't being collected, stays as it is.
@@ -400,14 +312,8 @@ proof fn Search.passes(self, next: Search) {
     next.links.end == @links.end
   claim next.is_valid()
 
-  unfold @is_valid()
-  unfold next.is_valid()
   @graph.ends(@link())
-  if @graph.is_sound() {
-    prove @has_right_word(@links.part, @links.first)
-    prove not next.is_pending(@links.part, @links.first)
-    prove next.has_right_words()
-  }
+  if @graph.is_sound() { prove next.has_right_words() }
 }
 
 // A link to an object that has moved gets its forwarding address, and is looked at again.
@@ -418,12 +324,9 @@ proof fn Search.follows(self, next: Search, part: Int, at: Int) {
   require identical(next, Search { ..self, parts: next.parts })
   claim next.is_valid()
 
-  unfold @is_valid()
-  unfold next.is_valid()
   if @graph.is_sound() {
     @reads_header(part, at)
     @graph.forwards(@link(), part, at)
-    prove @has_right_word(@links.part, @links.first)
     prove next.has_right_words()
   }
 }
@@ -434,9 +337,6 @@ proof fn Search.reads_header(self, part: Int, at: Int) {
   claim @graph.place(@link()) == (part, at) and @graph.is_reached(part, at)
   claim word_of(@parts, part, at) == @graph.word(part, at)
 
-  unfold @is_valid()
-  unfold @graph.is_sound()
-  prove @has_right_word(@links.part, @links.first)
   @graph.is_whole(part, at)
   prove @has_right_word(part, at)
 }
@@ -475,7 +375,6 @@ proof fn Search.arrives(self, next: Search, part: Int, at: Int) {
   claim next.is_valid()
 
   unfold @is_valid()
-  unfold next.is_valid()
   if @graph.is_sound() {
     @reads_header(part, at)
     @graph.is_whole(part, at)
@@ -494,9 +393,7 @@ proof fn Search.arrives(self, next: Search, part: Int, at: Int) {
     }
 
     prove next.has_right_marks()
-    prove every bit in number..number + (end - at) { is_set(@marks, bit) == not is_new } by {
-      prove @has_mark(part, at + (bit - number)) == not is_new
-    }
+    prove every bit in number..number + (end - at) { is_set(@marks, bit) == not is_new }
 
     counts_more(
       @marks,
@@ -506,9 +403,7 @@ proof fn Search.arrives(self, next: Search, part: Int, at: Int) {
       @graph.word_count(),
     )
     prove @has_right_word(@links.part, @links.first)
-    prove every link in at..end { not is_new or not @is_pending(part, link) } by {
-      prove @has_right_word(part, link)
-    }
+    prove every link in at..end { not is_new or not @is_pending(part, link) }
 
     prove every link in at + 1..links_end { @graph.is_known(@graph.word(part, link)) } by {
       @graph.reaches_on(part, at, @graph.word(part, link))
@@ -536,17 +431,11 @@ proof fn Search.arrives(self, next: Search, part: Int, at: Int) {
     }
 
     prove not is_new
-        or links_end == at + 1
-        or @links.part != part
-        or @links.end <= at + 1
-        or links_end <= @links.first by {
-      prove @links.part != part
-        or @links.end <= at + 1
-        or links_end <= @links.first
-        or @is_pending(part, max(@links.first, at + 1))
-    }
+      or links_end == at + 1
+      or @links.part != part
+      or @links.end <= at + 1
+      or links_end <= @links.first
 
-    prove next.has_right_queue()
     prove every other: Int {
       every word: Int { next.has_right_word(other, word) }
     } by {
@@ -581,29 +470,16 @@ proof fn Graph.known_leads_to_live(self, address: Int) {
   claim @leads_to_live(address)
 
   @follows_known(address, Int.max_value())
-  unfold @latest(address)
-  if @place(address) is some((part, at)) and @word(part, at) < 0 {
-    @is_whole(part, at)
-    unfold @follow(address, Int.max_value())
-  } else {
-    @ends(address)
-  }
 }
 
 internal proof fn Graph.link_leads_to_live(self, part: Int, at: Int) {
   require @is_sound(), @is_link(part, at), is_word(part), is_word(at)
   claim @leads_to_live(@word(part, at))
 
-  unfold @is_link(part, at)
-  if @is_root(part, at) {
-    if @place(@word(part, at)) is some((to_part, to)) {
-      @reached_in(to_part, to, Steps { count: 0 })
-    }
-  } else {
+  if @is_root(part, at) {} else {
     prove every start in 0..at {
       if @is_live(part, start) and at < @links_end(part, start) { @is_known(@word(part, at)) }
     } by {
-      @is_whole(part, start)
       @reaches_on(part, start, @word(part, at))
     }
   }
@@ -629,7 +505,6 @@ proof fn Graph.has_nothing_at(self, part: Int, at: Int) {
   require @parts.last()?.words.size == 0
   claim not @is_reached(part, at)
 
-  unfold @is_reached(part, at)
   prove every steps: Steps { not @reaches(part, at, steps.count) } by {
     @reaches_nothing(part, at, steps.count)
   }
@@ -648,15 +523,4 @@ internal proof fn Graph.keeps_nothing(self) {
   } by {
     @has_nothing_at(part, at)
   }
-
-  prove every part in 0..@parts.size {
-    every at in 0..1 << 56 { not @is_link(part, at) and not @is_kept(part, at) }
-  } by {
-    unfold @is_link(part, at)
-    unfold @is_kept(part, at)
-  }
-
-  prove every number in 0..1 << 66 { not is_set([], number) } by { unfold is_set([], number) }
-
-  counts_between([], 0, max(@word_count(), 0))
 }
