@@ -452,6 +452,11 @@ internal fn Heap.collect(edit self, edit roots: [Address], new_range: fn(Size) -
   require @open.room() >= @leaf_size()
   claim @keeps_all_but_leaf(old self)
 
+  // No Ref from before finds one of the leaf's words in the open block.
+  claim every at in @levels.leaf.start.words..@open.size {
+    @open.addresses.of(at) >= old @open.addresses.base + old @open.size
+  }
+
   Level { start, first_block, closed_words, .. } = @levels.leaf
   var collector = @collector.take() else Box.of(Collector.new())
   collector.begin(@open.words.take(), start.words, @open.size, @open.next_address())
