@@ -1,7 +1,7 @@
 // Counts the bytes that the package really holds, which `heap_words` doesn't show.
 import runtime
 import tasks
-import ./heaps { Heaps, Task }
+import ./heaps { Heaps, Ref, Root, Task }
 
 // The runtime counts a unit of work's bytes exactly, if it has a limit.
 const counted = tasks.Limits { memory: 1 << 40 }
@@ -27,6 +27,83 @@ test "a collection gives back the memory of its garbage, even after a join" {
       task.collect()
       expect bytes_in_use() - before < 1 << 20
       expect task.heap_words() == 0
+    }
+  })
+}
+
+// The ways for a task to come by a lot of something. Most make objects that it holds.
+type Growth =
+  | allocating
+  | allocating_short_of_addresses
+  | joining_a_large_block
+  | joining_many_blocks
+  | having_a_child_lift
+  | having_a_child_join_many_blocks
+  | having_many_children_collect
+
+fn make_objects(edit task: Task) -> List<Ref> {
+  List.filled_by(100, _ => task.allocate(numbers: 4000))
+}
+
+fn grow(edit task: Task, growth: Growth) -> List<Ref> {
+  match growth {
+    :allocating => return make_objects(edit task)
+    :allocating_short_of_addresses => {
+      _ = make_objects(edit task)
+      task.collect_if_due(task.heap_words())
+      heaps.run_short_of_addresses(edit task, 10)
+    }
+    :joining_a_large_block => {
+      var children = task.fork(1)
+      objects = make_objects(edit children[0])
+      task.join(edit children)
+      return objects
+    }
+    :joining_many_blocks => join_blocks(edit task, 10_000)
+    :having_a_child_lift => {
+      table = task.allocate(links: 100)
+      _ = task.fork_join(1, (_, edit child) => {
+        for index, object in make_objects(edit child) { child.set_link(table, index, object) }
+      })
+
+      return List.filled_by(100, index => task.link(table, index) else panic("it was stored"))
+    }
+    :having_a_child_join_many_blocks => {
+      join_blocks(edit task, 1)
+      _ = task.fork_join(1, (_, edit child) => {
+        join_blocks(edit child, 10_000)
+        child.collect()
+      })
+    }
+    :having_many_children_collect => {
+      _ = task.fork_join(30_000, (_, edit child) => {
+        _ = child.hold(child.allocate())
+        child.collect()
+      })
+    }
+  }
+
+  []
+}
+
+// A block may have twice its objects' words to spare, and its list may have doubled past that. The
+// rest of the limit is for the collector's scratch space.
+test "after a collection, a task's memory is in proportion to what it kept, however it grew" {
+  growths = [each(Growth.all), each(Growth.all)]
+  tasks.isolated(limits: counted, () => {
+    with Heaps = heaps.new() {
+      var task = Task.new(), roots = List<Root>()
+      before = bytes_in_use()
+      for growth in growths {
+        for object in grow(edit task, growth) { roots.push(task.hold(object)) }
+      }
+
+      loop {
+        task.collect()
+        expect bytes_in_use() - before <= 6 * 8 * task.heap_words() + (300 << 10)
+        if roots.is_empty() { break }
+        for root in take roots.split_off(roots.size * 3 / 5) { task.release(root) }
+      }
     }
   })
 }
