@@ -199,3 +199,10 @@ internal fn Addresses.renew(edit self, range: Range, first: Size) {
   @earlier_ranges.push(replace(edit @range, range))
   @restart(first, range.start)
 }
+
+// Gives back the memory of the spans that have ended.
+internal fn Addresses.shrink(edit self) {
+  claim identical(self, old self)
+
+  @earlier.shrink_to_fit()
+}

@@ -61,8 +61,8 @@ internal proof fn fields_are_apart(a: Field, b: Field, links: FieldCount, number
   }
 }
 
-// Objects fill `words` up to `size`. The rest is spare, and never has more words than there are
-// addresses left.
+// Objects fill `words` up to `size`. The rest is spare, and in a block that's still being filled,
+// never has more words than there are addresses left.
 internal type Block {
   internal words: List<Int> = [],
   internal readonly size: Size = 0,
@@ -70,6 +70,9 @@ internal type Block {
 
   // Once it's closed, the number of the task that it was given to (see levels.stet).
   internal owner: Int = 0,
+
+  // The most that `words` had before it was cut. A list keeps its memory, and doesn't say so.
+  uncut_words: Size = 0,
 }
   // It only gives out the addresses of its own range.
   claim @addresses.range.start
@@ -94,10 +97,10 @@ internal fn Block.of(take words: List<Int>, size: Size, range: Range) -> Block {
   claim result.size == size
     and result.addresses.start == range.start
     and result.addresses.base == range.start
-  claim result.words == words.first_items(size)
+  claim result.words.first_items(size) == words.first_items(size)
 
   var block = Block { words, size, addresses: Addresses.new(range) }
-  if block.words.size > 2 * size { block.shrink() } else { block.words.truncate(size) }
+  if block.words.size > 2 * size { block.shrink() }
   block
 }
 
@@ -143,12 +146,20 @@ internal fn Block.readdress(edit self, first: Size, size: Size) {
   @drop_spare_without_addresses()
 }
 
-fn Block.drop_spare_without_addresses(edit self) { @words.truncate(@size + @room()) }
+fn Block.drop_spare_without_addresses(edit self) {
+  @uncut_words = @words_in_memory()
+  @words.truncate(@size + @room())
+}
 
-// Gives back the memory of the spare words.
+// How many words it has the memory for, to within a list's doubling.
+internal inline fn Block.words_in_memory(self) -> Size { max(@uncut_words, @words.size) }
+
+// Gives back the memory of the spare words, and of the spans that they had.
 internal fn Block.shrink(edit self) {
   @words.truncate(@size)
   @words.shrink_to_fit()
+  @uncut_words = 0
+  @addresses.shrink()
 }
 
 // Zeroes the fields of the next object, if that's quick. Otherwise `prepare` has to.

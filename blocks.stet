@@ -80,6 +80,12 @@ internal fn Blocks.split_off(edit self, first: Size) -> List<Block> {
     }
   }
 
+  // This takes a step for each block that's left, so it waits until they're the fewer.
+  if removed.size > @list.size {
+    @list.shrink_to_fit()
+    @positions.shrink_to_fit()
+  }
+
   removed
 }
 

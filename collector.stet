@@ -11,8 +11,9 @@ import ./finder { Finder }
 import ./marking { Graph, Links, Part, is_word, mark }
 import ./regions { region_of, region_words }
 
-// Scratch space for more words than this isn't kept for the next collection.
+// Scratch space for more than this isn't kept for the next collection.
 const max_kept_words = 1 << 20
+const max_kept_roots_and_blocks = 1 << 10
 
 // This is only scratch space, which is kept so that a small collection allocates nothing.
 internal type Collector {
@@ -52,7 +53,9 @@ internal spec fn Collector.first_words(self) -> [Int] { @parts.first()?.words el
 
 internal fn Collector.new() -> Collector { Collector {} }
 
-internal fn Collector.is_worth_keeping(self) -> Bool { @word_count <= max_kept_words }
+internal fn Collector.is_worth_keeping(self, roots_and_blocks: Int) -> Bool {
+  @word_count <= max_kept_words and roots_and_blocks <= max_kept_roots_and_blocks
+}
 
 // Begins a collection of part 0. Its new addresses begin at `start`, and there have to be enough
 // unused ones from there on for the words of all the parts that merge with it.
@@ -191,14 +194,14 @@ inline fn merge(edit parts: [Part], plan: ProofOnly<Plan>) -> (List<Int>, Size) 
 
   var words = parts[0].words.take(), end = parts[0].end
   if parts.size == 1 { return (words, end) }
-  words.truncate(end)
   proof if is_planned { plan.stays_inside(0) }
   for number in 1..parts.size {
-    invariant if is_planned { plan.is_merging(words, number) and end == words.size }
+    invariant if is_planned { end <= words.size and plan.is_merging(words[..end], number) }
 
     edit part = parts[number]
-    proof if is_planned { plan.merges(words, number, part) }
-    words.extend(part.words.take()[..part.end])
+    proof if is_planned { plan.merges(words[..end], number, part) }
+    words.grow_to(end + part.end, 0)
+    words[end..end + part.end].copy_from(part.words.take()[..part.end])
     end += part.end
   }
 

@@ -463,7 +463,7 @@ internal fn Heap.collect(edit self, edit roots: [Address], new_range: fn(Size) -
   parts = if closed_words > 0 { @add_closed_parts(edit collector, new_range) } else { [] }
   finder = Finder { open: @open, first: start.words, closed: @closed, first_block, parts }
   var kept = collector.collect(edit roots, finder)
-  if collector.is_worth_keeping() { @collector = collector }
+  if collector.is_worth_keeping(roots.size + parts.size) { @collector = collector }
   @open.words = take kept.words
   @open.readdress(start.words, kept.end)
   @shortcuts = Shortcuts.new(@open, @levels.leaf, @backlog)
@@ -543,7 +543,7 @@ fn Heap.replace_closed(edit self, take kept: List<Block>) {
 
 // Gives back the spare memory, if it's more than twice what the objects take, and `allowed` words.
 internal inline fn Heap.shrink(edit self, allowed: Int) {
-  if @open.words.size - @open.size > 2 * @open.size + allowed { @open.shrink() }
+  if @open.words_in_memory() - @open.size > 2 * @open.size + allowed { @open.shrink() }
 }
 
 // Stores a link in an object of a level that's waiting, once its target has been lifted that far.
