@@ -107,3 +107,26 @@ test "after a collection, a task's memory is in proportion to what it kept, howe
     }
   })
 }
+
+test "a collection frees the blocks that were made for lifts which had nothing to move" {
+  tasks.isolated(limits: counted, () => {
+    with Heaps = heaps.new() {
+      var top = Task.new()
+      book = top.allocate(links: 1)
+      _ = top.fork_join(1, (_, edit desk) => {
+        before = bytes_in_use()
+        _ = desk.fork_join(2000, (_, edit team) => {
+          note = team.allocate(links: 1)
+          _ = team.fork_join(1, (_, edit leaf) => {
+            trade = leaf.allocate(links: 1)
+            leaf.set_link(book, 0, trade)
+            leaf.set_link(note, 0, trade)
+          })
+        })
+
+        desk.collect()
+        expect bytes_in_use() - before < 100_000
+      })
+    }
+  })
+}
