@@ -18,6 +18,13 @@ pub fn check_blocks(heap: Heap) {
   }
 }
 
+// Checks a heap whose leaf has just collected. Each block that it still has must have kept objects.
+pub fn check_collected(heap: Heap) {
+  for block in heap.closed.list {
+    expect block.owner < heap.levels.leaf.start.task or block.size > 0
+  }
+}
+
 test "objects are still found once their block is closed" {
   var child = heap_at(2 << 30, 3 << 30), heap = heap_at(1 << 30, 2 << 30)
   first = allocate_in(edit child.open, 0, 1)

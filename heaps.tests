@@ -49,6 +49,8 @@ pub fn check_blocks(edit leaf: Task) fails refusal.Refusal {
   heap.check_blocks(leaf.heap)
 }
 
+pub fn check_collected(leaf: Task) { heap.check_collected(leaf.heap) }
+
 test "a new object is empty, and keeps what's stored in it" {
   var task = Task.new()
   trade = task.allocate(links: 1, numbers: 2)

@@ -175,6 +175,7 @@ fn Job.collect_if_due(edit self, leaf: Int) {
 fn Job.note_collection(edit self, leaf: Int) {
   @model.collect(leaf, @held.filter_map(held => if held.task == leaf { held.object } else { none }))
   expect @tasks[leaf].heap_words() == @model.used_words[leaf]
+  heaps.check_collected(@tasks[leaf])
 
   for known in @known {
     if known.task == leaf and known.is_own { @stale.push(known.ref) }
