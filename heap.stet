@@ -457,17 +457,18 @@ internal fn Heap.collect(edit self, edit roots: [Address], new_range: fn(Size) -
     @open.addresses.of(at) >= old @open.addresses.base + old @open.size
   }
 
-  Level { start, first_block, closed_words, .. } = @levels.leaf
+  Level { start, first_block, .. } = @levels.leaf
+  has_closed = @closed.list.size > first_block
   var collector = @collector.take() else Box.of(Collector.new())
   collector.begin(@open.words.take(), start.words, @open.size, @open.next_address())
-  parts = if closed_words > 0 { @add_closed_parts(edit collector, new_range) } else { [] }
+  parts = if has_closed { @add_closed_parts(edit collector, new_range) } else { [] }
   finder = Finder { open: @open, first: start.words, closed: @closed, first_block, parts }
   var kept = collector.collect(edit roots, finder)
   if collector.is_worth_keeping(roots.size + parts.size) { @collector = collector }
   @open.words = take kept.words
   @open.readdress(start.words, kept.end)
   @shortcuts = Shortcuts.new(@open, @levels.leaf, @backlog)
-  if closed_words > 0 { @replace_closed(take kept.apart) }
+  if has_closed { @replace_closed(take kept.apart) }
 }
 
 // Hands the words of the leaf's closed blocks to the collector. For each block from the leaf's
