@@ -196,6 +196,48 @@ fn time_joins() {
   })
 }
 
+// Checks the best of three times, which leaves out a stall.
+fn check_quicker_than(limit: Duration, what: Str, time: fn() -> Duration fails heaps.Refusal) {
+  var best = 1h
+  for _ in 0..3 {
+    best = min(best, time())
+    if best < limit { return }
+  }
+
+  panic("expected that {what} takes under {limit}, and it took {best}")
+}
+
+// Hands the task a block from each of some children.
+fn join_blocks(edit task: Task, count: Size) {
+  var children = task.fork(count)
+  for edit child in children { _ = child.allocate() }
+  task.join(edit children)
+}
+
+// The first child ends with its join, so the second is the one to list those blocks.
+fn collect_beside_blocks() {
+  check_quicker_than(20ms, "collecting 100 times beside a sibling's 200,000 blocks", () => {
+    var top = Task.new()
+    times = top.fork_join(2, (number, edit child) => {
+      if number == 0 {
+        join_blocks(edit child, 200_000)
+        return 0s
+      }
+
+      child.collect()
+      start = Clock.monotonic()
+      for _ in 0..100 {
+        join_blocks(edit child, 1)
+        child.collect()
+      }
+
+      Clock.monotonic() - start
+    })
+
+    times[1]
+  })
+}
+
 // Four threads fill a table, and read each other's results as they appear. One of them stores
 // objects that reach their desk's, so its links are diverted. The join has none of that to copy.
 fn fill_table() {
@@ -299,6 +341,7 @@ fn main() {
     span_regions()
     lift_past_a_region()
     time_joins()
+    collect_beside_blocks()
     fill_table()
     deep_tree()
     drop_deep_tree()
