@@ -18,10 +18,14 @@ pub fn check_blocks(heap: Heap) {
   }
 }
 
-// Checks a heap whose leaf has just collected. Each block that it still has must have kept objects.
+// Checks a heap whose leaf has just collected. Each block that it still has must have kept objects,
+// and its next collection must have no other task's blocks to go through.
 pub fn check_collected(heap: Heap) {
-  for block in heap.closed.list {
-    expect block.owner < heap.levels.leaf.start.task or block.size > 0
+  Level { start, first_block, .. } = heap.levels.leaf
+  for position, block in heap.closed.list {
+    is_leafs = block.owner >= start.task
+    expect is_leafs == (position >= first_block)
+    expect block.size > 0 or not is_leafs
   }
 }
 
