@@ -509,7 +509,8 @@ fn Heap.add_closed_parts(
   parts
 }
 
-// Replaces all of the leaf's closed blocks.
+// Replaces all of the leaf's closed blocks. They go last, so that its next collection needn't pass
+// the others again.
 fn Heap.replace_closed(edit self, take kept: List<Block>) {
   spec leaf = old @levels.leaf
 
@@ -533,6 +534,7 @@ fn Heap.replace_closed(edit self, take kept: List<Block>) {
     if not start.is_before(:block(owner)) { @closed.add(block, owner) }
   }
 
+  @levels.pass_blocks(@closed.list.size)
   @closed_words -= replace(edit @levels.closed_words(@levels.waiting.size), 0)
   for block in take kept {
     invariant identical(others_blocks(@closed.list, start), others_blocks(all, start))

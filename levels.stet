@@ -67,6 +67,11 @@ internal inline fn Levels.closed_words(self, level: Size) -> edit Size {
 
 internal inline fn Levels.lifts(self, level: Size) -> edit Address { @waiting[level].lifts }
 
+// Notes that none of the closed blocks so far is the leaf's.
+internal inline fn Levels.pass_blocks(edit self, closed_blocks: Size) {
+  @leaf.first_block = closed_blocks
+}
+
 // Makes sure that each later task's number is higher than any in another heap.
 internal fn Levels.number_after(edit self, other: Levels) {
   @next_task = max(@next_task, other.next_task)
