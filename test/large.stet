@@ -105,22 +105,37 @@ fn lift_past_a_region() {
   }
 }
 
-// Times the join of two children that `work` has run. The best of three runs leaves out a stall.
-fn check_quick_join(what: Str, work: fn(edit Task, edit List<Task>) -> Ref fails heaps.Refusal) {
+// Checks the best of three times, which leaves out a stall.
+fn check_quicker_than(limit: Duration, what: Str, time: fn() -> Duration fails heaps.Refusal) {
   var best = 1h
   for _ in 0..3 {
+    best = min(best, time())
+    if best < limit { return }
+  }
+
+  panic("expected that {what} takes under {limit}, and it took {best}")
+}
+
+// Hands the task a block from each of some children.
+fn join_blocks(edit task: Task, count: Size) {
+  var children = task.fork(count)
+  for edit child in children { _ = child.allocate() }
+  task.join(edit children)
+}
+
+// Times the join of two children that `work` has run.
+fn check_quick_join(what: Str, work: fn(edit Task, edit List<Task>) -> Ref fails heaps.Refusal) {
+  check_quicker_than(500us, "a join {what}", () => {
     var top = Task.new(), children = List<Task>()
     object = work(edit top, edit children)
     start = Clock.monotonic()
     top.join(edit children)
-    best = min(best, Clock.monotonic() - start)
+    elapsed = Clock.monotonic() - start
 
     // This also keeps the top alive. It's freed at its last use, which would be timed as the join.
     check(top.number(object, 0) == 1, "a joined object is whole")
-    if best < 500us { return }
-  }
-
-  panic("expected that a join {what} takes under 0.5 ms, and it took {best}")
+    elapsed
+  })
 }
 
 fn in_two_children(
@@ -185,6 +200,38 @@ fn time_joins() {
     })
   })
 
+  check_quick_join(
+    "of children whose own children had 10 million roots",
+    (edit top, edit children) => {
+      in_two_children(edit top, edit children, child => {
+        object = push(edit child, none, 1)
+        _ = child.fork_join(1, (_, edit holder) => {
+          for _ in 0..10_000_000 { _ = holder.hold(object) }
+        })
+
+        object
+      })
+    },
+  )
+
+  check_quick_join(
+    "of children that collected all of 10 million objects",
+    (edit top, edit children) => {
+      object = push(edit top, none, 1)
+      in_two_children(edit top, edit children, child => {
+        _ = countdown(edit child, 5_000_000)
+        child.collect_if_due(min_words: child.heap_words())
+        object
+      })
+    },
+  )
+
+  // The parent's list of blocks is full, and has to grow for the next one.
+  check_quick_join("to a parent with 2^18 blocks", (edit top, edit children) => {
+    join_blocks(edit top, 1 << 18)
+    in_two_children(edit top, edit children, child => push(edit child, none, 1))
+  })
+
   check_quick_join("of children that read 200,000 blocks", (edit top, edit children) => {
     var makers = top.fork(200_000)
     objects = List.filled_by(makers.size, maker => push(edit makers[maker], none, 1))
@@ -194,24 +241,6 @@ fn time_joins() {
       objects[0]
     })
   })
-}
-
-// Checks the best of three times, which leaves out a stall.
-fn check_quicker_than(limit: Duration, what: Str, time: fn() -> Duration fails heaps.Refusal) {
-  var best = 1h
-  for _ in 0..3 {
-    best = min(best, time())
-    if best < limit { return }
-  }
-
-  panic("expected that {what} takes under {limit}, and it took {best}")
-}
-
-// Hands the task a block from each of some children.
-fn join_blocks(edit task: Task, count: Size) {
-  var children = task.fork(count)
-  for edit child in children { _ = child.allocate() }
-  task.join(edit children)
 }
 
 // The first child ends with its join, so the second is the one to list those blocks.
