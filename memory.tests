@@ -6,6 +6,9 @@ import ./heaps { Heaps, Ref, Root, Task }
 // The runtime counts a unit of work's bytes exactly, if it has a limit.
 const counted = tasks.Limits { memory: 1 << 40 }
 
+// This is enough for the collector's scratch space, and less than any `Growth` takes.
+const scratch_bytes = 300 << 10
+
 fn bytes_in_use() -> Int {
   counted.memory - (runtime.read(:memory_left) else panic("this runs under `counted`"))
 }
@@ -31,6 +34,10 @@ test "a collection gives back the memory of its garbage, even after a join" {
   })
 }
 
+// These fill a list that grows by doubling.
+const many_blocks = 1 << 13
+const many_roots = 1 << 16
+
 // The ways for a task to come by a lot of something. Most make objects that it holds.
 type Growth =
   | allocating
@@ -40,6 +47,7 @@ type Growth =
   | having_a_child_lift
   | having_a_child_join_many_blocks
   | having_many_children_collect
+  | having_a_child_hold_many_roots
 
 fn make_objects(edit task: Task) -> List<Ref> {
   List.filled_by(100, _ => task.allocate(numbers: 4000))
@@ -59,7 +67,7 @@ fn grow(edit task: Task, growth: Growth) -> List<Ref> {
       task.join(edit children)
       return objects
     }
-    :joining_many_blocks => join_blocks(edit task, 10_000)
+    :joining_many_blocks => join_blocks(edit task, many_blocks)
     :having_a_child_lift => {
       table = task.allocate(links: 100)
       _ = task.fork_join(1, (_, edit child) => {
@@ -71,7 +79,7 @@ fn grow(edit task: Task, growth: Growth) -> List<Ref> {
     :having_a_child_join_many_blocks => {
       join_blocks(edit task, 1)
       _ = task.fork_join(1, (_, edit child) => {
-        join_blocks(edit child, 10_000)
+        join_blocks(edit child, many_blocks)
         child.collect()
       })
     }
@@ -81,13 +89,20 @@ fn grow(edit task: Task, growth: Growth) -> List<Ref> {
         child.collect()
       })
     }
+    :having_a_child_hold_many_roots => {
+      _ = task.fork_join(1, (_, edit child) => {
+        object = child.allocate()
+        for _ in 0..many_roots { _ = child.hold(object) }
+        child.collect()
+      })
+    }
   }
 
   []
 }
 
 // A block may have twice its objects' words to spare, and its list may have doubled past that. The
-// rest of the limit is for the collector's scratch space.
+// task also keeps room for the most roots that it has had.
 test "after a collection, a task's memory is in proportion to what it kept, however it grew" {
   growths = [each(Growth.all), each(Growth.all)]
   tasks.isolated(limits: counted, () => {
@@ -98,9 +113,10 @@ test "after a collection, a task's memory is in proportion to what it kept, howe
         for object in grow(edit task, growth) { roots.push(task.hold(object)) }
       }
 
+      root_words = if growths.has(:having_a_child_hold_many_roots) { 2 * many_roots } else { 0 }
       loop {
         task.collect()
-        expect bytes_in_use() - before <= 6 * 8 * task.heap_words() + (300 << 10)
+        expect bytes_in_use() - before <= 8 * (6 * task.heap_words() + root_words) + scratch_bytes
         if roots.is_empty() { break }
         for root in take roots.split_off(roots.size * 3 / 5) { task.release(root) }
       }
@@ -127,6 +143,42 @@ test "a collection frees the blocks that were made for lifts which had nothing t
         desk.collect()
         expect bytes_in_use() - before < 100_000
       })
+    }
+  })
+}
+
+// The last thing that a child does.
+type Ending = nothing | collect | collect_if_due | store_in_parent
+
+// Getting or freeing memory takes longer the more there is of it, so a join mustn't do much of it.
+test "a join gets and frees little memory, however the parent and the child grew" {
+  (is_parents, growth, ending) = (each(false, true), each(Growth.all), each(Ending.all))
+  tasks.isolated(limits: counted, () => {
+    with Heaps = heaps.new() {
+      var top = Task.new()
+      if is_parents { _ = grow(edit top, growth) }
+      book = top.allocate(links: 1)
+
+      // In a unit of work, Stet copies a heap to freeze it, and doesn't count the copy. This first
+      // fork trims its lists, so that the join below gets back just the bytes that went.
+      join_blocks(edit top, 0)
+      unfrozen = bytes_in_use()
+      var children = top.fork(1)
+      frozen = unfrozen - bytes_in_use()
+
+      edit child = children[0]
+      if is_parents { _ = child.allocate() } else { _ = grow(edit child, growth) }
+      match ending {
+        :nothing => {}
+        :collect => child.collect()
+        :collect_if_due => child.collect_if_due(child.heap_words())
+        :store_in_parent => child.set_link(book, 0, child.allocate())
+      }
+
+      before = bytes_in_use() + frozen
+      top.join(edit children)
+      expect (bytes_in_use() - before).abs() <= scratch_bytes
+      expect top.depth_of(book) == 0
     }
   })
 }
