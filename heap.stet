@@ -21,8 +21,11 @@ const min_apart_words = 1 << 15
 // For this few blocks, putting off the work would cost more than doing it.
 const max_blocks_listed_at_once = 4
 
-// Freeing a list of more roots than this may give memory back to the system, a page at a time.
-const max_roots_freed_at_once = 1 << 12
+// Adding a block can grow the list, which takes a step for each one that's in it.
+const max_list_grown_at_once = 1 << 8
+
+// Freeing a list of more words than this may give memory back to the system, a page at a time.
+const max_words_freed_at_once = 1 << 12
 
 // Where an object lives, as far as one heap knows. One that's here has a level.
 internal type Location = here(Spot, Size) | above(Address)
@@ -43,7 +46,12 @@ type Writes { pages: Pages, links: Links }
 type Joined { blocks: Blocks, owner: Int, backlog: List<Chore> }
 
 // Work that takes longer for more objects, and so can't be part of a join.
-type Chore = apply(Writes) | add(Joined) | free(Roots)
+type Chore =
+  | apply(Writes)
+  | add(Joined)
+  | add_lifted(List<Block>)
+  | free_roots(Roots)
+  | free_block(Block)
 
 internal fn Page.copy_of(block: Block, first: Size, most: Size) -> Page {
   words = copy block.words[first..block.size].first_items(most)
@@ -342,12 +350,12 @@ internal fn Heap.take_changes(
   take links: Links,
   take lifted: List<Block>,
 ) {
-  for block in take lifted {
-    owner = block.owner
-    @count_closed(@levels.level_of(:block(owner)) else panic("an ancestor has it"), block.size)
-    if block.size > 0 { @closed.add(block, owner) }
+  for block in lifted {
+    level = @levels.level_of(:block(block.owner)) else panic("an ancestor has it")
+    @count_closed(level, block.size)
   }
 
+  @backlog.push(:add_lifted(lifted))
   @backlog.push(:apply(Writes { pages, links }))
   @shortcuts = Shortcuts.new(@open, @levels.leaf, @backlog)
 }
@@ -362,8 +370,14 @@ internal fn Heap.absorb(edit self, take other: Heap) {
   @count_closed(@levels.waiting.size, other.size())
   @levels.number_after(other.levels)
   owner = @levels.leaf.start.task
-  if other.open.size > 0 { @closed.add(take other.open, owner) }
-  if other.backlog.is_empty() and other.closed.list.size <= max_blocks_listed_at_once {
+  if other.open.size > 0 {
+    @closed.add(take other.open, owner)
+  } else if other.open.words_in_memory() > max_words_freed_at_once {
+    @backlog.push(:free_block(take other.open))
+  }
+
+  most = if @closed.list.size <= max_list_grown_at_once { max_blocks_listed_at_once } else { 0 }
+  if other.backlog.is_empty() and other.closed.list.size <= most {
     for block in take other.closed.list { @closed.add(block, owner) }
   } else {
     @backlog.push(:add(Joined { blocks: take other.closed, owner, backlog: take other.backlog }))
@@ -374,8 +388,8 @@ internal fn Heap.absorb(edit self, take other: Heap) {
 
 // Frees a joined child's roots, or if that could take a while, puts it off.
 internal fn Heap.discard(edit self, take roots: Roots) {
-  if roots.slots.size <= max_roots_freed_at_once { return }
-  @backlog.push(:free(roots))
+  if roots.slots_in_memory() <= max_words_freed_at_once { return }
+  @backlog.push(:free_roots(roots))
   @shortcuts = Shortcuts.new(@open, @levels.leaf, @backlog)
 }
 
@@ -395,7 +409,13 @@ fn Heap.work_off_backlog(edit self) {
           @add_blocks(blocks, heir else owner)
           if not backlog.is_empty() { lists.push((heir else owner, backlog)) }
         }
-        :free(_) => {}
+        :add_lifted(blocks) => {
+          for block in take blocks {
+            owner = heir else block.owner
+            if block.size > 0 { @closed.add(block, owner) }
+          }
+        }
+        :free_roots(_) | :free_block(_) => {}
       }
     }
   }

@@ -10,6 +10,9 @@ internal type Roots {
   internal slots: List<Address> = [],
   vacant: List<Int> = [],
   floor: Floor = Floor {},
+
+  // The most that `slots` had before it was cut. A list keeps its memory, and doesn't say so.
+  uncut_slots: Size = 0,
 }
 
 internal fn Roots.new() -> Roots { Roots {} }
@@ -17,6 +20,8 @@ internal fn Roots.new() -> Roots { Roots {} }
 internal inline fn Roots.leaf_slots(self) -> edit [Address] { @slots[@floor.slots..] }
 
 internal spec fn Roots.waiting_slots(self) -> [Address] { @slots.first_items(@floor.slots) }
+
+internal inline fn Roots.slots_in_memory(self) -> Size { max(@uncut_slots, @slots.size) }
 
 // Returns the slot that now holds the address.
 internal inline fn Roots.add(edit self, address: Address) -> Int {
@@ -42,6 +47,7 @@ internal inline fn Roots.fork(edit self) -> Floor {
 }
 
 internal inline fn Roots.finish_child(edit self) {
+  @uncut_slots = @slots_in_memory()
   @slots.truncate(@floor.slots)
   @vacant.truncate(@floor.vacant)
 }
