@@ -223,6 +223,26 @@ test "a long chain survives collections, which get rarer as it grows" {
   expect task.label(task.walk(task.held(root), List.filled(49_999, 0))) == 0
 }
 
+// Makes garbage, and returns how many times `collect_if_due` collected it.
+fn Task.count_collections(edit self, words: Size) -> Int {
+  var collections = 0
+  for _ in 0..words {
+    _ = @allocate()
+    before = @heap_words()
+    @collect_if_due(min_words: 100)
+    if @heap_words() < before { collections += 1 }
+  }
+
+  collections
+}
+
+test "a task that once had many roots doesn't go through their slots for each bit of garbage" {
+  var task = Task.new()
+  object = task.allocate()
+  for root in take List.filled_by(10_000, _ => task.hold(object)) { task.release(root) }
+  expect task.count_collections(25_000) <= 3
+}
+
 test "a join hands the children's objects to the parent, at the same addresses" {
   var parent = Task.new()
   own = parent.labeled(1)
