@@ -243,6 +243,32 @@ test "a task that once had many roots doesn't go through their slots for each bi
   expect task.count_collections(25_000) <= 3
 }
 
+// What a task's roots are to.
+type Rooted = own_objects | one_object | an_ancestors_object | nothing_now
+
+test "the collections that are due take a few steps for each word allocated, whatever is held" {
+  var top = Task.new()
+  curve = top.allocate()
+  (rooted, count, words) = (each(Rooted.all), each(0, 99, 3000), 20_000)
+  _ = top.fork_join(1, (_, edit task) => {
+    own = task.allocate()
+    roots = List.filled_by(count, _ => task.hold(match rooted {
+      :own_objects => task.allocate(numbers: 3)
+      :one_object | :nothing_now => own
+      :an_ancestors_object => curve
+    }))
+
+    if rooted is :nothing_now {
+      for root in take roots { task.release(root) }
+    }
+
+    task.collect()
+    steps_of_each = count + task.heap_words()
+    collections = task.count_collections(words)
+    expect 0 < collections and collections * steps_of_each <= 2 * words
+  })
+}
+
 test "a join hands the children's objects to the parent, at the same addresses" {
   var parent = Task.new()
   own = parent.labeled(1)
