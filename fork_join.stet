@@ -3,7 +3,7 @@
 part of heaps
 
 // What a Task has to get back to be the parent again.
-type Parent { id: TaskId, depth: Size, roots: Floor, kept_words: Size, is_followed: Bool }
+type Parent { id: TaskId, depth: Size, roots: Floor, due_words: Int, is_followed: Bool }
 
 // Forks, calls `work` with each child's number and the child in turn, and joins, even if `work`
 // fails. To run the children on several threads, use `fork`, `lend` and `join`.
@@ -18,7 +18,7 @@ pub fn Task.fork_join<R: Owned, E>(
     id: @id,
     depth: @depth,
     roots: @roots.fork(),
-    kept_words: @kept_words,
+    due_words: @due_words,
     is_followed: @is_followed,
   }
 
@@ -45,7 +45,7 @@ pub fn Task.fork_join<R: Owned, E>(
 inline fn Task.become_child(edit self, parent: Parent, has_next_sibling: Bool) -> TaskId {
   @id.number = @heap.start_child()
   @depth = parent.depth + 1
-  @kept_words = 0
+  @due_words = 0
   @is_followed = parent.is_followed or has_next_sibling
   @id
 }
@@ -60,7 +60,7 @@ inline fn Task.become_parent(edit self, parent: Parent) {
   @id = parent.id
   @depth = parent.depth
   @roots.join(parent.roots)
-  @kept_words = parent.kept_words
+  @due_words = parent.due_words
   @is_followed = parent.is_followed
 }
 

@@ -55,8 +55,8 @@ pub unique type Task {
   heap: Heap,
   roots: Roots = Roots.new(),
 
-  // The number of words that the last collection kept.
-  kept_words: Size = 0,
+  // The heap's size at which another collection is worth what the last one cost.
+  due_words: Int = 0,
 
   // Whether `fork_join` will run another child in this heap after this one.
   is_followed: Bool = false,
@@ -233,16 +233,16 @@ pub fn Task.collect(edit self) fails Refusal uses Heaps {
   @collect_leaving(if @is_followed { 2 * default_min_words } else { min_spare_words })
 }
 
-// Collects if the heap has doubled since the last collection, and has at least `min_words`. Call it
-// often, wherever all that you need is held, and its copying costs a constant time for each word
-// that you allocate.
+// Collects if the heap has doubled since the last collection, and has at least `min_words`, and a
+// word for each root that the task had ever held at once by then. Call it often, wherever all that
+// you need is held, and it costs a constant time for each word that you allocate.
 pub inline fn Task.collect_if_due(edit self, min_words: Size = default_min_words) fails Refusal
     uses Heaps {
   claim never uses Heaps except [Heaps.new_range]
   claim @leaves_others_alone(old self)
 
   // A task that collects this way is about to fill its heap again.
-  if @heap_words() >= max(min_words, 2 * @kept_words) { @collect_leaving(2 * min_words) }
+  if @heap_words() >= max(min_words, @due_words) { @collect_leaving(2 * min_words) }
 }
 
 // Collects, and may keep the memory of `spare_words` for later objects.
@@ -253,7 +253,7 @@ fn Task.collect_leaving(edit self, spare_words: Int) fails Refusal {
   @reserve_addresses(@heap.leaf_size())
   @heap.collect(edit @roots.leaf_slots(), words => Heaps.new_range(main_lock, words))
   @heap.shrink(spare_words)
-  @kept_words = @heap.leaf_size()
+  @due_words = max(2 * @heap.leaf_size(), @roots.leaf_slots().size)
 }
 
 // Whether the other tasks' objects and roots are as they were in `before`. Any call first does what

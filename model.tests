@@ -11,6 +11,10 @@ pub data Model {
   // For each task, the words that its heap has with its garbage, and that it last kept.
   used_words: List<Int> = [0],
   kept_words: List<Int> = [0],
+
+  // For each task, the most roots that it has held at once, and what that was when it collected.
+  most_roots: List<Int> = [0],
+  collected_roots: List<Int> = [0],
 }
 
 fn Object.words(self) -> Int { 1 + @links.size + @numbers.size }
@@ -52,6 +56,8 @@ pub fn Model.add_child(edit self, parent: Int) -> Int {
   @parents.push(parent)
   @used_words.push(0)
   @kept_words.push(0)
+  @most_roots.push(0)
+  @collected_roots.push(0)
   @parents.size - 1
 }
 
@@ -74,10 +80,12 @@ pub fn Model.collect(edit self, task: Int, roots: [Int]) {
   @used_words[task] =
     @objects.filter(object => object.owner == task and not object.is_freed).sum(Object.words)
   @kept_words[task] = @used_words[task]
+  @collected_roots[task] = @most_roots[task]
 }
 
 pub fn Model.is_collection_due(self, task: Int, min_words: Int) -> Bool {
-  @used_words[task] >= min_words and @used_words[task] >= 2 * @kept_words[task]
+  words = @used_words[task]
+  words >= min_words and words >= 2 * @kept_words[task] and words >= @collected_roots[task]
 }
 
 fn Model.reachable(self, starts: [Int]) -> Set<Int> {

@@ -140,6 +140,7 @@ fn Job.read_link(edit self, leaf: Int) {
 fn Job.hold(edit self, leaf: Int) {
   known = @pick(leaf) else return
   @held.push(Held { root: @tasks[leaf].hold(known.ref), object: known.object, task: leaf })
+  @model.most_roots[leaf] = max(@model.most_roots[leaf], @held.count(held => held.task == leaf))
 }
 
 fn Job.release(edit self, leaf: Int) {
