@@ -30,6 +30,25 @@ test "a ticket is refused while its task runs, and once it has been taken back" 
   expect kept.run(_ => {}) fails :not_available
 }
 
+test "a ticket that has been taken back is refused when its task is lent again" {
+  var tasks: List<Task> = [Task.new()]
+  kept = lend(edit tasks, tickets => tickets[0])
+  lend(edit tasks, _ => {
+    expect kept.run(_ => {}) fails :not_available
+  })
+}
+
+test "a task that was swapped out of its loan can be lent before that loan ends" {
+  var tasks: List<Task> = [Task.new()], spare: List<Task> = [Task.new()]
+  (first, second) = (tasks[0].id, spare[0].id)
+  lend(edit tasks, tickets => {
+    tickets[0].run(task => swap(edit task, edit spare[0]))
+    lend(edit spare, _ => {})
+  })
+
+  expect tasks[0].id == second and spare[0].id == first
+}
+
 test "siblings that race to lift one object, while they write to it and collect, agree on it" {
   simulate(only: [], () => {
     var top = Task.new()
