@@ -1,4 +1,5 @@
 import cores
+import random
 
 with Heaps = new()
 
@@ -47,6 +48,60 @@ test "a task that was swapped out of its loan can be lent before that loan ends"
   })
 
   expect tasks[0].id == second and spare[0].id == first
+}
+
+// A ticket, and the task that it should find. That's none while it runs, and once its loan is over.
+data Issued { ticket: Ticket, task: TaskId? }
+
+// Starts and ends loans and runs, one inside another, with any of the tasks that it has in hand.
+type Lender { rng: random.Rng, in_hand: List<Task> = [], issued: List<Issued> = [], steps: Int = 0 }
+
+test "a ticket finds the task that its own loan has, and each loan gives that back" (seed: u32) {
+  var lender = Lender { rng: random.new(seed) }
+  while lender.steps < 40 { lender.take_steps() }
+}
+
+fn Lender.take_steps(edit self) fails refusal.Refusal {
+  while @steps < 40 {
+    @steps += 1
+    match @rng.below(3) {
+      0 => @lend_one()
+      1 if not @issued.is_empty() => @run_one(@rng.below(@issued.size))
+      else => return
+    }
+  }
+}
+
+fn Lender.pick_task(edit self) -> Task {
+  if @in_hand.is_empty() { Task.new() } else { @in_hand.remove(@rng.below(@in_hand.size)) }
+}
+
+fn Lender.lend_one(edit self) fails refusal.Refusal {
+  var tasks: List<Task> = [@pick_task()]
+  (task, at) = (tasks[0].id, @issued.size)
+  lend(edit tasks, tickets => {
+    @issued.push(Issued { ticket: tickets[0], task })
+    @take_steps()
+  })
+
+  expect tasks.size == 1 and tasks[0].id == @issued[at].task.take()
+  @in_hand.append(tasks)
+}
+
+fn Lender.run_one(edit self, at: Int) fails refusal.Refusal {
+  ticket = @issued[at].ticket
+  id = @issued[at].task.take() else {
+    expect ticket.run(_ => {}) fails :not_available
+    return
+  }
+
+  ticket.run(task => {
+    expect task.id == id
+    @in_hand.push(replace(edit task, Task.new()))
+    @take_steps()
+    task = @pick_task()
+    @issued[at].task = task.id
+  })
 }
 
 test "siblings that race to lift one object, while they write to it and collect, agree on it" {
