@@ -11,7 +11,7 @@ import ./block { Field, make_header, object_size }
 import ./heap { Heap, Location }
 import ./refusal
 import ./roots { Floor, Roots }
-import ./shared_heaps { SharedHeaps, Stripe, main_lock, marks_lock }
+import ./shared_heaps { Loan, SharedHeaps, Stripe, main_lock, marks_lock }
 
 pub type FieldCount = block.FieldCount
 pub type Refusal = refusal.Refusal
@@ -35,7 +35,7 @@ pub type Ref { address: Address }
 pub unique type Root { task: TaskId, slot: Int }
 
 // The children that `fork_join` runs share their parent's heap, so each has a number within it.
-internal data TaskId { heap: HeapId, number: Int = 0 }
+data TaskId { heap: HeapId, number: Int = 0 }
 
 // A fork that hasn't been joined yet.
 type Fork { ancestor: Frozen<Ancestor>, children: Size }

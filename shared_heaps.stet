@@ -15,7 +15,7 @@ import ./ancestor { Ancestor, HeapId }
 import ./block { Block, Field, link_count, number_count }
 import ./changes { Changed, Changes, Place, page_words }
 import ./heap { Heap, Spot }
-import ./heaps { Task, TaskId }
+import ./heaps { Task }
 import ./levels { Point }
 import ./lift { lift_from }
 import ./marks { Group, Mark, Marks, Unchanged, group_of_number }
@@ -34,8 +34,12 @@ pub port type Stripe {
   marks: Marks,
   regions: Regions,
   changes: Map<HeapId, Changes> = Map(),
-  lent: Map<TaskId, Task> = Map(),
+  lent: Map<Loan, Task> = Map(),
+  loan_count: Int = 0,
 }
+
+// One lending of one task.
+internal type Loan = distinct Int
 
 // Where an object lives now.
 type Found { ancestor: read Ancestor, address: Address, place: Place, header: Int, level: Size }
@@ -78,9 +82,17 @@ internal fn Stripe.take_changes(edit self, _lock: Int, id: HeapId) -> Changes? {
   @changes.swap_remove(id)
 }
 
-internal fn Stripe.put_lent(edit self, _lock: Int, id: TaskId, take task: Task) { @lent[id] = task }
+internal fn Stripe.new_loan(edit self, _lock: Int, take task: Task) -> Loan {
+  @loan_count += 1
+  @lent[Loan(@loan_count)] = task
+  Loan(@loan_count)
+}
 
-internal fn Stripe.take_lent(edit self, _lock: Int, id: TaskId) -> Task? { @lent.swap_remove(id) }
+internal fn Stripe.put_lent(edit self, _lock: Int, loan: Loan, take task: Task) {
+  @lent[loan] = task
+}
+
+internal fn Stripe.take_lent(edit self, _lock: Int, loan: Loan) -> Task? { @lent.swap_remove(loan) }
 
 // The depth that some objects were lifted to, and the stripe that has them.
 internal data Lifted { depth: Size, lock: Int }

@@ -2,8 +2,9 @@
 // `cores.map` and its like only hand out values that can be copied, which a Task isn't.
 part of heaps
 
-// Stands for a task that has been lent. `position` is where the task was in its list.
-pub type Ticket { id: TaskId, pub readonly position: Size }
+// Stands for a task that has been lent, until that `lend` ends. `position` is where the task was in
+// its list.
+pub type Ticket { loan: Loan, pub readonly position: Size }
 
 // Calls `body` with a ticket for each of the tasks, which may be from different forks. They're back
 // in the list when this ends, even if `body` fails.
@@ -13,8 +14,7 @@ pub fn lend<R: Owned, E>(edit tasks: List<Task>, body: fn([Ticket]) -> R fails E
     uses Heaps {
   var tickets = List<Ticket>()
   for position, task in take tasks.take() {
-    tickets.push(Ticket { id: task.id, position })
-    Heaps.put_lent(main_lock, task.id, task)
+    tickets.push(Ticket { loan: Heaps.new_loan(main_lock, task), position })
   }
 
   result = body(tickets) catch problem {
@@ -29,19 +29,19 @@ pub fn lend<R: Owned, E>(edit tasks: List<Task>, body: fn([Ticket]) -> R fails E
 // Calls `work` with the task, on this thread. It's refused while another call has the task.
 pub fn Ticket.run<R: Owned, E>(self, work: fn(edit Task) -> R fails E) -> R fails Refusal | E
     uses Heaps {
-  var task = Heaps.take_lent(main_lock, @id) else fail Refusal.not_available
+  var task = Heaps.take_lent(main_lock, @loan) else fail Refusal.not_available
   result = work(edit task) catch problem {
-    Heaps.put_lent(main_lock, @id, task)
+    Heaps.put_lent(main_lock, @loan, task)
     fail problem
   }
 
-  Heaps.put_lent(main_lock, @id, task)
+  Heaps.put_lent(main_lock, @loan, task)
   result
 }
 
 fn take_back(tickets: [Ticket]) -> List<Task> {
   tickets.map(
-    ticket => Heaps.take_lent(main_lock, ticket.id)
+    ticket => Heaps.take_lent(main_lock, ticket.loan)
       else panic("a ticket's run has to end before `lend` does")
   )
 }
