@@ -578,15 +578,32 @@ internal fn Heap.set_link(
   target: Address,
   new_range: fn(Size) -> Range,
 ) fails Refusal {
+  spec waiting = (old @levels.waiting)[level]
+
   require level < @levels.waiting.size
 
-  // A bad index is refused before anything is lifted.
+  // Only a bad index is refused, and that's before anything is lifted.
+  claim (old self).block_if_any(object.block)?.words.get(object.at) is some(header)
+    and succeeds == (0 <= index < link_count(header))
   claim if fails { identical(self, old self) }
 
   // The link doesn't point below that level.
   claim if succeeds and @finds_each_word() {
     @block_if_any(object.block)?.words.get(object.at + 1 + index) is some(link)
-      and not @has_since((old @levels.waiting)[level].fork, link)
+      and not @has_since(waiting.fork, link)
+  }
+
+  // A target that's high enough is stored as it is, and another rises no further than that level.
+  claim if succeeds {
+    @block_if_any(object.block)?.words.get(object.at + 1 + index) is some(link)
+      and if not (old self).has_since(waiting.fork, target) {
+        link == target
+      } else {
+        not @finds_each_word()
+          or forwarding(old self, waiting.fork, target) is not none
+          or (@place_of(link) is some((block, _))
+            and @closed.list.get(block)?.owner == waiting.start.task)
+      }
   }
 
   offset = Field.link(index).offset(@word(object)) else fail :no_such_field
