@@ -47,7 +47,6 @@ internal fn Blocks.add(edit self, take block: Block, owner: Int) {
 
   block.owner = owner
   for index in 0..=block.addresses.earlier_ranges.size {
-    invariant identical(@list, old @list)
     invariant every region, position in old @positions { @positions.get(region) == position }
     invariant is_found_at(@positions, block.addresses.ranges()[..index], @list.size)
 

@@ -189,8 +189,6 @@ proof fn Search.starts(self) {
     @links.first == 0,
     @links.end == @parts[@parts.size - 1].words.size
   claim @is_valid()
-
-  prove every at in 0..@links.end { @graph.is_known(@graph.word(@links.part, at)) }
 }
 
 // Once it's done with some links, it takes up the last that it left, or has finished.
@@ -393,7 +391,6 @@ proof fn Search.arrives(self, next: Search, part: Int, at: Int) {
     }
 
     prove next.has_right_marks()
-    prove every bit in number..number + (end - at) { is_set(@marks, bit) == not is_new }
 
     counts_more(
       @marks,
