@@ -1,47 +1,27 @@
 # Notes
 
-## Open questions
-- **Must a Task or a Ref from another `with Heaps` be refused?** We assume that a program has just one.
-  Each hands out the same addresses, so if a task is kept from one night's `with` to the next, its
-  Refs can silently find a child's objects. Telling them apart takes a random number, and so a grant,
-  and a wider Ref.
-- **Should a fork that's never joined be a compile error?** We assume not, so that a failure can pass
-  straight up, as in the README's example. But what was written or lifted to that heap then stays
-  until the `with` ends, which adds up in a program that carries on. And if a child of `fork_join`
-  fails with a fork still open, the caller gets `not_a_leaf` in place of that failure. Making a fork
-  `must finish` would have every caller catch, join and fail again.
-- **Must it work without copying in a server's request, or in `tasks.isolated`?** We assume not. Stet
-  copies a value to freeze it there, so `fork` and `join` each copy the parent's heap, and rule 6
-  doesn't hold. For 10 million objects they take about 140 and 35 ms.
-- **May a join put off work that grows with the objects?** We assume so. A join takes a step for each
-  child, and for each 512 MiB of addresses in a child's own block or in what was lifted. It leaves the
-  rest until the heap is next used: listing the blocks that the children had been handed or had lifted,
-  copying in what they wrote, and freeing a long list of roots or a large emptied block. After a tree
-  of a million `fork`s with no use in between, that next call takes about 0.15 s.
-- **Must a task see a sibling's store at once?** We assume so, since the two may signal each other in
-  some way of their own. That costs a shared lock for each read of a frozen heap, which is over half
-  of the nightly run's time on four cores. If a store only had to show by the join, or if a program
-  could declare an object read-only, those reads would need no lock.
-- **Should this package schedule the tasks too?** We assume not. It keeps their heaps, and a program
-  may run them in any order and on any thread. Stet lets only a trusted package start threads.
-
 ## What must always hold
 1. No heap ever points into a descendant's or a sibling's heap.
 2. A lifted object rises only as far as the store requires.
 3. An object keeps one identity. Every reference to it sees the same fields, wherever it has moved.
 4. Collecting a leaf never moves or frees anything outside that leaf.
 5. A collection keeps everything that the task's roots reach, unchanged, and frees the rest.
-6. A join copies no object, and its time doesn't depend on how many there are.
+6. A join copies no object, and its time doesn't depend on how many there are. It may put off work
+   until the heap is next used, so long as README says so. The rule doesn't hold in a server's
+   request or in `tasks.isolated`, where `fork` and `join` may copy.
 7. A reference that a task has no right to, or that a collection has ended, is refused, and never
    finds some other object.
+8. A task sees a sibling's store at once.
 
 ## Other rules
-- A program provides `Heaps` once, and rule 7 holds only within that `with`.
+- A program has one `with Heaps`, and rule 7 holds only within it. A Task or a Ref from another
+  needn't be refused, but README has to warn of that.
+- The package doesn't schedule tasks. A program may run them in any order, and on any thread.
+- A `fork` that's never joined isn't a compile error. README has to say that its caller must join
+  even after a failure, and what it costs if they don't.
 - Between its fork and its join, a task refuses everything but `join`, `held` and `release`.
 - A call that's refused changes nothing, though `release` still uses up the Root that it was given.
 - A root that's never released keeps its object until its task is joined.
-- If a task is dropped between its fork and its join, its heap goes with its last descendant, but what
-  was written or lifted to it stays until the `with` ends.
 - `fork_join` stops at a child that ends with a fork still open, or that `work` has swapped for
   another task. It's refused, and the parent waits for good. After a swap, its roots are refused too.
 - A collection may keep some of the memory that it frees for the task's later objects, or for the next
