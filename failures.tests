@@ -1,0 +1,40 @@
+// What a caller is left with when its children's work fails.
+import ./heaps { Heaps, Task }
+
+with Heaps = heaps.new()
+
+type Problem = bad_trade
+
+fn fail_trade(edit task: Task) {
+  _ = task.allocate()
+  fail Problem.bad_trade
+}
+
+fn read_missing_number(edit task: Task) { _ = task.number(task.allocate(), 0) }
+
+test "a failure can be caught straight on `fork_join`, though the work may be refused too" {
+  var night = Task.new(), caught = List<Text>()
+  _ = night.fork_join(1, (_, edit desk) => fail_trade(edit desk)) catch problem {
+    caught.push("{problem}")
+  }
+
+  _ = night.fork_join(1, (_, edit desk) => read_missing_number(edit desk)) catch problem {
+    expect problem is :no_such_field
+    caught.push("refused")
+  }
+
+  expect caught == ["bad_trade", "refused"]
+}
+
+test "a failure can be caught straight on a ticket's `run`, though the work may be refused too" {
+  var tasks: List<Task> = [Task.new()], caught = List<Text>()
+  heaps.lend(edit tasks, tickets => {
+    tickets[0].run(fail_trade) catch problem { caught.push("{problem}") }
+    tickets[0].run(read_missing_number) catch problem {
+      expect problem is :no_such_field
+      caught.push("refused")
+    }
+  })
+
+  expect caught == ["bad_trade", "refused"]
+}
