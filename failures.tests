@@ -38,3 +38,41 @@ test "a failure can be caught straight on a ticket's `run`, though the work may 
 
   expect caught == ["bad_trade", "refused"]
 }
+
+// Each of the package's calls that runs a caller's work.
+type Call = fork_join | lend | run
+
+// How the work ends. Its type says that it can end in any of these ways.
+type Ending = returns | fails_trade | is_refused
+
+fn end(edit task: Task, ending: Ending) {
+  match ending {
+    :returns => {}
+    :fails_trade => fail_trade(edit task)
+    :is_refused => read_missing_number(edit task)
+  }
+}
+
+test "each call that runs work can be caught, and gives the work's own failure" {
+  ending = each(Ending.all)
+  var tasks: List<Task> = [Task.new()], spare = Task.new(), caught = List<Text>()
+  match each(Call.all) {
+    :fork_join => {
+      _ = spare.fork_join(1, (_, edit child) => end(edit child, ending)) catch problem {
+        caught.push("{problem}")
+      }
+    }
+    :lend => heaps.lend(edit tasks, _ => end(edit spare, ending)) catch problem {
+      caught.push("{problem}")
+    }
+    :run => heaps.lend(edit tasks, tickets => {
+      tickets[0].run(task => end(edit task, ending)) catch problem { caught.push("{problem}") }
+    })
+  }
+
+  match ending {
+    :returns => { expect caught.is_empty() }
+    :fails_trade => { expect caught == ["bad_trade"] }
+    :is_refused => { expect caught == ["{heaps.Refusal.no_such_field}"] }
+  }
+}
