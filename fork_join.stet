@@ -10,7 +10,7 @@ type Parent { id: TaskId, depth: Size, roots: Floor, due_words: Int, is_followed
 pub fn Task.fork_join<R: Owned, E>(
   edit self,
   count: Size,
-  work: fn(Int, edit Task) -> R fails E,
+  work: fn(Int, edit Task) -> R fails Refusal | E,
 ) -> List<R> fails Refusal | E uses Heaps {
   @enter()
   @heap.fork()

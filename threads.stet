@@ -27,8 +27,8 @@ pub fn lend<R: Owned, E>(edit tasks: List<Task>, body: fn([Ticket]) -> R fails E
 }
 
 // Calls `work` with the task, on this thread. It's refused while another call has the task.
-pub fn Ticket.run<R: Owned, E>(self, work: fn(edit Task) -> R fails E) -> R fails Refusal | E
-    uses Heaps {
+pub fn Ticket.run<R: Owned, E>(self, work: fn(edit Task) -> R fails Refusal | E) -> R
+    fails Refusal | E uses Heaps {
   var task = Heaps.take_lent(main_lock, @loan) else fail Refusal.not_available
   result = work(edit task) catch problem {
     Heaps.put_lent(main_lock, @loan, task)
