@@ -76,3 +76,13 @@ test "each call that runs work can be caught, and gives the work's own failure" 
     :is_refused => { expect caught == ["{heaps.Refusal.no_such_field}"] }
   }
 }
+
+test "a child of `fork_join` that fails with a fork open gives its own failure" {
+  var night = Task.new(), other_night = Task.new()
+  expect night.fork_join(1, (_, edit desk) => {
+    _ = desk.fork(2)
+    fail Problem.bad_trade
+  }) fails :bad_trade
+
+  expect other_night.fork_join(1, (_, edit desk) => { _ = desk.fork(2) }) fails :not_a_leaf
+}
