@@ -1,5 +1,5 @@
 // What a caller is left with when its children's work fails.
-import ./heaps { Heaps, Task }
+import ./heaps { Heaps, Refusal, Task }
 
 with Heaps = heaps.new()
 
@@ -53,6 +53,15 @@ fn end(edit task: Task, ending: Ending) {
   }
 }
 
+// What a caller should catch.
+fn Ending.failures(self) -> List<Text> {
+  match self {
+    :returns => []
+    :fails_trade => ["bad_trade"]
+    :is_refused => ["{Refusal.no_such_field}"]
+  }
+}
+
 test "each call that runs work can be caught, and gives the work's own failure" {
   ending = each(Ending.all)
   var tasks: List<Task> = [Task.new()], spare = Task.new(), caught = List<Text>()
@@ -70,11 +79,7 @@ test "each call that runs work can be caught, and gives the work's own failure" 
     })
   }
 
-  match ending {
-    :returns => { expect caught.is_empty() }
-    :fails_trade => { expect caught == ["bad_trade"] }
-    :is_refused => { expect caught == ["{heaps.Refusal.no_such_field}"] }
-  }
+  expect caught == ending.failures()
 }
 
 test "a child of `fork_join` that fails with a fork open gives its own failure" {
@@ -85,4 +90,45 @@ test "a child of `fork_join` that fails with a fork open gives its own failure" 
   }) fails :bad_trade
 
   expect other_night.fork_join(1, (_, edit desk) => { _ = desk.fork(2) }) fails :not_a_leaf
+}
+
+// Runs `work` in the middle one of three children, that many levels down.
+fn descend<E>(edit task: Task, levels: Size, work: fn(edit Task) fails Refusal | E)
+    fails Refusal | E {
+  if levels == 0 { return work(edit task) }
+  _ = task.fork_join(3, (number, edit child) => {
+    if number == 1 { descend(edit child, levels - 1, work) }
+  })
+}
+
+// What a child has done with a `fork` of its own by the time that it ends.
+type OwnFork = not_made | joined | dropped | kept_open | left_open_below
+
+test "the top gets the failure that a child raised, at any depth and whatever it had forked" {
+  (levels, own_fork, ending) = (each(1..=3), each(OwnFork.all), each(Ending.all))
+  var night = Task.new(), children = List<Task>(), caught = List<Text>()
+  descend(edit night, levels, child => {
+    match own_fork {
+      :not_made => {}
+      :joined => {
+        children = child.fork(2)
+        child.join(edit children)
+      }
+      :dropped => { _ = child.fork(2) }
+      :kept_open => children = child.fork(2)
+      :left_open_below => descend(edit child, 1, below => { _ = below.fork(2) }) catch _ {}
+    }
+
+    var other = Task.new()
+    end(edit other, ending)
+  }) catch problem {
+    caught.push("{problem}")
+  }
+
+  is_open = own_fork is not :not_made | :joined
+  expect caught
+    == if ending is :returns and is_open { ["{Refusal.not_a_leaf}"] } else { ending.failures() }
+
+  // No task can go on above a fork that's open.
+  expect (night.allocate() succeeds) == not is_open
 }
