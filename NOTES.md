@@ -23,7 +23,8 @@
 - A call that's refused changes nothing, though `release` still uses up the Root that it was given.
 - A root that's never released keeps its object until its task is joined.
 - `fork_join` stops at a child that ends with a fork still open, or that `work` has swapped for
-  another task. It's refused, and the parent waits for good. After a swap, its roots are refused too.
+  another task, and the parent waits for good. If the child failed with its fork open, the caller gets
+  that failure. Otherwise the call is refused. After a swap, the parent's roots are refused too.
 - A collection may keep some of the memory that it frees for the task's later objects, or for the next
   child of a `fork_join`. A task also keeps room for the most roots that it has held at once, and
   `collect_if_due` lets its heap grow to a word for each.

@@ -27,7 +27,8 @@ pub fn Task.fork_join<R: Owned, E>(
   for number in 0..count {
     child = @become_child(parent, number + 1 < count)
     result = work(number, edit self) catch problem {
-      @finish_child(parent, child)
+      // A fork that the child has left open mustn't hide why it failed.
+      @finish_child(parent, child) catch :not_a_leaf { fail problem }
       @heap.join()
       @become_parent(parent)
       fail problem

@@ -809,10 +809,10 @@ test "fork_join is refused if a child is swapped for another task" {
   var desks = top.fork(1), stolen: List<Task> = [Task.new()]
   _ = stolen[0].hold(stolen[0].labeled(2))
   root = desks[0].hold(desks[0].labeled(1))
-  expect desks[0].fork_join(
-    1,
-    (_, edit child) => swap(edit child, edit stolen[0]),
-  ) fails :wrong_children
+  expect desks[0].fork_join(1, (number, edit child) => {
+    swap(edit child, edit stolen[0])
+    if each(false, true) { fail Unpriced { child: number } }
+  }) fails :wrong_children
 
   expect desks[0].allocate() fails :not_a_leaf
   expect desks[0].held(root) fails :foreign_root
