@@ -1,9 +1,10 @@
 // What a caller is left with when its children's work fails.
-import ./heaps { Heaps, Refusal, Task }
+import cores
+import ./heaps { Heaps, Ref, Refusal, Task }
 
 with Heaps = heaps.new()
 
-type Problem = bad_trade
+pub type Problem = bad_trade
 
 fn fail_trade(edit task: Task) {
   _ = task.allocate()
@@ -131,4 +132,91 @@ test "the top gets the failure that a child raised, at any depth and whatever it
 
   // No task can go on above a fork that's open.
   expect (night.allocate() succeeds) == not is_open
+}
+
+// Runs children on threads, in README's way.
+pub fn on_threads<E: Copy>(
+  edit parent: Task,
+  count: Size,
+  work: concurrent fn(Int, edit Task) fails Refusal | E,
+) fails Refusal | E {
+  var children = parent.fork(count)
+  heaps.lend(edit children, tickets => {
+    _ = cores.map(tickets, ticket => ticket.run(child => work(ticket.position, edit child)))
+  })
+
+  parent.join(edit children)
+}
+
+// The first half stores the desk's result. Desk 2's second half fails, once that's there.
+fn run_desk(edit desk: Task, book: Ref, number: Int) {
+  on_threads(edit desk, 2, (half, edit task) => {
+    if half == 0 {
+      result = task.allocate(numbers: 1)
+      task.set_number(result, 0, 100 + number)
+      task.set_link(book, number, result)
+    } else if number == 2 {
+      while task.link(book, number) is none { _ = Timer.sleep(1ms) }
+      fail_trade(edit task)
+    }
+  })
+}
+
+fn run_desk_and_catch(edit desk: Task, book: Ref, number: Int) {
+  var caught = List<Text>()
+  run_desk(edit desk, book, number) catch problem { caught.push("{problem}") }
+  expect caught == if number == 2 { ["bad_trade"] } else { [] }
+  expect desk.allocate() succeeds
+}
+
+// Each of the book's results has to be in the night's own heap.
+fn read_book(edit night: Task, book: Ref) -> List<Int?> {
+  List.filled_by(4, number => {
+    result = try night.link(book, number)
+    expect night.depth_of(result) == 0
+    night.number(result, 0)
+  })
+}
+
+test "a night whose desk fails on another thread keeps what the desks had stored" {
+  var night = Task.new()
+  book = night.allocate(links: 4)
+  expect night.fork_join(
+    4,
+    (number, edit desk) => run_desk(edit desk, book, number),
+  ) fails :bad_trade
+  expect read_book(edit night, book) == [100, 101, 102, none]
+
+  _ = night.hold(book)
+  night.collect()
+  expect night.heap_words() == 11
+}
+
+test "a desk that catches its half's failure goes on, and so does the night" {
+  var night = Task.new()
+  book = night.allocate(links: 4)
+  if each(false, true) {
+    on_threads(edit night, 4, (number, edit desk) => run_desk_and_catch(edit desk, book, number))
+  } else {
+    _ = night.fork_join(4, (number, edit desk) => run_desk_and_catch(edit desk, book, number))
+  }
+
+  expect read_book(edit night, book) == [100, 101, 102, 103]
+}
+
+test "a failure passes up through three levels of threads, and the top goes on" {
+  var top = Task.new()
+  total = top.allocate(numbers: 1)
+  expect on_threads(edit top, 1, (_, edit desk) => {
+    on_threads(edit desk, 1, (_, edit team) => {
+      on_threads(edit team, 1, (_, edit leaf) => {
+        expect leaf.depth == 3
+        leaf.set_number(total, 0, 7)
+        fail Problem.bad_trade
+      })
+    })
+  }) fails :bad_trade
+
+  expect top.number(total, 0) == 7
+  expect top.fork(1) succeeds
 }

@@ -1,6 +1,7 @@
 // Counts the bytes that the package really holds, which `heap_words` doesn't show.
 import runtime
 import tasks
+import ./failures { Problem, on_threads }
 import ./heaps { Heaps, Ref, Root, Task }
 
 // The runtime counts a unit of work's bytes exactly, if it has a limit.
@@ -179,6 +180,33 @@ test "a join gets and frees little memory, however the parent and the child grew
       top.join(edit children)
       expect (bytes_in_use() - before).abs() <= scratch_bytes
       expect top.depth_of(book) == 0
+    }
+  })
+}
+
+// One half stores a million numbers, and then the other may fail.
+fn run_night(is_failing: Bool) {
+  var night = Task.new()
+  book = night.allocate(links: 1)
+  on_threads(edit night, 2, (half, edit task) => {
+    if half == 0 {
+      task.set_link(book, 0, task.allocate(numbers: 1_000_000))
+    } else if is_failing {
+      expect task.link(book, 0) is not none
+      fail Problem.bad_trade
+    }
+  })
+}
+
+test "nights that are dropped leave nothing behind, even if a half fails" {
+  is_failing = each(false, true)
+  tasks.isolated(limits: counted, () => {
+    with Heaps = heaps.new() {
+      before = bytes_in_use()
+      for _ in 0..100 {
+        expect (run_night(is_failing) fails :bad_trade) == is_failing
+        expect bytes_in_use() - before <= scratch_bytes
+      }
     }
   })
 }
