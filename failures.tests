@@ -1,5 +1,6 @@
 // What a caller is left with when its children's work fails.
 import cores
+import random
 import ./heaps { Heaps, Ref, Refusal, Task }
 
 with Heaps = heaps.new()
@@ -219,4 +220,104 @@ test "a failure passes up through three levels of threads, and the top goes on" 
 
   expect top.number(total, 0) == 7
   expect top.fork(1) succeeds
+}
+
+// Tasks are numbered from 0 at the top, and the children of task n from `3 * n + 1` on.
+const max_depth = 3
+const max_tasks = 1 + 3 + 9 + 27
+
+fn parent_of(task: Int) -> Int? {
+  if task == 0 { none } else { (task - 1) / 3 }
+}
+
+fn is_below(task: Int, other: Int) -> Bool {
+  parent_of(task) is some(parent) and (parent == other or is_below(parent, other))
+}
+
+data BadTrade { task: Int }
+
+// What a task made, and how it ended.
+data Entry { task: Int, made: Ref, failure: BadTrade? }
+
+port type Entries { list: List<Entry> = [] }
+
+fn Entries.add(edit self, entry: Entry) { @list.push(entry) }
+
+fn Entries.below(self, task: Int) -> List<Entry> {
+  @list.filter(entry => is_below(entry.task, task))
+}
+
+// The tasks write here as they end, so it says what really happened, whichever of them got to run.
+locked port Journal = Entries { add, below }
+
+test "whichever children fail, a task gets one of their failures, and goes on with all they left" (
+  seed: u32,
+) {
+  simulate(only: [], () => {
+    with Journal = Entries {} {
+      var top = Task.new()
+      book = top.allocate(links: max_tasks, numbers: max_tasks)
+      run_task(edit top, 0, book, seed) catch BadTrade(_) {}
+      check_left(edit top, 0, book)
+    }
+  })
+}
+
+// Stores in the book, and runs some children. Then it may pass their failure on, or fail itself.
+fn run_task(edit task: Task, id: Int, book: Ref, seed: Int) fails Refusal | BadTrade {
+  var rng = random.new(seed * max_tasks + id), failure: BadTrade? = none
+  made = labeled(edit task, id)
+  task.set_link(book, id, labeled(edit task, id))
+  task.set_number(book, id, id)
+
+  count = if task.depth < max_depth { rng.below(4) } else { 0 }
+  run_children(edit task, rng.below(3) > 0, count, (number, edit child) => {
+    run_task(edit child, 3 * id + 1 + number, book, seed)
+  }) catch BadTrade(bad) {
+    failure = bad
+  }
+
+  children = Journal.below(id).filter(entry => parent_of(entry.task) == id)
+  raised = children.filter_map(child => child.failure)
+  expect if failure is some(bad) {
+    raised.has(bad)
+  } else {
+    raised.is_empty() and children.size == count
+  }
+
+  // Otherwise its parent's join comes straight after its own.
+  if rng.below(2) == 0 { check_left(edit task, id, book) }
+  match rng.below(4) {
+    0 => failure = none
+    1 => failure = BadTrade { task: id }
+    else => {}
+  }
+
+  Journal.add(Entry { task: id, made, failure })
+  if failure is some(bad) { fail bad }
+}
+
+fn run_children(
+  edit task: Task,
+  has_threads: Bool,
+  count: Size,
+  work: concurrent fn(Int, edit Task) fails Refusal | BadTrade,
+) {
+  if has_threads { on_threads(edit task, count, work) } else { _ = task.fork_join(count, work) }
+}
+
+fn labeled(edit task: Task, label: Int) -> Ref {
+  object = task.allocate(numbers: 1)
+  task.set_number(object, 0, label)
+  object
+}
+
+// Checks that a task has what each task below it made, and sees what they stored.
+fn check_left(edit task: Task, id: Int, book: Ref) {
+  for entry in Journal.below(id) {
+    expect task.number(entry.made, 0) == entry.task and task.depth_of(entry.made) == task.depth
+    expect task.number(book, entry.task) == entry.task
+    stored = task.link(book, entry.task) else panic("each task stores an object")
+    expect task.number(stored, 0) == entry.task and task.depth_of(stored) == 0
+  }
 }
