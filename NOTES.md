@@ -12,6 +12,8 @@
 7. A reference that a task has no right to, or that a collection has ended, is refused, and never
    finds some other object.
 8. A task sees a sibling's store at once.
+9. If children are run as README shows, then whichever of them fail, the caller gets a failure that one
+   of them raised, and their parent goes on with everything that was stored.
 
 ## Other rules
 - A program has one `with Heaps`, and rule 7 holds only within it. A Task or a Ref from another
@@ -25,6 +27,8 @@
 - `fork_join` stops at a child that ends with a fork still open, or that `work` has swapped for
   another task, and the parent waits for good. If the child failed with its fork open, the caller gets
   that failure. Otherwise the call is refused. After a swap, the parent's roots are refused too.
+- `fork_lend_join` can't join such a child either, and the parent waits for good. The caller gets the
+  body's failure if there is one, and otherwise the call is refused.
 - A collection may keep some of the memory that it frees for the task's later objects, or for the next
   child of a `fork_join`. A task also keeps room for the most roots that it has held at once, and
   `collect_if_due` lets its heap grow to a word for each.

@@ -42,7 +42,7 @@ test "a failure can be caught straight on a ticket's `run`, though the work may 
 }
 
 // Each of the package's calls that runs a caller's work.
-type Call = fork_join | lend | run
+type Call = fork_join | fork_lend_join | lend | run
 
 // How the work ends. Its type says that it can end in any of these ways.
 type Ending = returns | fails_trade | is_refused
@@ -73,6 +73,11 @@ test "each call that runs work can be caught, and gives the work's own failure" 
         caught.push("{problem}")
       }
     }
+    :fork_lend_join => spare.fork_lend_join(1, tickets => {
+      tickets[0].run(child => end(edit child, ending))
+    }) catch problem {
+      caught.push("{problem}")
+    }
     :lend => heaps.lend(edit tasks, _ => end(edit spare, ending)) catch problem {
       caught.push("{problem}")
     }
@@ -94,22 +99,30 @@ test "a child of `fork_join` that fails with a fork open gives its own failure" 
   expect other_night.fork_join(1, (_, edit desk) => { _ = desk.fork(2) }) fails :not_a_leaf
 }
 
-// Runs `work` in the middle one of three children, that many levels down.
-fn descend<E>(edit task: Task, levels: Size, work: fn(edit Task) fails Refusal | E)
+// Runs `work` in the middle one of three children, a level further down for each of `are_lent`.
+fn descend<E>(edit task: Task, are_lent: [Bool], work: fn(edit Task) fails Refusal | E)
     fails Refusal | E {
-  if levels == 0 { return work(edit task) }
-  _ = task.fork_join(3, (number, edit child) => {
-    if number == 1 { descend(edit child, levels - 1, work) }
-  })
+  if are_lent.is_empty() {
+    work(edit task)
+  } else if are_lent[0] {
+    task.fork_lend_join(3, tickets => {
+      tickets[1].run(child => descend(edit child, are_lent[1..], work))
+    })
+  } else {
+    _ = task.fork_join(3, (number, edit child) => {
+      if number == 1 { descend(edit child, are_lent[1..], work) }
+    })
+  }
 }
 
 // What a child has done with a `fork` of its own by the time that it ends.
 type OwnFork = not_made | joined | dropped | kept_open | left_open_below
 
 test "the top gets the failure that a child raised, at any depth and whatever it had forked" {
-  (levels, own_fork, ending) = (each(1..=3), each(OwnFork.all), each(Ending.all))
+  are_lent = List.filled_by(each(1..=3), _ => each(false, true))
+  (own_fork, ending) = (each(OwnFork.all), each(Ending.all))
   var night = Task.new(), children = List<Task>(), caught = List<Text>()
-  descend(edit night, levels, child => {
+  descend(edit night, are_lent, child => {
     match own_fork {
       :not_made => {}
       :joined => {
@@ -118,7 +131,7 @@ test "the top gets the failure that a child raised, at any depth and whatever it
       }
       :dropped => { _ = child.fork(2) }
       :kept_open => children = child.fork(2)
-      :left_open_below => descend(edit child, 1, below => { _ = below.fork(2) }) catch _ {}
+      :left_open_below => descend(edit child, [false], below => { _ = below.fork(2) }) catch _ {}
     }
 
     var other = Task.new()
@@ -135,18 +148,29 @@ test "the top gets the failure that a child raised, at any depth and whatever it
   expect (night.allocate() succeeds) == not is_open
 }
 
+test "`fork_lend_join` is refused if a child is swapped for another task, unless the work fails" {
+  ending = each(Ending.all)
+  var night = Task.new(), caught = List<Text>()
+  night.fork_lend_join(1, tickets => tickets[0].run(desk => {
+    desk = Task.new()
+    end(edit desk, ending)
+  })) catch problem {
+    caught.push("{problem}")
+  }
+
+  expect caught == if ending is :returns { ["{Refusal.wrong_children}"] } else { ending.failures() }
+  expect night.allocate() fails :not_a_leaf
+}
+
 // Runs children on threads, in README's way.
 pub fn on_threads<E: Copy>(
   edit parent: Task,
   count: Size,
   work: concurrent fn(Int, edit Task) fails Refusal | E,
 ) fails Refusal | E {
-  var children = parent.fork(count)
-  heaps.lend(edit children, tickets => {
+  parent.fork_lend_join(count, tickets => {
     _ = cores.map(tickets, ticket => ticket.run(child => work(ticket.position, edit child)))
   })
-
-  parent.join(edit children)
 }
 
 // The first half stores the desk's result. Desk 2's second half fails, once that's there.

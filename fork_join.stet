@@ -6,7 +6,7 @@ part of heaps
 type Parent { id: TaskId, depth: Size, roots: Floor, due_words: Int, is_followed: Bool }
 
 // Forks, calls `work` with each child's number and the child in turn, and joins, even if `work`
-// fails. To run the children on several threads, use `fork`, `lend` and `join`.
+// fails. To run the children on several threads, use `fork_lend_join`.
 pub fn Task.fork_join<R: Owned, E>(
   edit self,
   count: Size,

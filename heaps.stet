@@ -71,7 +71,8 @@ fn start_task(range: Range, depth: Size, take parent: Frozen<Ancestor>?) -> Task
 }
 
 // Makes children, each with an empty heap. They may run in any order, and on any threads. Pass them
-// all to `join`, even after a failure, since this task's heap is shared until then.
+// all to `join`, even after a failure, since this task's heap is shared until then. `fork_join` and
+// `fork_lend_join` do that for you.
 pub fn Task.fork(edit self, count: Size) -> List<Task> fails Refusal uses Heaps {
   @enter()
   heap = @stop_being_leaf()

@@ -6,10 +6,29 @@ part of heaps
 // its list.
 pub type Ticket { loan: Loan, pub readonly position: Size }
 
-// Calls `body` with a ticket for each of the tasks, which may be from different forks. They're back
-// in the list when this ends, even if `body` fails.
+// Forks, calls `body` with a ticket for each child, and joins, even if `body` fails. This task then
+// has all that the children made, stored or lifted before they stopped.
 //
-//     totals = heaps.lend(edit desks, tickets => cores.map(tickets, ticket => ticket.run(price)))
+//     totals = night.fork_lend_join(4, tickets => cores.map(tickets, ticket => ticket.run(price)))
+pub fn Task.fork_lend_join<R: Owned, E>(
+  edit self,
+  count: Size,
+  body: fn([Ticket]) -> R fails Refusal | E,
+) -> R fails Refusal | E uses Heaps {
+  var children = @fork(count)
+  result = lend(edit children, body) catch problem {
+    // The join is refused if a child has left a fork open or was swapped for another task, and that
+    // mustn't hide the failure.
+    @join(edit children) catch _ {}
+    fail problem
+  }
+
+  @join(edit children)
+  result
+}
+
+// Calls `body` with a ticket for each of the tasks, which may be from different forks. They're back
+// in the list when this ends, even if `body` fails, but joining them is left to the caller.
 pub fn lend<R: Owned, E>(edit tasks: List<Task>, body: fn([Ticket]) -> R fails E) -> R fails E
     uses Heaps {
   var tickets = List<Ticket>()

@@ -42,9 +42,7 @@ fn split(edit task: Task, levels: Int) {
 }
 
 fn on_cores(edit parent: Task, children: Size, work: concurrent fn(edit Task) fails heaps.Refusal) {
-  var leaves = parent.fork(children)
-  heaps.lend(edit leaves, tickets => { _ = cores.map(tickets, ticket => ticket.run(work)) })
-  parent.join(edit leaves)
+  _ = parent.fork_lend_join(children, tickets => cores.map(tickets, ticket => ticket.run(work)))
 }
 
 fn time<R: Owned>(what: Str, times: Int, work: fn() -> R fails heaps.Refusal) -> R {

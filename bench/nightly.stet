@@ -150,14 +150,14 @@ fn run_night(trade_count: Size) -> Totals {
   table = top.allocate(links: trade_count)
   bounds = List.filled_by(desk_count + 1, desk => desk * trade_count / desk_count)
 
-  var desks = top.fork(desk_count)
-  trees = heaps.lend(edit desks, tickets => cores.map(tickets, ticket => ticket.run(task => {
-    number = ticket.position
-    desk = Desk { table, leaf_size: leaf_size_of(number), stores_results: number / 4 % 2 == 0 }
-    run_desk(edit task, desk, trades, bounds[number], bounds[number + 1])
-  })))
+  trees = top.fork_lend_join(desk_count, tickets => {
+    cores.map(tickets, ticket => ticket.run(task => {
+      number = ticket.position
+      desk = Desk { table, leaf_size: leaf_size_of(number), stores_results: number / 4 % 2 == 0 }
+      run_desk(edit task, desk, trades, bounds[number], bounds[number + 1])
+    }))
+  })
 
-  top.join(edit desks)
   table_root = top.hold(table)
   tree_roots = trees.map(tree => tree.map(branch => top.hold(branch)))
   top.collect()

@@ -92,15 +92,13 @@ fn report(scenarios: Int) -> List<Text> {
   curve = make_curve(edit night)
   book = night.allocate(links: desks.size)
 
-  var children = night.fork(desks.size)
-  heaps.lend(edit children, tickets => {
+  night.fork_lend_join(desks.size, tickets => {
     _ = cores.map(tickets, ticket => ticket.run(task => {
       year = worst_year(edit task, desks[ticket.position], curve, 0, scenarios)
       task.set_link(book, ticket.position, year)  // This lifts the whole year to the night's heap.
     }))
   })
 
-  night.join(edit children)
   List.filled_by(desks.size, position => {
     year = night.link(book, position) else panic("each desk stores a year")
     total = night.number(year, running_total).with_commas()
