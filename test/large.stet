@@ -65,6 +65,42 @@ fn race_on_threads() {
   top.join(edit desks)
 }
 
+data BadTrade { desk: Int }
+
+// One desk's second half fails while the other desks are busy storing. Each half counts its stores
+// in the book, since `cores.map` may not start it.
+fn fail_on_threads() {
+  var night = Task.new()
+  for round in 0..200 {
+    book = night.allocate(links: 8, numbers: 8)
+    var failed: Int? = none
+    _ = night.fork_lend_join(4, desks => cores.map(desks, desk => desk.run(task => {
+      task.fork_lend_join(2, halves => cores.map(halves, half => half.run(leaf => {
+        own = 2 * desk.position + half.position
+        var head: Ref? = none
+        for count in 1..=500 {
+          head = push(edit leaf, head, count)
+          leaf.set_link(book, own, head)
+          leaf.set_number(book, own, count)
+        }
+
+        if own == 2 * (round % 4) + 1 { fail BadTrade { desk: desk.position } }
+      })))
+    }))) catch BadTrade { desk } {
+      failed = desk
+    }
+
+    check(failed == round % 4, "the night gets its desk's failure")
+    for own in 0..8 {
+      count = night.number(book, own)
+      check(count == 500 or (count == 0 and own / 2 != failed), "a half that starts is finished")
+      if count > 0 {
+        check_countdown(edit night, night.link(book, own) else panic("it was stored"), count)
+      }
+    }
+  }
+}
+
 // One object that's larger than a region puts the rest of the chain in the next one.
 fn span_regions() {
   numbers = (1 << 26) + 1
@@ -367,6 +403,7 @@ fn deep_tree() {
 fn main() {
   with Heaps = heaps.new() {
     race_on_threads()
+    fail_on_threads()
     span_regions()
     lift_past_a_region()
     time_joins()
