@@ -14,6 +14,8 @@
 8. A task sees a sibling's store at once.
 9. If children are run as README shows, then whichever of them fail, the caller gets a failure that one
    of them raised, and their parent goes on with everything that was stored.
+10. What a joined child leaves belongs to the task that joined it, and to no higher one, however many
+    joins came in a row.
 
 ## Other rules
 - A program has one `with Heaps`, and rule 7 holds only within it. A Task or a Ref from another

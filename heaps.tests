@@ -377,6 +377,28 @@ test "blocks that a child of fork_join was handed aren't its sibling's, who is f
   expect objects.all(object => top.label(object) == 4)
 }
 
+test "what was lifted below three joins in a row belongs to the desk that made the last" {
+  var top = Task.new()
+  _ = top.fork_join(1, (_, edit desk) => {
+    var a = desk.fork(1)
+    var b = a[0].fork(1)
+    table = b[0].allocate(links: 1)
+    var c = b[0].fork(1)
+    object = c[0].allocate(numbers: 1)
+    c[0].set_number(object, 0, 42)
+    c[0].set_link(table, 0, object)
+    b[0].join(edit c)
+    a[0].join(edit b)
+    desk.join(edit a)
+
+    stored = desk.walk(table, [0])
+    expect desk.depth_of(stored) == 1 and desk.number(stored, 0) == 42
+    desk.collect()
+    expect desk.heap_words() == 0
+    expect desk.number(stored, 0) fails :out_of_reach
+  })
+}
+
 test "a task reads more of an ancestor's blocks than it keeps the homes of" {
   var top = Task.new()
   var makers = top.fork(5000)

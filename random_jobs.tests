@@ -48,6 +48,62 @@ fn Job.run(edit self, until: Int) {
   }
 }
 
+// The jobs above nearly always use a heap between two joins, which does the work that the first one
+// put off. Here it piles up, until some task above is the first to look.
+test "what a child leaves belongs to the task that joined it, however many joins come in a row" (
+  seed: u32,
+) {
+  var job = Job { rng: random.new(seed) }
+  job.tasks[0] = Task.new()
+
+  // Each of these desks has a higher number than the last, and may be first to look at what it
+  // left.
+  job.run_in_turn(0, job.rng.below(6), (edit top, desk) => {
+    if top.rng.below(2) == 0 { top.check_and_collect(desk) }
+    top.grow(desk, top.rng.below(7))
+  })
+
+  job.grow(0, job.rng.below(7))
+  job.check_and_collect(0)
+}
+
+// Runs a task from start to end, with up to that many levels below it.
+fn Job.grow(edit self, task: Int, levels: Int) {
+  for _ in 0..@rng.below(3) { @allocate(task) }
+  for _ in 0..@rng.below(3) { @set_link(task) }
+  if @rng.below(2) == 0 { @store_in_parent(task) }
+  if @rng.below(2) == 0 { @set_number(task) }
+  if @rng.below(2) == 0 { @hold(task) }
+  if levels == 0 { return }
+
+  // A join puts off a child's blocks if there are many, so the last forks may be wide.
+  count = if levels == 1 { 1 + @rng.below(7) } else if @rng.below(4) == 0 { 2 } else { 1 }
+  if @rng.below(3) == 0 {
+    @run_in_turn(task, count, (edit job, child) => job.grow(child, levels - 1))
+  } else {
+    @add_children(task, count)
+    for child in @children(task) { @grow(child, levels - 1) }
+    @join_all_below(task)
+  }
+
+  if @rng.below(6) == 0 { @check_and_collect(task) }
+}
+
+fn Job.store_in_parent(edit self, leaf: Int) {
+  holder = @rng.choice(@known.filter(known => known.task == @model.parents[leaf])) else return
+  index = @pick_link(holder) else return
+  @allocate(leaf)
+  target = @known.last() else panic("it was just made")
+  @tasks[leaf].set_link(holder.ref, index, target.ref)
+  @model.set_link(holder.object, index, target.object)
+}
+
+fn Job.check_and_collect(edit self, leaf: Int) {
+  @check(leaf)
+  @collect(leaf)
+  @check(leaf)
+}
+
 fn Job.children(self, task: Int) -> List<Int> {
   @tasks.keys().filter(other => @model.parents[other] == task)
 }
@@ -268,7 +324,10 @@ fn Job.misuse_others(edit self, leaf: Int) {
 
 fn Job.fork(edit self, leaf: Int) {
   count = 1 + @rng.below(3)
-  if @tasks.size + count > max_tasks { return }
+  if @tasks.size + count <= max_tasks { @add_children(leaf, count) }
+}
+
+fn Job.add_children(edit self, leaf: Int, count: Size) {
   children = @tasks[leaf].fork(count)
   for child in take children { _ = @tasks.put(@model.add_child(leaf), child) }
 }
@@ -276,13 +335,18 @@ fn Job.fork(edit self, leaf: Int) {
 // Each child runs for a few of the job's steps, which any leaf may take.
 fn Job.fork_join(edit self, leaf: Int) {
   if @waiting.size >= max_waiting { return }
+  @run_in_turn(leaf, @rng.below(4), (edit job, _) => job.run(job.steps_taken + job.rng.below(40)))
+}
+
+// Calls `run` for each child of a `fork_join`, which is in `tasks` meanwhile.
+fn Job.run_in_turn<E>(edit self, leaf: Int, count: Size, run: fn(edit Job, Int) fails E) {
   var parent = replace(edit @tasks[leaf], Task.new()), ids = List<Int>()
   @waiting.push(leaf)
-  _ = parent.fork_join(@rng.below(4), (_, edit child) => {
+  _ = parent.fork_join(count, (_, edit child) => {
     id = @model.add_child(leaf)
     ids.push(id)
     _ = @tasks.put(id, replace(edit child, Task.new()))
-    @run(@steps_taken + @rng.below(40))
+    run(edit self, id)
     @join_all_below(id)
     child = @tasks.swap_remove(id) else panic("only `fork_join` joins it")
     @held.retain(held => held.task != id)
