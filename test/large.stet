@@ -75,6 +75,7 @@ fn fail_on_threads() {
     book = night.allocate(links: 8, numbers: 8)
     var failed: Int? = none
     _ = night.fork_lend_join(4, desks => cores.map(desks, desk => desk.run(task => {
+      // allow(in-order): the desks have the cores, and each runs its halves as README shows.
       task.fork_lend_join(2, halves => cores.map(halves, half => half.run(leaf => {
         own = 2 * desk.position + half.position
         var head: Ref? = none
