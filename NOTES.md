@@ -16,6 +16,11 @@
    of them raised, and their parent goes on with everything that was stored.
 10. What a joined child leaves belongs to the task that joined it, and to no higher one, however many
     joins came in a row.
+11. No update is lost. However the threads interleave, each of `add_to_number`, `replace_number`,
+    `replace_link` and `keep_lowest` acts as if it ran alone at one moment, and joins keep what it
+    stored, after a failure too. The one exception is that if another task changes either object's
+    numbers during `keep_lowest`, it may go by each one's old or new value, and README has to say so.
+12. One of those calls that doesn't store, or is refused, changes nothing and lifts nothing.
 
 ## Other rules
 - A program has one `with Heaps`, and rule 7 holds only within it. A Task or a Ref from another
@@ -35,8 +40,16 @@
   child of a `fork_join`. A task also keeps room for the most roots that it has held at once, and
   `collect_if_due` lets its heap grow to a word for each.
 - A ticket is good only until its own `lend` ends, even if the task is lent again.
-- Each call is one step as siblings see it, but two calls aren't, so adding to a shared number can race.
+- Each call is one step as siblings see it, but two calls aren't, so a read and then a store can race.
   A caller can put several in `atomic Heaps { … }`, so the package mustn't use `atomic` itself.
+- The four updates refuse a bad Ref wherever it's passed, even if they wouldn't have stored. Where
+  several refusals apply, they give the first of `not_a_leaf`, `out_of_reach`, `no_such_field` and
+  `overflow`.
+- A replace that finds what was expected always stores, and says so even if the new value is the same.
+- The Ref that `replace_link` gives back is as good as one that's read from that link, even if the one
+  that was expected is from before a lift.
+- An object that's offered to a link that already has it isn't stored, even while its numbers change.
+- Four desks that add to one total have to be faster than if they held all of the heaps for each add.
 - An object that's lifted stays until the heap that it rose to is a leaf again, and collects.
 - An object has fewer than 2^31 links, and fewer than 2^31 numbers.
 - There are 2^37 ranges of addresses, and the program panics if they run out. One goes to each task
