@@ -5,6 +5,7 @@ import ./block { Block, Field, link_count, number_count }
 import ./heap { Heap, Spot }
 import ./heaps { Heaps }
 import ./marks { Mark, field_mark, group_of, move_mark }
+import ./number_update { NumberUpdate }
 import ./refusal { Refusal }
 import ./regions { region_of }
 import ./shared_heaps { Lifted, Store, flip_diverted, lock_of_top_link, main_lock, marks_lock }
@@ -189,6 +190,17 @@ internal fn Ancestry.set_number(edit self, object: Address, index: Int, value: I
   @visit(object)
   @mark_recent(:number(index))
   Heaps.set_number(@object_lock(), @visited(), @recent.address, index, value)
+}
+
+internal fn Ancestry.update_number(
+  edit self,
+  object: Address,
+  index: Int,
+  update: NumberUpdate,
+) -> Int fails Refusal {
+  @visit(object)
+  @mark_recent(:number(index))
+  Heaps.update_number(@object_lock(), @visited(), @recent.address, index, update)
 }
 
 internal fn Ancestry.set_link(

@@ -2,13 +2,14 @@
 
 pub module
 
-part fork_join, threads
+part fork_join, threads, updates
 
 import ./addresses { Address, Range, no_address }
 import ./ancestor { Ancestor, HeapId }
 import ./ancestry { Ancestry }
 import ./block { Field, make_header, object_size }
 import ./heap { Heap, Location }
+import ./number_update { NumberUpdate }
 import ./refusal
 import ./roots { Floor, Roots }
 import ./shared_heaps { Loan, SharedHeaps, Stripe, main_lock, marks_lock }

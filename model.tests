@@ -52,6 +52,27 @@ pub fn Model.set_link(edit self, object: Int, index: Int, target: Int?) {
   @objects[object].links[index] = target
 }
 
+// Returns the number as it was, or none if the sum wouldn't fit.
+pub fn Model.add_to_number(edit self, object: Int, index: Int, amount: Int) -> Int? {
+  before = @objects[object].numbers[index]
+  @objects[object].numbers[index] = try Int.of(i128(before) + amount)
+  before
+}
+
+// Each replace returns whether it stored, and what it found.
+pub fn Model.replace_number(
+  edit self,
+  object: Int,
+  index: Int,
+  expected: Int,
+  value: Int,
+) -> (Bool, Int) {
+  found = @objects[object].numbers[index]
+  if found != expected { return (false, found) }
+  @objects[object].numbers[index] = value
+  (true, found)
+}
+
 pub fn Model.add_child(edit self, parent: Int) -> Int {
   @parents.push(parent)
   @used_words.push(0)

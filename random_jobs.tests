@@ -34,7 +34,7 @@ type Job {
 test "a random job agrees with the model" (seed: u32) {
   var job = Job { rng: random.new(seed) }
   job.tasks[0] = Task.new()
-  job.run(360)
+  job.run(390)
 }
 
 fn Job.run(edit self, until: Int) {
@@ -122,7 +122,7 @@ fn Job.pick(edit self, leaf: Int) -> Known? {
 }
 
 fn Job.step(edit self, leaf: Int) {
-  match @rng.below(52) {
+  match @rng.below(56) {
     0..=9 => @allocate(leaf)
     10..=23 => @set_link(leaf)
     24..=26 => @read_link(leaf)
@@ -138,7 +138,8 @@ fn Job.step(edit self, leaf: Int) {
     46 => heaps.run_short_of_addresses(edit @tasks[leaf], 1 + @rng.below(12))
     47..=48 => @pass_bad_index(leaf)
     49..=50 => @pass_bad_ref(leaf)
-    else => @misuse_others(leaf)
+    51 => @misuse_others(leaf)
+    else => @update_number(leaf)
   }
 }
 
@@ -162,6 +163,21 @@ fn Job.set_number(edit self, leaf: Int) {
   value = @rng.below(2000) - 1000
   @tasks[leaf].set_number(known.ref, 1, value)
   @model.objects[known.object].numbers[1] = value
+}
+
+fn Job.update_number(edit self, leaf: Int) {
+  Known { ref, object, .. } = @pick(leaf) else return
+  number = @model.objects[object].numbers.get(1) else return
+  value = [Int.min_value(), -3, 0, 2, Int.max_value()][@rng.below(5)]
+  if @rng.below(2) == 0 {
+    expected = if @rng.below(2) == 0 { number } else { 0 }
+    outcome = @tasks[leaf].replace_number(ref, 1, expected, value)
+    expect (outcome.is_stored, outcome.found) == @model.replace_number(object, 1, expected, value)
+  } else if @model.add_to_number(object, 1, value) is some(before) {
+    expect @tasks[leaf].add_to_number(ref, 1, value) == before
+  } else {
+    expect @tasks[leaf].add_to_number(ref, 1, value) fails :overflow
+  }
 }
 
 fn Job.pick_link(edit self, known: Known) -> Int? {
@@ -258,6 +274,8 @@ fn Job.pass_bad_index(edit self, leaf: Int) {
   for index in [Int.min_value(), -1, object.numbers.size, Int.max_value()] {
     expect @tasks[leaf].set_number(holder.ref, index, -1) fails :no_such_field
     expect @tasks[leaf].number(holder.ref, index) fails :no_such_field
+    expect @tasks[leaf].add_to_number(holder.ref, index, Int.max_value()) fails :no_such_field
+    expect @tasks[leaf].replace_number(holder.ref, index, 0, -1) fails :no_such_field
   }
 
   for index in [Int.min_value(), -1, object.links.size, Int.max_value()] {
@@ -292,6 +310,8 @@ fn Job.pass_bad_ref(edit self, leaf: Int) {
   edit task = @tasks[leaf]
   expect task.set_link(bad, 0, good.ref) fails :out_of_reach
   expect task.set_number(bad, 0, -1) fails :out_of_reach
+  expect task.add_to_number(bad, -1, 1) fails :out_of_reach
+  expect task.replace_number(bad, -1, 0, 1) fails :out_of_reach
   expect task.link(bad, 0) fails :out_of_reach
   expect task.numbers(bad) fails :out_of_reach
   expect task.hold(bad) fails :out_of_reach
@@ -317,6 +337,8 @@ fn Job.misuse_others(edit self, leaf: Int) {
   expect task.number(known.ref, 0) fails :not_a_leaf
   expect task.set_number(known.ref, 0, -1) fails :not_a_leaf
   expect task.set_link(known.ref, 0, none) fails :not_a_leaf
+  expect task.add_to_number(known.ref, -1, 1) fails :not_a_leaf
+  expect task.replace_number(known.ref, -1, 0, 1) fails :not_a_leaf
   expect task.hold(known.ref) fails :not_a_leaf
   expect task.collect_if_due(0) fails :not_a_leaf
   expect task.fork_join(1, (_, edit _child) => {}) fails :not_a_leaf

@@ -6,6 +6,7 @@ pub type Refusal =
   | not_a_leaf
   | wrong_children
   | not_available
+  | overflow
 
 pub Refusal is Shown {
   fn text(self) -> Text {
@@ -16,6 +17,7 @@ pub Refusal is Shown {
       :not_a_leaf => "the task has forked, and hasn't joined its children yet"
       :wrong_children => "a join takes exactly the children of the task's fork"
       :not_available => "the task is already running, or is no longer lent"
+      :overflow => "the sum wouldn't fit in a number"
     }
   }
 }

@@ -19,6 +19,7 @@ import ./heaps { Task }
 import ./levels { Point }
 import ./lift { lift_from }
 import ./marks { Group, Mark, Marks, Unchanged, group_of_number }
+import ./number_update { NumberUpdate }
 import ./refusal { Refusal }
 import ./regions { Regions, region_of }
 
@@ -146,6 +147,25 @@ internal fn Stripe.set_number(
   found = @resolve(home, object)
   field = found.field(:number(index))
   @edit_changes(found.ancestor).set_word(found.ancestor.heap, field, value)
+}
+
+// Returns the number that it found.
+internal fn Stripe.update_number(
+  edit self,
+  _lock: Int,
+  home: Ancestor,
+  object: Address,
+  index: Int,
+  update: NumberUpdate,
+) -> Int fails Refusal {
+  holder = @resolve(home, object)
+  field = holder.field(:number(index))
+  found = @changes_to(holder.ancestor).word(holder.ancestor.heap, field)
+  if update.apply(found) is some(value) {
+    @edit_changes(holder.ancestor).set_word(holder.ancestor.heap, field, value)
+  }
+
+  found
 }
 
 // A link that a leaf is storing in an ancestor's object.
