@@ -203,51 +203,70 @@ internal fn Ancestry.update_number(
   Heaps.update_number(@object_lock(), @visited(), @recent.address, index, update)
 }
 
+// Returns whether it stored, which it always does unless it's given `only_over` (see `Store`).
 internal fn Ancestry.set_link(
   edit self,
   edit leaf: Heap,
   object: Address,
   index: Int,
   target: Address,
-) fails Refusal {
+  only_over: Address? = none,
+) -> ignorable Bool fails Refusal {
   @visit(object)
   @mark_recent(:link(index))
   lock = @link_lock(index)
-  if lock == main_lock {
-    while Heaps.set_link(main_lock, edit leaf, @lowest(), @visited(), @store(index, target))
-        is some(depth) {
-      @mark_moves_below(depth)
-    }
+  is_stored = if lock == main_lock {
+    @set_main_link(edit leaf, index, target, only_over)
   } else {
-    @set_table_link(edit leaf, lock, @store(index, target))
+    @set_table_link(edit leaf, lock, @store(index, target, only_over))
   }
 
   // What was lifted has left forwarding addresses in the leaf's heap.
   @deepest_link = max(@deepest_link, @recent.depth)
+  is_stored
 }
 
-inline fn Ancestry.set_table_link(edit self, edit leaf: Heap, lock: Int, store: Store)
+inline fn Ancestry.set_main_link(
+  edit self,
+  edit leaf: Heap,
+  index: Int,
+  target: Address,
+  only_over: Address?,
+) -> Bool fails Refusal {
+  loop {
+    store = @store(index, target, only_over)
+    match Heaps.set_link(main_lock, edit leaf, @lowest(), @visited(), store) {
+      :stored => return true
+      :not_wanted => return false
+      :needs_marks_below(depth) => @mark_moves_below(depth)
+    }
+  }
+}
+
+inline fn Ancestry.set_table_link(edit self, edit leaf: Heap, lock: Int, store: Store) -> Bool
     fails Refusal {
   loop {
     match Heaps.set_table_link(lock, edit leaf, @visited(), store) {
-      :stored => return
-      :diverted => break
+      :stored => return true
+      :not_wanted => return false
+      :diverted(link) => {
+        if min(@deepest_link, @marked_below) > 0 { @mark_moves_below(0) }
+        return Heaps.set_diverted_link(main_lock, edit leaf, @lowest(), @visited(), store, link)
+      }
       :needs_block => {
         range = Heaps.new_table_range(main_lock, @visited().id, lock, 2 * leaf.size())
         Heaps.add_table_block(lock, @visited().id, range)
       }
     }
   }
-
-  if min(@deepest_link, @marked_below) > 0 { @mark_moves_below(0) }
-  Heaps.set_diverted_link(main_lock, edit leaf, @lowest(), @visited(), store)
 }
 
-inline fn Ancestry.store(self, index: Int, target: Address) -> Store {
+inline fn Ancestry.store(self, index: Int, target: Address, only_over: Address?) -> Store {
   Store {
     object: @recent.address,
     index,
     target,
+    only_over,
     deepest_link: @deepest_link,
     marked_below: @marked_below,
   }

@@ -73,6 +73,19 @@ pub fn Model.replace_number(
   (true, found)
 }
 
+pub fn Model.replace_link(
+  edit self,
+  object: Int,
+  index: Int,
+  expected: Int?,
+  target: Int?,
+) -> (Bool, Int?) {
+  found = @objects[object].links[index]
+  if found != expected { return (false, found) }
+  @set_link(object, index, target)
+  (true, found)
+}
+
 pub fn Model.add_child(edit self, parent: Int) -> Int {
   @parents.push(parent)
   @used_words.push(0)

@@ -34,7 +34,7 @@ type Job {
 test "a random job agrees with the model" (seed: u32) {
   var job = Job { rng: random.new(seed) }
   job.tasks[0] = Task.new()
-  job.run(390)
+  job.run(430)
 }
 
 fn Job.run(edit self, until: Int) {
@@ -122,7 +122,7 @@ fn Job.pick(edit self, leaf: Int) -> Known? {
 }
 
 fn Job.step(edit self, leaf: Int) {
-  match @rng.below(56) {
+  match @rng.below(62) {
     0..=9 => @allocate(leaf)
     10..=23 => @set_link(leaf)
     24..=26 => @read_link(leaf)
@@ -139,7 +139,8 @@ fn Job.step(edit self, leaf: Int) {
     47..=48 => @pass_bad_index(leaf)
     49..=50 => @pass_bad_ref(leaf)
     51 => @misuse_others(leaf)
-    else => @update_number(leaf)
+    52..=55 => @update_number(leaf)
+    else => @replace_link(leaf)
   }
 }
 
@@ -199,6 +200,22 @@ fn Job.set_link(edit self, leaf: Int) {
   target = @pick(leaf)
   @tasks[leaf].set_link(holder.ref, index, target?.ref)
   @model.set_link(holder.object, index, target?.object)
+}
+
+// Half of these expect the object that's there, by any Ref that the leaf has to it.
+fn Job.replace_link(edit self, leaf: Int) {
+  holder = @pick(leaf) else return
+  index = @pick_link(holder) else return
+  there = @model.objects[holder.object].links[index]
+  matches = @known.filter(known => known.object == there and @model.sees(leaf, known.task))
+  expected = if @rng.below(2) == 0 { copy @rng.choice(matches) } else { @pick(leaf) }
+  target = if @rng.below(8) == 0 { none } else { @pick(leaf) }
+  outcome = @tasks[leaf].replace_link(holder.ref, index, expected?.ref, target?.ref)
+  (is_stored, found) = @model.replace_link(holder.object, index, expected?.object, target?.object)
+  expect outcome.is_stored == is_stored and (outcome.found is none) == (found is none)
+  if outcome.found is some(ref) and found is some(object) {
+    @known.push(Known { ref, object, task: leaf, is_own: false })
+  }
 }
 
 fn Job.read_link(edit self, leaf: Int) {
@@ -281,6 +298,7 @@ fn Job.pass_bad_index(edit self, leaf: Int) {
   for index in [Int.min_value(), -1, object.links.size, Int.max_value()] {
     expect @tasks[leaf].set_link(holder.ref, index, target?.ref) fails :no_such_field
     expect @tasks[leaf].link(holder.ref, index) fails :no_such_field
+    expect @tasks[leaf].replace_link(holder.ref, index, none, target?.ref) fails :no_such_field
   }
 
   for known in [some(holder), target].filter_map(known => known) {
@@ -301,6 +319,10 @@ fn Job.pass_bad_ref(edit self, leaf: Int) {
     // The leaf has just read this object, so it tries the addresses around it first.
     _ = @tasks[leaf].link(good.ref, index)
     expect @tasks[leaf].set_link(good.ref, index, bad) fails :out_of_reach
+    for at in [index, -1] {
+      expect @tasks[leaf].replace_link(good.ref, at, good.ref, bad) fails :out_of_reach
+      expect @tasks[leaf].replace_link(good.ref, at, bad, none) fails :out_of_reach
+    }
   }
 
   if @pick_root(leaf) is some(at) {
@@ -312,6 +334,7 @@ fn Job.pass_bad_ref(edit self, leaf: Int) {
   expect task.set_number(bad, 0, -1) fails :out_of_reach
   expect task.add_to_number(bad, -1, 1) fails :out_of_reach
   expect task.replace_number(bad, -1, 0, 1) fails :out_of_reach
+  expect task.replace_link(bad, -1, none, good.ref) fails :out_of_reach
   expect task.link(bad, 0) fails :out_of_reach
   expect task.numbers(bad) fails :out_of_reach
   expect task.hold(bad) fails :out_of_reach
@@ -339,6 +362,7 @@ fn Job.misuse_others(edit self, leaf: Int) {
   expect task.set_link(known.ref, 0, none) fails :not_a_leaf
   expect task.add_to_number(known.ref, -1, 1) fails :not_a_leaf
   expect task.replace_number(known.ref, -1, 0, 1) fails :not_a_leaf
+  expect task.replace_link(known.ref, -1, known.ref, known.ref) fails :not_a_leaf
   expect task.hold(known.ref) fails :not_a_leaf
   expect task.collect_if_due(0) fails :not_a_leaf
   expect task.fork_join(1, (_, edit _child) => {}) fails :not_a_leaf

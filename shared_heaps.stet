@@ -174,12 +174,17 @@ internal data Store {
   index: Int,
   target: Address,
 
+  // If this is given, the store is only made while the link has that very address.
+  only_over: Address?,
+
   // Neither the target nor the leaf's heap points to an ancestor that's deeper than this.
   deepest_link: Int,
 
   // Each of the leaf's ancestors that's deeper than this has the mark for an object moving out.
   marked_below: Int,
 }
+
+internal type MainStore = stored | not_wanted | needs_marks_below(Size)
 
 // Stores a link for a leaf, whose heap and parent are given. The lift and the store are one step,
 // so no other task sees an object half moved. If the lift could move an object out of an ancestor
@@ -191,13 +196,21 @@ internal fn Stripe.set_link(
   parent: Ancestor,
   home: Ancestor,
   store: Store,
-) -> Size? fails Refusal {
+) -> MainStore fails Refusal {
   holder = @resolve(home, store.object)
   field = holder.field(:link(store.index))  // A bad index is refused before anything is lifted.
-  if min(store.deepest_link, store.marked_below) > holder.depth() { return holder.depth() }
+  if store.only_over is some(link)
+      and @changes_to(holder.ancestor).word(holder.ancestor.heap, field) != link {
+    return :not_wanted
+  }
+
+  if min(store.deepest_link, store.marked_below) > holder.depth() {
+    return :needs_marks_below(holder.depth())
+  }
+
   lifted = @lift(edit leaf, parent, holder.ancestor, holder.level, store)
   @edit_changes(holder.ancestor).set_word(holder.ancestor.heap, field, lifted)
-  none
+  :stored
 }
 
 internal fn Stripe.is_same(

@@ -24,7 +24,8 @@ internal inline fn lock_of_top_link(object: Spot, header: Int, index: Int) -> In
 // The word that stands for a diverted link, and the other way around.
 internal fn flip_diverted(word: Int) -> Int { ~word }
 
-internal type TableStore = stored | needs_block | diverted
+// `diverted` has the value that the link had when it was diverted.
+internal type TableStore = stored | not_wanted | needs_block | diverted(Address)
 
 // Stores a link that a table's stripe has, if it can.
 internal fn Stripe.set_table_link(
@@ -39,10 +40,13 @@ internal fn Stripe.set_table_link(
   offset = Field.link(store.index).offset(changes.header(top.heap, holder)) else fail :no_such_field
   field = holder.plus(offset)
   word = changes.word(top.heap, field)
-  if word < 0 { return :diverted }
+  if word < 0 { return :diverted(flip_diverted(word)) }
+
+  // This comes before diverting, since a join needs the main stripe to have each diverted link.
+  if store.only_over is some(link) and word != link { return :not_wanted }
   if store.deepest_link > 0 {
     changes.set_word(top.heap, field, flip_diverted(word))
-    return :diverted
+    return :diverted(word)
   }
 
   edit to = changes.lifted.list.last() else panic("a table's changes begin with a block")
@@ -80,7 +84,8 @@ internal fn Stripe.read_diverted(
   @changes_to(top).diverted.get((object, index))
 }
 
-// The leaf's ancestors have to have been marked, if it points to any but the top.
+// The leaf's ancestors have to have been marked, if it points to any but the top. Returns whether
+// it stored.
 internal fn Stripe.set_diverted_link(
   edit self,
   _lock: Int,
@@ -88,7 +93,14 @@ internal fn Stripe.set_diverted_link(
   parent: Ancestor,
   top: Ancestor,
   store: Store,
-) {
+  when_diverted: Address,
+) -> Bool {
+  if store.only_over is some(link)
+      and (@changes_to(top).diverted.get((store.object, store.index)) else when_diverted) != link {
+    return false
+  }
+
   lifted = @lift(edit leaf, parent, top, 0, store)
   @edit_changes(top).diverted[(store.object, store.index)] = lifted
+  true
 }

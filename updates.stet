@@ -22,6 +22,21 @@ pub fn Task.replace_number(
   Replaced { is_stored: found == expected, found }
 }
 
+// Stores `target` only if the link is to the object `expected`, or if both are none. It then lifts
+// the target as `set_link` does, and otherwise lifts nothing.
+pub fn Task.replace_link(
+  edit self,
+  object: Ref,
+  index: Int,
+  expected: Ref?,
+  target: Ref?,
+) -> Replaced<Ref?> fails Refusal uses Heaps {
+  if expected is some(ref) { @check_reach(ref) }
+  @set_link_if(object, index, target, (edit task, found) => {
+    found == expected or (found is some(a) and expected is some(b) and task.is_same(a, b))
+  })
+}
+
 // Returns the number that it found.
 fn Task.update_number(edit self, object: Ref, index: Int, update: NumberUpdate) -> Int
     fails Refusal {
@@ -35,4 +50,41 @@ fn Task.update_number(edit self, object: Ref, index: Int, update: NumberUpdate) 
     }
     :above(address) => @ancestry.update_number(address, index, update)
   }
+}
+
+// Stores a link if `is_wanted` says so of the one that's there. That may have to look in other
+// stripes, so it's asked with no lock held, and asked again if the link has changed by the store.
+// No address is used twice, so a link that has changed back is to the object that was judged.
+fn Task.set_link_if(
+  edit self,
+  object: Ref,
+  index: Int,
+  target: Ref?,
+  is_wanted: fn(edit Task, Ref?) -> Bool fails Refusal,
+) -> Replaced<Ref?> fails Refusal {
+  if target is some(ref) { @check_reach(ref) }
+  loop {
+    found = @link(object, index)
+    if not is_wanted(edit self, found) { return Replaced { is_stored: false, found } }
+    if @set_link_over(object, index, found, target) { return Replaced { is_stored: true, found } }
+  }
+}
+
+// Stores a link, unless it has changed since `found` was read from it.
+fn Task.set_link_over(edit self, object: Ref, index: Int, found: Ref?, target: Ref?) -> Bool
+    fails Refusal {
+  :above(address) = @locate(object) else {
+    // No other task that's running can reach this heap.
+    @set_link(object, index, target)
+    return true
+  }
+
+  if target is some(ref) { @ancestry.check_target(@heap, ref.address) }
+  @ancestry.set_link(
+    edit @heap,
+    address,
+    index,
+    target?.address else no_address,
+    only_over: found?.address else no_address,
+  )
 }

@@ -12,9 +12,16 @@ fn Task.run_by<E>(edit self, route: Route, work: fn(edit Task) fails Refusal | E
   }
 }
 
+// Makes an object that has just these numbers.
+fn Task.ranked(edit self, numbers: [Int]) -> Ref {
+  object = @allocate(numbers: numbers.size)
+  for index, number in numbers { @set_number(object, index, number) }
+  object
+}
+
 test "an add stops at either end of the numbers, and a replace stores only over what it expects" {
   var top = Task.new()
-  total = top.labeled(9_223_372_036_854_775_806)
+  total = top.ranked([9_223_372_036_854_775_806])
   top.run_by(each(Route.all), task => {
     expect task.add_to_number(total, 0, 1) == 9_223_372_036_854_775_806
     expect task.add_to_number(total, 0, 1) fails :overflow
@@ -28,4 +35,31 @@ test "an add stops at either end of the numbers, and a replace stores only over 
   })
 
   expect top.numbers(total) == [5]
+}
+
+test "a link is replaced by identity, and a replace that doesn't store lifts nothing" {
+  var top = Task.new()
+  book = top.allocate(links: 2)
+  top.run_by(each(:by_fork_join, :by_fork), child => {
+    (a, b) = (child.ranked([7]), child.ranked([7]))
+    child.set_link(book, 0, a)
+    for expected in [some(b), none] {
+      lost = child.replace_link(book, 0, expected, b)
+      expect not lost.is_stored and lost.found is some(found) and child.is_same(found, a)
+      expect child.depth_of(b) == 1
+    }
+
+    won = child.replace_link(book, 0, a, b)
+    expect won.is_stored and child.depth_of(b) == 0
+    expect child.replace_link(book, 0, b, none).is_stored and child.link(book, 0) is none
+
+    c = child.allocate()
+    child.collect()
+    expect child.replace_link(book, 1, book, c) fails :out_of_reach
+    expect child.replace_link(book, 1, c, none) fails :out_of_reach
+
+    // The collection has ended the Ref that was expected, but not the one that was given back.
+    expect child.numbers(a) fails :out_of_reach
+    expect won.found is some(replaced) and child.numbers(replaced) == [7]
+  })
 }
