@@ -167,14 +167,16 @@ inline fn Ancestry.read_changed(self, field: Field) -> Int fails Refusal {
   Heaps.read_diverted(main_lock, @visited(), @recent.address, index) else flip_diverted(word)
 }
 
-internal fn Ancestry.numbers(edit self, object: Address) -> List<Int> fails Refusal {
+internal fn Ancestry.first_numbers(edit self, object: Address, most: Size) -> List<Int>
+    fails Refusal {
   @visit(object)
   @look_at_marks()
-  @recent_numbers() else Heaps.numbers(@object_lock(), @visited(), @recent.address)
+  if @recent_numbers() is some(numbers) { return copy numbers.first_items(most) }
+  Heaps.first_numbers(@object_lock(), @visited(), @recent.address, most)
 }
 
 // Misses if they may have been changed.
-inline fn Ancestry.recent_numbers(self) -> List<Int>? {
+inline fn Ancestry.recent_numbers(self) -> [Int]? {
   claim if result is some(numbers) {
     numbers.size == number_count(@recent.header) and every index, number in numbers {
       number == @frozen_field(@recent.address, :number(index))
@@ -183,7 +185,7 @@ inline fn Ancestry.recent_numbers(self) -> List<Int>? {
 
   Fields { first, count } = @recent.numbers
   if count == 0 { return none }
-  copy @recent_words()[first..first + count]
+  @recent_words()[first..first + count]
 }
 
 internal fn Ancestry.set_number(edit self, object: Address, index: Int, value: Int) fails Refusal {

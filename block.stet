@@ -10,8 +10,11 @@ const max_small_fields = 8
 // A block makes at most this many words ready at a time, so they're in the cache when they're used.
 const max_growth = 1024
 
-// How many links or numbers an object has. A header has 31 bits for each count.
-pub type FieldCount = Int where 0 <= it < 1 << 31
+// A header has 31 bits for each count.
+internal const max_field_count = (1 << 31) - 1
+
+// How many links or numbers an object has.
+pub type FieldCount = Int where 0 <= it <= max_field_count
 
 // The number of words that an object takes up.
 internal fn object_size(header: Int) -> Int { 1 + link_count(header) + number_count(header) }

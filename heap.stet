@@ -310,9 +310,9 @@ internal inline fn Heap.field(self, object: Spot, field: Field) -> edit Int fail
   words[object.at + (field.offset(words[object.at]) else fail :no_such_field)]
 }
 
-internal fn Heap.numbers(self, object: Spot) -> List<Int> {
+internal fn Heap.numbers(self, object: Spot) -> [Int] {
   header = @word(object)
-  copy @block(object.block).words[object.at..][1 + link_count(header)..object_size(header)]
+  @block(object.block).words[object.at..][1 + link_count(header)..object_size(header)]
 }
 
 // Gives the open block a new range of addresses.

@@ -7,9 +7,10 @@ part fork_join, threads, updates
 import ./addresses { Address, Range, no_address }
 import ./ancestor { Ancestor, HeapId }
 import ./ancestry { Ancestry }
-import ./block { Field, make_header, object_size }
+import ./block { Field, make_header, max_field_count, object_size }
 import ./heap { Heap, Location }
 import ./number_update { NumberUpdate }
+import ./ranking { is_lower_by_first }
 import ./refusal
 import ./roots { Floor, Roots }
 import ./shared_heaps { Loan, SharedHeaps, Stripe, main_lock, marks_lock }
@@ -149,9 +150,14 @@ pub inline fn Task.number(edit self, object: Ref, index: Int) -> Int fails Refus
 // Copies all of an object's numbers. For an ancestor's object, this takes the lock once, where
 // `number` would take it for each.
 pub fn Task.numbers(edit self, object: Ref) -> List<Int> fails Refusal uses Heaps {
+  @first_numbers(object, max_field_count)
+}
+
+// Copies up to `most` of an object's numbers, as they were at one moment.
+fn Task.first_numbers(edit self, object: Ref, most: Size) -> List<Int> fails Refusal {
   match @locate(object) {
-    :here(spot, _) => @heap.numbers(spot)
-    :above(address) => @ancestry.numbers(address)
+    :here(spot, _) => copy @heap.numbers(spot).first_items(most)
+    :above(address) => @ancestry.first_numbers(address, most)
   }
 }
 

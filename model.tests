@@ -19,6 +19,15 @@ pub data Model {
 
 fn Object.words(self) -> Int { 1 + @links.size + @numbers.size }
 
+fn Object.ranks_lower(self, other: Object) -> Bool {
+  for index, theirs in other.numbers {
+    ours = @numbers.get(index) else return true
+    if ours != theirs { return ours < theirs }
+  }
+
+  false
+}
+
 pub fn Model.depth(self, task: Int) -> Int {
   if @parents[task] is some(parent) { @depth(parent) + 1 } else { 0 }
 }
@@ -84,6 +93,13 @@ pub fn Model.replace_link(
   if found != expected { return (false, found) }
   @set_link(object, index, target)
   (true, found)
+}
+
+pub fn Model.keep_lowest(edit self, object: Int, index: Int, offer: Int) -> Bool {
+  kept = @objects[object].links[index]
+  if kept is some(other) and not @objects[offer].ranks_lower(@objects[other]) { return false }
+  @set_link(object, index, offer)
+  true
 }
 
 pub fn Model.add_child(edit self, parent: Int) -> Int {

@@ -34,7 +34,7 @@ type Job {
 test "a random job agrees with the model" (seed: u32) {
   var job = Job { rng: random.new(seed) }
   job.tasks[0] = Task.new()
-  job.run(430)
+  job.run(460)
 }
 
 fn Job.run(edit self, until: Int) {
@@ -122,7 +122,7 @@ fn Job.pick(edit self, leaf: Int) -> Known? {
 }
 
 fn Job.step(edit self, leaf: Int) {
-  match @rng.below(62) {
+  match @rng.below(66) {
     0..=9 => @allocate(leaf)
     10..=23 => @set_link(leaf)
     24..=26 => @read_link(leaf)
@@ -140,7 +140,8 @@ fn Job.step(edit self, leaf: Int) {
     49..=50 => @pass_bad_ref(leaf)
     51 => @misuse_others(leaf)
     52..=55 => @update_number(leaf)
-    else => @replace_link(leaf)
+    56..=61 => @replace_link(leaf)
+    else => @keep_lowest(leaf)
   }
 }
 
@@ -216,6 +217,14 @@ fn Job.replace_link(edit self, leaf: Int) {
   if outcome.found is some(ref) and found is some(object) {
     @known.push(Known { ref, object, task: leaf, is_own: false })
   }
+}
+
+fn Job.keep_lowest(edit self, leaf: Int) {
+  holder = @pick(leaf) else return
+  index = @pick_link(holder) else return
+  offer = @pick(leaf) else return
+  expect @tasks[leaf].keep_lowest(holder.ref, index, offer.ref)
+    == @model.keep_lowest(holder.object, index, offer.object)
 }
 
 fn Job.read_link(edit self, leaf: Int) {
@@ -299,6 +308,11 @@ fn Job.pass_bad_index(edit self, leaf: Int) {
     expect @tasks[leaf].set_link(holder.ref, index, target?.ref) fails :no_such_field
     expect @tasks[leaf].link(holder.ref, index) fails :no_such_field
     expect @tasks[leaf].replace_link(holder.ref, index, none, target?.ref) fails :no_such_field
+    expect @tasks[leaf].keep_lowest(
+      holder.ref,
+      index,
+      target?.ref else holder.ref,
+    ) fails :no_such_field
   }
 
   for known in [some(holder), target].filter_map(known => known) {
@@ -322,6 +336,7 @@ fn Job.pass_bad_ref(edit self, leaf: Int) {
     for at in [index, -1] {
       expect @tasks[leaf].replace_link(good.ref, at, good.ref, bad) fails :out_of_reach
       expect @tasks[leaf].replace_link(good.ref, at, bad, none) fails :out_of_reach
+      expect @tasks[leaf].keep_lowest(good.ref, at, bad) fails :out_of_reach
     }
   }
 
@@ -335,6 +350,7 @@ fn Job.pass_bad_ref(edit self, leaf: Int) {
   expect task.add_to_number(bad, -1, 1) fails :out_of_reach
   expect task.replace_number(bad, -1, 0, 1) fails :out_of_reach
   expect task.replace_link(bad, -1, none, good.ref) fails :out_of_reach
+  expect task.keep_lowest(bad, -1, good.ref) fails :out_of_reach
   expect task.link(bad, 0) fails :out_of_reach
   expect task.numbers(bad) fails :out_of_reach
   expect task.hold(bad) fails :out_of_reach
@@ -363,6 +379,7 @@ fn Job.misuse_others(edit self, leaf: Int) {
   expect task.add_to_number(known.ref, -1, 1) fails :not_a_leaf
   expect task.replace_number(known.ref, -1, 0, 1) fails :not_a_leaf
   expect task.replace_link(known.ref, -1, known.ref, known.ref) fails :not_a_leaf
+  expect task.keep_lowest(known.ref, -1, known.ref) fails :not_a_leaf
   expect task.hold(known.ref) fails :not_a_leaf
   expect task.collect_if_due(0) fails :not_a_leaf
   expect task.fork_join(1, (_, edit _child) => {}) fails :not_a_leaf

@@ -123,13 +123,19 @@ internal fn Stripe.read(self, _lock: Int, home: Ancestor, object: Address, field
   @changes_to(found.ancestor).word(found.ancestor.heap, found.field(field))
 }
 
-internal fn Stripe.numbers(self, _lock: Int, home: Ancestor, object: Address) -> List<Int> {
+internal fn Stripe.first_numbers(
+  self,
+  _lock: Int,
+  home: Ancestor,
+  object: Address,
+  most: Size,
+) -> List<Int> {
   Found { ancestor, place, header, .. } = @resolve(home, object)
   var numbers = List<Int>()
   @changes_to(ancestor).read_words(
     ancestor.heap,
     place.plus(1 + link_count(header)),
-    number_count(header),
+    min(number_count(header), most),
     words => numbers.extend(words),
   )
 

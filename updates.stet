@@ -1,6 +1,9 @@
 // Calls that look at a field and store in it as one step, so that no sibling's update is lost.
 part of heaps
 
+// How many of each object's numbers `keep_lowest` reads at first.
+const numbers_ranked_first = 8
+
 // What a replace found in a field, and whether that was what it expected.
 pub data Replaced<T> { is_stored: Bool, found: T }
 
@@ -35,6 +38,32 @@ pub fn Task.replace_link(
   @set_link_if(object, index, target, (edit task, found) => {
     found == expected or (found is some(a) and expected is some(b) and task.is_same(a, b))
   })
+}
+
+// Stores `offer` if the link is none, or if it ranks lower than the object there, and returns
+// whether it did. Only then does it lift the offer. Objects rank by their numbers, in order, and if
+// one runs out first, it's the lower. A tie keeps the one that's there. If another task changes
+// either object's numbers during this call, it may go by each one's old or new value.
+pub fn Task.keep_lowest(edit self, object: Ref, index: Int, offer: Ref) -> ignorable Bool
+    fails Refusal uses Heaps {
+  outcome = @set_link_if(object, index, offer, (edit task, found) => {
+    kept = found else return true
+
+    // An object could seem lower than itself, if its numbers changed between the two reads.
+    task.ranks_lower(offer, kept) and not task.is_same(offer, kept)
+  })
+
+  outcome.is_stored
+}
+
+// Each try starts again from the first number, so that it goes by one moment of each object.
+fn Task.ranks_lower(edit self, a: Ref, b: Ref) -> Bool fails Refusal {
+  var most: Size = numbers_ranked_first
+  loop {
+    (first, second) = (@first_numbers(a, most), @first_numbers(b, most))
+    if is_lower_by_first(first, second, most) is some(is_lower) { return is_lower }
+    most *= 8
+  }
 }
 
 // Returns the number that it found.

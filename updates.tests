@@ -1,3 +1,5 @@
+import ./failures { Problem }
+
 with Heaps = new()
 
 // How a task gets to an object of the top's.
@@ -57,9 +59,51 @@ test "a link is replaced by identity, and a replace that doesn't store lifts not
     child.collect()
     expect child.replace_link(book, 1, book, c) fails :out_of_reach
     expect child.replace_link(book, 1, c, none) fails :out_of_reach
+    expect child.keep_lowest(book, 2, c) fails :out_of_reach
 
     // The collection has ended the Ref that was expected, but not the one that was given back.
     expect child.numbers(a) fails :out_of_reach
     expect won.found is some(replaced) and child.numbers(replaced) == [7]
+  })
+}
+
+test "only an offer that's the lowest so far is stored and lifted, and that outlasts a failure" {
+  var top = Task.new()
+  book = top.allocate(links: 1, numbers: 1)
+  expect top.run_by(each(:by_fork_join, :by_fork), child => {
+    ranks: List<List<Int>> = [[5, 2], [5, 3], [5, 2], [5, 1], [5], [-1, 9], [0], []]
+    offers = ranks.map(numbers => child.ranked(numbers))
+    expect offers.map(offer => child.keep_lowest(book, 0, offer))
+      == [true, false, false, true, true, true, false, true]
+    expect offers.map(offer => child.depth_of(offer)) == [0, 1, 1, 0, 0, 0, 1, 0]
+    expect not child.keep_lowest(book, 0, offers[7])
+    child.add_to_number(book, 0, 5)
+    fail Problem.bad_trade
+  }) fails :bad_trade
+
+  expect top.number(book, 0) == 5 and top.numbers(top.walk(book, [0])).is_empty()
+
+  var children = top.fork(1)
+  expect top.add_to_number(book, 0, 1) fails :not_a_leaf
+  expect top.replace_number(book, 0, 5, 6) fails :not_a_leaf
+  expect top.replace_link(book, 0, none, none) fails :not_a_leaf
+  expect top.keep_lowest(book, 0, book) fails :not_a_leaf
+  top.join(edit children)
+  expect top.add_to_number(book, 0, 1) == 5
+}
+
+test "objects rank by their first difference, however late it comes" {
+  same = List.filled(each(0, 7, 8, 9, 63, 64, 65, 1500), 3)
+  endings: List<List<Int>> = [[], [Int.min_value(), 9], [0], [0, 0], [Int.max_value()]]
+  (kept, offered) = (each(0..endings.size), each(0..endings.size))
+  var top = Task.new()
+  book = top.allocate(links: 2)
+  top.set_link(book, 0, top.ranked(same + endings[kept]))
+  top.run_by(each(Route.all), task => {
+    // For a child of `fork`, one of these is frozen and the other is lifted.
+    task.set_link(book, 1, task.ranked(same + endings[kept]))
+    for index in 0..2 {
+      expect task.keep_lowest(book, index, task.ranked(same + endings[offered])) == (offered < kept)
+    }
   })
 }
