@@ -270,15 +270,17 @@ test "an offer is ranked by numbers that the other object had at one moment" {
     top.set_number(worst, 19, -1)
     top.set_link(book, 0, worst)
     _ = top.fork_lend_join(2, tickets => cores.map(tickets, ticket => ticket.run(desk => {
-      for round in 0..4 {
+      if ticket.position == 0 {
         // It's always lower than zeros, but the start of one version with the end of the other
         // isn't.
-        if ticket.position == 0 {
+        for round in 0..100 {
           atomic Heaps {
             desk.set_number(worst, 0, round % 2 - 1)
-            desk.set_number(worst, 19, -(round % 2))
+            desk.set_number(worst, 19, 1 - 2 * (round % 2))
           }
-        } else {
+        }
+      } else {
+        for _ in 0..10 {
           expect not desk.keep_lowest(book, 0, desk.allocate(numbers: 20))
         }
       }

@@ -1,4 +1,5 @@
 import ./failures { Problem }
+import ./shared_heaps { Store, lock_of_top_link }
 
 with Heaps = new()
 
@@ -106,4 +107,33 @@ test "objects rank by their first difference, however late it comes" {
       expect task.keep_lowest(book, index, task.ranked(same + endings[offered])) == (offered < kept)
     }
   })
+}
+
+// It takes three siblings to get here, at steps that a random race seldom lines up.
+test "a link that a sibling has diverted, and not yet stored, is still what it was" {
+  var top = Task.new()
+  table = top.allocate(links: 3000)
+  lock = lock_of_top_link(try top.heap.find(table.address), make_header(3000, 0), 1500)
+  var leaves = top.fork(2)
+  first = leaves[0].labeled(1)
+  leaves[0].set_link(table, 1500, first)
+  store = Store {
+    object: table.address,
+    index: 1500,
+    target: no_address,
+    only_over: none,
+    deepest_link: 1,
+    marked_below: 0,
+  }
+
+  expect Heaps.set_table_link(lock, edit leaves[0].heap, (try top.pending).ancestor, store)
+    is :diverted(_)
+
+  // This leaf had read none, before the first store.
+  edit late = leaves[1]
+  second = late.labeled(2)
+  expect not late.set_link_over(table, 1500, none, second) and late.depth_of(second) == 1
+  expect late.replace_link(table, 1500, late.link(table, 1500), second).is_stored
+  top.join(edit leaves)
+  expect top.label(top.walk(table, [1500])) == 2
 }
