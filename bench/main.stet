@@ -115,7 +115,7 @@ fn time_all_cores() {
   var top = Task.new()
   threads = cores.count()
   chain = make_chain(edit top, count)
-  holder = top.allocate(links: 1)
+  holder = top.allocate(links: 1, numbers: 1)
   Console.print("On each of {threads} cores at once:")
   time(
     "make a temporary object",
@@ -130,6 +130,20 @@ fn time_all_cores() {
   time("make and lift one object", 1 << 20, () => on_cores(edit top, threads, task => {
     for _ in 0..1 << 20 { task.set_link(holder, 0, task.allocate(numbers: 1)) }
   }))
+
+  time("add to one total", 1 << 20, () => on_cores(edit top, threads, task => {
+    for _ in 0..1 << 20 { task.add_to_number(holder, 0, 1) }
+  }))
+
+  time(
+    "add to one total, holding all of the heaps",
+    1 << 20,
+    () => on_cores(edit top, threads, task => {
+      for _ in 0..1 << 20 {
+        atomic Heaps { task.set_number(holder, 0, task.number(holder, 0) + 1) }
+      }
+    }),
+  )
 
   time(
     "fork and join two children",

@@ -1,4 +1,6 @@
 // What only a built program shows: real threads, blocks that span regions, and the time of a join.
+part updates
+
 import cores
 import heaps { Heaps, Ref, Task }
 
@@ -410,6 +412,7 @@ fn main() {
     time_joins()
     collect_beside_blocks()
     fill_table()
+    update_shared_objects()
     deep_tree()
     drop_deep_tree()
     drop_deep_backlog()
