@@ -22,6 +22,12 @@ const day_before = 0
 const amount = 0
 const running_total = 1
 
+// An entry for the worst year of all links to that year. It ranks by the year's total, and then by
+// its desk's position, so a tie ends the same way on any number of cores.
+const its_year = 0
+const its_total = 0
+const its_desk = 1
+
 // The expected price of a megawatt-hour on each day, which is highest in winter.
 fn make_curve(edit task: Task) -> Ref {
   curve = task.allocate(numbers: days)
@@ -87,23 +93,41 @@ fn worst_day(edit task: Task, year: Ref) -> Int {
   worst
 }
 
+fn make_entry(edit task: Task, year: Ref, position: Int) -> Ref {
+  entry = task.allocate(links: 1, numbers: 2)
+  task.set_link(entry, its_year, year)
+  task.set_number(entry, its_total, task.number(year, running_total))
+  task.set_number(entry, its_desk, position)
+  entry
+}
+
+fn describe(edit task: Task, year: Ref) -> Text {
+  total = task.number(year, running_total).with_commas()
+  "worst year {total}, with a worst day of {worst_day(edit task, year).with_commas()}"
+}
+
 fn report(scenarios: Int) -> List<Text> {
   var night = Task.new()
   curve = make_curve(edit night)
   book = night.allocate(links: desks.size)
+  worst_of_all = night.allocate(links: 1)
 
   night.fork_lend_join(desks.size, tickets => {
     _ = cores.map(tickets, ticket => ticket.run(task => {
       year = worst_year(edit task, desks[ticket.position], curve, 0, scenarios)
       task.set_link(book, ticket.position, year)  // This lifts the whole year to the night's heap.
+      task.keep_lowest(worst_of_all, 0, make_entry(edit task, year, ticket.position))
     }))
   })
 
-  List.filled_by(desks.size, position => {
+  lines = List.filled_by(desks.size, position => {
     year = night.link(book, position) else panic("each desk stores a year")
-    total = night.number(year, running_total).with_commas()
-    "{desks[position].name}: worst year {total}, with a worst day of {worst_day(edit night, year).with_commas()}"
+    "{desks[position].name}: {describe(edit night, year)}"
   })
+
+  entry = night.link(worst_of_all, 0) else panic("each desk offers an entry")
+  year = night.link(entry, its_year) else panic("an entry has a year")
+  lines + ["All desks: {describe(edit night, year)} ({desks[night.number(entry, its_desk)].name})"]
 }
 
 fn main() {
