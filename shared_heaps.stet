@@ -164,6 +164,19 @@ internal fn Stripe.update_number(
   index: Int,
   update: NumberUpdate,
 ) -> Int fails Refusal {
+  spec before = (old self).resolve(home, object)
+
+  // It finds what a read would, and changes nothing unless it has a number to store there.
+  claim if (old self).read(_lock, home, object, :number(index)) returns number {
+    fails == (update.apply(number) fails) and if succeeds { result == number }
+  }
+
+  claim if succeeds and update.apply(result) is some(value) {
+    @changes_to(before.ancestor).word(before.ancestor.heap, before.field(:number(index))) == value
+  } else {
+    identical(self, old self)
+  }
+
   holder = @resolve(home, object)
   field = holder.field(:number(index))
   found = @changes_to(holder.ancestor).word(holder.ancestor.heap, field)
@@ -203,6 +216,15 @@ internal fn Stripe.set_link(
   home: Ancestor,
   store: Store,
 ) -> MainStore fails Refusal {
+  // It gives up exactly when a read wouldn't find the address that it was given.
+  claim if (old self).read(_lock, home, store.object, :link(store.index)) returns link {
+    succeeds and (result is :not_wanted) == (store.only_over is some(wanted) and wanted != link)
+  }
+
+  claim if fails or result is not :stored {
+    identical(self, old self) and identical(leaf, old leaf)
+  }
+
   holder = @resolve(home, store.object)
   field = holder.field(:link(store.index))  // A bad index is refused before anything is lifted.
   if store.only_over is some(link)

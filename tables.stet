@@ -35,6 +35,17 @@ internal fn Stripe.set_table_link(
   top: Ancestor,
   store: Store,
 ) -> TableStore fails Refusal {
+  // Given an address, it stores only over a link that has it.
+  claim if succeeds and result is :stored and store.only_over is some(wanted) {
+    before = (old self).changes_to(top)
+    before.find(top.heap, store.object) is some(object)
+      and before.word(top.heap, object.plus(1 + store.index)) == wanted
+  }
+
+  // Only a store lifts anything, and one that's refused or isn't wanted doesn't divert its link.
+  claim if fails or result is not :stored { identical(leaf, old leaf) }
+  claim if fails or result is :not_wanted | :needs_block { identical(self, old self) }
+
   edit changes = @changes.get(top.id) else return :needs_block
   holder = changes.find(top.heap, store.object) else panic("the task has found it here")
   offset = Field.link(store.index).offset(changes.header(top.heap, holder)) else fail :no_such_field
@@ -95,8 +106,14 @@ internal fn Stripe.set_diverted_link(
   store: Store,
   when_diverted: Address,
 ) -> Bool {
-  if store.only_over is some(link)
-      and (@changes_to(top).diverted.get((store.object, store.index)) else when_diverted) != link {
+  spec link = (old self).read_diverted(_lock, top, store.object, store.index) else when_diverted
+
+  claim result == (store.only_over is none or store.only_over == link)
+  claim if not result { identical(self, old self) and identical(leaf, old leaf) }
+
+  if store.only_over is some(wanted)
+      and (@changes_to(top).diverted.get((store.object, store.index)) else when_diverted)
+        != wanted {
     return false
   }
 

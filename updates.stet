@@ -69,6 +69,15 @@ fn Task.ranks_lower(edit self, a: Ref, b: Ref) -> Bool fails Refusal {
 // Returns the number that it found.
 fn Task.update_number(edit self, object: Ref, index: Int, update: NumberUpdate) -> Int
     fails Refusal {
+  // It reads and stores an ancestor's number in one call, which holds one lock throughout.
+  claim Heaps.update_number.calls.size <= 1
+  claim never uses Heaps except [
+    Heaps.update_number,
+    Heaps.find_lifted,
+    Heaps.has_mark,
+    Heaps.add_mark,
+  ]
+
   match @locate(object) {
     // No other task that's running can reach this heap.
     :here(spot, _) => {
