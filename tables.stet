@@ -35,8 +35,9 @@ internal fn Stripe.set_table_link(
   top: Ancestor,
   store: Store,
 ) -> TableStore fails Refusal {
-  // Given an address, it stores only over a link that has it.
-  claim if succeeds and result is :stored and store.only_over is some(wanted) {
+  // Given an address, it stores or diverts only a link that has it.
+  claim if store.only_over is some(wanted)
+      and ((succeeds and result is :stored) or not identical(self, old self)) {
     before = (old self).changes_to(top)
     before.find(top.heap, store.object) is some(object)
       and before.word(top.heap, object.plus(1 + store.index)) == wanted
