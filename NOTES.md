@@ -1,5 +1,11 @@
 # Notes
 
+## Open question
+- The new refusal also stops a second kind of old program from compiling: one whose own failure type
+  has a case `overflow`, which it catches as `:overflow` around calls of this package. The compiler
+  asks for the type's name, as in `catch Problem.overflow`. Is that acceptable? Only another name for
+  the refusal would avoid it, so it has the name that was asked for.
+
 ## What must always hold
 1. No heap ever points into a descendant's or a sibling's heap.
 2. A lifted object rises only as far as the store requires.
