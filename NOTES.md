@@ -1,11 +1,5 @@
 # Notes
 
-## Open question
-- The new refusal also stops a second kind of old program from compiling: one whose own failure type
-  has a case `overflow`, which it catches as `:overflow` around calls of this package. The compiler
-  asks for the type's name, as in `catch Problem.overflow`. Is that acceptable? Only another name for
-  the refusal would avoid it, so it has the name that was asked for.
-
 ## What must always hold
 1. No heap ever points into a descendant's or a sibling's heap.
 2. A lifted object rises only as far as the store requires.
@@ -27,6 +21,9 @@
     stored, after a failure too. The one exception is that if another task changes either object's
     numbers during `keep_lowest`, it may go by each one's old or new value, and README has to say so.
 12. One of those calls that doesn't store, or is refused, changes nothing and lifts nothing.
+13. When no other task is storing, `copy_numbers` and `copy_links` leave the destination's run as the
+    source's was, even if the two overlap, and change no other field.
+14. A copy that's refused changes nothing.
 
 ## Other rules
 - A program has one `with Heaps`, and rule 7 holds only within it. A Task or a Ref from another
@@ -46,11 +43,23 @@
   child of a `fork_join`. A task also keeps room for the most roots that it has held at once, and
   `collect_if_due` lets its heap grow to a word for each.
 - A ticket is good only until its own `lend` ends, even if the task is lent again.
-- Each call is one step as siblings see it, but two calls aren't, so a read and then a store can race.
-  A caller can put several in `atomic Heaps { … }`, so the package mustn't use `atomic` itself.
+- Each call but a copy is one step as siblings see it. Two calls aren't, so a read and then a store can
+  race. A caller can put several in `atomic Heaps { … }`, so the package mustn't use `atomic` itself.
+- A copy needn't be one step, and README has to say so. Each field is copied whole, with a value that
+  its source had during the call.
+- Links that are copied to an ancestor's object lift their targets, as `set_link` does. The source
+  rises only if one of them reaches it.
+- A copy is refused with `no_such_field` unless both runs lie inside their objects' numbers, or links,
+  and so for a negative index or count. With a count of 0, an index may be just past the last field,
+  and both Refs are still checked. It gives the first of `not_a_leaf`, `out_of_reach` and
+  `no_such_field`.
+- Copying a year of numbers from or to the top has to be several times as fast as a loop over its
+  fields, and a long run of links has to be faster than one.
 - The four updates refuse a bad Ref wherever it's passed, even if they wouldn't have stored. Where
   several refusals apply, they give the first of `not_a_leaf`, `out_of_reach`, `no_such_field` and
   `overflow`.
+- A program whose own failure type has a case `overflow` has to name the type to catch it around this
+  package's calls, as in `catch Problem.overflow`.
 - A replace that finds what was expected always stores, and says so even if the new value is the same.
 - The Ref that `replace_link` gives back is as good as one that's read from that link, even if the one
   that was expected is from before a lift.
