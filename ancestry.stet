@@ -1,7 +1,7 @@
 // One task's way to the objects in its ancestors' frozen heaps.
 import ./addresses { Address, Run, no_address, no_run }
 import ./ancestor { Ancestor, HeapId }
-import ./block { Block, Field, link_count, number_count }
+import ./block { Block, Field, FieldRun, link_count, number_count }
 import ./heap { Heap, Spot }
 import ./heaps { Heaps }
 import ./marks { Mark, field_mark, group_of, move_mark }
@@ -188,10 +188,42 @@ inline fn Ancestry.recent_numbers(self) -> [Int]? {
   @recent_words()[first..first + count]
 }
 
+internal fn Ancestry.header(edit self, object: Address) -> Int fails Refusal {
+  @visit(object)
+  if @recent.header != 0 { return @recent.header }
+  Heaps.header(@object_lock(), @visited(), @recent.address)
+}
+
+// Adds a run's words to a list.
+internal fn Ancestry.read_run(edit self, object: Address, run: FieldRun, edit words: List<Int>)
+    fails Refusal {
+  @visit(object)
+  @look_at_marks()
+  if @recent_run(run) is some(frozen) {
+    words.extend(frozen)
+  } else {
+    Heaps.read_run(@object_lock(), @visited(), @recent.address, run, edit words)
+  }
+}
+
+// Misses if they may have been changed.
+inline fn Ancestry.recent_run(self, run: FieldRun) -> [Int]? {
+  if @recent.position(run.first) is none { return none }
+  first = @recent.run.position(@recent.address) + (try run.offset(@recent.header))
+  @recent_words()[first..first + run.count]
+}
+
 internal fn Ancestry.set_number(edit self, object: Address, index: Int, value: Int) fails Refusal {
   @visit(object)
   @mark_recent(:number(index))
   Heaps.set_number(@object_lock(), @visited(), @recent.address, index, value)
+}
+
+internal fn Ancestry.set_numbers(edit self, object: Address, index: Int, values: [Int])
+    fails Refusal {
+  @visit(object)
+  @mark_recent(:number(index))
+  Heaps.set_numbers(@object_lock(), @visited(), @recent.address, index, values)
 }
 
 internal fn Ancestry.update_number(

@@ -64,6 +64,28 @@ internal proof fn fields_are_apart(a: Field, b: Field, links: FieldCount, number
   }
 }
 
+// Some links in a row, or some numbers. A caller may have given any index and count.
+internal data FieldRun { first: Field, count: Int }
+
+// Returns how many words a run is from its object's header, or none unless it's all inside the
+// object's links, or its numbers. An empty run may be just past the last of those.
+internal inline fn FieldRun.offset(self, header: Int) -> Int? {
+  (index, earlier, fields) = match @first {
+    :link(index) => (index, 0, link_count(header))
+    :number(index) => (index, link_count(header), number_count(header))
+  }
+
+  if 0 <= index <= fields and 0 <= @count <= fields - index { 1 + earlier + index } else { none }
+}
+
+// The `count` fields that come after the first `skipped`.
+internal inline fn FieldRun.part(self, skipped: Size, count: Size) -> FieldRun {
+  match @first {
+    :link(index) => FieldRun { first: :link(index + skipped), count }
+    :number(index) => FieldRun { first: :number(index + skipped), count }
+  }
+}
+
 // Objects fill `words` up to `size`. The rest is spare, and in a block that's still being filled,
 // never has more words than there are addresses left.
 internal type Block {

@@ -121,13 +121,33 @@ internal inline fn Changes.set_word(edit self, heap: Heap, place: Place, value: 
   if place.is_lifted {
     @lifted.list[block].words[at] = value
   } else {
-    edit page = @pages.get_or_insert_by(
-      (block, at / page_words),
-      () => Page.copy_of(heap.block(block), at - at % page_words, page_words),
-    )
-
-    page.words[at % page_words] = value
+    @edit_page(heap, block, at).words[at % page_words] = value
   }
+}
+
+// Stores words in a row, a page at a time.
+internal fn Changes.set_words(edit self, heap: Heap, first: Place, values: [Int]) {
+  Spot { block, at } = first.spot
+  if first.is_lifted {
+    @lifted.list[block].words[at..at + values.size].copy_from(values)
+    return
+  }
+
+  var done = 0
+  while done < values.size {
+    in_page = (at + done) % page_words
+    piece = values[done..].first_items(page_words - in_page)
+    @edit_page(heap, block, at + done).words[in_page..in_page + piece.size].copy_from(piece)
+    done += piece.size
+  }
+}
+
+// The page that has a word of the frozen heap.
+inline fn Changes.edit_page(edit self, heap: Heap, block: Int, at: Size) -> edit Page {
+  @pages.get_or_insert_by(
+    (block, at / page_words),
+    () => Page.copy_of(heap.block(block), at - at % page_words, page_words),
+  )
 }
 
 // A frozen heap as its descendants see it.

@@ -1,6 +1,6 @@
 // The heap of a task, and of the children that it's running by `fork_join`, as a set of blocks.
 import ./addresses { Address, Range, Run, no_address, no_run }
-import ./block { Block, Field, FieldCount, link_count, make_header, object_size }
+import ./block { Block, Field, FieldCount, FieldRun, link_count, make_header, object_size }
 import ./blocks { Blocks }
 import ./collector { Collector }
 import ./finder { Finder }
@@ -308,6 +308,12 @@ internal inline fn Heap.locate(self, object: Address) -> Location fails Refusal 
 internal inline fn Heap.field(self, object: Spot, field: Field) -> edit Int fails Refusal {
   edit words = @edit_block(object.block).words
   words[object.at + (field.offset(words[object.at]) else fail :no_such_field)]
+}
+
+internal inline fn Heap.fields(self, object: Spot, run: FieldRun) -> edit [Int] fails Refusal {
+  edit words = @edit_block(object.block).words
+  first = object.at + (run.offset(words[object.at]) else fail :no_such_field)
+  words[first..first + run.count]
 }
 
 internal fn Heap.numbers(self, object: Spot) -> [Int] {

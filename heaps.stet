@@ -2,12 +2,12 @@
 
 pub module
 
-part fork_join, threads, updates
+part copies, fork_join, threads, updates
 
 import ./addresses { Address, Range, no_address }
 import ./ancestor { Ancestor, HeapId }
 import ./ancestry { Ancestry }
-import ./block { Field, make_header, max_field_count, object_size }
+import ./block { Field, FieldRun, make_header, max_field_count, object_size }
 import ./heap { Heap, Location }
 import ./number_update { NumberUpdate }
 import ./ranking { is_lower_by_first }

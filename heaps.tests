@@ -37,6 +37,25 @@ fn Task.walk(edit self, start: Ref, path: [Int]) -> Ref {
   object
 }
 
+// How a task gets to an object of the top's.
+type Route = own | by_fork_join | by_fork
+
+fn Task.run_by<E>(edit self, route: Route, work: fn(edit Task) fails Refusal | E)
+    fails Refusal | E {
+  match route {
+    :own => work(edit self)
+    :by_fork_join => { _ = @fork_join(1, (_, edit child) => work(edit child)) }
+    :by_fork => @fork_lend_join(1, tickets => tickets[0].run(work))
+  }
+}
+
+// Makes an object that has just these numbers.
+fn Task.ranked(edit self, numbers: [Int]) -> Ref {
+  object = @allocate(numbers: numbers.size)
+  for index, number in numbers { @set_number(object, index, number) }
+  object
+}
+
 // The depth of the heap that a link points into, if that's a leaf's or one of its ancestors'.
 // It judges the address that's stored in a link, and not where forwarding would lead from there.
 pub fn depth_pointed_to(edit leaf: Task, link: Ref) -> Size fails refusal.Refusal {

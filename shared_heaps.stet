@@ -12,7 +12,7 @@ part tables
 
 import ./addresses { Address, Range }
 import ./ancestor { Ancestor, HeapId }
-import ./block { Block, Field, link_count, number_count }
+import ./block { Block, Field, FieldRun, link_count, number_count }
 import ./changes { Changed, Changes, Place, page_words }
 import ./heap { Heap, Spot }
 import ./heaps { Task }
@@ -142,6 +142,24 @@ internal fn Stripe.first_numbers(
   numbers
 }
 
+internal fn Stripe.header(self, _lock: Int, home: Ancestor, object: Address) -> Int {
+  @resolve(home, object).header
+}
+
+// Adds a run's words to a list.
+internal fn Stripe.read_run(
+  self,
+  _lock: Int,
+  home: Ancestor,
+  object: Address,
+  run: FieldRun,
+  edit words: List<Int>,
+) fails Refusal {
+  found = @resolve(home, object)
+  @changes_to(found.ancestor)
+    .read_words(found.ancestor.heap, found.run(run), run.count, piece => words.extend(piece))
+}
+
 internal fn Stripe.set_number(
   edit self,
   _lock: Int,
@@ -153,6 +171,19 @@ internal fn Stripe.set_number(
   found = @resolve(home, object)
   field = found.field(:number(index))
   @edit_changes(found.ancestor).set_word(found.ancestor.heap, field, value)
+}
+
+internal fn Stripe.set_numbers(
+  edit self,
+  _lock: Int,
+  home: Ancestor,
+  object: Address,
+  index: Int,
+  values: [Int],
+) fails Refusal {
+  found = @resolve(home, object)
+  first = found.run(FieldRun { first: :number(index), count: values.size })
+  @edit_changes(found.ancestor).set_words(found.ancestor.heap, first, values)
 }
 
 // Returns the number that it found.
@@ -354,6 +385,10 @@ inline fn Stripe.resolve(self, home: Ancestor, object: Address) -> Found {
 
 inline fn Found.field(self, field: Field) -> Place fails Refusal {
   @place.plus(field.offset(@header) else fail :no_such_field)
+}
+
+inline fn Found.run(self, run: FieldRun) -> Place fails Refusal {
+  @place.plus(run.offset(@header) else fail :no_such_field)
 }
 
 inline fn Found.depth(self) -> Size { @ancestor.depth + @level }

@@ -3,25 +3,6 @@ import ./shared_heaps { Store, lock_of_top_link }
 
 with Heaps = new()
 
-// How a task gets to an object of the top's.
-type Route = own | by_fork_join | by_fork
-
-fn Task.run_by<E>(edit self, route: Route, work: fn(edit Task) fails Refusal | E)
-    fails Refusal | E {
-  match route {
-    :own => work(edit self)
-    :by_fork_join => { _ = @fork_join(1, (_, edit child) => work(edit child)) }
-    :by_fork => @fork_lend_join(1, tickets => tickets[0].run(work))
-  }
-}
-
-// Makes an object that has just these numbers.
-fn Task.ranked(edit self, numbers: [Int]) -> Ref {
-  object = @allocate(numbers: numbers.size)
-  for index, number in numbers { @set_number(object, index, number) }
-  object
-}
-
 test "an add stops at either end of the numbers, and a replace stores only over what it expects" {
   var top = Task.new()
   total = top.ranked([9_223_372_036_854_775_806])
