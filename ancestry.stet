@@ -2,6 +2,7 @@
 import ./addresses { Address, Run, no_address, no_run }
 import ./ancestor { Ancestor, HeapId }
 import ./block { Block, Field, FieldRun, link_count, number_count }
+import ./changes { page_words }
 import ./heap { Heap, Spot }
 import ./heaps { Heaps }
 import ./marks { Mark, field_mark, group_of, move_mark }
@@ -194,15 +195,41 @@ internal fn Ancestry.header(edit self, object: Address) -> Int fails Refusal {
   Heaps.header(@object_lock(), @visited(), @recent.address)
 }
 
-// Adds a run's words to a list.
+// Puts a run's words in an empty list. If they're links, the task may then store them.
 internal fn Ancestry.read_run(edit self, object: Address, run: FieldRun, edit words: List<Int>)
     fails Refusal {
   @visit(object)
   @look_at_marks()
   if @recent_run(run) is some(frozen) {
     words.extend(frozen)
+  } else if run.first is :link(index) {
+    @read_changed_links(index, run.count, edit words)
   } else {
     Heaps.read_run(@object_lock(), @visited(), @recent.address, run, edit words)
+  }
+
+  if run.first is :link(_) { @note_targets(words, @recent.depth) }
+}
+
+fn Ancestry.read_changed_links(self, first: Int, count: Int, edit links: List<Address>)
+    fails Refusal {
+  while links.size < count {
+    index = first + links.size
+    run = FieldRun { first: :link(index), count: min(count - links.size, @links_in_page(index)) }
+    Heaps.read_run(@link_lock(index), @visited(), @recent.address, run, edit links)
+  }
+
+  if links.any(word => word < 0) {
+    Heaps.read_all_diverted(main_lock, @visited(), @recent.address, first, edit links)
+  }
+}
+
+// Notes how deep some links of an object at `depth` point. Taking them all to be that deep would be
+// safe, but could send the task's later stores the slow way.
+fn Ancestry.note_targets(edit self, links: [Address], depth: Size) fails Refusal {
+  for link in links {
+    if @deepest_link >= depth { return }
+    if link != no_address { @deepest_link = max(@deepest_link, @check_reach(link)) }
   }
 }
 
@@ -319,6 +346,12 @@ inline fn Ancestry.link_lock(self, index: Int) -> Int {
   } else {
     @object_lock()
   }
+}
+
+// How many of the recent object's links are sure to have the same lock as this one, from it on.
+inline fn Ancestry.links_in_page(self, index: Int) -> Size {
+  if @recent.header == 0 { return page_words }
+  page_words - (@recent.run.position(@recent.address) + 1 + index) % page_words
 }
 
 inline fn Ancestry.lowest(self) -> read Ancestor {

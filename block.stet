@@ -33,6 +33,19 @@ internal fn number_count(header: Int) -> FieldCount { (header >> 31) & 0x7fff_ff
 // One of an object's fields.
 internal type Field = link(Int) | number(Int)
 
+internal inline fn Field.index(self) -> Int {
+  match self {
+    :link(index) | :number(index) => index
+  }
+}
+
+internal inline fn Field.plus(self, fields: Size) -> Field {
+  match self {
+    :link(index) => :link(index + fields)
+    :number(index) => :number(index + fields)
+  }
+}
+
 // Returns how many words a field is from its object's header, or none if there's no such field.
 internal inline fn Field.offset(self, header: Int) -> Int? {
   claim if result is some(offset) { 0 < offset < object_size(header) }
@@ -76,14 +89,6 @@ internal inline fn FieldRun.offset(self, header: Int) -> Int? {
   }
 
   if 0 <= index <= fields and 0 <= @count <= fields - index { 1 + earlier + index } else { none }
-}
-
-// The `count` fields that come after the first `skipped`.
-internal inline fn FieldRun.part(self, skipped: Size, count: Size) -> FieldRun {
-  match @first {
-    :link(index) => FieldRun { first: :link(index + skipped), count }
-    :number(index) => FieldRun { first: :number(index + skipped), count }
-  }
 }
 
 // Objects fill `words` up to `size`. The rest is spare, and in a block that's still being filled,

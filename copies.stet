@@ -10,15 +10,30 @@ const max_piece = 1024
 // number is one that its source had during the call.
 pub fn Task.copy_numbers(edit self, source: Ref, from: Int, destination: Ref, to: Int, count: Int)
     fails Refusal uses Heaps {
-  run = FieldRun { first: :number(from), count }
-  @check_runs(source, run, destination, FieldRun { first: :number(to), count })
+  @copy_fields(source, :number(from), destination, :number(to), count)
+}
+
+// Does the same for links. If `destination` is in an ancestor's heap, this lifts their targets as
+// `set_link` does.
+pub fn Task.copy_links(edit self, source: Ref, from: Int, destination: Ref, to: Int, count: Int)
+    fails Refusal uses Heaps {
+  @copy_fields(source, :link(from), destination, :link(to), count)
+}
+
+fn Task.copy_fields(edit self, source: Ref, from: Field, destination: Ref, to: Field, count: Int)
+    fails Refusal {
+  @check_runs(source, FieldRun { first: from, count }, destination, FieldRun { first: to, count })
 
   var words = List<Int>(), done = 0
   while done < count {
-    (skipped, size) = next_piece(from, to, count, done)
+    (skipped, size) = next_piece(from.index(), to.index(), count, done)
     words.clear()
-    @read_run(source, run.part(skipped, size), edit words)
-    @set_numbers(destination, to + skipped, words)
+    @read_run(source, FieldRun { first: from.plus(skipped), count: size }, edit words)
+    match to.plus(skipped) {
+      :number(index) => @set_numbers(destination, index, words)
+      :link(index) => @set_links(destination, index, words)
+    }
+
     done += size
   }
 }
@@ -48,8 +63,8 @@ fn next_piece(from: Int, to: Int, count: Size, done: Size) -> (Size, Size) {
   (if to > from { count - done - size } else { done }, size)
 }
 
-// Adds a run's words to a list. This and the stores look for their object for each piece, since it
-// may have been lifted since the last.
+// Puts a run's words in an empty list. This and the stores look for their object for each piece,
+// since it may have been lifted since the last.
 fn Task.read_run(edit self, object: Ref, run: FieldRun, edit words: List<Int>) fails Refusal {
   match @locate(object) {
     :here(spot, _) => words.extend(@heap.fields(spot, run))
@@ -62,5 +77,29 @@ fn Task.set_numbers(edit self, object: Ref, index: Int, values: [Int]) fails Ref
   match @locate(object) {
     :here(spot, _) => @heap.fields(spot, run).copy_from(values)
     :above(address) => @ancestry.set_numbers(address, index, values)
+  }
+}
+
+// The targets have to have come from `read_run`, which does what `check_target` would.
+fn Task.set_links(edit self, object: Ref, index: Int, targets: [Address]) fails Refusal {
+  match @locate(object) {
+    :here(spot, level) if level == @heap.levels.waiting.size =>
+      @heap.fields(spot, FieldRun { first: :link(index), count: targets.size }).copy_from(targets)
+    :here(spot, level) => {
+      for later, target in targets {
+        @heap.set_link(
+          spot,
+          level,
+          index + later,
+          target,
+          words => Heaps.new_range(main_lock, words),
+        )
+      }
+    }
+    :above(address) => {
+      for later, target in targets {
+        @ancestry.set_link(edit @heap, address, index + later, target)
+      }
+    }
   }
 }

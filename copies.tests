@@ -65,6 +65,9 @@ test "a run that isn't inside its object is refused, and changes nothing" {
       expect task.copy_numbers(source, from, destination, to, count) fails :no_such_field
     }
 
+    expect task.copy_links(source, 0, destination, 0, 1) fails :no_such_field
+    expect task.copy_links(destination, 0, destination, 1, 2) fails :no_such_field
+    task.copy_links(source, 0, destination, 2, 0)
     expect not Heaps.has_any_mark(marks_lock, task.ancestry.parent?.id else task.id.heap)
   })
 
@@ -81,10 +84,128 @@ test "a copy refuses a task that has forked first, then a Ref that has ended, wh
   count = each(1, 0, -1, 3)
   top.run_by(each(Route.all), task => {
     expect task.copy_numbers(source, 0, destination, 0, count) fails :out_of_reach
+    expect task.copy_links(source, 0, destination, 0, count) fails :out_of_reach
 
     var children = task.fork(1)
     expect task.copy_numbers(source, 0, destination, 0, count) fails :not_a_leaf
+    expect task.copy_links(source, 0, destination, 0, count) fails :not_a_leaf
     expect task.copy_numbers(good, 0, good, 0, count) fails :not_a_leaf
+    expect task.copy_links(good, 0, good, 0, count) fails :not_a_leaf
     task.join(edit children)
   })
+}
+
+fn Task.table_of(edit self, targets: [Ref?]) -> Ref {
+  table = @allocate(links: targets.size)
+  for index, target in targets { @set_link(table, index, target) }
+  table
+}
+
+fn Task.expect_links(edit self, table: Ref, targets: [Ref?], first: Int = 0) {
+  for later, target in targets {
+    link = @link(table, first + later)
+    expect (link is none) == (target is none)
+    if link is some(found) and target is some(wanted) { expect @is_same(found, wanted) }
+  }
+}
+
+test "links that overlap are copied as if they were all read first" {
+  var top = Task.new()
+  objects = List.filled_by(5, label => some(top.labeled(label)))
+  table = top.table_of(objects)
+  top.run_by(each(Route.all), task => {
+    task.copy_links(table, 0, table, 1, 4)
+    task.expect_links(table, [0, 0, 1, 2, 3].map(label => objects[label]))
+    task.copy_links(table, 2, table, 0, 3)
+    task.expect_links(table, [1, 2, 3, 2, 3].map(label => objects[label]))
+  })
+
+  top.expect_links(table, [1, 2, 3, 2, 3].map(label => objects[label]))
+}
+
+test "a child that copies the top's links copies no object, and keeps them through a collection" {
+  var top = Task.new()
+  (a, b) = (top.labeled(1), top.labeled(2))
+  table = top.table_of([a, none, b, a])
+  top.run_by(each(:by_fork_join, :by_fork), child => {
+    c = child.allocate()
+    own = child.table_of([c, c, c, c])
+    child.copy_links(table, 1, own, 0, 3)
+    child.expect_links(own, [none, b, a, c])
+    expect child.heap_words() == 6
+
+    (own_root, c_root) = (child.hold(own), child.hold(c))
+    child.collect()
+    child.expect_links(child.held(own_root), [none, b, a, child.held(c_root)])
+    expect child.heap_words() == 6
+  })
+}
+
+test "links that are copied to an ancestor lift just what they reach, and only that far" {
+  var top = Task.new()
+  (ledger, curve) = (top.allocate(links: 3000), top.labeled(0))
+  first = each(0, 1500)
+  top.run_by(each(:by_fork_join, :by_fork), desk => {
+    (book, hedge) = (desk.allocate(links: 3), desk.labeled(1))
+    desk.run_by(each(:by_fork_join, :by_fork), leaf => {
+      (inner, left_out) = (leaf.labeled(2, hedge), leaf.labeled(3))
+      trade = leaf.labeled(4, inner)
+      own = leaf.table_of([left_out, trade, curve, trade])
+      objects = [curve, hedge, inner, trade, left_out, own]
+      expect leaf.copy_links(own, 0, book, 0, 4) fails :no_such_field
+      expect objects.map(object => leaf.depth_of(object)) == [0, 1, 2, 2, 2, 2]
+
+      leaf.copy_links(own, 1, book, 0, 3)
+      expect objects.map(object => leaf.depth_of(object)) == [0, 1, 1, 1, 2, 2]
+      leaf.copy_links(book, 0, ledger, first, 3)
+      expect objects.map(object => leaf.depth_of(object)) == [0, 0, 0, 0, 2, 2]
+      expect leaf.depth_of(book) == 1
+      leaf.expect_links(ledger, [trade, curve, trade, none], first)
+    })
+
+    desk.collect()
+  })
+
+  expect top.label(top.walk(ledger, [first + 2, 0, 0])) == 1
+  expect top.heap_words() == 3001 + 4 * 4
+}
+
+// The leaf has stored no link of its own, so only the copy can tell it that it points to the desk.
+test "a link that's copied from a desk's table is followed by a later lift to the top" {
+  var top = Task.new()
+  ledger = top.allocate(links: 3000)
+  curve = top.labeled(0)
+  index = each(0, 1500)
+  top.run_by(:by_fork, desk => {
+    hedge = desk.labeled(1)
+    book = desk.table_of([none, curve, hedge])
+    desk.run_by(:by_fork, leaf => {
+      own = leaf.allocate(links: 3)
+      leaf.copy_links(book, 0, own, 0, 2)
+      expect leaf.ancestry.deepest_link == 0
+      leaf.copy_links(book, 0, own, 0, 3)
+      leaf.set_link(ledger, index, own)
+      expect leaf.depth_of(hedge) == 0
+    })
+
+    desk.collect()
+  })
+
+  expect top.label(top.walk(ledger, [index, 2])) == 1
+}
+
+test "a copy goes on from a source that its own first piece has lifted" {
+  var top = Task.new()
+  ledger = top.allocate(links: 3000)
+  top.run_by(each(:by_fork_join, :by_fork), child => {
+    own = child.allocate(links: 3000)
+    targets =
+      List.filled_by(3000, index => some(if index == 5 { own } else { child.labeled(index) }))
+    for index, target in targets { child.set_link(own, index, target) }
+    child.copy_links(own, 0, ledger, 0, 3000)
+    child.expect_links(ledger, targets)
+    child.collect()
+  })
+
+  expect top.heap_words() == 2 * 3001 + 2999 * 4 and top.label(top.walk(ledger, [2999])) == 2999
 }

@@ -96,6 +96,22 @@ internal fn Stripe.read_diverted(
   @changes_to(top).diverted.get((object, index))
 }
 
+// Replaces each diverted word with its link's value. The words are the links from `first` on.
+internal fn Stripe.read_all_diverted(
+  self,
+  lock: Int,
+  top: Ancestor,
+  object: Address,
+  first: Int,
+  edit words: List<Int>,
+) {
+  for later, edit word in words {
+    if word < 0 {
+      word = @read_diverted(lock, top, object, first + later) else flip_diverted(word)
+    }
+  }
+}
+
 // The leaf's ancestors have to have been marked, if it points to any but the top. Returns whether
 // it stored.
 internal fn Stripe.set_diverted_link(
