@@ -9,7 +9,9 @@ import ./marks { Mark, field_mark, group_of, move_mark }
 import ./number_update { NumberUpdate }
 import ./refusal { Refusal }
 import ./regions { region_of }
-import ./shared_heaps { Lifted, Store, flip_diverted, lock_of_top_link, main_lock, marks_lock }
+import ./shared_heaps {
+  Lifted, RunStore, Store, flip_diverted, lock_of_top_link, main_lock, marks_lock,
+}
 
 // A join lets go of each home that a child has kept, so a task forgets them once it has this many.
 const max_homes = 1 << 12
@@ -314,12 +316,14 @@ inline fn Ancestry.set_table_link(edit self, edit leaf: Heap, lock: Int, store: 
         if min(@deepest_link, @marked_below) > 0 { @mark_moves_below(0) }
         return Heaps.set_diverted_link(main_lock, edit leaf, @lowest(), @visited(), store, link)
       }
-      :needs_block => {
-        range = Heaps.new_table_range(main_lock, @visited().id, lock, 2 * leaf.size())
-        Heaps.add_table_block(lock, @visited().id, range)
-      }
+      :needs_block => @add_table_block(lock, leaf)
     }
   }
+}
+
+inline fn Ancestry.add_table_block(self, lock: Int, leaf: Heap) {
+  range = Heaps.new_table_range(main_lock, @visited().id, lock, 2 * leaf.size())
+  Heaps.add_table_block(lock, @visited().id, range)
 }
 
 inline fn Ancestry.store(self, index: Int, target: Address, only_over: Address?) -> Store {
@@ -330,6 +334,58 @@ inline fn Ancestry.store(self, index: Int, target: Address, only_over: Address?)
     only_over,
     deepest_link: @deepest_link,
     marked_below: @marked_below,
+  }
+}
+
+// Stores links in a row, as `set_link` would, with a locked step for each page of them.
+internal fn Ancestry.set_links(
+  edit self,
+  edit leaf: Heap,
+  object: Address,
+  first: Int,
+  targets: [Address],
+) fails Refusal {
+  @visit(object)
+  @mark_recent(:link(first))
+  var done = 0
+  while done < targets.size {
+    index = first + done
+    store = RunStore {
+      object: @recent.address,
+      index,
+      targets: targets[done..].first_items(@links_in_page(index)),
+      deepest_link: @deepest_link,
+      marked_below: @marked_below,
+    }
+
+    if @try_set_links(edit leaf, store) {
+      // What was lifted has left forwarding addresses in the leaf's heap.
+      @deepest_link = max(@deepest_link, @recent.depth)
+      done += store.targets.size
+    }
+  }
+}
+
+// Returns false if it has only set the marks, or added the block, that the store needs.
+fn Ancestry.try_set_links(edit self, edit leaf: Heap, store: RunStore) -> Bool fails Refusal {
+  lock = @link_lock(store.index)
+  if lock == main_lock {
+    outcome = Heaps.set_links(main_lock, edit leaf, @lowest(), @visited(), store)
+    if outcome is :needs_marks_below(depth) { @mark_moves_below(depth) }
+    return outcome is :stored
+  }
+
+  match Heaps.set_table_links(lock, edit leaf, @visited(), store) {
+    :stored => true
+    :diverted(positions) => {
+      if min(@deepest_link, @marked_below) > 0 { @mark_moves_below(0) }
+      Heaps.set_diverted_links(main_lock, edit leaf, @lowest(), @visited(), store, positions)
+      true
+    }
+    :needs_block => {
+      @add_table_block(lock, leaf)
+      false
+    }
   }
 }
 

@@ -31,7 +31,7 @@ fn Task.copy_fields(edit self, source: Ref, from: Field, destination: Ref, to: F
     @read_run(source, FieldRun { first: from.plus(skipped), count: size }, edit words)
     match to.plus(skipped) {
       :number(index) => @set_numbers(destination, index, words)
-      :link(index) => @set_links(destination, index, words)
+      :link(index) => @set_links(destination, index, edit words)
     }
 
     done += size
@@ -80,26 +80,17 @@ fn Task.set_numbers(edit self, object: Ref, index: Int, values: [Int]) fails Ref
   }
 }
 
-// The targets have to have come from `read_run`, which does what `check_target` would.
-fn Task.set_links(edit self, object: Ref, index: Int, targets: [Address]) fails Refusal {
+// The targets have to have come from `read_run`, which does what `check_target` would. Lifting
+// may change their addresses.
+fn Task.set_links(edit self, object: Ref, index: Int, edit targets: [Address]) fails Refusal {
   match @locate(object) {
-    :here(spot, level) if level == @heap.levels.waiting.size =>
-      @heap.fields(spot, FieldRun { first: :link(index), count: targets.size }).copy_from(targets)
     :here(spot, level) => {
-      for later, target in targets {
-        @heap.set_link(
-          spot,
-          level,
-          index + later,
-          target,
-          words => Heaps.new_range(main_lock, words),
-        )
+      if level < @heap.levels.waiting.size {
+        @heap.lift_all(level, edit targets, words => Heaps.new_range(main_lock, words))
       }
+
+      @heap.fields(spot, FieldRun { first: :link(index), count: targets.size }).copy_from(targets)
     }
-    :above(address) => {
-      for later, target in targets {
-        @ancestry.set_link(edit @heap, address, index + later, target)
-      }
-    }
+    :above(address) => @ancestry.set_links(edit @heap, address, index, targets)
   }
 }

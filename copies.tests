@@ -1,3 +1,5 @@
+import ./shared_heaps { lock_of_top_link }
+
 with Heaps = new()
 
 test "a child copies from the top's curve and back to it, and a sibling sees that at once" {
@@ -208,4 +210,59 @@ test "a copy goes on from a source that its own first piece has lifted" {
   })
 
   expect top.heap_words() == 2 * 3001 + 2999 * 4 and top.label(top.walk(ledger, [2999])) == 2999
+}
+
+test "a run that crosses a table's stripes is copied whole, over and from links that are diverted" {
+  var top = Task.new()
+  _ = top.allocate(numbers: each(0, 1021, 1022))
+  table = top.allocate(links: 5000, numbers: 1)
+  var expected = List<Ref?>.filled(5000, none), desks = top.fork(1)
+  (hedge, other_hedge) = (desks[0].labeled(-1), desks[0].labeled(-2))
+  var leaves = desks[0].fork(3)
+
+  // A leaf that points to its desk's heap diverts each link that it stores.
+  for index in 3..5000 by 700 {
+    expected[index] = leaves[0].labeled(index, hedge)
+    leaves[0].set_link(table, index, expected[index])
+  }
+
+  edit leaf = leaves[1]
+  rest = each(none, some(other_hedge))
+  targets =
+    List.filled_by(2500, at => if at % 3 == 0 { none } else { some(leaf.labeled(at, rest)) })
+  leaf.copy_links(leaf.table_of(targets), 0, table, 1000, 2500)
+  expected[1000..3500].copy_from(targets)
+  leaves[2].copy_links(table, 2, table, 1500, 3500)
+  expected.copy_items(2, 1500, 3500)
+
+  desks[0].join(edit leaves)
+  desks[0].expect_links(table, expected)
+  for index in 0..5000 {
+    target = desks[0].link(table, index) else continue
+    expect depth_pointed_to(edit desks[0], target) == 0
+  }
+
+  expect desks[0].depth_of(other_hedge) == Int(rest is none)
+  top.join(edit desks)
+  top.expect_links(table, expected)
+  expect top.number(table, 0) == 0
+}
+
+test "a run of lifts goes to a new block if the last one is short of addresses" {
+  var top = Task.new()
+  table = top.allocate(links: 5000)
+  table_lock = lock_of_top_link(try top.heap.find(table.address), make_header(5000, 0), 2500)
+  first = each(0, 2500)
+  var leaves = top.fork(1)
+  for lock in [main_lock, table_lock] {
+    range = Heaps.new_table_range(main_lock, top.id.heap, lock, 0)
+    Heaps.add_table_block(lock, top.id.heap, Range { ..range, start: range.end - 11 })
+  }
+
+  // There's room for two of these.
+  own = leaves[0].table_of(List.filled_by(3, label => some(leaves[0].labeled(label))))
+  leaves[0].copy_links(own, 0, table, first, 3)
+  leaves[0].collect()
+  top.join(edit leaves)
+  for label in reverse 0..3 { expect top.label(top.walk(table, [first + label])) == label }
 }

@@ -660,6 +660,32 @@ fn Heap.lift(edit self, level: Size, object: Address, new_range: fn(Size) -> Ran
   lifted
 }
 
+// Does the same for many objects, and replaces their addresses. It gets a block ready only once.
+internal fn Heap.lift_all(
+  edit self,
+  level: Size,
+  edit objects: [Address],
+  new_range: fn(Size) -> Range,
+) {
+  require level < @levels.waiting.size
+
+  Level { start, fork, lifts, .. } = @levels.waiting[level]
+  first_low = objects.find_where(
+    object => @find(object) is some(spot) and fork.is_before(@arrival(spot))
+  ) else return
+
+  position = @closed.prepare_for_lift(@closed.position(lifts), start.task, @size(), new_range)
+  var to = replace(edit @closed.list[position], Block.empty()), unsettled = List<Int>()
+  size_before = to.size
+  for edit object in objects[first_low..] {
+    object = lift_from(edit self, fork, object, edit to, edit unsettled, false)
+  }
+
+  @count_closed(level, to.size - size_before)
+  @levels.lifts(level) = to.addresses.range.start
+  @closed.list[position] = to
+}
+
 proof fn Heap.puts_back(self, before: Heap, position: Int, since: Point, address: Int) {
   spec block = @closed.list[position]
 

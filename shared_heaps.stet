@@ -272,6 +272,40 @@ internal fn Stripe.set_link(
   :stored
 }
 
+// Links in a row that a leaf is storing. The other fields are as in `Store`.
+internal data RunStore {
+  object: Address,
+  index: Int,
+  targets: [Address],
+  deepest_link: Int,
+  marked_below: Int,
+}
+
+inline fn RunStore.fields(self) -> FieldRun {
+  FieldRun { first: :link(@index), count: @targets.size }
+}
+
+// Does what `set_link` does for each link of a run, or for none of them.
+internal fn Stripe.set_links(
+  edit self,
+  _lock: Int,
+  edit leaf: Heap,
+  parent: Ancestor,
+  home: Ancestor,
+  store: RunStore,
+) -> MainStore fails Refusal {
+  holder = @resolve(home, store.object)
+  first = holder.run(store.fields())
+  if min(store.deepest_link, store.marked_below) > holder.depth() {
+    return :needs_marks_below(holder.depth())
+  }
+
+  lifted =
+    @lift_all(edit leaf, parent, holder.ancestor, holder.level, store.deepest_link, store.targets)
+  @edit_changes(holder.ancestor).set_words(holder.ancestor.heap, first, lifted)
+  :stored
+}
+
 internal fn Stripe.is_same(
   self,
   _lock: Int,
@@ -312,6 +346,25 @@ inline fn Stripe.lift(
 
   position = @prepare_for_lift(destination, level, leaf.size())
   leaf.give_up(store.target, edit @edit_changes(destination).lifted.list[position])
+}
+
+// Does the same for many targets.
+fn Stripe.lift_all(
+  edit self,
+  edit leaf: Heap,
+  parent: Ancestor,
+  destination: Ancestor,
+  level: Size,
+  deepest_link: Int,
+  targets: [Address],
+) -> List<Address> {
+  if deepest_link > destination.depth + level {
+    return targets.map(target => @lift_through(edit leaf, parent, destination, level, target))
+  }
+
+  position = @prepare_for_lift(destination, level, leaf.size())
+  edit to = @edit_changes(destination).lifted.list[position]
+  targets.map(target => leaf.give_up(target, edit to))
 }
 
 // This is for when some of that may be in frozen heaps.

@@ -68,6 +68,39 @@ internal fn Stripe.set_table_link(
   :stored
 }
 
+// `diverted` has the positions in the run of the links that are left for the main stripe.
+internal type TableRunStore = stored | needs_block | diverted(List<Int>)
+
+// Stores or diverts each link of a run that a table's stripe has, as `set_table_link` would.
+internal fn Stripe.set_table_links(
+  edit self,
+  _lock: Int,
+  edit leaf: Heap,
+  top: Ancestor,
+  store: RunStore,
+) -> TableRunStore fails Refusal {
+  edit changes = @changes.get(top.id) else return :needs_block
+  holder = changes.find(top.heap, store.object) else panic("the task has found it here")
+  offset = store.fields().offset(changes.header(top.heap, holder)) else fail :no_such_field
+  first = holder.plus(offset)
+  var words = List<Int>(), diverted = List<Int>()
+  changes.read_words(top.heap, first, store.targets.size, piece => words.extend(piece))
+
+  edit to = changes.lifted.list.last() else panic("a table's changes begin with a block")
+  if to.room() < leaf.size() { return :needs_block }
+  for at, edit word in words {
+    if word >= 0 and store.deepest_link <= 0 {
+      word = leaf.give_up(store.targets[at], edit to)
+    } else {
+      if word >= 0 { word = flip_diverted(word) }
+      diverted.push(at)
+    }
+  }
+
+  changes.set_words(top.heap, first, words)
+  if diverted.is_empty() { :stored } else { :diverted(diverted) }
+}
+
 // The main stripe gives out the addresses for a table's stripe, and notes who has them.
 internal fn Stripe.new_table_range(
   edit self,
@@ -137,4 +170,20 @@ internal fn Stripe.set_diverted_link(
   lifted = @lift(edit leaf, parent, top, 0, store)
   @edit_changes(top).diverted[(store.object, store.index)] = lifted
   true
+}
+
+// Does the same for the links at some positions of a run.
+internal fn Stripe.set_diverted_links(
+  edit self,
+  _lock: Int,
+  edit leaf: Heap,
+  parent: Ancestor,
+  top: Ancestor,
+  store: RunStore,
+  positions: [Int],
+) {
+  targets = positions.map(at => store.targets[at])
+  lifted = @lift_all(edit leaf, parent, top, 0, store.deepest_link, targets)
+  edit diverted = @edit_changes(top).diverted
+  for number, at in positions { diverted[(store.object, store.index + at)] = lifted[number] }
 }
