@@ -102,6 +102,41 @@ pub fn Model.keep_lowest(edit self, object: Int, index: Int, offer: Int) -> Bool
   true
 }
 
+// Each copy reads its whole run first. It returns false if it's refused.
+pub fn Model.copy_numbers(
+  edit self,
+  source: Int,
+  from: Int,
+  destination: Int,
+  to: Int,
+  count: Int,
+) -> Bool {
+  if not is_inside(@objects[source].numbers.size, from, count) { return false }
+  if not is_inside(@objects[destination].numbers.size, to, count) { return false }
+  numbers = copy @objects[source].numbers[from..from + count]
+  for later, number in numbers { @objects[destination].numbers[to + later] = number }
+  true
+}
+
+pub fn Model.copy_links(
+  edit self,
+  source: Int,
+  from: Int,
+  destination: Int,
+  to: Int,
+  count: Int,
+) -> Bool {
+  if not is_inside(@objects[source].links.size, from, count) { return false }
+  if not is_inside(@objects[destination].links.size, to, count) { return false }
+  links = copy @objects[source].links[from..from + count]
+  for later, link in links { @set_link(destination, to + later, link) }
+  true
+}
+
+fn is_inside(fields: Size, first: Int, count: Int) -> Bool {
+  first >= 0 and count >= 0 and i128(first) + count <= fields
+}
+
 pub fn Model.add_child(edit self, parent: Int) -> Int {
   @parents.push(parent)
   @used_words.push(0)

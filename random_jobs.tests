@@ -8,6 +8,7 @@ with Heaps = heaps.new()
 const max_tasks = 9
 const max_waiting = 5
 const table_links = 2100
+const wide_numbers = 2200
 const large_numbers = 1 << 15
 
 // A Ref that a task was given, which its descendants may use too. `object` is the model's. If
@@ -29,12 +30,21 @@ type Job {
   // The tasks that are inside `fork_join`. Each has a stand-in in `tasks`.
   waiting: List<Int> = [],
   steps_taken: Int = 0,
+
+  // Whether any task often makes an object whose links and numbers each take several pages.
+  is_wide: Bool = false,
 }
 
 test "a random job agrees with the model" (seed: u32) {
   var job = Job { rng: random.new(seed) }
   job.tasks[0] = Task.new()
-  job.run(460)
+  job.run(500)
+}
+
+test "so does one that often copies long runs" (seed: u32) {
+  var job = Job { rng: random.new(seed), is_wide: true }
+  job.tasks[0] = Task.new()
+  job.run(150)
 }
 
 fn Job.run(edit self, until: Int) {
@@ -122,7 +132,7 @@ fn Job.pick(edit self, leaf: Int) -> Known? {
 }
 
 fn Job.step(edit self, leaf: Int) {
-  match @rng.below(66) {
+  match @rng.below(if @is_wide { 100 } else { 71 }) {
     0..=9 => @allocate(leaf)
     10..=23 => @set_link(leaf)
     24..=26 => @read_link(leaf)
@@ -141,21 +151,34 @@ fn Job.step(edit self, leaf: Int) {
     51 => @misuse_others(leaf)
     52..=55 => @update_number(leaf)
     56..=61 => @replace_link(leaf)
-    else => @keep_lowest(leaf)
+    62..=65 => @keep_lowest(leaf)
+    else => if @rng.below(3) == 0 { @copy_numbers(leaf) } else { @copy_links(leaf) }
   }
 }
 
 // An object's first number is its position in the model, so that a wrong link shows.
 fn Job.allocate(edit self, leaf: Int) {
+  is_wide = @is_wide and @rng.below(2) == 0
+
   // A large table at the top has its links in several stripes.
-  links = if leaf == 0 and @rng.below(8) == 0 { table_links } else { @rng.below(4) }
+  links = if is_wide or (leaf == 0 and @rng.below(8) == 0) { table_links } else { @rng.below(4) }
 
   // A block that has one of the large objects stays where it is in a collection.
-  numbers = if @rng.below(100) == 0 { large_numbers } else { 1 + @rng.below(2) }
+  numbers = if is_wide {
+    wide_numbers
+  } else if @rng.below(100) == 0 {
+    large_numbers
+  } else {
+    1 + @rng.below(2)
+  }
+
   ref = @tasks[leaf].allocate(links, numbers)
   object = @model.allocate(leaf, links, numbers)
-  @tasks[leaf].set_number(ref, 0, object)
-  @model.objects[object].numbers[0] = object
+  for index in 0..if is_wide { numbers } else { 1 } {
+    @tasks[leaf].set_number(ref, index, object - 1000 * index)
+    @model.objects[object].numbers[index] = object - 1000 * index
+  }
+
   @known.push(Known { ref, object, task: leaf, is_own: true })
 }
 
@@ -225,6 +248,70 @@ fn Job.keep_lowest(edit self, leaf: Int) {
   offer = @pick(leaf) else return
   expect @tasks[leaf].keep_lowest(holder.ref, index, offer.ref)
     == @model.keep_lowest(holder.object, index, offer.object)
+}
+
+// The first number stays as it is.
+fn Job.copy_numbers(edit self, leaf: Int) {
+  (source, destination) = @pick_two(leaf) else return
+  sizes = [source, destination].map(known => @model.objects[known.object].numbers.size)
+  (from, to, count) = @pick_runs(sizes[0], sizes[1] - 1)
+  if to < 0 { return }  // That would be the first number.
+  if @model.copy_numbers(source.object, from, destination.object, 1 + to, count) {
+    @tasks[leaf].copy_numbers(source.ref, from, destination.ref, 1 + to, count)
+  } else {
+    expect @tasks[leaf].copy_numbers(
+      source.ref,
+      from,
+      destination.ref,
+      1 + to,
+      count,
+    ) fails :no_such_field
+  }
+
+  _ = @check_object(leaf, destination.ref, destination.object)
+}
+
+fn Job.copy_links(edit self, leaf: Int) {
+  (source, destination) = @pick_two(leaf) else return
+  sizes = [source, destination].map(known => @model.objects[known.object].links.size)
+  (from, to, count) = @pick_runs(sizes[0], sizes[1])
+  if @model.copy_links(source.object, from, destination.object, to, count) {
+    @tasks[leaf].copy_links(source.ref, from, destination.ref, to, count)
+  } else {
+    expect @tasks[leaf].copy_links(
+      source.ref, from, destination.ref, to, count,
+    ) fails :no_such_field
+  }
+
+  for index, link in @model.objects[destination.object].links {
+    found = @tasks[leaf].link(destination.ref, index)
+    expect found.map(target => @tasks[leaf].number(target, 0)) == link
+  }
+}
+
+// They're often one object, though perhaps by different Refs.
+fn Job.pick_two(edit self, leaf: Int) -> (Known, Known)? {
+  first = try @pick(leaf)
+  if @rng.below(4) > 0 { return (first, try @pick(leaf)) }
+  same = @known.filter(known => known.object == first.object and @model.sees(leaf, known.task))
+  (first, try @rng.choice(same))
+}
+
+// Returns two indexes and a count. They're often as long as can be, and sometimes just too long.
+fn Job.pick_runs(edit self, source_size: Size, destination_size: Size) -> (Int, Int, Int) {
+  starts = [source_size, destination_size].map(size => {
+    if @rng.below(20) == 0 { -1 } else { @rng.below(1 + [0, min(size, 2), size][@rng.below(3)]) }
+  })
+
+  most = min(source_size - starts[0], destination_size - starts[1])
+  count = match @rng.below(12) {
+    0 => -1
+    1 => most + 1
+    2..=4 => @rng.below(most + 1)
+    else => most
+  }
+
+  (starts[0], starts[1], count)
 }
 
 fn Job.read_link(edit self, leaf: Int) {
@@ -351,6 +438,11 @@ fn Job.pass_bad_ref(edit self, leaf: Int) {
   expect task.replace_number(bad, -1, 0, 1) fails :out_of_reach
   expect task.replace_link(bad, -1, none, good.ref) fails :out_of_reach
   expect task.keep_lowest(bad, -1, good.ref) fails :out_of_reach
+  for (source, destination) in [(bad, good.ref), (good.ref, bad)] {
+    expect task.copy_numbers(source, -1, destination, -1, 0) fails :out_of_reach
+    expect task.copy_links(source, 0, destination, 0, 0) fails :out_of_reach
+  }
+
   expect task.link(bad, 0) fails :out_of_reach
   expect task.numbers(bad) fails :out_of_reach
   expect task.hold(bad) fails :out_of_reach
@@ -380,6 +472,8 @@ fn Job.misuse_others(edit self, leaf: Int) {
   expect task.replace_number(known.ref, -1, 0, 1) fails :not_a_leaf
   expect task.replace_link(known.ref, -1, known.ref, known.ref) fails :not_a_leaf
   expect task.keep_lowest(known.ref, -1, known.ref) fails :not_a_leaf
+  expect task.copy_numbers(known.ref, 0, known.ref, 0, 0) fails :not_a_leaf
+  expect task.copy_links(known.ref, -1, known.ref, -1, -1) fails :not_a_leaf
   expect task.hold(known.ref) fails :not_a_leaf
   expect task.collect_if_due(0) fails :not_a_leaf
   expect task.fork_join(1, (_, edit _child) => {}) fails :not_a_leaf
@@ -489,8 +583,10 @@ fn Job.check_object(edit self, leaf: Int, ref: Ref, id: Int) -> List<(Ref, Int)>
   }
 
   var targets = List<(Ref, Int)>()
-  for index in used_links(object.links.size) {
-    link = object.links[index]
+  used = used_links(object.links.size)
+  for index, link in object.links {
+    // A copy may have set any link.
+    if link is none and not used.has(index) { continue }
     found = @tasks[leaf].link(ref, index)
     expect (found is none) == (link is none)
     if found is some(target) and link is some(target_id) {
