@@ -1,3 +1,4 @@
+import cores
 import ./shared_heaps { lock_of_top_link }
 
 with Heaps = new()
@@ -265,4 +266,116 @@ test "a run of lifts goes to a new block if the last one is short of addresses" 
   leaves[0].collect()
   top.join(edit leaves)
   for label in reverse 0..3 { expect top.label(top.walk(table, [first + label])) == label }
+}
+
+// Long enough for three pieces, and for a page in a table's stripe.
+const racing_fields = 2100
+const watched = [0, 1023, 1024, 1500, 2099]
+
+test "each number is one that its source had during the copy, though siblings store and lift" {
+  simulate(only: [], () => {
+    var top = Task.new()
+    ledger = top.allocate(links: 2)
+    var desks = top.fork(1)
+    objects = List.filled_by(2, _ => desks[0].allocate(numbers: racing_fields))
+    (source, destination) = (objects[0], objects[1])
+    _ = desks[0].fork_lend_join(3, tickets => cores.map(tickets, ticket => ticket.run(leaf => {
+      for round in 0..2 {
+        match ticket.position {
+          0 => {
+            for index in watched { leaf.add_to_number(source, index, 1) }
+          }
+          1 => leaf.set_link(ledger, round, objects[round])
+          else => {
+            before = leaf.numbers(source)
+            leaf.copy_numbers(source, 0, destination, 0, racing_fields)
+            (copied, after) = (leaf.numbers(destination), leaf.numbers(source))
+            for index, number in copied { expect before[index] <= number <= after[index] }
+          }
+        }
+      }
+    })))
+
+    top.join(edit desks)
+    expect top.numbers(source).sum() == 2 * watched.size
+  })
+}
+
+// Each piece has the same target, so a later one follows what an earlier one's lift left behind.
+test "all of a copy's targets rise with a destination that a sibling lifts halfway through" {
+  simulate(only: [], () => {
+    var top = Task.new()
+    ledger = top.allocate(links: 1)
+    var desks = top.fork(1)
+    book = desks[0].allocate(links: racing_fields)
+    _ = desks[0].fork_lend_join(2, tickets => cores.map(tickets, ticket => ticket.run(leaf => {
+      if ticket.position == 0 { return leaf.set_link(ledger, 0, book) }
+      (own, trade) = (leaf.allocate(links: racing_fields), leaf.labeled(7))
+      for index in watched { leaf.set_link(own, index, trade) }
+      leaf.copy_links(own, 0, book, 0, racing_fields)
+      leaf.collect()
+    })))
+
+    for index in watched {
+      expect depth_pointed_to(edit desks[0], desks[0].walk(book, [index])) == 0
+    }
+
+    desks[0].collect()
+    top.join(edit desks)
+    expect watched.all(index => top.label(top.walk(ledger, [0, index])) == 7)
+    expect top.heap_words() == 2 + (1 + racing_fields) + 4
+  })
+}
+
+test "siblings that race to copy to and from a large table only ever find a link's own values" {
+  simulate(only: [], () => {
+    var top = Task.new()
+    table = top.allocate(links: racing_fields)
+    for index in watched { top.set_link(table, index, top.labeled(index)) }
+    var desks = top.fork(1)
+    hedge = desks[0].labeled(-1)
+    _ = desks[0].fork_lend_join(3, tickets => cores.map(tickets, ticket => ticket.run(leaf => {
+      // The first leaf's links are diverted, and the second's only where the first got there first.
+      own = leaf.allocate(links: racing_fields)
+      if ticket.position < 2 {
+        rest = if ticket.position == 0 { some(hedge) } else { none }
+        for index in watched { leaf.set_link(own, index, leaf.labeled(index, rest)) }
+        leaf.copy_links(own, 0, table, 0, racing_fields)
+      }
+
+      leaf.copy_links(table, 0, own, 0, racing_fields)
+      expect watched.all(index => leaf.label(leaf.walk(own, [index])) == index)
+      expect leaf.link(own, 1501) is none
+    })))
+
+    last = watched.map(index => desks[0].walk(table, [index]))
+    desks[0].collect()
+    top.join(edit desks)
+    for at, index in watched { expect top.is_same(top.walk(table, [index]), last[at]) }
+  })
+}
+
+test "a copy is one step if its caller holds all of the heaps" {
+  simulate(only: [], () => {
+    var top = Task.new()
+    book = top.allocate(links: racing_fields, numbers: racing_fields)
+    _ = top.fork_lend_join(2, tickets => cores.map(tickets, ticket => ticket.run(desk => {
+      own = desk.allocate(links: racing_fields, numbers: racing_fields)
+      trade = desk.labeled(ticket.position)
+      for index in watched {
+        desk.set_link(own, index, trade)
+        desk.set_number(own, index, ticket.position)
+      }
+
+      atomic Heaps {
+        desk.copy_links(own, 0, book, 0, racing_fields)
+        desk.copy_numbers(own, 0, book, 0, racing_fields)
+      }
+    })))
+
+    last = top.number(book, 0)
+    for index in watched {
+      expect top.number(book, index) == last and top.label(top.walk(book, [index])) == last
+    }
+  })
 }
