@@ -1,5 +1,5 @@
 // What only a built program shows: real threads, blocks that span regions, and the time of a join.
-part updates
+part copies, updates
 
 import cores
 import heaps { Heaps, Ref, Task }
@@ -413,6 +413,7 @@ fn main() {
     collect_beside_blocks()
     fill_table()
     update_shared_objects()
+    copy_runs()
     deep_tree()
     drop_deep_tree()
     drop_deep_backlog()
