@@ -237,6 +237,12 @@ fn Ancestry.note_targets(edit self, links: [Address], depth: Size) fails Refusal
 
 // Misses if they may have been changed.
 inline fn Ancestry.recent_run(self, run: FieldRun) -> [Int]? {
+  claim if result is some(words) {
+    words.size == run.count and every later, word in words {
+      word == @frozen_field(@recent.address, run.first.plus(later))
+    }
+  }
+
   if @recent.position(run.first) is none { return none }
   first = @recent.run.position(@recent.address) + (try run.offset(@recent.header))
   @recent_words()[first..first + run.count]

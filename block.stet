@@ -83,6 +83,18 @@ internal data FieldRun { first: Field, count: Int }
 // Returns how many words a run is from its object's header, or none unless it's all inside the
 // object's links, or its numbers. An empty run may be just past the last of those.
 internal inline fn FieldRun.offset(self, header: Int) -> Int? {
+  claim (result is not none) == match @first {
+    :link(index) => index >= 0 and @count >= 0 and index + @count <= link_count(header)
+    :number(index) => index >= 0 and @count >= 0 and index + @count <= number_count(header)
+  }
+
+  // Its words are the ones that its fields have singly, and are all inside the object.
+  claim if result is some(offset) {
+    offset > 0
+      and offset + @count <= object_size(header)
+      and every later in 0..@count { @first.plus(later).offset(header) == offset + later }
+  }
+
   (index, earlier, fields) = match @first {
     :link(index) => (index, 0, link_count(header))
     :number(index) => (index, link_count(header), number_count(header))

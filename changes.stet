@@ -127,6 +127,20 @@ internal inline fn Changes.set_word(edit self, heap: Heap, place: Place, value: 
 
 // Stores words in a row, a page at a time.
 internal fn Changes.set_words(edit self, heap: Heap, first: Place, values: [Int]) {
+  claim if not first.is_lifted {
+    every block: Int {
+      every at in 0..Int.max_value() {
+        is_in_run = block == first.spot.block and 0 <= at - first.spot.at < values.size
+        @frozen_word(heap, block, at)
+          == if is_in_run {
+            some(values[at - first.spot.at])
+          } else {
+            (old self).frozen_word(heap, block, at)
+          }
+      }
+    }
+  }
+
   Spot { block, at } = first.spot
   if first.is_lifted {
     @lifted.list[block].words[at..at + values.size].copy_from(values)

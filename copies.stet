@@ -22,11 +22,15 @@ pub fn Task.copy_links(edit self, source: Ref, from: Int, destination: Ref, to: 
 
 fn Task.copy_fields(edit self, source: Ref, from: Field, destination: Ref, to: Field, count: Int)
     fails Refusal {
+  // Nothing is stored, marked or lifted until both Refs and both runs have passed.
+  claim before Task.set_numbers() { Task.check_runs returned _ }
+  claim before Task.set_links() { Task.check_runs returned _ }
+
   @check_runs(source, FieldRun { first: from, count }, destination, FieldRun { first: to, count })
 
   var words = List<Int>(), done = 0
   while done < count {
-    (skipped, size) = next_piece(from.index(), to.index(), count, done)
+    Piece { skipped, size } = next_piece(from.index(), to.index(), count, done)
     words.clear()
     @read_run(source, FieldRun { first: from.plus(skipped), count: size }, edit words)
     match to.plus(skipped) {
@@ -40,6 +44,8 @@ fn Task.copy_fields(edit self, source: Ref, from: Field, destination: Ref, to: F
 
 fn Task.check_runs(edit self, source: Ref, from: FieldRun, destination: Ref, to: FieldRun)
     fails Refusal {
+  claim never uses Heaps except [Heaps.find_lifted, Heaps.header]
+
   // A bad Ref comes before a bad index, whichever object each is for.
   (source_header, destination_header) = (@header(source), @header(destination))
   if from.offset(source_header) is none or to.offset(destination_header) is none {
@@ -54,13 +60,37 @@ fn Task.header(edit self, object: Ref) -> Int fails Refusal {
   }
 }
 
-// Returns how far into the run the next piece is, and its size, once `done` fields are copied. The
-// two Refs may be to one object, so a copy to a higher index starts at the end.
-fn next_piece(from: Int, to: Int, count: Size, done: Size) -> (Size, Size) {
+// The `size` fields of a run that come after the first `skipped`.
+data Piece { skipped: Size, size: Size }
+
+// Returns the piece to copy once `done` fields have been. The two Refs may be to one object, so a
+// copy to a higher index starts at the end.
+fn next_piece(from: Int, to: Int, count: Size, done: Size) -> Piece {
   require done < count
 
+  // The pieces work in from one end, with no gap, so each field is copied once.
+  claim 0 < result.size <= count - done
+  claim result.skipped == if to > from { count - done - result.size } else { done }
+
   size = min(count - done, max_piece)
-  (if to > from { count - done - size } else { done }, size)
+  Piece { skipped: if to > from { count - done - size } else { done }, size }
+}
+
+// If both runs are in one object, no piece stores in a field that a later piece reads.
+internal proof fn pieces_spare_the_source(
+  from: Int,
+  to: Int,
+  count: Size,
+  done: Size,
+  later: Size,
+) {
+  require done < later < count
+
+  (stored, unread) = (next_piece(from, to, count, done), next_piece(from, to, count, later))
+  claim if later >= done + stored.size {
+    to + stored.skipped + stored.size <= from + unread.skipped
+      or from + unread.skipped + unread.size <= to + stored.skipped
+  }
 }
 
 // Puts a run's words in an empty list. This and the stores look for their object for each piece,

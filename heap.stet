@@ -5,7 +5,7 @@ import ./blocks { Blocks }
 import ./collector { Collector }
 import ./finder { Finder }
 import ./levels { Arrival, Level, Levels, Point }
-import ./lift { Source, forwarding, leads_on, leads_to, leads_to_itself, lift_from }
+import ./lift { Source, forwarding, is_high, leads_on, leads_to, leads_to_itself, lift_from }
 import ./refusal { Refusal }
 import ./roots { Roots }
 
@@ -667,23 +667,36 @@ internal fn Heap.lift_all(
   edit objects: [Address],
   new_range: fn(Size) -> Range,
 ) {
+  spec waiting = (old @levels.waiting)[level]
+
   require level < @levels.waiting.size
-
-  Level { start, fork, lifts, .. } = @levels.waiting[level]
-  first_low = objects.find_where(
-    object => @find(object) is some(spot) and fork.is_before(@arrival(spot))
-  ) else return
-
-  position = @closed.prepare_for_lift(@closed.position(lifts), start.task, @size(), new_range)
-  var to = replace(edit @closed.list[position], Block.empty()), unsettled = List<Int>()
-  size_before = to.size
-  for edit object in objects[first_low..] {
-    object = lift_from(edit self, fork, object, edit to, edit unsettled, false)
+  claim if @finds_each_word() {
+    every object in objects { not @has_since(waiting.fork, object) }
   }
 
+  Level { start, fork, lifts, .. } = @levels.waiting[level]
+  if not objects.any(object => @find(object) is some(spot) and fork.is_before(@arrival(spot))) {
+    return
+  }
+
+  position = @closed.prepare_for_lift(@closed.position(lifts), start.task, @size(), new_range)
+  var to = replace(edit @closed.list[position], Block.empty())
+  size_before = to.size
+  for at in 0..objects.size {
+    invariant to.owner == start.task
+    invariant every object in objects[..at] { is_high(self, fork, to, object) }
+
+    var unsettled = List<Int>()
+    objects[at] = lift_from(edit self, fork, objects[at], edit to, edit unsettled, false)
+  }
+
+  spec without_block = self
   @count_closed(level, to.size - size_before)
   @levels.lifts(level) = to.addresses.range.start
   @closed.list[position] = to
+  prove every object in objects { not @finds_each_word() or not @has_since(fork, object) } by {
+    @puts_back(without_block, position, fork, object)
+  }
 }
 
 proof fn Heap.puts_back(self, before: Heap, position: Int, since: Point, address: Int) {

@@ -294,6 +294,10 @@ internal fn Stripe.set_links(
   home: Ancestor,
   store: RunStore,
 ) -> MainStore fails Refusal {
+  claim if fails or result is not :stored {
+    identical(self, old self) and identical(leaf, old leaf)
+  }
+
   holder = @resolve(home, store.object)
   first = holder.run(store.fields())
   if min(store.deepest_link, store.marked_below) > holder.depth() {

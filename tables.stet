@@ -79,6 +79,10 @@ internal fn Stripe.set_table_links(
   top: Ancestor,
   store: RunStore,
 ) -> TableRunStore fails Refusal {
+  claim if fails or result is :needs_block {
+    identical(self, old self) and identical(leaf, old leaf)
+  }
+
   edit changes = @changes.get(top.id) else return :needs_block
   holder = changes.find(top.heap, store.object) else panic("the task has found it here")
   offset = store.fields().offset(changes.header(top.heap, holder)) else fail :no_such_field
