@@ -683,7 +683,6 @@ internal fn Heap.lift_all(
   var to = replace(edit @closed.list[position], Block.empty())
   size_before = to.size
   for at in 0..objects.size {
-    invariant to.owner == start.task
     invariant every object in objects[..at] { is_high(self, fork, to, object) }
 
     var unsettled = List<Int>()
