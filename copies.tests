@@ -197,6 +197,21 @@ test "a link that's copied from a desk's table is followed by a later lift to th
   expect top.label(top.walk(ledger, [index, 2])) == 1
 }
 
+test "a task that has just read a desk's object sees it change, once a sibling's copy has lifted it" {
+  var top = Task.new()
+  ledger = top.allocate(links: 3000)
+  index = each(0, 1500)
+  var desks = top.fork(1)
+  hedge = desks[0].labeled(1)
+  book = desks[0].table_of([hedge])
+  var leaves = desks[0].fork(2)
+  expect leaves[0].label(hedge) == 1
+
+  leaves[1].copy_links(book, 0, ledger, index, 1)
+  leaves[1].set_number(leaves[1].walk(ledger, [index]), 0, 2)
+  expect leaves[0].label(hedge) == 2
+}
+
 test "a copy goes on from a source that its own first piece has lifted" {
   var top = Task.new()
   ledger = top.allocate(links: 3000)
