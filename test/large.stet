@@ -1,8 +1,9 @@
 // What only a built program shows: real threads, blocks that span regions, and the time of a join.
-part copies, updates
+part copies, memory, updates
 
 import cores
 import heaps { Heaps, Ref, Task }
+import unix { Process }
 
 fn check(is_true: Bool, what: Str) {
   if not is_true { panic("expected that {what}") }
@@ -405,6 +406,7 @@ fn deep_tree() {
 
 fn main() {
   with Heaps = heaps.new() {
+    check_memory()
     race_on_threads()
     fail_on_threads()
     span_regions()

@@ -3,7 +3,7 @@
 part of large
 
 // How four children are run.
-type Way = on_threads | in_turn
+type Way = on_threads | in_turn | by_fork
 
 fn run_four<R: Owned + Copy>(
   edit parent: Task,
@@ -15,6 +15,12 @@ fn run_four<R: Owned + Copy>(
       cores.map(tickets, ticket => ticket.run(desk => work(ticket.position, edit desk)))
     })
     :in_turn => parent.fork_join(4, work)
+    :by_fork => {
+      var children = parent.fork(4)
+      results = List.filled_by(4, number => work(number, edit children[number]))
+      parent.join(edit children)
+      results
+    }
   }
 }
 

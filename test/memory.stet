@@ -1,0 +1,55 @@
+// Jobs whose peak memory is checked. The peak is the whole process's, so large.stet runs these
+// first, and those with the lowest limit come first here.
+part of large
+
+fn check_peak(megabytes: Int, what: Str) {
+  :ok(_, _, peak) = Process.resource_usage() else panic("the system gives a process's peak")
+  check(
+    peak < megabytes * 1_000_000,
+    "{what} take under {megabytes} MB, and they took {peak / 1_000_000}",
+  )
+}
+
+fn make_temporaries(edit task: Task, count: Int) {
+  for _ in 0..count { _ = task.allocate(links: 1, numbers: 1) }
+}
+
+fn drop_small_answers(way: Way, temporaries: Int) {
+  var night = Task.new()
+  for _ in 0..2000 {
+    _ = run_four(edit night, way, (_, edit desk) => {
+      answer = desk.hold(desk.allocate(numbers: 1))
+      make_temporaries(edit desk, temporaries)
+      desk.collect_if_due()
+      desk.held(answer)
+    })
+
+    night.collect_if_due()
+  }
+
+  check_peak(100, "rounds of desks {way} with {temporaries} temporary objects")
+}
+
+// All that a desk has survives its own collection, and is garbage once it's joined.
+fn drop_chains(way: Way) {
+  var night = Task.new()
+  for _ in 0..500 {
+    _ = run_four(edit night, way, (_, edit desk) => {
+      _ = desk.hold(countdown(edit desk, 50_000))
+      desk.collect_if_due()
+    })
+
+    night.collect_if_due()
+  }
+
+  check_peak(100, "rounds of desks {way} that keep a chain")
+}
+
+fn check_memory() {
+  for temporaries in [40_000, 44_000, 50_000, 85_000] {
+    drop_small_answers(:on_threads, temporaries)
+  }
+
+  drop_small_answers(:by_fork, 50_000)
+  for way in Way.all { drop_chains(way) }
+}
