@@ -210,3 +210,62 @@ test "nights that are dropped leave nothing behind, even if a half fails" {
     }
   })
 }
+
+// A job of many rounds, in which each task that joins then calls `collect_if_due`.
+type Rounds {
+  min_words: Int where 0 <= it <= 4000,
+
+  // Each round has one worker. For each task above it, this says whether that uses `fork_join`.
+  path: List<Bool> where it.size <= 3,
+  garbage: Int where 0 <= it <= 12_000,
+  kept: Int where 0 <= it <= 3000,
+  roots: Int where 0 <= it <= 6000,
+  ending: Ending where it is not :store_in_parent,
+
+  // Whether the rounds are the levels of a lopsided tree, and not one task's.
+  is_nested: Bool,
+}
+
+fn Rounds.work(self, edit task: Task, path: [Bool]) fails heaps.Refusal {
+  if path.first() is some(is_in_turn) {
+    if is_in_turn {
+      _ = task.fork_join(1, (_, edit child) => @work(edit child, path[1..]))
+    } else {
+      var children = task.fork(1)
+      @work(edit children[0], path[1..])
+      task.join(edit children)
+    }
+
+    return task.collect_if_due(@min_words)
+  }
+
+  garbage = task.allocate(numbers: @garbage)
+  for root in take List.filled_by(@roots, _ => task.hold(garbage)) { task.release(root) }
+  if @kept > 0 { _ = task.hold(task.allocate(numbers: @kept - 1)) }
+  if @ending is :collect { task.collect() }
+  if @ending is :collect_if_due { task.collect_if_due(task.heap_words()) }
+}
+
+// Returns the bytes in use after each round.
+fn Rounds.run(self, edit task: Task, count: Size) -> List<Int> fails heaps.Refusal {
+  if count == 0 { return [] }
+  var bytes = if @is_nested { [] } else { @run(edit task, count - 1) }, children = task.fork(2)
+  if @is_nested { bytes = @run(edit children[0], count - 1) }
+  @work(edit children[1], @path)
+  task.join(edit children)
+  task.collect_if_due(@min_words)
+  bytes + [bytes_in_use()]
+}
+
+// The limit is a few rounds' worth, and what the tasks that wait take.
+test "if each join is followed by `collect_if_due`, nothing piles up from round to round" (
+  rounds: Rounds,
+) {
+  tasks.isolated(limits: counted, () => {
+    with Heaps = heaps.new() {
+      var night = Task.new()
+      limit = bytes_in_use() + 8 * 6 * (rounds.min_words + rounds.kept) + scratch_bytes
+      expect rounds.run(edit night, 60).all(bytes => bytes <= limit)
+    }
+  })
+}
