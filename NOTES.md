@@ -24,6 +24,8 @@
 13. When no other task is storing, `copy_numbers` and `copy_links` leave the destination's run as the
     source's was, even if the two overlap, and change no other field.
 14. A copy that's refused changes nothing.
+15. If a task calls `collect_if_due` after each join, neither its children's garbage nor the memory
+    that they freed piles up from round to round.
 
 ## Other rules
 - A program has one `with Heaps`, and rule 7 holds only within it. A Task or a Ref from another

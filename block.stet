@@ -196,6 +196,8 @@ fn Block.drop_spare_without_addresses(edit self) {
 // How many words it has the memory for, to within a list's doubling.
 internal inline fn Block.words_in_memory(self) -> Size { max(@uncut_words, @words.size) }
 
+internal inline fn Block.spare_words(self) -> Int { @words_in_memory() - @size }
+
 // Gives back the memory of the spare words, and of the spans that they had.
 internal fn Block.shrink(edit self) {
   @words.truncate(@size)

@@ -3,7 +3,7 @@
 part of heaps
 
 // What a Task has to get back to be the parent again.
-type Parent { id: TaskId, depth: Size, roots: Floor, due_words: Int, is_followed: Bool }
+type Parent { id: TaskId, depth: Size, roots: Floor, pace: Pace, is_followed: Bool }
 
 // Forks, calls `work` with each child's number and the child in turn, and joins, even if `work`
 // fails. To run the children on several threads, use `fork_lend_join`.
@@ -14,11 +14,11 @@ pub fn Task.fork_join<R: Owned, E>(
 ) -> List<R> fails Refusal | E uses Heaps {
   @enter()
   @heap.fork()
-  parent = Parent {
+  var parent = Parent {
     id: @id,
     depth: @depth,
     roots: @roots.fork(),
-    due_words: @due_words,
+    pace: @pace,
     is_followed: @is_followed,
   }
 
@@ -28,13 +28,13 @@ pub fn Task.fork_join<R: Owned, E>(
     child = @become_child(parent, number + 1 < count)
     result = work(number, edit self) catch problem {
       // A fork that the child has left open mustn't hide why it failed.
-      @finish_child(parent, child) catch :not_a_leaf { fail problem }
+      @finish_child(edit parent, child) catch :not_a_leaf { fail problem }
       @heap.join()
       @become_parent(parent)
       fail problem
     }
 
-    @finish_child(parent, child)
+    @finish_child(edit parent, child)
     results.push(result)
   }
 
@@ -46,22 +46,25 @@ pub fn Task.fork_join<R: Owned, E>(
 inline fn Task.become_child(edit self, parent: Parent, has_next_sibling: Bool) -> TaskId {
   @id.number = @heap.start_child()
   @depth = parent.depth + 1
-  @due_words = 0
+  @pace = Pace.new()
   @is_followed = parent.is_followed or has_next_sibling
   @id
 }
 
-inline fn Task.finish_child(edit self, parent: Parent, child: TaskId) fails Refusal {
+inline fn Task.finish_child(edit self, edit parent: Parent, child: TaskId) fails Refusal {
   if @id != child or not @is_leaf { fail @abandon(parent, child) }
   @heap.finish_child()
   @roots.finish_child()
+
+  // The child's own unused memory is in the heap that they share, where the parent can use it.
+  parent.pace.note_join(@pace, 0)
 }
 
 inline fn Task.become_parent(edit self, parent: Parent) {
   @id = parent.id
   @depth = parent.depth
   @roots.join(parent.roots)
-  @due_words = parent.due_words
+  @pace = parent.pace
   @is_followed = parent.is_followed
 }
 

@@ -572,7 +572,7 @@ fn Heap.replace_closed(edit self, take kept: List<Block>) {
 
 // Gives back the spare memory, if it's more than twice what the objects take, and `allowed` words.
 internal inline fn Heap.shrink(edit self, allowed: Int) {
-  if @open.words_in_memory() - @open.size > 2 * @open.size + allowed { @open.shrink() }
+  if @open.spare_words() > 2 * @open.size + allowed { @open.shrink() }
 }
 
 // Stores a link in an object of a level that's waiting, once its target has been lifted that far.

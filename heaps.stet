@@ -10,6 +10,7 @@ import ./ancestry { Ancestry }
 import ./block { Field, FieldRun, make_header, max_field_count, object_size }
 import ./heap { Heap, Location }
 import ./number_update { NumberUpdate }
+import ./pace { Pace }
 import ./ranking { is_lower_by_first }
 import ./refusal
 import ./roots { Floor, Roots }
@@ -56,9 +57,7 @@ pub unique type Task {
   pending: Fork? = none,
   heap: Heap,
   roots: Roots = Roots.new(),
-
-  // The heap's size at which another collection is worth what the last one cost.
-  due_words: Int = 0,
+  pace: Pace = Pace.new(),
 
   // Whether `fork_join` will run another child in this heap after this one.
   is_followed: Bool = false,
@@ -102,6 +101,7 @@ pub fn Task.join(edit self, edit children: List<Task>) fails Refusal uses Heaps 
   // The children have to let go of the frozen heap before it can be had back without a copy.
   var joined = Heap.empty()
   for child in take children.take() {
+    @pace.note_join(child.pace, child.unused_words())
     joined.absorb(take child.heap)
     joined.discard(take child.roots)
   }
@@ -114,6 +114,9 @@ pub fn Task.join(edit self, edit children: List<Task>) fails Refusal uses Heaps 
   @heap.absorb(joined)
   @ancestry.note_join()
 }
+
+// The memory that a task would hand over at its join for later objects, and for its roots.
+fn Task.unused_words(self) -> Int { @heap.open.spare_words() + @roots.slots_in_memory() }
 
 fn Task.take_changes(edit self) {
   Heaps.clear_marks(marks_lock, @id.heap)
@@ -242,15 +245,16 @@ pub fn Task.collect(edit self) fails Refusal uses Heaps {
 }
 
 // Collects if the heap has doubled since the last collection, and has at least `min_words`, and a
-// word for each root that the task had ever held at once by then. Call it often, wherever all that
-// you need is held, and it costs a constant time for each word that you allocate.
+// word for each root that the task had ever held at once by then. The unused memory that joins have
+// handed over since then counts as part of the heap. Call it often, wherever all that you need is
+// held, and it costs a constant time for each word that you allocate.
 pub inline fn Task.collect_if_due(edit self, min_words: Size = default_min_words) fails Refusal
     uses Heaps {
   claim never uses Heaps except [Heaps.new_range]
   claim @leaves_others_alone(old self)
 
   // A task that collects this way is about to fill its heap again.
-  if @heap_words() >= max(min_words, @due_words) { @collect_leaving(2 * min_words) }
+  if @pace.is_due(@heap_words(), min_words) { @collect_leaving(2 * min_words) }
 }
 
 // Collects, and may keep the memory of `spare_words` for later objects.
@@ -261,7 +265,7 @@ fn Task.collect_leaving(edit self, spare_words: Int) fails Refusal {
   @reserve_addresses(@heap.leaf_size())
   @heap.collect(edit @roots.leaf_slots(), words => Heaps.new_range(main_lock, words))
   @heap.shrink(spare_words)
-  @due_words = max(2 * @heap.leaf_size(), @roots.leaf_slots().size)
+  @pace.note_collection(@heap.leaf_size(), @roots.leaf_slots().size)
 }
 
 // Whether the other tasks' objects and roots are as they were in `before`. Any call first does what

@@ -63,6 +63,8 @@ pub fn depth_pointed_to(edit leaf: Task, link: Ref) -> Size fails refusal.Refusa
   leaf.depth - leaf.heap.levels.waiting.size + leaf.heap.level_of(spot)
 }
 
+pub fn unused_words_of(leaf: Task) -> Int { leaf.unused_words() }
+
 pub fn check_blocks(edit leaf: Task) fails refusal.Refusal {
   leaf.enter()
   heap.check_blocks(leaf.heap)

@@ -15,6 +15,9 @@ pub data Model {
   // For each task, the most roots that it has held at once, and what that was when it collected.
   most_roots: List<Int> = [0],
   collected_roots: List<Int> = [0],
+
+  // For each task, the unused memory that joins have handed it since it collected.
+  unused_words: List<Int> = [0],
 }
 
 fn Object.words(self) -> Int { 1 + @links.size + @numbers.size }
@@ -143,17 +146,23 @@ pub fn Model.add_child(edit self, parent: Int) -> Int {
   @kept_words.push(0)
   @most_roots.push(0)
   @collected_roots.push(0)
+  @unused_words.push(0)
   @parents.size - 1
 }
 
-pub fn Model.join(edit self, parent: Int) {
+// The model has no memory, so it's told how much the children had of their own and weren't using.
+pub fn Model.join(edit self, parent: Int, unused_words: Int) {
   for edit object in @objects {
     if @parents[object.owner] == parent { object.owner = parent }
   }
 
   for task, above in @parents {
-    if above == parent { @used_words[parent] += replace(edit @used_words[task], 0) }
+    if above != parent { continue }
+    @used_words[parent] += replace(edit @used_words[task], 0)
+    @unused_words[parent] += replace(edit @unused_words[task], 0)
   }
+
+  @unused_words[parent] += unused_words
 }
 
 pub fn Model.collect(edit self, task: Int, roots: [Int]) {
@@ -166,10 +175,11 @@ pub fn Model.collect(edit self, task: Int, roots: [Int]) {
     @objects.filter(object => object.owner == task and not object.is_freed).sum(Object.words)
   @kept_words[task] = @used_words[task]
   @collected_roots[task] = @most_roots[task]
+  @unused_words[task] = 0
 }
 
 pub fn Model.is_collection_due(self, task: Int, min_words: Int) -> Bool {
-  words = @used_words[task]
+  words = @used_words[task] + @unused_words[task]
   words >= min_words and words >= 2 * @kept_words[task] and words >= @collected_roots[task]
 }
 

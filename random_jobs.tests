@@ -350,9 +350,10 @@ fn Job.collect(edit self, leaf: Int) {
   @note_collection(leaf)
 }
 
-// The limit is often at the heap's size or just past it.
+// The limit is often at the heap's size, with or without its unused memory, or just past it.
 fn Job.collect_if_due(edit self, leaf: Int) {
-  min_words = if @rng.below(2) == 0 { 0 } else { @model.used_words[leaf] + @rng.below(2) }
+  words = @model.used_words[leaf] + @rng.below(2) * @model.unused_words[leaf]
+  min_words = if @rng.below(2) == 0 { 0 } else { words + @rng.below(2) }
   @tasks[leaf].collect_if_due(min_words)
   if @model.is_collection_due(leaf, min_words) { @note_collection(leaf) }
   @check(leaf)
@@ -511,7 +512,7 @@ fn Job.run_in_turn<E>(edit self, leaf: Int, count: Size, run: fn(edit Job, Int) 
 
   @waiting.pop()
   @tasks[leaf] = parent
-  @note_join(leaf, ids)
+  @note_join(leaf, ids, 0)
 }
 
 fn Job.join_all_below(edit self, task: Int) {
@@ -526,12 +527,13 @@ fn Job.join_parent(edit self, leaf: Int) {
   if @waiting.has(parent) or ids.any(id => not @children(id).is_empty()) { return }
 
   var children = ids.filter_map(id => @tasks.swap_remove(id))
+  unused_words = children.sum(heaps.unused_words_of)
   @tasks[parent].join(edit children)
-  @note_join(parent, ids)
+  @note_join(parent, ids, unused_words)
 }
 
-fn Job.note_join(edit self, parent: Int, ids: [Int]) {
-  @model.join(parent)
+fn Job.note_join(edit self, parent: Int, ids: [Int], unused_words: Int) {
+  @model.join(parent, unused_words)
   @held.retain(held => not ids.has(held.task))
   for edit known in @known {
     if ids.has(known.task) { known.task = parent }

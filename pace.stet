@@ -1,0 +1,26 @@
+// Decides when a task's next collection is due.
+
+internal type Pace {
+  // The words that the last collection kept, and the roots that it had to go through.
+  kept_words: Size = 0,
+  roots: Size = 0,
+
+  // The memory that joins have handed over since then, and that no object is using. Only a
+  // collection gives it back, so it counts as garbage does.
+  unused_words: Int = 0,
+}
+
+internal inline fn Pace.new() -> Pace { Pace {} }
+
+internal inline fn Pace.is_due(self, heap_words: Size, min_words: Size) -> Bool {
+  heap_words + @unused_words >= max(min_words, max(2 * @kept_words, @roots))
+}
+
+internal inline fn Pace.note_collection(edit self, kept_words: Size, roots: Size) {
+  self = Pace { kept_words, roots }
+}
+
+// `unused_words` is what the child had of its own, apart from what its joins had handed it.
+internal inline fn Pace.note_join(edit self, child: Pace, unused_words: Int) {
+  @unused_words += child.unused_words + unused_words
+}
