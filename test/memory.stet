@@ -45,6 +45,18 @@ fn drop_chains(way: Way) {
   check_peak(100, "rounds of desks {way} that keep a chain")
 }
 
+fn collect_many_children(temporaries: Int) {
+  var night = Task.new()
+  _ = night.fork_lend_join(20_000, tickets => cores.map(tickets, ticket => ticket.run(child => {
+    _ = child.hold(child.allocate(numbers: 1))
+    make_temporaries(edit child, temporaries)
+    child.collect()
+  })))
+
+  check(night.heap_words() == 40_000, "each child keeps two words")
+  check_peak(150, "children that collect {temporaries} temporary objects")
+}
+
 fn check_memory() {
   for temporaries in [40_000, 44_000, 50_000, 85_000] {
     drop_small_answers(:on_threads, temporaries)
@@ -52,4 +64,5 @@ fn check_memory() {
 
   drop_small_answers(:by_fork, 50_000)
   for way in Way.all { drop_chains(way) }
+  for temporaries in [50_000, 300_000] { collect_many_children(temporaries) }
 }
