@@ -125,6 +125,80 @@ test "after a collection, a task's memory is in proportion to what it kept, howe
   })
 }
 
+// The ways for a task to come by garbage, or by memory that it's done with.
+type Waste =
+  | temporaries
+  | temporaries_collected_when_due
+  | temporaries_of_a_child
+  | garbage_beside_a_joined_answer
+  | released_roots
+  | roots_of_a_child
+  | a_deep_fork_join
+
+// Makes an answer of that many numbers, and returns its root.
+fn waste(
+  edit task: Task,
+  kind: Waste,
+  amount: heaps.FieldCount,
+  numbers: heaps.FieldCount,
+) -> Root {
+  match kind {
+    :temporaries => { _ = task.allocate(numbers: amount) }
+    :temporaries_collected_when_due => {
+      _ = task.hold(task.allocate())
+      _ = task.allocate(numbers: amount)
+      task.collect_if_due(amount)
+    }
+    :temporaries_of_a_child => {
+      _ = task.fork_join(2, (_, edit child) => {
+        _ = waste(edit child, :temporaries, amount, 0)
+        child.collect()
+      })
+    }
+    :garbage_beside_a_joined_answer => {
+      var children = task.fork(1)
+      root = waste(edit children[0], :temporaries, amount, numbers)
+      answer = children[0].held(root)
+      task.join(edit children)
+      return task.hold(answer)
+    }
+    :released_roots => {
+      for root in take List.filled_by(amount, _ => task.hold(task.allocate())) {
+        task.release(root)
+      }
+    }
+    :roots_of_a_child => {
+      _ = task.fork_join(1, (_, edit child) => waste(edit child, :released_roots, amount, 0))
+    }
+    :a_deep_fork_join => go_down(edit task, min(amount, 300))
+  }
+
+  task.hold(task.allocate(numbers: numbers))
+}
+
+fn go_down(edit task: Task, levels: Int) fails heaps.Refusal {
+  if levels > 0 {
+    _ = task.fork_join(1, (_, edit child) => go_down(edit child, levels - 1))
+  }
+}
+
+// Each answer is allocated in one piece, so no list has doubled past it.
+test "a child that ends with `collect` has little more than its survivors, whatever else it had" {
+  (kind, amount, numbers) = (each(Waste.all), each(50, 3000, 30_000), each(1, 2000, 40_000))
+  tasks.isolated(limits: counted, () => {
+    with Heaps = heaps.new() {
+      var top = Task.new()
+      var children = top.fork(1)
+      edit child = children[0]
+      before = bytes_in_use()
+      answer = waste(edit child, kind, amount, numbers)
+      child.collect()
+      expect bytes_in_use() - before <= 12 * child.heap_words() + 4000
+      expect child.numbers(child.held(answer)).size == numbers
+    }
+  })
+}
+
 test "a collection frees the blocks that were made for lifts which had nothing to move" {
   tasks.isolated(limits: counted, () => {
     with Heaps = heaps.new() {
