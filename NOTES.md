@@ -26,6 +26,7 @@
 14. A copy that's refused changes nothing.
 15. If a task calls `collect_if_due` after each join, neither its children's garbage nor the memory
     that they freed piles up from round to round.
+16. A child that ends with `collect()` waits for its join in little more memory than its survivors need.
 
 ## Other rules
 - A program has one `with Heaps`, and rule 7 holds only within it. A Task or a Ref from another
@@ -41,9 +42,9 @@
   that failure. Otherwise the call is refused. After a swap, the parent's roots are refused too.
 - `fork_lend_join` can't join such a child either, and the parent waits for good. The caller gets the
   body's failure if there is one, and otherwise the call is refused.
-- A collection may keep some of the memory that it frees for the task's later objects, or for the next
-  child of a `fork_join`. A task also keeps room for the most roots that it has held at once, and
-  `collect_if_due` lets its heap grow to a word for each.
+- Apart from rule 16, a collection may keep some of the memory that it frees for the task's later
+  objects, and a task may keep room for the most roots that it has held at once. A child of `fork_join`
+  has no memory of its own, so even its `collect()` may keep some for the next child, or for its parent.
 - A ticket is good only until its own `lend` ends, even if the task is lent again.
 - Each call but a copy is one step as siblings see it. Two calls aren't, so a read and then a store can
   race. A caller can put several in `atomic Heaps { … }`, so the package mustn't use `atomic` itself.

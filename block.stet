@@ -206,6 +206,10 @@ internal fn Block.shrink(edit self) {
   @addresses.shrink()
 }
 
+internal fn Block.trim(edit self, allowed: Int) {
+  if @spare_words() > @size / 4 + allowed { @shrink() }
+}
+
 // Zeroes the fields of the next object, if that's quick. Otherwise `prepare` has to.
 internal inline fn Block.prepare_quickly(edit self, words: Size) -> Bool {
   if words > 1 + max_small_fields or words > @words.size - @size { return false }

@@ -575,6 +575,18 @@ internal inline fn Heap.shrink(edit self, allowed: Int) {
   if @open.spare_words() > 2 * @open.size + allowed { @open.shrink() }
 }
 
+internal fn Heap.drop_collector(edit self) { @collector = none }
+
+// Gives back each block's spare memory, if it's more than a quarter of what the block's objects
+// take, and `allowed` words. That copies them, so it's only for a heap that's all the leaf's.
+internal fn Heap.trim(edit self, allowed: Int) {
+  require @levels.waiting.is_empty()
+
+  @open.trim(allowed)
+  for edit block in @closed.list { block.trim(allowed) }
+  @levels.shrink()
+}
+
 // Stores a link in an object of a level that's waiting, once its target has been lifted that far.
 internal fn Heap.set_link(
   edit self,

@@ -35,7 +35,7 @@ const min_spare_words = 100
 pub type Ref { address: Address }
 
 // Keeps an object alive through a task's collections, until it's released.
-pub unique type Root { task: TaskId, slot: Int }
+pub unique type Root { task: TaskId, id: Int }
 
 // The children that `fork_join` runs share their parent's heap, so each has a number within it.
 data TaskId { heap: HeapId, number: Int = 0 }
@@ -215,7 +215,7 @@ pub fn Task.depth_of(edit self, object: Ref) -> Size fails Refusal uses Heaps {
 // Keeps an object, and all that it reaches, through this task's collections.
 pub fn Task.hold(edit self, object: Ref) -> Root fails Refusal uses Heaps {
   @check_reach(object)
-  Root { task: @id, slot: @roots.add(object.address) }
+  Root { task: @id, id: @roots.add(object.address) }
 }
 
 // Returns a Ref to the object that a root keeps.
@@ -230,10 +230,12 @@ pub fn Task.set_held(edit self, root: Root, object: Ref) fails Refusal uses Heap
   @roots.slots[slot] = object.address
 }
 
-pub fn Task.release(edit self, take root: Root) fails Refusal { @roots.remove(@slot_of(root)) }
+pub fn Task.release(edit self, take root: Root) fails Refusal {
+  @roots.remove(root.id, @slot_of(root))
+}
 
 // Frees the objects in this task's heap that its roots don't reach, and moves the rest together.
-// Other tasks can run meanwhile.
+// Other tasks can run meanwhile. A child of `fork` then has little more memory than they need.
 pub fn Task.collect(edit self) fails Refusal uses Heaps {
   // All that it asks of the shared state is a range of addresses, so it can't reach a frozen heap.
   claim never uses Heaps except [Heaps.new_range]
@@ -242,6 +244,14 @@ pub fn Task.collect(edit self) fails Refusal uses Heaps {
   claim @leaves_others_alone(old self)
 
   @collect_leaving(if @is_followed { 2 * default_min_words } else { min_spare_words })
+
+  // A heap that `fork` made may now wait for its join, beside very many others.
+  if @ancestry.parent is none or @is_followed { return }
+  @heap.drop_collector()
+  if @heap.levels.waiting.is_empty() {
+    @heap.trim(min_spare_words)
+    @roots.pack(min_spare_words)
+  }
 }
 
 // Collects if the heap has doubled since the last collection, and has at least `min_words`, and a
@@ -292,8 +302,8 @@ fn Task.is_forked_from(self, parent: TaskId) -> Bool {
 }
 
 fn Task.slot_of(self, root: Root) -> Int fails Refusal {
-  if root.task != @id or root.slot >= @roots.slots.size { fail :foreign_root }
-  root.slot
+  if root.task != @id { fail :foreign_root }
+  @roots.slot_of(root.id) else fail :foreign_root
 }
 
 // Gets ready to use the heap's objects.

@@ -230,6 +230,36 @@ test "a released root's slot is used again" {
   expect task.roots.slots.size == 1
 }
 
+// Each step holds that many new objects, and then releases all but every so many of the roots.
+test "a child's roots keep their objects, however its collections pack them" (
+  steps: List<(u8, u8)>,
+) {
+  var top = Task.new(), roots = List<(Root, Int)>(), labels = 0
+  var children = top.fork(1)
+  edit child = children[0]
+  for (count, spacing) in steps {
+    for _ in 0..2 * Int(count) {
+      labels += 1
+      roots.push((child.hold(child.labeled(labels)), labels))
+    }
+
+    for at, (root, label) in take roots.take() {
+      if at % (Int(spacing) + 1) == spacing / 2 {
+        roots.push((root, label))
+      } else {
+        child.release(root)
+      }
+    }
+
+    child.collect()
+    expect child.heap_words() == 4 * roots.size
+    for (root, label) in roots {
+      expect child.label(child.held(root)) == label
+      child.set_held(root, child.labeled(label))
+    }
+  }
+}
+
 test "a long chain survives collections, which get rarer as it grows" {
   var task = Task.new(), collections = 0
   root = task.hold(task.labeled(0))
@@ -262,6 +292,16 @@ test "a task that once had many roots doesn't go through their slots for each bi
   object = task.allocate()
   for root in take List.filled_by(10_000, _ => task.hold(object)) { task.release(root) }
   expect task.count_collections(25_000) <= 3
+}
+
+test "a child falls due by the most roots that it has held, even once they're packed" {
+  var top = Task.new()
+  top.run_by(:by_fork, child => {
+    object = child.allocate()
+    for root in take List.filled_by(10_000, _ => child.hold(object)) { child.release(root) }
+    for _ in 0..2 { child.collect() }
+    expect child.count_collections(9999) == 0 and child.count_collections(1) == 1
+  })
 }
 
 // What a task's roots are to.

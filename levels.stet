@@ -123,3 +123,6 @@ internal inline fn Levels.finish_child(edit self) {
 }
 
 internal inline fn Levels.join(edit self) { @leaf = @waiting.pop() else panic("it has forked") }
+
+// Gives back the memory of the levels that have been joined.
+internal fn Levels.shrink(edit self) { @waiting.shrink_to_fit() }

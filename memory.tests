@@ -182,7 +182,8 @@ fn go_down(edit task: Task, levels: Int) fails heaps.Refusal {
   }
 }
 
-// Each answer is allocated in one piece, so no list has doubled past it.
+// A list that has doubled has pages that were never written. They're counted in the bytes, though
+// they take no memory. Here that only happens to an answer that's made after a collection.
 test "a child that ends with `collect` has little more than its survivors, whatever else it had" {
   (kind, amount, numbers) = (each(Waste.all), each(50, 3000, 30_000), each(1, 2000, 40_000))
   tasks.isolated(limits: counted, () => {
@@ -193,7 +194,9 @@ test "a child that ends with `collect` has little more than its survivors, whate
       before = bytes_in_use()
       answer = waste(edit child, kind, amount, numbers)
       child.collect()
-      expect bytes_in_use() - before <= 12 * child.heap_words() + 4000
+      bytes_per_word = if kind is :temporaries_collected_when_due { 16 } else { 12 }
+      expect bytes_in_use() - before <= bytes_per_word * child.heap_words() + 4000
+      expect heaps.unused_words_of(child) <= child.heap_words() / 2 + 500
       expect child.numbers(child.held(answer)).size == numbers
     }
   })

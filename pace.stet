@@ -1,7 +1,7 @@
 // Decides when a task's next collection is due.
 
 internal type Pace {
-  // The words that the last collection kept, and the roots that it had to go through.
+  // The words that the last collection kept, and the most roots that one has had to go through.
   kept_words: Size = 0,
   roots: Size = 0,
 
@@ -17,7 +17,7 @@ internal inline fn Pace.is_due(self, heap_words: Size, min_words: Size) -> Bool 
 }
 
 internal inline fn Pace.note_collection(edit self, kept_words: Size, roots: Size) {
-  self = Pace { kept_words, roots }
+  self = Pace { kept_words, roots: max(@roots, roots) }
 }
 
 // `unused_words` is what the child had of its own, apart from what its joins had handed it.

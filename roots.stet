@@ -13,6 +13,11 @@ internal type Roots {
 
   // The most that `slots` had before it was cut. A list keeps its memory, and doesn't say so.
   uncut_slots: Size = 0,
+
+  // A root's id is `first_id` plus its slot. One from before a `pack` has a lower id, and its slot
+  // is in `packed`.
+  first_id: Int = 0,
+  packed: Map<Int, Int> = Map(),
 }
 
 internal fn Roots.new() -> Roots { Roots {} }
@@ -23,20 +28,44 @@ internal spec fn Roots.waiting_slots(self) -> [Address] { @slots.first_items(@fl
 
 internal inline fn Roots.slots_in_memory(self) -> Size { max(@uncut_slots, @slots.size) }
 
-// Returns the slot that now holds the address.
+internal inline fn Roots.slot_of(self, id: Int) -> Int? {
+  if id < @first_id { return @packed.get(id) }
+  if id - @first_id < @slots.size { id - @first_id } else { none }
+}
+
+// Returns the new root's id.
 internal inline fn Roots.add(edit self, address: Address) -> Int {
   if @vacant.size > @floor.vacant and @vacant.pop() is some(slot) {
     @slots[slot] = address
-    return slot
+    return @first_id + slot
   }
 
   @slots.push(address)
-  @slots.size - 1
+  @first_id + @slots.size - 1
 }
 
-internal fn Roots.remove(edit self, slot: Int) {
+internal fn Roots.remove(edit self, id: Int, slot: Int) {
+  if id < @first_id { @packed.swap_remove(id) }
   @slots[slot] = no_address
   @vacant.push(slot)
+}
+
+// Moves the roots together, if that gives back most of the memory, and more than `allowed` slots.
+internal fn Roots.pack(edit self, allowed: Int) {
+  require @floor.slots == 0
+
+  if @slots_in_memory() <= 4 * (@slots.size - @vacant.size) + allowed { return }
+  var ids = List.filled_by(@slots.size, slot => @first_id + slot)
+  for id, slot in @packed { ids[slot] = id }
+
+  var roots = Roots { first_id: @first_id + @slots.size }
+  for slot, address in @slots {
+    if address == no_address { continue }
+    roots.packed[ids[slot]] = roots.slots.size
+    roots.slots.push(address)
+  }
+
+  self = roots
 }
 
 // Sets the leaf's roots aside while its children run. Pass the result to `join`.
