@@ -14,9 +14,9 @@ fn make_temporaries(edit task: Task, count: Int) {
   for _ in 0..count { _ = task.allocate(links: 1, numbers: 1) }
 }
 
-fn drop_small_answers(way: Way, temporaries: Int) {
+fn drop_small_answers(way: Way, rounds: Int, temporaries: Int) {
   var night = Task.new()
-  for _ in 0..2000 {
+  for _ in 0..rounds {
     _ = run_four(edit night, way, (_, edit desk) => {
       answer = desk.hold(desk.allocate(numbers: 1))
       make_temporaries(edit desk, temporaries)
@@ -31,9 +31,9 @@ fn drop_small_answers(way: Way, temporaries: Int) {
 }
 
 // All that a desk has survives its own collection, and is garbage once it's joined.
-fn drop_chains(way: Way) {
+fn drop_chains(way: Way, rounds: Int) {
   var night = Task.new()
-  for _ in 0..500 {
+  for _ in 0..rounds {
     _ = run_four(edit night, way, (_, edit desk) => {
       _ = desk.hold(countdown(edit desk, 50_000))
       desk.collect_if_due()
@@ -45,24 +45,27 @@ fn drop_chains(way: Way) {
   check_peak(100, "rounds of desks {way} that keep a chain")
 }
 
-fn collect_many_children(temporaries: Int) {
+fn collect_many_children(count: Size, temporaries: Int) {
   var night = Task.new()
-  _ = night.fork_lend_join(20_000, tickets => cores.map(tickets, ticket => ticket.run(child => {
+  _ = night.fork_lend_join(count, tickets => cores.map(tickets, ticket => ticket.run(child => {
     _ = child.hold(child.allocate(numbers: 1))
     make_temporaries(edit child, temporaries)
     child.collect()
   })))
 
-  check(night.heap_words() == 40_000, "each child keeps two words")
+  check(night.heap_words() == 2 * count, "each child keeps two words")
   check_peak(150, "children that collect {temporaries} temporary objects")
 }
 
+// The whole jobs take a minute in a script's build, so it runs a fifth of each. If any of them
+// leaked, that would still be far over the limit. slow/full_size.sh runs them whole.
 fn check_memory() {
+  divisor = if Env.args().is_empty() { 5 } else { 1 }
   for temporaries in [40_000, 44_000, 50_000, 85_000] {
-    drop_small_answers(:on_threads, temporaries)
+    drop_small_answers(:on_threads, 2000 / divisor, temporaries)
   }
 
-  drop_small_answers(:by_fork, 50_000)
-  for way in Way.all { drop_chains(way) }
-  for temporaries in [50_000, 300_000] { collect_many_children(temporaries) }
+  drop_small_answers(:by_fork, 2000 / divisor, 50_000)
+  for way in Way.all { drop_chains(way, 500 / divisor) }
+  for temporaries in [50_000, 300_000] { collect_many_children(20_000 / divisor, temporaries) }
 }
