@@ -1,5 +1,5 @@
 // What only a built program shows: real threads, blocks that span regions, and the time of a join.
-part copies, memory, updates
+part copies, depth, memory, updates
 
 import cores
 import heaps { Heaps, Ref, Task }
@@ -416,6 +416,7 @@ fn main() {
     fill_table()
     update_shared_objects()
     copy_runs()
+    collect_lopsided_trees()
     deep_tree()
     drop_deep_tree()
     drop_deep_backlog()
