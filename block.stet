@@ -198,6 +198,9 @@ internal inline fn Block.words_in_memory(self) -> Size { max(@uncut_words, @word
 
 internal inline fn Block.spare_words(self) -> Int { @words_in_memory() - @size }
 
+// The spare words that are more than `prepare` would have made ready, so a collection freed them.
+internal fn Block.freed_words(self) -> Int { max(@spare_words() - min(@size, max_growth), 0) }
+
 // Gives back the memory of the spare words, and of the spans that they had.
 internal fn Block.shrink(edit self) {
   @words.truncate(@size)

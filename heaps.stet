@@ -115,8 +115,8 @@ pub fn Task.join(edit self, edit children: List<Task>) fails Refusal uses Heaps 
   @ancestry.note_join()
 }
 
-// The memory that a task would hand over at its join for later objects, and for its roots.
-fn Task.unused_words(self) -> Int { @heap.open.spare_words() + @roots.slots_in_memory() }
+// The memory that a task has freed but kept for later objects, and the room for its roots.
+fn Task.unused_words(self) -> Int { @heap.open.freed_words() + @roots.slots_in_memory() }
 
 fn Task.take_changes(edit self) {
   Heaps.clear_marks(marks_lock, @id.heap)
@@ -255,9 +255,11 @@ pub fn Task.collect(edit self) fails Refusal uses Heaps {
 }
 
 // Collects if the heap has doubled since the last collection, and has at least `min_words`, and a
-// word for each root that the task had ever held at once by then. The unused memory that joins have
-// handed over since then counts as part of the heap. Call it often, wherever all that you need is
-// held, and it costs a constant time for each word that you allocate.
+// word for each root that the task had ever held at once by then. A joined child's last collection
+// counts as the last if it kept more, and the memory that the child freed but kept counts as part
+// of the heap. Call it often, wherever all that you need is held. It costs a constant time for each
+// word that you allocate, and one more pass over a word each time that the heap it's in has
+// doubled.
 pub inline fn Task.collect_if_due(edit self, min_words: Size = default_min_words) fails Refusal
     uses Heaps {
   claim never uses Heaps except [Heaps.new_range]

@@ -8,7 +8,8 @@ pub data Model {
   parents: List<Int?> = [none],
   objects: List<Object> = [],
 
-  // For each task, the words that its heap has with its garbage, and that it last kept.
+  // For each task, the words that its heap has with its garbage, and the most that were kept by its
+  // last collection, or by the last of a task that has been joined to it since.
   used_words: List<Int> = [0],
   kept_words: List<Int> = [0],
 
@@ -160,6 +161,7 @@ pub fn Model.join(edit self, parent: Int, unused_words: Int) {
     if above != parent { continue }
     @used_words[parent] += replace(edit @used_words[task], 0)
     @unused_words[parent] += replace(edit @unused_words[task], 0)
+    @kept_words[parent] = max(@kept_words[parent], replace(edit @kept_words[task], 0))
   }
 
   @unused_words[parent] += unused_words

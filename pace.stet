@@ -1,12 +1,15 @@
 // Decides when a task's next collection is due.
 
 internal type Pace {
-  // The words that the last collection kept, and the most roots that one has had to go through.
+  // The words that the last collection kept, or a joined child's last, if that kept more. A sum
+  // would never be reached by children that keep all they make, and are then dropped.
   kept_words: Size = 0,
+
+  // The most roots that one of the task's own collections has had to go through.
   roots: Size = 0,
 
-  // The memory that joins have handed over since then, and that no object is using. Only a
-  // collection gives it back, so it counts as garbage does.
+  // The memory that joins have handed over since the last of those, and that no object is using.
+  // Only a collection gives it back, so it counts as garbage does.
   unused_words: Int = 0,
 }
 
@@ -22,5 +25,6 @@ internal inline fn Pace.note_collection(edit self, kept_words: Size, roots: Size
 
 // `unused_words` is what the child had of its own, apart from what its joins had handed it.
 internal inline fn Pace.note_join(edit self, child: Pace, unused_words: Int) {
+  @kept_words = max(@kept_words, child.kept_words)
   @unused_words += child.unused_words + unused_words
 }

@@ -4,7 +4,7 @@ import ./heaps { Heaps, Ref, Task }
 
 with Heaps = heaps.new()
 
-// Each task splits the tasks below it between two children, and calls `collect_if_due` at its end.
+// Each task splits the tasks below it between two children, and calls `collect_if_due` after.
 type Tree {
   min_words: Int where 0 <= it <= 3000,
   batch: Int where 0 <= it <= 300,
@@ -46,6 +46,10 @@ fn Tree.run(self, edit task: Task, below: Int, edit tally: Tally) -> Ref fails h
 
   // A collection gives the node a new address.
   if task.held(root) != node { tally.passed += words }
+
+  // This has the block make room ahead, which isn't memory that a collection has freed.
+  _ = task.allocate()
+  tally.allocated += 1
   task.held(root)
 }
 
