@@ -197,6 +197,60 @@ test "a link that's copied from a desk's table is followed by a later lift to th
   expect top.label(top.walk(ledger, [index, 2])) == 1
 }
 
+test "a leaf that has joined lifts what its child linked to, and nothing else of its parent's" {
+  var path: List<Task> = [Task.new()]
+  table = path[0].allocate(links: 3000)
+  for depth in 0..19 { path.append(path[depth].fork(1)) }
+  (curve, other) = (path[19].ranked([42]), path[19].allocate())
+  path[19].run_by(:by_fork, leaf => {
+    own = leaf.table_of(List.filled_by(3000, index => some(leaf.ranked([index]))))
+    made = leaf.fork_lend_join(1, tickets => tickets[0].run(child => child.labeled(1, curve)))
+    leaf.set_link(own, 2999, made)
+    leaf.copy_links(own, 0, table, 0, 3000)
+    expect leaf.depth_of(curve) == 0 and leaf.depth_of(other) == 19
+  })
+
+  for depth in reverse 0..19 {
+    path[depth + 1].collect()
+    var children = path.split_off(depth + 1)
+    path[depth].join(edit children)
+  }
+
+  expect path[0].label(path[0].walk(table, [2999, 0])) == 42
+  for index in 0..2999 { expect path[0].label(path[0].walk(table, [index])) == index }
+}
+
+test "a link that's copied from a table which a sibling has changed, or lifted, is followed too" {
+  var top = Task.new()
+  book = top.allocate(links: 1)
+  is_shelved = each(false, true)
+  top.run_by(:by_fork, desk => {
+    shelf = desk.allocate(links: 1)
+    desk.run_by(:by_fork, team => {
+      x = team.ranked([42])
+      table = team.table_of([x, none])
+      var leaves = team.fork(2)
+      if is_shelved {
+        leaves[0].set_link(shelf, 0, table)
+      } else {
+        leaves[0].set_link(table, 1, none)
+      }
+
+      own = leaves[1].allocate(links: 1)
+      leaves[1].copy_links(table, 0, own, 0, 1)
+      leaves[1].set_link(book, 0, own)
+      expect leaves[1].depth_of(x) == 0 and leaves[1].depth_of(table) == 2 - Int(is_shelved)
+      for edit leaf in leaves { leaf.collect() }
+      team.join(edit leaves)
+      team.collect()
+    })
+
+    desk.collect()
+  })
+
+  expect top.label(top.walk(book, [0, 0])) == 42
+}
+
 test "a task that has just read a desk's object sees it change, once a sibling's copy has lifted it" {
   var top = Task.new()
   ledger = top.allocate(links: 3000)

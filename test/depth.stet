@@ -59,3 +59,66 @@ fn collect_lopsided_trees() {
     )
   }
 }
+
+// Each task but the last is waiting for the next.
+fn go_down(edit path: List<Task>, forks: Int) {
+  for _ in 0..forks { path.append(path[path.size - 1].fork(1)) }
+}
+
+fn join_up(edit path: List<Task>) {
+  while path.size > 1 {
+    var children = path.split_off(path.size - 1)
+    path[path.size - 1].join(edit children)
+  }
+}
+
+fn best_of_three(time: fn() -> Duration fails heaps.Refusal) -> Duration {
+  min(time(), min(time(), time()))
+}
+
+// Returns the time at 2 forks deep.
+fn check_same_at_any_depth(what: Str, time: fn(Int) -> Duration fails heaps.Refusal) -> Duration {
+  shallow = best_of_three(() => time(2))
+  for depth in [20, 200] {
+    check_quicker_than(2 * shallow, "{what} at {depth} forks deep", () => time(depth))
+  }
+
+  shallow
+}
+
+// The leaf has either joined two idle children, or linked another object to its parent's.
+fn publish_results(depth: Int, has_joined: Bool, copier: Copier) -> Duration {
+  var path: List<Task> = [Task.new()]
+  table = path[0].allocate(links: 1_000_000)
+  go_down(edit path, depth - 1)
+  curve = path[depth - 1].allocate()
+  go_down(edit path, 1)
+  edit leaf = path[depth]
+  own = leaf.allocate(links: 1_000_000)
+  for index in 0..1_000_000 { leaf.set_link(own, index, push(edit leaf, none, index)) }
+  if has_joined {
+    leaf.fork_lend_join(2, _ => {})
+  } else {
+    _ = push(edit leaf, curve, 0)
+  }
+
+  start = Clock.monotonic()
+  copier.copy_million(edit leaf, own, 0, table, 0)
+  elapsed = Clock.monotonic() - start
+  join_up(edit path)
+  edit top = path[0]
+  var sum = 0
+  for index in 0..1_000_000 { sum += top.number(follow(edit top, table, index), 0) }
+  check(sum == 499_999_500_000, "the top has each result")
+  elapsed
+}
+
+fn publish_at_any_depth() {
+  for has_joined in [true, false] {
+    copying =
+      check_same_at_any_depth("a copy", depth => publish_results(depth, has_joined, :by_call))
+    looping =
+      check_same_at_any_depth("a loop", depth => publish_results(depth, has_joined, :by_loop))
+    check(copying < looping, "a copy of results beats a loop")
+  }
+}

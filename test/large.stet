@@ -417,6 +417,7 @@ fn main() {
     update_shared_objects()
     copy_runs()
     collect_lopsided_trees()
+    publish_at_any_depth()
     deep_tree()
     drop_deep_tree()
     drop_deep_backlog()
