@@ -12,6 +12,7 @@ import ./regions { region_of }
 import ./shared_heaps {
   Lifted, RunStore, Store, flip_diverted, lock_of_top_link, main_lock, marks_lock,
 }
+import ./survey { survey }
 
 // A join lets go of each home that a child has kept, so a task forgets them once it has this many.
 const max_homes = 1 << 12
@@ -283,11 +284,22 @@ internal fn Ancestry.set_link(
 ) -> ignorable Bool fails Refusal {
   @visit(object)
   @mark_recent(:link(index))
+  var deepest_links = [@deepest_link]
+  if @deepest_link > @recent.depth { @survey(edit leaf, [target], edit deepest_links) }
+  store = Store {
+    object: @recent.address,
+    index,
+    target,
+    only_over,
+    deepest_link: deepest_links[0],
+    marked_below: @marked_below,
+  }
+
   lock = @link_lock(index)
   is_stored = if lock == main_lock {
-    @set_main_link(edit leaf, index, target, only_over)
+    @set_main_link(edit leaf, store)
   } else {
-    @set_table_link(edit leaf, lock, @store(index, target, only_over))
+    @set_table_link(edit leaf, lock, store)
   }
 
   // What was lifted has left forwarding addresses in the leaf's heap.
@@ -295,16 +307,19 @@ internal fn Ancestry.set_link(
   is_stored
 }
 
-inline fn Ancestry.set_main_link(
-  edit self,
-  edit leaf: Heap,
-  index: Int,
-  target: Address,
-  only_over: Address?,
-) -> Bool fails Refusal {
+// `deepest_link` is for the whole heap, and this finds one for each target of a store in the recent
+// object. It takes no lock, since only this task can change what it looks at.
+fn Ancestry.survey(edit self, edit leaf: Heap, targets: [Address], edit deepest_links: [Int])
+    fails Refusal {
+  object = @recent.address
+  survey(edit leaf, targets, edit deepest_links, link => @check_reach(link))
+  @visit(object)
+}
+
+inline fn Ancestry.set_main_link(edit self, edit leaf: Heap, store: Store) -> Bool fails Refusal {
   loop {
-    store = @store(index, target, only_over)
-    match Heaps.set_link(main_lock, edit leaf, @lowest(), @visited(), store) {
+    marked = Store { ..store, marked_below: @marked_below }
+    match Heaps.set_link(main_lock, edit leaf, @lowest(), @visited(), marked) {
       :stored => return true
       :not_wanted => return false
       :needs_marks_below(depth) => @mark_moves_below(depth)
@@ -319,7 +334,7 @@ inline fn Ancestry.set_table_link(edit self, edit leaf: Heap, lock: Int, store: 
       :stored => return true
       :not_wanted => return false
       :diverted(link) => {
-        if min(@deepest_link, @marked_below) > 0 { @mark_moves_below(0) }
+        if min(store.deepest_link, @marked_below) > 0 { @mark_moves_below(0) }
         return Heaps.set_diverted_link(main_lock, edit leaf, @lowest(), @visited(), store, link)
       }
       :needs_block => @add_table_block(lock, leaf)
@@ -330,17 +345,6 @@ inline fn Ancestry.set_table_link(edit self, edit leaf: Heap, lock: Int, store: 
 inline fn Ancestry.add_table_block(self, lock: Int, leaf: Heap) {
   range = Heaps.new_table_range(main_lock, @visited().id, lock, 2 * leaf.size())
   Heaps.add_table_block(lock, @visited().id, range)
-}
-
-inline fn Ancestry.store(self, index: Int, target: Address, only_over: Address?) -> Store {
-  Store {
-    object: @recent.address,
-    index,
-    target,
-    only_over,
-    deepest_link: @deepest_link,
-    marked_below: @marked_below,
-  }
 }
 
 // Stores links in a row, as `set_link` would, with a locked step for each page of them.
@@ -356,18 +360,21 @@ internal fn Ancestry.set_links(
   var done = 0
   while done < targets.size {
     index = first + done
+    run = targets[done..].first_items(@links_in_page(index))
+    var deepest_links = List.filled(run.size, @deepest_link)
+    if @deepest_link > @recent.depth { @survey(edit leaf, run, edit deepest_links) }
     store = RunStore {
       object: @recent.address,
       index,
-      targets: targets[done..].first_items(@links_in_page(index)),
-      deepest_link: @deepest_link,
+      targets: run,
+      deepest_links,
       marked_below: @marked_below,
     }
 
     if @try_set_links(edit leaf, store) {
       // What was lifted has left forwarding addresses in the leaf's heap.
       @deepest_link = max(@deepest_link, @recent.depth)
-      done += store.targets.size
+      done += run.size
     }
   }
 }
@@ -384,7 +391,7 @@ fn Ancestry.try_set_links(edit self, edit leaf: Heap, store: RunStore) -> Bool f
   match Heaps.set_table_links(lock, edit leaf, @visited(), store) {
     :stored => true
     :diverted(positions) => {
-      if min(@deepest_link, @marked_below) > 0 { @mark_moves_below(0) }
+      if min(store.deepest_link(), @marked_below) > 0 { @mark_moves_below(0) }
       Heaps.set_diverted_links(main_lock, edit leaf, @lowest(), @visited(), store, positions)
       true
     }

@@ -10,7 +10,7 @@ const max_small_fields = 8
 // A block makes at most this many words ready at a time, so they're in the cache when they're used.
 const max_growth = 1024
 
-// A header has 31 bits for each count.
+// A header has 31 bits for each count, which leaves one for survey.stet.
 internal const max_field_count = (1 << 31) - 1
 
 // How many links or numbers an object has.

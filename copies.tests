@@ -220,6 +220,44 @@ test "a leaf that has joined lifts what its child linked to, and nothing else of
   for index in 0..2999 { expect path[0].label(path[0].walk(table, [index])) == index }
 }
 
+// Each object has two links, to any of the objects, to its desk's hedge or to nothing.
+test "a copy lifts a desk's object just when a target reaches it, whatever the targets share" (
+  links: List<(u8, u8)>,
+  picks: List<u8>,
+  is_in_stripe: Bool,
+) {
+  var top = Task.new()
+  (table, first) = (top.allocate(links: 3000), if is_in_stripe { 1100 } else { 0 })
+  count = min(picks.size, 900)
+  top.run_by(:by_fork, desk => {
+    hedge = desk.labeled(-1)
+    desk.run_by(:by_fork, leaf => {
+      objects = List.filled_by(links.size, label => some(leaf.labeled(label))) + [hedge, none, none]
+      for label, (a, b) in links {
+        object = objects[label] else panic("it was just made")
+        for index, to in [a, b] {
+          leaf.set_link(object, index, objects[Int(to) % objects.size])
+        }
+      }
+
+      own = leaf.table_of(picks.map(pick => objects[Int(pick) % objects.size]))
+      leaf.copy_links(own, 0, table, first, count)
+      var reached = Set<Int>(), waiting = List.filled_by(count, at => leaf.link(table, first + at))
+      while waiting.pop() is some(link) {
+        object = link else continue
+        expect depth_pointed_to(edit leaf, object) == 0
+        if reached.has(leaf.label(object)) { continue }
+        reached.add(leaf.label(object))
+        waiting.append([leaf.link(object, 0), leaf.link(object, 1)])
+      }
+
+      for object in objects.filter_map(object => object) {
+        expect (leaf.depth_of(object) == 0) == reached.has(leaf.label(object))
+      }
+    })
+  })
+}
+
 test "a link that's copied from a table which a sibling has changed, or lifted, is followed too" {
   var top = Task.new()
   book = top.allocate(links: 1)

@@ -227,7 +227,8 @@ internal data Store {
   // If this is given, the store is only made while the link has that very address.
   only_over: Address?,
 
-  // Neither the target nor the leaf's heap points to an ancestor that's deeper than this.
+  // Neither the target nor what it reaches in the leaf's heap points to a deeper ancestor than
+  // this.
   deepest_link: Int,
 
   // Each of the leaf's ancestors that's deeper than this has the mark for an object moving out.
@@ -267,19 +268,21 @@ internal fn Stripe.set_link(
     return :needs_marks_below(holder.depth())
   }
 
-  lifted = @lift(edit leaf, parent, holder.ancestor, holder.level, store)
+  lifted = @lift(edit leaf, parent, holder.ancestor, holder.level, store.target, store.deepest_link)
   @edit_changes(holder.ancestor).set_word(holder.ancestor.heap, field, lifted)
   :stored
 }
 
-// Links in a row that a leaf is storing. The other fields are as in `Store`.
+// Links in a row that a leaf is storing. The other fields are as in `Store`, for each target.
 internal data RunStore {
   object: Address,
   index: Int,
   targets: [Address],
-  deepest_link: Int,
+  deepest_links: [Int],
   marked_below: Int,
 }
+
+internal fn RunStore.deepest_link(self) -> Int { @deepest_links.max() else -1 }
 
 inline fn RunStore.fields(self) -> FieldRun {
   FieldRun { first: :link(@index), count: @targets.size }
@@ -300,12 +303,12 @@ internal fn Stripe.set_links(
 
   holder = @resolve(home, store.object)
   first = holder.run(store.fields())
-  if min(store.deepest_link, store.marked_below) > holder.depth() {
+  if min(store.deepest_link(), store.marked_below) > holder.depth() {
     return :needs_marks_below(holder.depth())
   }
 
   lifted =
-    @lift_all(edit leaf, parent, holder.ancestor, holder.level, store.deepest_link, store.targets)
+    @lift_all(edit leaf, parent, holder.ancestor, holder.level, store.targets, store.deepest_links)
   @edit_changes(holder.ancestor).set_words(holder.ancestor.heap, first, lifted)
   :stored
 }
@@ -334,7 +337,7 @@ internal fn Stripe.depth_of(self, _lock: Int, home: Ancestor, object: Address) -
   @resolve(home, object).depth()
 }
 
-// Moves whatever a store's target reaches below one of `destination`'s levels into that level, and
+// Moves whatever a target reaches below one of `destination`'s levels into that level, and
 // returns the target's address. What's already that high stays where it is.
 inline fn Stripe.lift(
   edit self,
@@ -342,14 +345,15 @@ inline fn Stripe.lift(
   parent: Ancestor,
   destination: Ancestor,
   level: Size,
-  store: Store,
+  target: Address,
+  deepest_link: Int,
 ) -> Address {
-  if store.deepest_link > destination.depth + level {
-    return @lift_through(edit leaf, parent, destination, level, store.target)
+  if deepest_link > destination.depth + level {
+    return @lift_through(edit leaf, parent, destination, level, target)
   }
 
   position = @prepare_for_lift(destination, level, leaf.size())
-  leaf.give_up(store.target, edit @edit_changes(destination).lifted.list[position])
+  leaf.give_up(target, edit @edit_changes(destination).lifted.list[position])
 }
 
 // Does the same for many targets.
@@ -359,11 +363,13 @@ fn Stripe.lift_all(
   parent: Ancestor,
   destination: Ancestor,
   level: Size,
-  deepest_link: Int,
   targets: [Address],
+  deepest_links: [Int],
 ) -> List<Address> {
-  if deepest_link > destination.depth + level {
-    return targets.map(target => @lift_through(edit leaf, parent, destination, level, target))
+  if deepest_links.any(depth => depth > destination.depth + level) {
+    return List.filled_by(targets.size, at => {
+      @lift(edit leaf, parent, destination, level, targets[at], deepest_links[at])
+    })
   }
 
   position = @prepare_for_lift(destination, level, leaf.size())

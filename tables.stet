@@ -93,7 +93,7 @@ internal fn Stripe.set_table_links(
   edit to = changes.lifted.list.last() else panic("a table's changes begin with a block")
   if to.room() < leaf.size() { return :needs_block }
   for at, edit word in words {
-    if word >= 0 and store.deepest_link <= 0 {
+    if word >= 0 and store.deepest_links[at] <= 0 {
       word = leaf.give_up(store.targets[at], edit to)
     } else {
       if word >= 0 { word = flip_diverted(word) }
@@ -149,8 +149,8 @@ internal fn Stripe.read_all_diverted(
   }
 }
 
-// The leaf's ancestors have to have been marked, if it points to any but the top. Returns whether
-// it stored.
+// The leaf's ancestors have to have been marked, if the store reaches any but the top. Returns
+// whether it stored.
 internal fn Stripe.set_diverted_link(
   edit self,
   _lock: Int,
@@ -171,7 +171,7 @@ internal fn Stripe.set_diverted_link(
     return false
   }
 
-  lifted = @lift(edit leaf, parent, top, 0, store)
+  lifted = @lift(edit leaf, parent, top, 0, store.target, store.deepest_link)
   @edit_changes(top).diverted[(store.object, store.index)] = lifted
   true
 }
@@ -187,7 +187,8 @@ internal fn Stripe.set_diverted_links(
   positions: [Int],
 ) {
   targets = positions.map(at => store.targets[at])
-  lifted = @lift_all(edit leaf, parent, top, 0, store.deepest_link, targets)
+  deepest_links = positions.map(at => store.deepest_links[at])
+  lifted = @lift_all(edit leaf, parent, top, 0, targets, deepest_links)
   edit diverted = @edit_changes(top).diverted
   for number, at in positions { diverted[(store.object, store.index + at)] = lifted[number] }
 }

@@ -1,0 +1,76 @@
+// Looks over what a lift would take from a leaf's heap, to see which ancestors it points to. If
+// they're all high enough, the lift needn't go through the heaps in between.
+import ./addresses { Address, no_address }
+import ./block { link_count }
+import ./heap { Heap, Spot }
+import ./refusal { Refusal }
+
+// No header uses this bit. It's set in the objects that a survey has seen, until that survey ends.
+const seen_bit = 1 << 62
+
+// The objects with links that have been seen, and the deepest that the targets so far point.
+type Survey { seen: List<Spot> = [], deepest: Int = -1 }
+
+// For each target, gives a depth such that neither it nor what it reaches in the heap points to an
+// ancestor that's deeper. That's exact, except that an object is only looked at once, so a target
+// that comes to one again is taken to point as deep as any before it.
+internal fn survey(
+  edit heap: Heap,
+  targets: [Address],
+  edit deepest_links: [Int],
+  depth_of: fn(Address) -> Size fails Refusal,
+) {
+  var state = Survey {}
+  for at, target in targets {
+    deepest_links[at] = state.follow(edit heap, target, depth_of) catch _ {
+      panic("each link was checked when it was stored")
+    }
+  }
+
+  for object in state.seen { heap.word(object) &= ~seen_bit }
+}
+
+inline fn Survey.follow(
+  edit self,
+  edit heap: Heap,
+  target: Address,
+  depth_of: fn(Address) -> Size fails Refusal,
+) -> Int fails Refusal {
+  var next = @seen.size
+  var deepest = @arrive(edit heap, target, depth_of)
+  while next < @seen.size {
+    object = @seen[next]
+    for at in object.at + 1..object.at + 1 + link_count(heap.word(object)) {
+      link = heap.word(Spot { ..object, at })
+      deepest = max(deepest, @arrive(edit heap, link, depth_of))
+    }
+
+    next += 1
+  }
+
+  @deepest = max(@deepest, deepest)
+  deepest
+}
+
+// Returns how deep a link points, or -1 if it's none or its object is left for `follow`.
+inline fn Survey.arrive(
+  edit self,
+  edit heap: Heap,
+  link: Address,
+  depth_of: fn(Address) -> Size fails Refusal,
+) -> Int fails Refusal {
+  if link == no_address { return -1 }
+  match heap.locate(link) {
+    :above(address) => depth_of(address)
+    :here(object, _) => {
+      edit header = heap.word(object)
+      if header & seen_bit != 0 { return @deepest }
+      if link_count(header) > 0 {
+        header |= seen_bit
+        @seen.push(object)
+      }
+
+      -1
+    }
+  }
+}
