@@ -782,6 +782,31 @@ test "a task sees an object rise out of a higher heap than a sibling's last lift
   expect leaves[1].label(book) == 10
 }
 
+test "a task's old Ref follows an object that a sibling lifts twice, and changes each time" {
+  var path: List<Task> = [Task.new()], books = List<Ref>()
+  for depth in 0..20 {
+    books.push(path[depth].allocate(links: 1))
+    path.append(path[depth].fork(1))
+  }
+
+  curve = path[20].ranked(List.filled_by(365, day => day))
+  var children = path[20].fork(2)
+  for (depth, before, after) in [(10, 0, 7), (0, 7, 8)] {
+    children[0].set_link(books[depth], 0, curve)
+    expect children[1].number(curve, 0) == before
+    children[0].set_number(curve, 0, after)
+    expect children[1].number(curve, 0) == after and children[1].depth_of(curve) == depth
+  }
+
+  children[1].set_number(curve, 0, 9)
+  for depth in reverse 0..21 {
+    path[depth].join(edit children)
+    if depth > 0 { children = path.split_off(depth) }
+  }
+
+  expect path[0].number(path[0].walk(books[0], [0]), 0) == 9 and path[0].number(curve, 0) == 9
+}
+
 test "writes to two ancestors both reach their joins, even if the objects share a mark" {
   var top = Task.new()
   ledger = top.labeled(0)

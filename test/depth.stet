@@ -122,3 +122,30 @@ fn publish_at_any_depth() {
     check(copying < looping, "a copy of results beats a loop")
   }
 }
+
+// A child reads its parent's curve, which its sibling has stored in the top's book.
+fn read_lifted_curve(depth: Int, is_by_old_ref: Bool) -> Duration {
+  var path: List<Task> = [Task.new()]
+  book = path[0].allocate(links: 1)
+  go_down(edit path, depth - 1)
+  curve = path[depth - 1].allocate(numbers: days)
+  for day in 0..days { path[depth - 1].set_number(curve, day, day) }
+  var children = path[depth - 1].fork(2)
+  children[0].set_link(book, 0, curve)
+
+  edit reader = children[1]
+  object = if is_by_old_ref { curve } else { follow(edit reader, book, 0) }
+  start = Clock.monotonic()
+  var sum = 0
+  for count in 0..10_000_000 { sum += reader.number(object, count % days) }
+  elapsed = Clock.monotonic() - start
+  check(sum == 1_819_987_175, "a lifted curve keeps its numbers")
+  path[depth - 1].join(edit children)
+  join_up(edit path)
+  elapsed
+}
+
+fn read_at_any_depth() {
+  by_old_ref = check_same_at_any_depth("reading", depth => read_lifted_curve(depth, true))
+  check(by_old_ref < 2 * read_lifted_curve(2, false), "an old Ref is about as fast as a new one")
+}

@@ -418,6 +418,7 @@ fn main() {
     copy_runs()
     collect_lopsided_trees()
     publish_at_any_depth()
+    read_at_any_depth()
     deep_tree()
     drop_deep_tree()
     drop_deep_backlog()
