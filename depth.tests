@@ -86,3 +86,74 @@ test "a store that takes nothing from an ancestor's heap costs the same at any d
   steps = [shallow, deep].map(depth => publishing_steps(depth, history, result, to, store))
   expect 0 < steps[1] <= steps[0] * 5 / 4
 }
+
+// Where an object is when a leaf gets a Ref to it.
+type Origin = its_parents | its_own_stored_in_its_parents
+
+// How a sibling then lifts it to the top.
+type Rise = at_once | a_fork_at_a_time
+
+type Use =
+  | number
+  | numbers
+  | link
+  | set_number
+  | add_to_number
+  | copy_numbers
+  | depth_of
+  | is_same
+  | hold
+
+fn Use.run(self, edit leaf: Task, object: Ref) {
+  match self {
+    :number => { expect leaf.number(object, 0) == 0 }
+    :numbers => { expect leaf.numbers(object) == [0] }
+    :link => { expect leaf.link(object, 0) is none }
+    :set_number => leaf.set_number(object, 0, 1)
+    :add_to_number => { expect leaf.add_to_number(object, 0, 1) == 0 }
+    :copy_numbers => leaf.copy_numbers(object, 0, object, 0, 1)
+    :depth_of => { expect leaf.depth_of(object) == 0 }
+    :is_same => { expect leaf.is_same(object, object) }
+    :hold => { _ = leaf.hold(object) }
+  }
+}
+
+// The first object pays for whatever is paid for only once, and the rest are counted.
+fn old_ref_steps(depth: Int, origin: Origin, rise: Rise, use: Use) -> Int {
+  var path: List<Task> = [Task.new()], books = List<Ref>()
+  for above in 0..depth {
+    go_down(edit path, above)
+    books.push(path[above].allocate(links: 1))
+  }
+
+  var objects = List.filled_by(10, _ => path[depth - 1].allocate(links: 1, numbers: 1))
+  var leaves = path[depth - 1].fork(2)
+  for edit object in objects {
+    if origin is :its_own_stored_in_its_parents {
+      object = leaves[0].allocate(links: 1, numbers: 1)
+      leaves[0].set_link(books[depth - 1], 0, object)
+    }
+
+    var ref = if origin is :its_parents { object } else { follow(edit leaves[1], books[depth - 1]) }
+    for book in reverse books.first_items(if rise is :at_once { 1 } else { depth }) {
+      leaves[1].set_link(book, 0, ref)
+      ref = follow(edit leaves[1], book)
+    }
+
+    // One read goes through each of an object's moves.
+    if rise is :a_fork_at_a_time { _ = leaves[0].number(object, 0) }
+  }
+
+  use.run(edit leaves[0], objects[0])
+  steps_of(() => {
+    for object in objects[1..] { use.run(edit leaves[0], object) }
+  })
+}
+
+fn follow(edit task: Task, book: Ref) -> Ref { task.link(book, 0) else panic("it was stored") }
+
+test "using a lifted object by its old Ref costs the same at any depth" {
+  (origin, rise, use) = (each(Origin.all), each(Rise.all), each(Use.all))
+  steps = [shallow, deep].map(depth => old_ref_steps(depth, origin, rise, use))
+  expect 0 < steps[1] <= steps[0] * 5 / 4
+}
