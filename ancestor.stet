@@ -10,8 +10,11 @@ internal data Ancestor { id: HeapId, depth: Size, heap: Heap, parent: Frozen<Anc
 
 internal fn Ancestor.leaf_depth(self) -> Size { @depth + @heap.levels.waiting.size }
 
-internal fn Ancestor.above(self) -> read Ancestor {
-  (@parent else panic("links and lifts only lead to ancestors")).value
+// One level of a frozen heap. `task` is its number there (see levels.stet).
+internal data Owner { heap: HeapId, depth: Size, task: Int }
+
+internal inline fn Ancestor.owner(self, level: Size) -> Owner {
+  Owner { heap: @id, depth: @depth + level, task: @heap.levels.at(level).start.task }
 }
 
 // Calls `visit` with this heap and each one above it, as long as it has a level below `depth`.

@@ -165,10 +165,16 @@ internal fn Ancestry.read(edit self, object: Address, field: Field) -> Int fails
 }
 
 inline fn Ancestry.read_changed(self, field: Field) -> Int fails Refusal {
-  :link(index) = field else return Heaps.read(@object_lock(), @visited(), @recent.address, field)
-  word = Heaps.read(@link_lock(index), @visited(), @recent.address, field)
+  :link(index) = field else return @read_locked(@object_lock(), field)
+  word = @read_locked(@link_lock(index), field)
   if word >= 0 { return word }
   Heaps.read_diverted(main_lock, @visited(), @recent.address, index) else flip_diverted(word)
+}
+
+inline fn Ancestry.read_locked(self, lock: Int, field: Field) -> Int fails Refusal {
+  reading = Heaps.read(lock, @visited(), @recent.address, field)
+  if reading.is_far { Heaps.shorten(lock, @visited(), @recent.address) }
+  reading.word
 }
 
 internal fn Ancestry.first_numbers(edit self, object: Address, most: Size) -> List<Int>

@@ -39,6 +39,13 @@ internal inline fn Changes.find(self, heap: Heap, address: Address) -> Place? {
   Place { spot: Spot { block, at: try @lifted.list[block].find(address) }, is_lifted: true }
 }
 
+// Finds an object that was lifted into the heap, and its header.
+internal inline fn Changes.lifted_object(self, address: Address) -> (Place, Int)? {
+  block = try @lifted.position(address)
+  at = try @lifted.list[block].find(address)
+  (Place { spot: Spot { block, at }, is_lifted: true }, @lifted.list[block].words[at])
+}
+
 internal inline fn Changes.arrival(self, heap: Heap, place: Place) -> Arrival {
   if place.is_lifted {
     :block(@lifted.list[place.spot.block].owner)

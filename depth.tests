@@ -4,8 +4,12 @@ import ./heaps { Heaps, Ref, Refusal, Task }
 
 with Heaps = heaps.new()
 
-const shallow = 3
-const deep = 50
+// A lookup in a Map takes more steps if its key collides, which moves these counts by a third or
+// so. One step for each fork would multiply them. A failure's rerun is traced, and prints higher
+// counts.
+fn expect_same_at_any_depth(steps: fn(Int) -> Int fails Refusal) {
+  expect 0 < steps(50) <= 2 * steps(3)
+}
 
 fn steps_of(work: fn() fails Refusal) -> Int {
   before = runtime.read(:test_steps) else panic("this is a test")
@@ -83,8 +87,7 @@ fn publishing_steps(depth: Int, history: History, result: Result, to: Table, sto
 test "a store that takes nothing from an ancestor's heap costs the same at any depth" {
   (history, result) = (each(History.all), each(Result.all))
   (to, store) = (each(Table.all), each(Store.all))
-  steps = [shallow, deep].map(depth => publishing_steps(depth, history, result, to, store))
-  expect 0 < steps[1] <= steps[0] * 5 / 4
+  expect_same_at_any_depth(depth => publishing_steps(depth, history, result, to, store))
 }
 
 // Where an object is when a leaf gets a Ref to it.
@@ -154,6 +157,5 @@ fn follow(edit task: Task, book: Ref) -> Ref { task.link(book, 0) else panic("it
 
 test "using a lifted object by its old Ref costs the same at any depth" {
   (origin, rise, use) = (each(Origin.all), each(Rise.all), each(Use.all))
-  steps = [shallow, deep].map(depth => old_ref_steps(depth, origin, rise, use))
-  expect 0 < steps[1] <= steps[0] * 5 / 4
+  expect_same_at_any_depth(depth => old_ref_steps(depth, origin, rise, use))
 }

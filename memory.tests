@@ -261,6 +261,24 @@ test "a join gets and frees little memory, however the parent and the child grew
   })
 }
 
+test "nights that lift from frozen heaps leave nothing behind" {
+  tasks.isolated(limits: counted, () => {
+    with Heaps = heaps.new() {
+      before = bytes_in_use()
+      for _ in 0..2000 {
+        var night = Task.new()
+        book = night.allocate(links: 1)
+        on_threads(edit night, 1, (_, edit desk) => {
+          curve = desk.allocate()
+          on_threads(edit desk, 1, (_, edit leaf) => leaf.set_link(book, 0, curve))
+        })
+      }
+
+      expect bytes_in_use() - before <= 20_000
+    }
+  })
+}
+
 // One half stores a million numbers, and then the other may fail.
 fn run_night(is_failing: Bool) {
   var night = Task.new()

@@ -11,7 +11,7 @@ pub module
 part tables
 
 import ./addresses { Address, Range }
-import ./ancestor { Ancestor, HeapId }
+import ./ancestor { Ancestor, HeapId, Owner }
 import ./block { Block, Field, FieldRun, link_count, number_count }
 import ./changes { Changed, Changes, Place, page_words }
 import ./heap { Heap, Spot }
@@ -35,6 +35,9 @@ pub port type Stripe {
   marks: Marks,
   regions: Regions,
   changes: Map<HeapId, Changes> = Map(),
+
+  // Who has each region that objects have been lifted to from frozen heaps.
+  owners: Map<Int, Owner> = Map(),
   lent: Map<Loan, Task> = Map(),
   loan_count: Int = 0,
 }
@@ -42,8 +45,9 @@ pub port type Stripe {
 // One lending of one task.
 internal type Loan = distinct Int
 
-// Where an object lives now.
-type Found { ancestor: read Ancestor, address: Address, place: Place, header: Int, level: Size }
+// Where an object lives now, and how many forwarding addresses led there. One that has moved is
+// among its owner's lifted objects, so the only frozen heap that a place can be in is its home's.
+type Found { owner: Owner, address: Address, place: Place, header: Int, moves: Int = 0 }
 
 internal fn new() -> SharedHeaps {
   List.filled_by(lock_count, lock => Stripe {
@@ -80,7 +84,13 @@ internal fn Stripe.new_ranges(edit self, _lock: Int, count: Size) -> List<Range>
 
 // Hands over the changes to a heap, once its task's children have all finished.
 internal fn Stripe.take_changes(edit self, _lock: Int, id: HeapId) -> Changes? {
-  @changes.swap_remove(id)
+  changes = try @changes.swap_remove(id)
+  for block in changes.lifted.list {
+    Range { start, end } = block.addresses.range
+    for region in region_of(start)..region_of(end) { @owners.swap_remove(region) }
+  }
+
+  changes
 }
 
 internal fn Stripe.new_loan(edit self, _lock: Int, take task: Task) -> Loan {
@@ -102,7 +112,7 @@ internal data Lifted { depth: Size, lock: Int }
 internal fn Stripe.find_lifted(self, _lock: Int, lowest: Ancestor, address: Address) -> Lifted? {
   var ancestor: read Ancestor = lowest
   loop {
-    changes = @changes_to(ancestor)
+    changes = @changes_to(ancestor.id)
     if changes.table_locks.get(region_of(address)) is some(lock) {
       return Lifted { depth: 0, lock }
     }
@@ -116,11 +126,24 @@ internal fn Stripe.find_lifted(self, _lock: Int, lowest: Ancestor, address: Addr
   }
 }
 
+// A field's word, and whether it took more than one forwarding address to get to it.
+internal data Reading { word: Int, is_far: Bool }
+
 // In this method and those below, `home` is the ancestor whose heap has the object's address.
-internal fn Stripe.read(self, _lock: Int, home: Ancestor, object: Address, field: Field) -> Int
+internal fn Stripe.read(self, _lock: Int, home: Ancestor, object: Address, field: Field) -> Reading
     fails Refusal {
   found = @resolve(home, object)
-  @changes_to(found.ancestor).word(found.ancestor.heap, found.field(field))
+  word = @changes_to(found.owner.heap).word(home.heap, found.field(field))
+  Reading { word, is_far: found.moves > 1 }
+}
+
+// Has the old address of an object that has moved lead straight to where it is now.
+internal fn Stripe.shorten(edit self, _lock: Int, home: Ancestor, object: Address) {
+  Found { address, moves, .. } = @resolve(home, object)
+  if moves <= 1 { return }
+  edit changes = @edit_changes(home.id)
+  place = changes.find(home.heap, object) else panic("the task has found it here")
+  changes.set_word(home.heap, place, -address)
 }
 
 internal fn Stripe.first_numbers(
@@ -130,10 +153,10 @@ internal fn Stripe.first_numbers(
   object: Address,
   most: Size,
 ) -> List<Int> {
-  Found { ancestor, place, header, .. } = @resolve(home, object)
+  Found { owner, place, header, .. } = @resolve(home, object)
   var numbers = List<Int>()
-  @changes_to(ancestor).read_words(
-    ancestor.heap,
+  @changes_to(owner.heap).read_words(
+    home.heap,
     place.plus(1 + link_count(header)),
     min(number_count(header), most),
     words => numbers.extend(words),
@@ -156,8 +179,8 @@ internal fn Stripe.read_run(
   edit words: List<Int>,
 ) fails Refusal {
   found = @resolve(home, object)
-  @changes_to(found.ancestor)
-    .read_words(found.ancestor.heap, found.run(run), run.count, piece => words.extend(piece))
+  @changes_to(found.owner.heap)
+    .read_words(home.heap, found.run(run), run.count, piece => words.extend(piece))
 }
 
 internal fn Stripe.set_number(
@@ -170,7 +193,7 @@ internal fn Stripe.set_number(
 ) fails Refusal {
   found = @resolve(home, object)
   field = found.field(:number(index))
-  @edit_changes(found.ancestor).set_word(found.ancestor.heap, field, value)
+  @edit_changes(found.owner.heap).set_word(home.heap, field, value)
 }
 
 internal fn Stripe.set_numbers(
@@ -183,7 +206,7 @@ internal fn Stripe.set_numbers(
 ) fails Refusal {
   found = @resolve(home, object)
   first = found.run(FieldRun { first: :number(index), count: values.size })
-  @edit_changes(found.ancestor).set_words(found.ancestor.heap, first, values)
+  @edit_changes(found.owner.heap).set_words(home.heap, first, values)
 }
 
 // Returns the number that it found.
@@ -199,20 +222,20 @@ internal fn Stripe.update_number(
 
   // It finds what a read would, and changes nothing unless it has a number to store there.
   claim if (old self).read(_lock, home, object, :number(index)) returns number {
-    fails == (update.apply(number) fails) and if succeeds { result == number }
+    fails == (update.apply(number.word) fails) and if succeeds { result == number.word }
   }
 
   claim if succeeds and update.apply(result) is some(value) {
-    @changes_to(before.ancestor).word(before.ancestor.heap, before.field(:number(index))) == value
+    @changes_to(before.owner.heap).word(home.heap, before.field(:number(index))) == value
   } else {
     identical(self, old self)
   }
 
   holder = @resolve(home, object)
   field = holder.field(:number(index))
-  found = @changes_to(holder.ancestor).word(holder.ancestor.heap, field)
+  found = @changes_to(holder.owner.heap).word(home.heap, field)
   if update.apply(found) is some(value) {
-    @edit_changes(holder.ancestor).set_word(holder.ancestor.heap, field, value)
+    @edit_changes(holder.owner.heap).set_word(home.heap, field, value)
   }
 
   found
@@ -250,7 +273,8 @@ internal fn Stripe.set_link(
 ) -> MainStore fails Refusal {
   // It gives up exactly when a read wouldn't find the address that it was given.
   claim if (old self).read(_lock, home, store.object, :link(store.index)) returns link {
-    succeeds and (result is :not_wanted) == (store.only_over is some(wanted) and wanted != link)
+    succeeds
+      and (result is :not_wanted) == (store.only_over is some(wanted) and wanted != link.word)
   }
 
   claim if fails or result is not :stored {
@@ -260,16 +284,16 @@ internal fn Stripe.set_link(
   holder = @resolve(home, store.object)
   field = holder.field(:link(store.index))  // A bad index is refused before anything is lifted.
   if store.only_over is some(link)
-      and @changes_to(holder.ancestor).word(holder.ancestor.heap, field) != link {
+      and @changes_to(holder.owner.heap).word(home.heap, field) != link {
     return :not_wanted
   }
 
-  if min(store.deepest_link, store.marked_below) > holder.depth() {
-    return :needs_marks_below(holder.depth())
+  if min(store.deepest_link, store.marked_below) > holder.owner.depth {
+    return :needs_marks_below(holder.owner.depth)
   }
 
-  lifted = @lift(edit leaf, parent, holder.ancestor, holder.level, store.target, store.deepest_link)
-  @edit_changes(holder.ancestor).set_word(holder.ancestor.heap, field, lifted)
+  lifted = @lift(edit leaf, parent, holder.owner, store.target, store.deepest_link)
+  @edit_changes(holder.owner.heap).set_word(home.heap, field, lifted)
   :stored
 }
 
@@ -303,13 +327,12 @@ internal fn Stripe.set_links(
 
   holder = @resolve(home, store.object)
   first = holder.run(store.fields())
-  if min(store.deepest_link(), store.marked_below) > holder.depth() {
-    return :needs_marks_below(holder.depth())
+  if min(store.deepest_link(), store.marked_below) > holder.owner.depth {
+    return :needs_marks_below(holder.owner.depth)
   }
 
-  lifted =
-    @lift_all(edit leaf, parent, holder.ancestor, holder.level, store.targets, store.deepest_links)
-  @edit_changes(holder.ancestor).set_words(holder.ancestor.heap, first, lifted)
+  lifted = @lift_all(edit leaf, parent, holder.owner, store.targets, store.deepest_links)
+  @edit_changes(holder.owner.heap).set_words(home.heap, first, lifted)
   :stored
 }
 
@@ -326,7 +349,7 @@ internal fn Stripe.is_same(
 
 fn Stripe.latest_address(self, home: Ancestor, object: Address) -> Address {
   // An object that another stripe has is at the top, so it never moves.
-  if @changes_to(home).table_locks.has(region_of(object)) {
+  if @changes_to(home.id).table_locks.has(region_of(object)) {
     object
   } else {
     @resolve(home, object).address
@@ -334,26 +357,25 @@ fn Stripe.latest_address(self, home: Ancestor, object: Address) -> Address {
 }
 
 internal fn Stripe.depth_of(self, _lock: Int, home: Ancestor, object: Address) -> Size {
-  @resolve(home, object).depth()
+  @resolve(home, object).owner.depth
 }
 
-// Moves whatever a target reaches below one of `destination`'s levels into that level, and
-// returns the target's address. What's already that high stays where it is.
+// Moves whatever a target reaches below `destination` into that task's heap, and returns
+// the target's address. What's already that high stays where it is.
 inline fn Stripe.lift(
   edit self,
   edit leaf: Heap,
   parent: Ancestor,
-  destination: Ancestor,
-  level: Size,
+  destination: Owner,
   target: Address,
   deepest_link: Int,
 ) -> Address {
-  if deepest_link > destination.depth + level {
-    return @lift_through(edit leaf, parent, destination, level, target)
+  if deepest_link > destination.depth {
+    return @lift_through(edit leaf, parent, destination, target)
   }
 
-  position = @prepare_for_lift(destination, level, leaf.size())
-  leaf.give_up(target, edit @edit_changes(destination).lifted.list[position])
+  position = @prepare_for_lift(destination, leaf.size())
+  leaf.give_up(target, edit @edit_changes(destination.heap).lifted.list[position])
 }
 
 // Does the same for many targets.
@@ -361,19 +383,18 @@ fn Stripe.lift_all(
   edit self,
   edit leaf: Heap,
   parent: Ancestor,
-  destination: Ancestor,
-  level: Size,
+  destination: Owner,
   targets: [Address],
   deepest_links: [Int],
 ) -> List<Address> {
-  if deepest_links.any(depth => depth > destination.depth + level) {
+  if deepest_links.any(depth => depth > destination.depth) {
     return List.filled_by(targets.size, at => {
-      @lift(edit leaf, parent, destination, level, targets[at], deepest_links[at])
+      @lift(edit leaf, parent, destination, targets[at], deepest_links[at])
     })
   }
 
-  position = @prepare_for_lift(destination, level, leaf.size())
-  edit to = @edit_changes(destination).lifted.list[position]
+  position = @prepare_for_lift(destination, leaf.size())
+  edit to = @edit_changes(destination.heap).lifted.list[position]
   targets.map(target => leaf.give_up(target, edit to))
 }
 
@@ -382,67 +403,75 @@ fn Stripe.lift_through(
   edit self,
   edit leaf: Heap,
   parent: Ancestor,
-  destination: Ancestor,
-  level: Size,
+  destination: Owner,
   object: Address,
 ) -> Address {
-  depth = destination.depth + level
+  depth = destination.depth
   var most = leaf.size()
   parent.each_below(depth, ancestor => {
-    most += ancestor.heap.size() + @changes_to(ancestor).lifted.list.sum(block => block.size)
+    most += ancestor.heap.size() + @changes_to(ancestor.id).lifted.list.sum(block => block.size)
   })
 
-  position = @prepare_for_lift(destination, level, most)
-  var to = replace(edit @edit_changes(destination).lifted.list[position], Block.empty())
+  position = @prepare_for_lift(destination, most)
+  var to = replace(edit @edit_changes(destination.heap).lifted.list[position], Block.empty())
+  Range { start, end } = to.addresses.range
+  for region in region_of(start)..region_of(end) { @owners[region] = destination }
+
   var unsettled = List<Int>()
   var lifted = lift_from(edit leaf, Point {}, object, edit to, edit unsettled, true)
   parent.each_below(depth, ancestor => {
-    since = if ancestor.depth > depth { Point {} } else { ancestor.heap.levels.waiting[level].fork }
-    edit changes = @edit_changes(ancestor)
+    since = if ancestor.depth > depth {
+      Point {}
+    } else {
+      ancestor.heap.levels.waiting[depth - ancestor.depth].fork
+    }
+
+    edit changes = @edit_changes(ancestor.id)
     var source = Changed { heap: ancestor.heap, changes: replace(edit changes, Changes.new()) }
     lifted = lift_from(edit source, since, lifted, edit to, edit unsettled, true)
     changes = take source.changes
   })
 
-  @edit_changes(destination).lifted.list[position] = to
+  @edit_changes(destination.heap).lifted.list[position] = to
   lifted
 }
 
-// Returns the position of the block that takes what's lifted to one of an ancestor's levels.
-inline fn Stripe.prepare_for_lift(edit self, ancestor: Ancestor, level: Size, most: Size) -> Int {
-  owner = ancestor.heap.levels.at(level).start.task
-  edit lifted = @changes.get_or_insert_by(ancestor.id, Changes.new).lifted
-  usual = lifted.list.find_last_where(block => block.owner == owner)
-  lifted.prepare_for_lift(usual, owner, most, words => @regions.new_range(words))
+// Returns the position of the block that takes what's lifted to a task.
+inline fn Stripe.prepare_for_lift(edit self, owner: Owner, most: Size) -> Int {
+  edit lifted = @changes.get_or_insert_by(owner.heap, Changes.new).lifted
+  usual = lifted.list.find_last_where(block => block.owner == owner.task)
+  lifted.prepare_for_lift(usual, owner.task, most, words => @regions.new_range(words))
 }
 
-inline fn Stripe.changes_to(self, ancestor: Ancestor) -> read Changes {
-  @changes.get(ancestor.id) else no_changes
+inline fn Stripe.changes_to(self, heap: HeapId) -> read Changes {
+  @changes.get(heap) else no_changes
 }
 
-inline fn Stripe.edit_changes(edit self, ancestor: Ancestor) -> edit Changes {
-  @changes.get_or_insert_by(ancestor.id, Changes.new)
+inline fn Stripe.edit_changes(edit self, heap: HeapId) -> edit Changes {
+  @changes.get_or_insert_by(heap, Changes.new)
 }
 
 // Finds where an object lives now, since any task below may have lifted it.
 inline fn Stripe.resolve(self, home: Ancestor, object: Address) -> Found {
-  from home
+  changes = @changes_to(home.id)
+  place = changes.find(home.heap, object) else panic("the task has found it here")
+  header = changes.header(home.heap, place)
+  if header < 0 { return @follow(-header) }
+  level = home.heap.levels.level_of(changes.arrival(home.heap, place))
+    else panic("the task has checked that it's in reach")
+  Found { owner: home.owner(level), address: object, place, header }
+}
 
-  var ancestor: read Ancestor = home, address = object
+// Goes from a forwarding address to its object, without looking in the ancestors in between.
+inline fn Stripe.follow(self, first: Address) -> Found {
+  var address = first, moves = 1
   loop {
-    changes = @changes_to(ancestor)
-    if changes.find(ancestor.heap, address) is some(place) {
-      header = changes.header(ancestor.heap, place)
-      if header >= 0 {
-        level = ancestor.heap.levels.level_of(changes.arrival(ancestor.heap, place))
-          else panic("the task has checked that it's in reach")
-        return Found { ancestor, address, place, header, level }
-      }
-
-      address = -header
-    } else {
-      ancestor = ancestor.above()
-    }
+    owner = @owners.get(region_of(address)) else panic("the lift noted its region")
+    (place, header) =
+      @changes_to(owner.heap).lifted_object(address) else panic("it was lifted there")
+    if header >= 0 { return Found { owner, address, place, header, moves } }
+    address = -header
+    moves += 1
   }
 }
 
@@ -453,5 +482,3 @@ inline fn Found.field(self, field: Field) -> Place fails Refusal {
 inline fn Found.run(self, run: FieldRun) -> Place fails Refusal {
   @place.plus(run.offset(@header) else fail :no_such_field)
 }
-
-inline fn Found.depth(self) -> Size { @ancestor.depth + @level }

@@ -38,7 +38,7 @@ internal fn Stripe.set_table_link(
   // Given an address, it stores or diverts only a link that has it.
   claim if store.only_over is some(wanted)
       and ((succeeds and result is :stored) or not identical(self, old self)) {
-    before = (old self).changes_to(top)
+    before = (old self).changes_to(top.id)
     before.find(top.heap, store.object) is some(object)
       and before.word(top.heap, object.plus(1 + store.index)) == wanted
   }
@@ -130,7 +130,7 @@ internal fn Stripe.read_diverted(
   object: Address,
   index: Int,
 ) -> Address? {
-  @changes_to(top).diverted.get((object, index))
+  @changes_to(top.id).diverted.get((object, index))
 }
 
 // Replaces each diverted word with its link's value. The words are the links from `first` on.
@@ -166,13 +166,13 @@ internal fn Stripe.set_diverted_link(
   claim if not result { identical(self, old self) and identical(leaf, old leaf) }
 
   if store.only_over is some(wanted)
-      and (@changes_to(top).diverted.get((store.object, store.index)) else when_diverted)
+      and (@changes_to(top.id).diverted.get((store.object, store.index)) else when_diverted)
         != wanted {
     return false
   }
 
-  lifted = @lift(edit leaf, parent, top, 0, store.target, store.deepest_link)
-  @edit_changes(top).diverted[(store.object, store.index)] = lifted
+  lifted = @lift(edit leaf, parent, top.owner(0), store.target, store.deepest_link)
+  @edit_changes(top.id).diverted[(store.object, store.index)] = lifted
   true
 }
 
@@ -188,7 +188,7 @@ internal fn Stripe.set_diverted_links(
 ) {
   targets = positions.map(at => store.targets[at])
   deepest_links = positions.map(at => store.deepest_links[at])
-  lifted = @lift_all(edit leaf, parent, top, 0, targets, deepest_links)
-  edit diverted = @edit_changes(top).diverted
+  lifted = @lift_all(edit leaf, parent, top.owner(0), targets, deepest_links)
+  edit diverted = @edit_changes(top.id).diverted
   for number, at in positions { diverted[(store.object, store.index + at)] = lifted[number] }
 }

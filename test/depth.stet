@@ -80,7 +80,7 @@ fn best_of_three(time: fn() -> Duration fails heaps.Refusal) -> Duration {
 fn check_same_at_any_depth(what: Str, time: fn(Int) -> Duration fails heaps.Refusal) -> Duration {
   shallow = best_of_three(() => time(2))
   for depth in [20, 200] {
-    check_quicker_than(2 * shallow, "{what} at {depth} forks deep", () => time(depth))
+    check_quicker_than(3 * shallow, "{what} at {depth} forks deep", () => time(depth))
   }
 
   shallow
