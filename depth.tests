@@ -26,20 +26,21 @@ fn go_down(edit path: List<Task>, depth: Int) {
 type History = nothing | joined | linked_to_its_parents | stored_in_its_parents
 
 // None of these reaches an object that would have to leave an ancestor's heap.
-type Result = no_object | plain | ring | linked_to_the_tops | linked_to_its_own | the_tops
+type Result = no_object | plain | ring | linked_to_its_own | high | linked_to_high
 
-type Table = the_tops | the_desks
+// `risen` is the parent's, by its old Ref, once a sibling has lifted it to the top.
+type Whose = the_tops | the_desks | risen
 type Store = set_link | copy_links | replace_link | keep_lowest
 
 // This many links cover a page that has its own stripe, and some that don't.
 const half = 1500
 
-fn Result.make(self, edit leaf: Task, tops: Ref, own: Ref) -> Ref? {
+fn Result.make(self, edit leaf: Task, high: Ref, own: Ref) -> Ref? {
   if self is :no_object { return none }
-  if self is :the_tops { return tops }
+  if self is :high { return high }
   result = leaf.allocate(links: 1)
   if self is :ring { leaf.set_link(result, 0, result) }
-  if self is :linked_to_the_tops { leaf.set_link(result, 0, tops) }
+  if self is :linked_to_high { leaf.set_link(result, 0, high) }
   if self is :linked_to_its_own { leaf.set_link(result, 0, own) }
   result
 }
@@ -58,19 +59,30 @@ fn Store.run(self, edit leaf: Task, results: Ref, table: Ref, first: Int) {
   }
 }
 
-// The first half of the results pays for whatever is paid for only once.
-fn publishing_steps(depth: Int, history: History, result: Result, to: Table, store: Store) -> Int {
+// The table and the high object are the same task's. The first half of the results pays for
+// whatever is paid for only once.
+fn publishing_steps(
+  depth: Int,
+  history: History,
+  result: Result,
+  whose: Whose,
+  store: Store,
+) -> Int {
   var path: List<Task> = [Task.new()]
-  tops = path[0].allocate()
-  if to is :the_desks { go_down(edit path, 1) }
-  table = path[path.size - 1].allocate(links: 2 * half)
+  book = path[0].allocate(links: 2)
+  go_down(edit path, [0, 1, depth - 1][Int(whose)])
+  (table, high) = (path[path.size - 1].allocate(links: 2 * half), path[path.size - 1].allocate())
   go_down(edit path, depth - 1)
   parents = path[depth - 1].allocate(links: 1)
-  go_down(edit path, depth)
-  edit leaf = path[depth]
+  var leaves = path[depth - 1].fork(2)
+  if whose is :risen {
+    for index, object in [table, high] { leaves[1].set_link(book, index, object) }
+  }
+
+  edit leaf = leaves[0]
   (own, results) = (leaf.allocate(), leaf.allocate(links: 2 * half))
   for index in 0..2 * half {
-    leaf.set_link(results, index, result.make(edit leaf, tops, own))
+    leaf.set_link(results, index, result.make(edit leaf, high, own))
   }
 
   match history {
@@ -86,8 +98,8 @@ fn publishing_steps(depth: Int, history: History, result: Result, to: Table, sto
 
 test "a store that takes nothing from an ancestor's heap costs the same at any depth" {
   (history, result) = (each(History.all), each(Result.all))
-  (to, store) = (each(Table.all), each(Store.all))
-  expect_same_at_any_depth(depth => publishing_steps(depth, history, result, to, store))
+  (whose, store) = (each(Whose.all), each(Store.all))
+  expect_same_at_any_depth(depth => publishing_steps(depth, history, result, whose, store))
 }
 
 // Where an object is when a leaf gets a Ref to it.
