@@ -10,7 +10,8 @@ import ./number_update { NumberUpdate }
 import ./refusal { Refusal }
 import ./regions { region_of }
 import ./shared_heaps {
-  Lifted, RunStore, Store, flip_diverted, lock_of_top_link, main_lock, marks_lock,
+  FirstStep, Latest, Lifted, RunStore, Store, flip_diverted, lock_of_top_link, main_lock,
+  marks_lock,
 }
 import ./survey { survey }
 
@@ -290,52 +291,36 @@ internal fn Ancestry.set_link(
 ) -> ignorable Bool fails Refusal {
   @visit(object)
   @mark_recent(:link(index))
-  var deepest_links = [@deepest_link]
-  if @deepest_link > @recent.depth { @survey(edit leaf, [target], edit deepest_links) }
-  store = Store {
-    object: @recent.address,
-    index,
-    target,
-    only_over,
-    deepest_link: deepest_links[0],
-    marked_below: @marked_below,
-  }
-
-  lock = @link_lock(index)
-  is_stored = if lock == main_lock {
-    @set_main_link(edit leaf, store)
-  } else {
-    @set_table_link(edit leaf, lock, store)
-  }
-
-  // What was lifted has left forwarding addresses in the leaf's heap.
-  @deepest_link = max(@deepest_link, @recent.depth)
-  is_stored
-}
-
-// `deepest_link` is for the whole heap, and this finds one for each target of a store in the recent
-// object. It takes no lock, since only this task can change what it looks at.
-fn Ancestry.survey(edit self, edit leaf: Heap, targets: [Address], edit deepest_links: [Int])
-    fails Refusal {
-  object = @recent.address
-  survey(edit leaf, targets, edit deepest_links, link => @check_reach(link))
-  @visit(object)
-}
-
-inline fn Ancestry.set_main_link(edit self, edit leaf: Heap, store: Store) -> Bool fails Refusal {
   loop {
-    marked = Store { ..store, marked_below: @marked_below }
-    match Heaps.set_link(main_lock, edit leaf, @lowest(), @visited(), marked) {
-      :stored => return true
-      :not_wanted => return false
-      :needs_marks_below(depth) => @mark_moves_below(depth)
+    var targets = [target], deepest_links = [@deepest_link]
+    if @deepest_link > @recent.depth { @survey(edit leaf, edit targets, edit deepest_links) }
+    store = Store {
+      object: @recent.address,
+      index,
+      target: targets[0],
+      only_over,
+      deepest_link: deepest_links[0],
+      marked_below: @marked_below,
+    }
+
+    if @try_set_link(edit leaf, store) is some(is_stored) {
+      // What was lifted has left forwarding addresses in the leaf's heap.
+      @deepest_link = max(@deepest_link, @recent.depth)
+      return is_stored
     }
   }
 }
 
-inline fn Ancestry.set_table_link(edit self, edit leaf: Heap, lock: Int, store: Store) -> Bool
-    fails Refusal {
-  loop {
+// Returns none if it has only done what the store needs first.
+inline fn Ancestry.try_set_link(edit self, edit leaf: Heap, store: Store) -> Bool? fails Refusal {
+  lock = @link_lock(store.index)
+  if lock == main_lock {
+    match Heaps.set_link(main_lock, edit leaf, @lowest(), @visited(), store) {
+      :stored => return true
+      :not_wanted => return false
+      :needs(step) => @take_step(step)
+    }
+  } else {
     match Heaps.set_table_link(lock, edit leaf, @visited(), store) {
       :stored => return true
       :not_wanted => return false
@@ -346,11 +331,38 @@ inline fn Ancestry.set_table_link(edit self, edit leaf: Heap, lock: Int, store: 
       :needs_block => @add_table_block(lock, leaf)
     }
   }
+
+  none
+}
+
+fn Ancestry.take_step(edit self, step: FirstStep) fails Refusal {
+  match step {
+    :follow_to(address) => @visit(address)
+    :mark_below(depth) => @mark_moves_below(depth)
+  }
 }
 
 inline fn Ancestry.add_table_block(self, lock: Int, leaf: Heap) {
   range = Heaps.new_table_range(main_lock, @visited().id, lock, 2 * leaf.size())
   Heaps.add_table_block(lock, @visited().id, range)
+}
+
+// `deepest_link` is for the whole heap, and this finds one for each target of a store in the recent
+// object. What it finds stays true, since objects only rise.
+fn Ancestry.survey(edit self, edit leaf: Heap, edit targets: [Address], edit deepest_links: [Int])
+    fails Refusal {
+  Recent { address, depth, .. } = @recent
+  survey(edit leaf, edit targets, edit deepest_links, (edit link) => {
+    linked_depth = @check_reach(link)
+    if linked_depth <= depth { return linked_depth }
+
+    // It may have been lifted since the link was stored.
+    latest = @latest(link)
+    link = latest.address
+    latest.depth
+  })
+
+  @visit(address)
 }
 
 // Stores links in a row, as `set_link` would, with a locked step for each page of them.
@@ -359,16 +371,16 @@ internal fn Ancestry.set_links(
   edit leaf: Heap,
   object: Address,
   first: Int,
-  targets: [Address],
+  edit targets: [Address],
 ) fails Refusal {
   @visit(object)
   @mark_recent(:link(first))
   var done = 0
   while done < targets.size {
     index = first + done
-    run = targets[done..].first_items(@links_in_page(index))
+    edit run = targets[done..min(done + @links_in_page(index), targets.size)]
     var deepest_links = List.filled(run.size, @deepest_link)
-    if @deepest_link > @recent.depth { @survey(edit leaf, run, edit deepest_links) }
+    if @deepest_link > @recent.depth { @survey(edit leaf, edit run, edit deepest_links) }
     store = RunStore {
       object: @recent.address,
       index,
@@ -385,12 +397,12 @@ internal fn Ancestry.set_links(
   }
 }
 
-// Returns false if it has only set the marks, or added the block, that the store needs.
+// Returns false if it has only done what the store needs first.
 fn Ancestry.try_set_links(edit self, edit leaf: Heap, store: RunStore) -> Bool fails Refusal {
   lock = @link_lock(store.index)
   if lock == main_lock {
     outcome = Heaps.set_links(main_lock, edit leaf, @lowest(), @visited(), store)
-    if outcome is :needs_marks_below(depth) { @mark_moves_below(depth) }
+    if outcome is :needs(step) { @take_step(step) }
     return outcome is :stored
   }
 
@@ -440,9 +452,9 @@ internal fn Ancestry.is_same(edit self, a: Address, b: Address) -> Bool fails Re
   Heaps.is_same(main_lock, a_home, a_address, @visited(), @recent.address)
 }
 
-internal fn Ancestry.depth_of(edit self, object: Address) -> Size fails Refusal {
+internal fn Ancestry.latest(edit self, object: Address) -> Latest fails Refusal {
   @visit(object)
-  Heaps.depth_of(@object_lock(), @visited(), @recent.address)
+  Heaps.latest(@object_lock(), @visited(), @recent.address)
 }
 
 inline fn Ancestry.recent_words(self) -> [Int] { @visited().heap.block(@recent.block).words }

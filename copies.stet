@@ -121,6 +121,6 @@ fn Task.set_links(edit self, object: Ref, index: Int, edit targets: [Address]) f
 
       @heap.fields(spot, FieldRun { first: :link(index), count: targets.size }).copy_from(targets)
     }
-    :above(address) => @ancestry.set_links(edit @heap, address, index, targets)
+    :above(address) => @ancestry.set_links(edit @heap, address, index, edit targets)
   }
 }

@@ -258,11 +258,24 @@ internal data Store {
   marked_below: Int,
 }
 
-internal type MainStore = stored | not_wanted | needs_marks_below(Size)
+internal type MainStore = stored | not_wanted | needs(FirstStep)
+
+// What a task has to do before it tries a store again.
+internal type FirstStep = follow_to(Address) | mark_below(Size)
+
+// Only a lift that may move an object out of a frozen heap has a first step. If the holder has
+// moved, the task was going by its old depth, and may find that the lift needn't.
+inline fn Found.first_step(self, deepest_link: Int, marked_below: Int) -> FirstStep? {
+  claim if result is none { min(deepest_link, marked_below) <= @owner.depth }
+
+  if deepest_link <= @owner.depth { return none }
+  if @moves > 0 { return :follow_to(@address) }
+  if marked_below > @owner.depth { :mark_below(@owner.depth) } else { none }
+}
 
 // Stores a link for a leaf, whose heap and parent are given. The lift and the store are one step,
-// so no other task sees an object half moved. If the lift could move an object out of an ancestor
-// that isn't marked, this does nothing, and returns the depth below which they have to be.
+// so no other task sees an object half moved. If the task has to do something first, this does
+// nothing, and returns that.
 internal fn Stripe.set_link(
   edit self,
   _lock: Int,
@@ -288,9 +301,7 @@ internal fn Stripe.set_link(
     return :not_wanted
   }
 
-  if min(store.deepest_link, store.marked_below) > holder.owner.depth {
-    return :needs_marks_below(holder.owner.depth)
-  }
+  if holder.first_step(store.deepest_link, store.marked_below) is some(step) { return :needs(step) }
 
   lifted = @lift(edit leaf, parent, holder.owner, store.target, store.deepest_link)
   @edit_changes(holder.owner.heap).set_word(home.heap, field, lifted)
@@ -327,8 +338,8 @@ internal fn Stripe.set_links(
 
   holder = @resolve(home, store.object)
   first = holder.run(store.fields())
-  if min(store.deepest_link(), store.marked_below) > holder.owner.depth {
-    return :needs_marks_below(holder.owner.depth)
+  if holder.first_step(store.deepest_link(), store.marked_below) is some(step) {
+    return :needs(step)
   }
 
   lifted = @lift_all(edit leaf, parent, holder.owner, store.targets, store.deepest_links)
@@ -356,8 +367,12 @@ fn Stripe.latest_address(self, home: Ancestor, object: Address) -> Address {
   }
 }
 
-internal fn Stripe.depth_of(self, _lock: Int, home: Ancestor, object: Address) -> Size {
-  @resolve(home, object).owner.depth
+// Where an object is now.
+internal data Latest { address: Address, depth: Size }
+
+internal fn Stripe.latest(self, _lock: Int, home: Ancestor, object: Address) -> Latest {
+  Found { address, owner, .. } = @resolve(home, object)
+  Latest { address, depth: owner.depth }
 }
 
 // Moves whatever a target reaches below `destination` into that task's heap, and returns

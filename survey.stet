@@ -14,15 +14,18 @@ type Survey { seen: List<Spot> = [], deepest: Int = -1 }
 // For each target, gives a depth such that neither it nor what it reaches in the heap points to an
 // ancestor that's deeper. That's exact, except that an object is only looked at once, so a target
 // that comes to one again is taken to point as deep as any before it.
+//
+// `look_up` gives the depth of an address in an ancestor's heap. It may replace that with a later
+// address of the same object, which then replaces the target or the link.
 internal fn survey(
   edit heap: Heap,
-  targets: [Address],
+  edit targets: [Address],
   edit deepest_links: [Int],
-  depth_of: fn(Address) -> Size fails Refusal,
+  look_up: fn(edit Address) -> Size fails Refusal,
 ) {
   var state = Survey {}
-  for at, target in targets {
-    deepest_links[at] = state.follow(edit heap, target, depth_of) catch _ {
+  for at, edit target in targets {
+    deepest_links[at] = state.follow(edit heap, edit target, look_up) catch _ {
       panic("each link was checked when it was stored")
     }
   }
@@ -33,16 +36,17 @@ internal fn survey(
 inline fn Survey.follow(
   edit self,
   edit heap: Heap,
-  target: Address,
-  depth_of: fn(Address) -> Size fails Refusal,
+  edit target: Address,
+  look_up: fn(edit Address) -> Size fails Refusal,
 ) -> Int fails Refusal {
   var next = @seen.size
-  var deepest = @arrive(edit heap, target, depth_of)
+  var deepest = @arrive(edit heap, edit target, look_up)
   while next < @seen.size {
     object = @seen[next]
     for at in object.at + 1..object.at + 1 + link_count(heap.word(object)) {
-      link = heap.word(Spot { ..object, at })
-      deepest = max(deepest, @arrive(edit heap, link, depth_of))
+      var link = heap.word(Spot { ..object, at })
+      deepest = max(deepest, @arrive(edit heap, edit link, look_up))
+      heap.word(Spot { ..object, at }) = link
     }
 
     next += 1
@@ -56,12 +60,15 @@ inline fn Survey.follow(
 inline fn Survey.arrive(
   edit self,
   edit heap: Heap,
-  link: Address,
-  depth_of: fn(Address) -> Size fails Refusal,
+  edit link: Address,
+  look_up: fn(edit Address) -> Size fails Refusal,
 ) -> Int fails Refusal {
   if link == no_address { return -1 }
   match heap.locate(link) {
-    :above(address) => depth_of(address)
+    :above(address) => {
+      link = address
+      look_up(edit link)
+    }
     :here(object, _) => {
       edit header = heap.word(object)
       if header & seen_bit != 0 { return @deepest }
