@@ -10,8 +10,7 @@ import ./number_update { NumberUpdate }
 import ./refusal { Refusal }
 import ./regions { region_of }
 import ./shared_heaps {
-  FirstStep, Latest, Lifted, RunStore, Store, flip_diverted, lock_of_top_link, main_lock,
-  marks_lock,
+  FirstStep, Lifted, RunStore, Store, flip_diverted, lock_of_top_link, main_lock, marks_lock,
 }
 import ./survey { survey }
 
@@ -20,6 +19,12 @@ const max_homes = 1 << 12
 
 // The ancestor that has a region, either in its frozen heap or for lifted objects.
 type Home { ancestor: Frozen<Ancestor>, lifted: Lifted? }
+
+inline fn Home.depth_of(self, address: Address) -> Size fails Refusal {
+  if @lifted is some(lifted) { return lifted.depth }
+  heap = @ancestor.heap
+  @ancestor.depth + heap.level_of(heap.find(address) else fail :out_of_reach)
+}
 
 // Where an object's links or numbers are in their block.
 type Fields { first: Size = 0, count: Size = 0 }
@@ -111,10 +116,7 @@ internal fn Ancestry.new(take parent: Frozen<Ancestor>?) -> Ancestry { Ancestry 
 internal inline fn Ancestry.check_reach(edit self, address: Address) -> ignorable Size
     fails Refusal {
   if region_of(address) != @home_region { @change_home(address) }
-  home = @home else panic("there's a home for `home_region`")
-  if home.lifted is some(lifted) { return lifted.depth }
-  heap = home.ancestor.heap
-  home.ancestor.depth + heap.level_of(heap.find(address) else fail :out_of_reach)
+  (@home else panic("there's a home for `home_region`")).depth_of(address)
 }
 
 // Checks an address that the task is about to store, which may also be in its own heap.
@@ -352,17 +354,39 @@ inline fn Ancestry.add_table_block(self, lock: Int, leaf: Heap) {
 fn Ancestry.survey(edit self, edit leaf: Heap, edit targets: [Address], edit deepest_links: [Int])
     fails Refusal {
   Recent { address, depth, .. } = @recent
-  survey(edit leaf, edit targets, edit deepest_links, (edit link) => {
-    linked_depth = @check_reach(link)
+  survey(edit leaf, edit targets, edit deepest_links, (edit link) => @look_up(edit link, depth))
+  if @recent.address != address { @visit(address) }
+}
+
+// Returns how deep a link points. One that seems to be below `depth` may have been lifted since it
+// was stored, so it's brought up to date. This seldom changes the recent object, which would take
+// longer than the rest.
+fn Ancestry.look_up(edit self, edit link: Address, depth: Size) -> Size fails Refusal {
+  loop {
+    home = @known_home(link) else {
+      @change_home(link)
+      continue
+    }
+
+    linked_depth = home.depth_of(link)
     if linked_depth <= depth { return linked_depth }
+    heap = home.ancestor.heap
+    if heap.find(link) is some(spot) and heap.word(spot) < 0 {
+      link = -heap.word(spot)
+    } else {
+      latest = Heaps.latest(main_lock, home.ancestor, link)
+      link = latest.address
+      return latest.depth
+    }
+  }
+}
 
-    // It may have been lifted since the link was stored.
-    latest = @latest(link)
-    link = latest.address
-    latest.depth
-  })
-
-  @visit(address)
+inline fn Ancestry.known_home(self, address: Address) -> read Home? {
+  if region_of(address) == @home_region {
+    try @home
+  } else {
+    try (try @homes.get(region_of(address)))
+  }
 }
 
 // Stores links in a row, as `set_link` would, with a locked step for each page of them.
@@ -452,9 +476,9 @@ internal fn Ancestry.is_same(edit self, a: Address, b: Address) -> Bool fails Re
   Heaps.is_same(main_lock, a_home, a_address, @visited(), @recent.address)
 }
 
-internal fn Ancestry.latest(edit self, object: Address) -> Latest fails Refusal {
+internal fn Ancestry.depth_of(edit self, object: Address) -> Size fails Refusal {
   @visit(object)
-  Heaps.latest(@object_lock(), @visited(), @recent.address)
+  Heaps.latest(@object_lock(), @visited(), @recent.address).depth
 }
 
 inline fn Ancestry.recent_words(self) -> [Int] { @visited().heap.block(@recent.block).words }

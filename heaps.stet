@@ -208,7 +208,7 @@ pub fn Task.is_same(edit self, a: Ref, b: Ref) -> Bool fails Refusal uses Heaps 
 pub fn Task.depth_of(edit self, object: Ref) -> Size fails Refusal uses Heaps {
   match @locate(object) {
     :here(_, level) => @depth - (@heap.levels.waiting.size - level)
-    :above(address) => @ancestry.latest(address).depth
+    :above(address) => @ancestry.depth_of(address)
   }
 }
 
