@@ -209,7 +209,11 @@ internal fn Block.shrink(edit self) {
   @addresses.shrink()
 }
 
+// Does so if they're more than a quarter of the objects' words, and `allowed` more.
 internal fn Block.trim(edit self, allowed: Int) {
+  claim identical(@addresses, old @addresses) and @size == old @size and @owner == old @owner
+  claim @words.first_items(@size) == (old @words).first_items(@size)
+
   if @spare_words() > @size / 4 + allowed { @shrink() }
 }
 

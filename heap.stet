@@ -577,13 +577,19 @@ internal inline fn Heap.shrink(edit self, allowed: Int) {
 
 internal fn Heap.drop_collector(edit self) { @collector = none }
 
-// Gives back each block's spare memory, if it's more than a quarter of what the block's objects
-// take, and `allowed` words. That copies them, so it's only for a heap that's all the leaf's.
+// Gives back nearly all of the spare memory. That may copy the open block, so it's only for a heap
+// that's all the leaf's.
 internal fn Heap.trim(edit self, allowed: Int) {
   require @levels.waiting.is_empty()
+  claim @keeps_all_but_leaf(old self)
 
   @open.trim(allowed)
-  for edit block in @closed.list { block.trim(allowed) }
+
+  // Each block is the leaf's, and the test is only there for the claim.
+  for edit block in @closed.list {
+    if @levels.leaf.start.is_before(:block(block.owner)) { block.trim(allowed) }
+  }
+
   @levels.shrink()
 }
 

@@ -53,6 +53,7 @@ internal fn Roots.remove(edit self, id: Int, slot: Int) {
 // Moves the roots together, if that gives back most of the memory, and more than `allowed` slots.
 internal fn Roots.pack(edit self, allowed: Int) {
   require @floor.slots == 0
+  claim @waiting_slots() == (old self).waiting_slots()
 
   if @slots_in_memory() <= 4 * (@slots.size - @vacant.size) + allowed { return }
   var ids = List.filled_by(@slots.size, slot => @first_id + slot)
