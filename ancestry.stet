@@ -17,6 +17,11 @@ import ./survey { survey }
 // A join lets go of each home that a child has kept, so a task forgets them once it has this many.
 const max_homes = 1 << 12
 
+// This many take little memory, and are enough for all of a table's stripes.
+const few_homes = 32
+
+const no_region = -1
+
 // The ancestor that has a region, either in its frozen heap or for lifted objects.
 type Home { ancestor: Frozen<Ancestor>, lifted: Lifted? }
 
@@ -71,7 +76,7 @@ internal type Ancestry {
   // copy would change a count that all of the cores share.
   homes: Map<Int, Home?> = Map(),
   home: Home? = none,
-  home_region: Int = -1,
+  home_region: Int = no_region,
   home_position: Int = 0,
   recent: Recent = Recent {},
 
@@ -589,13 +594,20 @@ fn Ancestry.change_home(edit self, address: Address) fails Refusal {
 
 fn Ancestry.add_home(edit self, address: Address) -> Int fails Refusal {
   home = @find_home(address) else fail :out_of_reach
-  if @homes.size >= max_homes {
-    @forget_recent()
-    @homes.clear()
-    @home = none
-  }
-
+  if @homes.size >= max_homes { @forget_homes() }
   @homes.position_or_insert(region_of(address), home)
+}
+
+// Gives back the memory of the homes, unless that's little.
+internal fn Ancestry.trim(edit self) {
+  if @homes.size > few_homes { @forget_homes() }
+}
+
+fn Ancestry.forget_homes(edit self) {
+  @forget_recent()
+  @homes = Map()
+  @home = none
+  @home_region = no_region
 }
 
 fn Ancestry.find_home(self, address: Address) -> Home? {

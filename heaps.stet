@@ -251,6 +251,7 @@ pub fn Task.collect(edit self) fails Refusal uses Heaps {
   if @heap.levels.waiting.is_empty() {
     @heap.trim(min_spare_words)
     @roots.pack(min_spare_words)
+    @ancestry.trim()
   }
 }
 
@@ -283,7 +284,7 @@ fn Task.collect_leaving(edit self, spare_words: Int) fails Refusal {
 // Whether the other tasks' objects and roots are as they were in `before`. Any call first does what
 // joins have put off, which changes objects, so for those this starts once that's done.
 spec fn Task.leaves_others_alone(self, before: Task) -> Bool {
-  identical(@ancestry, before.ancestry)
+  identical(@ancestry.parent, before.ancestry.parent)
     and @roots.waiting_slots() == before.roots.waiting_slots()
     and (@heap.keeps_all_but_leaf(before.heap) or not before.heap.is_caught_up())
 }

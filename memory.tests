@@ -202,6 +202,24 @@ test "a child that ends with `collect` has little more than its survivors, whate
   })
 }
 
+test "nor does it remember where each of the ancestors' blocks that it has read is" {
+  tasks.isolated(limits: counted, () => {
+    with Heaps = heaps.new() {
+      var top = Task.new()
+      var makers = top.fork(1000)
+      objects = List.filled_by(1000, maker => makers[maker].allocate(numbers: 1))
+      top.join(edit makers)
+      var children = top.fork(1)
+      before = bytes_in_use()
+      for _ in 0..2 {
+        for object in objects { expect children[0].number(object, 0) == 0 }
+        children[0].collect()
+        expect bytes_in_use() - before <= 4000
+      }
+    }
+  })
+}
+
 test "a collection frees the blocks that were made for lifts which had nothing to move" {
   tasks.isolated(limits: counted, () => {
     with Heaps = heaps.new() {
