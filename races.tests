@@ -306,3 +306,48 @@ test "the updates work while a caller holds all of the heaps, and are then one s
     expect top.numbers(book) == [3, 3] and top.numbers(try top.link(book, 1500)) == [-2]
   })
 }
+
+// The readers' way to the curve is shortened, and their links to it are replaced, while it rises.
+test "siblings that use a curve by its old Ref lose nothing while another lifts it a fork at a time" {
+  simulate(only: [], () => {
+    var path: List<Task> = [Task.new()], books = List<Ref>()
+    for depth in 0..4 {
+      books.push(path[depth].allocate(links: 1))
+      path.append(path[depth].fork(1))
+    }
+
+    curve = path[4].allocate(links: 1, numbers: 1)
+    _ = path[4].fork_lend_join(
+      leaf_count,
+      tickets => cores.map(tickets, ticket => ticket.run(leaf => {
+        for depth in reverse 0..4 {
+          if ticket.position == 0 {
+            leaf.set_link(books[depth], 0, curve)
+          } else {
+            expect leaf.add_to_number(curve, 0, 1) < leaf.number(curve, 0)
+            result = leaf.allocate(links: 1)
+            leaf.set_link(result, 0, curve)
+            leaf.set_link(if depth % 2 == 0 { books[depth] } else { curve }, 0, result)
+
+            // Either may rise between these two calls, so the one that has to be higher comes last.
+            result_depth = leaf.depth_of(result)
+            expect leaf.depth_of(curve) <= result_depth <= 4
+            leaf.collect()
+          }
+        }
+      })),
+    )
+
+    for depth in reverse 0..4 {
+      path[depth + 1].collect()
+      var children = path.split_off(depth + 1)
+      path[depth].join(edit children)
+    }
+
+    // The book has the curve or a result, and each links to the other.
+    edit top = path[0]
+    first = top.link(books[0], 0) else panic("it was stored")
+    second = top.link(first, 0) else panic("it was stored")
+    expect top.numbers(first) + top.numbers(second) == [4 * (leaf_count - 1)]
+  })
+}
