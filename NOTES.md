@@ -45,6 +45,11 @@
 - Apart from rule 16, a collection may keep some of the memory that it frees for the task's later
   objects, and a task may keep room for the most roots that it has held at once. A child of `fork_join`
   has no memory of its own, so even its `collect()` may keep some for the next child, or for its parent.
+- A task that has joined may fall due by any one simple rule, which README has to give with its cost.
+  That may be no more than a constant time for each word allocated, whatever the tree's shape, and a
+  pass over a word each time that the heap it's in has doubled.
+- A store that takes nothing out of an ancestor's heap has to take about as long at any depth, whatever
+  the task did before. So does a read of a lifted object, by its old Ref as by a new one.
 - A ticket is good only until its own `lend` ends, even if the task is lent again.
 - Each call but a copy is one step as siblings see it. Two calls aren't, so a read and then a store can
   race. A caller can put several in `atomic Heaps { … }`, so the package mustn't use `atomic` itself.

@@ -5,11 +5,11 @@ internal type Pace {
   // would never be reached by children that keep all they make, and are then dropped.
   kept_words: Size = 0,
 
-  // The most roots that one of the task's own collections has had to go through.
+  // The most roots that the task had held at once by its own last collection.
   roots: Size = 0,
 
-  // The memory that joins have handed over since the last of those, and that no object is using.
-  // Only a collection gives it back, so it counts as garbage does.
+  // The memory that joins have handed over since then, and that no object is using. Only a
+  // collection gives it back, so it counts as garbage does.
   unused_words: Int = 0,
 }
 
