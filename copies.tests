@@ -25,7 +25,7 @@ test "a child copies from the top's curve and back to it, and a sibling sees tha
 test "numbers that overlap are copied as if they were all read first" {
   var top = Task.new()
   object = top.ranked([1, 2, 3, 4, 5])
-  top.run_by(each(Route.all), task => {
+  top.run_by(each(here_or_below), task => {
     task.copy_numbers(object, 0, object, 1, 4)
     expect task.numbers(object) == [1, 1, 2, 3, 4]
     task.copy_numbers(object, 2, object, 0, 3)
@@ -41,7 +41,7 @@ test "so are runs of several pieces, on several pages" {
   (from, to) = each((5, 6), (6, 5), (0, 1024), (1025, 0), (7, 7))
   count = each(1024, 1025, 2975)
   expected.copy_items(from, to, count)
-  top.run_by(each(Route.all), task => {
+  top.run_by(each(here_or_below), task => {
     task.copy_numbers(object, from, object, to, count)
     expect task.numbers(object) == expected
   })
@@ -52,7 +52,7 @@ test "so are runs of several pieces, on several pages" {
 test "a run that isn't inside its object is refused, and changes nothing" {
   var top = Task.new()
   (source, destination) = (top.ranked([1, 2, 3, 4, 5]), top.allocate(links: 2, numbers: 3))
-  top.run_by(each(Route.all), task => {
+  top.run_by(each(here_or_below), task => {
     task.copy_numbers(source, 5, destination, 3, 0)
     for (count, from, to) in [
       (4, 0, 0),
@@ -85,7 +85,7 @@ test "a copy refuses a task that has forked first, then a Ref that has ended, wh
   good = top.labeled(2)
   (source, destination) = each((ended, good), (good, ended))
   count = each(1, 0, -1, 3)
-  top.run_by(each(Route.all), task => {
+  top.run_by(each(here_or_below), task => {
     expect task.copy_numbers(source, 0, destination, 0, count) fails :out_of_reach
     expect task.copy_links(source, 0, destination, 0, count) fails :out_of_reach
 
@@ -116,7 +116,7 @@ test "links that overlap are copied as if they were all read first" {
   var top = Task.new()
   objects = List.filled_by(5, label => some(top.labeled(label)))
   table = top.table_of(objects)
-  top.run_by(each(Route.all), task => {
+  top.run_by(each(here_or_below), task => {
     task.copy_links(table, 0, table, 1, 4)
     task.expect_links(table, [0, 0, 1, 2, 3].map(label => objects[label]))
     task.copy_links(table, 2, table, 0, 3)
@@ -130,7 +130,7 @@ test "a child that copies the top's links copies no object, and keeps them throu
   var top = Task.new()
   (a, b) = (top.labeled(1), top.labeled(2))
   table = top.table_of([a, none, b, a])
-  top.run_by(each(:by_fork_join, :by_fork), child => {
+  top.run_by(each(:by_fork_join, :by_tickets), child => {
     c = child.allocate()
     own = child.table_of([c, c, c, c])
     child.copy_links(table, 1, own, 0, 3)
@@ -148,9 +148,9 @@ test "links that are copied to an ancestor lift just what they reach, and only t
   var top = Task.new()
   (ledger, curve) = (top.allocate(links: 3000), top.labeled(0))
   first = each(0, 1500)
-  top.run_by(each(:by_fork_join, :by_fork), desk => {
+  top.run_by(each(:by_fork_join, :by_tickets), desk => {
     (book, hedge) = (desk.allocate(links: 3), desk.labeled(1))
-    desk.run_by(each(:by_fork_join, :by_fork), leaf => {
+    desk.run_by(each(:by_fork_join, :by_tickets), leaf => {
       (inner, left_out) = (leaf.labeled(2, hedge), leaf.labeled(3))
       trade = leaf.labeled(4, inner)
       own = leaf.table_of([left_out, trade, curve, trade])
@@ -179,10 +179,10 @@ test "a link that's copied from a desk's table is followed by a later lift to th
   ledger = top.allocate(links: 3000)
   curve = top.labeled(0)
   index = each(0, 1500)
-  top.run_by(:by_fork, desk => {
+  top.run_by(:by_tickets, desk => {
     hedge = desk.labeled(1)
     book = desk.table_of([none, curve, hedge])
-    desk.run_by(:by_fork, leaf => {
+    desk.run_by(:by_tickets, leaf => {
       own = leaf.allocate(links: 3)
       leaf.copy_links(book, 0, own, 0, 2)
       expect leaf.ancestry.deepest_link == 0
@@ -202,7 +202,7 @@ test "a leaf that has joined lifts what its child linked to, and nothing else of
   table = path[0].allocate(links: 3000)
   for depth in 0..19 { path.append(path[depth].fork(1)) }
   (curve, other) = (path[19].ranked([42]), path[19].allocate())
-  path[19].run_by(:by_fork, leaf => {
+  path[19].run_by(:by_tickets, leaf => {
     own = leaf.table_of(List.filled_by(3000, index => some(leaf.ranked([index]))))
     made = leaf.fork_lend_join(1, tickets => tickets[0].run(child => child.labeled(1, curve)))
     leaf.set_link(own, 2999, made)
@@ -229,9 +229,9 @@ test "a copy lifts a desk's object just when a target reaches it, whatever the t
   var top = Task.new()
   (table, first) = (top.allocate(links: 3000), if is_in_stripe { 1100 } else { 0 })
   count = min(picks.size, 900)
-  top.run_by(:by_fork, desk => {
+  top.run_by(:by_tickets, desk => {
     hedge = desk.labeled(-1)
-    desk.run_by(:by_fork, leaf => {
+    desk.run_by(:by_tickets, leaf => {
       objects = List.filled_by(links.size, label => some(leaf.labeled(label))) + [hedge, none, none]
       for label, (a, b) in links {
         object = objects[label] else panic("it was just made")
@@ -262,9 +262,9 @@ test "a link that's copied from a table which a sibling has changed, or lifted, 
   var top = Task.new()
   book = top.allocate(links: 1)
   is_shelved = each(false, true)
-  top.run_by(:by_fork, desk => {
+  top.run_by(:by_tickets, desk => {
     shelf = desk.allocate(links: 1)
-    desk.run_by(:by_fork, team => {
+    desk.run_by(:by_tickets, team => {
       x = team.ranked([42])
       table = team.table_of([x, none])
       var leaves = team.fork(2)
@@ -307,7 +307,7 @@ test "a task that has just read a desk's object sees it change, once a sibling's
 test "a copy goes on from a source that its own first piece has lifted" {
   var top = Task.new()
   ledger = top.allocate(links: 3000)
-  top.run_by(each(:by_fork_join, :by_fork), child => {
+  top.run_by(each(:by_fork_join, :by_tickets), child => {
     own = child.allocate(links: 3000)
     targets =
       List.filled_by(3000, index => some(if index == 5 { own } else { child.labeled(index) }))

@@ -1,11 +1,9 @@
 // What a caller is left with when its children's work fails.
-import cores
 import random
 import ./heaps { Heaps, Ref, Refusal, Task }
+import ./test/helpers { Problem, Way, WayInTurn, run_children, run_in_turn }
 
 with Heaps = heaps.new()
-
-pub type Problem = bad_trade
 
 fn fail_trade(edit task: Task) {
   _ = task.allocate()
@@ -99,30 +97,23 @@ test "a child of `fork_join` that fails with a fork open gives its own failure" 
   expect other_night.fork_join(1, (_, edit desk) => { _ = desk.fork(2) }) fails :not_a_leaf
 }
 
-// Runs `work` in the middle one of three children, a level further down for each of `are_lent`.
-fn descend<E>(edit task: Task, are_lent: [Bool], work: fn(edit Task) fails Refusal | E)
+// Runs `work` in the middle one of three children, a level further down for each of `ways`.
+fn descend<E>(edit task: Task, ways: [WayInTurn], work: fn(edit Task) fails Refusal | E)
     fails Refusal | E {
-  if are_lent.is_empty() {
-    work(edit task)
-  } else if are_lent[0] {
-    task.fork_lend_join(3, tickets => {
-      tickets[1].run(child => descend(edit child, are_lent[1..], work))
-    })
-  } else {
-    _ = task.fork_join(3, (number, edit child) => {
-      if number == 1 { descend(edit child, are_lent[1..], work) }
-    })
-  }
+  way = ways.first() else return work(edit task)
+  run_in_turn(edit task, way, 3, (number, edit child) => {
+    if number == 1 { descend(edit child, ways[1..], work) }
+  })
 }
 
 // What a child has done with a `fork` of its own by the time that it ends.
 type OwnFork = not_made | joined | dropped | kept_open | left_open_below
 
 test "the top gets the failure that a child raised, at any depth and whatever it had forked" {
-  are_lent = List.filled_by(each(1..=3), _ => each(false, true))
+  ways: List<WayInTurn> = List.filled_by(each(1..=3), _ => each(:by_fork_join, :by_tickets))
   (own_fork, ending) = (each(OwnFork.all), each(Ending.all))
   var night = Task.new(), children = List<Task>(), caught = List<Text>()
-  descend(edit night, are_lent, child => {
+  descend(edit night, ways, child => {
     match own_fork {
       :not_made => {}
       :joined => {
@@ -131,7 +122,9 @@ test "the top gets the failure that a child raised, at any depth and whatever it
       }
       :dropped => { _ = child.fork(2) }
       :kept_open => children = child.fork(2)
-      :left_open_below => descend(edit child, [false], below => { _ = below.fork(2) }) catch _ {}
+      :left_open_below => descend(edit child, [:by_fork_join], below => {
+        _ = below.fork(2)
+      }) catch _ {}
     }
 
     var other = Task.new()
@@ -162,20 +155,9 @@ test "`fork_lend_join` is refused if a child is swapped for another task, unless
   expect night.allocate() fails :not_a_leaf
 }
 
-// Runs children on threads, in README's way.
-pub fn on_threads<E: Copy>(
-  edit parent: Task,
-  count: Size,
-  work: concurrent fn(Int, edit Task) fails Refusal | E,
-) fails Refusal | E {
-  parent.fork_lend_join(count, tickets => {
-    _ = cores.map(tickets, ticket => ticket.run(child => work(ticket.position, edit child)))
-  })
-}
-
 // The first half stores the desk's result. Desk 2's second half fails, once that's there.
 fn run_desk(edit desk: Task, book: Ref, number: Int) {
-  on_threads(edit desk, 2, (half, edit task) => {
+  run_children(edit desk, :on_threads, 2, (half, edit task) => {
     if half == 0 {
       result = task.allocate(numbers: 1)
       task.set_number(result, 0, 100 + number)
@@ -220,11 +202,9 @@ test "a night whose desk fails on another thread keeps what the desks had stored
 test "a desk that catches its half's failure goes on, and so does the night" {
   var night = Task.new()
   book = night.allocate(links: 4)
-  if each(false, true) {
-    on_threads(edit night, 4, (number, edit desk) => run_desk_and_catch(edit desk, book, number))
-  } else {
-    _ = night.fork_join(4, (number, edit desk) => run_desk_and_catch(edit desk, book, number))
-  }
+  run_children(edit night, each(:by_fork_join, :on_threads), 4, (number, edit desk) => {
+    run_desk_and_catch(edit desk, book, number)
+  })
 
   expect read_book(edit night, book) == [100, 101, 102, 103]
 }
@@ -232,9 +212,9 @@ test "a desk that catches its half's failure goes on, and so does the night" {
 test "a failure passes up through three levels of threads, and the top goes on" {
   var top = Task.new()
   total = top.allocate(numbers: 1)
-  expect on_threads(edit top, 1, (_, edit desk) => {
-    on_threads(edit desk, 1, (_, edit team) => {
-      on_threads(edit team, 1, (_, edit leaf) => {
+  expect run_children(edit top, :on_threads, 1, (_, edit desk) => {
+    run_children(edit desk, :on_threads, 1, (_, edit team) => {
+      run_children(edit team, :on_threads, 1, (_, edit leaf) => {
         expect leaf.depth == 3
         leaf.set_number(total, 0, 7)
         fail Problem.bad_trade
@@ -295,7 +275,8 @@ fn run_task(edit task: Task, id: Int, book: Ref, seed: Int) fails Refusal | BadT
   task.set_number(book, id, id)
 
   count = if task.depth < max_depth { rng.below(4) } else { 0 }
-  run_children(edit task, rng.below(3) > 0, count, (number, edit child) => {
+  way: Way = if rng.below(3) > 0 { :on_threads } else { :by_fork_join }
+  run_children(edit task, way, count, (number, edit child) => {
     run_task(edit child, 3 * id + 1 + number, book, seed)
   }) catch BadTrade(bad) {
     failure = bad
@@ -319,15 +300,6 @@ fn run_task(edit task: Task, id: Int, book: Ref, seed: Int) fails Refusal | BadT
 
   Journal.add(Entry { task: id, made, failure })
   if failure is some(bad) { fail bad }
-}
-
-fn run_children(
-  edit task: Task,
-  has_threads: Bool,
-  count: Size,
-  work: concurrent fn(Int, edit Task) fails Refusal | BadTrade,
-) {
-  if has_threads { on_threads(edit task, count, work) } else { _ = task.fork_join(count, work) }
 }
 
 fn labeled(edit task: Task, label: Int) -> Ref {

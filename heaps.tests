@@ -1,5 +1,6 @@
 import ./marks { group_of }
 import ./shared_heaps { lock_of_top_link }
+import ./test/helpers { WayInTurn, run_in_turn }
 
 with Heaps = new()
 
@@ -37,17 +38,15 @@ fn Task.walk(edit self, start: Ref, path: [Int]) -> Ref {
   object
 }
 
-// How a task gets to an object of the top's.
-type Route = own | by_fork_join | by_fork
-
-fn Task.run_by<E>(edit self, route: Route, work: fn(edit Task) fails Refusal | E)
+// Runs `work` in one child, or in this task itself if there's no way.
+fn Task.run_by<E>(edit self, way: WayInTurn?, work: fn(edit Task) fails Refusal | E)
     fails Refusal | E {
-  match route {
-    :own => work(edit self)
-    :by_fork_join => { _ = @fork_join(1, (_, edit child) => work(edit child)) }
-    :by_fork => @fork_lend_join(1, tickets => tickets[0].run(work))
-  }
+  child_way = way else return work(edit self)
+  run_in_turn(edit self, child_way, 1, (_, edit child) => work(edit child))
 }
+
+// An object is then the task's own, an ancestor's in the same heap, or a frozen ancestor's.
+const here_or_below: List<WayInTurn?> = [none, :by_fork_join, :by_tickets]
 
 // Makes an object that has just these numbers.
 fn Task.ranked(edit self, numbers: [Int]) -> Ref {
@@ -296,7 +295,7 @@ test "a task that once had many roots doesn't go through their slots for each bi
 
 test "a child falls due by the most roots that it has held, even once they're packed" {
   var top = Task.new()
-  top.run_by(:by_fork, child => {
+  top.run_by(:by_tickets, child => {
     object = child.allocate()
     for root in take List.filled_by(10_000, _ => child.hold(object)) { child.release(root) }
     for _ in 0..2 { child.collect() }

@@ -1,8 +1,8 @@
 // Counts the bytes that the package really holds, which `heap_words` doesn't show.
 import runtime
 import tasks
-import ./failures { Problem, on_threads }
 import ./heaps { Heaps, Ref, Root, Task }
+import ./test/helpers { Problem, Way, run_children, run_in_turn }
 
 // The runtime counts a unit of work's bytes exactly, if it has a limit.
 const counted = tasks.Limits { memory: 1 << 40 }
@@ -286,9 +286,9 @@ test "nights that lift from frozen heaps leave nothing behind" {
       for _ in 0..2000 {
         var night = Task.new()
         book = night.allocate(links: 1)
-        on_threads(edit night, 1, (_, edit desk) => {
+        run_children(edit night, :on_threads, 1, (_, edit desk) => {
           curve = desk.allocate()
-          on_threads(edit desk, 1, (_, edit leaf) => leaf.set_link(book, 0, curve))
+          run_children(edit desk, :on_threads, 1, (_, edit leaf) => leaf.set_link(book, 0, curve))
         })
       }
 
@@ -301,7 +301,7 @@ test "nights that lift from frozen heaps leave nothing behind" {
 fn run_night(is_failing: Bool) {
   var night = Task.new()
   book = night.allocate(links: 1)
-  on_threads(edit night, 2, (half, edit task) => {
+  run_children(edit night, :on_threads, 2, (half, edit task) => {
     if half == 0 {
       task.set_link(book, 0, task.allocate(numbers: 1_000_000))
     } else if is_failing {
@@ -324,12 +324,15 @@ test "nights that are dropped leave nothing behind, even if a half fails" {
   })
 }
 
+// In a unit of work, a loan may copy the task's heap, which would trim it.
+type WayWithoutLoan = Way where it is :by_fork_join | :by_fork
+
 // A job of many rounds, in which each task that joins then calls `collect_if_due`.
 type Rounds {
   min_words: Int where 0 <= it <= 4000,
 
-  // Each round has one worker. For each task above it, this says whether that uses `fork_join`.
-  path: List<Bool> where it.size <= 3,
+  // Each round has one worker. For each task above it, this says how that runs its child.
+  path: List<WayWithoutLoan> where it.size <= 3,
   garbage: Int where 0 <= it <= 12_000,
   kept: Int where 0 <= it <= 3000,
   roots: Int where 0 <= it <= 6000,
@@ -339,16 +342,9 @@ type Rounds {
   is_nested: Bool,
 }
 
-fn Rounds.work(self, edit task: Task, path: [Bool]) fails heaps.Refusal {
-  if path.first() is some(is_in_turn) {
-    if is_in_turn {
-      _ = task.fork_join(1, (_, edit child) => @work(edit child, path[1..]))
-    } else {
-      var children = task.fork(1)
-      @work(edit children[0], path[1..])
-      task.join(edit children)
-    }
-
+fn Rounds.work(self, edit task: Task, path: [WayWithoutLoan]) fails heaps.Refusal {
+  if path.first() is some(way) {
+    run_in_turn(edit task, way, 1, (_, edit child) => @work(edit child, path[1..]))
     return task.collect_if_due(@min_words)
   }
 

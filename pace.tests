@@ -1,6 +1,7 @@
 // Checks what README says that `collect_if_due` costs, in trees of any shape.
 import random
 import ./heaps { Heaps, Ref, Task }
+import ./test/helpers { WayInTurn, run_in_turn }
 
 with Heaps = heaps.new()
 
@@ -11,7 +12,7 @@ type Tree {
 
   // In each hundred tasks, how many split evenly, use `fork_join`, and drop a child's answer.
   even: Int where 0 <= it <= 100,
-  in_turn: Int where 0 <= it <= 100,
+  by_fork_join: Int where 0 <= it <= 100,
   dropping: Int where 0 <= it <= 3,
   garbage: Int where 0 <= it <= 300,
 }
@@ -24,13 +25,10 @@ fn Tree.run(self, edit task: Task, below: Int, edit tally: Tally) -> Ref fails h
   if below > 0 {
     first = if tally.rng.below(100) < @even { below / 2 } else { tally.rng.below(2) * (below - 1) }
     sizes = [first, below - 1 - first]
-    if tally.rng.below(100) < @in_turn {
-      halves = task.fork_join(2, (half, edit child) => @run(edit child, sizes[half], edit tally))
-    } else {
-      var children = task.fork(2)
-      halves = List.filled_by(2, half => @run(edit children[half], sizes[half], edit tally))
-      task.join(edit children)
-    }
+    way: WayInTurn = if tally.rng.below(100) < @by_fork_join { :by_fork_join } else { :by_fork }
+    halves = run_in_turn(edit task, way, 2, (half, edit child) => {
+      @run(edit child, sizes[half], edit tally)
+    })
   }
 
   joined = task.heap_words()

@@ -1,12 +1,12 @@
-import ./failures { Problem }
 import ./shared_heaps { Store, lock_of_top_link }
+import ./test/helpers { Problem }
 
 with Heaps = new()
 
 test "an add stops at either end of the numbers, and a replace stores only over what it expects" {
   var top = Task.new()
   total = top.ranked([9_223_372_036_854_775_806])
-  top.run_by(each(Route.all), task => {
+  top.run_by(each(here_or_below), task => {
     expect task.add_to_number(total, 0, 1) == 9_223_372_036_854_775_806
     expect task.add_to_number(total, 0, 1) fails :overflow
     expect task.add_to_number(total, 0, Int.min_value()) == 9_223_372_036_854_775_807
@@ -24,7 +24,7 @@ test "an add stops at either end of the numbers, and a replace stores only over 
 test "a link is replaced by identity, and a replace that doesn't store lifts nothing" {
   var top = Task.new()
   book = top.allocate(links: 2)
-  top.run_by(each(:by_fork_join, :by_fork), child => {
+  top.run_by(each(:by_fork_join, :by_tickets), child => {
     (a, b) = (child.ranked([7]), child.ranked([7]))
     child.set_link(book, 0, a)
     for expected in [some(b), none] {
@@ -52,7 +52,7 @@ test "a link is replaced by identity, and a replace that doesn't store lifts not
 test "only an offer that's the lowest so far is stored and lifted, and that outlasts a failure" {
   var top = Task.new()
   book = top.allocate(links: 1, numbers: 1)
-  expect top.run_by(each(:by_fork_join, :by_fork), child => {
+  expect top.run_by(each(:by_fork_join, :by_tickets), child => {
     ranks: List<List<Int>> = [[5, 2], [5, 3], [5, 2], [5, 1], [5], [-1, 9], [0], []]
     offers = ranks.map(numbers => child.ranked(numbers))
     expect offers.map(offer => child.keep_lowest(book, 0, offer))
@@ -81,7 +81,7 @@ test "objects rank by their first difference, however late it comes" {
   var top = Task.new()
   book = top.allocate(links: 2)
   top.set_link(book, 0, top.ranked(same + endings[kept]))
-  top.run_by(each(Route.all), task => {
+  top.run_by(each(here_or_below), task => {
     // For a child of `fork`, one of these is frozen and the other is lifted.
     task.set_link(book, 1, task.ranked(same + endings[kept]))
     for index in 0..2 {

@@ -34,7 +34,7 @@ fn copy_curves(way: Way, copier: Copier) -> Duration {
   curve = top.allocate(numbers: days)
   for day in 0..days { top.set_number(curve, day, day) }
   start = Clock.monotonic()
-  _ = run_four(edit top, way, (_, edit desk) => {
+  run_children(edit top, way, 4, (_, edit desk) => {
     own = desk.allocate(numbers: days)
     for round in 0..100_000 {
       copier.copy_year(edit desk, curve, own, 0)
@@ -49,7 +49,7 @@ fn write_years(way: Way, copier: Copier) -> Duration {
   var top = Task.new()
   sheet = top.allocate(numbers: 14_600_000)
   start = Clock.monotonic()
-  _ = run_four(edit top, way, (number, edit desk) => {
+  run_children(edit top, way, 4, (number, edit desk) => {
     own = desk.allocate(numbers: days)
     for year in 10_000 * number..10_000 * (number + 1) {
       for day in 0..days { desk.set_number(own, day, year) }
@@ -74,7 +74,7 @@ fn take_slices(way: Way, copier: Copier) -> Duration {
     top.set_link(table, index, trade)
   }
 
-  times = run_four(edit top, way, (number, edit desk) => {
+  times = run_children(edit top, way, 4, (number, edit desk) => {
     own = desk.allocate(links: 1_000_000)
     start = Clock.monotonic()
     copier.copy_million(edit desk, table, 1_000_000 * number, own, 0)
@@ -92,7 +92,7 @@ fn take_slices(way: Way, copier: Copier) -> Duration {
 fn hand_in_results(way: Way, copier: Copier) -> Duration {
   var top = Task.new()
   table = top.allocate(links: 4_000_000)
-  times = run_four(edit top, way, (number, edit desk) => {
+  times = run_children(edit top, way, 4, (number, edit desk) => {
     own = desk.allocate(links: 1_000_000)
     for at in 0..1_000_000 {
       desk.set_link(own, at, push(edit desk, none, 1_000_000 * number + at))
@@ -114,7 +114,7 @@ fn hand_in_results(way: Way, copier: Copier) -> Duration {
 }
 
 fn check_faster(times: Int, what: Str, job: fn(Way, Copier) -> Duration fails heaps.Refusal) {
-  _ = job(:in_turn, :by_call)
+  _ = job(:by_fork_join, :by_call)
   check_quicker_than(job(:on_threads, :by_loop) / times, what, () => job(:on_threads, :by_call))
 }
 

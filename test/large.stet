@@ -4,6 +4,10 @@ part copies, depth, memory, updates
 import cores
 import heaps { Heaps, Ref, Task }
 import unix { Process }
+import ./helpers { Way, WayInTurn, run_children, run_in_turn }
+
+// How the jobs of four desks are run.
+const ways: List<Way> = [:on_threads, :by_fork_join, :by_fork]
 
 fn check(is_true: Bool, what: Str) {
   if not is_true { panic("expected that {what}") }

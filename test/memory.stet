@@ -17,7 +17,7 @@ fn make_temporaries(edit task: Task, count: Int) {
 fn drop_small_answers(way: Way, rounds: Int, temporaries: Int) {
   var night = Task.new()
   for _ in 0..rounds {
-    _ = run_four(edit night, way, (_, edit desk) => {
+    run_children(edit night, way, 4, (_, edit desk) => {
       answer = desk.hold(desk.allocate(numbers: 1))
       make_temporaries(edit desk, temporaries)
       desk.collect_if_due()
@@ -34,7 +34,7 @@ fn drop_small_answers(way: Way, rounds: Int, temporaries: Int) {
 fn drop_chains(way: Way, rounds: Int) {
   var night = Task.new()
   for _ in 0..rounds {
-    _ = run_four(edit night, way, (_, edit desk) => {
+    run_children(edit night, way, 4, (_, edit desk) => {
       _ = desk.hold(countdown(edit desk, 50_000))
       desk.collect_if_due()
     })
@@ -66,6 +66,6 @@ fn check_memory() {
   }
 
   drop_small_answers(:by_fork, 2000 / divisor, 50_000)
-  for way in Way.all { drop_chains(way, 500 / divisor) }
+  for way in ways { drop_chains(way, 500 / divisor) }
   for temporaries in [50_000, 300_000] { collect_many_children(20_000 / divisor, temporaries) }
 }

@@ -2,28 +2,6 @@
 // compete with the joins that are timed there.
 part of large
 
-// How four children are run.
-type Way = on_threads | in_turn | by_fork
-
-fn run_four<R: Owned + Copy>(
-  edit parent: Task,
-  way: Way,
-  work: concurrent fn(Int, edit Task) -> R fails heaps.Refusal,
-) -> List<R> {
-  match way {
-    :on_threads => parent.fork_lend_join(4, tickets => {
-      cores.map(tickets, ticket => ticket.run(desk => work(ticket.position, edit desk)))
-    })
-    :in_turn => parent.fork_join(4, work)
-    :by_fork => {
-      var children = parent.fork(4)
-      results = List.filled_by(4, number => work(number, edit children[number]))
-      parent.join(edit children)
-      results
-    }
-  }
-}
-
 fn follow(edit task: Task, object: Ref, index: Int) -> Ref {
   task.link(object, index) else panic("it was stored")
 }
@@ -35,7 +13,7 @@ fn counts_up_to(numbers: [Int], end: Size) -> Bool {
 fn add_to_totals(way: Way) {
   var top = Task.new()
   totals = top.allocate(numbers: 2)
-  seen = run_four(edit top, way, (number, edit desk) => {
+  seen = run_children(edit top, way, 4, (number, edit desk) => {
     desk.add_to_number(totals, 1, -(number + 1))
     List.filled_by(1_000_000, _ => desk.add_to_number(totals, 0, 1))
   })
@@ -47,7 +25,7 @@ fn add_to_totals(way: Way) {
 fn fill_cache(way: Way) {
   var top = Task.new()
   cache = top.allocate(links: 5000)
-  outcomes = run_four(edit top, way, (_, edit desk) => {
+  outcomes = run_children(edit top, way, 4, (_, edit desk) => {
     winners = List.filled_by(5000, index => {
       curve = desk.allocate(numbers: 365)
       outcome = desk.replace_link(cache, index, none, curve)
@@ -79,7 +57,7 @@ fn fill_cache(way: Way) {
 fn list_breaches(way: Way) {
   var top = Task.new()
   book = top.allocate(links: 1)
-  _ = run_four(edit top, way, (number, edit desk) => {
+  run_children(edit top, way, 4, (number, edit desk) => {
     var head: Ref? = none
     for serial in number * 100_000..(number + 1) * 100_000 {
       breach = push(edit desk, head, serial)
@@ -108,7 +86,7 @@ fn lift_counter_while_adding() {
   (curve, book) = (top.allocate(numbers: 365), top.allocate(links: 1))
   var desks = top.fork(1)
   counter = desks[0].allocate(links: 1, numbers: 1)
-  made = run_four(edit desks[0], :on_threads, (number, edit child) => {
+  made = run_children(edit desks[0], :on_threads, 4, (number, edit child) => {
     var own = List<Ref>()
     if number == 0 {
       (x, y) = (child.allocate(links: 2), child.allocate())
@@ -146,7 +124,7 @@ fn lift_counter_while_adding() {
 fn keep_worst_scenario(way: Way) {
   var top = Task.new()
   book = top.allocate(links: 1)
-  stored = run_four(edit top, way, (number, edit desk) => {
+  stored = run_children(edit top, way, 4, (number, edit desk) => {
     var count = 0
     for serial in number..400_000 by 4 {
       scenario = desk.allocate(numbers: 365)
@@ -191,7 +169,7 @@ fn time_adds(add: concurrent fn(edit Task, Ref) fails heaps.Refusal) -> Duration
   var top = Task.new()
   total = top.allocate(numbers: 1)
   start = Clock.monotonic()
-  _ = run_four(edit top, :on_threads, (_, edit desk) => {
+  run_children(edit top, :on_threads, 4, (_, edit desk) => {
     for _ in 0..250_000 { add(edit desk, total) }
   })
 
@@ -200,7 +178,7 @@ fn time_adds(add: concurrent fn(edit Task, Ref) fails heaps.Refusal) -> Duration
 }
 
 fn update_shared_objects() {
-  for way in Way.all {
+  for way in ways {
     add_to_totals(way)
     fill_cache(way)
     list_breaches(way)
