@@ -1,11 +1,12 @@
 import cores
 import ./shared_heaps { lock_of_top_link }
+import ./test/helpers { collect_and_join_up, fork_down_to, with_numbers }
 
 with Heaps = new()
 
 test "a child copies from the top's curve and back to it, and a sibling sees that at once" {
   var top = Task.new()
-  curve = top.ranked([10, 20, 30, 40, 50])
+  curve = with_numbers(edit top, [10, 20, 30, 40, 50])
   var children = top.fork(2)
   expect children[1].number(curve, 3) == 40
 
@@ -24,7 +25,7 @@ test "a child copies from the top's curve and back to it, and a sibling sees tha
 
 test "numbers that overlap are copied as if they were all read first" {
   var top = Task.new()
-  object = top.ranked([1, 2, 3, 4, 5])
+  object = with_numbers(edit top, [1, 2, 3, 4, 5])
   top.run_by(each(here_or_below), task => {
     task.copy_numbers(object, 0, object, 1, 4)
     expect task.numbers(object) == [1, 1, 2, 3, 4]
@@ -37,7 +38,7 @@ test "numbers that overlap are copied as if they were all read first" {
 
 test "so are runs of several pieces, on several pages" {
   var top = Task.new(), expected = List.filled_by(4000, index => -index)
-  object = top.ranked(expected)
+  object = with_numbers(edit top, expected)
   (from, to) = each((5, 6), (6, 5), (0, 1024), (1025, 0), (7, 7))
   count = each(1024, 1025, 2975)
   expected.copy_items(from, to, count)
@@ -51,7 +52,8 @@ test "so are runs of several pieces, on several pages" {
 
 test "a run that isn't inside its object is refused, and changes nothing" {
   var top = Task.new()
-  (source, destination) = (top.ranked([1, 2, 3, 4, 5]), top.allocate(links: 2, numbers: 3))
+  (source, destination) =
+    (with_numbers(edit top, [1, 2, 3, 4, 5]), top.allocate(links: 2, numbers: 3))
   top.run_by(each(here_or_below), task => {
     task.copy_numbers(source, 5, destination, 3, 0)
     for (count, from, to) in [
@@ -200,22 +202,17 @@ test "a link that's copied from a desk's table is followed by a later lift to th
 test "a leaf that has joined lifts what its child linked to, and nothing else of its parent's" {
   var path: List<Task> = [Task.new()]
   table = path[0].allocate(links: 3000)
-  for depth in 0..19 { path.append(path[depth].fork(1)) }
-  (curve, other) = (path[19].ranked([42]), path[19].allocate())
+  fork_down_to(edit path, 19)
+  (curve, other) = (with_numbers(edit path[19], [42]), path[19].allocate())
   path[19].run_by(:by_tickets, leaf => {
-    own = leaf.table_of(List.filled_by(3000, index => some(leaf.ranked([index]))))
+    own = leaf.table_of(List.filled_by(3000, index => some(with_numbers(edit leaf, [index]))))
     made = leaf.fork_lend_join(1, tickets => tickets[0].run(child => child.labeled(1, curve)))
     leaf.set_link(own, 2999, made)
     leaf.copy_links(own, 0, table, 0, 3000)
     expect leaf.depth_of(curve) == 0 and leaf.depth_of(other) == 19
   })
 
-  for depth in reverse 0..19 {
-    path[depth + 1].collect()
-    var children = path.split_off(depth + 1)
-    path[depth].join(edit children)
-  }
-
+  collect_and_join_up(edit path)
   expect path[0].label(path[0].walk(table, [2999, 0])) == 42
   for index in 0..2999 { expect path[0].label(path[0].walk(table, [index])) == index }
 }
@@ -265,7 +262,7 @@ test "a link that's copied from a table which a sibling has changed, or lifted, 
   top.run_by(:by_tickets, desk => {
     shelf = desk.allocate(links: 1)
     desk.run_by(:by_tickets, team => {
-      x = team.ranked([42])
+      x = with_numbers(edit team, [42])
       table = team.table_of([x, none])
       var leaves = team.fork(2)
       if is_shelved {

@@ -1,6 +1,7 @@
 // Counts the steps of the same calls in a shallow tree and in a deep one.
 import runtime
 import ./heaps { Heaps, Ref, Refusal, Task }
+import ./test/helpers { follow, fork_down_to, fork_down_with_books }
 
 with Heaps = heaps.new()
 
@@ -15,11 +16,6 @@ fn steps_of(work: fn() fails Refusal) -> Int {
   before = runtime.read(:test_steps) else panic("this is a test")
   work()
   (runtime.read(:test_steps) else panic("this is a test")) - before
-}
-
-// Forks until the last task is that deep.
-fn go_down(edit path: List<Task>, depth: Int) {
-  while path.size <= depth { path.append(path[path.size - 1].fork(1)) }
 }
 
 // What a leaf has done before it publishes its results.
@@ -70,9 +66,9 @@ fn publishing_steps(
 ) -> Int {
   var path: List<Task> = [Task.new()]
   book = path[0].allocate(links: 2)
-  go_down(edit path, [0, 1, depth - 1][Int(whose)])
+  fork_down_to(edit path, [0, 1, depth - 1][Int(whose)])
   (table, high) = (path[path.size - 1].allocate(links: 2 * half), path[path.size - 1].allocate())
-  go_down(edit path, depth - 1)
+  fork_down_to(edit path, depth - 1)
   parents = path[depth - 1].allocate(links: 1)
   var leaves = path[depth - 1].fork(2)
   if whose is :risen {
@@ -135,12 +131,8 @@ fn Use.run(self, edit leaf: Task, object: Ref) {
 
 // The first object pays for whatever is paid for only once, and the rest are counted.
 fn old_ref_steps(depth: Int, origin: Origin, rise: Rise, use: Use) -> Int {
-  var path: List<Task> = [Task.new()], books = List<Ref>()
-  for above in 0..depth {
-    go_down(edit path, above)
-    books.push(path[above].allocate(links: 1))
-  }
-
+  var path: List<Task> = [Task.new()]
+  books = fork_down_with_books(edit path, depth)
   var objects = List.filled_by(10, _ => path[depth - 1].allocate(links: 1, numbers: 1))
   var leaves = path[depth - 1].fork(2)
   for edit object in objects {
@@ -149,10 +141,15 @@ fn old_ref_steps(depth: Int, origin: Origin, rise: Rise, use: Use) -> Int {
       leaves[0].set_link(books[depth - 1], 0, object)
     }
 
-    var ref = if origin is :its_parents { object } else { follow(edit leaves[1], books[depth - 1]) }
+    var ref = if origin is :its_parents {
+      object
+    } else {
+      follow(edit leaves[1], books[depth - 1], 0)
+    }
+
     for book in reverse books.first_items(if rise is :at_once { 1 } else { depth }) {
       leaves[1].set_link(book, 0, ref)
-      ref = follow(edit leaves[1], book)
+      ref = follow(edit leaves[1], book, 0)
     }
 
     // One read goes through each of an object's moves.
@@ -164,8 +161,6 @@ fn old_ref_steps(depth: Int, origin: Origin, rise: Rise, use: Use) -> Int {
     for object in objects[1..] { use.run(edit leaves[0], object) }
   })
 }
-
-fn follow(edit task: Task, book: Ref) -> Ref { task.link(book, 0) else panic("it was stored") }
 
 test "using a lifted object by its old Ref costs the same at any depth" {
   (origin, rise, use) = (each(Origin.all), each(Rise.all), each(Use.all))

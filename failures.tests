@@ -1,7 +1,7 @@
 // What a caller is left with when its children's work fails.
 import random
 import ./heaps { Heaps, Ref, Refusal, Task }
-import ./test/helpers { Problem, Way, WayInTurn, run_children, run_in_turn }
+import ./test/helpers { Problem, Way, WayInTurn, follow, run_children, run_in_turn, with_numbers }
 
 with Heaps = heaps.new()
 
@@ -159,9 +159,7 @@ test "`fork_lend_join` is refused if a child is swapped for another task, unless
 fn run_desk(edit desk: Task, book: Ref, number: Int) {
   run_children(edit desk, :on_threads, 2, (half, edit task) => {
     if half == 0 {
-      result = task.allocate(numbers: 1)
-      task.set_number(result, 0, 100 + number)
-      task.set_link(book, number, result)
+      task.set_link(book, number, with_numbers(edit task, [100 + number]))
     } else if number == 2 {
       while task.link(book, number) is none { _ = Timer.sleep(1ms) }
       fail_trade(edit task)
@@ -270,8 +268,8 @@ test "whichever children fail, a task gets one of their failures, and goes on wi
 // Stores in the book, and runs some children. Then it may pass their failure on, or fail itself.
 fn run_task(edit task: Task, id: Int, book: Ref, seed: Int) fails Refusal | BadTrade {
   var rng = random.new(seed * max_tasks + id), failure: BadTrade? = none
-  made = labeled(edit task, id)
-  task.set_link(book, id, labeled(edit task, id))
+  made = with_numbers(edit task, [id])
+  task.set_link(book, id, with_numbers(edit task, [id]))
   task.set_number(book, id, id)
 
   count = if task.depth < max_depth { rng.below(4) } else { 0 }
@@ -302,18 +300,12 @@ fn run_task(edit task: Task, id: Int, book: Ref, seed: Int) fails Refusal | BadT
   if failure is some(bad) { fail bad }
 }
 
-fn labeled(edit task: Task, label: Int) -> Ref {
-  object = task.allocate(numbers: 1)
-  task.set_number(object, 0, label)
-  object
-}
-
 // Checks that a task has what each task below it made, and sees what they stored.
 fn check_left(edit task: Task, id: Int, book: Ref) {
   for entry in Journal.below(id) {
     expect task.number(entry.made, 0) == entry.task and task.depth_of(entry.made) == task.depth
     expect task.number(book, entry.task) == entry.task
-    stored = task.link(book, entry.task) else panic("each task stores an object")
+    stored = follow(edit task, book, entry.task)
     expect task.number(stored, 0) == entry.task and task.depth_of(stored) == 0
   }
 }

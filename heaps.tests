@@ -1,6 +1,8 @@
 import ./marks { group_of }
 import ./shared_heaps { lock_of_top_link }
-import ./test/helpers { WayInTurn, run_in_turn }
+import ./test/helpers {
+  WayInTurn, follow, fork_down_to, fork_down_with_books, join_up, run_in_turn, with_numbers,
+}
 
 with Heaps = new()
 
@@ -34,7 +36,7 @@ fn Task.label(edit self, object: Ref) -> Int { @number(object, 0) }
 // Follows one link after another, all of which have to be set.
 fn Task.walk(edit self, start: Ref, path: [Int]) -> Ref {
   var object = start
-  for index in path { object = @link(object, index) else panic("the link is set") }
+  for index in path { object = follow(edit self, object, index) }
   object
 }
 
@@ -47,13 +49,6 @@ fn Task.run_by<E>(edit self, way: WayInTurn?, work: fn(edit Task) fails Refusal 
 
 // An object is then the task's own, an ancestor's in the same heap, or a frozen ancestor's.
 const here_or_below: List<WayInTurn?> = [none, :by_fork_join, :by_tickets]
-
-// Makes an object that has just these numbers.
-fn Task.ranked(edit self, numbers: [Int]) -> Ref {
-  object = @allocate(numbers: numbers.size)
-  for index, number in numbers { @set_number(object, index, number) }
-  object
-}
 
 // The depth of the heap that a link points into, if that's a leaf's or one of its ancestors'.
 // It judges the address that's stored in a link, and not where forwarding would lead from there.
@@ -782,13 +777,10 @@ test "a task sees an object rise out of a higher heap than a sibling's last lift
 }
 
 test "a task's old Ref follows an object that a sibling lifts twice, and changes each time" {
-  var path: List<Task> = [Task.new()], books = List<Ref>()
-  for depth in 0..20 {
-    books.push(path[depth].allocate(links: 1))
-    path.append(path[depth].fork(1))
-  }
-
-  curve = path[20].ranked(List.filled_by(365, day => day))
+  var path: List<Task> = [Task.new()]
+  books = fork_down_with_books(edit path, 20)
+  fork_down_to(edit path, 20)
+  curve = with_numbers(edit path[20], List.filled_by(365, day => day))
   var children = path[20].fork(2)
   for (depth, before, after) in [(10, 0, 7), (0, 7, 8)] {
     children[0].set_link(books[depth], 0, curve)
@@ -798,11 +790,8 @@ test "a task's old Ref follows an object that a sibling lifts twice, and changes
   }
 
   children[1].set_number(curve, 0, 9)
-  for depth in reverse 0..21 {
-    path[depth].join(edit children)
-    if depth > 0 { children = path.split_off(depth) }
-  }
-
+  path[20].join(edit children)
+  join_up(edit path)
   expect path[0].number(path[0].walk(books[0], [0]), 0) == 9 and path[0].number(curve, 0) == 9
 }
 

@@ -2,7 +2,7 @@
 import runtime
 import tasks
 import ./heaps { Heaps, Ref, Root, Task }
-import ./test/helpers { Problem, Way, run_children, run_in_turn }
+import ./test/helpers { Problem, Way, follow, join_blocks, run_children, run_in_turn }
 
 // The runtime counts a unit of work's bytes exactly, if it has a limit.
 const counted = tasks.Limits { memory: 1 << 40 }
@@ -12,13 +12,6 @@ const scratch_bytes = 300 << 10
 
 fn bytes_in_use() -> Int {
   counted.memory - (runtime.read(:memory_left) else panic("this runs under `counted`"))
-}
-
-// Hands the task a block from each of some children.
-fn join_blocks(edit task: Task, count: Size, numbers: heaps.FieldCount = 0) {
-  var children = task.fork(count)
-  for edit child in children { _ = child.allocate(numbers: numbers) }
-  task.join(edit children)
 }
 
 test "a collection gives back the memory of its garbage, even after a join" {
@@ -75,7 +68,7 @@ fn grow(edit task: Task, growth: Growth) -> List<Ref> {
         for index, object in make_objects(edit child) { child.set_link(table, index, object) }
       })
 
-      return List.filled_by(100, index => task.link(table, index) else panic("it was stored"))
+      return List.filled_by(100, index => follow(edit task, table, index))
     }
     :having_a_child_join_many_blocks => {
       join_blocks(edit task, 1)
@@ -170,15 +163,15 @@ fn waste(
     :roots_of_a_child => {
       _ = task.fork_join(1, (_, edit child) => waste(edit child, :released_roots, amount, 0))
     }
-    :a_deep_fork_join => go_down(edit task, min(amount, 300))
+    :a_deep_fork_join => nest_fork_joins(edit task, min(amount, 300))
   }
 
   task.hold(task.allocate(numbers: numbers))
 }
 
-fn go_down(edit task: Task, levels: Int) fails heaps.Refusal {
+fn nest_fork_joins(edit task: Task, levels: Int) fails heaps.Refusal {
   if levels > 0 {
-    _ = task.fork_join(1, (_, edit child) => go_down(edit child, levels - 1))
+    _ = task.fork_join(1, (_, edit child) => nest_fork_joins(edit child, levels - 1))
   }
 }
 

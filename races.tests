@@ -3,6 +3,7 @@ import cores
 import random
 import ./heaps { Heaps, Ref, Task }
 import ./model { Model }
+import ./test/helpers { collect_and_join_up, follow, fork_down_to, fork_down_with_books }
 
 with Heaps = heaps.new()
 
@@ -90,7 +91,7 @@ fn run_race(seed: Int) {
       lifted = race.make(edit leaves[0], the_desk + 1, 1, 0)
       (object, index) = if start is :lifted_to_table { (table, 1501) } else { (in_desk, 0) }
       race.set_link(edit leaves[0], object, index, lifted)
-      race.refs[lifted] = leaves[0].link(race.refs[object], index) else panic("it was stored")
+      race.refs[lifted] = follow(edit leaves[0], race.refs[object], index)
       lifted
     }
   }
@@ -310,12 +311,9 @@ test "the updates work while a caller holds all of the heaps, and are then one s
 // The readers' way to the curve is shortened, and their links to it are replaced, while it rises.
 test "siblings that use a curve by its old Ref lose nothing while another lifts it a fork at a time" {
   simulate(only: [], () => {
-    var path: List<Task> = [Task.new()], books = List<Ref>()
-    for depth in 0..4 {
-      books.push(path[depth].allocate(links: 1))
-      path.append(path[depth].fork(1))
-    }
-
+    var path: List<Task> = [Task.new()]
+    books = fork_down_with_books(edit path, 4)
+    fork_down_to(edit path, 4)
     curve = path[4].allocate(links: 1, numbers: 1)
     _ = path[4].fork_lend_join(
       leaf_count,
@@ -338,16 +336,12 @@ test "siblings that use a curve by its old Ref lose nothing while another lifts 
       })),
     )
 
-    for depth in reverse 0..4 {
-      path[depth + 1].collect()
-      var children = path.split_off(depth + 1)
-      path[depth].join(edit children)
-    }
+    collect_and_join_up(edit path)
 
     // The book has the curve or a result, and each links to the other.
     edit top = path[0]
-    first = top.link(books[0], 0) else panic("it was stored")
-    second = top.link(first, 0) else panic("it was stored")
+    first = follow(edit top, books[0], 0)
+    second = follow(edit top, first, 0)
     expect top.numbers(first) + top.numbers(second) == [4 * (leaf_count - 1)]
   })
 }

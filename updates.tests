@@ -1,11 +1,11 @@
 import ./shared_heaps { Store, lock_of_top_link }
-import ./test/helpers { Problem }
+import ./test/helpers { Problem, with_numbers }
 
 with Heaps = new()
 
 test "an add stops at either end of the numbers, and a replace stores only over what it expects" {
   var top = Task.new()
-  total = top.ranked([9_223_372_036_854_775_806])
+  total = with_numbers(edit top, [9_223_372_036_854_775_806])
   top.run_by(each(here_or_below), task => {
     expect task.add_to_number(total, 0, 1) == 9_223_372_036_854_775_806
     expect task.add_to_number(total, 0, 1) fails :overflow
@@ -25,7 +25,7 @@ test "a link is replaced by identity, and a replace that doesn't store lifts not
   var top = Task.new()
   book = top.allocate(links: 2)
   top.run_by(each(:by_fork_join, :by_tickets), child => {
-    (a, b) = (child.ranked([7]), child.ranked([7]))
+    (a, b) = (with_numbers(edit child, [7]), with_numbers(edit child, [7]))
     child.set_link(book, 0, a)
     for expected in [some(b), none] {
       lost = child.replace_link(book, 0, expected, b)
@@ -54,7 +54,7 @@ test "only an offer that's the lowest so far is stored and lifted, and that outl
   book = top.allocate(links: 1, numbers: 1)
   expect top.run_by(each(:by_fork_join, :by_tickets), child => {
     ranks: List<List<Int>> = [[5, 2], [5, 3], [5, 2], [5, 1], [5], [-1, 9], [0], []]
-    offers = ranks.map(numbers => child.ranked(numbers))
+    offers = ranks.map(numbers => with_numbers(edit child, numbers))
     expect offers.map(offer => child.keep_lowest(book, 0, offer))
       == [true, false, false, true, true, true, false, true]
     expect offers.map(offer => child.depth_of(offer)) == [0, 1, 1, 0, 0, 0, 1, 0]
@@ -80,12 +80,13 @@ test "objects rank by their first difference, however late it comes" {
   (kept, offered) = (each(0..endings.size), each(0..endings.size))
   var top = Task.new()
   book = top.allocate(links: 2)
-  top.set_link(book, 0, top.ranked(same + endings[kept]))
+  top.set_link(book, 0, with_numbers(edit top, same + endings[kept]))
   top.run_by(each(here_or_below), task => {
     // For a child of `fork`, one of these is frozen and the other is lifted.
-    task.set_link(book, 1, task.ranked(same + endings[kept]))
+    task.set_link(book, 1, with_numbers(edit task, same + endings[kept]))
     for index in 0..2 {
-      expect task.keep_lowest(book, index, task.ranked(same + endings[offered])) == (offered < kept)
+      expect task.keep_lowest(book, index, with_numbers(edit task, same + endings[offered]))
+        == (offered < kept)
     }
   })
 }

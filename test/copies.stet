@@ -1,33 +1,6 @@
 // Desks copy runs of fields, at full size. large.stet runs this.
 part of large
 
-const days = 365
-
-// Copies a run of numbers, or of links.
-type Copier = by_call | by_loop
-
-fn Copier.copy_year(self, edit task: Task, source: Ref, destination: Ref, to: Int) {
-  match self {
-    :by_call => task.copy_numbers(source, 0, destination, to, days)
-    :by_loop => {
-      for day in 0..days {
-        task.set_number(destination, to + day, task.number(source, day))
-      }
-    }
-  }
-}
-
-fn Copier.copy_million(self, edit task: Task, source: Ref, from: Int, destination: Ref, to: Int) {
-  match self {
-    :by_call => task.copy_links(source, from, destination, to, 1_000_000)
-    :by_loop => {
-      for at in 0..1_000_000 {
-        task.set_link(destination, to + at, task.link(source, from + at))
-      }
-    }
-  }
-}
-
 // Each of these jobs checks what it has copied, and returns how long the desks took.
 fn copy_curves(way: Way, copier: Copier) -> Duration {
   var top = Task.new()

@@ -55,18 +55,6 @@ fn collect_lopsided_trees() {
   }
 }
 
-// Each task but the last is waiting for the next.
-fn go_down(edit path: List<Task>, forks: Int) {
-  for _ in 0..forks { path.append(path[path.size - 1].fork(1)) }
-}
-
-fn join_up(edit path: List<Task>) {
-  while path.size > 1 {
-    var children = path.split_off(path.size - 1)
-    path[path.size - 1].join(edit children)
-  }
-}
-
 fn best_of_three(time: fn() -> Duration fails heaps.Refusal) -> Duration {
   min(time(), min(time(), time()))
 }
@@ -85,9 +73,9 @@ fn check_same_at_any_depth(what: Str, time: fn(Int) -> Duration fails heaps.Refu
 fn publish_results(depth: Int, has_joined: Bool, copier: Copier) -> Duration {
   var path: List<Task> = [Task.new()]
   table = path[0].allocate(links: 1_000_000)
-  go_down(edit path, depth - 1)
+  fork_down_to(edit path, depth - 1)
   curve = path[depth - 1].allocate()
-  go_down(edit path, 1)
+  fork_down_to(edit path, depth)
   edit leaf = path[depth]
   own = leaf.allocate(links: 1_000_000)
   for index in 0..1_000_000 { leaf.set_link(own, index, push(edit leaf, none, index)) }
@@ -122,7 +110,7 @@ fn publish_at_any_depth() {
 fn read_lifted_curve(depth: Int, is_by_old_ref: Bool) -> Duration {
   var path: List<Task> = [Task.new()]
   book = path[0].allocate(links: 1)
-  go_down(edit path, depth - 1)
+  fork_down_to(edit path, depth - 1)
   curve = path[depth - 1].allocate(numbers: days)
   for day in 0..days { path[depth - 1].set_number(curve, day, day) }
   var children = path[depth - 1].fork(2)

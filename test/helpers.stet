@@ -1,7 +1,7 @@
-// Ways to build trees of tasks, which the .tests files and large.stet share. Like a user's program,
-// these see only the package's public calls.
+// The helpers that the .tests files and large.stet share. Like a user's program, these see only
+// the package's public calls.
 import cores
-import heaps { Refusal, Task }
+import heaps { Ref, Refusal, Task }
 
 // A failure of a caller's own.
 pub type Problem = bad_trade
@@ -50,4 +50,56 @@ pub fn run_in_turn<R: Owned, E>(
     })
     :on_threads => never
   }
+}
+
+// A path is a chain of tasks from the top down, so a task's position is its depth. Each has forked
+// the next as its only child. This forks until the last one is that deep.
+pub fn fork_down_to(edit path: List<Task>, depth: Int) {
+  while path.size <= depth { path.append(path[path.size - 1].fork(1)) }
+}
+
+// Joins the last task of a path to its parent.
+pub fn join_last(edit path: List<Task>) {
+  var children = path.split_off(path.size - 1)
+  path[path.size - 1].join(edit children)
+}
+
+// Joins a path's tasks until only the top is left.
+pub fn join_up(edit path: List<Task>) {
+  while path.size > 1 { join_last(edit path) }
+}
+
+// Does the same, but each collects first, which frees whatever should have been lifted and wasn't.
+pub fn collect_and_join_up(edit path: List<Task>) {
+  while path.size > 1 {
+    path[path.size - 1].collect()
+    join_last(edit path)
+  }
+}
+
+// Forks a new path until it has `count` tasks, and returns a book of one link from each of them.
+pub fn fork_down_with_books(edit path: List<Task>, count: Size) -> List<Ref> {
+  List.filled_by(count, depth => {
+    fork_down_to(edit path, depth)
+    path[depth].allocate(links: 1)
+  })
+}
+
+// Hands the task a block from each of some children.
+pub fn join_blocks(edit task: Task, count: Size) {
+  var children = task.fork(count)
+  for edit child in children { _ = child.allocate() }
+  task.join(edit children)
+}
+
+// Makes an object that has just these numbers.
+pub fn with_numbers(edit task: Task, numbers: [Int]) -> Ref {
+  object = task.allocate(numbers: numbers.size)
+  for index, number in numbers { task.set_number(object, index, number) }
+  object
+}
+
+// Reads a link that has to be set.
+pub fn follow(edit task: Task, object: Ref, index: Int) -> Ref {
+  task.link(object, index) else panic("the link is set")
 }

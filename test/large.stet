@@ -1,41 +1,11 @@
 // What only a built program shows: real threads, blocks that span regions, and the time of a join.
-part copies, depth, memory, updates
+part copies, depth, large_helpers, memory, updates
 
 import cores
 import heaps { Heaps, Ref, Task }
 import unix { Process }
-import ./helpers { Way, WayInTurn, run_children, run_in_turn }
-
-// How the jobs of four desks are run.
-const ways: List<Way> = [:on_threads, :by_fork_join, :by_fork]
-
-fn check(is_true: Bool, what: Str) {
-  if not is_true { panic("expected that {what}") }
-}
-
-fn push(edit task: Task, rest: Ref?, value: Int) -> Ref {
-  head = task.allocate(links: 1, numbers: 1)
-  task.set_link(head, 0, rest)
-  task.set_number(head, 0, value)
-  head
-}
-
-// Builds a chain that counts down to 1.
-fn countdown(edit task: Task, from: Int) -> Ref {
-  var head = push(edit task, none, 1)
-  for value in 2..=from { head = push(edit task, head, value) }
-  head
-}
-
-fn check_countdown(edit task: Task, head: Ref, from: Int) {
-  var at: Ref? = head
-  for value in reverse 1..from + 1 {
-    object = at else panic("a chain was cut short")
-    check(task.number(object, 0) == value, "a chain keeps its numbers")
-    at = task.link(object, 0)
-  }
-
-  check(at is none, "a chain ends where it did")
+import ./helpers {
+  Way, WayInTurn, follow, fork_down_to, join_blocks, join_up, run_children, run_in_turn,
 }
 
 // Leaves publish chains in their parent's heap, lift each other's from there to the top, and
@@ -58,10 +28,7 @@ fn race_on_threads() {
           check_countdown(edit leaf, theirs, leaf.number(theirs, 0))
         }
 
-        check(
-          leaf.is_same(chain, leaf.link(book, own) else panic("it was just stored")),
-          "a lifted object is the same one",
-        )
+        check(leaf.is_same(chain, follow(edit leaf, book, own)), "a lifted object is the same one")
         check_countdown(edit leaf, chain, 1 + round % 7)
         leaf.collect_if_due(min_words: 200)
       }
@@ -103,7 +70,7 @@ fn fail_on_threads() {
       count = night.number(book, own)
       check(count == 500 or (count == 0 and own / 2 != failed), "a half that starts is finished")
       if count > 0 {
-        check_countdown(edit night, night.link(book, own) else panic("it was stored"), count)
+        check_countdown(edit night, follow(edit night, book, own), count)
       }
     }
   }
@@ -124,9 +91,9 @@ fn span_regions() {
     child.collect()
   })
 
-  large = top.link(holder, 0) else panic("it was stored")
+  large = follow(edit top, holder, 0)
   check(top.number(large, numbers - 1) == 7, "a large object keeps its last number")
-  check_countdown(edit top, top.link(large, 0) else panic("it was linked"), 1000)
+  check_countdown(edit top, follow(edit top, large, 0), 1000)
 }
 
 // These are more words than the first block of lifted objects has addresses for.
@@ -144,27 +111,9 @@ fn lift_past_a_region() {
 
   top.join(edit children)
   for index in reverse 2500..2504 {
-    large = top.link(table, index) else panic("it was stored")
+    large = follow(edit top, table, index)
     check(top.number(large, numbers - 1) == index, "each large object is lifted whole")
   }
-}
-
-// Checks the best of three times, which leaves out a stall.
-fn check_quicker_than(limit: Duration, what: Str, time: fn() -> Duration fails heaps.Refusal) {
-  var best = 1h
-  for _ in 0..3 {
-    best = min(best, time())
-    if best < limit { return }
-  }
-
-  panic("expected that {what} takes under {limit}, and it took {best}")
-}
-
-// Hands the task a block from each of some children.
-fn join_blocks(edit task: Task, count: Size) {
-  var children = task.fork(count)
-  for edit child in children { _ = child.allocate() }
-  task.join(edit children)
 }
 
 // Times the join of two children that `work` has run.
@@ -347,7 +296,7 @@ fn fill_table() {
       "the table, its results and the hedge are left",
     )
     for index in 0..size {
-      result = top.link(top.held(root), index) else panic("each result was stored")
+      result = follow(edit top, top.held(root), index)
       check(top.number(result, 0) == index, "each result is in its place")
     }
 
@@ -372,15 +321,11 @@ fn drop_deep_tree() {
 fn drop_deep_backlog() {
   var path: List<Task> = [Task.new()]
   for level in 1..=300_000 {
-    path.append(path[level - 1].fork(1))
+    fork_down_to(edit path, level)
     _ = path[level].allocate()
   }
 
-  while path.size > 1 {
-    var children = path.split_off(path.size - 1)
-    path[path.size - 1].join(edit children)
-  }
-
+  join_up(edit path)
   check(path[0].heap_words() == 300_000, "the top has each level's object")
 }
 
@@ -391,18 +336,13 @@ fn deep_tree() {
   holder = path[0].allocate(links: 1)
   var head: Ref? = none
   for level in 1..=levels {
-    children = path[level - 1].fork(1)
-    path.append(children)
+    fork_down_to(edit path, level)
     head = push(edit path[level], head, level)
   }
 
   path[levels].set_link(holder, 0, head)
-  for level in reverse 0..levels {
-    var children = path.split_off(level + 1)
-    path[level].join(edit children)
-  }
-
-  root = path[0].hold(path[0].link(holder, 0) else panic("it was stored"))
+  join_up(edit path)
+  root = path[0].hold(follow(edit path[0], holder, 0))
   path[0].collect()
   check(path[0].heap_words() == 3 * levels, "only the chain is left")
   check_countdown(edit path[0], path[0].held(root), levels)

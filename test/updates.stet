@@ -2,10 +2,6 @@
 // compete with the joins that are timed there.
 part of large
 
-fn follow(edit task: Task, object: Ref, index: Int) -> Ref {
-  task.link(object, index) else panic("it was stored")
-}
-
 fn counts_up_to(numbers: [Int], end: Size) -> Bool {
   numbers.sorted() == List.filled_by(end, number => number)
 }
