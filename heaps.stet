@@ -2,7 +2,7 @@
 
 pub module
 
-part copies, fork_join, threads, updates
+part collection, copies, fork_join, threads, updates
 
 import ./addresses { Address, Range, no_address }
 import ./ancestor { Ancestor, HeapId }
@@ -23,12 +23,6 @@ pub type Refusal = refusal.Refusal
 pub locked port Heaps = Stripe
 
 pub fn new() -> SharedHeaps { shared_heaps.new() }
-
-// A heap of 1 MiB fits in a core's cache, so collecting a smaller one gains little.
-const default_min_words = 1 << 17
-
-// It isn't worth giving back less memory than this.
-const min_spare_words = 100
 
 // Refers to an object. A collection moves a task's objects, and the Refs to them are refused from
 // then on, so keep a Root for one that you'll need afterward.
@@ -232,61 +226,6 @@ pub fn Task.set_held(edit self, root: Root, object: Ref) fails Refusal uses Heap
 
 pub fn Task.release(edit self, take root: Root) fails Refusal {
   @roots.remove(root.id, @slot_of(root))
-}
-
-// Frees the objects in this task's heap that its roots don't reach, and moves the rest together.
-// Other tasks can run meanwhile. A child of `fork` then has little more memory than they need.
-pub fn Task.collect(edit self) fails Refusal uses Heaps {
-  // All that it asks of the shared state is a range of addresses, so it can't reach a frozen heap.
-  claim never uses Heaps except [Heaps.new_range]
-
-  // Nor does it touch the tasks that `fork_join` keeps in this heap.
-  claim @leaves_others_alone(old self)
-
-  @collect_leaving(if @is_followed { 2 * default_min_words } else { min_spare_words })
-
-  // A heap that `fork` made may now wait for its join, beside very many others.
-  if @ancestry.parent is none or @is_followed { return }
-  @heap.drop_collector()
-  if @heap.levels.waiting.is_empty() {
-    @heap.trim(min_spare_words)
-    @roots.pack(min_spare_words)
-    @ancestry.trim()
-  }
-}
-
-// Collects if the heap has doubled since the last collection, and has at least `min_words`, and a
-// word for each root that the task had ever held at once by then. A joined child's last collection
-// counts as the last if it kept more, and the memory that the child freed but kept counts as part
-// of the heap. Call it often, wherever all that you need is held. It costs a constant time for each
-// word that you allocate, and one more pass over a word each time that the heap it's in has
-// doubled.
-pub inline fn Task.collect_if_due(edit self, min_words: Size = default_min_words) fails Refusal
-    uses Heaps {
-  claim never uses Heaps except [Heaps.new_range]
-  claim @leaves_others_alone(old self)
-
-  // A task that collects this way is about to fill its heap again.
-  if @pace.is_due(@heap_words(), min_words) { @collect_leaving(2 * min_words) }
-}
-
-// Collects, and may keep the memory of `spare_words` for later objects.
-fn Task.collect_leaving(edit self, spare_words: Int) fails Refusal {
-  claim @leaves_others_alone(old self)
-
-  @enter()
-  @reserve_addresses(@heap.leaf_size())
-  @heap.collect(edit @roots.leaf_slots(), words => Heaps.new_range(main_lock, words))
-  @heap.shrink(spare_words)
-  @pace.note_collection(@heap.leaf_size(), @roots.leaf_slots().size)
-}
-
-// Whether the other tasks' objects and roots are as they were in `before`. Any call first does what
-// joins have put off, which changes objects, so for those this starts once that's done.
-spec fn Task.leaves_others_alone(self, before: Task) -> Bool {
-  identical(@ancestry.parent, before.ancestry.parent)
-    and @roots.waiting_slots() == before.roots.waiting_slots()
-    and (@heap.keeps_all_but_leaf(before.heap) or not before.heap.is_caught_up())
 }
 
 fn Task.check_is_leaf(self) fails Refusal {
