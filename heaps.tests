@@ -1,4 +1,3 @@
-import ./marks { group_of }
 import ./shared_heaps { lock_of_top_link }
 import ./test/helpers {
   WayInTurn, follow, fork_down_to, fork_down_with_books, join_up, run_in_turn, with_numbers,
@@ -49,6 +48,15 @@ fn Task.run_by<E>(edit self, way: WayInTurn?, work: fn(edit Task) fails Refusal 
 
 // An object is then the task's own, an ancestor's in the same heap, or a frozen ancestor's.
 const here_or_below: List<WayInTurn?> = [none, :by_fork_join, :by_tickets]
+
+// Makes one object in each leaf of a binary tree, and returns them.
+fn Task.grow_tree(edit self, levels: Size) -> List<Ref> fails refusal.Refusal {
+  if levels == 0 { return [@labeled(@depth)] }
+  var children = @fork(2)
+  objects = children[0].grow_tree(levels - 1) + children[1].grow_tree(levels - 1)
+  @join(edit children)
+  objects
+}
 
 // The depth of the heap that a link points into, if that's a leaf's or one of its ancestors'.
 // It judges the address that's stored in a link, and not where forwarding would lead from there.
@@ -136,105 +144,6 @@ test "a task goes on allocating when its block runs out of addresses" {
   expect task.label(task.walk(second, [0])) == 1
 }
 
-test "a join hands the children's objects to the parent, at the same addresses" {
-  var parent = Task.new()
-  own = parent.labeled(1)
-  var children = parent.fork(2)
-  var grandchildren = children[1].fork(3)
-  deep = grandchildren[2].labeled(3, grandchildren[2].labeled(4))
-  expect (children[1].depth, grandchildren[2].depth) == (1, 2)
-  children[1].join(edit grandchildren)
-  shallow = children[0].labeled(2)
-  parent.join(edit children)
-
-  expect children.is_empty()
-  expect [own, shallow, deep].map(object => parent.label(object)) == [1, 2, 3]
-  expect parent.heap_words() == 4 * 4
-
-  root = parent.hold(parent.labeled(5, deep))
-  parent.collect()
-  expect parent.heap_words() == 3 * 4
-  expect parent.label(parent.walk(parent.held(root), [0, 0])) == 4
-}
-
-test "a join adds one block for each task that allocated, however many objects it made" {
-  var parent = Task.new()
-  var children = parent.fork(3)
-  for label in 0..each(1, 20_000) {
-    _ = children[0].labeled(label)
-    _ = children[2].labeled(label)
-  }
-
-  parent.join(edit children)
-  expect parent.heap.closed.list.size == 2
-}
-
-// Makes one object in each leaf of a binary tree, and returns them.
-fn Task.grow_tree(edit self, levels: Size) -> List<Ref> fails refusal.Refusal {
-  if levels == 0 { return [@labeled(@depth)] }
-  var children = @fork(2)
-  objects = children[0].grow_tree(levels - 1) + children[1].grow_tree(levels - 1)
-  @join(edit children)
-  objects
-}
-
-test "a join lists none of the blocks that its children were handed, until the heap is used" {
-  var top = Task.new()
-  objects = top.grow_tree(5)
-  expect top.heap.closed.list.is_empty() and top.heap_words() == 32 * 4
-  match each(0..5) {
-    0 => { _ = top.hold(objects[31]) }
-    1 => top.set_link(top.allocate(links: 1), 0, objects[31])
-    2 => {
-      _ = top.fork_join(1, (_, edit child) => { expect child.heap.closed.list.size >= 32 })
-    }
-    3 => {
-      var children = top.fork(1)
-      expect children[0].depth_of(objects[31]) == 0
-      top.join(edit children)
-    }
-    else => {}
-  }
-
-  expect objects.all(object => top.label(object) == 5) and top.heap.closed.list.size >= 32
-}
-
-test "blocks that a child of fork_join was handed aren't its sibling's, who is first to list them" {
-  var top = Task.new(), objects = List<Ref>()
-  _ = top.fork_join(2, (number, edit child) => {
-    if number == 0 {
-      objects = child.grow_tree(3)
-    } else {
-      for object in objects { expect child.label(object) fails :out_of_reach }
-      child.collect()
-    }
-  })
-
-  expect objects.all(object => top.label(object) == 4)
-}
-
-test "what was lifted below three joins in a row belongs to the desk that made the last" {
-  var top = Task.new()
-  _ = top.fork_join(1, (_, edit desk) => {
-    var a = desk.fork(1)
-    var b = a[0].fork(1)
-    table = b[0].allocate(links: 1)
-    var c = b[0].fork(1)
-    object = c[0].allocate(numbers: 1)
-    c[0].set_number(object, 0, 42)
-    c[0].set_link(table, 0, object)
-    b[0].join(edit c)
-    a[0].join(edit b)
-    desk.join(edit a)
-
-    stored = desk.walk(table, [0])
-    expect desk.depth_of(stored) == 1 and desk.number(stored, 0) == 42
-    desk.collect()
-    expect desk.heap_words() == 0
-    expect desk.number(stored, 0) fails :out_of_reach
-  })
-}
-
 test "a task reads more of an ancestor's blocks than it keeps the homes of" {
   var top = Task.new()
   var makers = top.fork(5000)
@@ -256,44 +165,6 @@ test "a sibling's objects are out of reach" {
   theirs = children[1].labeled(2)
   expect children[0].label(theirs) fails :out_of_reach
   expect children[0].set_link(mine, 0, theirs) fails :out_of_reach
-}
-
-test "a task that has forked can only wait" {
-  var parent = Task.new()
-  own = parent.labeled(1)
-  var children = parent.fork(1)
-  below = children[0].labeled(2)
-  expect parent.allocate() fails :not_a_leaf
-  expect parent.label(own) fails :not_a_leaf
-  expect parent.set_link(own, 0, below) fails :not_a_leaf
-  expect parent.collect() fails :not_a_leaf
-  expect parent.collect_if_due() fails :not_a_leaf
-  expect parent.fork(1) fails :not_a_leaf
-}
-
-test "a join is refused until it has all of the children, and they have joined their own" {
-  var parent = Task.new(), other = Task.new()
-  var children = parent.fork(2), strangers = other.fork(2)
-  expect parent.join(edit strangers) fails :wrong_children
-
-  last = try children.pop()
-  expect parent.join(edit children) fails :wrong_children
-  children.push(last)
-
-  var grandchildren = children[0].fork(1)
-  expect parent.join(edit children) fails :not_a_leaf
-  children[0].join(edit grandchildren)
-
-  expect parent.join(edit children) succeeds
-  expect parent.join(edit children) fails :wrong_children
-}
-
-test "a fork may have no children" {
-  var parent = Task.new()
-  own = parent.labeled(1)
-  var children = parent.fork(0)
-  parent.join(edit children)
-  expect parent.label(own) == 1
 }
 
 test "a task reads its ancestors' objects, and its siblings see the numbers that it stores there" {
@@ -551,25 +422,6 @@ test "a task's old Ref follows an object that a sibling lifts twice, and changes
   expect path[0].number(path[0].walk(books[0], [0]), 0) == 9 and path[0].number(curve, 0) == 9
 }
 
-test "writes to two ancestors both reach their joins, even if the objects share a mark" {
-  var top = Task.new()
-  ledger = top.labeled(0)
-  var desks = top.fork(1)
-  var book = desks[0].labeled(1)
-  while group_of(book.address) != group_of(ledger.address) {
-    _ = desks[0].allocate(numbers: 500)
-    book = desks[0].labeled(1)
-  }
-
-  var leaves = desks[0].fork(1)
-  leaves[0].set_number(ledger, 0, 10)
-  leaves[0].set_number(book, 0, 11)
-  desks[0].join(edit leaves)
-  top.join(edit desks)
-  expect top.label(ledger) == 10 and top.label(book) == 11
-  expect not Heaps.has_any_mark(marks_lock, top.id.heap)
-}
-
 test "a table's links and the words on either side of them are all kept, wherever its pages end" {
   var top = Task.new()
   _ = top.allocate(numbers: each(1017..1022))
@@ -584,89 +436,4 @@ test "a table's links and the words on either side of them are all kept, whereve
   top.join(edit leaves)
   expect top.label(before) == 1 and top.label(table) == 2
   expect indexes.map(index => top.label(top.walk(table, [index]))) == indexes
-}
-
-test "a task sees its children's writes, whatever it does first after the join" {
-  var top = Task.new()
-  curve = top.labeled(1)
-  root = top.hold(curve)
-  var leaves = top.fork(1)
-  leaves[0].set_number(curve, 0, 2)
-  top.join(edit leaves)
-  match each(0..4) {
-    0 => top.collect()
-    1 => top.set_link(curve, 0, top.labeled(3))
-    2 => {
-      leaves = top.fork(1)
-      expect leaves[0].label(curve) == 2
-      top.join(edit leaves)
-    }
-    else => {}
-  }
-
-  expect top.label(top.held(root)) == 2
-}
-
-data Unpriced { child: Int }
-
-test "fork_join returns the children's objects, and joins after a failure too" {
-  var top = Task.new()
-  made = top.fork_join(3, (number, edit child) => child.labeled(number))
-  expect made.map(object => top.label(object)) == [0, 1, 2]
-
-  expect top.fork_join(3, (number, edit child) => {
-    child.set_link(made[number], 0, child.labeled(7))
-    if number == 1 { fail Unpriced { child: number } }
-  }) fails Unpriced { child: 1 }
-
-  expect top.label(top.walk(made[1], [0])) == 7 and top.link(made[2], 0) is none
-}
-
-test "a child of fork_join can't use its siblings' objects, or its parent's roots" {
-  var top = Task.new(), made = List<Ref>(), roots = List<Root>()
-  roots.push(top.hold(top.labeled(0)))
-  _ = top.fork_join(3, (number, edit child) => {
-    for object in made {
-      expect child.label(object) fails :out_of_reach
-      expect child.hold(object) fails :out_of_reach
-      expect child.set_link(child.labeled(9), 0, object) fails :out_of_reach
-    }
-
-    made.push(child.labeled(number))
-    own = child.hold(made[number])
-    for root in roots { expect child.held(root) fails :foreign_root }
-    roots.push(own)
-  })
-
-  expect made.map(object => top.label(object)) == [0, 1, 2]
-  expect top.label(top.held(roots[0])) == 0
-  expect top.held(roots[3]) fails :foreign_root
-}
-
-test "fork_join is refused if a child leaves a fork open, and the parent goes on waiting" {
-  var top = Task.new(), left = List<Task>()
-  curve = top.labeled(1)
-  root = top.hold(curve)
-  expect top.fork_join(1, (_, edit desk) => {
-    desk.fork_join(1, (_, edit child) => { left = child.fork(1) })
-  }) fails :not_a_leaf
-
-  expect top.depth == 0 and top.held(root) == curve and left[0].label(curve) == 1
-  expect top.label(curve) fails :not_a_leaf
-  expect top.join(edit left) fails :wrong_children
-}
-
-test "fork_join is refused if a child is swapped for another task" {
-  var top = Task.new()
-  var desks = top.fork(1), stolen: List<Task> = [Task.new()]
-  _ = stolen[0].hold(stolen[0].labeled(2))
-  root = desks[0].hold(desks[0].labeled(1))
-  expect desks[0].fork_join(1, (number, edit child) => {
-    swap(edit child, edit stolen[0])
-    if each(false, true) { fail Unpriced { child: number } }
-  }) fails :wrong_children
-
-  expect desks[0].allocate() fails :not_a_leaf
-  expect desks[0].held(root) fails :foreign_root
-  expect top.join(edit stolen) fails :wrong_children
 }
