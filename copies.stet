@@ -109,18 +109,3 @@ fn Task.set_numbers(edit self, object: Ref, index: Int, values: [Int]) fails Ref
     :above(address) => @ancestry.set_numbers(address, index, values)
   }
 }
-
-// The targets have to have come from `read_run`, which does what `check_target` would. Lifting
-// may change their addresses.
-fn Task.set_links(edit self, object: Ref, index: Int, edit targets: [Address]) fails Refusal {
-  match @locate(object) {
-    :here(spot, level) => {
-      if level < @heap.levels.waiting.size {
-        @heap.lift_all(level, edit targets, words => Heaps.new_range(main_lock, words))
-      }
-
-      @heap.fields(spot, FieldRun { first: :link(index), count: targets.size }).copy_from(targets)
-    }
-    :above(address) => @ancestry.set_links(edit @heap, address, index, edit targets)
-  }
-}

@@ -2,7 +2,7 @@
 
 pub module
 
-part collection, copies, fork_join, forks, threads, updates
+part collection, copies, fork_join, forks, links, threads, updates
 
 import ./addresses { Address, Range, no_address }
 import ./ancestor { Ancestor, HeapId }
@@ -108,20 +108,6 @@ pub inline fn Task.set_number(edit self, object: Ref, index: Int, value: Int) fa
 pub inline fn Task.link(edit self, object: Ref, index: Int) -> Ref? fails Refusal uses Heaps {
   address = @read(object, :link(index))
   if address == no_address { none } else { Ref { address } }
-}
-
-// If `object` is in an ancestor's heap, this first lifts the target and everything that it reaches
-// into that heap, apart from what's already as high. Their Refs and roots stay good.
-pub inline fn Task.set_link(edit self, object: Ref, index: Int, target: Ref?) fails Refusal
-    uses Heaps {
-  address = target?.address else no_address
-  if target is not none
-      and @heap.latest(address) is none
-      and not @ancestry.is_near_target(address) {
-    @check_and_set_link(object, index, address)
-  } else if not @heap.set_quickly(object.address, :link(index), address) {
-    @set_any_link(object, index, address)
-  }
 }
 
 // Whether two Refs are to one object. A Ref from before a lift differs from one that's read
@@ -230,24 +216,6 @@ fn Task.set_any_number(edit self, object: Ref, index: Int, value: Int) fails Ref
       @heap.field(spot, :number(index)) = value
     }
     :above(address) => @ancestry.set_number(address, index, value)
-  }
-}
-
-fn Task.check_and_set_link(edit self, object: Ref, index: Int, target: Address) fails Refusal {
-  @enter()
-  @ancestry.check_target(@heap, target)
-  if not @heap.set_quickly(object.address, :link(index), target) {
-    @set_any_link(object, index, target)
-  }
-}
-
-fn Task.set_any_link(edit self, object: Ref, index: Int, target: Address) fails Refusal {
-  match @locate(object) {
-    :here(spot, level) if level == @heap.levels.waiting.size =>
-      @heap.field(spot, :link(index)) = target
-    :here(spot, level) =>
-      @heap.set_link(spot, level, index, target, words => Heaps.new_range(main_lock, words))
-    :above(address) => @ancestry.set_link(edit @heap, address, index, target)
   }
 }
 
