@@ -132,6 +132,39 @@ test "a long chain survives collections, which get rarer as it grows" {
   expect task.label(task.walk(task.held(root), List.filled(49_999, 0))) == 0
 }
 
+test "a new task first falls due at 131,072 words" {
+  var task = Task.new()
+  _ = task.allocate(numbers: 131_070)
+  task.collect_if_due()
+  expect task.heap_words() == 131_071
+
+  _ = task.allocate()
+  task.collect_if_due()
+  expect task.heap_words() == 0
+}
+
+test "a task that has joined falls due at twice the most that it or one child last kept" {
+  (own, later, expected) = each((9, 188, [810, 999, 10]), (999, 198, [1800, 1999, 1000]))
+  var top = Task.new()
+  _ = top.hold(top.allocate(numbers: own))
+  top.collect()
+  _ = top.fork_join(2, (number, edit child) => {
+    _ = child.hold(child.allocate(numbers: [299, 499][number]))
+    child.collect()
+  })
+
+  top.collect_if_due(0)
+  expect top.heap_words() == expected[0]
+
+  _ = top.allocate(numbers: later)
+  top.collect_if_due(0)
+  expect top.heap_words() == expected[1]
+
+  _ = top.allocate()
+  top.collect_if_due(0)
+  expect top.heap_words() == expected[2]
+}
+
 // Makes garbage, and returns how many times `collect_if_due` collected it.
 fn Task.count_collections(edit self, words: Size) -> Int {
   var collections = 0

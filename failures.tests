@@ -1,5 +1,7 @@
 // What a caller is left with when its children's work fails.
 import random
+import sim
+import tasks
 import ./heaps { Heaps, Ref, Refusal, Task }
 import ./test/helpers { Problem, Way, WayInTurn, follow, run_children, run_in_turn, with_numbers }
 
@@ -205,6 +207,19 @@ test "a desk that catches its half's failure goes on, and so does the night" {
   })
 
   expect read_book(edit night, book) == [100, 101, 102, 103]
+}
+
+test "a panic is kept to one desk if just its calculation is isolated, inside its run" {
+  sim.allow_panics(1)
+  var night = Task.new()
+  book = night.allocate(numbers: 4)
+  run_children(edit night, :on_threads, 4, (number, edit desk) => {
+    divisor = if number == 2 { 0 } else { 1 }
+    share = tasks.isolated(() => 100 / divisor) catch _ { return }
+    desk.set_number(book, number, share)
+  })
+
+  expect night.numbers(book) == [100, 100, 0, 100]
 }
 
 test "a failure passes up through three levels of threads, and the top goes on" {

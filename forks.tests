@@ -1,4 +1,5 @@
 import ./marks { group_of }
+import ./test/helpers { with_numbers }
 
 with Heaps = new()
 
@@ -91,6 +92,35 @@ test "a task that has forked can only wait" {
   expect parent.fork(1) fails :not_a_leaf
 }
 
+test "a task that's waiting can still get and release its roots" {
+  var top = Task.new()
+  first = top.hold(with_numbers(edit top, [42]))
+  second = top.hold(top.allocate(numbers: 9))
+  var children = top.fork(1)
+  object = top.held(first)
+  expect children[0].number(object, 0) == 42
+  expect top.release(second) succeeds
+  expect top.heap_words() fails :not_a_leaf
+  expect top.set_held(first, object) fails :not_a_leaf
+
+  top.join(edit children)
+  top.collect()
+  expect top.heap_words() == 2
+}
+
+test "a root that a sibling fails to release keeps its object until the join" {
+  var top = Task.new()
+  var children = top.fork(2)
+  root = children[0].hold(children[0].allocate(numbers: 1))
+  expect children[1].release(root) fails :foreign_root
+  children[0].collect()
+  expect children[0].heap_words() == 2
+
+  top.join(edit children)
+  top.collect()
+  expect top.heap_words() == 0
+}
+
 test "a join is refused until it has all of the children, and they have joined their own" {
   var parent = Task.new(), other = Task.new()
   var children = parent.fork(2), strangers = other.fork(2)
@@ -114,6 +144,14 @@ test "a fork may have no children" {
   var children = parent.fork(0)
   parent.join(edit children)
   expect parent.label(own) == 1
+}
+
+test "so may `fork_join` and `fork_lend_join`" {
+  var top = Task.new()
+  object = with_numbers(edit top, [42])
+  expect top.fork_join(0, (number, edit _child) => number) == []
+  expect top.fork_lend_join(0, tickets => (tickets.size, 7)) == (0, 7)
+  expect top.number(object, 0) == 42 and top.heap_words() == 2
 }
 
 test "writes to two ancestors both reach their joins, even if the objects share a mark" {

@@ -1,5 +1,6 @@
 import cores
 import random
+import ./test/helpers { with_numbers }
 
 with Heaps = new()
 
@@ -18,6 +19,29 @@ test "lent tasks come back in order, with what they made, even after a failure" 
   expect children.map(child => child.id) == ids
   top.join(edit children)
   expect made.map(object => top.label(object)) == [0, 1, 2]
+}
+
+test "one loan runs the leaves of two desks, and each stays its own desk's" {
+  var top = Task.new(), leaves = List<Task>()
+  var desks = top.fork(2)
+  books = List.filled_by(2, number => desks[number].allocate(links: 1))
+  for edit desk in desks { leaves.append(desk.fork(1)) }
+  _ = lend(edit leaves, tickets => cores.map(tickets, ticket => ticket.run(leaf => {
+    own = ticket.position
+    result = with_numbers(edit leaf, [10 + own])
+    leaf.set_link(books[own], 0, result)
+    expect leaf.link(books[1 - own], 0) fails :out_of_reach
+    expect leaf.set_link(books[1 - own], 0, result) fails :out_of_reach
+  })))
+
+  var second = leaves.split_off(1)
+  expect desks[0].join(edit second) fails :wrong_children
+  desks[0].join(edit leaves)
+  desks[1].join(edit second)
+  for number, edit desk in desks {
+    result = desk.walk(books[number], [0])
+    expect desk.number(result, 0) == 10 + number and desk.depth_of(result) == 1
+  }
 }
 
 test "a ticket is refused while its task runs, and once it has been taken back" {
