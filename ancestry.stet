@@ -10,7 +10,7 @@ import ./number_update { NumberUpdate }
 import ./refusal { Refusal }
 import ./regions { region_of }
 import ./shared_heaps {
-  FirstStep, Lifted, RunStore, Store, flip_diverted, lock_of_top_link, main_lock, marks_lock,
+  FirstStep, Lifted, Outcome, Store, Target, flip_diverted, lock_of_top_link, main_lock, marks_lock,
 }
 import ./survey { survey }
 
@@ -81,7 +81,7 @@ internal type Ancestry {
   recent: Recent = Recent {},
 
   // The task's heap doesn't point to an ancestor that's deeper than this.
-  deepest_link: Int = -1,
+  deepest_from_heap: Int = -1,
 
   // These are marks that are known to be set. Each ancestor below this depth has its `move_mark`.
   marked_below: Int = Int.max_value(),
@@ -126,16 +126,18 @@ internal inline fn Ancestry.check_reach(edit self, address: Address) -> ignorabl
 
 // Checks an address that the task is about to store, which may also be in its own heap.
 internal fn Ancestry.check_target(edit self, own: Heap, target: Address) fails Refusal {
-  if not own.check_reach(target) { @deepest_link = max(@deepest_link, @check_reach(target)) }
+  if not own.check_reach(target) {
+    @deepest_from_heap = max(@deepest_from_heap, @check_reach(target))
+  }
 }
 
 // This does the same more quickly for one that's near the recent object, or returns false.
 internal inline fn Ancestry.is_near_target(self, target: Address) -> Bool {
-  @recent.run.has(target) and @recent.depth <= @deepest_link
+  @recent.run.has(target) and @recent.depth <= @deepest_from_heap
 }
 
 // The heaps that a join hands over may point to any ancestor.
-internal fn Ancestry.note_join(edit self) { @deepest_link = @parent?.leaf_depth() else -1 }
+internal fn Ancestry.note_join(edit self) { @deepest_from_heap = @parent?.leaf_depth() else -1 }
 
 // A task that forks has to stop using `read_recent`.
 internal fn Ancestry.forget_recent(edit self) { @recent = Recent {} }
@@ -245,8 +247,10 @@ fn Ancestry.read_changed_links(self, first: Int, count: Int, edit links: List<Ad
 // safe, but could send the task's later stores the slow way.
 fn Ancestry.note_targets(edit self, links: [Address], depth: Size) fails Refusal {
   for link in links {
-    if @deepest_link >= depth { return }
-    if link != no_address { @deepest_link = max(@deepest_link, @check_reach(link)) }
+    if @deepest_from_heap >= depth { return }
+    if link != no_address {
+      @deepest_from_heap = max(@deepest_from_heap, @check_reach(link))
+    }
   }
 }
 
@@ -287,80 +291,98 @@ internal fn Ancestry.update_number(
   Heaps.update_number(@object_lock(), @visited(), @recent.address, index, update)
 }
 
-// Returns whether it stored, which it always does unless it's given `only_over` (see `Store`).
-internal fn Ancestry.set_link(
+// Stores a run of links of any length, whose indexes have been checked.
+internal fn Ancestry.set_links_by_page(
+  edit self,
+  edit leaf: Heap,
+  object: Address,
+  first: Int,
+  targets: [Address],
+) fails Refusal {
+  var done = 0
+  while done < targets.size {
+    @visit(object)
+    addresses = targets[done..].first_items(@links_in_page(first + done))
+    var page = addresses.map(address => Target { address })
+    @set_links(edit leaf, object, first + done, edit page)
+    done += page.size
+  }
+}
+
+// Stores links in a row that have one lock. That stays so if their object moves, since a table at
+// the top never does. Returns whether it stored, which it always does unless it's given `only_over`
+// (see `Store`).
+internal fn Ancestry.set_links(
   edit self,
   edit leaf: Heap,
   object: Address,
   index: Int,
-  target: Address,
+  edit targets: [Target],
   only_over: Address? = none,
 ) -> ignorable Bool fails Refusal {
   @visit(object)
   @mark_recent(:link(index))
   loop {
-    var targets = [target], deepest_links = [@deepest_link]
-    if @deepest_link > @recent.depth { @survey(edit leaf, edit targets, edit deepest_links) }
+    deepest_from_store = @deepest_from(edit leaf, edit targets)
     store = Store {
       object: @recent.address,
       index,
-      target: targets[0],
       only_over,
-      deepest_link: deepest_links[0],
+      deepest_from_store,
       marked_below: @marked_below,
     }
 
-    if @try_set_link(edit leaf, store) is some(is_stored) {
-      // What was lifted has left forwarding addresses in the leaf's heap.
-      @deepest_link = max(@deepest_link, @recent.depth)
-      return is_stored
+    outcome = @try_store(edit leaf, store, edit targets)
+    if outcome is :needs(step) {
+      @take_first_step(step, leaf, index)
+      continue
     }
+
+    // What was lifted has left forwarding addresses in the leaf's heap.
+    @deepest_from_heap = max(@deepest_from_heap, @recent.depth)
+    return outcome is :stored
   }
 }
 
-// Returns none if it has only done what the store needs first.
-inline fn Ancestry.try_set_link(edit self, edit leaf: Heap, store: Store) -> Bool? fails Refusal {
+// Takes a store to the stripe that has its links, and on to the main one if any are diverted.
+inline fn Ancestry.try_store(
+  edit self,
+  edit leaf: Heap,
+  store: Store,
+  edit targets: [Target],
+) -> Outcome fails Refusal {
   lock = @link_lock(store.index)
   if lock == main_lock {
-    match Heaps.set_link(main_lock, edit leaf, @lowest(), @visited(), store) {
-      :stored => return true
-      :not_wanted => return false
-      :needs(step) => @take_step(step)
-    }
-  } else {
-    match Heaps.set_table_link(lock, edit leaf, @visited(), store) {
-      :stored => return true
-      :not_wanted => return false
-      :diverted(link) => {
-        if min(store.deepest_link, @marked_below) > 0 { @mark_moves_below(0) }
-        return Heaps.set_diverted_link(main_lock, edit leaf, @lowest(), @visited(), store, link)
-      }
-      :needs_block => @add_table_block(lock, leaf)
-    }
+    return Heaps.set_links(main_lock, edit leaf, @lowest(), @visited(), store, edit targets)
   }
 
-  none
+  outcome = Heaps.set_table_links(lock, edit leaf, @visited(), store, edit targets)
+  if outcome is not :diverted { return outcome }
+  if min(store.deepest_from_store, @marked_below) > 0 { @mark_moves_below(0) }
+  Heaps.set_diverted_links(main_lock, edit leaf, @lowest(), @visited(), store, edit targets)
 }
 
-fn Ancestry.take_step(edit self, step: FirstStep) fails Refusal {
+fn Ancestry.take_first_step(edit self, step: FirstStep, leaf: Heap, index: Int) fails Refusal {
   match step {
     :follow_to(address) => @visit(address)
     :mark_below(depth) => @mark_moves_below(depth)
+    :add_table_block => {
+      lock = @link_lock(index)
+      range = Heaps.new_table_range(main_lock, @visited().id, lock, 2 * leaf.size())
+      Heaps.add_table_block(lock, @visited().id, range)
+    }
   }
 }
 
-inline fn Ancestry.add_table_block(self, lock: Int, leaf: Heap) {
-  range = Heaps.new_table_range(main_lock, @visited().id, lock, 2 * leaf.size())
-  Heaps.add_table_block(lock, @visited().id, range)
-}
-
-// `deepest_link` is for the whole heap, and this finds one for each target of a store in the recent
-// object. What it finds stays true, since objects only rise.
-fn Ancestry.survey(edit self, edit leaf: Heap, edit targets: [Address], edit deepest_links: [Int])
+// Returns how deep the targets of a store in the recent object may point. If the leaf's heap may
+// point below that object, this surveys them. What it finds stays true, since objects only rise.
+inline fn Ancestry.deepest_from(edit self, edit leaf: Heap, edit targets: [Target]) -> Int
     fails Refusal {
   Recent { address, depth, .. } = @recent
-  survey(edit leaf, edit targets, edit deepest_links, (edit link) => @look_up(edit link, depth))
+  if @deepest_from_heap <= depth { return @deepest_from_heap }
+  deepest = survey(edit leaf, edit targets, (edit link) => @look_up(edit link, depth))
   if @recent.address != address { @visit(address) }
+  deepest
 }
 
 // Returns how deep a link points. One that seems to be below `depth` may have been lifted since it
@@ -391,61 +413,6 @@ inline fn Ancestry.known_home(self, address: Address) -> read Home? {
     try @home
   } else {
     try (try @homes.get(region_of(address)))
-  }
-}
-
-// Stores links in a row, as `set_link` would, with a locked step for each page of them.
-internal fn Ancestry.set_links(
-  edit self,
-  edit leaf: Heap,
-  object: Address,
-  first: Int,
-  edit targets: [Address],
-) fails Refusal {
-  @visit(object)
-  @mark_recent(:link(first))
-  var done = 0
-  while done < targets.size {
-    index = first + done
-    edit run = targets[done..min(done + @links_in_page(index), targets.size)]
-    var deepest_links = List.filled(run.size, @deepest_link)
-    if @deepest_link > @recent.depth { @survey(edit leaf, edit run, edit deepest_links) }
-    store = RunStore {
-      object: @recent.address,
-      index,
-      targets: run,
-      deepest_links,
-      marked_below: @marked_below,
-    }
-
-    if @try_set_links(edit leaf, store) {
-      // What was lifted has left forwarding addresses in the leaf's heap.
-      @deepest_link = max(@deepest_link, @recent.depth)
-      done += run.size
-    }
-  }
-}
-
-// Returns false if it has only done what the store needs first.
-fn Ancestry.try_set_links(edit self, edit leaf: Heap, store: RunStore) -> Bool fails Refusal {
-  lock = @link_lock(store.index)
-  if lock == main_lock {
-    outcome = Heaps.set_links(main_lock, edit leaf, @lowest(), @visited(), store)
-    if outcome is :needs(step) { @take_step(step) }
-    return outcome is :stored
-  }
-
-  match Heaps.set_table_links(lock, edit leaf, @visited(), store) {
-    :stored => true
-    :diverted(positions) => {
-      if min(store.deepest_link(), @marked_below) > 0 { @mark_moves_below(0) }
-      Heaps.set_diverted_links(main_lock, edit leaf, @lowest(), @visited(), store, positions)
-      true
-    }
-    :needs_block => {
-      @add_table_block(lock, leaf)
-      false
-    }
   }
 }
 

@@ -165,7 +165,7 @@ internal spec fn Block.position(self, address: Int) -> Int? { @addresses.positio
 internal fn Block.next_address(self) -> Address { @addresses.base + @size }
 
 // How many more words there are addresses for.
-internal fn Block.room(self) -> Int { @addresses.range.end - @next_address() }
+internal inline fn Block.room(self) -> Int { @addresses.range.end - @next_address() }
 
 // Gives later objects their addresses from a new range.
 internal fn Block.renew(edit self, range: Range) {

@@ -12,7 +12,7 @@ internal const page_words = 1024
 // Where a word is, either in the frozen heap or among the blocks of lifted objects.
 internal data Place { spot: Spot, is_lifted: Bool }
 
-internal fn Place.plus(self, words: Size) -> Place {
+internal inline fn Place.plus(self, words: Size) -> Place {
   Place { ..self, spot: Spot { ..@spot, at: @spot.at + words } }
 }
 
@@ -74,7 +74,7 @@ spec fn Changes.word_in(self, heap: Heap, place: Place, later: Int) -> Int? {
 }
 
 // The words from a place to the end of its page or block.
-inline fn Changes.words_from(self, heap: Heap, place: Place) -> [Int] {
+internal inline fn Changes.words_from(self, heap: Heap, place: Place) -> [Int] {
   claim every later, word in result { @word_in(heap, place, later) == word }
 
   Spot { block, at } = place.spot
@@ -165,10 +165,58 @@ internal fn Changes.set_words(edit self, heap: Heap, first: Place, values: [Int]
 
 // The page that has a word of the frozen heap.
 inline fn Changes.edit_page(edit self, heap: Heap, block: Int, at: Size) -> edit Page {
-  @pages.get_or_insert_by(
-    (block, at / page_words),
-    () => Page.copy_of(heap.block(block), at - at % page_words, page_words),
-  )
+  @pages.get_or_insert_by((block, at / page_words), () => copy_page(heap, block, at))
+}
+
+fn copy_page(heap: Heap, block: Int, at: Size) -> Page {
+  Page.copy_of(heap.block(block), at - at % page_words, page_words)
+}
+
+// A place that can be got back to with no search. `position` is its page's, or its lifted block's.
+internal data Bookmark { position: Int, at: Size, is_lifted: Bool }
+
+internal spec fn Changes.has_at(self, bookmark: Bookmark, place: Place) -> Bool {
+  Spot { block, at } = place.spot
+  bookmark.is_lifted == place.is_lifted
+    and (place.is_lifted
+      or (@pages.position((block, at / page_words)) == bookmark.position
+        and bookmark.at == at % page_words))
+}
+
+// Whether the frozen heap's words are as they were in `before`, apart from some in a row.
+internal spec fn Changes.keeps_all_but(
+  self,
+  before: Changes,
+  heap: Heap,
+  first: Place,
+  count: Int,
+) -> Bool {
+  every block: Int {
+    every at in 0..Int.max_value() {
+      (block == first.spot.block and 0 <= at - first.spot.at < count)
+        or @frozen_word(heap, block, at) == before.frozen_word(heap, block, at)
+    }
+  }
+}
+
+// Gets ready to write the words from a place to the end of its page or block.
+internal inline fn Changes.bookmark(edit self, heap: Heap, place: Place) -> Bookmark {
+  claim @has_at(result, place) and @keeps_all_but(old self, heap, place, 0)
+
+  Spot { block, at } = place.spot
+  if place.is_lifted { return Bookmark { position: block, at, is_lifted: true } }
+  page = (block, at / page_words)
+  position = @pages.position(page) else @pages.position_or_insert(page, copy_page(heap, block, at))
+  Bookmark { position, at: at % page_words, is_lifted: false }
+}
+
+internal inline fn Changes.word_after(self, bookmark: Bookmark, later: Size) -> edit Int {
+  Bookmark { position, at, is_lifted } = bookmark
+  if is_lifted {
+    @lifted.list[position].words[at + later]
+  } else {
+    @pages.value_at(position).words[at + later]
+  }
 }
 
 // A frozen heap as its descendants see it.

@@ -187,7 +187,7 @@ test "a link that's copied from a desk's table is followed by a later lift to th
     desk.run_by(:by_tickets, leaf => {
       own = leaf.allocate(links: 3)
       leaf.copy_links(book, 0, own, 0, 2)
-      expect leaf.ancestry.deepest_link == 0
+      expect leaf.ancestry.deepest_from_heap == 0
       leaf.copy_links(book, 0, own, 0, 3)
       leaf.set_link(ledger, index, own)
       expect leaf.depth_of(hedge) == 0

@@ -734,7 +734,7 @@ proof fn Heap.puts_back(self, before: Heap, position: Int, since: Point, address
 
 // Moves an object, and what it reaches in this heap, to a frozen ancestor's block. Returns its
 // address.
-internal fn Heap.give_up(edit self, object: Address, edit to: Block) -> Address {
+internal inline fn Heap.give_up(edit self, object: Address, edit to: Block) -> Address {
   var unsettled = List<Int>()
   lift_from(edit self, Point {}, object, edit to, edit unsettled, false)
 }

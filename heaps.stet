@@ -14,7 +14,7 @@ import ./pace { Pace }
 import ./ranking { is_lower_by_first }
 import ./refusal
 import ./roots { Floor, Roots }
-import ./shared_heaps { Loan, SharedHeaps, Stripe, main_lock, marks_lock }
+import ./shared_heaps { Loan, SharedHeaps, Stripe, Target, main_lock, marks_lock }
 
 pub type FieldCount = block.FieldCount
 pub type Refusal = refusal.Refusal

@@ -29,7 +29,10 @@ fn Task.set_any_link(edit self, object: Ref, index: Int, target: Address) fails 
       @heap.field(spot, :link(index)) = target
     :here(spot, level) =>
       @heap.set_link(spot, level, index, target, words => Heaps.new_range(main_lock, words))
-    :above(address) => @ancestry.set_link(edit @heap, address, index, target)
+    :above(address) => {
+      var targets = [Target { address: target }]
+      @ancestry.set_links(edit @heap, address, index, edit targets)
+    }
   }
 }
 
@@ -44,6 +47,6 @@ fn Task.set_links(edit self, object: Ref, index: Int, edit targets: [Address]) f
 
       @heap.fields(spot, FieldRun { first: :link(index), count: targets.size }).copy_from(targets)
     }
-    :above(address) => @ancestry.set_links(edit @heap, address, index, edit targets)
+    :above(address) => @ancestry.set_links_by_page(edit @heap, address, index, targets)
   }
 }

@@ -8,11 +8,12 @@
 
 pub module
 
-part tables
+part shared_links, tables
 
 import ./addresses { Address, Range }
 import ./ancestor { Ancestor, HeapId, Owner }
 import ./block { Block, Field, FieldRun, link_count, number_count }
+import ./blocks { Blocks }
 import ./changes { Changed, Changes, Place, page_words }
 import ./heap { Heap, Spot }
 import ./heaps { Task }
@@ -241,112 +242,6 @@ internal fn Stripe.update_number(
   found
 }
 
-// A link that a leaf is storing in an ancestor's object.
-internal data Store {
-  object: Address,
-  index: Int,
-  target: Address,
-
-  // If this is given, the store is only made while the link has that very address.
-  only_over: Address?,
-
-  // Neither the target nor what it reaches in the leaf's heap points to a deeper ancestor than
-  // this.
-  deepest_link: Int,
-
-  // Each of the leaf's ancestors that's deeper than this has the mark for an object moving out.
-  marked_below: Int,
-}
-
-internal type MainStore = stored | not_wanted | needs(FirstStep)
-
-// What a task has to do before it tries a store again.
-internal type FirstStep = follow_to(Address) | mark_below(Size)
-
-// Only a lift that may move an object out of a frozen heap has a first step. If the holder has
-// moved, the task was going by its old depth, and may find that the lift needn't.
-inline fn Found.first_step(self, deepest_link: Int, marked_below: Int) -> FirstStep? {
-  claim if result is none { min(deepest_link, marked_below) <= @owner.depth }
-
-  if deepest_link <= @owner.depth { return none }
-  if @moves > 0 { return :follow_to(@address) }
-  if marked_below > @owner.depth { :mark_below(@owner.depth) } else { none }
-}
-
-// Stores a link for a leaf, whose heap and parent are given. The lift and the store are one step,
-// so no other task sees an object half moved. If the task has to do something first, this does
-// nothing, and returns that.
-internal fn Stripe.set_link(
-  edit self,
-  _lock: Int,
-  edit leaf: Heap,
-  parent: Ancestor,
-  home: Ancestor,
-  store: Store,
-) -> MainStore fails Refusal {
-  // It gives up exactly when a read wouldn't find the address that it was given.
-  claim if (old self).read(_lock, home, store.object, :link(store.index)) returns link {
-    succeeds
-      and (result is :not_wanted) == (store.only_over is some(wanted) and wanted != link.word)
-  }
-
-  claim if fails or result is not :stored {
-    identical(self, old self) and identical(leaf, old leaf)
-  }
-
-  holder = @resolve(home, store.object)
-  field = holder.field(:link(store.index))  // A bad index is refused before anything is lifted.
-  if store.only_over is some(link)
-      and @changes_to(holder.owner.heap).word(home.heap, field) != link {
-    return :not_wanted
-  }
-
-  if holder.first_step(store.deepest_link, store.marked_below) is some(step) { return :needs(step) }
-
-  lifted = @lift(edit leaf, parent, holder.owner, store.target, store.deepest_link)
-  @edit_changes(holder.owner.heap).set_word(home.heap, field, lifted)
-  :stored
-}
-
-// Links in a row that a leaf is storing. The other fields are as in `Store`, for each target.
-internal data RunStore {
-  object: Address,
-  index: Int,
-  targets: [Address],
-  deepest_links: [Int],
-  marked_below: Int,
-}
-
-internal fn RunStore.deepest_link(self) -> Int { @deepest_links.max() else -1 }
-
-inline fn RunStore.fields(self) -> FieldRun {
-  FieldRun { first: :link(@index), count: @targets.size }
-}
-
-// Does what `set_link` does for each link of a run, or for none of them.
-internal fn Stripe.set_links(
-  edit self,
-  _lock: Int,
-  edit leaf: Heap,
-  parent: Ancestor,
-  home: Ancestor,
-  store: RunStore,
-) -> MainStore fails Refusal {
-  claim if fails or result is not :stored {
-    identical(self, old self) and identical(leaf, old leaf)
-  }
-
-  holder = @resolve(home, store.object)
-  first = holder.run(store.fields())
-  if holder.first_step(store.deepest_link(), store.marked_below) is some(step) {
-    return :needs(step)
-  }
-
-  lifted = @lift_all(edit leaf, parent, holder.owner, store.targets, store.deepest_links)
-  @edit_changes(holder.owner.heap).set_words(home.heap, first, lifted)
-  :stored
-}
-
 internal fn Stripe.is_same(
   self,
   _lock: Int,
@@ -373,89 +268,6 @@ internal data Latest { address: Address, depth: Size }
 internal fn Stripe.latest(self, _lock: Int, home: Ancestor, object: Address) -> Latest {
   Found { address, owner, .. } = @resolve(home, object)
   Latest { address, depth: owner.depth }
-}
-
-// Moves whatever a target reaches below `destination` into that task's heap, and returns
-// the target's address. What's already that high stays where it is.
-inline fn Stripe.lift(
-  edit self,
-  edit leaf: Heap,
-  parent: Ancestor,
-  destination: Owner,
-  target: Address,
-  deepest_link: Int,
-) -> Address {
-  if deepest_link > destination.depth {
-    return @lift_through(edit leaf, parent, destination, target)
-  }
-
-  position = @prepare_for_lift(destination, leaf.size())
-  leaf.give_up(target, edit @edit_changes(destination.heap).lifted.list[position])
-}
-
-// Does the same for many targets.
-fn Stripe.lift_all(
-  edit self,
-  edit leaf: Heap,
-  parent: Ancestor,
-  destination: Owner,
-  targets: [Address],
-  deepest_links: [Int],
-) -> List<Address> {
-  if deepest_links.any(depth => depth > destination.depth) {
-    return List.filled_by(targets.size, at => {
-      @lift(edit leaf, parent, destination, targets[at], deepest_links[at])
-    })
-  }
-
-  position = @prepare_for_lift(destination, leaf.size())
-  edit to = @edit_changes(destination.heap).lifted.list[position]
-  targets.map(target => leaf.give_up(target, edit to))
-}
-
-// This is for when some of that may be in frozen heaps.
-fn Stripe.lift_through(
-  edit self,
-  edit leaf: Heap,
-  parent: Ancestor,
-  destination: Owner,
-  object: Address,
-) -> Address {
-  depth = destination.depth
-  var most = leaf.size()
-  parent.each_below(depth, ancestor => {
-    most += ancestor.heap.size() + @changes_to(ancestor.id).lifted.list.sum(block => block.size)
-  })
-
-  position = @prepare_for_lift(destination, most)
-  var to = replace(edit @edit_changes(destination.heap).lifted.list[position], Block.empty())
-  Range { start, end } = to.addresses.range
-  for region in region_of(start)..region_of(end) { @owners[region] = destination }
-
-  var unsettled = List<Int>()
-  var lifted = lift_from(edit leaf, Point {}, object, edit to, edit unsettled, true)
-  parent.each_below(depth, ancestor => {
-    since = if ancestor.depth > depth {
-      Point {}
-    } else {
-      ancestor.heap.levels.waiting[depth - ancestor.depth].fork
-    }
-
-    edit changes = @edit_changes(ancestor.id)
-    var source = Changed { heap: ancestor.heap, changes: replace(edit changes, Changes.new()) }
-    lifted = lift_from(edit source, since, lifted, edit to, edit unsettled, true)
-    changes = take source.changes
-  })
-
-  @edit_changes(destination.heap).lifted.list[position] = to
-  lifted
-}
-
-// Returns the position of the block that takes what's lifted to a task.
-inline fn Stripe.prepare_for_lift(edit self, owner: Owner, most: Size) -> Int {
-  edit lifted = @changes.get_or_insert_by(owner.heap, Changes.new).lifted
-  usual = lifted.list.find_last_where(block => block.owner == owner.task)
-  lifted.prepare_for_lift(usual, owner.task, most, words => @regions.new_range(words))
 }
 
 inline fn Stripe.changes_to(self, heap: HeapId) -> read Changes {

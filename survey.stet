@@ -4,6 +4,7 @@ import ./addresses { Address, no_address }
 import ./block { link_count }
 import ./heap { Heap, Spot }
 import ./refusal { Refusal }
+import ./shared_heaps { Target }
 
 // No header uses this bit. It's set in the objects that a survey has seen, until that survey ends.
 const seen_bit = 1 << 62
@@ -12,25 +13,25 @@ const seen_bit = 1 << 62
 type Survey { seen: List<Spot> = [], deepest: Int = -1 }
 
 // For each target, gives a depth such that neither it nor what it reaches in the heap points to an
-// ancestor that's deeper. That's exact, except that an object is only looked at once, so a target
-// that comes to one again is taken to point as deep as any before it.
+// ancestor that's deeper, and returns the deepest. Each is exact, except that an object is only
+// looked at once, so a target that comes to one again is taken to point as deep as any before it.
 //
 // `look_up` gives the depth of an address in an ancestor's heap. It may replace that with a later
 // address of the same object, which then replaces the target or the link.
 internal fn survey(
   edit heap: Heap,
-  edit targets: [Address],
-  edit deepest_links: [Int],
+  edit targets: [Target],
   look_up: fn(edit Address) -> Size fails Refusal,
-) {
+) -> Int {
   var state = Survey {}
-  for at, edit target in targets {
-    deepest_links[at] = state.follow(edit heap, edit target, look_up) catch _ {
+  for edit target in targets {
+    target.deepest_from_target = state.follow(edit heap, edit target.address, look_up) catch _ {
       panic("each link was checked when it was stored")
     }
   }
 
   for object in state.seen { heap.word(object) &= ~seen_bit }
+  state.deepest
 }
 
 inline fn Survey.follow(

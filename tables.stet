@@ -24,85 +24,79 @@ internal inline fn lock_of_top_link(object: Spot, header: Int, index: Int) -> In
 // The word that stands for a diverted link, and the other way around.
 internal fn flip_diverted(word: Int) -> Int { ~word }
 
-// `diverted` has the value that the link had when it was diverted.
-internal type TableStore = stored | not_wanted | needs_block | diverted(Address)
-
-// Stores a link that a table's stripe has, if it can.
-internal fn Stripe.set_table_link(
-  edit self,
-  _lock: Int,
-  edit leaf: Heap,
-  top: Ancestor,
-  store: Store,
-) -> TableStore fails Refusal {
-  // Given an address, it stores or diverts only a link that has it.
-  claim if store.only_over is some(wanted)
-      and ((succeeds and result is :stored) or not identical(self, old self)) {
-    before = (old self).changes_to(top.id)
-    before.find(top.heap, store.object) is some(object)
-      and before.word(top.heap, object.plus(1 + store.index)) == wanted
-  }
-
-  // Only a store lifts anything, and one that's refused or isn't wanted doesn't divert its link.
-  claim if fails or result is not :stored { identical(leaf, old leaf) }
-  claim if fails or result is :not_wanted | :needs_block { identical(self, old self) }
-
-  edit changes = @changes.get(top.id) else return :needs_block
-  holder = changes.find(top.heap, store.object) else panic("the task has found it here")
-  offset = Field.link(store.index).offset(changes.header(top.heap, holder)) else fail :no_such_field
-  field = holder.plus(offset)
-  word = changes.word(top.heap, field)
-  if word < 0 { return :diverted(flip_diverted(word)) }
-
-  // This comes before diverting, since a join needs the main stripe to have each diverted link.
-  if store.only_over is some(link) and word != link { return :not_wanted }
-  if store.deepest_link > 0 {
-    changes.set_word(top.heap, field, flip_diverted(word))
-    return :diverted(word)
-  }
-
-  edit to = changes.lifted.list.last() else panic("a table's changes begin with a block")
-  if to.room() < leaf.size() { return :needs_block }
-  lifted = leaf.give_up(store.target, edit to)
-  changes.set_word(top.heap, field, lifted)
-  :stored
-}
-
-// `diverted` has the positions in the run of the links that are left for the main stripe.
-internal type TableRunStore = stored | needs_block | diverted(List<Int>)
-
-// Stores or diverts each link of a run that a table's stripe has, as `set_table_link` would.
+// Stores or diverts each of some links that a table's stripe has. They're in one page of the table,
+// or in an object that a store to the table has lifted.
 internal fn Stripe.set_table_links(
   edit self,
   _lock: Int,
   edit leaf: Heap,
   top: Ancestor,
-  store: RunStore,
-) -> TableRunStore fails Refusal {
-  claim if fails or result is :needs_block {
+  store: Store,
+  edit targets: [Target],
+) -> Outcome fails Refusal {
+  spec before = (old self).changes_to(top.id)
+
+  // Given an address, it stores or diverts only a link that has it.
+  claim if store.only_over is some(wanted)
+      and ((succeeds and result is :stored) or not identical(self, old self)) {
+    before.find(top.heap, store.object) is some(object)
+      and before.word(top.heap, object.plus(1 + store.index)) == wanted
+  }
+
+  // A link that isn't stored lifts nothing, and one that's refused or isn't wanted isn't diverted.
+  claim if succeeds and targets.size == 1 and result is not :stored { identical(leaf, old leaf) }
+  claim if fails or result is :not_wanted | :needs(_) {
     identical(self, old self) and identical(leaf, old leaf)
   }
 
-  edit changes = @changes.get(top.id) else return :needs_block
-  holder = changes.find(top.heap, store.object) else panic("the task has found it here")
-  offset = store.fields().offset(changes.header(top.heap, holder)) else fail :no_such_field
-  first = holder.plus(offset)
-  var words = List<Int>(), diverted = List<Int>()
-  changes.read_words(top.heap, first, store.targets.size, piece => words.extend(piece))
-
-  edit to = changes.lifted.list.last() else panic("a table's changes begin with a block")
-  if to.room() < leaf.size() { return :needs_block }
-  for at, edit word in words {
-    if word >= 0 and store.deepest_links[at] <= 0 {
-      word = leaf.give_up(store.targets[at], edit to)
-    } else {
-      if word >= 0 { word = flip_diverted(word) }
-      diverted.push(at)
-    }
+  // Of the frozen heap's words, it changes only those links.
+  claim if succeeds and result is :stored | :diverted {
+    before.find(top.heap, store.object) is some(object)
+      and @changes_to(top.id)
+        .keeps_all_but(before, top.heap, object.plus(1 + store.index), targets.size)
   }
 
-  changes.set_words(top.heap, first, words)
-  if diverted.is_empty() { :stored } else { :diverted(diverted) }
+  edit changes = @changes.get(top.id) else return :needs(:add_table_block)
+  holder = changes.find(top.heap, store.object) else panic("the task has found it here")
+  header = changes.header(top.heap, holder)
+  first = holder.plus(store.fields(targets.size).offset(header) else fail :no_such_field)
+
+  // This comes before diverting, since a join needs the main stripe to have each diverted link.
+  if store.only_over is some(link) {
+    word = changes.words_from(top.heap, first)[0]
+    if word < 0 {
+      targets[0].when_diverted = flip_diverted(word)
+      return :diverted
+    }
+
+    if word != link { return :not_wanted }
+  }
+
+  last = changes.lifted.list.size - 1  // A table's changes begin with a block.
+  if changes.lifted.list[last].room() < leaf.size() { return :needs(:add_table_block) }
+
+  links = changes.bookmark(top.heap, first)
+  var outcome = Outcome.stored
+  for later, edit target in targets {
+    invariant outcome is :stored | :diverted
+    invariant if later == 0 or (later == 1 and outcome is :diverted) { identical(leaf, old leaf) }
+    invariant later > 0 or outcome is :stored
+    invariant changes.has_at(links, first) and changes.keeps_all_but(before, top.heap, first, later)
+
+    var word = changes.word_after(links, later)
+    if word >= 0 and target.deepest_from_target <= 0 {
+      target.address = leaf.give_up(target.address, edit changes.lifted.list[last])
+      word = target.address
+    } else {
+      if word >= 0 { word = flip_diverted(word) }
+      target.when_diverted = flip_diverted(word)
+      outcome = :diverted
+    }
+
+    changes.word_after(links, later) = word
+  }
+
+  outcome
 }
 
 // The main stripe gives out the addresses for a table's stripe, and notes who has them.
@@ -149,46 +143,38 @@ internal fn Stripe.read_all_diverted(
   }
 }
 
-// The leaf's ancestors have to have been marked, if the store reaches any but the top. Returns
-// whether it stored.
-internal fn Stripe.set_diverted_link(
+// Finishes a store whose links were diverted. The leaf's ancestors have to have been marked, if it
+// reaches any but the top.
+internal fn Stripe.set_diverted_links(
   edit self,
-  _lock: Int,
+  lock: Int,
   edit leaf: Heap,
   parent: Ancestor,
   top: Ancestor,
   store: Store,
-  when_diverted: Address,
-) -> Bool {
-  spec link = (old self).read_diverted(_lock, top, store.object, store.index) else when_diverted
+  edit targets: [Target],
+) -> Outcome {
+  spec link = (old self).read_diverted(lock, top, store.object, store.index)
+    else (old targets).first()?.when_diverted
 
-  claim result == (store.only_over is none or store.only_over == link)
-  claim if not result { identical(self, old self) and identical(leaf, old leaf) }
-
-  if store.only_over is some(wanted)
-      and (@changes_to(top.id).diverted.get((store.object, store.index)) else when_diverted)
-        != wanted {
-    return false
+  claim if store.only_over is none or store.only_over == link {
+    result is :stored
+  } else {
+    result is :not_wanted and identical(self, old self) and identical(leaf, old leaf)
   }
 
-  lifted = @lift(edit leaf, parent, top.owner(0), store.target, store.deepest_link)
-  @edit_changes(top.id).diverted[(store.object, store.index)] = lifted
-  true
-}
+  if store.only_over is some(wanted)
+      and (@read_diverted(lock, top, store.object, store.index) else targets[0].when_diverted)
+        != wanted {
+    return :not_wanted
+  }
 
-// Does the same for the links at some positions of a run.
-internal fn Stripe.set_diverted_links(
-  edit self,
-  _lock: Int,
-  edit leaf: Heap,
-  parent: Ancestor,
-  top: Ancestor,
-  store: RunStore,
-  positions: [Int],
-) {
-  targets = positions.map(at => store.targets[at])
-  deepest_links = positions.map(at => store.deepest_links[at])
-  lifted = @lift_all(edit leaf, parent, top.owner(0), targets, deepest_links)
-  edit diverted = @edit_changes(top.id).diverted
-  for number, at in positions { diverted[(store.object, store.index + at)] = lifted[number] }
+  // Any targets that the table's stripe has stored are at the top already, and stay where they are.
+  edit diverted = @lift(edit leaf, parent, top.owner(0), store, edit targets).diverted
+  for later, target in targets {
+    if target.when_diverted is none { continue }
+    diverted[(store.object, store.index + later)] = target.address
+  }
+
+  :stored
 }

@@ -118,11 +118,6 @@ fn Task.set_link_over(edit self, object: Ref, index: Int, found: Ref?, target: R
   }
 
   if target is some(ref) { @ancestry.check_target(@heap, ref.address) }
-  @ancestry.set_link(
-    edit @heap,
-    address,
-    index,
-    target?.address else no_address,
-    only_over: found?.address else no_address,
-  )
+  var targets = [Target { address: target?.address else no_address }]
+  @ancestry.set_links(edit @heap, address, index, edit targets, found?.address else no_address)
 }

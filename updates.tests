@@ -1,4 +1,4 @@
-import ./shared_heaps { Store, lock_of_top_link }
+import ./shared_heaps { Store, Target, lock_of_top_link }
 import ./test/helpers { Problem, with_numbers }
 
 with Heaps = new()
@@ -102,14 +102,14 @@ test "a link that a sibling has diverted, and not yet stored, is still what it w
   store = Store {
     object: table.address,
     index: 1500,
-    target: no_address,
     only_over: none,
-    deepest_link: 1,
+    deepest_from_store: 1,
     marked_below: 0,
   }
 
-  expect Heaps.set_table_link(lock, edit leaves[0].heap, (try top.pending).ancestor, store)
-    is :diverted(_)
+  var targets = [Target { address: no_address, deepest_from_target: 1 }]
+  frozen = (try top.pending).ancestor
+  expect Heaps.set_table_links(lock, edit leaves[0].heap, frozen, store, edit targets) is :diverted
 
   // This leaf had read none, before the first store.
   edit late = leaves[1]
