@@ -593,13 +593,15 @@ internal fn Heap.trim(edit self, allowed: Int) {
   @levels.shrink()
 }
 
-// Stores a link in an object of a level that's waiting, once its target has been lifted that far.
-internal fn Heap.set_link(
+// Stores links in a row in an object of a level that's waiting, once their targets have been lifted
+// that far, and replaces the targets' addresses. It's inline so that a single link, which is a run
+// of one, gets a copy that's made for that size.
+internal inline fn Heap.set_links(
   edit self,
   object: Spot,
   level: Size,
   index: Int,
-  target: Address,
+  edit targets: [Address],
   new_range: fn(Size) -> Range,
 ) fails Refusal {
   spec waiting = (old @levels.waiting)[level]
@@ -608,31 +610,47 @@ internal fn Heap.set_link(
 
   // Only a bad index is refused, and that's before anything is lifted.
   claim (old self).block_if_any(object.block)?.words.get(object.at) is some(header)
-    and succeeds == (0 <= index < link_count(header))
+    and succeeds == (0 <= index and index + targets.size <= link_count(header))
   claim if fails { identical(self, old self) }
 
-  // The link doesn't point below that level.
-  claim if succeeds and @finds_each_word() {
-    @block_if_any(object.block)?.words.get(object.at + 1 + index) is some(link)
-      and not @has_since(waiting.fork, link)
-  }
+  // Targets that are high enough are stored as they are.
+  claim if (old self).has_none_below(waiting, old targets) { targets == old targets }
 
-  // A target that's high enough is stored as it is, and another rises no further than that level.
+  // The links are to the targets, which have risen as far as they must and no further.
   claim if succeeds {
-    @block_if_any(object.block)?.words.get(object.at + 1 + index) is some(link)
-      and if not (old self).has_since(waiting.fork, target) {
-        link == target
-      } else {
-        not @finds_each_word()
-          or forwarding(old self, waiting.fork, target) is not none
-          or (@place_of(link) is some((block, _))
-            and @closed.list.get(block)?.owner == waiting.start.task)
-      }
+    @has_lifted(old self, waiting, old targets, targets) and every later, target in targets {
+      @block_if_any(object.block)?.words.get(object.at + 1 + index + later) == target
+    }
   }
 
-  offset = Field.link(index).offset(@word(object)) else fail :no_such_field
-  lifted = @lift(level, target, new_range)
-  @word(Spot { ..object, at: object.at + offset }) = lifted
+  run = FieldRun { first: :link(index), count: targets.size }
+  first = object.at + (run.offset(@word(object)) else fail :no_such_field)
+  @lift(level, edit targets, new_range)
+  @edit_block(object.block).words[first..first + targets.size].copy_from(targets)
+}
+
+spec fn Heap.has_none_below(self, level: Level, objects: [Address]) -> Bool {
+  every object in objects { not @has_since(level.fork, object) }
+}
+
+// Whether some objects of `before` have been lifted to a level, and have the addresses `lifted`.
+// None then points below that level. If the first was below it, and hadn't been lifted already, it
+// has risen no further.
+spec fn Heap.has_lifted(
+  self,
+  before: Heap,
+  level: Level,
+  objects: [Address],
+  lifted: [Address],
+) -> Bool {
+  if @finds_each_word() and not @has_none_below(level, lifted) { return false }
+  object = objects.first() else return true
+  address = lifted.first() else return false
+  not @finds_each_word()
+    or not before.has_since(level.fork, object)
+    or forwarding(before, level.fork, object) is not none
+    or (@place_of(address) is some((block, _))
+      and @closed.list.get(block)?.owner == level.start.task)
 }
 
 // Whether each address of a closed block is that block's alone, and leads to it.
@@ -642,54 +660,17 @@ internal spec fn Heap.finds_each_word(self) -> Bool {
   }
 }
 
-// Moves an object, and what it reaches, up to a level that's waiting, if they're below it. Returns
-// the object's address.
-fn Heap.lift(edit self, level: Size, object: Address, new_range: fn(Size) -> Range) -> Address {
+// Moves objects, and what they reach, up to a level that's waiting, if they're below it. Replaces
+// their addresses.
+inline fn Heap.lift(edit self, level: Size, edit objects: [Address], new_range: fn(Size) -> Range) {
   spec waiting = (old @levels.waiting)[level]
 
   require level < @levels.waiting.size
-  claim if @finds_each_word() { not @has_since(waiting.fork, result) }
+  claim @has_lifted(old self, waiting, old objects, objects)
 
-  // An object that's high enough stays where it is, and another rises to that level and no further.
-  claim if not (old self).has_since(waiting.fork, object) {
-    result == object and identical(self, old self)
-  } else if @finds_each_word() and forwarding(old self, waiting.fork, object) is none {
-    @place_of(result) is some((block, _)) and @closed.list.get(block)?.owner == waiting.start.task
-  }
-
-  Level { start, fork, lifts, .. } = @levels.waiting[level]
-  if not (@find(object) is some(spot) and fork.is_before(@arrival(spot))) { return object }
-
-  position = @closed.prepare_for_lift(@closed.position(lifts), start.task, @size(), new_range)
-  var to = replace(edit @closed.list[position], Block.empty()), unsettled = List<Int>()
-  size_before = to.size
-  lifted = lift_from(edit self, fork, object, edit to, edit unsettled, false)
-  spec without_block = self
-  @count_closed(level, to.size - size_before)
-  @levels.lifts(level) = to.addresses.range.start
-  @closed.list[position] = to
-
-  // These steps keep the proof's search short. The address is high enough, or is in that block.
-  proof {
-    prove @closed.list[position].owner == start.task and start.task < fork.task
-    @puts_back(without_block, position, fork, lifted)
-  }
-
-  lifted
-}
-
-// Does the same for many objects, and replaces their addresses. It gets a block ready only once.
-internal fn Heap.lift_all(
-  edit self,
-  level: Size,
-  edit objects: [Address],
-  new_range: fn(Size) -> Range,
-) {
-  spec waiting = (old @levels.waiting)[level]
-
-  require level < @levels.waiting.size
-  claim if @finds_each_word() {
-    every object in objects { not @has_since(waiting.fork, object) }
+  // If they're all high enough, nothing changes.
+  claim if (old self).has_none_below(waiting, old objects) {
+    objects == old objects and identical(self, old self)
   }
 
   Level { start, fork, lifts, .. } = @levels.waiting[level]
@@ -700,8 +681,14 @@ internal fn Heap.lift_all(
   position = @closed.prepare_for_lift(@closed.position(lifts), start.task, @size(), new_range)
   var to = replace(edit @closed.list[position], Block.empty())
   size_before = to.size
+  spec (emptied, first) = (self, objects[0])
+  spec is_first_new = @has_since(fork, first) and forwarding(self, fork, first) is none
   for at in 0..objects.size {
     invariant every object in objects[..at] { is_high(self, fork, to, object) }
+    invariant at > 0 or (identical(self, emptied) and objects[0] == first)
+    invariant at == 0
+      or not is_first_new
+      or to.addresses.start <= objects[0] < to.addresses.base + to.size
 
     var unsettled = List<Int>()
     objects[at] = lift_from(edit self, fork, objects[at], edit to, edit unsettled, false)
@@ -713,6 +700,12 @@ internal fn Heap.lift_all(
   @closed.list[position] = to
   prove every object in objects { not @finds_each_word() or not @has_since(fork, object) } by {
     @puts_back(without_block, position, fork, object)
+  }
+
+  // These steps keep the proof's search short. The first address is in that block, if it's new.
+  proof {
+    prove @closed.list[position].owner == start.task and start.task < fork.task
+    @puts_back(without_block, position, fork, objects[0])
   }
 }
 

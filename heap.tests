@@ -59,12 +59,13 @@ test "a lift to a waiting level goes to a new block if the last one is short of 
   for label in 0..20 {
     object = allocate_in(edit heap.open, 0, 1)
     heap.field(try heap.find(object), :number(0)) = label
-    lifted = heap.lift(0, object, words => {
+    var lifted = [object]
+    heap.lift(0, edit lifted, words => {
       next_end += 1 << 30
       Range { start: next_end - words, end: next_end }
     })
 
-    expect heap.numbers(try heap.find(lifted)) == [label]
+    expect heap.numbers(try heap.find(lifted[0])) == [label]
   }
 
   expect heap.closed.list.size > 1

@@ -23,12 +23,16 @@ fn Task.check_and_set_link(edit self, object: Ref, index: Int, target: Address) 
   }
 }
 
+// A single link has this way in of its own for speed, since it needs no list. From here on it takes
+// the same steps as a run does from `set_links`.
 fn Task.set_any_link(edit self, object: Ref, index: Int, target: Address) fails Refusal {
   match @locate(object) {
     :here(spot, level) if level == @heap.levels.waiting.size =>
       @heap.field(spot, :link(index)) = target
-    :here(spot, level) =>
-      @heap.set_link(spot, level, index, target, words => Heaps.new_range(main_lock, words))
+    :here(spot, level) => {
+      var targets = [target]
+      @heap.set_links(spot, level, index, edit targets, words => Heaps.new_range(main_lock, words))
+    }
     :above(address) => {
       var targets = [Target { address: target }]
       @ancestry.set_links(edit @heap, address, index, edit targets)
@@ -40,13 +44,10 @@ fn Task.set_any_link(edit self, object: Ref, index: Int, target: Address) fails 
 // may change their addresses.
 fn Task.set_links(edit self, object: Ref, index: Int, edit targets: [Address]) fails Refusal {
   match @locate(object) {
-    :here(spot, level) => {
-      if level < @heap.levels.waiting.size {
-        @heap.lift_all(level, edit targets, words => Heaps.new_range(main_lock, words))
-      }
-
+    :here(spot, level) if level == @heap.levels.waiting.size =>
       @heap.fields(spot, FieldRun { first: :link(index), count: targets.size }).copy_from(targets)
-    }
+    :here(spot, level) =>
+      @heap.set_links(spot, level, index, edit targets, words => Heaps.new_range(main_lock, words))
     :above(address) => @ancestry.set_links_by_page(edit @heap, address, index, targets)
   }
 }
