@@ -17,9 +17,6 @@ import ./survey { survey }
 // A join lets go of each home that a child has kept, so a task forgets them once it has this many.
 const max_homes = 1 << 12
 
-// This many take little memory, and are enough for all of a table's stripes.
-const few_homes = 32
-
 const no_region = -1
 
 // The ancestor that has a region, either in its frozen heap or for lifted objects.
@@ -565,12 +562,9 @@ fn Ancestry.add_home(edit self, address: Address) -> Int fails Refusal {
   @homes.position_or_insert(region_of(address), home)
 }
 
-// Gives back the memory of the homes, unless that's little.
-internal fn Ancestry.trim(edit self) {
-  if @homes.size > few_homes { @forget_homes() }
-}
+internal fn Ancestry.home_count(self) -> Size { @homes.size }
 
-fn Ancestry.forget_homes(edit self) {
+internal fn Ancestry.forget_homes(edit self) {
   @forget_recent()
   @homes = Map()
   @home = none

@@ -3,6 +3,7 @@
 // An object is a header word, then its links, and then its numbers. A link is an address, or 0 for
 // none. Once an object has moved, its header is replaced by its new address, negated.
 import ./addresses { Address, Addresses, Range }
+import ./spare { Outlook, max_spare_words_apart }
 
 // For an object this small, a loop is faster than a call that fills memory.
 const max_small_fields = 8
@@ -142,7 +143,7 @@ internal fn Block.of(take words: List<Int>, size: Size, range: Range) -> Block {
   claim result.words.first_items(size) == words.first_items(size)
 
   var block = Block { words, size, addresses: Addresses.new(range) }
-  if block.words.size > 2 * size { block.shrink() }
+  if block.spare_words() > max_spare_words_apart(size) { block.shrink() }
   block
 }
 
@@ -198,23 +199,22 @@ internal inline fn Block.words_in_memory(self) -> Size { max(@uncut_words, @word
 
 internal inline fn Block.spare_words(self) -> Int { @words_in_memory() - @size }
 
+internal inline fn Block.has_too_much_spare(self, outlook: Outlook) -> Bool {
+  @spare_words() > outlook.max_spare_words(@size)
+}
+
 // The spare words that are more than `prepare` would have made ready, so a collection freed them.
 internal fn Block.freed_words(self) -> Int { max(@spare_words() - min(@size, max_growth), 0) }
 
 // Gives back the memory of the spare words, and of the spans that they had.
 internal fn Block.shrink(edit self) {
+  claim identical(@addresses, old @addresses) and @size == old @size and @owner == old @owner
+  claim @words.first_items(@size) == (old @words).first_items(@size)
+
   @words.truncate(@size)
   @words.shrink_to_fit()
   @uncut_words = 0
   @addresses.shrink()
-}
-
-// Does so if they're more than a quarter of the objects' words, and `allowed` more.
-internal fn Block.trim(edit self, allowed: Int) {
-  claim identical(@addresses, old @addresses) and @size == old @size and @owner == old @owner
-  claim @words.first_items(@size) == (old @words).first_items(@size)
-
-  if @spare_words() > @size / 4 + allowed { @shrink() }
 }
 
 // Zeroes the fields of the next object, if that's quick. Otherwise `prepare` has to.

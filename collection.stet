@@ -1,12 +1,6 @@
 // Calls that free a task's garbage.
 part of heaps
 
-// A heap of 1 MiB fits in a core's cache, so collecting a smaller one gains little.
-const default_min_words = 1 << 17
-
-// It isn't worth giving back less memory than this.
-const min_spare_words = 100
-
 // Frees the objects in this task's heap that its roots don't reach, and moves the rest together.
 // Other tasks can run meanwhile. A child of `fork` then has little more memory than they need.
 pub fn Task.collect(edit self) fails Refusal uses Heaps {
@@ -16,16 +10,7 @@ pub fn Task.collect(edit self) fails Refusal uses Heaps {
   // Nor does it touch the tasks that `fork_join` keeps in this heap.
   claim @leaves_others_alone(old self)
 
-  @collect_leaving(if @is_followed { 2 * default_min_words } else { min_spare_words })
-
-  // A heap that `fork` made may now wait for its join, beside very many others.
-  if @ancestry.parent is none or @is_followed { return }
-  @heap.drop_collector()
-  if @heap.levels.waiting.is_empty() {
-    @heap.trim(min_spare_words)
-    @roots.pack(min_spare_words)
-    @ancestry.trim()
-  }
+  @collect_with(outlook_of(@is_followed, @ancestry.parent is none, @heap.levels.waiting.is_empty()))
 }
 
 // Collects if the heap has doubled since the last collection, and has at least `min_words`, and a
@@ -39,19 +24,26 @@ pub inline fn Task.collect_if_due(edit self, min_words: Size = default_min_words
   claim never uses Heaps except [Heaps.new_range]
   claim @leaves_others_alone(old self)
 
-  // A task that collects this way is about to fill its heap again.
-  if @pace.is_due(@heap_words(), min_words) { @collect_leaving(2 * min_words) }
+  if @pace.is_due(@heap_words(), min_words) { @collect_with(:refills(min_words)) }
 }
 
-// Collects, and may keep the memory of `spare_words` for later objects.
-fn Task.collect_leaving(edit self, spare_words: Int) fails Refusal {
+fn Task.collect_with(edit self, outlook: Outlook) fails Refusal {
   claim @leaves_others_alone(old self)
 
   @enter()
   @reserve_addresses(@heap.leaf_size())
-  @heap.collect(edit @roots.leaf_slots(), words => Heaps.new_range(main_lock, words))
-  @heap.shrink(spare_words)
+  @heap.collect(edit @roots.leaf_slots(), outlook, words => Heaps.new_range(main_lock, words))
   @pace.note_collection(@heap.leaf_size(), @roots.leaf_slots().size)
+  @give_back_memory(outlook)
+}
+
+// spare.stet says how much each kind of task keeps.
+inline fn Task.give_back_memory(edit self, outlook: Outlook) {
+  if @heap.open.has_too_much_spare(outlook) { @heap.shrink_open_block() }
+  if outlook is not :waits { return }
+  @heap.shrink_the_rest(block => block.has_too_much_spare(outlook))
+  if @roots.slots_in_memory() > max_waiting_slots(@roots.count()) { @roots.pack() }
+  if @ancestry.home_count() > max_waiting_homes { @ancestry.forget_homes() }
 }
 
 // Whether the other tasks' objects and roots are as they were in `before`. Any call first does what

@@ -11,16 +11,12 @@ import ./finder { Finder }
 import ./marking { Graph, Links, Part, is_word, mark }
 import ./regions { region_of, region_words }
 
-// Scratch space for more than this isn't kept for the next collection.
-const max_kept_words = 1 << 20
-const max_kept_roots_and_blocks = 1 << 10
-
 // This is only scratch space, which is kept so that a small collection allocates nothing.
 internal type Collector {
   // First come the parts that merge into one, then those that stay apart, and last the roots.
   parts: List<Part> = [],
   spare_roots: List<Address> = [],
-  word_count: Size = 0,
+  internal readonly word_count: Size = 0,
 
   // The new addresses of the merged parts, and of each one that stays apart.
   merged: Range = Range { start: 0, end: 0 },
@@ -52,10 +48,6 @@ internal spec fn Collector.has_added(self, before: Collector) -> Bool {
 internal spec fn Collector.first_words(self) -> [Int] { @parts.first()?.words else [] }
 
 internal fn Collector.new() -> Collector { Collector {} }
-
-internal fn Collector.is_worth_keeping(self, roots_and_blocks: Int) -> Bool {
-  @word_count <= max_kept_words and roots_and_blocks <= max_kept_roots_and_blocks
-}
 
 // Begins a collection of part 0. Its new addresses begin at `start`, and there have to be enough
 // unused ones from there on for the words of all the parts that merge with it.

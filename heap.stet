@@ -8,6 +8,7 @@ import ./levels { Arrival, Level, Levels, Point }
 import ./lift { Source, forwarding, is_high, leads_on, leads_to, leads_to_itself, lift_from }
 import ./refusal { Refusal }
 import ./roots { Roots }
+import ./spare { Outlook }
 
 // Where a word is. `block` is a position among the closed blocks, or `open_block`.
 internal data Spot { block: Int, at: Size }
@@ -473,8 +474,12 @@ internal spec fn Heap.is_caught_up(self) -> Bool { @backlog.is_empty() }
 
 // Keeps what the roots reach in the leaf's part of the heap, under new addresses, and frees the
 // rest of that part. Other links are left as they are, and not followed.
-internal fn Heap.collect(edit self, edit roots: [Address], new_range: fn(Size) -> Range)
-    uses nothing {
+internal fn Heap.collect(
+  edit self,
+  edit roots: [Address],
+  outlook: Outlook,
+  new_range: fn(Size) -> Range,
+) uses nothing {
   require @open.room() >= @leaf_size()
   claim @keeps_all_but_leaf(old self)
 
@@ -490,7 +495,10 @@ internal fn Heap.collect(edit self, edit roots: [Address], new_range: fn(Size) -
   parts = if has_closed { @add_closed_parts(edit collector, new_range) } else { [] }
   finder = Finder { open: @open, first: start.words, closed: @closed, first_block, parts }
   var kept = collector.collect(edit roots, finder)
-  if collector.is_worth_keeping(roots.size + parts.size) { @collector = collector }
+  if outlook.keeps_collector(collector.word_count, roots.size + parts.size) {
+    @collector = collector
+  }
+
   @open.words = take kept.words
   @open.readdress(start.words, kept.end)
   @shortcuts = Shortcuts.new(@open, @levels.leaf, @backlog)
@@ -570,24 +578,17 @@ fn Heap.replace_closed(edit self, take kept: List<Block>) {
   }
 }
 
-// Gives back the spare memory, if it's more than twice what the objects take, and `allowed` words.
-internal inline fn Heap.shrink(edit self, allowed: Int) {
-  if @open.spare_words() > 2 * @open.size + allowed { @open.shrink() }
-}
+internal fn Heap.shrink_open_block(edit self) { @open.shrink() }
 
-internal fn Heap.drop_collector(edit self) { @collector = none }
-
-// Gives back nearly all of the spare memory. That may copy the open block, so it's only for a heap
-// that's all the leaf's.
-internal fn Heap.trim(edit self, allowed: Int) {
+// Gives back the spare memory of the levels, and of the closed blocks that are worth it. This is
+// only for a heap that's all the leaf's.
+internal inline fn Heap.shrink_the_rest(edit self, is_worth_it: fn(Block) -> Bool) {
   require @levels.waiting.is_empty()
   claim @keeps_all_but_leaf(old self)
 
-  @open.trim(allowed)
-
-  // Each block is the leaf's, and the test is only there for the claim.
+  // Each block is the leaf's, and that test is only there for the claim.
   for edit block in @closed.list {
-    if @levels.leaf.start.is_before(:block(block.owner)) { block.trim(allowed) }
+    if is_worth_it(block) and @levels.leaf.start.is_before(:block(block.owner)) { block.shrink() }
   }
 
   @levels.shrink()

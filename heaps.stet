@@ -10,11 +10,12 @@ import ./ancestry { Ancestry }
 import ./block { Field, FieldRun, make_header, max_field_count, object_size }
 import ./heap { Heap, Location }
 import ./number_update { NumberUpdate }
-import ./pace { Pace }
+import ./pace { Pace, default_min_words }
 import ./ranking { is_lower_by_first }
 import ./refusal
 import ./roots { Floor, Roots }
 import ./shared_heaps { Loan, SharedHeaps, Stripe, Target, main_lock, marks_lock }
+import ./spare { Outlook, max_waiting_homes, max_waiting_slots, outlook_of }
 
 pub type FieldCount = block.FieldCount
 pub type Refusal = refusal.Refusal

@@ -1,5 +1,8 @@
 // Decides when a task's next collection is due.
 
+// A heap of 1 MiB fits in a core's cache, so collecting a smaller one gains little.
+internal const default_min_words = 1 << 17
+
 internal type Pace {
   // The words that the last collection kept, or a joined child's last, if that kept more. A sum
   // would never be reached by children that keep all they make, and are then dropped.

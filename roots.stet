@@ -28,6 +28,8 @@ internal spec fn Roots.waiting_slots(self) -> [Address] { @slots.first_items(@fl
 
 internal inline fn Roots.slots_in_memory(self) -> Size { max(@uncut_slots, @slots.size) }
 
+internal inline fn Roots.count(self) -> Size { @slots.size - @vacant.size }
+
 internal inline fn Roots.slot_of(self, id: Int) -> Int? {
   if id < @first_id { return @packed.get(id) }
   if id - @first_id < @slots.size { id - @first_id } else { none }
@@ -50,12 +52,11 @@ internal fn Roots.remove(edit self, id: Int, slot: Int) {
   @vacant.push(slot)
 }
 
-// Moves the roots together, if that gives back most of the memory, and more than `allowed` slots.
-internal fn Roots.pack(edit self, allowed: Int) {
+// Moves the roots together, and gives back the memory of the other slots.
+internal fn Roots.pack(edit self) {
   require @floor.slots == 0
   claim @waiting_slots() == (old self).waiting_slots()
 
-  if @slots_in_memory() <= 4 * (@slots.size - @vacant.size) + allowed { return }
   var ids = List.filled_by(@slots.size, slot => @first_id + slot)
   for id, slot in @packed { ids[slot] = id }
 
