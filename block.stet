@@ -197,14 +197,15 @@ fn Block.drop_spare_without_addresses(edit self) {
 // How many words it has the memory for, to within a list's doubling.
 internal inline fn Block.words_in_memory(self) -> Size { max(@uncut_words, @words.size) }
 
+// The words of memory that no object is using.
 internal inline fn Block.spare_words(self) -> Int { @words_in_memory() - @size }
 
 internal inline fn Block.has_too_much_spare(self, outlook: Outlook) -> Bool {
   @spare_words() > outlook.max_spare_words(@size)
 }
 
-// The spare words that are more than `prepare` would have made ready, so a collection freed them.
-internal fn Block.freed_words(self) -> Int { max(@spare_words() - min(@size, max_growth), 0) }
+// `prepare` may make this many spare words ready. If there are more, a collection has freed them.
+internal fn Block.max_ready_words(self) -> Size { min(@size, max_growth) }
 
 // Gives back the memory of the spare words, and of the spans that they had.
 internal fn Block.shrink(edit self) {

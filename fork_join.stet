@@ -56,7 +56,7 @@ inline fn Task.finish_child(edit self, edit parent: Parent, child: TaskId) fails
   @heap.finish_child()
   @roots.finish_child()
 
-  // The child's own unused memory is in the heap that they share, where the parent can use it.
+  // The child's own overhead is in the heap that they share, where the parent can use it.
   parent.pace.note_join(@pace, 0)
 }
 

@@ -32,7 +32,7 @@ pub fn Task.join(edit self, edit children: List<Task>) fails Refusal uses Heaps 
   // The children have to let go of the frozen heap before it can be had back without a copy.
   var joined = Heap.empty()
   for child in take children.take() {
-    @pace.note_join(child.pace, child.unused_words())
+    @pace.note_join(child.pace, child.own_overhead())
     joined.absorb(take child.heap)
     joined.discard(take child.roots)
   }
@@ -46,8 +46,11 @@ pub fn Task.join(edit self, edit children: List<Task>) fails Refusal uses Heaps 
   @ancestry.note_join()
 }
 
-// The memory that a task has freed but kept for later objects, and the room for its roots.
-fn Task.unused_words(self) -> Int { @heap.open.freed_words() + @roots.slots_in_memory() }
+// The memory that a task has freed but kept for later objects, and the room for its roots. It
+// leaves out what the task's own joins have handed it, which its Pace counts.
+fn Task.own_overhead(self) -> Int {
+  max(@heap.open.spare_words() - @heap.open.max_ready_words(), 0) + @roots.slots_in_memory()
+}
 
 fn Task.take_changes(edit self) {
   Heaps.clear_marks(marks_lock, @id.heap)

@@ -62,7 +62,7 @@ pub fn depth_pointed_to(edit leaf: Task, link: Ref) -> Size fails refusal.Refusa
   leaf.depth - leaf.heap.levels.waiting.size + leaf.heap.level_of(spot)
 }
 
-pub fn unused_words_of(leaf: Task) -> Int { leaf.unused_words() }
+pub fn own_overhead_of(leaf: Task) -> Int { leaf.own_overhead() }
 
 pub fn check_blocks(edit leaf: Task) fails refusal.Refusal {
   leaf.enter()

@@ -189,7 +189,7 @@ test "a child that ends with `collect` has little more than its survivors, whate
       child.collect()
       bytes_per_word = if kind is :temporaries_collected_when_due { 16 } else { 12 }
       expect bytes_in_use() - before <= bytes_per_word * child.heap_words() + 4000
-      expect heaps.unused_words_of(child) <= child.heap_words() / 4 + 200
+      expect heaps.own_overhead_of(child) <= child.heap_words() / 4 + 200
       expect child.numbers(child.held(answer)).size == numbers
     }
   })

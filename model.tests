@@ -18,7 +18,7 @@ pub data Model {
   collected_roots: List<Int> = [0],
 
   // For each task, the unused memory that joins have handed it since it collected.
-  unused_words: List<Int> = [0],
+  joined_overhead: List<Int> = [0],
 }
 
 fn Object.words(self) -> Int { 1 + @links.size + @numbers.size }
@@ -147,12 +147,12 @@ pub fn Model.add_child(edit self, parent: Int) -> Int {
   @kept_words.push(0)
   @most_roots.push(0)
   @collected_roots.push(0)
-  @unused_words.push(0)
+  @joined_overhead.push(0)
   @parents.size - 1
 }
 
 // The model has no memory, so it's told how much the children had of their own and weren't using.
-pub fn Model.join(edit self, parent: Int, unused_words: Int) {
+pub fn Model.join(edit self, parent: Int, childrens_overhead: Int) {
   for edit object in @objects {
     if @parents[object.owner] == parent { object.owner = parent }
   }
@@ -160,11 +160,11 @@ pub fn Model.join(edit self, parent: Int, unused_words: Int) {
   for task, above in @parents {
     if above != parent { continue }
     @used_words[parent] += replace(edit @used_words[task], 0)
-    @unused_words[parent] += replace(edit @unused_words[task], 0)
+    @joined_overhead[parent] += replace(edit @joined_overhead[task], 0)
     @kept_words[parent] = max(@kept_words[parent], replace(edit @kept_words[task], 0))
   }
 
-  @unused_words[parent] += unused_words
+  @joined_overhead[parent] += childrens_overhead
 }
 
 pub fn Model.collect(edit self, task: Int, roots: [Int]) {
@@ -177,11 +177,11 @@ pub fn Model.collect(edit self, task: Int, roots: [Int]) {
     @objects.filter(object => object.owner == task and not object.is_freed).sum(Object.words)
   @kept_words[task] = @used_words[task]
   @collected_roots[task] = @most_roots[task]
-  @unused_words[task] = 0
+  @joined_overhead[task] = 0
 }
 
 pub fn Model.is_collection_due(self, task: Int, min_words: Int) -> Bool {
-  words = @used_words[task] + @unused_words[task]
+  words = @used_words[task] + @joined_overhead[task]
   words >= min_words and words >= 2 * @kept_words[task] and words >= @collected_roots[task]
 }
 

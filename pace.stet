@@ -11,23 +11,22 @@ internal type Pace {
   // The most roots that the task had held at once by its own last collection.
   roots: Size = 0,
 
-  // The memory that joins have handed over since then, and that no object is using. Only a
-  // collection gives it back, so it counts as garbage does.
-  unused_words: Int = 0,
+  // The words of overhead that joins have handed over since then (see `Task.own_overhead`). Only a
+  // collection gives those back, so they count as garbage does.
+  joined_overhead: Int = 0,
 }
 
 internal inline fn Pace.new() -> Pace { Pace {} }
 
 internal inline fn Pace.is_due(self, heap_words: Size, min_words: Size) -> Bool {
-  heap_words + @unused_words >= max(min_words, max(2 * @kept_words, @roots))
+  heap_words + @joined_overhead >= max(min_words, max(2 * @kept_words, @roots))
 }
 
 internal inline fn Pace.note_collection(edit self, kept_words: Size, roots: Size) {
   self = Pace { kept_words, roots: max(@roots, roots) }
 }
 
-// `unused_words` is what the child had of its own, apart from what its joins had handed it.
-internal inline fn Pace.note_join(edit self, child: Pace, unused_words: Int) {
+internal inline fn Pace.note_join(edit self, child: Pace, childs_own_overhead: Int) {
   @kept_words = max(@kept_words, child.kept_words)
-  @unused_words += child.unused_words + unused_words
+  @joined_overhead += child.joined_overhead + childs_own_overhead
 }

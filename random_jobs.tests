@@ -352,7 +352,7 @@ fn Job.collect(edit self, leaf: Int) {
 
 // The limit is often at the heap's size, with or without its unused memory, or just past it.
 fn Job.collect_if_due(edit self, leaf: Int) {
-  words = @model.used_words[leaf] + @rng.below(2) * @model.unused_words[leaf]
+  words = @model.used_words[leaf] + @rng.below(2) * @model.joined_overhead[leaf]
   min_words = if @rng.below(2) == 0 { 0 } else { words + @rng.below(2) }
   @tasks[leaf].collect_if_due(min_words)
   if @model.is_collection_due(leaf, min_words) { @note_collection(leaf) }
@@ -527,13 +527,13 @@ fn Job.join_parent(edit self, leaf: Int) {
   if @waiting.has(parent) or ids.any(id => not @children(id).is_empty()) { return }
 
   var children = ids.filter_map(id => @tasks.swap_remove(id))
-  unused_words = children.sum(heaps.unused_words_of)
+  childrens_overhead = children.sum(heaps.own_overhead_of)
   @tasks[parent].join(edit children)
-  @note_join(parent, ids, unused_words)
+  @note_join(parent, ids, childrens_overhead)
 }
 
-fn Job.note_join(edit self, parent: Int, ids: [Int], unused_words: Int) {
-  @model.join(parent, unused_words)
+fn Job.note_join(edit self, parent: Int, ids: [Int], childrens_overhead: Int) {
+  @model.join(parent, childrens_overhead)
   @held.retain(held => not ids.has(held.task))
   for edit known in @known {
     if ids.has(known.task) { known.task = parent }
