@@ -192,31 +192,27 @@ internal fn Heap.numbers(self, object: Spot) -> [Int] {
 
 // Gives the open block a new range of addresses.
 internal fn Heap.renew(edit self, range: Range) {
-  @open.renew(range)
-  @shortcuts = Shortcuts.new(@open, @levels.leaf, @backlog)
+  @rearrange((edit open, edit _levels) => open.renew(range))
 }
 
 // These four run children on top of the leaf. Each child has a number that no other one had.
 internal inline fn Heap.fork(edit self) {
   @levels.fork(@open.size, @closed.list.size)
-  @shortcuts = Shortcuts.new(@open, @levels.leaf, @backlog)
+  @shortcuts = no_shortcuts  // Nothing uses the heap until a child starts, or the join.
 }
 
 internal inline fn Heap.start_child(edit self) -> Int {
   // None of the words that are there already is the child's.
   claim @levels.leaf.start.words == @open.size and identical(@open, old @open)
 
-  @levels.start_child(@open.size, @closed.list.size)
-  @shortcuts = Shortcuts.new(@open, @levels.leaf, @backlog)
+  closed_blocks = @closed.list.size
+  @rearrange((edit open, edit levels) => levels.start_child(open.size, closed_blocks))
   @levels.leaf.start.task
 }
 
 internal inline fn Heap.finish_child(edit self) { @levels.finish_child() }
 
-internal inline fn Heap.join(edit self) {
-  @levels.join()
-  @shortcuts = Shortcuts.new(@open, @levels.leaf, @backlog)
-}
+internal inline fn Heap.join(edit self) { @rearrange((edit _open, edit levels) => levels.join()) }
 
 fn Heap.count_closed(edit self, level: Size, words: Size) {
   @closed_words += words

@@ -49,9 +49,11 @@ internal fn Heap.collect(
     @collector = collector
   }
 
-  @open.words = take kept.words
-  @open.readdress(start.words, kept.end)
-  @shortcuts = Shortcuts.new(@open, @levels.leaf, @backlog)
+  @rearrange((edit open, edit _levels) => {
+    open.words = kept.words.take()
+    open.readdress(start.words, kept.end)
+  })
+
   if has_closed { @replace_closed(take kept.apart) }
 }
 

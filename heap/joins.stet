@@ -51,9 +51,8 @@ internal fn Heap.take_changes(
     @count_closed(level, block.size)
   }
 
-  @backlog.push(:add_lifted(lifted))
-  @backlog.push(:apply(Writes { pages, links }))
-  @shortcuts = Shortcuts.new(@open, @levels.leaf, @backlog)
+  @put_off(:add_lifted(lifted))
+  @put_off(:apply(Writes { pages, links }))
 }
 
 // Gives another heap's blocks to the leaf, in a time that doesn't depend on how many there are.
@@ -64,24 +63,27 @@ internal fn Heap.absorb(edit self, take other: Heap) {
   if other.open.size > 0 {
     @closed.add(take other.open, owner)
   } else if other.open.words_in_memory() > max_words_freed_at_once {
-    @backlog.push(:free_block(take other.open))
+    @put_off(:free_block(take other.open))
   }
 
   most = if @closed.list.size <= max_list_grown_at_once { max_blocks_listed_at_once } else { 0 }
   if other.backlog.is_empty() and other.closed.list.size <= most {
     for block in take other.closed.list { @closed.add(block, owner) }
   } else {
-    @backlog.push(:add(Joined { blocks: take other.closed, owner, backlog: take other.backlog }))
+    @put_off(:add(Joined { blocks: take other.closed, owner, backlog: take other.backlog }))
   }
-
-  @shortcuts = Shortcuts.new(@open, @levels.leaf, @backlog)
 }
 
 // Frees a joined child's roots, or if that could take a while, puts it off.
 internal fn Heap.discard(edit self, take roots: Roots) {
   if roots.slots_in_memory() <= max_words_freed_at_once { return }
-  @backlog.push(:free_roots(roots))
-  @shortcuts = Shortcuts.new(@open, @levels.leaf, @backlog)
+  @put_off(:free_roots(roots))
+}
+
+// The shortcuts would skip `catch_up`, so there are none until the chore has been done.
+fn Heap.put_off(edit self, take chore: Chore) {
+  @backlog.push(chore)
+  @shortcuts = no_shortcuts
 }
 
 // Call this before any object is looked for, other than through `latest`.

@@ -16,9 +16,19 @@ type Shortcuts {
   recent_block: Int = open_block,
 }
 
+const no_shortcuts = Shortcuts { quick_from: Int.max_value() }
+
 inline fn Shortcuts.new(open: Block, leaf: Level, backlog: [Chore]) -> Shortcuts {
-  if not backlog.is_empty() { return Shortcuts { quick_from: Int.max_value() } }
+  if not backlog.is_empty() { return no_shortcuts }
   Shortcuts { quick_from: max(open.addresses.start, open.addresses.base + leaf.start.words) }
+}
+
+// Changes the open block's addresses or the levels, and starts the shortcuts afresh. They're stale
+// in between, and a Heap's claims have to hold at each call, so `change` gets only those two
+// fields.
+inline fn Heap.rearrange(edit self, change: fn(edit Block, edit Levels)) {
+  change(edit @open, edit @levels)
+  @shortcuts = Shortcuts.new(@open, @levels.leaf, @backlog)
 }
 
 spec fn Newest.ends(self, open: Block, leaf: Level) -> Bool {
