@@ -10,7 +10,7 @@ pub fn Task.collect(edit self) fails Refusal uses Heaps {
   // Nor does it touch the tasks that `fork_join` keeps in this heap.
   claim @leaves_others_alone(old self)
 
-  @collect_with(outlook_of(@is_followed, @ancestry.parent is none, @heap.levels.waiting.is_empty()))
+  @collect_with(outlook_of(@is_followed, @ancestry.parent is none, @heap.is_all_leafs()))
 }
 
 // Collects if the heap has doubled since the last collection, and has at least `min_words`, and a

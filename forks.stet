@@ -8,7 +8,7 @@ part of heaps
 pub fn Task.fork(edit self, count: Size) -> List<Task> fails Refusal uses Heaps {
   @enter()
   heap = @stop_being_leaf()
-  depth = @depth - heap.levels.waiting.size
+  depth = heap.depth_of_level(0, @depth)
   ancestor = Frozen.of(Ancestor { id: @id.heap, depth, heap, parent: @ancestry.parent })
   children =
     Heaps.new_ranges(main_lock, count).map(range => start_task(range, @depth + 1, ancestor))

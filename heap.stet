@@ -55,6 +55,16 @@ internal fn Heap.new(range: Range) -> Heap {
 // A heap that has no objects, and no room for any.
 internal fn Heap.empty() -> Heap { Heap.new(Range { start: 0, end: 0 }) }
 
+internal inline fn Heap.is_leafs_level(self, level: Size) -> Bool { level == @levels.leaf_level() }
+
+// Whether the leaf is the task that the heap was made for, and not a child of `fork_join`.
+internal inline fn Heap.is_all_leafs(self) -> Bool { @is_leafs_level(0) }
+
+// The depth of a level's task, if the leaf is at `leaf_depth`.
+internal inline fn Heap.depth_of_level(self, level: Size, leaf_depth: Size) -> Size {
+  leaf_depth - (@levels.leaf_level() - level)
+}
+
 // The number of words in the heap's objects, whether they're live or not.
 internal fn Heap.size(self) -> Size { @closed_words + @open.size }
 

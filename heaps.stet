@@ -128,7 +128,7 @@ pub fn Task.is_same(edit self, a: Ref, b: Ref) -> Bool fails Refusal uses Heaps 
 // The depth of the task whose heap an object lives in.
 pub fn Task.depth_of(edit self, object: Ref) -> Size fails Refusal uses Heaps {
   match @locate(object) {
-    :here(_, level) => @depth - (@heap.levels.waiting.size - level)
+    :here(_, level) => @heap.depth_of_level(level, @depth)
     :above(address) => @ancestry.depth_of(address)
   }
 }

@@ -59,7 +59,7 @@ fn Task.grow_tree(edit self, levels: Size) -> List<Ref> fails refusal.Refusal {
 // It judges the address that's stored in a link, and not where forwarding would lead from there.
 pub fn depth_pointed_to(edit leaf: Task, link: Ref) -> Size fails refusal.Refusal {
   spot = leaf.heap.find(link.address) else return leaf.ancestry.check_reach(link.address)
-  leaf.depth - leaf.heap.levels.waiting.size + leaf.heap.level_of(spot)
+  leaf.heap.depth_of_level(leaf.heap.level_of(spot), leaf.depth)
 }
 
 pub fn own_overhead_of(leaf: Task) -> Int { leaf.own_overhead() }

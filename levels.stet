@@ -57,6 +57,9 @@ internal type Levels {
 
 internal fn Levels.new() -> Levels { Levels {} }
 
+// The leaf's level, which is the number of tasks that are waiting above it in this heap.
+internal inline fn Levels.leaf_level(self) -> Size { @waiting.size }
+
 internal inline fn Levels.at(self, level: Size) -> read Level {
   if level == @waiting.size { @leaf } else { @waiting[level] }
 }

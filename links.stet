@@ -27,8 +27,7 @@ fn Task.check_and_set_link(edit self, object: Ref, index: Int, target: Address) 
 // the same steps as a run does from `set_links`.
 fn Task.set_any_link(edit self, object: Ref, index: Int, target: Address) fails Refusal {
   match @locate(object) {
-    :here(spot, level) if level == @heap.levels.waiting.size =>
-      @heap.field(spot, :link(index)) = target
+    :here(spot, level) if @heap.is_leafs_level(level) => @heap.field(spot, :link(index)) = target
     :here(spot, level) => {
       var targets = [target]
       @heap.set_links(spot, level, index, edit targets, words => Heaps.new_range(main_lock, words))
@@ -44,7 +43,7 @@ fn Task.set_any_link(edit self, object: Ref, index: Int, target: Address) fails 
 // may change their addresses.
 fn Task.set_links(edit self, object: Ref, index: Int, edit targets: [Address]) fails Refusal {
   match @locate(object) {
-    :here(spot, level) if level == @heap.levels.waiting.size =>
+    :here(spot, level) if @heap.is_leafs_level(level) =>
       @heap.fields(spot, FieldRun { first: :link(index), count: targets.size }).copy_from(targets)
     :here(spot, level) =>
       @heap.set_links(spot, level, index, edit targets, words => Heaps.new_range(main_lock, words))

@@ -147,12 +147,7 @@ fn Stripe.lift_through(
   var unsettled = List<Int>()
   var lifted = lift_from(edit leaf, Point {}, object, edit to, edit unsettled, true)
   parent.each_below(depth, ancestor => {
-    since = if ancestor.depth > depth {
-      Point {}
-    } else {
-      ancestor.heap.levels.waiting[depth - ancestor.depth].fork
-    }
-
+    since = ancestor.point_below(depth)
     edit changes = @edit_changes(ancestor.id)
     var source = Changed { heap: ancestor.heap, changes: replace(edit changes, Changes.new()) }
     lifted = lift_from(edit source, since, lifted, edit to, edit unsettled, true)
