@@ -5,28 +5,14 @@ import ./block { Block, Field, FieldRun, link_count, number_count }
 import ./changes { page_words }
 import ./heap { Heap, Spot }
 import ./heaps { Heaps }
+import ./homes { Homes }
 import ./marks { Mark, field_mark, group_of, move_mark }
 import ./number_update { NumberUpdate }
 import ./refusal { Refusal }
-import ./regions { region_of }
 import ./shared_heaps {
-  FirstStep, Lifted, Outcome, Store, Target, flip_diverted, lock_of_top_link, main_lock, marks_lock,
+  FirstStep, Outcome, Store, Target, flip_diverted, lock_of_top_link, main_lock, marks_lock,
 }
 import ./survey { survey }
-
-// A join lets go of each home that a child has kept, so a task forgets them once it has this many.
-const max_homes = 1 << 12
-
-const no_region = -1
-
-// The ancestor that has a region, either in its frozen heap or for lifted objects.
-type Home { ancestor: Frozen<Ancestor>, lifted: Lifted? }
-
-inline fn Home.depth_of(self, address: Address) -> Size fails Refusal {
-  if @lifted is some(lifted) { return lifted.depth }
-  heap = @ancestor.heap
-  @ancestor.depth + heap.level_of(heap.find(address) else fail :out_of_reach)
-}
 
 // Where an object's links or numbers are in their block.
 type Fields { first: Size = 0, count: Size = 0 }
@@ -68,13 +54,7 @@ inline fn Recent.position(self, field: Field) -> Int? {
 internal type Ancestry {
   internal readonly parent: Frozen<Ancestor>?,
 
-  // The home of each region that this task has reached. That can't change while it lives, since
-  // only a leaf collects. The one that's in use is moved to `home`, where it's quick to reach. A
-  // copy would change a count that all of the cores share.
-  homes: Map<Int, Home?> = Map(),
-  home: Home? = none,
-  home_region: Int = no_region,
-  home_position: Int = 0,
+  homes: Homes = Homes.new(),
   recent: Recent = Recent {},
 
   // The task's heap doesn't point to an ancestor that's deeper than this.
@@ -98,7 +78,7 @@ internal type Ancestry {
   }
 
 spec fn Ancestry.recent_block(self) -> Block? {
-  (try @home).ancestor.heap.block_if_any(@recent.block)
+  (try @homes.current).ancestor.heap.block_if_any(@recent.block)
 }
 
 // What a field held when it was frozen, going by the header that's really at the object's address.
@@ -117,8 +97,8 @@ internal fn Ancestry.new(take parent: Frozen<Ancestor>?) -> Ancestry { Ancestry 
 // object has moved on from there.
 internal inline fn Ancestry.check_reach(edit self, address: Address) -> ignorable Size
     fails Refusal {
-  if region_of(address) != @home_region { @change_home(address) }
-  (@home else panic("there's a home for `home_region`")).depth_of(address)
+  if not @homes.is_current(address) { @change_home(address) }
+  (@homes.current else panic("it has been made current")).depth_of(address)
 }
 
 // Checks an address that the task is about to store, which may also be in its own heap.
@@ -387,7 +367,7 @@ inline fn Ancestry.deepest_from(edit self, edit leaf: Heap, edit targets: [Targe
 // longer than the rest.
 fn Ancestry.look_up(edit self, edit link: Address, depth: Size) -> Size fails Refusal {
   loop {
-    home = @known_home(link) else {
+    home = @homes.get(link) else {
       @change_home(link)
       continue
     }
@@ -405,16 +385,8 @@ fn Ancestry.look_up(edit self, edit link: Address, depth: Size) -> Size fails Re
   }
 }
 
-inline fn Ancestry.known_home(self, address: Address) -> read Home? {
-  if region_of(address) == @home_region {
-    try @home
-  } else {
-    try (try @homes.get(region_of(address)))
-  }
-}
-
 // The stripe that has the changes to the recent object, apart from a large table's links.
-inline fn Ancestry.object_lock(self) -> Int { @home?.lifted?.lock else main_lock }
+inline fn Ancestry.object_lock(self) -> Int { @homes.current?.lifted?.lock else main_lock }
 
 inline fn Ancestry.link_lock(self, index: Int) -> Int {
   if @recent.depth == 0 and @recent.header != 0 {
@@ -440,7 +412,7 @@ inline fn Ancestry.lowest(self) -> read Ancestor {
 
 internal fn Ancestry.is_same(edit self, a: Address, b: Address) -> Bool fails Refusal {
   @visit(a)
-  (a_home, a_address) = ((@home else panic("it was visited")).ancestor, @recent.address)
+  (a_home, a_address) = ((@homes.current else panic("it was visited")).ancestor, @recent.address)
   @visit(b)
   Heaps.is_same(main_lock, a_home, a_address, @visited(), @recent.address)
 }
@@ -494,7 +466,7 @@ fn set_mark(heap: HeapId, mark: Mark) {
 }
 
 inline fn Ancestry.visited(self) -> read Ancestor {
-  (@home else panic("an object was visited")).ancestor.value
+  (@homes.current else panic("an object was visited")).ancestor.value
 }
 
 // Finds the ancestor that has an object, by way of any forwarding addresses that were frozen, and
@@ -518,8 +490,8 @@ inline fn Ancestry.visit_near(edit self, address: Address) -> Bool {
 fn Ancestry.visit_far(edit self, object: Address) fails Refusal {
   var address = object
   loop {
-    if region_of(address) != @home_region { @change_home(address) }
-    home = @home else panic("there's a home for `home_region`")
+    if not @homes.is_current(address) { @change_home(address) }
+    home = @homes.current else panic("it has been made current")
     if home.lifted is some(lifted) {
       @recent = Recent { address, depth: lifted.depth }
       return
@@ -546,43 +518,15 @@ fn Ancestry.visit_far(edit self, object: Address) fails Refusal {
   }
 }
 
+// The recent object is in the current home, so this forgets it.
 fn Ancestry.change_home(edit self, address: Address) fails Refusal {
-  region = region_of(address)
-  position = @homes.position(region) else @add_home(address)
   @forget_recent()
-  if @home is not none { swap(edit @home, edit @homes.value_at(@home_position)) }
-  @home_region = region
-  @home_position = position
-  swap(edit @home, edit @homes.value_at(@home_position))
+  @homes.make_current(address, @parent)
 }
 
-fn Ancestry.add_home(edit self, address: Address) -> Int fails Refusal {
-  home = @find_home(address) else fail :out_of_reach
-  if @homes.size >= max_homes { @forget_homes() }
-  @homes.position_or_insert(region_of(address), home)
-}
-
-internal fn Ancestry.home_count(self) -> Size { @homes.size }
+internal fn Ancestry.home_count(self) -> Size { @homes.count() }
 
 internal fn Ancestry.forget_homes(edit self) {
   @forget_recent()
-  @homes = Map()
-  @home = none
-  @home_region = no_region
-}
-
-fn Ancestry.find_home(self, address: Address) -> Home? {
-  parent = try @parent
-  if first_ancestor(parent, ancestor => ancestor.heap.has(address)) is some(ancestor) {
-    return Home { ancestor, lifted: none }
-  }
-
-  lifted = try Heaps.find_lifted(main_lock, parent, address)
-  Home { ancestor: try first_ancestor(parent, ancestor => ancestor.depth <= lifted.depth), lifted }
-}
-
-fn first_ancestor(lowest: Frozen<Ancestor>, is_wanted: fn(Ancestor) -> Bool) -> Frozen<Ancestor>? {
-  var ancestor: read Frozen<Ancestor> = lowest
-  while not is_wanted(ancestor) { ancestor = try ancestor.parent }
-  ancestor
+  @homes = Homes.new()
 }
