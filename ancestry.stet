@@ -32,7 +32,7 @@ internal type Ancestry {
 }
   // The recent object is in its run, which has its block's addresses, and its header is the real
   // one.
-  claim if @recent.run.size == 0 {
+  claim if not @recent.is_frozen() {
     @recent.links.count == 0 and @recent.numbers.count == 0
   } else {
     Recent { run, address, header, .. } = @recent
@@ -72,7 +72,7 @@ internal fn Ancestry.note_join(edit self) { @deepest_from_heap = @parent?.leaf_d
 inline fn Ancestry.object_lock(self) -> Int { @homes.current?.lifted?.lock else main_lock }
 
 inline fn Ancestry.link_lock(self, index: Int) -> Int {
-  if @recent.depth == 0 and @recent.header != 0 {
+  if @recent.depth == 0 and @recent.is_frozen() {
     lock_of_top_link(
       Spot { block: @recent.block, at: @recent.run.position(@recent.address) },
       @recent.header,
@@ -85,7 +85,7 @@ inline fn Ancestry.link_lock(self, index: Int) -> Int {
 
 // How many of the recent object's links are sure to have the same lock as this one, from it on.
 inline fn Ancestry.links_in_page(self, index: Int) -> Size {
-  if @recent.header == 0 { return page_words }
+  if not @recent.is_frozen() { return page_words }
   page_words - (@recent.run.position(@recent.address) + 1 + index) % page_words
 }
 

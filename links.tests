@@ -89,6 +89,23 @@ test "a store that's refused lifts nothing" {
   expect leaves[0].depth_of(trade) == 1 and leaves[0].link(ledger, 0) is none
 }
 
+test "a frozen object with no fields refuses stores without a mark, and can still be lifted" {
+  var top = Task.new()
+  ledger = top.labeled(0)
+  var desks = top.fork(1)
+  empty = desks[0].allocate()
+  var leaves = desks[0].fork(1)
+  edit leaf = leaves[0]
+  leaf.expect_only_fields(empty, 0, 0)
+  leaf.copy_links(ledger, 0, empty, 0, 0)
+  expect not Heaps.has_any_mark(marks_lock, desks[0].id.heap) and leaf.depth_of(empty) == 1
+
+  leaf.set_link(ledger, 0, empty)
+  expect leaf.depth_of(empty) == 0 and leaf.is_same(empty, leaf.walk(ledger, [0]))
+  leaf.expect_only_fields(empty, 0, 0)
+  leaf.expect_only_fields(leaf.walk(ledger, [0]), 0, 0)
+}
+
 test "a store that's refused in a child of fork_join lifts nothing" {
   var top = Task.new()
   ledger = top.labeled(0)

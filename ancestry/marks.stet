@@ -4,7 +4,7 @@ part of ancestry
 // Finds out which of the recent object's fields are still as they were frozen.
 inline fn Ancestry.look_at_marks(edit self) {
   Recent { address, header, .. } = @recent
-  if @recent.run.size == 0 { return }
+  if not @recent.is_frozen() { return }
   unchanged = Heaps.unchanged(marks_lock, group_of(address), @recent.move_mark)
   first = @recent.run.position(address) + 1
   @recent.version = unchanged.version
@@ -15,10 +15,11 @@ inline fn Ancestry.look_at_marks(edit self) {
   }
 }
 
-// Marks the object that was visited last, before one of its fields is written.
+// Marks the object that was visited last, before one of its fields is written. A lifted object is
+// always read under a lock, and a bad index will be refused, so neither needs a mark.
 inline fn Ancestry.mark_recent(edit self, field: Field) {
   mark = (@visited().id, field_mark(group_of(@recent.address), field))
-  if @recent.header != 0 and @last_mark != mark {
+  if @recent.is_frozen() and @last_mark != mark and field.offset(@recent.header) is not none {
     set_mark(mark.0, mark.1)
     @last_mark = mark
   }

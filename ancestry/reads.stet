@@ -35,7 +35,7 @@ internal fn Ancestry.first_numbers(edit self, object: Address, most: Size) -> Li
 
 internal fn Ancestry.header(edit self, object: Address) -> Int fails Refusal {
   @visit(object)
-  if @recent.header != 0 { return @recent.header }
+  if @recent.is_frozen() { return @recent.header }
   Heaps.header(@object_lock(), @visited(), @recent.address)
 }
 

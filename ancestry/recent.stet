@@ -6,7 +6,7 @@ part of ancestry
 type Fields { first: Size = 0, count: Size = 0 }
 
 // The object that was visited last, and the run of frozen addresses that it's in, all of which are
-// at one depth. A lifted object has no run, and its header is given as 0.
+// at one depth. Of an object that isn't frozen, only the address and the depth are known.
 type Recent {
   run: Run = no_run,
   block: Int = 0,
@@ -27,6 +27,10 @@ type Recent {
   claim @numbers.count == 0
     or (@numbers.first == @run.exact_position(@address) + 1 + link_count(@header)
       and @numbers.count == number_count(@header))
+
+// Whether the object was found in a frozen heap, and not among those that have been lifted to one.
+// Its header can't tell, since that's 0 for an object with no fields.
+inline fn Recent.is_frozen(self) -> Bool { @run.size > 0 }
 
 inline fn Recent.position(self, field: Field) -> Int? {
   claim if result is some(at) { field.offset(@header) == at - @run.exact_position(@address) }
