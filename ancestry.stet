@@ -15,7 +15,7 @@ import ./refusal { Refusal }
 import ./shared_heaps {
   FirstStep, Outcome, Store, Target, flip_diverted, lock_of_top_link, main_lock, marks_lock,
 }
-import ./survey { survey }
+import ./survey { survey_and_refresh }
 
 internal type Ancestry {
   internal readonly parent: Frozen<Ancestor>?,

@@ -1,7 +1,11 @@
 // A block is a run of objects that are allocated one after another.
 //
 // An object is a header word, then its links, and then its numbers. A link is an address, or 0 for
-// none. Once an object has moved, its header is replaced by its new address, negated.
+// none. A header has these bits, so it's 0 for an object with no fields:
+//
+//     | 63: 0 | 62: `seen_bit` | 61 to 31: the count of numbers | 30 to 0: the count of links |
+//
+// Once an object has moved, its header is replaced by its new address, negated, which sets bit 63.
 import ./addresses { Address, Addresses, Range }
 import ./spare { Outlook, max_spare_words_apart }
 
@@ -11,8 +15,10 @@ const max_small_fields = 8
 // A block makes at most this many words ready at a time, so they're in the cache when they're used.
 const max_growth = 1024
 
-// A header has 31 bits for each count, which leaves one for survey.stet.
 internal const max_field_count = (1 << 31) - 1
+
+// This is set in the objects that a survey has seen, until that survey ends (see survey.stet).
+internal const seen_bit = 1 << 62
 
 // How many links or numbers an object has.
 pub type FieldCount = Int where 0 <= it <= max_field_count

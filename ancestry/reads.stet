@@ -13,13 +13,15 @@ internal fn Ancestry.read(edit self, object: Address, field: Field) -> Int fails
 }
 
 inline fn Ancestry.read_changed(self, field: Field) -> Int fails Refusal {
-  :link(index) = field else return @read_locked(@object_lock(), field)
-  word = @read_locked(@link_lock(index), field)
+  :link(index) = field else return @read_and_shorten(@object_lock(), field)
+  word = @read_and_shorten(@link_lock(index), field)
   if word >= 0 { return word }
   Heaps.read_diverted(main_lock, @visited(), @recent.address, index) else flip_diverted(word)
 }
 
-inline fn Ancestry.read_locked(self, lock: Int, field: Field) -> Int fails Refusal {
+// Reads a field under a lock. If that took several forwarding addresses, it then writes a shorter
+// way.
+inline fn Ancestry.read_and_shorten(self, lock: Int, field: Field) -> Int fails Refusal {
   reading = Heaps.read(lock, @visited(), @recent.address, field)
   if reading.is_far { Heaps.shorten(lock, @visited(), @recent.address) }
   reading.word

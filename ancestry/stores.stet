@@ -57,7 +57,7 @@ internal fn Ancestry.set_links(
   @visit(object)
   @mark_recent(:link(index))
   loop {
-    deepest_from_store = @deepest_from(edit leaf, edit targets)
+    deepest_from_store = @survey_if_needed(edit leaf, edit targets)
     store = Store {
       object: @recent.address,
       index,
@@ -109,20 +109,22 @@ fn Ancestry.take_first_step(edit self, step: FirstStep, leaf: Heap, index: Int) 
 }
 
 // Returns how deep the targets of a store in the recent object may point. If the leaf's heap may
-// point below that object, this surveys them. What it finds stays true, since objects only rise.
-inline fn Ancestry.deepest_from(edit self, edit leaf: Heap, edit targets: [Target]) -> Int
+// point below that object, this surveys them and refreshes their links. What it finds stays true,
+// since objects only rise.
+inline fn Ancestry.survey_if_needed(edit self, edit leaf: Heap, edit targets: [Target]) -> Int
     fails Refusal {
   Recent { address, depth, .. } = @recent
   if @deepest_from_heap <= depth { return @deepest_from_heap }
-  deepest = survey(edit leaf, edit targets, (edit link) => @look_up(edit link, depth))
+  deepest =
+    survey_and_refresh(edit leaf, edit targets, (edit link) => @refresh_link(edit link, depth))
   if @recent.address != address { @visit(address) }
   deepest
 }
 
-// Returns how deep a link points. One that seems to be below `depth` may have been lifted since it
-// was stored, so it's brought up to date. This seldom changes the recent object, which would take
-// longer than the rest.
-fn Ancestry.look_up(edit self, edit link: Address, depth: Size) -> Size fails Refusal {
+// Brings a link up to date if it seems to be below `depth`, since its object may have been lifted
+// since it was stored, and returns how deep it points. This seldom changes the recent object, which
+// would take longer than the rest.
+fn Ancestry.refresh_link(edit self, edit link: Address, depth: Size) -> Size fails Refusal {
   loop {
     home = @homes.get(link) else {
       @change_home(link)
