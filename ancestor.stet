@@ -24,7 +24,7 @@ internal inline fn Ancestor.point_below(self, depth: Size) -> Point {
 }
 
 // Calls `visit` with this heap and each one above it, as long as it has a level below `depth`.
-internal fn Ancestor.each_below(self, depth: Size, visit: fn(Ancestor)) {
+internal inline fn Ancestor.each_below(self, depth: Size, visit: fn(Ancestor)) {
   var ancestor: read Ancestor = self
   while ancestor.leaf_depth() > depth {
     visit(ancestor)
