@@ -54,6 +54,7 @@ These are the rules that neither SPEC.md nor README.md gives.
 - Apart from rule 15, a collection may keep some of the memory that it frees for the task's later
   objects, and a task may keep room for the most roots that it has held at once. A child of `fork_join`
   has no memory of its own, so even its `collect()` may keep some for the next child, or for its parent.
+- Under rule 15, each of the child's blocks keeps at most a quarter over its objects, and 100 words.
 - There are 2^37 ranges of addresses, and the program panics if they run out. One goes to each task
   from `Task.new` or `fork`, to each block of lifted objects, to each large joined block that's
   collected, and to each 512 MiB that a task allocates or keeps.
@@ -64,9 +65,3 @@ These are the rules that neither SPEC.md nor README.md gives.
 - Four desks that add to one total have to be faster than if they held all of the heaps for each add.
 - Copying a year of numbers from or to the top has to be several times as fast as a loop over its
   fields, and a long run of links has to be faster than one.
-
-**Until README.md gives them**
-- The package doesn't schedule tasks. A program may run them in any order, and on any thread.
-- Between its fork and its join, a task refuses everything but `join`, `held` and `release`.
-- Each call but a copy is one step as siblings see it.
-- An object that's lifted stays until the heap that it rose to is a leaf again, and collects.
